@@ -1,0 +1,57 @@
+// What is known about each block wherever it is: its size, its cost and what it's calculated from.
+
+// Blocks are numbered from 0, in the order that they were added.
+pub type Block = index of Graph.nodes
+
+// A number of bytes, or of whatever unit the region is measured in.
+pub type Length = Size where it >= 1
+
+// What one calculation costs, in any unit.
+pub type Cost = Int where it >= 0
+
+pub data Node {
+  size: Length,
+  cost: Cost,
+  // Only an original has one.
+  fixed_offset: Size?,
+  // As the caller gave them.
+  inputs: List<Block>,
+  // The inputs that can be dropped, each once.
+  dependencies: List<Block>,
+}
+
+// A block's inputs were all added before it, so there are no cycles.
+pub type Graph { pub readonly nodes: List<Node> = [], total_cost: Cost = 0 }
+
+// The costs of all the blocks have to add up to an Int, so that any part of them does too.
+pub data CostOverflow {}
+
+CostOverflow is Shown {
+  fn text(self) -> Text {
+    "the blocks' costs add up to more than an Int holds: use a larger unit"
+  }
+}
+
+pub fn Graph.add_original(edit self, offset: Size, size: Length) -> Block {
+  block = Block(@nodes.size)
+  @nodes.push(Node { size, cost: 0, fixed_offset: offset, inputs: [], dependencies: [] })
+  block
+}
+
+pub fn Graph.add_calculated(edit self, size: Length, cost: Cost, inputs: [Block]) -> Block {
+  require inputs.all(input => Int(input) < @nodes.size)
+
+  block = Block(@nodes.size)
+  dependencies = @droppable(inputs)
+  @total_cost = @total_cost.checked_add(cost) else fail CostOverflow {}
+  @nodes.push(Node { size, cost, fixed_offset: none, inputs, dependencies })
+  block
+}
+
+// Returns the blocks that aren't originals, each once.
+pub fn Graph.droppable(self, blocks: [Block]) -> List<Block> {
+  var found = blocks.filter(block => @nodes[block].fixed_offset is none)
+  found.sort()
+  found.dedup()
+  found
+}

@@ -1,0 +1,77 @@
+// Where the calculated blocks lie in the region.
+
+import ./graph { Block, Length }
+
+// A block, and the part of the region that it occupies.
+pub data Placement { block: Block, offset: Size, size: Length }
+
+pub fn Placement.end(self) -> Int { @offset + @size }
+
+pub type Layout {
+  // Calculated blocks lie below this offset, and the originals lie from there on.
+  pub readonly room: Size,
+  // The blocks that are in memory, in order of offset. The holes are what's between them.
+  pub readonly residents: List<Placement> = [],
+  // The offset of each block that's among the residents.
+  offsets: SideTable<Block, Size?> = SideTable.new(),
+}
+
+pub fn Layout.new(room: Size) -> Layout { Layout { room } }
+
+// Makes the next block known. It isn't in memory yet.
+pub fn Layout.add_block(edit self) { @offsets.push(none) }
+
+pub fn Layout.offset_of(self, block: Block) -> Size? { @offsets[block] }
+
+pub fn Layout.has(self, block: Block) -> Bool { @offsets[block] is not none }
+
+// Hole i is the one just below resident i, and the last is above them all. Any may be empty.
+pub fn Layout.hole_start(self, i: Size) -> Int {
+  if i == 0 { 0 } else { @residents[i - 1].end() }
+}
+
+pub fn Layout.hole_end(self, i: Size) -> Size {
+  if i == @residents.size { @room } else { @residents[i].offset }
+}
+
+// Returns the start of the smallest hole that fits, and the lowest if several tie.
+pub fn Layout.best_hole(self, size: Length) -> Size? {
+  var best: Size? = none, best_size = Int.max_value()
+  for i in 0..=@residents.size {
+    hole_size = @hole_end(i) - @hole_start(i)
+    if size <= hole_size < best_size { (best, best_size) = (@hole_start(i), hole_size) }
+  }
+
+  best
+}
+
+// Drops every block that overlaps a range, and returns where they were.
+pub fn Layout.clear(edit self, offset: Size, size: Size) -> List<Placement> {
+  from = @residents.partition_point(resident => resident.end() <= offset)
+  to = from + @residents[from..].partition_point(resident => resident.offset < offset + size)
+  dropped = copy @residents[from..to]
+  for victim in dropped { @offsets[victim.block] = none }
+  @residents.remove_range(from, to)
+  dropped
+}
+
+// Puts a block that isn't in memory into a hole.
+pub fn Layout.insert(edit self, placement: Placement) {
+  at = @residents.partition_point(resident => resident.offset < placement.offset)
+  if @has(placement.block) { panic("a block is placed only while it's missing") }
+  if placement.offset < @hole_start(at) or placement.end() > @hole_end(at) {
+    panic("a block is placed only in a hole")
+  }
+
+  @residents.insert(at, placement)
+  @offsets[placement.block] = placement.offset
+}
+
+// Gives up the end of the room, and returns the blocks that were there.
+pub fn Layout.shrink(edit self, size: Length) -> List<Placement> {
+  require size <= @room
+
+  dropped = @clear(@room - size, size)
+  @room -= size
+  dropped
+}
