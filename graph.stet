@@ -32,6 +32,8 @@ CostOverflow is Shown {
   }
 }
 
+pub fn Graph.new() -> Graph { Graph {} }
+
 pub fn Graph.add_original(edit self, offset: Size, size: Length) -> Block {
   block = Block(@nodes.size)
   @nodes.push(Node { size, cost: 0, fixed_offset: offset, inputs: [], dependencies: [] })

@@ -1,5 +1,5 @@
 // Makes a layout from a picture, in which a run of one digit is that block and a dot is free.
-fn drawn(picture: Str) -> Layout {
+fn drawn(picture: Text) -> Layout {
   var layout = Layout.new(picture.size), offset = 0
   for _ in 0..10 { layout.add_block() }
   for run in picture.bytes.chunks_by(cell => cell) {

@@ -1,0 +1,129 @@
+import random
+import ./layout { Placement }
+
+// The blocks of a test, of which some are in memory.
+type Scene { graph: Graph = Graph.new(), layout: Layout, kept: Set<Block> = Set() }
+
+fn Scene.dropped(edit self, cost: Int, inputs: [Block], size: Length = 1) -> Block {
+  @layout.add_block()
+  @graph.add_calculated(size, cost, inputs)
+}
+
+fn Scene.resident(edit self, offset: Size, size: Length, cost: Int, inputs: [Block]) -> Block {
+  block = @dropped(cost, inputs, size)
+  @layout.insert(Placement { block, offset, size })
+  block
+}
+
+fn Scene.choice(self, size: Length) -> Window? {
+  var pricer = Pricer.new(@graph)
+  cheapest_window(@graph, @layout, edit pricer, size, block => @kept.has(block))
+}
+
+test "two cheap neighbors go before the cheapest block and its costly neighbor" {
+  var scene = Scene { layout: Layout.new(4) }
+  for offset, cost in [1, 50, 4, 5] { _ = scene.resident(offset, 1, cost, []) }
+  expect scene.choice(2) == Window { from: 2, to: 4, cost: 9 }
+}
+
+test "holes are free, and a kept block splits the region" {
+  var scene = Scene { layout: Layout.new(7) }
+  _ = scene.resident(1, 1, 9, [])
+  scene.kept.add(scene.resident(3, 1, 0, []))
+  _ = scene.resident(4, 1, 7, [])
+  expect scene.choice(3) == Window { from: 2, to: 3, cost: 7 }
+  expect scene.choice(4) is none
+}
+
+test "a cheap block is costly if its inputs have been dropped" {
+  var scene = Scene { layout: Layout.new(2) }
+  forecast = scene.dropped(100, [])
+  _ = scene.resident(0, 1, 1, [scene.dropped(1, [forecast])])
+  _ = scene.resident(1, 1, 60, [])
+  expect scene.choice(1) == Window { from: 1, to: 2, cost: 60 }
+}
+
+test "a dropped input that two victims share is counted once" {
+  var scene = Scene { layout: Layout.new(3) }
+  shared_input = scene.dropped(10, [])
+  _ = scene.resident(0, 1, 1, [shared_input])
+  _ = scene.resident(1, 1, 1, [shared_input])
+  _ = scene.resident(2, 1, 2, [])
+  expect scene.choice(2) == Window { from: 0, to: 2, cost: 12 }
+}
+
+test "a block that costs nothing isn't dropped for nothing" {
+  var scene = Scene { layout: Layout.new(4) }
+  _ = scene.resident(0, 1, 0, [])
+  _ = scene.resident(1, 2, 5, [])
+  _ = scene.resident(3, 1, 0, [])
+  expect scene.choice(2) == Window { from: 1, to: 2, cost: 5 }
+}
+
+// The plain version: the cost of every block that would be calculated to get the victims back.
+fn Scene.plain_cost(self, victims: [Placement]) -> Int {
+  var calculated = Set<Block>(), waiting = victims.map(victim => victim.block)
+  while waiting.pop() is some(block) {
+    if calculated.has(block) { continue }
+    calculated.add(block)
+    waiting.extend(@graph.nodes[block].inputs.filter(input => not @layout.has(input)))
+  }
+
+  calculated.keys().sum(block => @graph.nodes[block].cost)
+}
+
+// It tries the new block at every offset, and returns the least that its victims cost.
+fn Scene.plain_lowest_cost(self, size: Length) -> Int? {
+  var costs = List<Int>()
+  for offset in 0..=@layout.room - size {
+    victims = @layout.residents.filter(r => r.offset < offset + size and offset < r.offset + r.size)
+    if not victims.any(victim => @kept.has(victim.block)) { costs.push(@plain_cost(victims)) }
+  }
+
+  costs.min()
+}
+
+// The blocks lie in an order that has nothing to do with their numbers.
+fn random_scene(edit rng: random.Rng, block_count: Size) -> Scene {
+  lowest_cost = rng.below(3)
+  reach = 1 + rng.below(30)
+  var graph = Graph.new(), blocks = List<Block>()
+  for _ in 0..block_count {
+    inputs = rng.sample(blocks.last_items(reach), min(rng.below(4), blocks.last_items(reach).size))
+    blocks.push(graph.add_calculated(1 + rng.below(3), lowest_cost + rng.below(9), inputs))
+  }
+
+  var scene = Scene { graph, layout: Layout.new(block_count + rng.below(3)) }, offset = 0
+  for _ in blocks { scene.layout.add_block() }
+  rng.shuffle(edit blocks)
+  for block in blocks {
+    if rng.chance(0.2) { offset += 1 }
+    size = scene.graph.nodes[block].size
+    if offset + size > scene.layout.room { break }
+    scene.layout.insert(Placement { block, offset, size })
+    if rng.chance(0.05) { scene.kept.add(block) }
+    offset += size
+  }
+
+  scene
+}
+
+// 400 blocks make several batches. One pricer serves every size, so it has to be left clean.
+test "the window is as cheap as any place that the block could go" (seed: u32) {
+  var rng = random.new(seed)
+  scene = random_scene(edit rng, each(3, 12, 400))
+  var pricer = Pricer.new(scene.graph)
+  for size in [1, 2, 3, 5, 8, 30] {
+    if scene.layout.best_hole(size) is not none { continue }
+    found = cheapest_window(scene.graph, scene.layout, edit pricer, size, b => scene.kept.has(b))
+    expect found?.cost == scene.plain_lowest_cost(size)
+
+    window = found else continue
+    var cleared = copy scene.layout
+    victims = cleared.clear(scene.layout.hole_start(window.from), size)
+    expect victims == scene.layout.residents[window.from..window.to]
+    expect scene.plain_cost(victims) == window.cost
+    expect not victims.any(victim => scene.kept.has(victim.block))
+    expect cleared.best_hole(size) is not none
+  }
+}
