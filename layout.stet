@@ -55,15 +55,19 @@ pub fn Layout.clear(edit self, offset: Size, size: Size) -> List<Placement> {
   dropped
 }
 
-// Puts a block that isn't in memory into a hole.
-pub fn Layout.insert(edit self, placement: Placement) {
-  at = @residents.partition_point(resident => resident.offset < placement.offset)
-  if @has(placement.block) { panic("a block is placed only while it's missing") }
-  if placement.offset < @hole_start(at) or placement.end() > @hole_end(at) {
-    panic("a block is placed only in a hole")
-  }
+pub fn Layout.is_free(self, placement: Placement) -> Bool {
+  at = @count_below(placement.offset)
+  @hole_start(at) <= placement.offset and placement.end() <= @hole_end(at)
+}
 
-  @residents.insert(at, placement)
+fn Layout.count_below(self, offset: Size) -> Size {
+  @residents.partition_point(resident => resident.offset < offset)
+}
+
+pub fn Layout.insert(edit self, placement: Placement) {
+  require not @has(placement.block), @is_free(placement)
+
+  @residents.insert(@count_below(placement.offset), placement)
   @offsets[placement.block] = placement.offset
 }
 

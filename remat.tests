@@ -1,0 +1,115 @@
+fn BlockHeap.original(edit self, size: Length) -> Block { @add_original(size).placement.block }
+
+fn shown(placement: Placement) -> Text { "{Int(placement.block)}@{placement.offset}" }
+
+// Fetches blocks, and returns the steps as text. "2@10" is block 2 at offset 10.
+fn BlockHeap.steps(edit self, wanted: [Block]) -> List<Text> {
+  var lines = List<Text>()
+  _ = @fetch(wanted, step => match step {
+    :allocate(allocation) => for victim in allocation.dropped { lines.push("drop {shown(victim)}") }
+    :calculate(work) => lines.push("{shown(work.output)} = {work.inputs.map(shown).join(" ")}")
+  })
+
+  lines
+}
+
+fn BlockHeap.explanation(edit self, wanted: [Block]) -> Text {
+  before = copy self
+  _ = @fetch(wanted, _ => panic("a refused request has no steps")) catch why {
+    expect self == before
+    return "{why}"
+  }
+
+  panic("the request should be refused")
+}
+
+test "a dropped block comes back after its dropped inputs" {
+  var heap = BlockHeap.new(30)
+  prices = heap.original(10)
+  sales = heap.define(10, 5, [prices])
+  margin = heap.define(10, 1, [sales, prices, sales])
+  report = heap.define(20, 1, [prices])
+  expect heap.steps([margin]) == ["1@0 = 0@20", "2@10 = 1@0 0@20 1@0"]
+  expect heap.steps([margin, prices]).is_empty()
+  expect heap.steps([report]) == ["drop 1@0", "drop 2@10", "3@0 = 0@20"]
+  expect heap.steps([margin]) == ["drop 3@0", "1@0 = 0@20", "2@10 = 1@0 0@20 1@0"]
+}
+
+test "the cheapest block stays if the current step reads it" {
+  var heap = BlockHeap.new(2)
+  cheap = heap.define(1, 1, [])
+  costly = heap.define(1, 1000, [])
+  _ = heap.steps([cheap, costly])
+  expect heap.steps([heap.define(1, 1, [cheap])]) == ["drop 1@1", "2@1 = 0@0"]
+}
+
+test "a block that a later step reads is dropped only if nothing else makes room" {
+  var heap = BlockHeap.new(each(3, 4))
+  input = heap.define(2, 1, [])
+  first = heap.define(1, 1, [input])
+  second = heap.define(1, 1, [])
+  _ = heap.steps([second, heap.define(heap.capacity - 1, 1000, [])])
+  expect heap.steps([first, second]).has("drop 2@0") == (heap.capacity == 3)
+}
+
+test "a late original takes the end of the region" {
+  var heap = BlockHeap.new(4)
+  (low, high) = (heap.define(2, 1, []), heap.define(2, 9, []))
+  _ = heap.steps([low, high])
+  expect heap.add_original(5) fails RegionFull { size: 5, room: 4 }
+  allocation = heap.add_original(1)
+  expect shown(allocation.placement) == "2@3" and allocation.dropped.map(shown) == ["1@2"]
+  expect heap.locate(high) is none and heap.locate(low) is not none
+  expect "{RegionFull { size: 5, room: 4 }}"
+    == "an original needs 5, but the room beside the other originals is 4"
+}
+
+test "discard frees a calculated block, and never an original" {
+  var heap = BlockHeap.new(2)
+  prices = heap.original(1)
+  sales = heap.define(1, 1, [prices])
+  _ = heap.steps([sales])
+  expect heap.discard(sales) and not heap.discard(sales) and not heap.discard(prices)
+  expect heap.steps([sales]) == ["1@0 = 0@1"]
+}
+
+test "a step that could never fit is explained" {
+  var heap = BlockHeap.new(10)
+  input = heap.define(5, 1, [heap.original(2)])
+  output = heap.define(4, 1, [input, input])
+  expect heap.explanation([heap.define(1, 1, [output])])
+    == "block 2 and its inputs need 9 together, but the room beside the originals is 8"
+  expect heap.explanation([input, output])
+    == "the requested blocks need 9 together, but the room beside the originals is 8"
+}
+
+test "two inputs that would push each other out forever are explained" {
+  var heap = BlockHeap.new(3)
+  left = heap.define(1, 1, [heap.define(2, 1, [])])
+  right = heap.define(1, 1, [heap.define(2, 1, [])])
+  expect heap.explanation([heap.define(1, 1, [left, right])])
+    == "block 3 needs 1, but the largest gap is 0 while these are held for unfinished steps: "
+      + "block 2 at 0..2, block 1 at 2..3"
+}
+
+data DiskFailed {}
+
+test "a calculation that fails leaves its block missing, and the earlier ones done" {
+  var heap = BlockHeap.new(2)
+  first = heap.define(1, 1, [])
+  second = heap.define(1, 1, [first])
+  expect heap.fetch([second], step => {
+    if step is :calculate(work) and work.output.block == second { fail DiskFailed {} }
+  }) fails DiskFailed {}
+
+  expect heap.steps([second]) == ["1@1 = 0@0"]
+}
+
+test "the largest sizes and costs don't overflow" {
+  var heap = BlockHeap.new(1 << 56)
+  blocks = List.filled_by(200, _ => heap.define(1 << 56, Int.max_value() / 200, []))
+  expect heap.fetch(blocks, _ => {}) fails :too_large(_)
+  for block in blocks {
+    expect heap.fetch([block], _ => {})[0].end() == 1 << 56
+  }
+}
