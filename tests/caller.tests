@@ -1,0 +1,120 @@
+// A caller that keeps its own books and its own memory, from the steps alone, and checks each step
+// against them. It sees only what a user of the package does.
+
+import random
+import remat { Allocation, Block, BlockHeap, Calculation, Placement }
+
+data Recipe { size: Int, inputs: List<Block>, is_original: Bool }
+
+type Caller {
+  heap: BlockHeap,
+  recipes: Map<Block, Recipe> = Map(),
+  // The block that owns each cell of memory.
+  cells: List<Block?>,
+  // The blocks that have been filled in, and haven't been dropped since.
+  filled: Map<Block, Placement> = Map(),
+  allocated: Placement? = none,
+}
+
+data Interrupted {}
+
+fn Caller.forget(edit self, placement: Placement) {
+  expect not @recipes[placement.block].is_original
+  expect @filled.swap_remove(placement.block) == placement
+  @cells[placement.offset..placement.offset + placement.size].fill(none)
+}
+
+fn Caller.allocate(edit self, allocation: Allocation) {
+  for victim in allocation.dropped { @forget(victim) }
+  place = allocation.placement
+  expect @allocated is none and not @filled.has(place.block)
+  expect place.size == @recipes[place.block].size
+  expect @cells[place.offset..place.offset + place.size].all(cell => cell is none)
+  @allocated = place
+}
+
+fn Caller.fill(edit self, place: Placement) {
+  expect @allocated.take() == place
+  @cells[place.offset..place.offset + place.size].fill(place.block)
+  @filled[place.block] = place
+}
+
+fn Caller.read(self, blocks: [Block], places: [Placement]) {
+  expect places.map(place => place.block) == blocks
+  for place in places {
+    expect @filled.get(place.block) == place
+    expect @cells[place.offset..place.offset + place.size].all(cell => cell == place.block)
+  }
+}
+
+fn Caller.calculate(edit self, work: Calculation) {
+  @read(@recipes[work.output.block].inputs, work.inputs)
+  @fill(work.output)
+}
+
+fn Caller.add_original(edit self, size: Int) {
+  room =
+    @cells.size - @recipes.values().sum(recipe => if recipe.is_original { recipe.size } else { 0 })
+  allocation = @heap.add_original(size) catch _ {
+    expect size > room
+    return
+  }
+
+  @recipes[allocation.placement.block] = Recipe { size, inputs: [], is_original: true }
+  @allocate(allocation)
+  @fill(allocation.placement)
+}
+
+// The caller gives up instead of performing step number `interrupt_at`.
+fn Caller.fetch(edit self, wanted: [Block], interrupt_at: Int) {
+  var heap = copy @heap, steps = List<remat.Step>()
+  places = heap.fetch(wanted, step => {
+    steps.push(step)
+    if step is :allocate(allocation) { @allocate(allocation) }
+    if steps.size > interrupt_at { fail Interrupted {} }
+    if step is :calculate(work) { @calculate(work) }
+  }) catch problem {
+    match problem {
+      Interrupted(_) => expect @heap.preview(wanted).starts_with(steps)
+      remat.Refusal(_) => expect steps.is_empty() and wanted.any(block => not @filled.has(block))
+    }
+
+    (@heap, @allocated) = (heap, none)
+    return
+  }
+
+  expect @heap.preview(wanted) == steps
+  @read(wanted, places)
+  @heap = heap
+}
+
+// Mostly recent blocks, which makes long chains, and perhaps the same one twice.
+fn Caller.pick(self, edit rng: random.Rng, count: Int) -> List<Block> {
+  blocks = @recipes.keys()
+  candidates = blocks.last_items(if rng.chance(0.7) { 5 } else { blocks.size })
+  List.filled_by(count, _ => rng.choice(candidates)).filter_map(block => block)
+}
+
+test "every step is safe to perform, whatever the caller does" (seed: u32) {
+  var rng = random.new(seed)
+  capacity = rng.below(50)
+  var caller = Caller { heap: BlockHeap.new(capacity, 200), cells: List.filled(capacity, none) }
+  for _ in 0..150 {
+    size = 1 + rng.below(6)
+    match rng.below(50) {
+      0 => caller.add_original(size)
+      1..=20 => {
+        inputs = caller.pick(edit rng, rng.below(4))
+        block = caller.heap.define(size, rng.below(9), inputs)
+        caller.recipes[block] = Recipe { size, inputs, is_original: false }
+      }
+      21..=23 => for block in caller.pick(edit rng, 1) {
+        if caller.heap.discard(block) { caller.forget(caller.filled[block]) }
+      }
+      24..=28 => caller.fetch(caller.pick(edit rng, 2), rng.below(8))
+      else => caller.fetch(caller.pick(edit rng, 1 + rng.below(3)), Int.max_value())
+    }
+
+    for block, _ in caller.recipes { expect caller.heap.locate(block) == caller.filled.get(block) }
+  }
+}
