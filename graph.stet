@@ -16,8 +16,10 @@ pub data Node {
   fixed_offset: Size?,
   // As the caller gave them.
   inputs: List<Block>,
-  // The inputs that can be dropped, each once.
+  // The inputs that can be dropped, each once, in the order that it's best to calculate them.
   dependencies: List<Block>,
+  // The most memory that's held at once to calculate it from the originals, if nothing is shared.
+  peak: i128,
 }
 
 // A block's inputs were all added before it, so there are no cycles.
@@ -36,7 +38,7 @@ pub fn Graph.new() -> Graph { Graph {} }
 
 pub fn Graph.add_original(edit self, offset: Size, size: Length) -> Block {
   block = Block(@nodes.size)
-  @nodes.push(Node { size, cost: 0, fixed_offset: offset, inputs: [], dependencies: [] })
+  @nodes.push(Node { size, cost: 0, fixed_offset: offset, inputs: [], dependencies: [], peak: 0 })
   block
 }
 
@@ -46,14 +48,23 @@ pub fn Graph.add_calculated(edit self, size: Length, cost: Cost, inputs: [Block]
   block = Block(@nodes.size)
   dependencies = @droppable(inputs)
   @total_cost = @total_cost.checked_add(cost) else fail CostOverflow {}
-  @nodes.push(Node { size, cost, fixed_offset: none, inputs, dependencies })
+
+  var peak: i128 = 0, held: i128 = 0
+  for input in dependencies {
+    peak = max(peak, held + @nodes[input].peak)
+    held += @nodes[input].size
+  }
+
+  peak = max(peak, held + size)
+  @nodes.push(Node { size, cost, fixed_offset: none, inputs, dependencies, peak })
   block
 }
 
-// Returns the blocks that aren't originals, each once.
+// Returns the blocks that aren't originals, each once. Those that need the most scratch space come
+// first, while the least is held, as in Sethi and Ullman's allocation of registers.
 pub fn Graph.droppable(self, blocks: [Block]) -> List<Block> {
   var found = blocks.filter(block => @nodes[block].fixed_offset is none)
-  found.sort()
+  found.sort_by(block => (@nodes[block].size - @nodes[block].peak, block))
   found.dedup()
   found
 }

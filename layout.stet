@@ -45,6 +45,21 @@ pub fn Layout.best_hole(self, size: Length) -> Size? {
   best
 }
 
+pub data Gap { offset: Size, size: Size }
+
+// Returns the holes that there would be if only some blocks were kept, in order.
+pub fn Layout.gaps_between(self, is_kept: fn(Block) -> Bool) -> List<Gap> {
+  var gaps = List<Gap>(), offset = 0
+  for resident in @residents {
+    if not is_kept(resident.block) { continue }
+    gaps.push(Gap { offset, size: resident.offset - offset })
+    offset = resident.end()
+  }
+
+  gaps.push(Gap { offset, size: @room - offset })
+  gaps
+}
+
 // Drops every block that overlaps a range, and returns where they were.
 pub fn Layout.clear(edit self, offset: Size, size: Size) -> List<Placement> {
   from = @residents.partition_point(resident => resident.end() <= offset)

@@ -10,33 +10,74 @@ import ./victims
 // Where a block goes, and the blocks that are dropped to make room for it.
 pub data Allocation { placement: Placement, dropped: List<Placement> }
 
+// Deciding whether any order fits is PSPACE-hard, so a few are tried, and the first that works is
+// the plan. Declared order suits a model that moves forward a month at a time, and depth-first
+// order suits a tree of totals. Starting over gets past blocks that are in each other's way.
+table Strategy          | in_declared_order: Bool | may_repeat: Bool | starts_over: Bool {
+  declared              | true                    | false            | false
+  depth_first           | false                   | false            | false
+  depth_first_repeating | false                   | true             | false
+  declared_afresh       | true                    | false            | true
+  depth_first_afresh    | false                   | true             | true
+}
+
 // Returns an allocation for each calculation, in order, that leaves the wanted blocks in memory.
+// If every strategy fails, the reason is the last one's.
 pub fn plan(graph: Graph, layout: Layout, wanted: [Block], max_repeats: Size) -> List<Allocation>
     fails Refusal {
   goals = graph.droppable(wanted)
   if goals.all(goal => layout.has(goal)) { return [] }
   check_fits_together(graph, layout.room, none, goals)
 
+  for strategy in Strategy.all[..Strategy.all.size - 1] {
+    return attempt(graph, layout, goals, strategy, max_repeats) catch why {
+      if why is :too_large(_) { fail why }
+      continue
+    }
+  }
+
+  attempt(graph, layout, goals, Strategy.all[Strategy.all.size - 1], max_repeats)
+}
+
+fn attempt(
+  graph: Graph,
+  layout: Layout,
+  goals: [Block],
+  strategy: Strategy,
+  max_repeats: Size,
+) -> List<Allocation> fails Refusal {
   var planner = Planner {
     graph,
     layout,
+    strategy,
     pricer: Pricer.new(graph),
     readers: SideTable.filled(graph.nodes, 0),
     holds: SideTable.filled(graph.nodes, 0),
-    max_repeats,
+    // Past this many repeats, it's less work to start over.
+    max_repeats: if strategy.starts_over {
+      max_repeats
+    } else {
+      min(max_repeats, graph.nodes.size)
+    },
   }
 
+  cleared = if strategy.starts_over { planner.drop_ancestors(goals) } else { List<Placement>() }
   missing = planner.expect_reads(goals)
   for block in missing {
     check_fits_together(graph, layout.room, block, graph.nodes[block].dependencies)
   }
 
-  planner.calculations_left = missing.size + max_repeats
+  planner.calculations_left = missing.size + planner.max_repeats
+  if strategy.in_declared_order {
+    for block in missing.sorted() { planner.restore(block) }
+  }
+
   for goal in goals {
     planner.restore(goal)
     planner.holds[goal] += 1
   }
 
+  planner.allocations[0].dropped.append(cleared)
   take planner.allocations
 }
 
@@ -50,6 +91,7 @@ fn check_fits_together(graph: Graph, room: Size, output: Block?, inputs: [Block]
 type Planner {
   graph: read Graph,
   layout: Layout,
+  strategy: Strategy,
   pricer: Pricer,
   // How many reads of each block are still to come. A missing block that has any will be
   // calculated, so it's counted among the readers of its own inputs.
@@ -64,6 +106,23 @@ type Planner {
 
 // A step that holds its first few dependencies, and is waiting for the rest.
 data Waiting { block: Block, held_count: Size = 0 }
+
+// After starting over, a block goes to the opposite end of the room from its inputs. The held
+// blocks of a tree then form two stacks, and all the other space is one gap between them.
+type Side = low | high
+
+// Drops the goals and all that they're calculated from, and returns where they were.
+fn Planner.drop_ancestors(edit self, goals: [Block]) -> List<Placement> {
+  var is_ancestor = SideTable<Block, Bool>.filled(@graph.nodes, false), dropped = List<Placement>()
+  for goal in goals { is_ancestor[goal] = true }
+  for block: Block, node in reverse @graph.nodes {
+    if not is_ancestor[block] { continue }
+    for input in node.dependencies { is_ancestor[input] = true }
+    if @layout.offset_of(block) is some(offset) { dropped.append(@layout.clear(offset, node.size)) }
+  }
+
+  dropped
+}
 
 // Counts one more read of each block. Returns the missing blocks that this adds to the work.
 fn Planner.expect_reads(edit self, blocks: [Block]) -> List<Block> {
@@ -98,16 +157,16 @@ fn Planner.restore(edit self, goal: Block) fails Refusal {
       }
 
       @calculations_left -= 1
-      @calculate(step.block)
+      @calculate(step.block, if stack.size % 2 == 1 { :low } else { :high })
       _ = stack.pop()
     }
   }
 }
 
 // Places a block whose inputs are all held, and then lets go of them.
-fn Planner.calculate(edit self, block: Block) fails Refusal {
+fn Planner.calculate(edit self, block: Block, side: Side) fails Refusal {
   size = @graph.nodes[block].size
-  offset = @find_place(size) else fail :no_gap(@describe_gaps(block))
+  offset = @find_place(size, side) else fail :no_gap(@describe_gaps(block))
   placement = Placement { block, offset, size }
   dropped = @layout.clear(offset, size)
   @layout.insert(placement)
@@ -125,24 +184,34 @@ fn Planner.calculate(edit self, block: Block) fails Refusal {
   @allocations.push(Allocation { placement, dropped })
 }
 
-fn Planner.find_place(edit self, size: Length) -> Size? {
-  if @layout.best_hole(size) is some(offset) { return offset }
+// A block that has reads to come is sure to be calculated again if it's dropped, so it's spared if
+// possible.
+fn Planner.find_place(edit self, size: Length, side: Side) -> Size? {
+  harmless = if @strategy.starts_over {
+    @outermost_place(size, side)
+  } else {
+    @layout.best_hole(size)
+      else victims.cheapest_place(@graph, @layout, edit @pricer, size, block => @readers[block] > 0)
+  }
 
-  // A block that has reads to come is sure to be calculated again if it's dropped, so it's spared
-  // if possible.
-  window = victims.cheapest_window(@graph, @layout, edit @pricer, size, b => @readers[b] > 0)
-    else try victims.cheapest_window(@graph, @layout, edit @pricer, size, b => @holds[b] > 0)
-  @layout.hole_start(window.from)
+  if harmless is not none or not @strategy.may_repeat { return harmless }
+  victims.cheapest_place(@graph, @layout, edit @pricer, size, block => @holds[block] > 0)
+}
+
+fn Planner.outermost_place(self, size: Length, side: Side) -> Size? {
+  gaps = @layout.gaps_between(block => @readers[block] > 0).filter(gap => gap.size >= size)
+  match side {
+    :low => gaps.first()?.offset
+    :high => gaps.last().map(gap => gap.offset + gap.size - size)
+  }
 }
 
 fn Planner.describe_gaps(self, block: Block) -> NoGap {
-  held = @layout.residents.filter(resident => @holds[resident.block] > 0)
-  var largest_gap = 0, gap_start = 0
-  for placement in held {
-    largest_gap = max(largest_gap, placement.offset - gap_start)
-    gap_start = placement.end()
+  gap_sizes = @layout.gaps_between(other => @holds[other] > 0).map(gap => gap.size)
+  NoGap {
+    block,
+    size: @graph.nodes[block].size,
+    largest_gap: gap_sizes.max() else panic("there's a gap at the end, even if it's empty"),
+    held: @layout.residents.filter(resident => @holds[resident.block] > 0),
   }
-
-  largest_gap = max(largest_gap, @layout.room - gap_start)
-  NoGap { block, size: @graph.nodes[block].size, largest_gap, held }
 }

@@ -4,10 +4,22 @@ import ./graph { Block, Graph, Length }
 import ./layout { Layout }
 import ./pricing { Pricer, Window, lane_count }
 
+// Returns the offset at which a new block would overlap just the cheapest window's blocks.
+pub fn cheapest_place(
+  graph: Graph,
+  layout: Layout,
+  edit pricer: Pricer,
+  size: Length,
+  is_kept: fn(Block) -> Bool,
+) -> Size? {
+  window = try cheapest_window(graph, layout, edit pricer, size, is_kept)
+  layout.hole_start(window.from)
+}
+
 // Returns the cheapest run of residents that makes room for `size`, along with the holes between
 // and beside them. It has no block that `is_kept`, and none that it could do without. If several
 // tie, it's the lowest. No hole may fit by itself.
-pub fn cheapest_window(
+fn cheapest_window(
   graph: Graph,
   layout: Layout,
   edit pricer: Pricer,

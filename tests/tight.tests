@@ -1,0 +1,124 @@
+// Work that fits in a tight region has to be done, and work that doesn't has to stop.
+
+import random
+import remat { Block, BlockHeap }
+
+fn calculation_count(edit heap: BlockHeap, wanted: Block) -> Int {
+  var count = 0
+  _ = heap.fetch([wanted], step => if step is :calculate(_) { count += 1 })
+  count
+}
+
+// Returns the last month's lines. Each line reads every line of the month before.
+fn add_months(edit heap: BlockHeap, months: Size, lines: Size) -> List<Block> {
+  var previous = List<Block>()
+  for _ in 0..months {
+    previous = List.filled_by(lines, _ => heap.define(1, 1, previous))
+  }
+
+  previous
+}
+
+test "a long history is calculated once, in the room for two of its months" {
+  var heap = BlockHeap.new(8)
+  last_month = add_months(edit heap, 200, 4)
+  expect calculation_count(edit heap, last_month[0]) == 199 * 4 + 1
+}
+
+test "a tree that's declared a level at a time is calculated once, in the room for one path" {
+  var heap = BlockHeap.new(10)
+  var level = List.filled_by(256, _ => heap.define(1, 1, []))
+  while level.size > 1 { level = level.chunks(2).map(pair => heap.define(1, 1, pair)) }
+  expect calculation_count(edit heap, level[0]) == 511
+}
+
+test "an input in the middle of the region is calculated again at its edge" {
+  var heap = BlockHeap.new(12)
+  first = heap.define(4, 1, [])
+  input = heap.define(2, 1, [first])
+  _ = heap.fetch([input], _ => {})
+  expect heap.locate(input)?.offset == 4
+  expect calculation_count(edit heap, heap.define(10, 1, [input])) == 3
+}
+
+data Subtree { root: Block, size: Int, least_room: Int }
+
+// The least room for a step, over every order of its inputs.
+fn least_room(inputs: [Subtree], size: Int) -> Int {
+  rooms = List.filled_by(inputs.size, at => {
+    rest = inputs[..at] + inputs[at + 1..]
+    max(inputs[at].least_room, inputs[at].size + least_room(rest, size))
+  })
+
+  rooms.min() else size
+}
+
+fn random_tree(edit heap: BlockHeap, edit rng: random.Rng, depth: Int) -> Subtree {
+  input_count = if depth == 0 { 0 } else { rng.below(4) }
+  inputs = List.filled_by(input_count, _ => random_tree(edit heap, edit rng, depth - 1))
+  size = 1 + rng.below(20)
+  root = heap.define(size, rng.below(9), inputs.map(input => input.root))
+  Subtree { root, size, least_room: least_room(inputs, size) }
+}
+
+test "a tree needs no spare room, whatever was fetched before" (seed: u32) {
+  var heap = BlockHeap.new(1000), rng = random.new(seed)
+  tree = random_tree(edit heap, edit rng, 5)
+  _ = heap.add_original(1000 - tree.least_room)
+  for _ in 0..rng.below(10) {
+    _ = heap.fetch([Block(rng.below(Int(tree.root) + 1))], _ => {})
+  }
+
+  expect heap.fetch([tree.root], _ => {}) succeeds
+}
+
+test "a request succeeds if all that it's calculated from fits at once" (seed: u32) {
+  var heap = BlockHeap.new(1000), rng = random.new(seed), blocks = List<Block>(), total = 0
+  for _ in 0..8 {
+    size = 1 + rng.below(20)
+    blocks.push(heap.define(size, rng.below(9), rng.sample(blocks, rng.below(blocks.size + 1))))
+    total += size
+  }
+
+  _ = heap.add_original(1000 - total)
+  for _ in 0..10 {
+    clutter = heap.define(1 + rng.below(total), rng.below(9), [])
+    expect heap.fetch([clutter], _ => {}) succeeds
+    expect heap.fetch(rng.sample(blocks, 3), _ => {}) succeeds
+  }
+}
+
+// A large result has two summaries, and working out either one pushes the result out of memory.
+fn add_one_repeat(edit heap: BlockHeap) -> Block {
+  large = heap.define(100, 1, [])
+  summaries = List.filled_by(2, _ => {
+    heap.define(1, 1, [heap.define(100, 1, [heap.define(100, 1, [large])])])
+  })
+
+  heap.define(1, 1, summaries)
+}
+
+test "a calculation is repeated if it has to be, and the limit allows it" {
+  var heap = BlockHeap.new(250, max_repeats: 1), strict = BlockHeap.new(250, max_repeats: 0)
+  expect calculation_count(edit heap, add_one_repeat(edit heap)) == 9
+  report = add_one_repeat(edit strict)
+  expect strict.fetch([report], _ => {}) fails :too_much_work(_)
+}
+
+// One path through the months fits, but one whole month doesn't.
+test "work that grows exponentially is stopped and explained" {
+  var heap = BlockHeap.new(45, max_repeats: 500), rng = random.new(1)
+  var month = List.filled_by(100, _ => heap.define(1, 1, []))
+  for _ in 0..40 {
+    month = List.filled_by(100, _ => heap.define(1, 1, rng.sample(month, 2)))
+  }
+
+  _ = heap.preview([month[0]]) catch why {
+    expect "{why}"
+      == "no plan was found that repeats at most 500 calculations: "
+        + "use a larger region, or raise max_repeats"
+    return
+  }
+
+  panic("the request should be refused")
+}
