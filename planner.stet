@@ -10,6 +10,9 @@ import ./victims
 // Where a block goes, and the blocks that are dropped to make room for it.
 pub data Allocation { placement: Placement, dropped: List<Placement> }
 
+// The pricer is the one to use once all of the allocations have been carried out.
+pub data Plan { allocations: List<Allocation>, pricer: Pricer }
+
 // Deciding whether any order fits is PSPACE-hard, so a few are tried, and the first that works is
 // the plan. Declared order suits a model that moves forward a month at a time, and depth-first
 // order suits a tree of totals. Starting over gets past blocks that are in each other's way.
@@ -23,34 +26,39 @@ table Strategy          | in_declared_order: Bool | may_repeat: Bool | starts_ov
 
 // Returns an allocation for each calculation, in order, that leaves the wanted blocks in memory.
 // If every strategy fails, the reason is the last one's.
-pub fn plan(graph: Graph, layout: Layout, wanted: [Block], max_repeats: Size) -> List<Allocation>
-    fails Refusal {
+pub fn plan(
+  graph: Graph,
+  layout: Layout,
+  pricer: Pricer,
+  wanted: [Block],
+  max_repeats: Size,
+) -> Plan fails Refusal {
   goals = graph.droppable(wanted)
-  if goals.all(goal => layout.has(goal)) { return [] }
   check_fits_together(graph, layout.room, none, goals)
 
   for strategy in Strategy.all[..Strategy.all.size - 1] {
-    return attempt(graph, layout, goals, strategy, max_repeats) catch why {
+    return attempt(graph, layout, pricer, goals, strategy, max_repeats) catch why {
       if why is :too_large(_) { fail why }
       continue
     }
   }
 
-  attempt(graph, layout, goals, Strategy.all[Strategy.all.size - 1], max_repeats)
+  attempt(graph, layout, pricer, goals, Strategy.all[Strategy.all.size - 1], max_repeats)
 }
 
 fn attempt(
   graph: Graph,
   layout: Layout,
+  pricer: Pricer,
   goals: [Block],
   strategy: Strategy,
   max_repeats: Size,
-) -> List<Allocation> fails Refusal {
+) -> Plan fails Refusal {
   var planner = Planner {
     graph,
     layout,
     strategy,
-    pricer: Pricer.new(graph),
+    pricer,
     readers: SideTable.filled(graph.nodes, 0),
     holds: SideTable.filled(graph.nodes, 0),
     // Past this many repeats, it's less work to start over.
@@ -61,6 +69,7 @@ fn attempt(
     },
   }
 
+  planner.pricer.cover(graph)
   cleared = if strategy.starts_over { planner.drop_ancestors(goals) } else { List<Placement>() }
   missing = planner.expect_reads(goals)
   for block in missing {
@@ -77,8 +86,8 @@ fn attempt(
     planner.holds[goal] += 1
   }
 
-  planner.allocations[0].dropped.append(cleared)
-  take planner.allocations
+  if not cleared.is_empty() { planner.allocations[0].dropped.append(cleared) }
+  Plan { allocations: take planner.allocations, pricer: take planner.pricer }
 }
 
 fn check_fits_together(graph: Graph, room: Size, output: Block?, inputs: [Block]) fails Refusal {
@@ -170,6 +179,7 @@ fn Planner.calculate(edit self, block: Block, side: Side) fails Refusal {
   placement = Placement { block, offset, size }
   dropped = @layout.clear(offset, size)
   @layout.insert(placement)
+  @pricer.note_calculated(@graph, block)
 
   for input in @graph.nodes[block].dependencies {
     @holds[input] -= 1

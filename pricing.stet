@@ -4,6 +4,10 @@
 // windows can lead to the same long history of dropped blocks, so up to 64 are priced in one walk
 // of the graph. Each has a lane, which is one bit of a mask that's passed from a block to its
 // inputs.
+//
+// Once a model is much larger than its region, nearly every window has a long history, and walking
+// them all for each allocation would be slow. So a pricer remembers a floor under the cost of each
+// block's dropped inputs, which rules most windows out with no walk.
 
 import ./graph { Block, Cost, Graph }
 import ./layout { Layout }
@@ -13,39 +17,66 @@ pub const lane_count = 64
 // The residents from..to of a layout, and what it costs to calculate them again.
 pub data Window { from: Size, to: Size, cost: Cost }
 
-// Scratch space, which is all zeros between calls.
 pub type Pricer {
-  // The windows that need each dropped block.
-  lanes: SideTable<Block, u64>,
-  // A bit for each block that the walk has reached, and has yet to visit.
-  reached: List<u64>,
+  // Each block's floor when it was last measured, plus the credit at that time.
+  floors: SideTable<Block, i128> = SideTable.new(),
+  // The most that any floor could have fallen by, since the pricer was made.
+  credit: i128 = 0,
+  // Whether a walk has counted a dropped block since it was last calculated.
+  is_counted: SideTable<Block, Bool> = SideTable.new(),
+  // During a walk, the windows that need each dropped block. It's all zeros between walks.
+  lanes: SideTable<Block, u64> = SideTable.new(),
+  // During a walk, a bit for each block that it has reached and has yet to visit.
+  reached: List<u64> = [],
 }
 
-pub fn Pricer.new(graph: Graph) -> Pricer {
-  Pricer {
-    lanes: SideTable.filled(graph.nodes, 0),
-    reached: List.filled(graph.nodes.size.ceil_div(64), 0),
+// A new pricer remembers nothing, which is true of any layout.
+pub fn Pricer.new() -> Pricer { Pricer {} }
+
+// This has to be called before the pricer is used with blocks that are new to it.
+pub fn Pricer.cover(edit self, graph: Graph) {
+  @floors.items.grow_to(graph.nodes.size, 0)
+  @is_counted.items.grow_to(graph.nodes.size, false)
+  @lanes.items.grow_to(graph.nodes.size, 0)
+  @reached.grow_to(graph.nodes.size.ceil_div(64), 0)
+}
+
+// A block's dropped inputs cost at least this much.
+pub fn Pricer.floor(self, block: Block) -> Cost { Int(max(@floors[block] - @credit, 0)) }
+
+// This has to be called for every calculation. The block's inputs are all in memory by then, so it
+// takes no more than its own cost off any floor. Drops can only raise a price, so they don't
+// matter.
+pub fn Pricer.note_calculated(edit self, graph: Graph, block: Block) {
+  if replace(edit @is_counted[block], false) { @credit += graph.nodes[block].cost }
+}
+
+// Brings the floors of some residents up to date, as far as `cutoff`. Their positions have to rise.
+pub fn Pricer.measure(edit self, graph: Graph, layout: Layout, positions: [Size], cutoff: Cost) {
+  for chunk in positions.chunks(lane_count) {
+    var singles = chunk.map(at => Window { from: at, to: at + 1, cost: 0 })
+    @add_dropped_inputs(graph, layout, edit singles, cutoff)
+    for single in singles {
+      @floors[layout.residents[single.from].block] = @credit + single.cost
+    }
   }
 }
 
-// Adds the cost of its dropped inputs to each window's own cost. The windows have to be in order,
-// at both ends. Work on a window stops once it's known to cost more than `limit` or than another
-// window. Its cost is then too low, but still more than that.
+// Adds the cost of its dropped inputs to each window's cost. The windows have to rise, at both
+// ends. Work on one stops once it's above `cutoff`, so such a cost may be too low.
 pub fn Pricer.add_dropped_inputs(
   edit self,
   graph: Graph,
   layout: Layout,
   edit windows: [Window],
-  limit: Cost,
+  cutoff: Cost,
 ) {
   require 1 <= windows.size <= lane_count
 
-  var live = @reach_from_windows(graph, layout, windows), bound = limit
-  for lane, window in windows {
-    if (live & bit(lane)) == 0 { bound = min(bound, window.cost) }
-  }
+  @reach_from_windows(graph, layout, windows)
 
   // Inputs come before their readers, so on the way down a block's mask is complete at its visit.
+  var live = u64.max_value()
   for word in reverse 0..@reached.size {
     while @reached[word] != 0 {
       highest = @reached[word].bit_width() - 1
@@ -53,15 +84,16 @@ pub fn Pricer.add_dropped_inputs(
       block = Block(word * 64 + highest)
       lanes = replace(edit @lanes[block], 0) & live
       if lanes == 0 { continue }
-      live ^= charge(edit windows, lanes, graph.nodes[block].cost, bound)
-      _ = @reach_inputs(graph, layout, block, lanes)
+      @is_counted[block] = true
+      live ^= charge(edit windows, lanes, graph.nodes[block].cost, cutoff)
+      @reach_inputs(graph, layout, block, lanes)
     }
   }
 }
 
-// Starts the walk from each window's blocks. Returns the lanes that have any dropped input.
-fn Pricer.reach_from_windows(edit self, graph: Graph, layout: Layout, windows: [Window]) -> u64 {
-  var covering: u64 = 0, found: u64 = 0, opened = 0, closed = 0
+// Starts the walk from each window's blocks.
+fn Pricer.reach_from_windows(edit self, graph: Graph, layout: Layout, windows: [Window]) {
+  var covering: u64 = 0, opened = 0, closed = 0
   for at in windows[0].from..windows[windows.size - 1].to {
     if opened < windows.size and windows[opened].from == at {
       covering ^= bit(opened)
@@ -73,35 +105,29 @@ fn Pricer.reach_from_windows(edit self, graph: Graph, layout: Layout, windows: [
       closed += 1
     }
 
-    if covering != 0 and @reach_inputs(graph, layout, layout.residents[at].block, covering) {
-      found |= covering
+    if covering != 0 {
+      @reach_inputs(graph, layout, layout.residents[at].block, covering)
     }
   }
-
-  found
 }
 
-// Passes lanes on to a block's dropped inputs, and says whether it has any.
-fn Pricer.reach_inputs(edit self, graph: Graph, layout: Layout, block: Block, lanes: u64) -> Bool {
-  var has_dropped_input = false
+// Passes lanes on to a block's dropped inputs.
+fn Pricer.reach_inputs(edit self, graph: Graph, layout: Layout, block: Block, lanes: u64) {
   for input in graph.nodes[block].dependencies {
     if layout.has(input) { continue }
     @lanes[input] |= lanes
     @reached[Int(input) / 64] |= bit(Int(input) % 64)
-    has_dropped_input = true
   }
-
-  has_dropped_input
 }
 
-// Adds a cost to some of the windows, and returns the lanes of those that then exceed the bound.
-fn charge(edit windows: [Window], lanes: u64, cost: Cost, bound: Cost) -> u64 {
+// Adds a cost to some of the windows, and returns the lanes of those that then exceed the cutoff.
+fn charge(edit windows: [Window], lanes: u64, cost: Cost, cutoff: Cost) -> u64 {
   var left = lanes, exceeded: u64 = 0
   while left != 0 {
     lane = left.trailing_zeros()
     left &= left - 1
     windows[lane].cost += cost
-    if windows[lane].cost > bound { exceeded |= bit(lane) }
+    if windows[lane].cost > cutoff { exceeded |= bit(lane) }
   }
 
   exceeded

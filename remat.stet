@@ -8,6 +8,7 @@ pub module
 import ./graph as graphs { Graph }
 import ./layout as layouts { Layout }
 import ./planner
+import ./pricing { Pricer }
 import ./refusal
 
 // Names a block in the heap that it came from. `Int(block)` is its number, which counts from 0 in
@@ -38,7 +39,13 @@ RegionFull is Shown {
   }
 }
 
-pub type BlockHeap { graph: Graph, layout: Layout, pub readonly capacity: Size, max_repeats: Size }
+pub type BlockHeap {
+  graph: Graph,
+  layout: Layout,
+  pricer: Pricer = Pricer.new(),
+  pub readonly capacity: Size,
+  max_repeats: Size,
+}
 
 // Makes a heap for the offsets 0..capacity. In a tight region, a request may have to drop blocks
 // that it will read, and calculate them again. That can grow exponentially, so a request is refused
@@ -75,16 +82,23 @@ pub fn BlockHeap.locate(self, block: Block) -> Placement? { find(@graph, @layout
 // changes. If `perform` fails, the steps before that one stay done, and its block stays missing.
 pub fn BlockHeap.fetch<E>(edit self, wanted: [Block], perform: fn(Step) fails E) -> List<Placement>
     fails Refusal | E {
-  allocations = planner.plan(@graph, @layout, wanted, @max_repeats)
-  carry_out(@graph, edit @layout, allocations, perform)
+  if wanted.any(block => @locate(block) is none) {
+    plan = planner.plan(@graph, @layout, @pricer, wanted, @max_repeats)
+
+    // If `perform` fails partway, neither the old pricer's floors nor the plan's can be trusted.
+    @pricer = Pricer.new()
+    carry_out(@graph, edit @layout, plan.allocations, perform)
+    @pricer = take plan.pricer
+  }
+
   find_all(@graph, @layout, wanted)
 }
 
 // Returns the steps that `fetch` would give now, and changes nothing.
 pub fn BlockHeap.preview(self, wanted: [Block]) -> List<Step> fails Refusal {
-  allocations = planner.plan(@graph, @layout, wanted, @max_repeats)
+  plan = planner.plan(@graph, @layout, @pricer, wanted, @max_repeats)
   var layout = copy @layout, steps = List<Step>()
-  carry_out(@graph, edit layout, allocations, step => steps.push(step))
+  carry_out(@graph, edit layout, plan.allocations, step => steps.push(step))
   steps
 }
 

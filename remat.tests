@@ -1,3 +1,5 @@
+import random
+
 fn BlockHeap.original(edit self, size: Length) -> Block { @add_original(size).placement.block }
 
 fn shown(placement: Placement) -> Text { "{Int(placement.block)}@{placement.offset}" }
@@ -111,5 +113,19 @@ test "the largest sizes and costs don't overflow" {
   expect heap.fetch(blocks, _ => {}) fails :too_large(_)
   for block in blocks {
     expect heap.fetch([block], _ => {})[0].end() == 1 << 56
+  }
+}
+
+test "remembered prices never change a plan, even after an interrupted one" (seed: u32) {
+  var heap = BlockHeap.new(12), rng = random.new(seed), blocks = List<Block>()
+  for _ in 0..40 {
+    inputs = rng.sample(blocks.last_items(4), min(rng.below(3), blocks.size))
+    blocks.push(heap.define(1, rng.below(50), inputs))
+  }
+
+  for _ in 0..60 {
+    wanted = rng.sample(blocks, 1)
+    expect heap.preview(wanted) == BlockHeap { ..heap, pricer: Pricer.new() }.preview(wanted)
+    _ = heap.fetch(wanted, _ => if rng.chance(0.1) { fail DiskFailed {} }) catch _ { continue }
   }
 }

@@ -1,6 +1,6 @@
 // Chooses the adjacent blocks to drop when no hole fits.
 
-import ./graph { Block, Graph, Length }
+import ./graph { Block, Cost, Graph, Length }
 import ./layout { Layout }
 import ./pricing { Pricer, Window, lane_count }
 
@@ -26,7 +26,48 @@ fn cheapest_window(
   size: Length,
   is_kept: fn(Block) -> Bool,
 ) -> Window? {
-  var best: Window? = none, batch = List<Window>(), from = 0, own_cost = 0
+  var candidates = Heap.of(slide(graph, layout, pricer, size, is_kept), is_more_promising)
+  var best: Window? = none, batch_size = 1, is_measured = List.filled(layout.residents.size, false)
+  loop {
+    var batch = take_batch(edit candidates, batch_size, best)
+    if batch.is_empty() { return best }
+
+    // Pricing goes well past the best so far, so that the floors will last for many searches.
+    cutoff = best.map(window => window.cost.saturating_mul(4)) else Int.max_value()
+    pricer.measure(graph, layout, newly_covered(batch, edit is_measured), cutoff)
+    pricer.add_dropped_inputs(graph, layout, edit batch, cutoff)
+    for window in batch {
+      if beats(window.cost, window.from, best) { best = window }
+    }
+
+    batch_size = min(batch_size * 8, lane_count)
+  }
+}
+
+// A window whose cost is only its blocks' own so far, and a floor under its full cost.
+data Candidate { window: Window, floor: Cost }
+
+fn is_more_promising(a: Candidate, b: Candidate) -> Bool {
+  (a.floor, a.window.from) < (b.floor, b.window.from)
+}
+
+fn beats(cost: Cost, from: Size, best: Window?) -> Bool {
+  rival = best else return true
+  (cost, from) < (rival.cost, rival.from)
+}
+
+// Lists the windows that are large enough, and wouldn't be without their first or last block.
+fn slide(
+  graph: Graph,
+  layout: Layout,
+  pricer: Pricer,
+  size: Length,
+  is_kept: fn(Block) -> Bool,
+) -> List<Candidate> {
+  var candidates = List<Candidate>(), from = 0, own_cost = 0
+
+  // The window's residents that have a higher floor than all those after them, with those floors.
+  var peaks = Deque<(Size, Cost)>()
   for last, resident in layout.residents {
     to = last + 1
     if is_kept(resident.block) {
@@ -40,17 +81,19 @@ fn cheapest_window(
       from += 1
     }
 
-    // Dropped inputs only add to a window's cost, so most windows never need to be priced.
-    if best is some(rival) and rival.cost <= own_cost { continue }
+    floor = pricer.floor(resident.block)
+    while peaks.last() is some(peak) and peak.1 <= floor { _ = peaks.pop_back() }
+    peaks.push_back((last, floor))
+    while peaks[0].0 < from { _ = peaks.pop_front() }
+
+    // The blocks may share dropped inputs, so only the highest of their floors counts.
     if span(layout, from, last) < size <= span(layout, from, to) {
-      batch.push(Window { from, to, cost: own_cost })
-      if batch.size == lane_count {
-        best = cheapest_of(graph, layout, edit pricer, edit batch, best)
-      }
+      window = Window { from, to, cost: own_cost }
+      candidates.push(Candidate { window, floor: own_cost + peaks[0].1 })
     }
   }
 
-  cheapest_of(graph, layout, edit pricer, edit batch, best)
+  candidates
 }
 
 // The size of the hole that dropping the residents from..to would leave.
@@ -58,23 +101,28 @@ fn span(layout: Layout, from: Size, to: Size) -> Int {
   layout.hole_end(to) - layout.hole_start(from)
 }
 
-// Prices and empties a batch, and returns its first cheapest window if that beats the best so far.
-fn cheapest_of(
-  graph: Graph,
-  layout: Layout,
-  edit pricer: Pricer,
-  edit batch: List<Window>,
-  best_so_far: Window?,
-) -> Window? {
-  if batch.is_empty() { return best_so_far }
-  pricer.add_dropped_inputs(graph, layout, edit batch, best_so_far?.cost else Int.max_value())
-
-  var best = best_so_far
-  for window in batch {
-    if best is some(rival) and rival.cost <= window.cost { continue }
-    best = window
+// Takes the most promising windows that could still beat the best, and returns them in order.
+fn take_batch(edit candidates: Heap<Candidate>, most: Size, best: Window?) -> List<Window> {
+  var batch = List<Window>()
+  while batch.size < most and candidates.pop(is_more_promising) is some(next) {
+    if not beats(next.floor, next.window.from, best) { break }
+    batch.push(next.window)
   }
 
-  batch.clear()
-  best
+  batch.sort_by(window => window.from)
+  batch
+}
+
+// Marks the residents that some windows cover, and returns the positions that weren't marked yet.
+fn newly_covered(windows: [Window], edit is_marked: [Bool]) -> List<Size> {
+  var positions = List<Size>(), done = 0
+  for window in windows {
+    for at in max(done, window.from)..window.to {
+      if not replace(edit is_marked[at], true) { positions.push(at) }
+    }
+
+    done = window.to
+  }
+
+  positions
 }

@@ -16,7 +16,8 @@ fn Scene.resident(edit self, offset: Size, size: Length, cost: Int, inputs: [Blo
 }
 
 fn Scene.choice(self, size: Length) -> Window? {
-  var pricer = Pricer.new(@graph)
+  var pricer = Pricer.new()
+  pricer.cover(@graph)
   cheapest_window(@graph, @layout, edit pricer, size, block => @kept.has(block))
 }
 
@@ -112,7 +113,8 @@ fn random_scene(edit rng: random.Rng, block_count: Size) -> Scene {
 test "the window is as cheap as any place that the block could go" (seed: u32) {
   var rng = random.new(seed)
   scene = random_scene(edit rng, each(3, 12, 400))
-  var pricer = Pricer.new(scene.graph)
+  var pricer = Pricer.new()
+  pricer.cover(scene.graph)
   for size in [1, 2, 3, 5, 8, 30] {
     if scene.layout.best_hole(size) is not none { continue }
     found = cheapest_window(scene.graph, scene.layout, edit pricer, size, b => scene.kept.has(b))
