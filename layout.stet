@@ -15,13 +15,25 @@ pub type Layout {
   // The offset of each block that's among the residents.
   offsets: SideTable<Block, Size?> = SideTable.new(),
 }
+  claim every resident in @residents { resident.offset + resident.size <= @room }
+  claim every j in 0..@residents.size {
+    every i in 0..j {
+      @residents[i].offset + @residents[i].size <= @residents[j].offset
+    }
+  }
 
 pub fn Layout.new(room: Size) -> Layout { Layout { room } }
 
 // Makes the next block known. It isn't in memory yet.
 pub fn Layout.add_block(edit self) { @offsets.push(none) }
 
-pub fn Layout.offset_of(self, block: Block) -> Size? { @offsets[block] }
+pub fn Layout.locate(self, block: Block) -> Placement? {
+  claim if result is some(placement) { placement.block == block and @residents.has(placement) }
+
+  placement = @residents[@count_below(try @offsets[block])]
+  if placement.block != block { panic("a block's offset leads to its own placement") }
+  placement
+}
 
 pub fn Layout.has(self, block: Block) -> Bool { @offsets[block] is not none }
 

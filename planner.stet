@@ -127,7 +127,7 @@ fn Planner.drop_ancestors(edit self, goals: [Block]) -> List<Placement> {
   for block: Block, node in reverse @graph.nodes {
     if not is_ancestor[block] { continue }
     for input in node.dependencies { is_ancestor[input] = true }
-    if @layout.offset_of(block) is some(offset) { dropped.append(@layout.clear(offset, node.size)) }
+    if @layout.locate(block) is some(at) { dropped.append(@layout.clear(at.offset, at.size)) }
   }
 
   dropped
@@ -178,7 +178,7 @@ fn Planner.calculate(edit self, block: Block, side: Side) fails Refusal {
   offset = @find_place(size, side) else fail :no_gap(@describe_gaps(block))
   placement = Placement { block, offset, size }
   dropped = @layout.clear(offset, size)
-  @layout.insert(placement)
+  @layout.insert(placement)  // allow(slow-guard): its check is only a binary search.
   @pricer.note_calculated(@graph, block)
 
   for input in @graph.nodes[block].dependencies {

@@ -46,6 +46,31 @@ pub type BlockHeap {
   pub readonly capacity: Size,
   max_repeats: Size,
 }
+  claim @layout.room <= @capacity
+
+  // The originals lie above the room, each below the ones that were added before it.
+  claim every node in @graph.nodes {
+    if node.fixed_offset is some(offset) {
+      @layout.room <= offset and offset + node.size <= @capacity
+    }
+  }
+
+  claim every j, later in @graph.nodes {
+    every i in 0..j {
+      if @graph.nodes[i].fixed_offset is some(above) and later.fixed_offset is some(below) {
+        below + later.size <= above
+      }
+    }
+  }
+
+  // An original is never dropped or moved.
+  claim every pub method {
+    every block: Block {
+      if (old self).is_original(block) {
+        @is_original(block) and @locate(block) == (old self).locate(block)
+      }
+    }
+  }
 
 // Makes a heap for the offsets 0..capacity. In a tight region, a request may have to drop blocks
 // that it will read, and calculate them again. That can grow exponentially, so a request is refused
@@ -57,6 +82,12 @@ pub fn BlockHeap.new(capacity: Size, max_repeats: Size = 100_000) -> BlockHeap {
 // Sets memory aside for good, for an input that can't be calculated. The caller then fills it.
 // Originals are packed at the end of the region, and any calculated blocks there are dropped.
 pub fn BlockHeap.add_original(edit self, size: Length) -> Allocation fails RegionFull {
+  claim fails == (size > old @layout.room)
+  claim if succeeds { @locate(result.placement.block) == result.placement }
+  claim if succeeds {
+    result.placement.size == size and @is_original(result.placement.block)
+  }
+
   if size > @layout.room { fail RegionFull { size, room: @layout.room } }
   dropped = @layout.shrink(size)
   block = @graph.add_original(@layout.room, size)
@@ -74,6 +105,10 @@ pub fn BlockHeap.define(edit self, size: Length, cost: Cost, inputs: [Block]) ->
 
 // Returns where a block is, or none if it's missing.
 pub fn BlockHeap.locate(self, block: Block) -> Placement? { find(@graph, @layout, block) }
+
+spec fn BlockHeap.is_original(self, block: Block) -> Bool {
+  Int(block) < @graph.nodes.size and @graph.nodes[block].fixed_offset is not none
+}
 
 // Makes the wanted blocks available together, and returns where they are. Those places hold until
 // the heap is next changed.
@@ -105,8 +140,8 @@ pub fn BlockHeap.preview(self, wanted: [Block]) -> List<Step> fails Refusal {
 // Frees a calculated block now, and says whether it did. It can still be fetched again. An original
 // is never freed.
 pub fn BlockHeap.discard(edit self, block: Block) -> Bool {
-  offset = @layout.offset_of(block) else return false
-  _ = @layout.clear(offset, @graph.nodes[block].size)
+  placement = @layout.locate(block) else return false
+  _ = @layout.clear(placement.offset, placement.size)
   true
 }
 
@@ -132,7 +167,8 @@ fn carry_out<E>(
 
 fn find(graph: Graph, layout: Layout, block: Block) -> Placement? {
   node = graph.nodes[block]
-  Placement { block, offset: node.fixed_offset else try layout.offset_of(block), size: node.size }
+  offset = node.fixed_offset else return layout.locate(block)
+  Placement { block, offset, size: node.size }
 }
 
 fn find_all(graph: Graph, layout: Layout, blocks: [Block]) -> List<Placement> {
