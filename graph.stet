@@ -24,6 +24,9 @@ pub data Node {
 
 // A block's inputs were all added before it, so there are no cycles.
 pub type Graph { pub readonly nodes: List<Node> = [], total_cost: Cost = 0 }
+  claim every i, node in @nodes {
+    every input in node.dependencies { Int(input) < i }
+  }
 
 // The costs of all the blocks have to add up to an Int, so that any part of them does too.
 pub data CostOverflow {}

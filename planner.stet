@@ -114,7 +114,12 @@ type Planner {
 }
 
 // A step that holds its first few dependencies, and is waiting for the rest.
-data Waiting { block: Block, held_count: Size = 0 }
+data Unfinished { block: Block, held_count: Size = 0 }
+
+spec fn Unfinished.inputs_to_hold(self, graph: Graph) -> Int {
+  node = graph.nodes.get(Int(@block)) else return 0
+  max(node.dependencies.size - @held_count, 0)
+}
 
 // After starting over, a block goes to the opposite end of the room from its inputs. The held
 // blocks of a tree then form two stacks, and all the other space is one gap between them.
@@ -137,6 +142,8 @@ fn Planner.drop_ancestors(edit self, goals: [Block]) -> List<Placement> {
 fn Planner.expect_reads(edit self, blocks: [Block]) -> List<Block> {
   var uncounted = copy blocks, missing = List<Block>()
   while uncounted.pop() is some(block) {
+    decreases (@readers.items.count(reads => reads == 0), uncounted.size)
+
     @readers[block] += 1
     if @readers[block] == 1 and not @layout.has(block) {
       missing.push(block)
@@ -151,23 +158,27 @@ fn Planner.expect_reads(edit self, blocks: [Block]) -> List<Block> {
 // than the call stack, so this keeps a stack of its own.
 fn Planner.restore(edit self, goal: Block) fails Refusal {
   if @layout.has(goal) { return }
-  var stack: List<Waiting> = [Waiting { block: goal }]
-  while stack.last() is some(step) {
+  var step = Unfinished { block: goal }, waiting = List<Unfinished>()
+  loop {
+    // Each pass calculates a block, moves on to an earlier block, or holds one more input.
+    decreases (@calculations_left, Int(step.block), step.inputs_to_hold(@graph))
+
     if @graph.nodes[step.block].dependencies.get(step.held_count) is some(input) {
       if @layout.has(input) {
         @holds[input] += 1
-        stack[stack.size - 1].held_count += 1
+        step.held_count += 1
       } else {
-        stack.push(Waiting { block: input })
+        waiting.push(step)
+        step = Unfinished { block: input }
       }
     } else {
-      if @calculations_left == 0 {
+      if @calculations_left <= 0 {
         fail :too_much_work(TooMuchWork { max_repeats: @max_repeats })
       }
 
       @calculations_left -= 1
-      @calculate(step.block, if stack.size % 2 == 1 { :low } else { :high })
-      _ = stack.pop()
+      @calculate(step.block, if waiting.size % 2 == 0 { :low } else { :high })
+      step = waiting.pop() else return
     }
   }
 }

@@ -78,7 +78,9 @@ pub fn Pricer.add_dropped_inputs(
   // Inputs come before their readers, so on the way down a block's mask is complete at its visit.
   var live = u64.max_value()
   for word in reverse 0..@reached.size {
-    while @reached[word] != 0 {
+    // Each of a word's 64 blocks is visited at most once.
+    for _ in 0..64 {
+      if @reached[word] == 0 { break }
       highest = @reached[word].bit_width() - 1
       @reached[word] ^= bit(highest)
       block = Block(word * 64 + highest)

@@ -16,5 +16,7 @@ pub data GaveUp {}
 
 // `fetch` takes a closure, so its claims are proved for this one, which may fail at any step.
 pub fn fetch_until(edit heap: BlockHeap, wanted: [Block], fatal: Step) -> List<Placement> {
+  claim terminates
+
   heap.fetch(wanted, step => if step == fatal { fail GaveUp {} })
 }

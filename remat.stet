@@ -117,6 +117,8 @@ spec fn BlockHeap.is_original(self, block: Block) -> Bool {
 // changes. If `perform` fails, the steps before that one stay done, and its block stays missing.
 pub fn BlockHeap.fetch<E>(edit self, wanted: [Block], perform: fn(Step) fails E) -> List<Placement>
     fails Refusal | E {
+  claim if fails Refusal(_) { identical(self, old self) }
+
   if wanted.any(block => @locate(block) is none) {
     plan = planner.plan(@graph, @layout, @pricer, wanted, @max_repeats)
 
@@ -131,6 +133,8 @@ pub fn BlockHeap.fetch<E>(edit self, wanted: [Block], perform: fn(Step) fails E)
 
 // Returns the steps that `fetch` would give now, and changes nothing.
 pub fn BlockHeap.preview(self, wanted: [Block]) -> List<Step> fails Refusal {
+  claim terminates
+
   plan = planner.plan(@graph, @layout, @pricer, wanted, @max_repeats)
   var layout = copy @layout, steps = List<Step>()
   carry_out(@graph, edit layout, plan.allocations, step => steps.push(step))
@@ -146,7 +150,7 @@ pub fn BlockHeap.discard(edit self, block: Block) -> Bool {
 }
 
 // This doesn't trust the plan. It looks up each step's inputs after that step's victims have gone,
-// so a mistake in the planner would panic before the caller could read the wrong memory.
+// so a mistake in the planner would panic before the caller could touch the wrong memory.
 fn carry_out<E>(
   graph: Graph,
   edit layout: Layout,

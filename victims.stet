@@ -29,6 +29,8 @@ fn cheapest_window(
   var candidates = Heap.of(slide(graph, layout, pricer, size, is_kept), is_more_promising)
   var best: Window? = none, batch_size = 1, is_measured = List.filled(layout.residents.size, false)
   loop {
+    decreases candidates.size
+
     var batch = take_batch(edit candidates, batch_size, best)
     if batch.is_empty() { return best }
 
