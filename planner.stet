@@ -25,7 +25,6 @@ table Strategy          | in_declared_order: Bool | may_repeat: Bool | starts_ov
 }
 
 // Returns an allocation for each calculation, in order, that leaves the wanted blocks in memory.
-// If every strategy fails, the reason is the last one's.
 pub fn plan(
   graph: Graph,
   layout: Layout,
@@ -36,14 +35,18 @@ pub fn plan(
   goals = graph.droppable(wanted)
   check_fits_together(graph, layout.room, none, goals)
 
-  for strategy in Strategy.all[..Strategy.all.size - 1] {
+  var latest: Refusal? = none
+  for strategy in Strategy.all {
     return attempt(graph, layout, pricer, goals, strategy, max_repeats) catch why {
-      if why is :too_large(_) { fail why }
+      // No later strategy can avoid a step that's too large. If only starting over has run into
+      // one, it isn't the reason that the request is stuck.
+      if why is :too_large(_) { fail latest else why }
+      latest = why
       continue
     }
   }
 
-  attempt(graph, layout, pricer, goals, Strategy.all[Strategy.all.size - 1], max_repeats)
+  fail latest else panic("there's at least one strategy")
 }
 
 fn attempt(
