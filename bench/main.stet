@@ -1,40 +1,62 @@
-// Times the heap on models of several shapes. It only counts the steps, so the time is the heap's.
+// Times the heap on models of several shapes. An argument names the one to run.
 
 import remat { Block, BlockHeap }
-import ./models { Model, ledger, rollup, tangle, two_histories }
+import ./models { Model, chain, ledger, rollup, tangle, two_histories }
+import ./tally { Tally }
 
-// Fetches each block in turn, and prints what that took.
-fn time(title: Str, edit heap: BlockHeap, requests: [Block]) {
-  var calculations = 0, drops = 0
+fn time<E>(title: Str, work: fn(edit Tally) fails E) {
+  var tally = Tally {}
   start = Clock.monotonic()
-  for block in requests {
-    _ = heap.fetch([block], step => if step is :allocate(allocation) {
-      calculations += 1
-      drops += allocation.dropped.size
-    })
-  }
+  work(edit tally)
+  Console.print("{title}: {tally}, {(Clock.monotonic() - start).micros() / 1000} ms")
+}
 
-  micros = (Clock.monotonic() - start).micros()
-  Console.print(
-    "{title}: {calculations} calculations, {drops} drops, {micros / 1000} ms, "
-      + "{micros / max(calculations, 1)} us a calculation"
+fn time_each(title: Str, edit heap: BlockHeap, requests: [Block]) {
+  time(title, (edit tally) => for block in requests { tally.fetch(edit heap, [block]) })
+}
+
+fn is_chosen(name: Str) -> Bool { Env.args().all(word => word == name) }
+
+fn run<E>(name: Str, build: fn() -> Model fails E) {
+  if not is_chosen(name) { return }
+  var model = build()
+  var cold = copy model.heap, tidy = copy model.heap
+  time_each("{name}, just the last block", edit cold, model.blocks.last_items(1))
+  time_each("{name}, the first 8000 in turn", edit model.heap, model.blocks.first_items(8000))
+  time_each("{name}, 20 at random", edit cold, model.rng.sample(model.blocks, 20))
+  time_each("{name}, half of the region", edit cold, [cold.define(cold.capacity / 2, 1, [])])
+  time("{name}, the first 8000 with discards", (edit tally) => {
+    for at, block in model.blocks.first_items(8000) {
+      tally.fetch(edit tidy, [block])
+      if at >= 500 { _ = tidy.discard(model.blocks[at - 500]) }
+    }
+  })
+}
+
+fn run_tiny() {
+  if not is_chosen("tiny") { return }
+  time(
+    "tiny, 100,000 heaps of three blocks",
+    (edit tally) => for _ in 0..100_000 {
+      var heap = BlockHeap.new(3000)
+      prices = heap.add_original(1000).placement.block
+      sales = heap.define(1000, 50, [prices])
+      tax = heap.define(1000, 2, [prices])
+      profit = heap.define(1000, 1, [sales])
+      for block in [tax, profit, tax] { tally.fetch(edit heap, [block]) }
+    },
   )
 }
 
-fn run(name: Str, take model: Model) {
-  if not Env.args().all(word => word == name) { return }
-  var cold = copy model.heap
-  time("{name}, just the last block", edit cold, model.blocks.last_items(1))
-  time("{name}, the first 8000 in turn", edit model.heap, model.blocks.first_items(8000))
-  time("{name}, 20 at random", edit cold, model.rng.sample(model.blocks, 20))
-  time("{name}, half of the region", edit cold, [cold.define(cold.capacity / 2, 1, [])])
-}
-
 fn main() {
-  run("ledger", ledger(5000, 200, 100))
-  run("tangle", tangle(5000, 20_000, 500))
-  run("rollup", rollup(5000, 8192))
-  run("two_histories", two_histories(5000))
-  run("tight_ledger", ledger(60, 50, 20))
-  run("tight_rollup", rollup(20, 2048))
+  run("ledger", () => ledger(5000, 200, 100))
+  run("tangle", () => tangle(5000, 20_000, 500))
+  run("rollup", () => rollup(5000, 8192))
+  run("two_histories", () => two_histories(5000))
+  run("chain", () => chain(1000, 100_000))
+  run("long_ledger", () => ledger(5000, 2000, 100))
+  run("wide_histories", () => two_histories(30_000))
+  run("tight_ledger", () => ledger(60, 50, 20))
+  run("tight_rollup", () => rollup(20, 2048))
+  run_tiny()
 }

@@ -62,3 +62,13 @@ pub fn two_histories(slots: Size) -> Model {
   for at in 0..slots { _ = model.add([ends[at % 2]]) }
   model
 }
+
+// Each block reads the one before it. They all have the same size and cost, so many windows tie.
+pub fn chain(slots: Size, count: Size) -> Model {
+  var model = Model.new(slots)
+  for _ in 0..count {
+    model.blocks.push(model.heap.define(100, 1, model.blocks.last_items(1)))
+  }
+
+  model
+}

@@ -1,59 +1,41 @@
 // A ten-year monthly planning model, and the requests that a caller makes of it.
 
 import random
-import remat { Block, BlockHeap, Step }
+import remat { Block, BlockHeap }
+import ./tally { Tally }
 
 const original_count = 100
+const line_count = 300
 const reported_lines = 20
 const smallest = 8 * 1024
 const largest = 1024 * 1024
 
-// The region has room for about `slots` calculated blocks.
-pub data Shape { slots: Size, seed: Int, years: Size = 10, lines: Size = 300 }
-
-// What a caller was told to do. The hash covers every placement in every step.
-pub data Tally { calculations: Int = 0, drops: Int = 0, refusals: Int = 0, hash: u64 = 0 }
-
-Tally is Shown {
-  fn text(self) -> Text {
-    "{@calculations} calculations, {@drops} drops, {@refusals} refusals, hash {@hash}"
-  }
-}
-
-fn Tally.mix(edit self, place: remat.Placement) {
-  @hash = (@hash.rotate_left(5) ^ u64(place.offset + Int(place.block))) *% 0x517c_c1b7_2722_0a95
-}
-
-fn Tally.record(edit self, step: Step) {
-  match step {
-    :allocate(allocation) => {
-      @drops += allocation.dropped.size
-      for victim in allocation.dropped { @mix(victim) }
-    }
-    :calculate(work) => {
-      @calculations += 1
-      for input in work.inputs { @mix(input) }
-      @mix(work.output)
-    }
-  }
-}
-
-fn Tally.fetch(edit self, edit heap: BlockHeap, wanted: [Block]) {
-  _ = heap.fetch(wanted, step => @record(step)) catch _ {
-    @refusals += 1
-    return
-  }
+pub data Shape {
+  // The region has room for about this many calculated blocks.
+  slots: Size,
+  seed: Int = 1,
+  // Whether each doubling of size is as likely as the next, so that most lines are small.
+  is_skewed: Bool = false,
+  // How far back in its month a line may read.
+  reach: Size = 300,
 }
 
 // A line is the same in every month.
 data Line { size: Int, cost: Int, original: Int, earlier: List<Int>, carries_over: Bool }
 
-fn random_line(edit rng: random.Rng, number: Size) -> Line {
+fn random_size(shape: Shape, edit rng: random.Rng) -> Int {
+  if not shape.is_skewed { return rng.between(smallest, largest) }
+  low = smallest << rng.below(7)
+  rng.between(low, 2 * low)
+}
+
+fn random_line(shape: Shape, edit rng: random.Rng, number: Size) -> Line {
+  readable = List.filled_by(min(number, shape.reach), at => max(number - shape.reach, 0) + at)
   Line {
-    size: rng.between(smallest, largest),
+    size: random_size(shape, edit rng),
     cost: rng.between(1, 10_000),
     original: rng.below(original_count),
-    earlier: rng.sample(List.filled_by(number, line => line), min(rng.between(1, 3), number)),
+    earlier: rng.sample(readable, min(rng.between(1, 3), number)),
     carries_over: rng.below(3) == 0,
   }
 }
@@ -73,14 +55,14 @@ fn Model.define(edit self, line: Line, inputs: [Block]) -> Block {
 }
 
 fn Model.new(shape: Shape, edit rng: random.Rng) -> Model {
-  lines = List.filled_by(shape.lines, number => random_line(edit rng, number))
-  original_sizes = List.filled_by(original_count, _ => rng.between(smallest, largest))
+  lines = List.filled_by(line_count, number => random_line(shape, edit rng, number))
+  original_sizes = List.filled_by(original_count, _ => random_size(shape, edit rng))
   room = lines.sum(line => line.size) * shape.slots / lines.size
   var model = Model { heap: BlockHeap.new(original_sizes.sum() + room) }
   originals = original_sizes.map(size => model.heap.add_original(size).placement.block)
 
   var previous = List<Block>()
-  for _ in 0..shape.years {
+  for _ in 0..10 {
     for _ in 0..12 {
       var month = List<Block>()
       for number, line in lines {
