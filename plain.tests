@@ -1,0 +1,270 @@
+// A plain heap, which gives the answers that the real one has to. It keeps no index and remembers
+// no price, and it shares no code with the real one.
+
+import ./remat { Allocation, Block, Calculation, NoGap, Placement, Refusal, Step }
+import ./remat { TooLarge, TooMuchWork }
+
+data Recipe { size: Int, cost: Int, inputs: List<Block>, dependencies: List<Block>, peak: i128 }
+
+pub type PlainHeap {
+  room: Size,
+  max_repeats: Size,
+  recipes: List<Recipe> = [],
+  places: List<Placement?> = [],
+  // The calculated blocks that are in memory, in order of offset.
+  residents: List<Placement> = [],
+}
+
+pub fn PlainHeap.new(capacity: Size, max_repeats: Size) -> PlainHeap {
+  PlainHeap { room: capacity, max_repeats }
+}
+
+pub fn PlainHeap.locate(self, block: Block) -> Placement? { @places[Int(block)] }
+
+fn PlainHeap.recipe(self, block: Block) -> read Recipe { @recipes[Int(block)] }
+
+fn PlainHeap.is_missing(self, block: Block) -> Bool { @locate(block) is none }
+
+fn PlainHeap.droppable(self, blocks: [Block]) -> List<Block> {
+  calculated = Set.of(blocks).keys().filter(block => @recipe(block).peak > 0)
+  calculated.sorted_by(block => (@recipe(block).size - @recipe(block).peak, block))
+}
+
+pub fn PlainHeap.add_original(edit self, size: Int) -> Allocation? {
+  if size > @room { return none }
+  @room -= size
+  placement = Placement { block: Block(@recipes.size), offset: @room, size }
+  @recipes.push(Recipe { size, cost: 0, inputs: [], dependencies: [], peak: 0 })
+  @places.push(placement)
+  Allocation { placement, dropped: @clear(placement) }
+}
+
+pub fn PlainHeap.define(edit self, size: Int, cost: Int, inputs: [Block]) {
+  dependencies = @droppable(inputs)
+  var peak: i128 = 0, held: i128 = 0
+  for input in dependencies {
+    peak = max(peak, held + @recipe(input).peak)
+    held += @recipe(input).size
+  }
+
+  @recipes.push(Recipe { size, cost, inputs, dependencies, peak: max(peak, held + size) })
+  @places.push(none)
+}
+
+pub fn PlainHeap.discard(edit self, block: Block) -> Bool {
+  place = @locate(block) else return false
+  not @clear(place).is_empty()
+}
+
+fn PlainHeap.clear(edit self, range: Placement) -> List<Placement> {
+  dropped = @residents.filter(other => other.offset < range.end() and range.offset < other.end())
+  for victim in dropped { @places[Int(victim.block)] = none }
+  @residents = @residents.filter(other => not dropped.has(other))
+  dropped
+}
+
+fn PlainHeap.insert(edit self, placement: Placement) {
+  @places[Int(placement.block)] = placement
+  @residents.insert(@residents.count(other => other.offset < placement.offset), placement)
+}
+
+// Carries out some steps. An allocation with no calculation after it only drops its victims.
+pub fn PlainHeap.perform(edit self, steps: [Step]) {
+  for step in steps {
+    match step {
+      :allocate(allocation) => for victim in allocation.dropped { _ = @clear(victim) }
+      :calculate(work) => @insert(work.output)
+    }
+  }
+}
+
+data Gap { offset: Int, size: Int }
+
+// The spaces between the blocks that are kept, including empty ones.
+fn PlainHeap.gaps(self, is_kept: fn(Block) -> Bool) -> List<Gap> {
+  var gaps = List<Gap>(), offset = 0
+  for resident in @residents.filter(resident => is_kept(resident.block)) {
+    gaps.push(Gap { offset, size: resident.offset - offset })
+    offset = resident.end()
+  }
+
+  gaps + [Gap { offset, size: @room - offset }]
+}
+
+// The cost of every block that would be calculated to get the victims back.
+fn PlainHeap.price(self, victims: [Placement]) -> Int {
+  var is_counted = List.filled(@recipes.size, false), total = 0
+  var waiting = victims.map(victim => victim.block)
+  while waiting.pop() is some(block) {
+    if replace(edit is_counted[Int(block)], true) { continue }
+    total += @recipe(block).cost
+    for input in @recipe(block).inputs {
+      if @is_missing(input) { waiting.push(input) }
+    }
+  }
+
+  total
+}
+
+// Prices every window that's large enough, and wouldn't be without its first or last block.
+fn PlainHeap.cheapest_place(self, size: Int, is_kept: fn(Block) -> Bool) -> Int? {
+  holes = @gaps(_ => true)
+  var priced = List<(Int, Int)>()
+  for from in 0..@residents.size {
+    start = holes[from].offset
+    length = holes[from..].find_where(hole => hole.offset + hole.size - start >= size) else break
+    end = holes[from + length].offset + holes[from + length].size
+    victims = @residents[from..from + length]
+    if end - holes[from + 1].offset >= size or victims.any(v => is_kept(v.block)) { continue }
+    priced.push((@price(victims), start))
+  }
+
+  priced.min()?.1
+}
+
+fn PlainHeap.check_fits(self, output: Block?, inputs: [Block]) fails Refusal {
+  var needed: i128 = output.map(block => @recipe(block).size) else 0
+  for input in inputs { needed += @recipe(input).size }
+  if needed > @room {
+    fail :too_large(TooLarge { block: output, needed, room: @room })
+  }
+}
+
+table Strategy          | in_declared_order: Bool | may_repeat: Bool | starts_over: Bool {
+  declared              | true                    | false            | false
+  depth_first           | false                   | false            | false
+  depth_first_repeating | false                   | true             | false
+  declared_afresh       | true                    | false            | true
+  depth_first_afresh    | false                   | true             | true
+}
+
+pub fn PlainHeap.preview(self, wanted: [Block]) -> List<Step> fails Refusal {
+  goals = @droppable(wanted)
+  @check_fits(none, goals)
+
+  var latest: Refusal? = none
+  for strategy in Strategy.all {
+    var attempt = Attempt {
+      heap: self,
+      strategy,
+      readers: List.filled(@recipes.size, 0),
+      holds: List.filled(@recipes.size, 0),
+      max_repeats: if strategy.starts_over {
+        @max_repeats
+      } else {
+        min(@max_repeats, @recipes.size)
+      },
+    }
+
+    attempt.run(goals) catch why {
+      if why is :too_large(_) { fail latest else why }
+      latest = why
+      continue
+    }
+
+    return attempt.steps
+  }
+
+  fail latest else panic("there's at least one strategy")
+}
+
+type Attempt {
+  heap: PlainHeap,
+  strategy: Strategy,
+  readers: List<Int>,
+  holds: List<Int>,
+  max_repeats: Size,
+  calculations_left: Int = 0,
+  // What starting over dropped, which the first step reports.
+  cleared: List<Placement> = [],
+  steps: List<Step> = [],
+}
+
+fn Attempt.run(edit self, goals: [Block]) fails Refusal {
+  if @strategy.starts_over {
+    var ancestors = Set.of(goals)
+    for block in reverse List.filled_by(@heap.recipes.size, number => Block(number)) {
+      if not ancestors.has(block) { continue }
+      ancestors.extend(@heap.recipe(block).dependencies)
+      if @heap.locate(block) is some(place) { @cleared.append(@heap.clear(place)) }
+    }
+  }
+
+  missing = @expect_reads(goals)
+  for block in missing { @heap.check_fits(block, @heap.recipe(block).dependencies) }
+  @calculations_left = missing.size + @max_repeats
+  if @strategy.in_declared_order {
+    for block in missing.sorted() { @restore(block, 0) }
+  }
+
+  for goal in goals { @hold(goal, 0) }
+}
+
+fn Attempt.expect_reads(edit self, blocks: [Block]) -> List<Block> {
+  var missing = List<Block>()
+  for block in reverse blocks {
+    @readers[Int(block)] += 1
+    if @readers[Int(block)] > 1 or not @heap.is_missing(block) { continue }
+    missing.push(block)
+    missing.append(@expect_reads(@heap.recipe(block).dependencies))
+  }
+
+  missing
+}
+
+fn Attempt.hold(edit self, block: Block, depth: Int) fails Refusal {
+  @restore(block, depth)
+  @holds[Int(block)] += 1
+}
+
+fn Attempt.restore(edit self, block: Block, depth: Int) fails Refusal {
+  if not @heap.is_missing(block) { return }
+  recipe = copy @heap.recipe(block)
+  for input in recipe.dependencies { @hold(input, depth + 1) }
+  if @calculations_left == 0 {
+    fail :too_much_work(TooMuchWork { max_repeats: @max_repeats })
+  }
+
+  @calculations_left -= 1
+
+  size = recipe.size
+  offset = @find_place(size, depth) else fail :no_gap(NoGap {
+    block,
+    size,
+    largest_gap: @heap.gaps(other => @holds[Int(other)] > 0).map(gap => gap.size).max() else 0,
+    held: @heap.residents.filter(other => @holds[Int(other.block)] > 0),
+  })
+
+  output = Placement { block, offset, size }
+  dropped = @heap.clear(output)
+  @heap.insert(output)
+  inputs = recipe.inputs.map(input => @heap.locate(input) else panic("the inputs are held"))
+  @steps.push(:allocate(Allocation { placement: output, dropped: dropped + @cleared.take() }))
+  @steps.push(:calculate(Calculation { output, inputs }))
+
+  for input in recipe.dependencies {
+    @holds[Int(input)] -= 1
+    @readers[Int(input)] -= 1
+  }
+
+  for victim in dropped.filter(victim => @readers[Int(victim.block)] > 0) {
+    _ = @expect_reads(@heap.recipe(victim.block).dependencies)
+  }
+}
+
+fn Attempt.find_place(self, size: Int, depth: Int) -> Int? {
+  harmless = if @strategy.starts_over {
+    gaps = @heap.gaps(block => @readers[Int(block)] > 0).filter(gap => gap.size >= size)
+    if depth % 2 == 0 {
+      gaps.first()?.offset
+    } else {
+      gaps.last().map(g => g.offset + g.size - size)
+    }
+  } else {
+    @heap.gaps(_ => true).filter(hole => hole.size >= size).min_by(hole => hole.size)?.offset
+      else @heap.cheapest_place(size, block => @readers[Int(block)] > 0)
+  }
+
+  if harmless is not none or not @strategy.may_repeat { return harmless }
+  @heap.cheapest_place(size, block => @holds[Int(block)] > 0)
+}
