@@ -12,8 +12,7 @@ pub type Cost = Int where it >= 0
 pub data Node {
   size: Length,
   cost: Cost,
-  // Only an original has one.
-  fixed_offset: Size?,
+  is_original: Bool,
   // As the caller gave them.
   inputs: List<Block>,
   // The inputs that can be dropped, each once, in the order that it's best to calculate them.
@@ -39,9 +38,9 @@ CostOverflow is Shown {
 
 pub fn Graph.new() -> Graph { Graph {} }
 
-pub fn Graph.add_original(edit self, offset: Size, size: Length) -> Block {
+pub fn Graph.add_original(edit self, size: Length) -> Block {
   block = Block(@nodes.size)
-  @nodes.push(Node { size, cost: 0, fixed_offset: offset, inputs: [], dependencies: [], peak: 0 })
+  @nodes.push(Node { size, cost: 0, is_original: true, inputs: [], dependencies: [], peak: 0 })
   block
 }
 
@@ -59,14 +58,14 @@ pub fn Graph.add_calculated(edit self, size: Length, cost: Cost, inputs: [Block]
   }
 
   peak = max(peak, held + size)
-  @nodes.push(Node { size, cost, fixed_offset: none, inputs, dependencies, peak })
+  @nodes.push(Node { size, cost, is_original: false, inputs, dependencies, peak })
   block
 }
 
 // Returns the blocks that aren't originals, each once. Those that need the most scratch space come
 // first, while the least is held, as in Sethi and Ullman's allocation of registers.
 pub fn Graph.droppable(self, blocks: [Block]) -> List<Block> {
-  var found = blocks.filter(block => @nodes[block].fixed_offset is none)
+  var found = blocks.filter(block => not @nodes[block].is_original)
   found.sort_by(block => (@nodes[block].size - @nodes[block].peak, block))
   found.dedup()
   found

@@ -1,6 +1,6 @@
 test "dependencies leave out originals and repeats, and inputs keep them" {
   var graph = Graph.new()
-  prices = graph.add_original(90, 10)
+  prices = graph.add_original(10)
   sales = graph.add_calculated(10, 1, [prices])
   squares = graph.add_calculated(10, 1, [sales, prices, sales])
   expect graph.nodes[squares].inputs == [sales, prices, sales]

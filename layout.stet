@@ -1,11 +1,7 @@
 // Where the calculated blocks lie in the region.
 
 import ./graph { Block, Length }
-
-// A block, and the part of the region that it occupies.
-pub data Placement { block: Block, offset: Size, size: Length }
-
-pub fn Placement.end(self) -> Int { @offset + @size }
+import ./region { Placement }
 
 pub type Layout {
   // Calculated blocks lie below this offset, and the originals lie from there on.
@@ -24,8 +20,8 @@ pub type Layout {
 
 pub fn Layout.new(room: Size) -> Layout { Layout { room } }
 
-// Makes the next block known. It isn't in memory yet.
-pub fn Layout.add_block(edit self) { @offsets.push(none) }
+// Makes this many blocks known. The new ones aren't in memory.
+pub fn Layout.cover(edit self, block_count: Size) { @offsets.items.grow_to(block_count, none) }
 
 pub fn Layout.locate(self, block: Block) -> Placement? {
   claim if result is some(placement) { placement.block == block and @residents.has(placement) }
@@ -33,6 +29,11 @@ pub fn Layout.locate(self, block: Block) -> Placement? {
   placement = @residents[@count_below(try @offsets[block])]
   if placement.block != block { panic("a block's offset leads to its own placement") }
   placement
+}
+
+// Returns the first resident at or above an offset.
+pub fn Layout.block_from(self, offset: Size) -> Block? {
+  @residents.get(@count_below(offset))?.block
 }
 
 pub fn Layout.has(self, block: Block) -> Bool { @offsets[block] is not none }
@@ -70,6 +71,11 @@ pub fn Layout.gaps_between(self, is_kept: fn(Block) -> Bool) -> List<Gap> {
 
   gaps.push(Gap { offset, size: @room - offset })
   gaps
+}
+
+pub fn Layout.overlapping(self, offset: Size, size: Size) -> List<Placement> {
+  rest = @residents[@residents.partition_point(resident => resident.end() <= offset)..]
+  copy rest[..rest.partition_point(resident => resident.offset < offset + size)]
 }
 
 // Drops every block that overlaps a range, and returns where they were.

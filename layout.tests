@@ -1,7 +1,7 @@
 // Makes a layout from a picture, in which a run of one digit is that block and a dot is free.
 fn drawn(picture: Text) -> Layout {
   var layout = Layout.new(picture.size), offset = 0
-  for _ in 0..10 { layout.add_block() }
+  layout.cover(10)
   for run in picture.bytes.chunks_by(cell => cell) {
     if run[0].to_digit(10) is some(digit) {
       layout.insert(Placement { block: Block(digit), offset, size: run.size })

@@ -1,17 +1,25 @@
-// Plans how to get missing blocks back. It works on a copy of the layout, so a plan that fails
-// leaves nothing to undo.
+// Plans how to get missing blocks back. The planner has a layout of its own, which runs ahead of
+// the region. If a plan fails or isn't carried out, the planner is made again from the region.
 
 import ./graph { Block, Graph, Length }
-import ./layout { Layout, Placement }
+import ./layout { Layout }
 import ./pricing { Pricer }
 import ./refusal { NoGap, Refusal, TooLarge, TooMuchWork }
+import ./region { Placement, Region }
 import ./victims
 
-// Where a block goes, and the blocks that are dropped to make room for it.
-pub data Allocation { placement: Placement, dropped: List<Placement> }
+// In these, `above` is the next calculated block up at the time, which the region needs.
+pub data Drop { block: Block, above: Block? }
 
-// The pricer is the one to use once all of the allocations have been carried out.
-pub data Plan { allocations: List<Allocation>, pricer: Pricer }
+// Where a block is calculated, once the plan's drops before `drops_end` have been made.
+pub data Move { block: Block, offset: Size, above: Block?, drops_end: Size }
+
+pub data Plan {
+  moves: List<Move> = [],
+  drops: List<Drop> = [],
+  // How many of the first drops are there to start over, and not to make room.
+  cleared_count: Size = 0,
+}
 
 // Deciding whether any order fits is PSPACE-hard, so a few are tried, and the first that works is
 // the plan. Declared order suits a model that moves forward a month at a time, and depth-first
@@ -24,20 +32,76 @@ table Strategy          | in_declared_order: Bool | may_repeat: Bool | starts_ov
   depth_first_afresh    | false                   | true             | true
 }
 
-// Returns an allocation for each calculation, in order, that leaves the wanted blocks in memory.
-pub fn plan(
-  graph: Graph,
+pub type Planner {
   layout: Layout,
-  pricer: Pricer,
+  pricer: Pricer = Pricer.new(),
+  // How many reads of each block are still to come. A missing block that has any will be
+  // calculated, so it's counted among the readers of its own inputs.
+  readers: SideTable<Block, u32> = SideTable.new(),
+  // How many unfinished steps are holding each block. A held block can't be dropped, which is what
+  // stops two inputs from pushing each other out forever.
+  holds: SideTable<Block, u32> = SideTable.new(),
+  // Whether it has begun a plan that the region hasn't carried out.
+  is_ahead: Bool = false,
+}
+
+pub fn Planner.new(graph: Graph, region: Region) -> Planner {
+  var planner = Planner { layout: Layout.new(region.room) }
+  planner.cover(graph)
+  for place in region.residents() { planner.layout.insert(place) }  // allow(slow-guard): as below.
+  planner
+}
+
+fn Planner.cover(edit self, graph: Graph) {
+  @layout.cover(graph.nodes.size)
+  @pricer.cover(graph)
+  @readers.items.grow_to(graph.nodes.size, 0)
+  @holds.items.grow_to(graph.nodes.size, 0)
+}
+
+fn Planner.match_up(edit self, graph: Graph, region: Region) {
+  if @is_ahead { self = Planner.new(graph, region) } else { @cover(graph) }
+}
+
+// Says that the region has carried out the whole of the last plan.
+pub fn Planner.note_done(edit self) { @is_ahead = false }
+
+// Drops a calculated block that's in memory. The region has to do the same.
+pub fn Planner.discard(edit self, graph: Graph, region: Region, place: Placement) -> Drop {
+  @match_up(graph, region)
+  @drop(place)
+}
+
+// Gives up the end of the room, and drops the blocks there. The region has to do the same.
+pub fn Planner.shrink(edit self, graph: Graph, region: Region, size: Length) -> List<Drop> {
+  @match_up(graph, region)
+  dropped = @layout.shrink(size)
+  List.filled_by(dropped.size, at => Drop {
+    block: dropped[at].block,
+    above: dropped.get(at + 1)?.block,
+  })
+}
+
+fn Planner.drop(edit self, place: Placement) -> Drop {
+  _ = @layout.clear(place.offset, place.size)
+  Drop { block: place.block, above: @layout.block_from(place.offset) }
+}
+
+// Returns the calculations, in order, that leave the wanted blocks in memory.
+pub fn Planner.plan(
+  edit self,
+  graph: Graph,
+  region: Region,
   wanted: [Block],
   max_repeats: Size,
 ) -> Plan fails Refusal {
   goals = graph.droppable(wanted)
-  check_fits_together(graph, layout.room, none, goals)
+  check_fits_together(graph, region.room, none, goals)
 
   var latest: Refusal? = none
   for strategy in Strategy.all {
-    return attempt(graph, layout, pricer, goals, strategy, max_repeats) catch why {
+    @match_up(graph, region)
+    return @attempt(graph, goals, strategy, max_repeats) catch why {
       // No later strategy can avoid a step that's too large. If only starting over has run into
       // one, it isn't the reason that the request is stuck.
       if why is :too_large(_) { fail latest else why }
@@ -49,21 +113,23 @@ pub fn plan(
   fail latest else panic("there's at least one strategy")
 }
 
-fn attempt(
+// One try at a request.
+data Attempt {
+  strategy: Strategy,
+  max_repeats: Size,
+  calculations_left: Int = 0,
+  plan: Plan = Plan {},
+}
+
+fn Planner.attempt(
+  edit self,
   graph: Graph,
-  layout: Layout,
-  pricer: Pricer,
   goals: [Block],
   strategy: Strategy,
   max_repeats: Size,
 ) -> Plan fails Refusal {
-  var planner = Planner {
-    graph,
-    layout,
+  var attempt = Attempt {
     strategy,
-    pricer,
-    readers: SideTable.filled(graph.nodes, 0),
-    holds: SideTable.filled(graph.nodes, 0),
     // Past this many repeats, it's less work to start over.
     max_repeats: if strategy.starts_over {
       max_repeats
@@ -72,25 +138,29 @@ fn attempt(
     },
   }
 
-  planner.pricer.cover(graph)
-  cleared = if strategy.starts_over { planner.drop_ancestors(goals) } else { List<Placement>() }
-  missing = planner.expect_reads(goals)
-  for block in missing {
-    check_fits_together(graph, layout.room, block, graph.nodes[block].dependencies)
+  @is_ahead = true
+  if strategy.starts_over {
+    attempt.plan.drops = @drop_ancestors(graph, goals)
+    attempt.plan.cleared_count = attempt.plan.drops.size
   }
 
-  planner.calculations_left = missing.size + planner.max_repeats
+  missing = @expect_reads(graph, goals)
+  for block in missing {
+    check_fits_together(graph, @layout.room, block, graph.nodes[block].dependencies)
+  }
+
+  attempt.calculations_left = missing.size + attempt.max_repeats
   if strategy.in_declared_order {
-    for block in missing.sorted() { planner.restore(block) }
+    for block in missing.sorted() { @restore(graph, edit attempt, block) }
   }
 
   for goal in goals {
-    planner.restore(goal)
-    planner.holds[goal] += 1
+    @restore(graph, edit attempt, goal)
+    @holds[goal] += 1
   }
 
-  if not cleared.is_empty() { planner.allocations[0].dropped.append(cleared) }
-  Plan { allocations: take planner.allocations, pricer: take planner.pricer }
+  for goal in goals { @finish_read(goal) }
+  take attempt.plan
 }
 
 fn check_fits_together(graph: Graph, room: Size, output: Block?, inputs: [Block]) fails Refusal {
@@ -98,22 +168,6 @@ fn check_fits_together(graph: Graph, room: Size, output: Block?, inputs: [Block]
   if output is some(block) { needed += graph.nodes[block].size }
   for input in inputs { needed += graph.nodes[input].size }
   if needed > room { fail :too_large(TooLarge { block: output, needed, room }) }
-}
-
-type Planner {
-  graph: read Graph,
-  layout: Layout,
-  strategy: Strategy,
-  pricer: Pricer,
-  // How many reads of each block are still to come. A missing block that has any will be
-  // calculated, so it's counted among the readers of its own inputs.
-  readers: SideTable<Block, u32>,
-  // How many unfinished steps are holding each block. A held block can't be dropped, which is what
-  // stops two inputs from pushing each other out forever.
-  holds: SideTable<Block, u32>,
-  max_repeats: Size,
-  calculations_left: Int = 0,
-  allocations: List<Allocation> = [],
 }
 
 // A step that holds its first few dependencies, and is waiting for the rest.
@@ -128,21 +182,21 @@ spec fn Unfinished.inputs_to_hold(self, graph: Graph) -> Int {
 // blocks of a tree then form two stacks, and all the other space is one gap between them.
 type Side = low | high
 
-// Drops the goals and all that they're calculated from, and returns where they were.
-fn Planner.drop_ancestors(edit self, goals: [Block]) -> List<Placement> {
-  var is_ancestor = SideTable<Block, Bool>.filled(@graph.nodes, false), dropped = List<Placement>()
+// Drops the goals and all that they're calculated from.
+fn Planner.drop_ancestors(edit self, graph: Graph, goals: [Block]) -> List<Drop> {
+  var is_ancestor = SideTable<Block, Bool>.filled(graph.nodes, false), dropped = List<Drop>()
   for goal in goals { is_ancestor[goal] = true }
-  for block: Block, node in reverse @graph.nodes {
+  for block: Block, node in reverse graph.nodes {
     if not is_ancestor[block] { continue }
     for input in node.dependencies { is_ancestor[input] = true }
-    if @layout.locate(block) is some(at) { dropped.append(@layout.clear(at.offset, at.size)) }
+    if @layout.locate(block) is some(at) { dropped.push(@drop(at)) }
   }
 
   dropped
 }
 
 // Counts one more read of each block. Returns the missing blocks that this adds to the work.
-fn Planner.expect_reads(edit self, blocks: [Block]) -> List<Block> {
+fn Planner.expect_reads(edit self, graph: Graph, blocks: [Block]) -> List<Block> {
   var uncounted = copy blocks, missing = List<Block>()
   while uncounted.pop() is some(block) {
     decreases (@readers.items.count(reads => reads == 0), uncounted.size)
@@ -150,7 +204,7 @@ fn Planner.expect_reads(edit self, blocks: [Block]) -> List<Block> {
     @readers[block] += 1
     if @readers[block] == 1 and not @layout.has(block) {
       missing.push(block)
-      uncounted.extend(@graph.nodes[block].dependencies)
+      uncounted.extend(graph.nodes[block].dependencies)
     }
   }
 
@@ -159,14 +213,14 @@ fn Planner.expect_reads(edit self, blocks: [Block]) -> List<Block> {
 
 // Calculates a block if it's missing, after any missing inputs. A model's history can be far deeper
 // than the call stack, so this keeps a stack of its own.
-fn Planner.restore(edit self, goal: Block) fails Refusal {
+fn Planner.restore(edit self, graph: Graph, edit attempt: Attempt, goal: Block) fails Refusal {
   if @layout.has(goal) { return }
   var step = Unfinished { block: goal }, waiting = List<Unfinished>()
   loop {
     // Each pass calculates a block, moves on to an earlier block, or holds one more input.
-    decreases (@calculations_left, Int(step.block), step.inputs_to_hold(@graph))
+    decreases (attempt.calculations_left, Int(step.block), step.inputs_to_hold(graph))
 
-    if @graph.nodes[step.block].dependencies.get(step.held_count) is some(input) {
+    if graph.nodes[step.block].dependencies.get(step.held_count) is some(input) {
       if @layout.has(input) {
         @holds[input] += 1
         step.held_count += 1
@@ -175,51 +229,68 @@ fn Planner.restore(edit self, goal: Block) fails Refusal {
         step = Unfinished { block: input }
       }
     } else {
-      if @calculations_left <= 0 {
-        fail :too_much_work(TooMuchWork { max_repeats: @max_repeats })
+      if attempt.calculations_left <= 0 {
+        fail :too_much_work(TooMuchWork { max_repeats: attempt.max_repeats })
       }
 
-      @calculations_left -= 1
-      @calculate(step.block, if waiting.size % 2 == 0 { :low } else { :high })
+      attempt.calculations_left -= 1
+      @calculate(graph, edit attempt, step.block, if waiting.size % 2 == 0 { :low } else { :high })
       step = waiting.pop() else return
     }
   }
 }
 
 // Places a block whose inputs are all held, and then lets go of them.
-fn Planner.calculate(edit self, block: Block, side: Side) fails Refusal {
-  size = @graph.nodes[block].size
-  offset = @find_place(size, side) else fail :no_gap(@describe_gaps(block))
-  placement = Placement { block, offset, size }
-  dropped = @layout.clear(offset, size)
-  @layout.insert(placement)  // allow(slow-guard): its check is only a binary search.
-  @pricer.note_calculated(@graph, block)
+fn Planner.calculate(edit self, graph: Graph, edit attempt: Attempt, block: Block, side: Side)
+    fails Refusal {
+  size = graph.nodes[block].size
+  offset =
+    @find_place(graph, attempt.strategy, size, side) else fail :no_gap(@describe_gaps(graph, block))
+  edit plan = attempt.plan
+  first_drop = plan.drops.size
+  for place in @layout.overlapping(offset, size) { plan.drops.push(@drop(place)) }
 
-  for input in @graph.nodes[block].dependencies {
-    @holds[input] -= 1
-    @readers[input] -= 1
-  }
+  plan.moves.push(Move {
+    block,
+    offset,
+    above: @layout.block_from(offset),
+    drops_end: plan.drops.size,
+  })
+
+  // allow(slow-guard): its check is only a binary search.
+  @layout.insert(Placement { block, offset, size })
+  @pricer.note_calculated(graph, block)
+  for input in graph.nodes[block].dependencies { @finish_read(input) }
 
   // The filter has to come first, or a victim that another one reads would be counted twice.
-  for victim in dropped.filter(victim => @readers[victim.block] > 0) {
-    _ = @expect_reads(@graph.nodes[victim.block].dependencies)
+  for victim in plan.drops[first_drop..].filter(victim => @readers[victim.block] > 0) {
+    _ = @expect_reads(graph, graph.nodes[victim.block].dependencies)
   }
+}
 
-  @allocations.push(Allocation { placement, dropped })
+fn Planner.finish_read(edit self, block: Block) {
+  @holds[block] -= 1
+  @readers[block] -= 1
 }
 
 // A block that has reads to come is sure to be calculated again if it's dropped, so it's spared if
 // possible.
-fn Planner.find_place(edit self, size: Length, side: Side) -> Size? {
-  harmless = if @strategy.starts_over {
+fn Planner.find_place(
+  edit self,
+  graph: Graph,
+  strategy: Strategy,
+  size: Length,
+  side: Side,
+) -> Size? {
+  harmless = if strategy.starts_over {
     @outermost_place(size, side)
   } else {
     @layout.best_hole(size)
-      else victims.cheapest_place(@graph, @layout, edit @pricer, size, block => @readers[block] > 0)
+      else victims.cheapest_place(graph, @layout, edit @pricer, size, block => @readers[block] > 0)
   }
 
-  if harmless is not none or not @strategy.may_repeat { return harmless }
-  victims.cheapest_place(@graph, @layout, edit @pricer, size, block => @holds[block] > 0)
+  if harmless is not none or not strategy.may_repeat { return harmless }
+  victims.cheapest_place(graph, @layout, edit @pricer, size, block => @holds[block] > 0)
 }
 
 fn Planner.outermost_place(self, size: Length, side: Side) -> Size? {
@@ -230,11 +301,11 @@ fn Planner.outermost_place(self, size: Length, side: Side) -> Size? {
   }
 }
 
-fn Planner.describe_gaps(self, block: Block) -> NoGap {
+fn Planner.describe_gaps(self, graph: Graph, block: Block) -> NoGap {
   gap_sizes = @layout.gaps_between(other => @holds[other] > 0).map(gap => gap.size)
   NoGap {
     block,
-    size: @graph.nodes[block].size,
+    size: graph.nodes[block].size,
     largest_gap: gap_sizes.max() else panic("there's a gap at the end, even if it's empty"),
     held: @layout.residents.filter(resident => @holds[resident.block] > 0),
   }

@@ -3,59 +3,66 @@
 import random
 
 // Returns some blocks, and the inputs of any that are missing, and so on.
-fn with_missing_history(graph: Graph, layout: Layout, blocks: [Block]) -> Set<Block> {
+fn with_missing_history(graph: Graph, residents: [Placement], blocks: [Block]) -> Set<Block> {
   var found = Set<Block>(), waiting = copy blocks
   while waiting.pop() is some(block) {
     if found.has(block) { continue }
     found.add(block)
-    if not layout.has(block) { waiting.extend(graph.nodes[block].inputs) }
+    if not is_among(block, residents) { waiting.extend(graph.nodes[block].inputs) }
   }
 
   found
 }
 
+fn is_among(block: Block, places: [Placement]) -> Bool { places.any(place => place.block == block) }
+
 // What it would cost to fetch the victims straight after they were dropped.
-fn plain_cost(graph: Graph, layout: Layout, victims: [Placement]) -> Int {
-  var after = copy layout
-  for victim in victims { _ = after.clear(victim.offset, victim.size) }
+fn plain_cost(graph: Graph, residents: [Placement], victims: [Placement]) -> Int {
+  after = residents.filter(resident => not victims.has(resident))
   history = with_missing_history(graph, after, victims.map(victim => victim.block))
-  history.keys().filter(block => not after.has(block)).sum(block => graph.nodes[block].cost)
+  history.keys().filter(block => not is_among(block, after)).sum(block => graph.nodes[block].cost)
 }
 
-fn check_choice(graph: Graph, layout: Layout, goals: [Block], allocation: Allocation) {
-  size = allocation.placement.size
-  options = List.filled_by(layout.room - size + 1, offset => {
-    layout.residents.filter(other => other.offset < offset + size and offset < other.end())
+fn check_choice(graph: Graph, region: Region, goals: [Block], size: Length, dropped: [Placement]) {
+  residents = region.residents()
+  options = List.filled_by(region.room - size + 1, offset => {
+    residents.filter(other => other.offset < offset + size and offset < other.end())
   })
 
-  expect allocation.dropped.is_empty() == options.any(option => option.is_empty())
+  expect dropped.is_empty() == options.any(option => option.is_empty())
 
-  to_be_read = with_missing_history(graph, layout, goals)
+  to_be_read = with_missing_history(graph, residents, goals)
   harmless = options.filter(option => not option.any(victim => to_be_read.has(victim.block)))
-  lowest_cost = harmless.map(option => plain_cost(graph, layout, option)).min() else return
-  expect harmless.has(allocation.dropped)
-  expect plain_cost(graph, layout, allocation.dropped) == lowest_cost
+  lowest_cost = harmless.map(option => plain_cost(graph, residents, option)).min() else return
+  expect harmless.any(option => option == dropped)
+  expect plain_cost(graph, residents, dropped) == lowest_cost
 }
 
 test "short of starting over, a plan drops the cheapest blocks that it won't read" (seed: u32) {
-  var rng = random.new(seed), graph = Graph.new(), blocks = List<Block>(), pricer = Pricer.new()
-  var layout = Layout.new(12 + rng.below(25))
+  var rng = random.new(seed), graph = Graph.new(), blocks = List<Block>()
+  var region = Region.new(12 + rng.below(25))
   for _ in 0..40 {
     inputs = rng.sample(blocks.last_items(8), min(rng.below(4), blocks.size))
     blocks.push(graph.add_calculated(1 + rng.below(4), rng.below(20), inputs))
-    layout.add_block()
+    region.add_block()
   }
 
+  var planner = Planner.new(graph, region)
   for _ in 0..15 {
     goals = graph.droppable(rng.sample(blocks, 1 + rng.below(2)))
     strategy = Strategy.all[rng.below(Strategy.all.size)]
-    found = attempt(graph, layout, pricer, goals, strategy, 20) catch _ { continue }
-    for allocation in found.allocations {
-      if not strategy.starts_over { check_choice(graph, layout, goals, allocation) }
-      for victim in allocation.dropped { _ = layout.clear(victim.offset, victim.size) }
-      layout.insert(allocation.placement)
+    planner.match_up(graph, region)
+    plan = planner.attempt(graph, goals, strategy, 20) catch _ { continue }
+    var drops_done = 0
+    for move in plan.moves {
+      before = copy region
+      drops = plan.drops[replace(edit drops_done, move.drops_end)..move.drops_end]
+      dropped = drops.map(drop => region.remove(drop.block, drop.above))
+      size = graph.nodes[move.block].size
+      if not strategy.starts_over { check_choice(graph, before, goals, size, dropped) }
+      region.insert(Placement { block: move.block, offset: move.offset, size }, move.above)
     }
 
-    pricer = found.pricer
+    planner.note_done()
   }
 }

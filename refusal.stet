@@ -1,7 +1,7 @@
 // Why a request can't be met.
 
 import ./graph { Block, Length }
-import ./layout { Placement }
+import ./region { Placement }
 
 pub type Refusal = too_large(TooLarge) | no_gap(NoGap) | too_much_work(TooMuchWork)
 

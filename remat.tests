@@ -18,7 +18,7 @@ fn BlockHeap.steps(edit self, wanted: [Block]) -> List<Text> {
 fn BlockHeap.explanation(edit self, wanted: [Block]) -> Text {
   before = copy self
   _ = @fetch(wanted, _ => panic("a refused request has no steps")) catch why {
-    expect self == before
+    expect self == BlockHeap { ..before, planner: @planner }
     return "{why}"
   }
 
@@ -125,7 +125,8 @@ test "remembered prices never change a plan, even after an interrupted one" (see
 
   for _ in 0..60 {
     wanted = rng.sample(blocks, 1)
-    expect heap.preview(wanted) == BlockHeap { ..heap, pricer: Pricer.new() }.preview(wanted)
+    forgetful = BlockHeap { ..heap, planner: Planner.new(heap.graph, heap.region) }
+    expect heap.preview(wanted) == forgetful.preview(wanted)
     _ = heap.fetch(wanted, _ => if rng.chance(0.1) { fail DiskFailed {} }) catch _ { continue }
   }
 }

@@ -1,11 +1,11 @@
 import random
-import ./layout { Placement }
+import ./region { Placement }
 
 // The blocks of a test, of which some are in memory.
 type Scene { graph: Graph = Graph.new(), layout: Layout, kept: Set<Block> = Set() }
 
 fn Scene.dropped(edit self, cost: Int, inputs: [Block], size: Length = 1) -> Block {
-  @layout.add_block()
+  @layout.cover(@graph.nodes.size + 1)
   @graph.add_calculated(size, cost, inputs)
 }
 
@@ -95,7 +95,7 @@ fn random_scene(edit rng: random.Rng, block_count: Size) -> Scene {
   }
 
   var scene = Scene { graph, layout: Layout.new(block_count + rng.below(3)) }, offset = 0
-  for _ in blocks { scene.layout.add_block() }
+  scene.layout.cover(block_count)
   rng.shuffle(edit blocks)
   for block in blocks {
     if rng.chance(0.2) { offset += 1 }
