@@ -3,8 +3,8 @@ test "dependencies leave out originals and repeats, and inputs keep them" {
   prices = graph.add_original(10)
   sales = graph.add_calculated(10, 1, [prices])
   squares = graph.add_calculated(10, 1, [sales, prices, sales])
-  expect graph.nodes[squares].inputs == [sales, prices, sales]
-  expect graph.nodes[squares].dependencies == [sales]
+  expect graph.inputs(squares) == [sales, prices, sales]
+  expect graph.dependencies(squares) == [sales]
 }
 
 test "a cost that would overflow the total is refused" {
@@ -12,4 +12,12 @@ test "a cost that would overflow the total is refused" {
   _ = graph.add_calculated(1, Int.max_value(), [])
   expect graph.add_calculated(1, 1, []) fails CostOverflow {}
   expect Int(graph.add_calculated(1, 0, [])) == 1
+}
+
+test "each block keeps its readers, however their lists grow" {
+  var graph = Graph.new()
+  (first, second) = (graph.add_calculated(1, 1, []), graph.add_calculated(1, 1, []))
+  readers = List.filled_by(9, _ => graph.add_calculated(1, 1, [first, second, first]))
+  expect graph.readers(first) == readers and graph.readers(second) == readers
+  expect graph.readers(readers[0]).is_empty() and graph.inputs(second).is_empty()
 }

@@ -145,8 +145,10 @@ fn Planner.attempt(
   }
 
   missing = @expect_reads(graph, goals)
-  for block in missing {
-    check_fits_together(graph, @layout.room, block, graph.nodes[block].dependencies)
+  if graph.largest_step > @layout.room {
+    for block in missing {
+      check_fits_together(graph, @layout.room, block, graph.dependencies(block))
+    }
   }
 
   attempt.calculations_left = missing.size + attempt.max_repeats
@@ -175,7 +177,7 @@ data Unfinished { block: Block, held_count: Size = 0 }
 
 spec fn Unfinished.inputs_to_hold(self, graph: Graph) -> Int {
   node = graph.nodes.get(Int(@block)) else return 0
-  max(node.dependencies.size - @held_count, 0)
+  max(node.dependency_count - @held_count, 0)
 }
 
 // After starting over, a block goes to the opposite end of the room from its inputs. The held
@@ -186,9 +188,9 @@ type Side = low | high
 fn Planner.drop_ancestors(edit self, graph: Graph, goals: [Block]) -> List<Drop> {
   var is_ancestor = SideTable<Block, Bool>.filled(graph.nodes, false), dropped = List<Drop>()
   for goal in goals { is_ancestor[goal] = true }
-  for block: Block, node in reverse graph.nodes {
+  for block: Block, _ in reverse graph.nodes {
     if not is_ancestor[block] { continue }
-    for input in node.dependencies { is_ancestor[input] = true }
+    for input in graph.dependencies(block) { is_ancestor[input] = true }
     if @layout.locate(block) is some(at) { dropped.push(@drop(at)) }
   }
 
@@ -204,7 +206,7 @@ fn Planner.expect_reads(edit self, graph: Graph, blocks: [Block]) -> List<Block>
     @readers[block] += 1
     if @readers[block] == 1 and not @layout.has(block) {
       missing.push(block)
-      uncounted.extend(graph.nodes[block].dependencies)
+      uncounted.extend(graph.dependencies(block))
     }
   }
 
@@ -220,7 +222,7 @@ fn Planner.restore(edit self, graph: Graph, edit attempt: Attempt, goal: Block) 
     // Each pass calculates a block, moves on to an earlier block, or holds one more input.
     decreases (attempt.calculations_left, Int(step.block), step.inputs_to_hold(graph))
 
-    if graph.nodes[step.block].dependencies.get(step.held_count) is some(input) {
+    if graph.dependencies(step.block).get(step.held_count) is some(input) {
       if @layout.has(input) {
         @holds[input] += 1
         step.held_count += 1
@@ -260,11 +262,11 @@ fn Planner.calculate(edit self, graph: Graph, edit attempt: Attempt, block: Bloc
   // allow(slow-guard): its check is only a binary search.
   @layout.insert(Placement { block, offset, size })
   @pricer.note_calculated(graph, block)
-  for input in graph.nodes[block].dependencies { @finish_read(input) }
+  for input in graph.dependencies(block) { @finish_read(input) }
 
   // The filter has to come first, or a victim that another one reads would be counted twice.
   for victim in plan.drops[first_drop..].filter(victim => @readers[victim.block] > 0) {
-    _ = @expect_reads(graph, graph.nodes[victim.block].dependencies)
+    _ = @expect_reads(graph, graph.dependencies(victim.block))
   }
 }
 

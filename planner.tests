@@ -8,7 +8,7 @@ fn with_missing_history(graph: Graph, residents: [Placement], blocks: [Block]) -
   while waiting.pop() is some(block) {
     if found.has(block) { continue }
     found.add(block)
-    if not is_among(block, residents) { waiting.extend(graph.nodes[block].inputs) }
+    if not is_among(block, residents) { waiting.extend(graph.inputs(block)) }
   }
 
   found

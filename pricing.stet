@@ -115,7 +115,7 @@ fn Pricer.reach_from_windows(edit self, graph: Graph, layout: Layout, windows: [
 
 // Passes lanes on to a block's dropped inputs.
 fn Pricer.reach_inputs(edit self, graph: Graph, layout: Layout, block: Block, lanes: u64) {
-  for input in graph.nodes[block].dependencies {
+  for input in graph.dependencies(block) {
     if layout.has(input) { continue }
     @lanes[input] |= lanes
     @reached[Int(input) / 64] |= bit(Int(input) % 64)

@@ -159,7 +159,7 @@ fn carry_out<E>(graph: Graph, edit region: Region, plan: Plan, perform: fn(Step)
 
     if not region.can_insert(output, move.above) { panic("a block is allocated only in a hole") }
     inputs.clear()
-    for input in graph.nodes[move.block].inputs { inputs.push(find(region, input)) }
+    for input in graph.inputs(move.block) { inputs.push(find(region, input)) }
 
     var allocate = Step.allocate(Allocation { placement: output, dropped: dropped.take() })
     var calculate = Step.calculate(Calculation { output, inputs: inputs.take() })

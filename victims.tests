@@ -67,7 +67,7 @@ fn Scene.plain_cost(self, victims: [Placement]) -> Int {
   while waiting.pop() is some(block) {
     if calculated.has(block) { continue }
     calculated.add(block)
-    waiting.extend(@graph.nodes[block].inputs.filter(input => not @layout.has(input)))
+    waiting.extend(@graph.inputs(block).filter(input => not @layout.has(input)))
   }
 
   calculated.keys().sum(block => @graph.nodes[block].cost)
