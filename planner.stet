@@ -2,7 +2,7 @@
 // the region. If a plan fails or isn't carried out, the planner is made again from the region.
 
 import ./graph { Block, Graph, Length }
-import ./layout { Layout }
+import ./layout { Layout, Site, Slot, edge }
 import ./pricing { Pricer }
 import ./refusal { NoGap, Refusal, TooLarge, TooMuchWork }
 import ./region { Placement, Region }
@@ -48,7 +48,7 @@ pub type Planner {
 pub fn Planner.new(graph: Graph, region: Region) -> Planner {
   var planner = Planner { layout: Layout.new(region.room) }
   planner.cover(graph)
-  for place in region.residents() { planner.layout.insert(place) }  // allow(slow-guard): as below.
+  for place in region.residents() { _ = planner.layout.insert(place, edge) }
   planner
 }
 
@@ -67,24 +67,36 @@ fn Planner.match_up(edit self, graph: Graph, region: Region) {
 pub fn Planner.note_done(edit self) { @is_ahead = false }
 
 // Drops a calculated block that's in memory. The region has to do the same.
-pub fn Planner.discard(edit self, graph: Graph, region: Region, place: Placement) -> Drop {
+pub fn Planner.discard(edit self, graph: Graph, region: Region, block: Block) -> Drop {
   @match_up(graph, region)
-  @drop(place)
+  @drop(@layout.slot_of(block) else panic("the planner has the region's blocks"))
 }
 
 // Gives up the end of the room, and drops the blocks there. The region has to do the same.
 pub fn Planner.shrink(edit self, graph: Graph, region: Region, size: Length) -> List<Drop> {
   @match_up(graph, region)
-  dropped = @layout.shrink(size)
-  List.filled_by(dropped.size, at => Drop {
-    block: dropped[at].block,
-    above: dropped.get(at + 1)?.block,
-  })
+  var drops = List<Drop>()
+  _ = @clear(@layout.site_at(@layout.room() - size), size, edit drops)
+  @layout.shrink(size)
+  drops
 }
 
-fn Planner.drop(edit self, place: Placement) -> Drop {
-  _ = @layout.clear(place.offset, place.size)
-  Drop { block: place.block, above: @layout.block_from(place.offset) }
+// Drops the blocks that overlap a site, and returns the slot that's then above it.
+inline fn Planner.clear(edit self, site: Site, size: Length, edit drops: List<Drop>) -> Slot {
+  var next = site.next
+  for _ in 0..@layout.resident_count {
+    if @layout.residents[next].offset >= site.offset + size { break }
+    victim = replace(edit next, @layout.residents[next].above)
+    drops.push(@drop(victim))
+  }
+
+  next
+}
+
+inline fn Planner.drop(edit self, slot: Slot) -> Drop {
+  resident = @layout.residents[slot]
+  @layout.remove(slot)
+  Drop { block: resident.block, above: @layout.block_in(resident.above) }
 }
 
 // Returns the calculations, in order, that leave the wanted blocks in memory.
@@ -145,9 +157,9 @@ fn Planner.attempt(
   }
 
   missing = @expect_reads(graph, goals)
-  if graph.largest_step > @layout.room {
+  if graph.largest_step > @layout.room() {
     for block in missing {
-      check_fits_together(graph, @layout.room, block, graph.dependencies(block))
+      check_fits_together(graph, @layout.room(), block, graph.dependencies(block))
     }
   }
 
@@ -191,7 +203,7 @@ fn Planner.drop_ancestors(edit self, graph: Graph, goals: [Block]) -> List<Drop>
   for block: Block, _ in reverse graph.nodes {
     if not is_ancestor[block] { continue }
     for input in graph.dependencies(block) { is_ancestor[input] = true }
-    if @layout.locate(block) is some(at) { dropped.push(@drop(at)) }
+    if @layout.slot_of(block) is some(slot) { dropped.push(@drop(slot)) }
   }
 
   dropped
@@ -246,21 +258,20 @@ fn Planner.restore(edit self, graph: Graph, edit attempt: Attempt, goal: Block) 
 fn Planner.calculate(edit self, graph: Graph, edit attempt: Attempt, block: Block, side: Side)
     fails Refusal {
   size = graph.nodes[block].size
-  offset =
+  site =
     @find_place(graph, attempt.strategy, size, side) else fail :no_gap(@describe_gaps(graph, block))
   edit plan = attempt.plan
   first_drop = plan.drops.size
-  for place in @layout.overlapping(offset, size) { plan.drops.push(@drop(place)) }
-
+  above = @clear(site, size, edit plan.drops)
+  offset = site.offset
   plan.moves.push(Move {
     block,
     offset,
-    above: @layout.block_from(offset),
+    above: @layout.block_in(above),
     drops_end: plan.drops.size,
   })
 
-  // allow(slow-guard): its check is only a binary search.
-  @layout.insert(Placement { block, offset, size })
+  _ = @layout.insert(Placement { block, offset, size }, above)
   @pricer.note_calculated(graph, block)
   for input in graph.dependencies(block) { @finish_read(input) }
 
@@ -283,7 +294,7 @@ fn Planner.find_place(
   strategy: Strategy,
   size: Length,
   side: Side,
-) -> Size? {
+) -> Site? {
   harmless = if strategy.starts_over {
     @outermost_place(size, side)
   } else {
@@ -295,20 +306,23 @@ fn Planner.find_place(
   victims.cheapest_place(graph, @layout, edit @pricer, size, block => @holds[block] > 0)
 }
 
-fn Planner.outermost_place(self, size: Length, side: Side) -> Size? {
+fn Planner.outermost_place(self, size: Length, side: Side) -> Site? {
   gaps = @layout.gaps_between(block => @readers[block] > 0).filter(gap => gap.size >= size)
-  match side {
+  offset = match side {
     :low => gaps.first()?.offset
     :high => gaps.last().map(gap => gap.offset + gap.size - size)
   }
+
+  @layout.site_at(try offset)
 }
 
 fn Planner.describe_gaps(self, graph: Graph, block: Block) -> NoGap {
   gap_sizes = @layout.gaps_between(other => @holds[other] > 0).map(gap => gap.size)
+  residents = @layout.in_order().map(slot => @layout.residents[slot].place())
   NoGap {
     block,
     size: graph.nodes[block].size,
     largest_gap: gap_sizes.max() else panic("there's a gap at the end, even if it's empty"),
-    held: @layout.residents.filter(resident => @holds[resident.block] > 0),
+    held: residents.filter(resident => @holds[resident.block] > 0),
   }
 }

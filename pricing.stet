@@ -11,8 +11,16 @@
 
 import ./graph { Block, Cost, Graph }
 import ./layout { Layout }
+import ./region { Placement }
 
 pub const lane_count = 64
+
+// A layout with its residents in an array, in order of offset.
+pub data Row { layout: read Layout, residents: List<Placement> }
+
+pub fn Row.of(layout: Layout) -> Row {
+  Row { layout, residents: layout.in_order().map(slot => layout.residents[slot].place()) }
+}
 
 // The residents from..to of a layout, and what it costs to calculate them again.
 pub data Window { from: Size, to: Size, cost: Cost }
@@ -52,7 +60,7 @@ pub fn Pricer.note_calculated(edit self, graph: Graph, block: Block) {
 }
 
 // Brings the floors of some residents up to date, as far as `cutoff`. Their positions have to rise.
-pub fn Pricer.measure(edit self, graph: Graph, layout: Layout, positions: [Size], cutoff: Cost) {
+pub fn Pricer.measure(edit self, graph: Graph, layout: Row, positions: [Size], cutoff: Cost) {
   for chunk in positions.chunks(lane_count) {
     var singles = chunk.map(at => Window { from: at, to: at + 1, cost: 0 })
     @add_dropped_inputs(graph, layout, edit singles, cutoff)
@@ -67,7 +75,7 @@ pub fn Pricer.measure(edit self, graph: Graph, layout: Layout, positions: [Size]
 pub fn Pricer.add_dropped_inputs(
   edit self,
   graph: Graph,
-  layout: Layout,
+  layout: Row,
   edit windows: [Window],
   cutoff: Cost,
 ) {
@@ -94,7 +102,7 @@ pub fn Pricer.add_dropped_inputs(
 }
 
 // Starts the walk from each window's blocks.
-fn Pricer.reach_from_windows(edit self, graph: Graph, layout: Layout, windows: [Window]) {
+fn Pricer.reach_from_windows(edit self, graph: Graph, layout: Row, windows: [Window]) {
   var covering: u64 = 0, opened = 0, closed = 0
   for at in windows[0].from..windows[windows.size - 1].to {
     if opened < windows.size and windows[opened].from == at {
@@ -114,9 +122,9 @@ fn Pricer.reach_from_windows(edit self, graph: Graph, layout: Layout, windows: [
 }
 
 // Passes lanes on to a block's dropped inputs.
-fn Pricer.reach_inputs(edit self, graph: Graph, layout: Layout, block: Block, lanes: u64) {
+fn Pricer.reach_inputs(edit self, graph: Graph, layout: Row, block: Block, lanes: u64) {
   for input in graph.dependencies(block) {
-    if layout.has(input) { continue }
+    if layout.layout.has(input) { continue }
     @lanes[input] |= lanes
     @reached[Int(input) / 64] |= bit(Int(input) % 64)
   }

@@ -130,7 +130,7 @@ pub fn BlockHeap.preview(self, wanted: [Block]) -> List<Step> fails Refusal {
 pub fn BlockHeap.discard(edit self, block: Block) -> Bool {
   place = @locate(block) else return false
   if place.offset >= @region.room { return false }
-  _ = @region.remove(block, @planner.discard(@graph, @region, place).above)
+  _ = @region.remove(block, @planner.discard(@graph, @region, block).above)
   true
 }
 

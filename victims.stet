@@ -1,8 +1,8 @@
 // Chooses the adjacent blocks to drop when no hole fits.
 
 import ./graph { Block, Cost, Graph, Length }
-import ./layout { Layout }
-import ./pricing { Pricer, Window, lane_count }
+import ./layout { Layout, Site }
+import ./pricing { Pricer, Row, Window, lane_count }
 
 // Returns the offset at which a new block would overlap just the cheapest window's blocks.
 pub fn cheapest_place(
@@ -11,9 +11,10 @@ pub fn cheapest_place(
   edit pricer: Pricer,
   size: Length,
   is_kept: fn(Block) -> Bool,
-) -> Size? {
-  window = try cheapest_window(graph, layout, edit pricer, size, is_kept)
-  layout.hole_start(window.from)
+) -> Site? {
+  row = Row.of(layout)
+  window = try cheapest_window(graph, row, edit pricer, size, is_kept)
+  layout.site_below(try layout.slot_of(row.residents[window.from].block))
 }
 
 // Returns the cheapest run of residents that makes room for `size`, along with the holes between
@@ -21,7 +22,7 @@ pub fn cheapest_place(
 // tie, it's the lowest. No hole may fit by itself.
 fn cheapest_window(
   graph: Graph,
-  layout: Layout,
+  layout: Row,
   edit pricer: Pricer,
   size: Length,
   is_kept: fn(Block) -> Bool,
@@ -61,7 +62,7 @@ fn beats(cost: Cost, from: Size, best: Window?) -> Bool {
 // Lists the windows that are large enough, and wouldn't be without their first or last block.
 fn slide(
   graph: Graph,
-  layout: Layout,
+  layout: Row,
   pricer: Pricer,
   size: Length,
   is_kept: fn(Block) -> Bool,
@@ -99,8 +100,9 @@ fn slide(
 }
 
 // The size of the hole that dropping the residents from..to would leave.
-fn span(layout: Layout, from: Size, to: Size) -> Int {
-  layout.hole_end(to) - layout.hole_start(from)
+fn span(layout: Row, from: Size, to: Size) -> Int {
+  start = if from == 0 { 0 } else { layout.residents[from - 1].end() }
+  (layout.residents.get(to)?.offset else layout.layout.room()) - start
 }
 
 // Takes the most promising windows that could still beat the best, and returns them in order.

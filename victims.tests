@@ -1,4 +1,5 @@
 import random
+import ./layout { edge }
 import ./region { Placement }
 
 // The blocks of a test, of which some are in memory.
@@ -11,14 +12,14 @@ fn Scene.dropped(edit self, cost: Int, inputs: [Block], size: Length = 1) -> Blo
 
 fn Scene.resident(edit self, offset: Size, size: Length, cost: Int, inputs: [Block]) -> Block {
   block = @dropped(cost, inputs, size)
-  @layout.insert(Placement { block, offset, size })
+  _ = @layout.insert(Placement { block, offset, size }, edge)
   block
 }
 
 fn Scene.choice(self, size: Length) -> Window? {
   var pricer = Pricer.new()
   pricer.cover(@graph)
-  cheapest_window(@graph, @layout, edit pricer, size, block => @kept.has(block))
+  cheapest_window(@graph, Row.of(@layout), edit pricer, size, block => @kept.has(block))
 }
 
 test "two cheap neighbors go before the cheapest block and its costly neighbor" {
@@ -76,8 +77,9 @@ fn Scene.plain_cost(self, victims: [Placement]) -> Int {
 // It tries the new block at every offset, and returns the least that its victims cost.
 fn Scene.plain_lowest_cost(self, size: Length) -> Int? {
   var costs = List<Int>()
-  for offset in 0..=@layout.room - size {
-    victims = @layout.residents.filter(r => r.offset < offset + size and offset < r.offset + r.size)
+  residents = Row.of(@layout).residents
+  for offset in 0..=@layout.room() - size {
+    victims = residents.filter(r => r.offset < offset + size and offset < r.offset + r.size)
     if not victims.any(victim => @kept.has(victim.block)) { costs.push(@plain_cost(victims)) }
   }
 
@@ -100,8 +102,8 @@ fn random_scene(edit rng: random.Rng, block_count: Size) -> Scene {
   for block in blocks {
     if rng.chance(0.2) { offset += 1 }
     size = scene.graph.nodes[block].size
-    if offset + size > scene.layout.room { break }
-    scene.layout.insert(Placement { block, offset, size })
+    if offset + size > scene.layout.room() { break }
+    _ = scene.layout.insert(Placement { block, offset, size }, edge)
     if rng.chance(0.05) { scene.kept.add(block) }
     offset += size
   }
@@ -115,15 +117,21 @@ test "the window is as cheap as any place that the block could go" (seed: u32) {
   scene = random_scene(edit rng, each(3, 12, 400))
   var pricer = Pricer.new()
   pricer.cover(scene.graph)
+  row = Row.of(scene.layout)
   for size in [1, 2, 3, 5, 8, 30] {
     if scene.layout.best_hole(size) is not none { continue }
-    found = cheapest_window(scene.graph, scene.layout, edit pricer, size, b => scene.kept.has(b))
+    found = cheapest_window(scene.graph, row, edit pricer, size, b => scene.kept.has(b))
     expect found?.cost == scene.plain_lowest_cost(size)
 
     window = found else continue
+    offset = row.residents[..window.from].last().map(below => below.end()) else 0
+    victims = row.residents.filter(r => r.offset < offset + size and offset < r.end())
     var cleared = copy scene.layout
-    victims = cleared.clear(scene.layout.hole_start(window.from), size)
-    expect victims == scene.layout.residents[window.from..window.to]
+    for victim in victims {
+      cleared.remove(cleared.slot_of(victim.block) else panic("it's there"))
+    }
+
+    expect victims == row.residents[window.from..window.to]
     expect scene.plain_cost(victims) == window.cost
     expect not victims.any(victim => scene.kept.has(victim.block))
     expect cleared.best_hole(size) is not none
