@@ -2,11 +2,11 @@
 // the region. If a plan fails or isn't carried out, the planner is made again from the region.
 
 import ./graph { Block, Graph, Length }
+import ./histories { Histories }
 import ./layout { Layout, Site, Slot, edge }
-import ./pricing { Pricer }
 import ./refusal { NoGap, Refusal, TooLarge, TooMuchWork }
 import ./region { Placement, Region }
-import ./victims
+import ./victims { Chooser }
 
 // In these, `above` is the next calculated block up at the time, which the region needs.
 pub data Drop { block: Block, above: Block? }
@@ -34,7 +34,7 @@ table Strategy          | in_declared_order: Bool | may_repeat: Bool | starts_ov
 
 pub type Planner {
   layout: Layout,
-  pricer: Pricer = Pricer.new(),
+  chooser: Chooser,
   // How many reads of each block are still to come. A missing block that has any will be
   // calculated, so it's counted among the readers of its own inputs.
   readers: SideTable<Block, u32> = SideTable.new(),
@@ -45,22 +45,33 @@ pub type Planner {
   is_ahead: Bool = false,
 }
 
-pub fn Planner.new(graph: Graph, region: Region) -> Planner {
-  var planner = Planner { layout: Layout.new(region.room) }
+pub fn Planner.new(
+  graph: Graph,
+  region: Region,
+  take histories: Histories = Histories.new(),
+) -> Planner {
+  var planner = Planner { layout: Layout.new(region.room), chooser: Chooser.new(histories) }
   planner.cover(graph)
-  for place in region.residents() { _ = planner.layout.insert(place, edge) }
+  for place in region.residents() {
+    planner.chooser.histories.note_resident(planner.layout.insert(place, edge), place.block)
+  }
+
   planner
 }
 
 fn Planner.cover(edit self, graph: Graph) {
   @layout.cover(graph.nodes.size)
-  @pricer.cover(graph)
+  @chooser.histories.cover(graph.nodes.size)
   @readers.items.grow_to(graph.nodes.size, 0)
   @holds.items.grow_to(graph.nodes.size, 0)
 }
 
 fn Planner.match_up(edit self, graph: Graph, region: Region) {
-  if @is_ahead { self = Planner.new(graph, region) } else { @cover(graph) }
+  if @is_ahead {
+    self = Planner.new(graph, region, @chooser.histories.emptied())
+  } else {
+    @cover(graph)
+  }
 }
 
 // Says that the region has carried out the whole of the last plan.
@@ -69,33 +80,42 @@ pub fn Planner.note_done(edit self) { @is_ahead = false }
 // Drops a calculated block that's in memory. The region has to do the same.
 pub fn Planner.discard(edit self, graph: Graph, region: Region, block: Block) -> Drop {
   @match_up(graph, region)
-  @drop(@layout.slot_of(block) else panic("the planner has the region's blocks"))
+  slot = @layout.slot_of(block) else panic("the planner has the region's blocks")
+  @drop(graph, slot, is_searching: false)
 }
 
 // Gives up the end of the room, and drops the blocks there. The region has to do the same.
 pub fn Planner.shrink(edit self, graph: Graph, region: Region, size: Length) -> List<Drop> {
   @match_up(graph, region)
   var drops = List<Drop>()
-  _ = @clear(@layout.site_at(@layout.room() - size), size, edit drops)
+  _ = @clear(graph, @layout.site_at(@layout.room() - size), size, edit drops, is_searching: false)
   @layout.shrink(size)
   drops
 }
 
 // Drops the blocks that overlap a site, and returns the slot that's then above it.
-inline fn Planner.clear(edit self, site: Site, size: Length, edit drops: List<Drop>) -> Slot {
+inline fn Planner.clear(
+  edit self,
+  graph: Graph,
+  site: Site,
+  size: Length,
+  edit drops: List<Drop>,
+  is_searching: Bool,
+) -> Slot {
   var next = site.next
   for _ in 0..@layout.resident_count {
     if @layout.residents[next].offset >= site.offset + size { break }
     victim = replace(edit next, @layout.residents[next].above)
-    drops.push(@drop(victim))
+    drops.push(@drop(graph, victim, is_searching))
   }
 
   next
 }
 
-inline fn Planner.drop(edit self, slot: Slot) -> Drop {
+inline fn Planner.drop(edit self, graph: Graph, slot: Slot, is_searching: Bool) -> Drop {
   resident = @layout.residents[slot]
   @layout.remove(slot)
+  @chooser.histories.note_dropped(graph, @layout, slot, resident.block, is_searching)
   Drop { block: resident.block, above: @layout.block_in(resident.above) }
 }
 
@@ -203,7 +223,9 @@ fn Planner.drop_ancestors(edit self, graph: Graph, goals: [Block]) -> List<Drop>
   for block: Block, _ in reverse graph.nodes {
     if not is_ancestor[block] { continue }
     for input in graph.dependencies(block) { is_ancestor[input] = true }
-    if @layout.slot_of(block) is some(slot) { dropped.push(@drop(slot)) }
+    if @layout.slot_of(block) is some(slot) {
+      dropped.push(@drop(graph, slot, is_searching: false))
+    }
   }
 
   dropped
@@ -262,7 +284,7 @@ fn Planner.calculate(edit self, graph: Graph, edit attempt: Attempt, block: Bloc
     @find_place(graph, attempt.strategy, size, side) else fail :no_gap(@describe_gaps(graph, block))
   edit plan = attempt.plan
   first_drop = plan.drops.size
-  above = @clear(site, size, edit plan.drops)
+  above = @clear(graph, site, size, edit plan.drops, is_searching: not attempt.strategy.starts_over)
   offset = site.offset
   plan.moves.push(Move {
     block,
@@ -271,8 +293,8 @@ fn Planner.calculate(edit self, graph: Graph, edit attempt: Attempt, block: Bloc
     drops_end: plan.drops.size,
   })
 
-  _ = @layout.insert(Placement { block, offset, size }, above)
-  @pricer.note_calculated(graph, block)
+  slot = @layout.insert(Placement { block, offset, size }, above)
+  @chooser.histories.note_calculated(graph, slot, block)
   for input in graph.dependencies(block) { @finish_read(input) }
 
   // The filter has to come first, or a victim that another one reads would be counted twice.
@@ -299,11 +321,11 @@ fn Planner.find_place(
     @outermost_place(size, side)
   } else {
     @layout.best_hole(size)
-      else victims.cheapest_place(graph, @layout, edit @pricer, size, block => @readers[block] > 0)
+      else @chooser.sweep(graph, @layout, size, block => @readers[block] > 0).site()
   }
 
   if harmless is not none or not strategy.may_repeat { return harmless }
-  victims.cheapest_place(graph, @layout, edit @pricer, size, block => @holds[block] > 0)
+  @chooser.sweep(graph, @layout, size, block => @holds[block] > 0).site()
 }
 
 fn Planner.outermost_place(self, size: Length, side: Side) -> Site? {

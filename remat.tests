@@ -1,4 +1,6 @@
 import random
+import ./histories { Histories }
+import ./twins { Twins }
 
 fn BlockHeap.original(edit self, size: Length) -> Block { @add_original(size).placement.block }
 
@@ -143,4 +145,12 @@ test "a refusal doesn't blame a block that the request could do without" {
   expect heap.explanation([heap.define(5, 1, [middle])])
     == "block 5 needs 5, but the largest gap is 3 while these are held for unfinished steps: "
       + "block 3 at 3..4"
+}
+
+test "the answers are the same when there's little or no room to record histories" (seed: u32) {
+  var rng = random.new(seed)
+  var twins = Twins.new(rng.between(20, 300))
+  edit heap = twins.real
+  heap.planner = Planner.new(heap.graph, heap.region, Histories.new(words_per_block: rng.below(2)))
+  twins.call_at_random(edit rng, 300)
 }

@@ -1,132 +1,105 @@
 // Chooses the adjacent blocks to drop when no hole fits.
+//
+// A window is a run of residents that makes room, along with the holes between and beside them, and
+// has none that it could do without. Its price is its blocks' own costs, and the cost of each
+// missing block that they'd need, counted once. The cheapest is chosen, and the lowest if several
+// tie.
 
-import ./graph { Block, Cost, Graph, Length }
-import ./layout { Layout, Site }
-import ./pricing { Pricer, Row, Window, lane_count }
+import ./graph { Block, Graph, Length }
+import ./histories { Histories }
+import ./layout { Layout, Site, Slot, edge }
+import ./sliding { SlidingHistory }
 
-// Returns the offset at which a new block would overlap just the cheapest window's blocks.
-pub fn cheapest_place(
+// The best window so far in a search. Its first slot is the edge if there's none yet.
+pub data Choice { first: Slot = edge, offset: Int = Int.max_value(), price: Int = Int.max_value() }
+
+// The highest price at which a window that starts at this offset would be better.
+inline fn Choice.limit(self, offset: Size) -> Int { @price - Int(offset >= @offset) }
+
+pub fn Choice.site(self) -> Site? {
+  if @first == edge { none } else { Site { offset: Size(@offset), next: @first } }
+}
+
+// A window of more blocks than this is priced by sliding, and a shorter one by itself.
+const longest_short_window = 24
+
+pub type Chooser { pub histories: Histories, sliding: SlidingHistory = SlidingHistory.new() }
+
+pub fn Chooser.new(take histories: Histories) -> Chooser { Chooser { histories } }
+
+// Slides a window over all of the residents, and returns the best that has no block that `is_kept`.
+// No hole may fit by itself.
+pub fn Chooser.sweep(
+  edit self,
   graph: Graph,
   layout: Layout,
-  edit pricer: Pricer,
   size: Length,
   is_kept: fn(Block) -> Bool,
-) -> Site? {
-  row = Row.of(layout)
-  window = try cheapest_window(graph, row, edit pricer, size, is_kept)
-  layout.site_below(try layout.slot_of(row.residents[window.from].block))
-}
-
-// Returns the cheapest run of residents that makes room for `size`, along with the holes between
-// and beside them. It has no block that `is_kept`, and none that it could do without. If several
-// tie, it's the lowest. No hole may fit by itself.
-fn cheapest_window(
-  graph: Graph,
-  layout: Row,
-  edit pricer: Pricer,
-  size: Length,
-  is_kept: fn(Block) -> Bool,
-) -> Window? {
-  var candidates = Heap.of(slide(graph, layout, pricer, size, is_kept), is_more_promising)
-  var best: Window? = none, batch_size = 1, is_measured = List.filled(layout.residents.size, false)
-  loop {
-    decreases candidates.size
-
-    var batch = take_batch(edit candidates, batch_size, best)
-    if batch.is_empty() { return best }
-
-    // Pricing goes well past the best so far, so that the floors will last for many searches.
-    cutoff = best.map(window => window.cost.saturating_mul(4)) else Int.max_value()
-    pricer.measure(graph, layout, newly_covered(batch, edit is_measured), cutoff)
-    pricer.add_dropped_inputs(graph, layout, edit batch, cutoff)
-    for window in batch {
-      if beats(window.cost, window.from, best) { best = window }
-    }
-
-    batch_size = min(batch_size * 8, lane_count)
-  }
-}
-
-// A window whose cost is only its blocks' own so far, and a floor under its full cost.
-data Candidate { window: Window, floor: Cost }
-
-fn is_more_promising(a: Candidate, b: Candidate) -> Bool {
-  (a.floor, a.window.from) < (b.floor, b.window.from)
-}
-
-fn beats(cost: Cost, from: Size, best: Window?) -> Bool {
-  rival = best else return true
-  (cost, from) < (rival.cost, rival.from)
-}
-
-// Lists the windows that are large enough, and wouldn't be without their first or last block.
-fn slide(
-  graph: Graph,
-  layout: Row,
-  pricer: Pricer,
-  size: Length,
-  is_kept: fn(Block) -> Bool,
-) -> List<Candidate> {
-  var candidates = List<Candidate>(), from = 0, own_cost = 0
-
-  // The window's residents that have a higher floor than all those after them, with those floors.
-  var peaks = Deque<(Size, Cost)>()
-  for last, resident in layout.residents {
-    to = last + 1
-    if is_kept(resident.block) {
-      (from, own_cost) = (to, 0)
+) -> Choice {
+  row = layout.in_order()
+  var best = Choice {}, from = 0, own_cost = 0
+  for last, slot in row {
+    resident = layout.residents[slot]
+    cost = graph.nodes[resident.block].cost
+    if is_kept(resident.block) or cost + @histories.floor(slot, resident.block) > best.price {
+      (from, own_cost) = (last + 1, 0)
       continue
     }
 
-    own_cost += graph.nodes[resident.block].cost
-    while from < last and span(layout, from + 1, to) >= size {
-      own_cost -= graph.nodes[layout.residents[from].block].cost
+    own_cost += cost
+    end = layout.residents[resident.above].offset
+    while from < last and end - layout.residents[row[from]].end >= size {
+      own_cost -= graph.nodes[layout.residents[row[from]].block].cost
       from += 1
     }
 
-    floor = pricer.floor(resident.block)
-    while peaks.last() is some(peak) and peak.1 <= floor { _ = peaks.pop_back() }
-    peaks.push_back((last, floor))
-    while peaks[0].0 < from { _ = peaks.pop_front() }
+    offset = layout.hole_start(row[from])
+    if not resident.offset - offset < size <= end - offset { continue }
+    limit = best.limit(offset)
+    if own_cost > limit { continue }
+    price = own_cost
+      + if last - from < longest_short_window {
+        @history_cost(graph, layout, row[from..last + 1], limit - own_cost)
+      } else {
+        @sliding.move_to(graph, layout, row, from, last + 1)
+      }
 
-    // The blocks may share dropped inputs, so only the highest of their floors counts.
-    if span(layout, from, last) < size <= span(layout, from, to) {
-      window = Window { from, to, cost: own_cost }
-      candidates.push(Candidate { window, floor: own_cost + peaks[0].1 })
+    if price <= limit { best = Choice { first: row[from], offset, price } }
+  }
+
+  @sliding.finish(graph, layout, row)
+  best
+}
+
+// Returns the cost of a window's histories together, or any cost beyond `limit` that they come to.
+fn Chooser.history_cost(
+  edit self,
+  graph: Graph,
+  layout: Layout,
+  window: [Slot],
+  limit: Int,
+) -> Int {
+  var largest = window[0], highest = 0, sum: i128 = 0, are_exact = true
+  for slot in window {
+    block = layout.residents[slot].block
+    var floor = @histories.floor(slot, block)
+    if floor <= limit and not @histories.is_exact(slot) {
+      // Measuring goes well past the limit, so that the floor will last for many searches.
+      @histories.measure(
+        graph,
+        slot,
+        block,
+        limit.saturating_add(graph.nodes[block].cost).saturating_mul(4),
+      )
+      floor = @histories.floor(slot, block)
+      are_exact = are_exact and @histories.is_exact(slot)
     }
+
+    if floor > limit { return floor }
+    if floor > highest { (largest, highest) = (slot, floor) }
+    sum += floor
   }
 
-  candidates
-}
-
-// The size of the hole that dropping the residents from..to would leave.
-fn span(layout: Row, from: Size, to: Size) -> Int {
-  start = if from == 0 { 0 } else { layout.residents[from - 1].end() }
-  (layout.residents.get(to)?.offset else layout.layout.room()) - start
-}
-
-// Takes the most promising windows that could still beat the best, and returns them in order.
-fn take_batch(edit candidates: Heap<Candidate>, most: Size, best: Window?) -> List<Window> {
-  var batch = List<Window>()
-  while batch.size < most and candidates.pop(is_more_promising) is some(next) {
-    if not beats(next.floor, next.window.from, best) { break }
-    batch.push(next.window)
-  }
-
-  batch.sort_by(window => window.from)
-  batch
-}
-
-// Marks the residents that some windows cover, and returns the positions that weren't marked yet.
-fn newly_covered(windows: [Window], edit is_marked: [Bool]) -> List<Size> {
-  var positions = List<Size>(), done = 0
-  for window in windows {
-    for at in max(done, window.from)..window.to {
-      if not replace(edit is_marked[at], true) { positions.push(at) }
-    }
-
-    done = window.to
-  }
-
-  positions
+  if are_exact and sum == highest { return highest }
+  @histories.cost_together(graph, layout, window, largest, limit)
 }

@@ -1,5 +1,4 @@
 import random
-import ./layout { edge }
 import ./region { Placement }
 
 // The blocks of a test, of which some are in memory.
@@ -16,10 +15,30 @@ fn Scene.resident(edit self, offset: Size, size: Length, cost: Int, inputs: [Blo
   block
 }
 
+fn Scene.residents(self) -> List<Placement> {
+  @layout.in_order().map(slot => @layout.residents[slot].place())
+}
+
+fn Scene.chooser(self, words_per_block: Size = 32) -> Chooser {
+  var histories = Histories.new(words_per_block)
+  histories.cover(@graph.nodes.size)
+  for slot in @layout.in_order() { histories.note_resident(slot, @layout.residents[slot].block) }
+  Chooser.new(histories)
+}
+
+// The residents from..to, in order of offset.
+data Window { from: Size, to: Size, cost: Int }
+
+fn Scene.choice_by(self, edit chooser: Chooser, size: Length) -> Window? {
+  choice = chooser.sweep(@graph, @layout, size, block => @kept.has(block))
+  site = try choice.site()
+  from = try @layout.in_order().find(site.next)
+  Window { from, to: @residents().count(r => r.offset < site.offset + size), cost: choice.price }
+}
+
 fn Scene.choice(self, size: Length) -> Window? {
-  var pricer = Pricer.new()
-  pricer.cover(@graph)
-  cheapest_window(@graph, Row.of(@layout), edit pricer, size, block => @kept.has(block))
+  var chooser = @chooser()
+  @choice_by(edit chooser, size)
 }
 
 test "two cheap neighbors go before the cheapest block and its costly neighbor" {
@@ -77,7 +96,7 @@ fn Scene.plain_cost(self, victims: [Placement]) -> Int {
 // It tries the new block at every offset, and returns the least that its victims cost.
 fn Scene.plain_lowest_cost(self, size: Length) -> Int? {
   var costs = List<Int>()
-  residents = Row.of(@layout).residents
+  residents = @residents()
   for offset in 0..=@layout.room() - size {
     victims = residents.filter(r => r.offset < offset + size and offset < r.offset + r.size)
     if not victims.any(victim => @kept.has(victim.block)) { costs.push(@plain_cost(victims)) }
@@ -90,6 +109,7 @@ fn Scene.plain_lowest_cost(self, size: Length) -> Int? {
 fn random_scene(edit rng: random.Rng, block_count: Size) -> Scene {
   lowest_cost = rng.below(3)
   reach = 1 + rng.below(30)
+  kept_share = [0.05, 0.005][rng.below(2)]
   var graph = Graph.new(), blocks = List<Block>()
   for _ in 0..block_count {
     inputs = rng.sample(blocks.last_items(reach), min(rng.below(4), blocks.last_items(reach).size))
@@ -104,34 +124,33 @@ fn random_scene(edit rng: random.Rng, block_count: Size) -> Scene {
     size = scene.graph.nodes[block].size
     if offset + size > scene.layout.room() { break }
     _ = scene.layout.insert(Placement { block, offset, size }, edge)
-    if rng.chance(0.05) { scene.kept.add(block) }
+    if rng.chance(kept_share) { scene.kept.add(block) }
     offset += size
   }
 
   scene
 }
 
-// 400 blocks make several batches. One pricer serves every size, so it has to be left clean.
+// 400 blocks fill several groups. One chooser serves every size, so it has to be left clean.
 test "the window is as cheap as any place that the block could go" (seed: u32) {
   var rng = random.new(seed)
   scene = random_scene(edit rng, each(3, 12, 400))
-  var pricer = Pricer.new()
-  pricer.cover(scene.graph)
-  row = Row.of(scene.layout)
-  for size in [1, 2, 3, 5, 8, 30] {
+  var chooser = scene.chooser(words_per_block: [0, 1, 32][rng.below(3)])
+  residents = scene.residents()
+  for size in [1, 2, 3, 5, 8, 30, 70] {
     if scene.layout.best_hole(size) is not none { continue }
-    found = cheapest_window(scene.graph, row, edit pricer, size, b => scene.kept.has(b))
+    found = scene.choice_by(edit chooser, size)
     expect found?.cost == scene.plain_lowest_cost(size)
 
     window = found else continue
-    offset = row.residents[..window.from].last().map(below => below.end()) else 0
-    victims = row.residents.filter(r => r.offset < offset + size and offset < r.end())
+    offset = residents[..window.from].last().map(below => below.end()) else 0
+    victims = residents.filter(r => r.offset < offset + size and offset < r.end())
     var cleared = copy scene.layout
     for victim in victims {
       cleared.remove(cleared.slot_of(victim.block) else panic("it's there"))
     }
 
-    expect victims == row.residents[window.from..window.to]
+    expect victims == residents[window.from..window.to]
     expect scene.plain_cost(victims) == window.cost
     expect not victims.any(victim => scene.kept.has(victim.block))
     expect cleared.best_hole(size) is not none

@@ -1,0 +1,62 @@
+// Walks a history, which is a block's missing inputs, and their missing inputs, and so on.
+
+import ./graph { Block, Graph }
+
+pub type Walker {
+  // The last walk that reached each missing block. One that's in memory is never reached.
+  marks: SideTable<Block, u32> = SideTable.new(),
+  walk_number: u32 = 0,
+  // The blocks that this walk has reached. Those from `visited` on are waiting.
+  queue: List<Block> = [],
+  reached: Size = 0,
+  visited: Size = 0,
+}
+
+const in_memory = u32.max_value()
+
+pub fn Walker.new() -> Walker { Walker {} }
+
+// Makes this many blocks known. The new ones are missing.
+pub fn Walker.cover(edit self, block_count: Size) { @marks.items.grow_to(block_count, 0) }
+
+pub inline fn Walker.note_in_memory(edit self, block: Block) { @marks[block] = in_memory }
+
+pub inline fn Walker.note_missing(edit self, block: Block) { @marks[block] = 0 }
+
+// Begins a walk, which has reached nothing yet.
+pub inline fn Walker.begin(edit self) {
+  if @walk_number == in_memory - 1 { @restart_numbers() }
+  @walk_number += 1
+  (@reached, @visited) = (0, 0)
+}
+
+fn Walker.restart_numbers(edit self) {
+  for edit mark in @marks.items {
+    if mark != in_memory { mark = 0 }
+  }
+
+  @walk_number = 0
+}
+
+// Queues the missing inputs of a block that this walk hasn't reached yet. Whether an input is one
+// of those can't be predicted, so this doesn't branch on it.
+pub inline fn Walker.reach_inputs(edit self, graph: Graph, block: Block) {
+  inputs = graph.dependencies(block)
+  if @reached + inputs.size > @queue.size { @queue.grow_to(@reached + inputs.size, block) }
+  var reached = @reached
+  number = @walk_number
+  for input in inputs {
+    mark = @marks[input]
+    @marks[input] = max(mark, number)
+    @queue[reached] = input
+    reached += Int(mark < number)
+  }
+
+  @reached = reached
+}
+
+pub inline fn Walker.next(edit self) -> Block? {
+  if @visited == @reached { return none }
+  @visited += 1
+  @queue[@visited - 1]
+}
