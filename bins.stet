@@ -10,6 +10,11 @@ pub inline fn grade(number: Int) -> Size {
   8 * shift + (number >> shift)
 }
 
+// The lowest number that has a grade.
+pub inline fn lowest_of(grade: Size) -> Int {
+  if grade < 8 { grade } else { (8 + grade % 8) << (grade / 8 - 1) }
+}
+
 pub data Entry { slot: Slot, size: Size }
 
 data Position { bin: u16, at: u32 }
@@ -30,6 +35,11 @@ pub fn Bins.cover(edit self, slot_count: Size) { @positions.items.grow_to(slot_c
 
 // They're in no order.
 pub inline fn Bins.entries(self, bin: Size) -> [Entry] { @lists[bin] }
+
+pub inline fn Bins.size_of(self, slot: Slot) -> Size? {
+  position = @positions[slot]
+  if position.bin == nowhere.bin { none } else { @lists[position.bin][position.at].size }
+}
 
 // Returns the first bin from this one on that isn't empty.
 pub inline fn Bins.first_from(self, bin: Size) -> Size? {

@@ -1,6 +1,8 @@
 test "a larger number never has a lower grade" (a: Int, b: Int) {
   (low, high) = (max(min(a, b), 0), max(max(a, b), 0))
   expect grade(low) <= grade(high) < 488
+  expect lowest_of(grade(high)) <= high and grade(lowest_of(grade(high))) == grade(high)
+  expect (low < lowest_of(grade(high))) == (grade(low) < grade(high))
 }
 
 test "the first bin that isn't empty is found as slots come and go" {

@@ -20,8 +20,10 @@ pub type Histories {
   // The sets stop growing when they have this many words for each block of the graph.
   words_per_block: Size,
   word_count: Int = 0,
-  // What's counted for each slot.
-  costs: SideTable<Slot, Int> = SideTable.new(),
+  // What's counted for each slot is its alarm level plus its margin, so that a calculation only has
+  // to look for margins that go negative.
+  alarms: SideTable<Slot, Int> = SideTable.new(),
+  margins: SideTable<Slot, Int> = SideTable.new(),
   // For each group, a bit for each slot that's exact.
   exact: List<u64> = [],
   loose: LooseFloors = LooseFloors.new(),
@@ -46,9 +48,17 @@ pub inline fn Histories.is_exact(self, slot: Slot) -> Bool {
   @exact[word.group] & word.bits != 0
 }
 
+pub inline fn Histories.counted(self, slot: Slot) -> Int { @alarms[slot] + @margins[slot] }
+
+// Asks to be told if what's counted for a slot falls below a level, which it has to be at now.
+pub inline fn Histories.set_alarm(edit self, slot: Slot, level: Int) {
+  @margins[slot] = @counted(slot) - level
+  @alarms[slot] = level
+}
+
 // A resident's history costs at least this much, and just this much if it's exact.
 pub inline fn Histories.floor(self, slot: Slot, block: Block) -> Int {
-  if @is_exact(slot) { @costs[slot] } else { max(@costs[slot], @loose.floor(block)) }
+  if @is_exact(slot) { @counted(slot) } else { max(@counted(slot), @loose.floor(block)) }
 }
 
 inline fn Histories.is_full(self) -> Bool {
@@ -57,21 +67,38 @@ inline fn Histories.is_full(self) -> Bool {
 
 // Records a block that's in memory and whose history is unknown.
 pub inline fn Histories.note_resident(edit self, slot: Slot, block: Block) {
-  if Int(slot) >= @costs.items.size {
-    @costs.items.grow_to(Int(slot) + 1, 0)
+  if Int(slot) >= @margins.items.size {
+    @alarms.items.grow_to(Int(slot) + 1, 0)
+    @margins.items.grow_to(Int(slot) + 1, 0)
     @exact.grow_to(Int(slot) / group_size + 1, 0)
     @union.cover(@exact.size)
   }
 
-  @costs[slot] = 0
+  (@alarms[slot], @margins[slot]) = (0, 0)
   @walker.note_in_memory(block)
 }
 
-// Records a block that has just been calculated, and so has no history.
-pub fn Histories.note_calculated(edit self, graph: Graph, slot: Slot, block: Block) {
+// Records a block that has just been calculated, and so has no history. It lists the slots whose
+// alarms that sets off.
+pub fn Histories.note_calculated(
+  edit self,
+  graph: Graph,
+  slot: Slot,
+  block: Block,
+  edit fallen: List<Slot>,
+) {
   cost = graph.nodes[block].cost
   slots = replace(edit @counted_for[block], SlotSet.new())
-  for word in slots.words { charge(edit @costs.items, word, -cost) }
+  for word in slots.words {
+    var left = word.bits
+    while left != 0 {
+      other = Slot(Int(word.group) * group_size + left.trailing_zeros())
+      left &= left - 1
+      @margins[other] -= cost
+      if @margins[other] < 0 { fallen.push(other) }
+    }
+  }
+
   @word_count -= slots.words.size
   @loose.note_calculated(block, cost)
 
@@ -142,7 +169,7 @@ inline fn Histories.count_for_needing(edit self, graph: Graph, block: Block) -> 
   size_before = slots.words.size
   var is_new = false
   slots.add_all(@needing, word => {
-    charge(edit @costs.items, word, cost)
+    charge(edit @margins.items, word, cost)
     is_new = true
   })
 
@@ -152,6 +179,7 @@ inline fn Histories.count_for_needing(edit self, graph: Graph, block: Block) -> 
 
 // Raises an inexact slot's floor to the cost of its history, or at least to beyond `cutoff`.
 pub fn Histories.measure(edit self, graph: Graph, slot: Slot, block: Block, cutoff: Int) {
+  if @floor(slot, block) > cutoff { return }
   own = Word.of(slot)
   is_recorded = not @is_full()
   if not is_recorded { @loose.cover(graph.nodes.size) }
@@ -164,7 +192,7 @@ pub fn Histories.measure(edit self, graph: Graph, slot: Slot, block: Block, cuto
     if is_recorded {
       edit slots = @counted_for[input]
       size_before = slots.words.size
-      slots.add_all([own], _ => @costs[slot] += cost)
+      slots.add_all([own], _ => @margins[slot] += cost)
       @word_count += slots.words.size - size_before
     } else {
       @loose.count(input)
@@ -193,7 +221,7 @@ pub fn Histories.cost_together(
   cutoff: Int,
 ) -> Int {
   is_known = @is_exact(largest)
-  var total = if is_known { @costs[largest] } else { 0 }
+  var total = if is_known { @counted(largest) } else { 0 }
   @walker.begin()
   for slot in slots {
     if slot != largest or not is_known { @walker.reach_inputs(graph, layout.residents[slot].block) }
@@ -209,10 +237,10 @@ pub fn Histories.cost_together(
 }
 
 // Adds to the cost of each slot in a word.
-inline fn charge(edit costs: [Int], word: Word, cost: Int) {
+inline fn charge(edit margins: [Int], word: Word, cost: Int) {
   var left = word.bits
   while left != 0 {
-    costs[Int(word.group) * group_size + left.trailing_zeros()] += cost
+    margins[Int(word.group) * group_size + left.trailing_zeros()] += cost
     left &= left - 1
   }
 }

@@ -50,25 +50,24 @@ pub fn Planner.new(
   region: Region,
   take histories: Histories = Histories.new(),
 ) -> Planner {
-  var planner = Planner { layout: Layout.new(region.room), chooser: Chooser.new(histories) }
+  var layout = Layout.new(region.room)
+  layout.cover(graph.nodes.size)
+  for place in region.residents() { _ = layout.insert(place, edge) }
+  var planner = Planner { chooser: Chooser.new(graph, layout, histories), layout }
   planner.cover(graph)
-  for place in region.residents() {
-    planner.chooser.histories.note_resident(planner.layout.insert(place, edge), place.block)
-  }
-
   planner
 }
 
 fn Planner.cover(edit self, graph: Graph) {
   @layout.cover(graph.nodes.size)
-  @chooser.histories.cover(graph.nodes.size)
+  @chooser.cover(graph)
   @readers.items.grow_to(graph.nodes.size, 0)
   @holds.items.grow_to(graph.nodes.size, 0)
 }
 
 fn Planner.match_up(edit self, graph: Graph, region: Region) {
   if @is_ahead {
-    self = Planner.new(graph, region, @chooser.histories.emptied())
+    self = Planner.new(graph, region, @chooser.empty_histories())
   } else {
     @cover(graph)
   }
@@ -114,8 +113,7 @@ inline fn Planner.clear(
 
 inline fn Planner.drop(edit self, graph: Graph, slot: Slot, is_searching: Bool) -> Drop {
   resident = @layout.residents[slot]
-  @layout.remove(slot)
-  @chooser.histories.note_dropped(graph, @layout, slot, resident.block, is_searching)
+  @chooser.drop(graph, edit @layout, slot, is_searching)
   Drop { block: resident.block, above: @layout.block_in(resident.above) }
 }
 
@@ -193,7 +191,7 @@ fn Planner.attempt(
     @holds[goal] += 1
   }
 
-  for goal in goals { @finish_read(goal) }
+  for goal in goals { @finish_read(graph, goal) }
   take attempt.plan
 }
 
@@ -238,7 +236,10 @@ fn Planner.expect_reads(edit self, graph: Graph, blocks: [Block]) -> List<Block>
     decreases (@readers.items.count(reads => reads == 0), uncounted.size)
 
     @readers[block] += 1
-    if @readers[block] == 1 and not @layout.has(block) {
+    if @readers[block] > 1 { continue }
+    if @layout.slot_of(block) is some(slot) {
+      @chooser.keep(slot)
+    } else {
       missing.push(block)
       uncounted.extend(graph.dependencies(block))
     }
@@ -294,8 +295,8 @@ fn Planner.calculate(edit self, graph: Graph, edit attempt: Attempt, block: Bloc
   })
 
   slot = @layout.insert(Placement { block, offset, size }, above)
-  @chooser.histories.note_calculated(graph, slot, block)
-  for input in graph.dependencies(block) { @finish_read(input) }
+  @chooser.note_calculated(graph, @layout, slot)
+  for input in graph.dependencies(block) { @finish_read(graph, input) }
 
   // The filter has to come first, or a victim that another one reads would be counted twice.
   for victim in plan.drops[first_drop..].filter(victim => @readers[victim.block] > 0) {
@@ -303,9 +304,12 @@ fn Planner.calculate(edit self, graph: Graph, edit attempt: Attempt, block: Bloc
   }
 }
 
-fn Planner.finish_read(edit self, block: Block) {
+inline fn Planner.finish_read(edit self, graph: Graph, block: Block) {
   @holds[block] -= 1
   @readers[block] -= 1
+  if @readers[block] == 0 and @layout.slot_of(block) is some(slot) {
+    @chooser.release(graph, @layout, slot)
+  }
 }
 
 // A block that has reads to come is sure to be calculated again if it's dropped, so it's spared if
@@ -320,8 +324,7 @@ fn Planner.find_place(
   harmless = if strategy.starts_over {
     @outermost_place(size, side)
   } else {
-    @layout.best_hole(size)
-      else @chooser.sweep(graph, @layout, size, block => @readers[block] > 0).site()
+    @layout.best_hole(size) else @chooser.cheapest(graph, @layout, size).site()
   }
 
   if harmless is not none or not strategy.may_repeat { return harmless }

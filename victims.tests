@@ -20,17 +20,20 @@ fn Scene.residents(self) -> List<Placement> {
 }
 
 fn Scene.chooser(self, words_per_block: Size = 32) -> Chooser {
-  var histories = Histories.new(words_per_block)
-  histories.cover(@graph.nodes.size)
-  for slot in @layout.in_order() { histories.note_resident(slot, @layout.residents[slot].block) }
-  Chooser.new(histories)
+  var chooser = Chooser.new(@graph, @layout, Histories.new(words_per_block))
+  for block in @kept {
+    chooser.keep(@layout.slot_of(block) else panic("only residents are kept"))
+  }
+
+  chooser
 }
 
 // The residents from..to, in order of offset.
 data Window { from: Size, to: Size, cost: Int }
 
 fn Scene.choice_by(self, edit chooser: Chooser, size: Length) -> Window? {
-  choice = chooser.sweep(@graph, @layout, size, block => @kept.has(block))
+  choice = chooser.cheapest(@graph, @layout, size)
+  expect choice == chooser.sweep(@graph, @layout, size, block => @kept.has(block))
   site = try choice.site()
   from = try @layout.in_order().find(site.next)
   Window { from, to: @residents().count(r => r.offset < site.offset + size), cost: choice.price }

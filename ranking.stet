@@ -1,0 +1,128 @@
+// Ranks the residents that may be dropped, so that a search looks at only a few of them.
+//
+// Each has a grade, which is no higher than its price's. A window is *led* by its block of the
+// highest grade, or the first of those, and costs at least as much as that block. So a search goes
+// up through the grades, tries the windows that each block leads, and stops at the best so far.
+//
+// Most cheap blocks are too small to be of use, and lie between dearer ones. A search that finds
+// this out marks the block as *hemmed in*, with the most room that it could make, and later
+// searches pass it by. The blocks that hem it in are told, and reopen it if they go or get cheaper.
+
+import ./bins { Bins, Entry, grade }
+import ./graph { Length }
+import ./layout { Layout, Slot, edge }
+
+// The grade of the edge, and of a block that can't be dropped.
+const unranked = u16.max_value()
+
+// The room of a block that isn't hemmed in.
+const unlimited = 1 << 56
+
+pub type Ranking {
+  // Each grade has a bin for the blocks that are hemmed in, and then one for the rest.
+  bins: Bins = Bins.new(),
+  // For each bin, no block in it can make more room than this.
+  most_room: List<Size> = [],
+  grades: SideTable<Slot, u16> = SideTable.new(),
+  // How far from each slot there may be blocks that it hems in.
+  hems_within: SideTable<Slot, Size> = SideTable.new(),
+}
+
+pub fn Ranking.new() -> Ranking { Ranking {} }
+
+// Makes this many slots known. A block is unranked until it's given a price.
+pub inline fn Ranking.cover(edit self, slot_count: Size) {
+  if slot_count <= @grades.items.size { return }
+  @bins.cover(slot_count)
+  @grades.items.grow_to(slot_count, unranked)
+  @hems_within.items.grow_to(slot_count, 0)
+}
+
+pub inline fn Ranking.grade_of(self, slot: Slot) -> Int { @grades[slot] }
+
+pub fn Ranking.is_ranked(self, slot: Slot) -> Bool { @grades[slot] != unranked }
+
+// Grades a block. This has to be done again before its price falls below that grade.
+pub fn Ranking.rank(edit self, layout: Layout, slot: Slot, new_grade: Size) {
+  old_grade = replace(edit @grades[slot], u16(new_grade))
+  @file(slot, unlimited)
+  if new_grade < old_grade and @hems_within[slot] > 0 { @reopen_around(layout, slot, new_grade) }
+}
+
+pub inline fn Ranking.unrank(edit self, slot: Slot) {
+  @grades[slot] = unranked
+  @bins.remove(slot)
+}
+
+// This has to be called just before a block leaves the layout.
+pub inline fn Ranking.note_leaving(edit self, layout: Layout, slot: Slot) {
+  @unrank(slot)
+  if @hems_within[slot] > 0 { @reopen_around(layout, slot, 0) }
+}
+
+// Records that a block leads no window that goes as far as `below` or `above`.
+pub inline fn Ranking.hem_in(edit self, slot: Slot, room: Size, below: Slot, above: Slot) {
+  @file(slot, room)
+  @hems_within[below] = max(@hems_within[below], room)
+  @hems_within[above] = max(@hems_within[above], room)
+}
+
+inline fn Ranking.file(edit self, slot: Slot, room: Size) {
+  bin = 2 * Int(@grades[slot]) + Int(room == unlimited)
+  @bins.remove(slot)
+  @bins.add(bin, Entry { slot, size: room })
+  if bin >= @most_room.size { @most_room.grow_to(bin + 1, 0) }
+  @most_room[bin] = max(@most_room[bin], room)
+}
+
+// Reopens the blocks of at least a grade that a slot may hem in.
+fn Ranking.reopen_around(edit self, layout: Layout, slot: Slot, lowest_grade: Size) {
+  distance = replace(edit @hems_within[slot], 0)
+  center = layout.residents[slot]
+  var other = center.below
+  while other != edge and center.offset - layout.residents[other].offset <= distance {
+    @reopen(other, slot, lowest_grade)
+    other = layout.residents[other].below
+  }
+
+  other = center.above
+  while other != edge and layout.residents[other].end - center.end <= distance {
+    @reopen(other, slot, lowest_grade)
+    other = layout.residents[other].above
+  }
+}
+
+inline fn Ranking.reopen(edit self, slot: Slot, neighbor: Slot, lowest_grade: Size) {
+  room = @bins.size_of(slot) else return
+  if room == unlimited { return }
+  if @grades[slot] >= lowest_grade {
+    @file(slot, unlimited)
+  } else {
+    @hems_within[neighbor] = max(@hems_within[neighbor], room)
+  }
+}
+
+// Returns the first bin from this one on whose blocks might make room, for no more than a price.
+pub inline fn Ranking.next_bin(self, from: Size, size: Length, price: Int) -> Size? {
+  end = min(2 * grade(price) + 2, @most_room.size)
+  for bin in from..end {
+    if @most_room[bin] >= size { return bin }
+  }
+
+  none
+}
+
+// Lists the blocks in a bin that might make room. Each has to be put back, by `rank`, `hem_in` or
+// `leave`.
+pub inline fn Ranking.draw(edit self, bin: Size, size: Length, edit drawn: List<Entry>) {
+  var most_left = 0
+  for entry in @bins.entries(bin) {
+    if entry.size >= size { drawn.push(entry) } else { most_left = max(most_left, entry.size) }
+  }
+
+  @most_room[bin] = most_left
+}
+
+pub inline fn Ranking.leave(edit self, bin: Size, entry: Entry) {
+  @most_room[bin] = max(@most_room[bin], entry.size)
+}
