@@ -9,33 +9,40 @@
 // it's measured. That's how a discard avoids a walk, and how the sets stay within their share of
 // memory.
 
-import ./graph { Block, Cost, Graph }
-import ./layout { Layout, Slot, group_size }
+import cpu/simd512
+import ./graph { Block, Graph }
+import ./layout { Layout, Slot }
 import ./loose_floors { LooseFloors }
-import ./slot_set { SlotSet, Union, Word }
+import ./slot_set { DenseSet, Page, SlotSet, each_word }
 import ./walker { Walker }
+
+// The slots in `needing[from..to]`, and the cost of the blocks that have been counted for just
+// them.
+data Gain { from: Size, to: Size, cost: Int }
 
 pub type Histories {
   counted_for: SideTable<Block, SlotSet> = SideTable.new(),
-  // The sets stop growing when they have this many words for each block of the graph.
-  words_per_block: Size,
-  word_count: Int = 0,
+  // The sets stop growing when they have this many pages for each block of the graph.
+  pages_per_block: Size,
+  page_count: Int = 0,
   // What's counted for each slot is its alarm level plus its margin, so that a calculation only has
   // to look for margins that go negative.
   alarms: SideTable<Slot, Int> = SideTable.new(),
   margins: SideTable<Slot, Int> = SideTable.new(),
-  // For each group, a bit for each slot that's exact.
-  exact: List<u64> = [],
+  exact: DenseSet = DenseSet.new(),
   loose: LooseFloors = LooseFloors.new(),
   walker: Walker = Walker.new(),
-  // During a drop, the exact slots that need the block. Both are empty between drops.
-  union: Union = Union.new(),
-  needing: List<Word> = [],
+  // The rest are scratch space for a drop.
+  union: DenseSet = DenseSet.new(),
+  needing: List<Page> = [],
+  gains: List<Gain> = [],
+  // For each block in the walker's queue, the gain whose slots it may be new to.
+  offers: List<u32> = [],
 }
 
-pub fn Histories.new(words_per_block: Size = 32) -> Histories { Histories { words_per_block } }
+pub fn Histories.new(pages_per_block: Size = 6) -> Histories { Histories { pages_per_block } }
 
-pub fn Histories.emptied(self) -> Histories { Histories.new(@words_per_block) }
+pub fn Histories.emptied(self) -> Histories { Histories.new(@pages_per_block) }
 
 // Makes this many blocks known. The new ones are missing.
 pub fn Histories.cover(edit self, block_count: Size) {
@@ -43,10 +50,7 @@ pub fn Histories.cover(edit self, block_count: Size) {
   @walker.cover(block_count)
 }
 
-pub inline fn Histories.is_exact(self, slot: Slot) -> Bool {
-  word = Word.of(slot)
-  @exact[word.group] & word.bits != 0
-}
+pub inline fn Histories.is_exact(self, slot: Slot) -> Bool { @exact.has(slot) }
 
 pub inline fn Histories.counted(self, slot: Slot) -> Int { @alarms[slot] + @margins[slot] }
 
@@ -62,16 +66,16 @@ pub inline fn Histories.floor(self, slot: Slot, block: Block) -> Int {
 }
 
 inline fn Histories.is_full(self) -> Bool {
-  @word_count >= @words_per_block * @counted_for.items.size
+  @page_count >= @pages_per_block * @counted_for.items.size
 }
 
 // Records a block that's in memory and whose history is unknown.
 pub inline fn Histories.note_resident(edit self, slot: Slot, block: Block) {
   if Int(slot) >= @margins.items.size {
-    @alarms.items.grow_to(Int(slot) + 1, 0)
-    @margins.items.grow_to(Int(slot) + 1, 0)
-    @exact.grow_to(Int(slot) / group_size + 1, 0)
-    @union.cover(@exact.size)
+    @alarms.items.grow_to((Int(slot) + 1).round_up(64), 0)
+    @margins.items.grow_to(@alarms.items.size, 0)
+    @exact.cover(@alarms.items.size)
+    @union.cover(@alarms.items.size)
   }
 
   (@alarms[slot], @margins[slot]) = (0, 0)
@@ -80,36 +84,29 @@ pub inline fn Histories.note_resident(edit self, slot: Slot, block: Block) {
 
 // Records a block that has just been calculated, and so has no history. It lists the slots whose
 // alarms that sets off.
-pub fn Histories.note_calculated(
+pub simd fn Histories.note_calculated(
   edit self,
   graph: Graph,
   slot: Slot,
   block: Block,
   edit fallen: List<Slot>,
 ) {
+  simd512.enable()
   cost = graph.nodes[block].cost
   slots = replace(edit @counted_for[block], SlotSet.new())
-  for word in slots.words {
-    var left = word.bits
-    while left != 0 {
-      other = Slot(Int(word.group) * group_size + left.trailing_zeros())
-      left &= left - 1
-      @margins[other] -= cost
-      if @margins[other] < 0 { fallen.push(other) }
-    }
+  for page in slots.pages {
+    if charge(edit @margins.items, page, -cost) { @list_fallen(page, edit fallen) }
   }
 
-  @word_count -= slots.words.size
+  @page_count -= slots.pages.size
   @loose.note_calculated(block, cost)
-
   @note_resident(slot, block)
-  own = Word.of(slot)
-  @exact[own.group] |= own.bits
+  @exact.add(slot)
 }
 
 // Records a block that has just left the layout. If no search is likely soon, the slots that need
 // it are left inexact, which takes no work for each block of its history.
-pub fn Histories.note_dropped(
+pub simd fn Histories.note_dropped(
   edit self,
   graph: Graph,
   layout: Layout,
@@ -117,70 +114,95 @@ pub fn Histories.note_dropped(
   block: Block,
   is_searching: Bool,
 ) {
-  own = Word.of(slot)
-  @exact[own.group] &= ~own.bits
+  simd512.enable()
+  @exact.remove(slot)
   @walker.note_missing(block)
-  @find_needing(graph, layout, block)
-  if not is_searching { @give_up_needing() }
-  _ = @count_for_needing(graph, block)
+  needing_count = @find_needing(graph, layout, block)
+  @gains.clear()
+  @gains.push(Gain { from: 0, to: 0, cost: 0 })
+  @gains.push(Gain { from: 0, to: needing_count, cost: 0 })
 
-  // What's counted for a slot can always be reached through other blocks that are counted for it.
+  // A slot that has counted a block has counted its history too, so a block's inputs are offered
+  // only to the slots that it was new to. And whatever is counted for the dropped block's own slot
+  // can be reached through other blocks that are.
+  var is_counting = is_searching and not @is_full()
   @walker.begin()
   @walker.reach_inputs(graph, block)
+  @offers.clear()
+  @offers.grow_to(
+    @walker.reached,
+    if is_counting and needing_count > 0 { @count_for(graph, block, 1) } else { nobody },
+  )
   while @walker.next() is some(input) {
-    size_before = @counted_for[input].words.size
-    was_counted = @counted_for[input].remove(slot)
-    @word_count += @counted_for[input].words.size - size_before
-    is_new = @count_for_needing(graph, input)
-    if was_counted or is_new { @walker.reach_inputs(graph, input) }
+    edit slots = @counted_for[input]
+    size_before = slots.pages.size
+    was_counted = slots.remove(slot)
+    @page_count += slots.pages.size - size_before
+
+    offer = @offers[@walker.visited - 1]
+    if offer != nobody and @is_full() { is_counting = false }
+    gain = if is_counting and offer != nobody { @count_for(graph, input, offer) } else { nobody }
+    if not was_counted and gain == nobody { continue }
+    @walker.reach_inputs(graph, input)
+    @offers.grow_to(@walker.reached, gain)
   }
 
-  @needing.clear()
+  if not is_counting {
+    for page in @needing[..needing_count] { @exact.remove_page(page) }
+  }
+
+  for gain in @gains {
+    if gain.cost == 0 { continue }
+    for page in @needing[gain.from..gain.to] {
+      if charge(edit @margins.items, page, gain.cost) { panic("all the costs add up to an Int") }
+    }
+  }
 }
 
-// Lists the exact slots whose history a block has just joined.
-inline fn Histories.find_needing(edit self, graph: Graph, layout: Layout, block: Block) {
+// The first gain has no slots.
+const nobody = u32(0)
+
+// Lists the exact slots whose history a block has just joined, and returns how many pages they
+// take.
+inline fn Histories.find_needing(edit self, graph: Graph, layout: Layout, block: Block) -> Size {
   for reader in graph.readers(block) {
     if layout.slot_of(reader) is some(slot) {
-      @union.add(Word.of(slot))
+      @union.add(slot)
     } else {
-      for word in @counted_for[reader].words { @union.add(word) }
+      for page in @counted_for[reader].pages { @union.add_page(page) }
     }
   }
 
-  @union.drain(word => {
-    bits = word.bits & @exact[word.group]
-    if bits != 0 { @needing.push(Word { bits, group: word.group }) }
-  })
-}
-
-fn Histories.give_up_needing(edit self) {
-  for word in @needing { @exact[word.group] &= ~word.bits }
   @needing.clear()
+  @union.drain(@exact, edit @needing)
+  @needing.size
 }
 
-// Counts a block for the slots that need it, and says whether it was new to any.
-inline fn Histories.count_for_needing(edit self, graph: Graph, block: Block) -> Bool {
-  if @needing.is_empty() { return false }
-  if @is_full() { @give_up_needing() }
+// Counts a block for the slots of one gain, and returns the gain of those that it was new to.
+inline fn Histories.count_for(edit self, graph: Graph, block: Block, offer: u32) -> u32 {
+  offered = @gains[offer]
+  from = @gains[@gains.size - 1].to
+  end = from + offered.to - offered.from
+  if end > @needing.size { @needing.grow_to(end, @needing[0]) }
+  edit slots = @counted_for[block]
+  size_before = slots.pages.size
+  fresh_count = slots.add_all(@needing[..from][offered.from..offered.to], edit @needing[from..])
+  @page_count += slots.pages.size - size_before
 
   cost = graph.nodes[block].cost
-  edit slots = @counted_for[block]
-  size_before = slots.words.size
-  var is_new = false
-  slots.add_all(@needing, word => {
-    charge(edit @margins.items, word, cost)
-    is_new = true
-  })
+  count = fresh_count else {
+    @gains[offer].cost += cost
+    return offer
+  }
 
-  @word_count += slots.words.size - size_before
-  is_new
+  if count == 0 { return nobody }
+  @gains.push(Gain { from, to: from + count, cost })
+  u32(@gains.size - 1)
 }
 
 // Raises an inexact slot's floor to the cost of its history, or at least to beyond `cutoff`.
 pub fn Histories.measure(edit self, graph: Graph, slot: Slot, block: Block, cutoff: Int) {
   if @floor(slot, block) > cutoff { return }
-  own = Word.of(slot)
   is_recorded = not @is_full()
   if not is_recorded { @loose.cover(graph.nodes.size) }
 
@@ -191,9 +213,9 @@ pub fn Histories.measure(edit self, graph: Graph, slot: Slot, block: Block, cuto
     cost = graph.nodes[input].cost
     if is_recorded {
       edit slots = @counted_for[input]
-      size_before = slots.words.size
-      slots.add_all([own], _ => @margins[slot] += cost)
-      @word_count += slots.words.size - size_before
+      size_before = slots.pages.size
+      if slots.add(slot) { @margins[slot] += cost }
+      @page_count += slots.pages.size - size_before
     } else {
       @loose.count(input)
     }
@@ -203,11 +225,7 @@ pub fn Histories.measure(edit self, graph: Graph, slot: Slot, block: Block, cuto
     @walker.reach_inputs(graph, input)
   }
 
-  if not is_recorded {
-    @loose.set_floor(block, total)
-  } else if total <= cutoff {
-    @exact[own.group] |= own.bits
-  }
+  if not is_recorded { @loose.set_floor(block, total) } else if total <= cutoff { @exact.add(slot) }
 }
 
 // Returns the cost of some residents' histories together, or any cost beyond `cutoff` that they
@@ -236,11 +254,40 @@ pub fn Histories.cost_together(
   total
 }
 
-// Adds to the cost of each slot in a word.
-inline fn charge(edit margins: [Int], word: Word, cost: Int) {
-  var left = word.bits
-  while left != 0 {
-    margins[Int(word.group) * group_size + left.trailing_zeros()] += cost
-    left &= left - 1
-  }
+inline fn Histories.list_fallen(self, page: Page, edit fallen: List<Slot>) {
+  each_word(page, (first, _) => {
+    margins = @margins.items[first..first + 64]
+    var below: u64 = 0
+    for k in 0..64 {
+      below |= if margins[k] < 0 { u64(1) << k } else { 0 }
+    }
+
+    while below != 0 {
+      fallen.push(Slot(first + below.trailing_zeros()))
+      below &= below - 1
+    }
+  })
+}
+
+// Adds to the margin of each slot in a page, and says whether any is then negative. They start out
+// at 0 or more, so that one test also catches any sum that overflows, in place of a guard for each.
+inline fn charge(edit all_margins: [Int], page: Page, cost: Int) -> Bool {
+  var signs = [0; 8]
+  each_word(page, (first, bits) => {
+    edit margins = all_margins[first..first + 64]
+    for row in 0..8 {
+      var lanes = [0; 8]
+      for k in 0..8 { lanes[k] = margins[8 * row + k] }
+      for k in 0..8 {
+        lanes[k] = if bits & (u64(1) << (8 * row + k)) != 0 { lanes[k] +% cost } else { lanes[k] }
+      }
+
+      for k in 0..8 { margins[8 * row + k] = lanes[k] }
+      for k in 0..8 { signs[k] |= lanes[k] }
+    }
+  })
+
+  var sign = 0
+  for k in 0..8 { sign |= signs[k] }
+  sign < 0
 }

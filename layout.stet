@@ -168,7 +168,7 @@ inline fn Layout.list_hole(edit self, slot: Slot) {
 // group if there's room.
 inline fn Layout.take_slot(edit self, block: Block) -> Slot {
   @resident_count += 1
-  if @resident_count > @vacancies.size * (group_size * 3 / 4) { @vacancies.push(u64.max_value()) }
+  if @resident_count > @vacancies.size * (group_size * 7 / 8) { @vacancies.push(u64.max_value()) }
 
   var group = Int(block) * @vacancies.size / @slots.items.size
   for _ in 0..@vacancies.size {

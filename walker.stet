@@ -8,8 +8,8 @@ pub type Walker {
   walk_number: u32 = 0,
   // The blocks that this walk has reached. Those from `visited` on are waiting.
   queue: List<Block> = [],
-  reached: Size = 0,
-  visited: Size = 0,
+  pub readonly reached: Size = 0,
+  pub readonly visited: Size = 0,
 }
 
 const in_memory = u32.max_value()
