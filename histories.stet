@@ -242,7 +242,8 @@ pub fn Histories.cost_together(
   var total = if is_known { @counted(largest) } else { 0 }
   @walker.begin()
   for slot in slots {
-    if slot != largest or not is_known { @walker.reach_inputs(graph, layout.residents[slot].block) }
+    is_needed = not @is_exact(slot) or (slot != largest and @counted(slot) > 0)
+    if is_needed { @walker.reach_inputs(graph, layout.residents[slot].block) }
   }
 
   while total <= cutoff and @walker.next() is some(input) {

@@ -2,13 +2,13 @@
 // holes in bins by size.
 
 import ./bins { Bins, Entry, grade }
-import ./graph { Block, Length }
+import ./graph { Block, Cost, Length }
 import ./region { Placement }
 
 // A block has a slot for as long as it's in memory.
 pub type Slot = index of Layout.residents
 
-pub data Resident { offset: Size, end: Size, block: Block, below: Slot, above: Slot }
+pub data Resident { offset: Size, end: Size, cost: Cost, block: Block, below: Slot, above: Slot }
 
 pub fn Resident.place(self) -> Placement {
   Placement { block: @block, offset: @offset, size: @end - @offset }
@@ -33,7 +33,9 @@ pub type Layout {
 
 pub fn Layout.new(room: Size) -> Layout {
   var layout = Layout {
-    residents: [Resident { offset: room, end: 0, block: Block(0), below: edge, above: edge }],
+    residents: [
+      Resident { offset: room, end: 0, cost: 0, block: Block(0), below: edge, above: edge },
+    ],
   }
 
   layout.holes.cover(1)
@@ -123,13 +125,14 @@ pub fn Layout.gaps_between(self, is_kept: fn(Block) -> Bool) -> List<Gap> {
 }
 
 // Puts a missing block in the hole below a slot, and returns its own.
-pub fn Layout.insert(edit self, place: Placement, above: Slot) -> Slot {
+pub fn Layout.insert(edit self, place: Placement, cost: Cost, above: Slot) -> Slot {
   slot = @take_slot(place.block)
   below = replace(edit @residents[above].below, slot)
   @residents[below].above = slot
   @residents[slot] = Resident {
     offset: place.offset,
     end: place.end(),
+    cost,
     block: place.block,
     below,
     above,

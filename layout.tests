@@ -4,7 +4,7 @@ fn drawn(picture: Text) -> Layout {
   layout.cover(10)
   for run in picture.bytes.chunks_by(cell => cell) {
     if run[0].to_digit(10) is some(digit) {
-      _ = layout.insert(Placement { block: Block(digit), offset, size: run.size }, edge)
+      _ = layout.insert(Placement { block: Block(digit), offset, size: run.size }, 1, edge)
     }
 
     offset += run.size

@@ -52,7 +52,10 @@ pub fn Planner.new(
 ) -> Planner {
   var layout = Layout.new(region.room)
   layout.cover(graph.nodes.size)
-  for place in region.residents() { _ = layout.insert(place, edge) }
+  for place in region.residents() {
+    _ = layout.insert(place, graph.nodes[place.block].cost, edge)
+  }
+
   var planner = Planner { chooser: Chooser.new(graph, layout, histories), layout }
   planner.cover(graph)
   planner
@@ -191,7 +194,7 @@ fn Planner.attempt(
     @holds[goal] += 1
   }
 
-  for goal in goals { @finish_read(graph, goal) }
+  for goal in goals { @finish_read(goal) }
   take attempt.plan
 }
 
@@ -294,9 +297,9 @@ fn Planner.calculate(edit self, graph: Graph, edit attempt: Attempt, block: Bloc
     drops_end: plan.drops.size,
   })
 
-  slot = @layout.insert(Placement { block, offset, size }, above)
+  slot = @layout.insert(Placement { block, offset, size }, graph.nodes[block].cost, above)
   @chooser.note_calculated(graph, @layout, slot)
-  for input in graph.dependencies(block) { @finish_read(graph, input) }
+  for input in graph.dependencies(block) { @finish_read(input) }
 
   // The filter has to come first, or a victim that another one reads would be counted twice.
   for victim in plan.drops[first_drop..].filter(victim => @readers[victim.block] > 0) {
@@ -304,11 +307,11 @@ fn Planner.calculate(edit self, graph: Graph, edit attempt: Attempt, block: Bloc
   }
 }
 
-inline fn Planner.finish_read(edit self, graph: Graph, block: Block) {
+inline fn Planner.finish_read(edit self, block: Block) {
   @holds[block] -= 1
   @readers[block] -= 1
   if @readers[block] == 0 and @layout.slot_of(block) is some(slot) {
-    @chooser.release(graph, @layout, slot)
+    @chooser.release(@layout, slot)
   }
 }
 

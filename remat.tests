@@ -20,7 +20,7 @@ fn BlockHeap.steps(edit self, wanted: [Block]) -> List<Text> {
 fn BlockHeap.explanation(edit self, wanted: [Block]) -> Text {
   before = copy self
   _ = @fetch(wanted, _ => panic("a refused request has no steps")) catch why {
-    expect self == BlockHeap { ..before, planner: @planner }
+    expect @graph == before.graph and @region == before.region
     return "{why}"
   }
 

@@ -8,77 +8,67 @@
 import ./bins { Entry, grade, lowest_of }
 import ./graph { Block, Cost, Graph, Length }
 import ./histories { Histories }
-import ./layout { Layout, Site, Slot, edge }
+import ./layout { Layout, Slot, edge }
+import ./pricer { Choice, Pricer }
 import ./ranking { Ranking }
-import ./sliding { SlidingHistory }
 
-// The best window so far in a search. Its first slot is the edge if there's none yet.
-pub data Choice { first: Slot = edge, offset: Int = Int.max_value(), price: Int = Int.max_value() }
-
-// The highest price at which a window that starts at this offset would be better.
-inline fn Choice.limit(self, offset: Size) -> Int { @price - Int(offset >= @offset) }
-
-pub fn Choice.site(self) -> Site? {
-  if @first == edge { none } else { Site { offset: Size(@offset), next: @first } }
-}
-
-// A window of more blocks than this is priced by sliding, and a shorter one by itself.
-const longest_short_window = 24
+// If a block leads a longer run than this, the whole region is searched by sliding.
+const longest_run = 48
 
 pub type Chooser {
-  histories: Histories,
+  pricer: Pricer,
   ranking: Ranking = Ranking.new(),
   // These are only scratch space.
-  sliding: SlidingHistory = SlidingHistory.new(),
   drawn: List<Entry> = [],
-  slots: List<Slot> = [],
+  fallen: List<Slot> = [],
+  run: [Slot; 2 * longest_run + 1] = [edge; 2 * longest_run + 1],
 }
 
 // Makes a chooser for the blocks that are in a layout now. None is kept.
 pub fn Chooser.new(graph: Graph, layout: Layout, take histories: Histories) -> Chooser {
-  var chooser = Chooser { histories }
+  var chooser = Chooser { pricer: Pricer.new(histories) }
   chooser.cover(graph)
   chooser.ranking.cover(layout.residents.size)
   for slot in layout.in_order() {
-    chooser.histories.note_resident(slot, layout.residents[slot].block)
-    chooser.release(graph, layout, slot)
+    chooser.pricer.histories.note_resident(slot, layout.residents[slot].block)
+    chooser.release(layout, slot)
   }
 
   chooser
 }
 
-pub fn Chooser.empty_histories(self) -> Histories { @histories.emptied() }
+pub fn Chooser.empty_histories(self) -> Histories { @pricer.histories.emptied() }
 
 // This has to be called before the chooser is used with blocks that are new to it.
-pub fn Chooser.cover(edit self, graph: Graph) { @histories.cover(graph.nodes.size) }
+pub fn Chooser.cover(edit self, graph: Graph) { @pricer.histories.cover(graph.nodes.size) }
 
 // Stops `cheapest` from choosing a block, until it's released.
 pub inline fn Chooser.keep(edit self, slot: Slot) {
   @ranking.unrank(slot)
-  @histories.set_alarm(slot, 0)
+  @pricer.histories.set_alarm(slot, 0)
 }
 
-pub inline fn Chooser.release(edit self, graph: Graph, layout: Layout, slot: Slot) {
-  cost = graph.nodes[layout.residents[slot].block].cost
+pub inline fn Chooser.release(edit self, layout: Layout, slot: Slot) {
+  cost = layout.residents[slot].cost
   @rank(layout, slot, cost, @grade_for(slot, cost))
 }
 
 // Histories shrink a block at a time, so a grade leaves some to spare.
 inline fn Chooser.grade_for(self, slot: Slot, cost: Cost) -> Size {
-  grade(cost + @histories.counted(slot) / 4 * 3)
+  grade(cost + @pricer.histories.counted(slot) / 4 * 3)
 }
 
 inline fn Chooser.rank(edit self, layout: Layout, slot: Slot, cost: Cost, new_grade: Size) {
   @ranking.rank(layout, slot, new_grade)
-  @histories.set_alarm(slot, max(lowest_of(new_grade) - cost, 0))
+  @pricer.histories.set_alarm(slot, max(lowest_of(new_grade) - cost, 0))
 }
 
 // Records a block that has just been calculated. It starts out kept.
 pub inline fn Chooser.note_calculated(edit self, graph: Graph, layout: Layout, slot: Slot) {
   @ranking.cover(layout.residents.size)
-  @slots.clear()
-  @histories.note_calculated(graph, slot, layout.residents[slot].block, edit @slots)
-  for at in 0..@slots.size { @release(graph, layout, @slots[at]) }
+  @fallen.clear()
+  @pricer.histories.note_calculated(graph, slot, layout.residents[slot].block, edit @fallen)
+  for at in 0..@fallen.size { @release(layout, @fallen[at]) }
 }
 
 // Takes a block out of the layout. `is_searching` is whether a search is likely to follow soon.
@@ -92,7 +82,7 @@ pub inline fn Chooser.drop(
   block = layout.residents[slot].block
   @ranking.note_leaving(layout, slot)
   layout.remove(slot)
-  @histories.note_dropped(graph, layout, slot, block, is_searching)
+  @pricer.histories.note_dropped(graph, layout, slot, block, is_searching)
 }
 
 // Returns the best window that has no kept block. No hole may fit by itself.
@@ -100,6 +90,8 @@ pub fn Chooser.cheapest(edit self, graph: Graph, layout: Layout, size: Length) -
   var best = Choice {}, from = 0, is_long = false
   while not is_long and @ranking.next_bin(from, size, best.price) is some(bin) {
     from = bin + 1
+    @pricer.settle(graph, layout, lowest_of(bin / 2), edit best)
+    if lowest_of(bin / 2) > best.price { break }
     @drawn.clear()
     @ranking.draw(bin, size, edit @drawn)
     for at in 0..@drawn.size {
@@ -115,10 +107,11 @@ pub fn Chooser.cheapest(edit self, graph: Graph, layout: Layout, size: Length) -
     }
   }
 
+  @pricer.settle(graph, layout, Int.max_value(), edit best)
   if is_long {
     row = layout.in_order()
     for run in row.split_where(slot => not @ranking.is_ranked(slot)) {
-      @slide(graph, layout, run, size, edit best)
+      @pricer.slide(graph, layout, run, size, edit best)
     }
   }
 
@@ -138,11 +131,11 @@ inline fn Chooser.examine(
   edit best: Choice,
 ) -> Finding {
   resident = layout.residents[slot]
-  cost = graph.nodes[resident.block].cost
+  cost = resident.cost
   own_grade = @ranking.grade_of(slot)
-  if not @histories.is_exact(slot) {
-    if cost + @histories.floor(slot, resident.block) > best.price { return :tried }
-    @histories.measure(
+  if not @pricer.histories.is_exact(slot) {
+    if cost + @pricer.histories.floor(slot, resident.block) > best.price { return :tried }
+    @pricer.histories.measure(
       graph,
       slot,
       resident.block,
@@ -156,10 +149,10 @@ inline fn Chooser.examine(
     return :moved
   }
 
-  floor = @histories.floor(slot, resident.block)
+  floor = @pricer.histories.floor(slot, resident.block)
   own_start = layout.hole_start(slot)
   own_end = layout.residents[resident.above].offset
-  if own_end - own_start >= size and @histories.is_exact(slot) {
+  if own_end - own_start >= size and @pricer.histories.is_exact(slot) {
     if cost + floor <= best.limit(own_start) {
       best = Choice { first: slot, offset: own_start, price: cost + floor }
     }
@@ -168,20 +161,23 @@ inline fn Chooser.examine(
   }
 
   // The run of blocks that it could lead, as far as a window could reach on each side.
-  var below = resident.below, start = own_start, count = 1
+  var below = resident.below, start = own_start, from = longest_run
+  @run[from] = slot
   while own_end - start < size and @ranking.grade_of(below) < own_grade {
+    if from == 0 { return :long }
+    from -= 1
+    @run[from] = below
     below = layout.residents[below].below
     start = layout.residents[below].end
-    count += 1
-    if count > 2 * longest_short_window { return :long }
   }
 
-  var above = resident.above, end = own_end
+  var above = resident.above, end = own_end, last = longest_run
   while end - own_start < size and @ranking.grade_of(above) <= own_grade {
+    if last == 2 * longest_run { return :long }
+    last += 1
+    @run[last] = above
     above = layout.residents[above].above
     end = layout.residents[above].offset
-    count += 1
-    if count > 2 * longest_short_window { return :long }
   }
 
   if end - start < size {
@@ -189,29 +185,27 @@ inline fn Chooser.examine(
     return :moved
   }
 
-  if cost + floor <= best.price { @try_run(graph, layout, below, count, size, edit best) }
-  :tried
-}
+  if cost + floor > best.price { return :tried }
+  run = @run[from..last + 1]
+  var first = 0, own_cost = 0
+  for at, member in run {
+    top = layout.residents[member]
+    own_cost += top.cost
+    end = layout.residents[top.above].offset
+    while first < at and end - layout.residents[run[first]].end >= size {
+      own_cost -= layout.residents[run[first]].cost
+      start = layout.residents[run[first]].end
+      first += 1
+    }
 
-// Tries each window among the `count` blocks that come after `below`.
-fn Chooser.try_run(
-  edit self,
-  graph: Graph,
-  layout: Layout,
-  below: Slot,
-  count: Size,
-  size: Length,
-  edit best: Choice,
-) {
-  var row = @slots.take(), slot = below
-  row.clear()
-  for _ in 0..count {
-    slot = layout.residents[slot].above
-    row.push(slot)
+    if top.offset - start < size <= end - start
+        and first <= longest_run - from <= at
+        and own_cost + floor <= best.price {
+      @pricer.propose(layout, run[first..at + 1], own_cost, start, edit best)
+    }
   }
 
-  @slide(graph, layout, row, size, edit best)
-  @slots = row
+  :tried
 }
 
 // Slides a window over all of the residents, and returns the best that has no block that `is_kept`.
@@ -226,83 +220,8 @@ pub fn Chooser.sweep(
   var best = Choice {}
   row = layout.in_order()
   for run in row.split_where(slot => is_kept(layout.residents[slot].block)) {
-    @slide(graph, layout, run, size, edit best)
+    @pricer.slide(graph, layout, run, size, edit best)
   }
 
   best
-}
-
-// Tries each window in a run of residents.
-fn Chooser.slide(
-  edit self,
-  graph: Graph,
-  layout: Layout,
-  row: [Slot],
-  size: Length,
-  edit best: Choice,
-) {
-  var from = 0, own_cost = 0
-  for last, slot in row {
-    resident = layout.residents[slot]
-    cost = graph.nodes[resident.block].cost
-    if cost + @histories.floor(slot, resident.block) > best.price {
-      (from, own_cost) = (last + 1, 0)
-      continue
-    }
-
-    own_cost += cost
-    end = layout.residents[resident.above].offset
-    while from < last and end - layout.residents[row[from]].end >= size {
-      own_cost -= graph.nodes[layout.residents[row[from]].block].cost
-      from += 1
-    }
-
-    offset = layout.hole_start(row[from])
-    if not resident.offset - offset < size <= end - offset { continue }
-    limit = best.limit(offset)
-    if own_cost > limit { continue }
-    price = own_cost
-      + if last - from < longest_short_window {
-        @history_cost(graph, layout, row[from..last + 1], limit - own_cost)
-      } else {
-        @sliding.move_to(graph, layout, row, from, last + 1)
-      }
-
-    if price <= limit { best = Choice { first: row[from], offset, price } }
-  }
-
-  @sliding.finish(graph, layout, row)
-}
-
-// Returns the cost of a window's histories together, or any cost beyond `limit` that they come to.
-fn Chooser.history_cost(
-  edit self,
-  graph: Graph,
-  layout: Layout,
-  window: [Slot],
-  limit: Int,
-) -> Int {
-  var largest = window[0], highest = 0, sum: i128 = 0, are_exact = true
-  for slot in window {
-    block = layout.residents[slot].block
-    var floor = @histories.floor(slot, block)
-    if floor <= limit and not @histories.is_exact(slot) {
-      // Measuring goes well past the limit, so that the floor will last for many searches.
-      @histories.measure(
-        graph,
-        slot,
-        block,
-        limit.saturating_add(graph.nodes[block].cost).saturating_mul(4),
-      )
-      floor = @histories.floor(slot, block)
-      are_exact = are_exact and @histories.is_exact(slot)
-    }
-
-    if floor > limit { return floor }
-    if floor > highest { (largest, highest) = (slot, floor) }
-    sum += floor
-  }
-
-  if are_exact and sum == highest { return highest }
-  @histories.cost_together(graph, layout, window, largest, limit)
 }

@@ -1,4 +1,5 @@
 import random
+import ./layout { edge }
 import ./region { Placement }
 
 // The blocks of a test, of which some are in memory.
@@ -11,7 +12,7 @@ fn Scene.dropped(edit self, cost: Int, inputs: [Block], size: Length = 1) -> Blo
 
 fn Scene.resident(edit self, offset: Size, size: Length, cost: Int, inputs: [Block]) -> Block {
   block = @dropped(cost, inputs, size)
-  _ = @layout.insert(Placement { block, offset, size }, edge)
+  _ = @layout.insert(Placement { block, offset, size }, cost, edge)
   block
 }
 
@@ -126,7 +127,7 @@ fn random_scene(edit rng: random.Rng, block_count: Size) -> Scene {
     if rng.chance(0.2) { offset += 1 }
     size = scene.graph.nodes[block].size
     if offset + size > scene.layout.room() { break }
-    _ = scene.layout.insert(Placement { block, offset, size }, edge)
+    _ = scene.layout.insert(Placement { block, offset, size }, scene.graph.nodes[block].cost, edge)
     if rng.chance(kept_share) { scene.kept.add(block) }
     offset += size
   }

@@ -1,0 +1,171 @@
+// Prices windows, as far as it takes to tell whether they beat the best so far.
+
+import ./graph { Graph, Length }
+import ./histories { Histories }
+import ./layout { Layout, Site, Slot, edge }
+import ./sliding { SlidingHistory }
+
+// The best window so far in a search. Its first slot is the edge if there's none yet.
+pub data Choice { first: Slot = edge, offset: Int = Int.max_value(), price: Int = Int.max_value() }
+
+// The highest price at which a window that starts at this offset would be better.
+pub inline fn Choice.limit(self, offset: Size) -> Int { @price - Int(offset >= @offset) }
+
+pub fn Choice.site(self) -> Site? {
+  if @first == edge { none } else { Site { offset: Size(@offset), next: @first } }
+}
+
+// A window of more blocks than this is priced by sliding, and a shorter one by itself.
+const longest_short_window = 24
+
+// A window of the slots `members[from..to]`, which is waiting to be priced.
+data Candidate { floor: Int, own_cost: Int, offset: Size, from: Size, to: Size }
+
+fn is_more_promising(a: Candidate, b: Candidate) -> Bool { a.floor < b.floor }
+
+pub type Pricer {
+  pub histories: Histories,
+  // These are only scratch space.
+  sliding: SlidingHistory = SlidingHistory.new(),
+  candidates: Heap<Candidate> = Heap(),
+  members: List<Slot> = [],
+}
+
+pub fn Pricer.new(take histories: Histories) -> Pricer { Pricer { histories } }
+
+// Tries a window at once if that takes no walk. Otherwise it waits for `settle`, by which time a
+// cheaper one may have ruled it out.
+pub inline fn Pricer.propose(
+  edit self,
+  layout: Layout,
+  window: [Slot],
+  own_cost: Int,
+  offset: Size,
+  edit best: Choice,
+) {
+  limit = best.limit(offset) - own_cost
+  var highest = 0, sum: i128 = 0, are_exact = true
+  for slot in window {
+    floor = @histories.floor(slot, layout.residents[slot].block)
+    highest = max(highest, floor)
+    sum += floor
+    are_exact = are_exact and @histories.is_exact(slot)
+  }
+
+  if highest > limit { return }
+
+  // The histories can't cost more than they would with nothing shared.
+  if are_exact and sum <= limit {
+    best = Choice { first: window[0], offset, price: own_cost + Int(sum) }
+  }
+
+  if are_exact and sum == highest { return }
+
+  from = @members.size
+  @members.extend(window)
+  @candidates.push(
+    Candidate { floor: own_cost + highest, own_cost, offset, from, to: @members.size },
+    is_more_promising,
+  )
+}
+
+// Prices the waiting windows that may cost less than `price`, most promising first.
+pub inline fn Pricer.settle(
+  edit self,
+  graph: Graph,
+  layout: Layout,
+  price: Int,
+  edit best: Choice,
+) {
+  if @candidates.peek() is some(next) and next.floor <= price {
+    @price_candidates(graph, layout, price, edit best)
+  }
+}
+
+fn Pricer.price_candidates(edit self, graph: Graph, layout: Layout, price: Int, edit best: Choice) {
+  var members = @members.take()
+  while @candidates.peek() is some(top) and top.floor <= min(price, best.price) {
+    next = @candidates.pop(is_more_promising) else break
+    limit = best.limit(next.offset)
+    if next.floor > limit { continue }
+    window = members[next.from..next.to]
+    total = next.own_cost + @history_cost(graph, layout, window, limit - next.own_cost)
+    if total <= limit {
+      best = Choice { first: window[0], offset: next.offset, price: total }
+    }
+  }
+
+  if price >= best.price {
+    @candidates.clear()
+    members.clear()
+  }
+
+  @members = members
+}
+
+// Tries each window in a run of residents.
+pub fn Pricer.slide(
+  edit self,
+  graph: Graph,
+  layout: Layout,
+  row: [Slot],
+  size: Length,
+  edit best: Choice,
+) {
+  var from = 0, own_cost = 0
+  for last, slot in row {
+    resident = layout.residents[slot]
+    cost = resident.cost
+    if cost + @histories.floor(slot, resident.block) > best.price {
+      (from, own_cost) = (last + 1, 0)
+      continue
+    }
+
+    own_cost += cost
+    end = layout.residents[resident.above].offset
+    while from < last and end - layout.residents[row[from]].end >= size {
+      own_cost -= layout.residents[row[from]].cost
+      from += 1
+    }
+
+    offset = layout.hole_start(row[from])
+    if not resident.offset - offset < size <= end - offset { continue }
+    limit = best.limit(offset)
+    if own_cost > limit { continue }
+    price = own_cost
+      + if last - from < longest_short_window {
+        @history_cost(graph, layout, row[from..last + 1], limit - own_cost)
+      } else {
+        @sliding.move_to(graph, layout, row, from, last + 1)
+      }
+
+    if price <= limit { best = Choice { first: row[from], offset, price } }
+  }
+
+  @sliding.finish(graph, layout, row)
+}
+
+// Returns the cost of a window's histories together, or any cost beyond `limit` that they come to.
+pub fn Pricer.history_cost(
+  edit self,
+  graph: Graph,
+  layout: Layout,
+  window: [Slot],
+  limit: Int,
+) -> Int {
+  var largest = window[0], highest = 0
+  for slot in window {
+    block = layout.residents[slot].block
+    if not @histories.is_exact(slot) and @histories.floor(slot, block) <= limit {
+      // Measuring goes well past the limit, so that the floor will last for many searches.
+      price = limit.saturating_add(graph.nodes[block].cost)
+      @histories.measure(graph, slot, block, price.saturating_mul(4))
+    }
+
+    floor = @histories.floor(slot, block)
+    if floor > limit { return floor }
+    if floor > highest { (largest, highest) = (slot, floor) }
+  }
+
+  @histories.cost_together(graph, layout, window, largest, limit)
+}
