@@ -13,7 +13,7 @@ import cpu/simd512
 import ./graph { Block, Graph }
 import ./layout { Layout, Slot }
 import ./loose_floors { LooseFloors }
-import ./slot_set { DenseSet, Page, SlotSet, each_word }
+import ./slot_set { DenseSet, Page, SlotSets, each_word }
 import ./walker { Walker }
 
 // The slots in `needing[from..to]`, and the cost of the blocks that have been counted for just
@@ -21,10 +21,10 @@ import ./walker { Walker }
 data Gain { from: Size, to: Size, cost: Int }
 
 pub type Histories {
-  counted_for: SideTable<Block, SlotSet> = SideTable.new(),
+  counted_for: SlotSets = SlotSets.new(),
   // The sets stop growing when they have this many pages for each block of the graph.
   pages_per_block: Size,
-  page_count: Int = 0,
+  most_pages: Int = 0,
   // What's counted for each slot is its alarm level plus its margin, so that a calculation only has
   // to look for margins that go negative.
   alarms: SideTable<Slot, Int> = SideTable.new(),
@@ -46,7 +46,8 @@ pub fn Histories.emptied(self) -> Histories { Histories.new(@pages_per_block) }
 
 // Makes this many blocks known. The new ones are missing.
 pub fn Histories.cover(edit self, block_count: Size) {
-  @counted_for.items.grow_to(block_count, SlotSet.new())
+  @counted_for.cover(block_count)
+  @most_pages = @pages_per_block * block_count
   @walker.cover(block_count)
 }
 
@@ -65,9 +66,7 @@ pub inline fn Histories.floor(self, slot: Slot, block: Block) -> Int {
   if @is_exact(slot) { @counted(slot) } else { max(@counted(slot), @loose.floor(block)) }
 }
 
-inline fn Histories.is_full(self) -> Bool {
-  @page_count >= @pages_per_block * @counted_for.items.size
-}
+inline fn Histories.is_full(self) -> Bool { @counted_for.page_count >= @most_pages }
 
 // Records a block that's in memory and whose history is unknown.
 pub inline fn Histories.note_resident(edit self, slot: Slot, block: Block) {
@@ -93,12 +92,11 @@ pub simd fn Histories.note_calculated(
 ) {
   simd512.enable()
   cost = graph.nodes[block].cost
-  slots = replace(edit @counted_for[block], SlotSet.new())
-  for page in slots.pages {
-    if charge(edit @margins.items, page, -cost) { @list_fallen(page, edit fallen) }
-  }
+  @counted_for.each_page(block, page => {
+    if charge(edit @margins.items, page, -cost) { list_fallen(@margins.items, page, edit fallen) }
+  })
 
-  @page_count -= slots.pages.size
+  @counted_for.clear(block)
   @loose.note_calculated(block, cost)
   @note_resident(slot, block)
   @exact.add(slot)
@@ -134,11 +132,7 @@ pub simd fn Histories.note_dropped(
     if is_counting and needing_count > 0 { @count_for(graph, block, 1) } else { nobody },
   )
   while @walker.next() is some(input) {
-    edit slots = @counted_for[input]
-    size_before = slots.pages.size
-    was_counted = slots.remove(slot)
-    @page_count += slots.pages.size - size_before
-
+    was_counted = @counted_for.remove(input, slot)
     offer = @offers[@walker.visited - 1]
     if offer != nobody and @is_full() { is_counting = false }
     gain = if is_counting and offer != nobody { @count_for(graph, input, offer) } else { nobody }
@@ -169,7 +163,7 @@ inline fn Histories.find_needing(edit self, graph: Graph, layout: Layout, block:
     if layout.slot_of(reader) is some(slot) {
       @union.add(slot)
     } else {
-      for page in @counted_for[reader].pages { @union.add_page(page) }
+      @counted_for.each_page(reader, page => @union.add_page(page))
     }
   }
 
@@ -184,10 +178,8 @@ inline fn Histories.count_for(edit self, graph: Graph, block: Block, offer: u32)
   from = @gains[@gains.size - 1].to
   end = from + offered.to - offered.from
   if end > @needing.size { @needing.grow_to(end, @needing[0]) }
-  edit slots = @counted_for[block]
-  size_before = slots.pages.size
-  fresh_count = slots.add_all(@needing[..from][offered.from..offered.to], edit @needing[from..])
-  @page_count += slots.pages.size - size_before
+  fresh_count =
+    @counted_for.add_all(block, @needing[..from][offered.from..offered.to], edit @needing[from..])
 
   cost = graph.nodes[block].cost
   count = fresh_count else {
@@ -212,10 +204,7 @@ pub fn Histories.measure(edit self, graph: Graph, slot: Slot, block: Block, cuto
   while @walker.next() is some(input) {
     cost = graph.nodes[input].cost
     if is_recorded {
-      edit slots = @counted_for[input]
-      size_before = slots.pages.size
-      if slots.add(slot) { @margins[slot] += cost }
-      @page_count += slots.pages.size - size_before
+      if @counted_for.add(input, slot) { @margins[slot] += cost }
     } else {
       @loose.count(input)
     }
@@ -247,7 +236,7 @@ pub fn Histories.cost_together(
   }
 
   while total <= cutoff and @walker.next() is some(input) {
-    if is_known and @counted_for[input].has(largest) { continue }
+    if is_known and @counted_for.has(input, largest) { continue }
     total += graph.nodes[input].cost
     @walker.reach_inputs(graph, input)
   }
@@ -255,9 +244,9 @@ pub fn Histories.cost_together(
   total
 }
 
-inline fn Histories.list_fallen(self, page: Page, edit fallen: List<Slot>) {
+inline fn list_fallen(all_margins: [Int], page: Page, edit fallen: List<Slot>) {
   each_word(page, (first, _) => {
-    margins = @margins.items[first..first + 64]
+    margins = all_margins[first..first + 64]
     var below: u64 = 0
     for k in 0..64 {
       below |= if margins[k] < 0 { u64(1) << k } else { 0 }

@@ -1,5 +1,6 @@
-// A set of slots, as the pages of a bit set that aren't all zeros.
+// Sets of slots, as pages of bits.
 
+import ./graph { Block }
 import ./layout { Slot }
 
 const words_per_page = 8
@@ -30,77 +31,147 @@ pub inline fn each_word(page: Page, visit: fn(Size, u64)) {
   }
 }
 
-// The pages are in order of number.
-pub type SlotSet { pub readonly pages: List<Page> = [] }
-
-pub fn SlotSet.new() -> SlotSet { SlotSet {} }
-
 inline fn word_of(slot: Slot) -> Int { Int(slot) / 64 % words_per_page }
 
 inline fn bit_of(slot: Slot) -> u64 { u64(1) << (Int(slot) % 64) }
 
-// Where a page is, or where it would go.
-inline fn SlotSet.position(self, number: Int) -> Size {
-  var at = 0
-  for page in @pages { at += Int(page.number < number) }
-  at
+// The position of a page in a pool.
+type Sheet = u32
+
+// This one ends every list. Its number is above any other, so a search stops there.
+const last = Sheet(0)
+
+data Link { number: u32, next: Sheet }
+
+// A set for each block. It's a list of the pages that aren't all zeros, in order of number. The
+// links are apart from the bits, so a search stays in the cache and touches one page at most.
+pub type SlotSets {
+  heads: SideTable<Block, Sheet> = SideTable.new(),
+  links: List<Link> = [Link { number: u32.max_value(), next: last }],
+  sheets: List<Bits> = [[0; words_per_page]],
+  // The list of those that aren't in use.
+  spare: Sheet = last,
+  pub readonly page_count: Int = 0,
 }
 
-pub inline fn SlotSet.has(self, slot: Slot) -> Bool {
+pub fn SlotSets.new() -> SlotSets { SlotSets {} }
+
+// Makes this many blocks known. The new ones have empty sets.
+pub fn SlotSets.cover(edit self, block_count: Size) { @heads.items.grow_to(block_count, last) }
+
+// Where a page is or would go in a list. `before` is `last` at the head.
+data Cursor { before: Sheet, at: Sheet }
+
+inline fn SlotSets.start(self, block: Block) -> Cursor {
+  Cursor { before: last, at: @heads[block] }
+}
+
+inline fn SlotSets.seek(self, from: Cursor, number: Int) -> Cursor {
+  var cursor = from
+  while @links[cursor.at].number < number {
+    cursor = Cursor { before: cursor.at, at: @links[cursor.at].next }
+  }
+
+  cursor
+}
+
+inline fn SlotSets.link_after(edit self, block: Block, before: Sheet, next: Sheet) {
+  if before == last { @heads[block] = next } else { @links[before].next = next }
+}
+
+inline fn SlotSets.insert(edit self, block: Block, cursor: Cursor, page: Page) -> Sheet {
+  if @spare == last {
+    @spare = Sheet(@links.size)
+    @links.push(Link { number: 0, next: last })
+    @sheets.push(page.bits)
+  }
+
+  sheet = @spare
+  @spare = @links[sheet].next
+  @links[sheet] = Link { number: page.number, next: cursor.at }
+  @sheets[sheet] = page.bits
+  @link_after(block, cursor.before, sheet)
+  @page_count += 1
+  sheet
+}
+
+inline fn SlotSets.unlink(edit self, block: Block, cursor: Cursor) {
+  @link_after(block, cursor.before, replace(edit @links[cursor.at].next, @spare))
+  @spare = cursor.at
+  @page_count -= 1
+}
+
+pub inline fn SlotSets.each_page(self, block: Block, visit: fn(Page)) {
+  var at = @heads[block]
+  while at != last {
+    visit(Page { bits: @sheets[at], number: @links[at].number })
+    at = @links[at].next
+  }
+}
+
+pub inline fn SlotSets.clear(edit self, block: Block) {
+  while @heads[block] != last { @unlink(block, @start(block)) }
+}
+
+pub inline fn SlotSets.has(self, block: Block, slot: Slot) -> Bool {
   number = Int(slot) / page_size
-  page = @pages.get(@position(number)) else return false
-  page.number == number and page.bits[word_of(slot)] & bit_of(slot) != 0
+  at = @seek(@start(block), number).at
+  @links[at].number == number and @sheets[at][word_of(slot)] & bit_of(slot) != 0
 }
 
 // Says whether the slot was a member.
-pub inline fn SlotSet.remove(edit self, slot: Slot) -> Bool {
+pub inline fn SlotSets.remove(edit self, block: Block, slot: Slot) -> Bool {
   number = Int(slot) / page_size
-  at = @position(number)
-  edit page = @pages.get(at) else return false
-  word = page.bits[word_of(slot)]
-  if page.number != number or word & bit_of(slot) == 0 { return false }
-  page.bits[word_of(slot)] = word ^ bit_of(slot)
-  if word == bit_of(slot) and is_zero(page.bits) { @pages.remove(at) }
-  true
+  cursor = @seek(@start(block), number)
+  if @links[cursor.at].number != number { return false }
+  word = @sheets[cursor.at][word_of(slot)]
+  @sheets[cursor.at][word_of(slot)] = word & ~bit_of(slot)
+  if word == bit_of(slot) and is_zero(@sheets[cursor.at]) { @unlink(block, cursor) }
+  word & bit_of(slot) != 0
 }
 
 // Says whether the slot is new.
-pub fn SlotSet.add(edit self, slot: Slot) -> Bool {
-  number = Int(slot) / page_size
-  at = @position(number)
-  @open(at, u32(number))
-  edit word = @pages[at].bits[word_of(slot)]
-  replace(edit word, word | bit_of(slot)) & bit_of(slot) == 0
-}
+pub fn SlotSets.add(edit self, block: Block, slot: Slot) -> Bool {
+  number = u32(Int(slot) / page_size)
+  cursor = @seek(@start(block), number)
+  at = if @links[cursor.at].number == number {
+    cursor.at
+  } else {
+    @insert(block, cursor, Page { bits: [0; words_per_page], number })
+  }
 
-inline fn SlotSet.open(edit self, at: Size, number: u32) {
-  if at < @pages.size and @pages[at].number == number { return }
-  @pages.reserve_exact(1)
-  @pages.insert(at, Page { bits: [0; words_per_page], number })
+  edit word = @sheets[at][word_of(slot)]
+  replace(edit word, word | bit_of(slot)) & bit_of(slot) == 0
 }
 
 // Adds some pages, which are in order. It writes the members that are new at the start of `fresh`,
 // and returns how many pages they take, or none if every member is new.
-pub inline fn SlotSet.add_all(edit self, added: [Page], edit fresh: [Page]) -> Size? {
+pub inline fn SlotSets.add_all(
+  edit self,
+  block: Block,
+  added: [Page],
+  edit fresh: [Page],
+) -> Size? {
   require fresh.size >= added.size
 
-  if @pages.is_empty() {
-    @pages.reserve_exact(added.size)
-    @pages.extend(added)
-    return none
-  }
-
-  var at = 0, count = 0, overlap: Bits = [0; words_per_page]
+  var cursor = @start(block), count = 0, overlap: Bits = [0; words_per_page]
   for page in added {
-    while at < @pages.size and @pages[at].number < page.number { at += 1 }
-    @open(at, page.number)
-    var bits = @pages[at].bits, new_bits = bits
+    cursor = @seek(cursor, page.number)
+    if @links[cursor.at].number != page.number {
+      cursor.before = @insert(block, cursor, page)
+      fresh[count] = page
+      count += 1
+      continue
+    }
+
+    var bits = @sheets[cursor.at], new_bits = bits
     for k in 0..words_per_page { overlap[k] |= page.bits[k] & bits[k] }
     for k in 0..words_per_page { new_bits[k] = page.bits[k] & ~bits[k] }
     for k in 0..words_per_page { bits[k] |= new_bits[k] }
-    @pages[at].bits = bits
+    @sheets[cursor.at] = bits
     fresh[count] = Page { bits: new_bits, number: page.number }
     count += Int(not is_zero(new_bits))
+    cursor = Cursor { before: cursor.at, at: @links[cursor.at].next }
   }
 
   if is_zero(overlap) { none } else { count }
