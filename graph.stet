@@ -9,20 +9,31 @@ pub type Length = Size where it >= 1
 // What one calculation costs, in any unit.
 pub type Cost = Int where it >= 0
 
-// Its lists are ranges of the graph's, so that a block needs no allocation of its own.
+// How many dependencies a node has room for. Few formulas read more.
+pub const inline_count = 4
+
+// All that a walk reads about most blocks, in half a cache line.
 pub data Node {
-  size: Length,
   cost: Cost,
-  // Its links are its dependencies and then its inputs, and end where the next block's begin.
-  links_from: Size,
-  readers_from: Size = 0,
+  // Its first dependencies. If it has fewer, the rest are the block itself.
+  first: [Block; inline_count],
   dependency_count: u32,
   reader_count: u32 = 0,
+}
+
+// Its lists are ranges of the graph's, so that a block needs no allocation of its own.
+data Details {
+  size: Length,
+  // Its links are its dependencies, if they don't fit in its node, and then its inputs. They end
+  // where the next block's begin.
+  links_from: Size,
+  readers_from: Size = 0,
 }
 
 // A block's inputs were all added before it, so there are no cycles.
 pub type Graph {
   pub readonly nodes: List<Node> = [],
+  details: SideTable<Block, Details> = SideTable.new(),
   links: List<Block> = [],
   // Each block's readers have room for the next power of two, and move to the end when it's full.
   reader_lists: List<Block> = [],
@@ -45,28 +56,33 @@ CostOverflow is Shown {
 
 pub fn Graph.new() -> Graph { Graph {} }
 
+pub inline fn Graph.size_of(self, block: Block) -> Length { @details[block].size }
+
 // The inputs that can be dropped, each once, in the order that it's best to calculate them.
 pub inline fn Graph.dependencies(self, block: Block) -> [Block] {
-  node = @nodes[block]
-  @links[node.links_from..node.links_from + node.dependency_count]
+  count = @nodes[block].dependency_count
+  if count <= inline_count { return @nodes[block].first[..count] }
+  from = @details[block].links_from
+  @links[from..from + count]
 }
 
 // The inputs as the caller gave them.
 pub inline fn Graph.inputs(self, block: Block) -> [Block] {
-  node = @nodes[block]
-  end = @nodes.get(Int(block) + 1)?.links_from else @links.size
-  @links[node.links_from + node.dependency_count..end]
+  count = @nodes[block].dependency_count
+  from = @details[block].links_from + if count <= inline_count { 0 } else { count }
+  @links[from..@details.items.get(Int(block) + 1)?.links_from else @links.size]
 }
 
 // The blocks that have this one among their dependencies.
 pub inline fn Graph.readers(self, block: Block) -> [Block] {
-  node = @nodes[block]
-  @reader_lists[node.readers_from..node.readers_from + node.reader_count]
+  from = @details[block].readers_from
+  @reader_lists[from..from + @nodes[block].reader_count]
 }
 
 pub fn Graph.add_original(edit self, size: Length) -> Block {
   block = Block(@nodes.size)
-  @nodes.push(Node { size, cost: 0, links_from: @links.size, dependency_count: 0 })
+  @nodes.push(Node { cost: 0, first: [block; inline_count], dependency_count: 0 })
+  @details.push(Details { size, links_from: @links.size })
   @peaks.push(0)
   block
 }
@@ -81,43 +97,40 @@ pub fn Graph.add_calculated(edit self, size: Length, cost: Cost, inputs: [Block]
   var peak: i128 = 0, held: i128 = 0
   for input in dependencies {
     peak = max(peak, held + @peaks[input])
-    held += @nodes[input].size
+    held += @size_of(input)
     @add_reader(input, block)
   }
 
   @largest_step = max(@largest_step, held + size)
   @peaks.push(max(peak, held + size))
-  @nodes.push(Node {
-    size,
-    cost,
-    links_from: @links.size,
-    dependency_count: u32(dependencies.size),
-  })
-
-  @links.extend(dependencies)
+  var first = [block; inline_count]
+  for at, input in dependencies.first_items(inline_count) { first[at] = input }
+  @nodes.push(Node { cost, first, dependency_count: u32(dependencies.size) })
+  @details.push(Details { size, links_from: @links.size })
+  if dependencies.size > inline_count { @links.extend(dependencies) }
   @links.extend(inputs)
   block
 }
 
 fn Graph.add_reader(edit self, input: Block, reader: Block) {
-  edit node = @nodes[input]
-  count = Int(node.reader_count)
+  edit from = @details[input].readers_from
+  count = Int(@nodes[input].reader_count)
   if count == 0 or count.is_power_of_two() {
     moved_to = @reader_lists.size
     @reader_lists.grow_by(max(2 * count, 1), reader)
-    @reader_lists.copy_items(node.readers_from, moved_to, count)
-    node.readers_from = moved_to
+    @reader_lists.copy_items(from, moved_to, count)
+    from = moved_to
   }
 
-  @reader_lists[node.readers_from + count] = reader
-  node.reader_count += 1
+  @reader_lists[from + count] = reader
+  @nodes[input].reader_count += 1
 }
 
 // Returns the blocks that aren't originals, each once. Those that need the most scratch space come
 // first, while the least is held, as in Sethi and Ullman's allocation of registers.
 pub fn Graph.droppable(self, blocks: [Block]) -> List<Block> {
   var found = blocks.filter(block => @peaks[block] > 0)
-  found.sort_by(block => (@nodes[block].size - @peaks[block], block))
+  found.sort_by(block => (@size_of(block) - @peaks[block], block))
   found.dedup()
   found
 }

@@ -21,3 +21,12 @@ test "each block keeps its readers, however their lists grow" {
   expect graph.readers(first) == readers and graph.readers(second) == readers
   expect graph.readers(readers[0]).is_empty() and graph.inputs(second).is_empty()
 }
+
+test "a block's lists are right whether or not its dependencies fit in its node" {
+  var graph = Graph.new()
+  inputs = List.filled_by(each(0..7), _ => graph.add_calculated(1, 1, []))
+  blocks = List.filled_by(2, _ => graph.add_calculated(1, 1, inputs + inputs))
+  for block in blocks {
+    expect graph.dependencies(block) == inputs and graph.inputs(block) == inputs + inputs
+  }
+}

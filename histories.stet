@@ -114,7 +114,6 @@ pub simd fn Histories.note_dropped(
 ) {
   simd512.enable()
   @exact.remove(slot)
-  @walker.note_missing(block)
   needing_count = @find_needing(graph, layout, block)
   @gains.clear()
   @gains.push(Gain { from: 0, to: 0, cost: 0 })
@@ -124,8 +123,7 @@ pub simd fn Histories.note_dropped(
   // only to the slots that it was new to. And whatever is counted for the dropped block's own slot
   // can be reached through other blocks that are.
   var is_counting = is_searching and not @is_full()
-  @walker.begin()
-  @walker.reach_inputs(graph, block)
+  @walker.begin_at_dropped(graph, block)
   @offers.clear()
   @offers.grow_to(
     @walker.reached,

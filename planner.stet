@@ -200,8 +200,8 @@ fn Planner.attempt(
 
 fn check_fits_together(graph: Graph, room: Size, output: Block?, inputs: [Block]) fails Refusal {
   var needed: i128 = 0
-  if output is some(block) { needed += graph.nodes[block].size }
-  for input in inputs { needed += graph.nodes[input].size }
+  if output is some(block) { needed += graph.size_of(block) }
+  for input in inputs { needed += graph.size_of(input) }
   if needed > room { fail :too_large(TooLarge { block: output, needed, room }) }
 }
 
@@ -283,7 +283,7 @@ fn Planner.restore(edit self, graph: Graph, edit attempt: Attempt, goal: Block) 
 // Places a block whose inputs are all held, and then lets go of them.
 fn Planner.calculate(edit self, graph: Graph, edit attempt: Attempt, block: Block, side: Side)
     fails Refusal {
-  size = graph.nodes[block].size
+  size = graph.size_of(block)
   site =
     @find_place(graph, attempt.strategy, size, side) else fail :no_gap(@describe_gaps(graph, block))
   edit plan = attempt.plan
@@ -349,7 +349,7 @@ fn Planner.describe_gaps(self, graph: Graph, block: Block) -> NoGap {
   residents = @layout.in_order().map(slot => @layout.residents[slot].place())
   NoGap {
     block,
-    size: graph.nodes[block].size,
+    size: graph.size_of(block),
     largest_gap: gap_sizes.max() else panic("there's a gap at the end, even if it's empty"),
     held: residents.filter(resident => @holds[resident.block] > 0),
   }

@@ -58,7 +58,7 @@ test "short of starting over, a plan drops the cheapest blocks that it won't rea
       before = copy region
       drops = plan.drops[replace(edit drops_done, move.drops_end)..move.drops_end]
       dropped = drops.map(drop => region.remove(drop.block, drop.above))
-      size = graph.nodes[move.block].size
+      size = graph.size_of(move.block)
       if not strategy.starts_over { check_choice(graph, before, goals, size, dropped) }
       region.insert(Placement { block: move.block, offset: move.offset, size }, move.above)
     }

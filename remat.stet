@@ -151,11 +151,7 @@ fn carry_out<E>(graph: Graph, edit region: Region, plan: Plan, perform: fn(Step)
     }
 
     drops_done = move.drops_end
-    output = Placement {
-      block: move.block,
-      offset: move.offset,
-      size: graph.nodes[move.block].size,
-    }
+    output = Placement { block: move.block, offset: move.offset, size: graph.size_of(move.block) }
 
     if not region.can_insert(output, move.above) { panic("a block is allocated only in a hole") }
     inputs.clear()

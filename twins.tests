@@ -69,6 +69,7 @@ pub fn Twins.call_at_random(edit self, edit rng: random.Rng, call_count: Int) {
   largest = [1, 3, 8, 8][rng.below(4)]
   dearest = [0, 2, 50, 10_000, 1 << 50][rng.below(5)]
   reach = [2, 6, 40][rng.below(3)]
+  most_inputs = [3, 3, 3, 7][rng.below(4)]
   upsets = rng.below(3)
   for _ in 0..call_count {
     size = rng.between(1, if rng.chance(0.03) { 1 + @real.capacity / 2 } else { largest })
@@ -80,7 +81,8 @@ pub fn Twins.call_at_random(edit self, edit rng: random.Rng, call_count: Int) {
       5..=6 if upsets > 1 => @fetch(@pick(edit rng, 1000, 2), rng.below(8))
       7..=12 => @fetch(@pick(edit rng, 1000, rng.below(4)))
       13..=24 => @fetch(@pick(edit rng, 4, 2))
-      else => _ = @define(size, rng.between(0, dearest), @pick(edit rng, reach, rng.below(4)))
+      else => _ =
+        @define(size, rng.between(0, dearest), @pick(edit rng, reach, rng.below(most_inputs + 1)))
     }
 
     if rng.chance(0.1) { @compare_places() }

@@ -125,7 +125,7 @@ fn random_scene(edit rng: random.Rng, block_count: Size) -> Scene {
   rng.shuffle(edit blocks)
   for block in blocks {
     if rng.chance(0.2) { offset += 1 }
-    size = scene.graph.nodes[block].size
+    size = scene.graph.size_of(block)
     if offset + size > scene.layout.room() { break }
     _ = scene.layout.insert(Placement { block, offset, size }, scene.graph.nodes[block].cost, edge)
     if rng.chance(kept_share) { scene.kept.add(block) }

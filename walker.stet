@@ -1,6 +1,6 @@
 // Walks a history, which is a block's missing inputs, and their missing inputs, and so on.
 
-import ./graph { Block, Graph }
+import ./graph { Block, Graph, inline_count }
 
 pub type Walker {
   // The last walk that reached each missing block. One that's in memory is never reached.
@@ -21,7 +21,12 @@ pub fn Walker.cover(edit self, block_count: Size) { @marks.items.grow_to(block_c
 
 pub inline fn Walker.note_in_memory(edit self, block: Block) { @marks[block] = in_memory }
 
-pub inline fn Walker.note_missing(edit self, block: Block) { @marks[block] = 0 }
+// Begins a walk from a block that has just been dropped.
+pub inline fn Walker.begin_at_dropped(edit self, graph: Graph, block: Block) {
+  @begin()
+  @marks[block] = @walk_number
+  @reach_inputs(graph, block)
+}
 
 // Begins a walk, which has reached nothing yet.
 pub inline fn Walker.begin(edit self) {
@@ -38,11 +43,23 @@ fn Walker.restart_numbers(edit self) {
   @walk_number = 0
 }
 
-// Queues the missing inputs of a block that this walk hasn't reached yet. Whether an input is one
-// of those can't be predicted, so this doesn't branch on it.
+// Queues the missing inputs of a block that this walk hasn't reached yet. The block itself has to
+// be in memory, or marked. Neither its number of inputs nor which are missing can be predicted, so
+// this doesn't branch on them.
 pub inline fn Walker.reach_inputs(edit self, graph: Graph, block: Block) {
-  inputs = graph.dependencies(block)
-  if @reached + inputs.size > @queue.size { @queue.grow_to(@reached + inputs.size, block) }
+  node = graph.nodes[block]
+  if node.dependency_count <= inline_count {
+    @reach(node.first)
+  } else {
+    @reach(graph.dependencies(block))
+  }
+}
+
+inline fn Walker.reach(edit self, inputs: [Block]) {
+  if @reached + inputs.size > @queue.size {
+    @queue.grow_to(2 * (@reached + inputs.size), inputs[0])
+  }
+
   var reached = @reached
   number = @walk_number
   for input in inputs {
