@@ -36,8 +36,6 @@ pub type Histories {
   union: DenseSet = DenseSet.new(),
   needing: List<Page> = [],
   gains: List<Gain> = [],
-  // For each block in the walker's queue, the gain whose slots it may be new to.
-  offers: List<u32> = [],
 }
 
 pub fn Histories.new(pages_per_block: Size = 6) -> Histories { Histories { pages_per_block } }
@@ -123,20 +121,18 @@ pub simd fn Histories.note_dropped(
   // only to the slots that it was new to. And whatever is counted for the dropped block's own slot
   // can be reached through other blocks that are.
   var is_counting = is_searching and not @is_full()
-  @walker.begin_at_dropped(graph, block)
-  @offers.clear()
-  @offers.grow_to(
-    @walker.reached,
-    if is_counting and needing_count > 0 { @count_for(graph, block, 1) } else { nobody },
-  )
-  while @walker.next() is some(input) {
-    was_counted = @counted_for.remove(input, slot)
-    offer = @offers[@walker.visited - 1]
-    if offer != nobody and @is_full() { is_counting = false }
-    gain = if is_counting and offer != nobody { @count_for(graph, input, offer) } else { nobody }
-    if not was_counted and gain == nobody { continue }
-    @walker.reach_inputs(graph, input)
-    @offers.grow_to(@walker.reached, gain)
+  first_gain = if is_counting and needing_count > 0 { @count_for(graph, block, 1) } else { nobody }
+  @walker.begin_at_dropped(graph, block, first_gain)
+  while @walker.next() is some(visit) {
+    was_counted = @counted_for.remove(visit.block, slot)
+    if visit.tag != nobody and @is_full() { is_counting = false }
+    gain = if is_counting and visit.tag != nobody {
+      @count_for(graph, visit.block, visit.tag)
+    } else {
+      nobody
+    }
+
+    if was_counted or gain != nobody { @walker.reach_inputs(graph, visit.block, gain) }
   }
 
   if not is_counting {
@@ -199,7 +195,7 @@ pub fn Histories.measure(edit self, graph: Graph, slot: Slot, block: Block, cuto
   var total = 0
   @walker.begin()
   @walker.reach_inputs(graph, block)
-  while @walker.next() is some(input) {
+  while @walker.next()?.block is some(input) {
     cost = graph.nodes[input].cost
     if is_recorded {
       if @counted_for.add(input, slot) { @margins[slot] += cost }
@@ -233,7 +229,7 @@ pub fn Histories.cost_together(
     if is_needed { @walker.reach_inputs(graph, layout.residents[slot].block) }
   }
 
-  while total <= cutoff and @walker.next() is some(input) {
+  while total <= cutoff and @walker.next()?.block is some(input) {
     if is_known and @counted_for.has(input, largest) { continue }
     total += graph.nodes[input].cost
     @walker.reach_inputs(graph, input)

@@ -8,6 +8,7 @@
 // this out marks the block as *hemmed in*, with the most room that it could make, and later
 // searches pass it by. The blocks that hem it in are told, and reopen it if they go or get cheaper.
 
+import masks
 import ./bins { Bins, Entry, grade }
 import ./graph { Length }
 import ./layout { Layout, Slot, edge }
@@ -71,7 +72,7 @@ inline fn Ranking.file(edit self, slot: Slot, room: Size) {
   bin = 2 * Int(@grades[slot]) + Int(room == unlimited)
   @bins.remove(slot)
   @bins.add(bin, Entry { slot, size: room })
-  if bin >= @most_room.size { @most_room.grow_to(bin + 1, 0) }
+  if bin >= @most_room.size { @most_room.grow_to((bin + 1).round_up(16), 0) }
   @most_room[bin] = max(@most_room[bin], room)
 }
 
@@ -105,22 +106,35 @@ inline fn Ranking.reopen(edit self, slot: Slot, neighbor: Slot, lowest_grade: Si
 // Returns the first bin from this one on whose blocks might make room, for no more than a price.
 pub inline fn Ranking.next_bin(self, from: Size, size: Length, price: Int) -> Size? {
   end = min(2 * grade(price) + 2, @most_room.size)
-  for bin in from..end {
-    if @most_room[bin] >= size { return bin }
+  var first = from / 16 * 16, skipped = from % 16
+  while first < end {
+    rooms = @most_room[first..first + 16]
+    found = u32(masks.bitmask_x16(k => rooms[k] >= size)) >> skipped
+    if found != 0 {
+      bin = first + skipped + found.trailing_zeros()
+      return if bin < end { bin } else { none }
+    }
+
+    (first, skipped) = (first + 16, 0)
   }
 
   none
 }
 
-// Lists the blocks in a bin that might make room. Each has to be put back, by `rank`, `hem_in` or
-// `leave`.
-pub inline fn Ranking.draw(edit self, bin: Size, size: Length, edit drawn: List<Entry>) {
-  var most_left = 0
-  for entry in @bins.entries(bin) {
-    if entry.size >= size { drawn.push(entry) } else { most_left = max(most_left, entry.size) }
+// Copies the blocks in a bin that might make room to the start of `drawn`, and counts them. Each
+// has to be put back, by `rank`, `hem_in` or `leave`.
+pub inline fn Ranking.draw(edit self, bin: Size, size: Length, edit drawn: List<Entry>) -> Size {
+  entries = @bins.entries(bin)
+  if entries.size > drawn.size { drawn.grow_to(2 * entries.size, entries[0]) }
+  var most_left = 0, count = 0
+  for entry in entries {
+    drawn[count] = entry
+    count += Int(entry.size >= size)
+    most_left = max(most_left, entry.size * Int(entry.size < size))
   }
 
   @most_room[bin] = most_left
+  count
 }
 
 pub inline fn Ranking.leave(edit self, bin: Size, entry: Entry) {

@@ -178,41 +178,44 @@ pub inline fn SlotSets.add_all(
 }
 
 // A set of slots that has every page, so that any change takes constant time.
-pub type DenseSet { pub readonly pages: List<Bits> = [] }
+pub type DenseSet { words: List<u64> = [] }
 
 pub fn DenseSet.new() -> DenseSet { DenseSet {} }
 
 pub fn DenseSet.cover(edit self, slot_count: Size) {
-  @pages.grow_to(slot_count.ceil_div(page_size), [0; words_per_page])
+  @words.grow_to(slot_count.round_up(page_size) / 64, 0)
 }
 
-pub inline fn DenseSet.has(self, slot: Slot) -> Bool {
-  @pages[Int(slot) / page_size][word_of(slot)] & bit_of(slot) != 0
-}
+pub inline fn DenseSet.has(self, slot: Slot) -> Bool { @words[Int(slot) / 64] & bit_of(slot) != 0 }
 
-pub inline fn DenseSet.add(edit self, slot: Slot) {
-  @pages[Int(slot) / page_size][word_of(slot)] |= bit_of(slot)
-}
+pub inline fn DenseSet.add(edit self, slot: Slot) { @words[Int(slot) / 64] |= bit_of(slot) }
 
-pub inline fn DenseSet.remove(edit self, slot: Slot) {
-  @pages[Int(slot) / page_size][word_of(slot)] &= ~bit_of(slot)
+pub inline fn DenseSet.remove(edit self, slot: Slot) { @words[Int(slot) / 64] &= ~bit_of(slot) }
+
+inline fn DenseSet.page(self, number: Size) -> edit [u64] {
+  @words[number * words_per_page..number * words_per_page + words_per_page]
 }
 
 pub inline fn DenseSet.add_page(edit self, page: Page) {
-  var bits = @pages[page.number]
-  for k in 0..words_per_page { bits[k] |= page.bits[k] }
-  @pages[page.number] = bits
+  edit words = @page(page.number)
+  var bits = page.bits
+  for k in 0..words_per_page { bits[k] |= words[k] }
+  for k in 0..words_per_page { words[k] = bits[k] }
 }
 
 pub fn DenseSet.remove_page(edit self, page: Page) {
-  for k in 0..words_per_page { @pages[page.number][k] &= ~page.bits[k] }
+  edit words = @page(page.number)
+  for k in 0..words_per_page { words[k] &= ~page.bits[k] }
 }
 
 // Empties the set, and lists the members that `filter` has too.
 pub inline fn DenseSet.drain(edit self, filter: DenseSet, edit out: List<Page>) {
-  for number in 0..@pages.size {
-    var bits = replace(edit @pages[number], [0; words_per_page])
-    for k in 0..words_per_page { bits[k] &= filter.pages[number][k] }
+  for number in 0..@words.size / words_per_page {
+    edit words = @page(number)
+    allowed = filter.page(number)
+    var bits: Bits = [0; words_per_page]
+    for k in 0..words_per_page { bits[k] = words[k] & allowed[k] }
+    for k in 0..words_per_page { words[k] = 0 }
     if not is_zero(bits) { out.push(Page { bits, number: u32(number) }) }
   }
 }

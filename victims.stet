@@ -55,7 +55,7 @@ pub inline fn Chooser.release(edit self, layout: Layout, slot: Slot) {
 
 // Histories shrink a block at a time, so a grade leaves some to spare.
 inline fn Chooser.grade_for(self, slot: Slot, cost: Cost) -> Size {
-  grade(cost + @pricer.histories.counted(slot) / 4 * 3)
+  grade(cost + @pricer.histories.counted(slot) / 8 * 7)
 }
 
 inline fn Chooser.rank(edit self, layout: Layout, slot: Slot, cost: Cost, new_grade: Size) {
@@ -86,15 +86,13 @@ pub inline fn Chooser.drop(
 }
 
 // Returns the best window that has no kept block. No hole may fit by itself.
-pub fn Chooser.cheapest(edit self, graph: Graph, layout: Layout, size: Length) -> Choice {
+pub simd fn Chooser.cheapest(edit self, graph: Graph, layout: Layout, size: Length) -> Choice {
   var best = Choice {}, from = 0, is_long = false
   while not is_long and @ranking.next_bin(from, size, best.price) is some(bin) {
     from = bin + 1
     @pricer.settle(graph, layout, lowest_of(bin / 2), edit best)
     if lowest_of(bin / 2) > best.price { break }
-    @drawn.clear()
-    @ranking.draw(bin, size, edit @drawn)
-    for at in 0..@drawn.size {
+    for at in 0..@ranking.draw(bin, size, edit @drawn) {
       entry = @drawn[at]
       match if is_long { :long } else { @examine(graph, layout, entry.slot, size, edit best) } {
         :moved => {}
@@ -160,10 +158,13 @@ inline fn Chooser.examine(
     return :tried
   }
 
-  // The run of blocks that it could lead, as far as a window could reach on each side.
-  var below = resident.below, start = own_start, from = longest_run
+  // The run of blocks that it could lead, as far as a window could reach or afford on each side.
+  budget = best.price - cost - floor
+  var below = resident.below, start = own_start, from = longest_run, spent_below = 0
   @run[from] = slot
   while own_end - start < size and @ranking.grade_of(below) < own_grade {
+    spent_below += layout.residents[below].cost
+    if spent_below > budget { break }
     if from == 0 { return :long }
     from -= 1
     @run[from] = below
@@ -171,8 +172,10 @@ inline fn Chooser.examine(
     start = layout.residents[below].end
   }
 
-  var above = resident.above, end = own_end, last = longest_run
+  var above = resident.above, end = own_end, last = longest_run, spent_above = 0
   while end - own_start < size and @ranking.grade_of(above) <= own_grade {
+    spent_above += layout.residents[above].cost
+    if spent_above > budget { break }
     if last == 2 * longest_run { return :long }
     last += 1
     @run[last] = above
@@ -181,11 +184,15 @@ inline fn Chooser.examine(
   }
 
   if end - start < size {
+    if @ranking.grade_of(below) < own_grade or @ranking.grade_of(above) <= own_grade {
+      return :tried
+    }
+
     @ranking.hem_in(slot, end - start, below, above)
     return :moved
   }
 
-  if cost + floor > best.price { return :tried }
+  if budget < 0 { return :tried }
   run = @run[from..last + 1]
   var first = 0, own_cost = 0
   for at, member in run {

@@ -2,14 +2,17 @@
 
 import ./graph { Block, Graph, inline_count }
 
+// A walk can pass a number of its own from each block to the inputs that are reached through it.
+pub data Visit { block: Block, tag: u32 }
+
 pub type Walker {
   // The last walk that reached each missing block. One that's in memory is never reached.
   marks: SideTable<Block, u32> = SideTable.new(),
   walk_number: u32 = 0,
   // The blocks that this walk has reached. Those from `visited` on are waiting.
-  queue: List<Block> = [],
-  pub readonly reached: Size = 0,
-  pub readonly visited: Size = 0,
+  queue: List<Visit> = [],
+  reached: Size = 0,
+  visited: Size = 0,
 }
 
 const in_memory = u32.max_value()
@@ -22,10 +25,10 @@ pub fn Walker.cover(edit self, block_count: Size) { @marks.items.grow_to(block_c
 pub inline fn Walker.note_in_memory(edit self, block: Block) { @marks[block] = in_memory }
 
 // Begins a walk from a block that has just been dropped.
-pub inline fn Walker.begin_at_dropped(edit self, graph: Graph, block: Block) {
+pub inline fn Walker.begin_at_dropped(edit self, graph: Graph, block: Block, tag: u32) {
   @begin()
   @marks[block] = @walk_number
-  @reach_inputs(graph, block)
+  @reach_inputs(graph, block, tag)
 }
 
 // Begins a walk, which has reached nothing yet.
@@ -46,33 +49,33 @@ fn Walker.restart_numbers(edit self) {
 // Queues the missing inputs of a block that this walk hasn't reached yet. The block itself has to
 // be in memory, or marked. Neither its number of inputs nor which are missing can be predicted, so
 // this doesn't branch on them.
-pub inline fn Walker.reach_inputs(edit self, graph: Graph, block: Block) {
+pub inline fn Walker.reach_inputs(edit self, graph: Graph, block: Block, tag: u32 = 0) {
   node = graph.nodes[block]
   if node.dependency_count <= inline_count {
-    @reach(node.first)
+    @reach(node.first, tag)
   } else {
-    @reach(graph.dependencies(block))
+    @reach(graph.dependencies(block), tag)
   }
 }
 
-inline fn Walker.reach(edit self, inputs: [Block]) {
-  if @reached + inputs.size > @queue.size {
-    @queue.grow_to(2 * (@reached + inputs.size), inputs[0])
-  }
-
-  var reached = @reached
+inline fn Walker.reach(edit self, inputs: [Block], tag: u32) {
+  end = @reached + inputs.size
+  if end > @queue.size { @queue.grow_to(2 * end, Visit { block: inputs[0], tag }) }
+  edit waiting = @queue[@reached..end]
+  edit marks = @marks.items[..]
   number = @walk_number
-  for input in inputs {
-    mark = @marks[input]
-    @marks[input] = max(mark, number)
-    @queue[reached] = input
-    reached += Int(mark < number)
+  var count = 0
+  for block in inputs {
+    mark = marks[Int(block)]
+    marks[Int(block)] = max(mark, number)
+    waiting[count] = Visit { block, tag }
+    count += Int(mark < number)
   }
 
-  @reached = reached
+  @reached += count
 }
 
-pub inline fn Walker.next(edit self) -> Block? {
+pub inline fn Walker.next(edit self) -> Visit? {
   if @visited == @reached { return none }
   @visited += 1
   @queue[@visited - 1]
