@@ -13,7 +13,7 @@ import cpu/simd512
 import ./graph { Block, Graph }
 import ./layout { Layout, Slot }
 import ./loose_floors { LooseFloors }
-import ./slot_set { DenseSet, Page, SlotSets, each_word }
+import ./slot_set { DenseSet, Page, SlotSets, each_bit, each_word }
 import ./walker { Walker }
 
 // The slots in `needing[from..to]`, and the cost of the blocks that have been counted for just
@@ -22,9 +22,9 @@ data Gain { from: Size, to: Size, cost: Int }
 
 pub type Histories {
   counted_for: SlotSets = SlotSets.new(),
-  // The sets stop growing when they have this many pages for each block of the graph.
-  pages_per_block: Size,
-  most_pages: Int = 0,
+  // The sets stop growing when they have this many bytes for each block of the graph.
+  bytes_per_block: Size,
+  most_bytes: Int = 0,
   // What's counted for each slot is its alarm level plus its margin, so that a calculation only has
   // to look for margins that go negative.
   alarms: SideTable<Slot, Int> = SideTable.new(),
@@ -38,14 +38,14 @@ pub type Histories {
   gains: List<Gain> = [],
 }
 
-pub fn Histories.new(pages_per_block: Size = 6) -> Histories { Histories { pages_per_block } }
+pub fn Histories.new(bytes_per_block: Size = 400) -> Histories { Histories { bytes_per_block } }
 
-pub fn Histories.emptied(self) -> Histories { Histories.new(@pages_per_block) }
+pub fn Histories.emptied(self) -> Histories { Histories.new(@bytes_per_block) }
 
 // Makes this many blocks known. The new ones are missing.
 pub fn Histories.cover(edit self, block_count: Size) {
   @counted_for.cover(block_count)
-  @most_pages = @pages_per_block * block_count
+  @most_bytes = @bytes_per_block * block_count
   @walker.cover(block_count)
 }
 
@@ -64,13 +64,14 @@ pub inline fn Histories.floor(self, slot: Slot, block: Block) -> Int {
   if @is_exact(slot) { @counted(slot) } else { max(@counted(slot), @loose.floor(block)) }
 }
 
-inline fn Histories.is_full(self) -> Bool { @counted_for.page_count >= @most_pages }
+inline fn Histories.is_full(self) -> Bool { @counted_for.byte_count() >= @most_bytes }
 
 // Records a block that's in memory and whose history is unknown.
 pub inline fn Histories.note_resident(edit self, slot: Slot, block: Block) {
   if Int(slot) >= @margins.items.size {
     @alarms.items.grow_to((Int(slot) + 1).round_up(64), 0)
     @margins.items.grow_to(@alarms.items.size, 0)
+    @counted_for.cover_slots(@alarms.items.size)
     @exact.cover(@alarms.items.size)
     @union.cover(@alarms.items.size)
   }
@@ -90,11 +91,10 @@ pub simd fn Histories.note_calculated(
 ) {
   simd512.enable()
   cost = graph.nodes[block].cost
-  @counted_for.each_page(block, page => {
+  @counted_for.drain(block, page => {
     if charge(edit @margins.items, page, -cost) { list_fallen(@margins.items, page, edit fallen) }
   })
 
-  @counted_for.clear(block)
   @loose.note_calculated(block, cost)
   @note_resident(slot, block)
   @exact.add(slot)
@@ -246,10 +246,7 @@ inline fn list_fallen(all_margins: [Int], page: Page, edit fallen: List<Slot>) {
       below |= if margins[k] < 0 { u64(1) << k } else { 0 }
     }
 
-    while below != 0 {
-      fallen.push(Slot(first + below.trailing_zeros()))
-      below &= below - 1
-    }
+    each_bit(below, k => fallen.push(Slot(first + k)))
   })
 }
 

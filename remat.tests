@@ -151,6 +151,7 @@ test "the answers are the same when there's little or no room to record historie
   var rng = random.new(seed)
   var twins = Twins.new(rng.between(20, 300))
   edit heap = twins.real
-  heap.planner = Planner.new(heap.graph, heap.region, Histories.new(pages_per_block: rng.below(2)))
+  heap.planner =
+    Planner.new(heap.graph, heap.region, Histories.new(bytes_per_block: rng.below(2) * 20))
   twins.call_at_random(edit rng, 300)
 }

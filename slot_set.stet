@@ -24,10 +24,15 @@ pub inline fn each_word(page: Page, visit: fn(Size, u64)) {
     left |= if page.bits[k] != 0 { u32(1) << k } else { 0 }
   }
 
+  each_bit(left, word => visit(Int(page.number) * page_size + word * 64, page.bits[word]))
+}
+
+// Visits the position of each bit that's set.
+pub inline fn each_bit(bits: u64, visit: fn(Size)) {
+  var left = bits
   while left != 0 {
-    word = left.trailing_zeros()
+    visit(left.trailing_zeros())
     left &= left - 1
-    visit(Int(page.number) * page_size + word * 64, page.bits[word])
   }
 }
 
@@ -35,117 +40,131 @@ inline fn word_of(slot: Slot) -> Int { Int(slot) / 64 % words_per_page }
 
 inline fn bit_of(slot: Slot) -> u64 { u64(1) << (Int(slot) % 64) }
 
-// The position of a page in a pool.
-type Sheet = u32
-
-// This one ends every list. Its number is above any other, so a search stops there.
-const last = Sheet(0)
-
-data Link { number: u32, next: Sheet }
-
-// A set for each block. It's a list of the pages that aren't all zeros, in order of number. The
-// links are apart from the bits, so a search stays in the cache and touches one page at most.
+// A set for each block. One that isn't empty has a row of the table, which has a sheet for each of
+// its pages that isn't all zeros. Row 0 and sheet 0 stand for the others, and are always all zeros.
 pub type SlotSets {
-  heads: SideTable<Block, Sheet> = SideTable.new(),
-  links: List<Link> = [Link { number: u32.max_value(), next: last }],
+  rows: SideTable<Block, u32> = SideTable.new(),
+  table: List<u32> = List.filled(row_step, 0),
+  row_size: Size = row_step,
   sheets: List<Bits> = [[0; words_per_page]],
-  // The list of those that aren't in use.
-  spare: Sheet = last,
-  pub readonly page_count: Int = 0,
+  // Those that aren't in use.
+  spare_rows: List<u32> = [],
+  spare_sheets: List<u32> = [],
 }
+
+// A row's size is a multiple of this, so that it can be searched with vectors.
+const row_step = 8
 
 pub fn SlotSets.new() -> SlotSets { SlotSets {} }
 
 // Makes this many blocks known. The new ones have empty sets.
-pub fn SlotSets.cover(edit self, block_count: Size) { @heads.items.grow_to(block_count, last) }
+pub fn SlotSets.cover(edit self, block_count: Size) { @rows.items.grow_to(block_count, 0) }
 
-// Where a page is or would go in a list. `before` is `last` at the head.
-data Cursor { before: Sheet, at: Sheet }
+// Makes this many slots known.
+pub fn SlotSets.cover_slots(edit self, slot_count: Size) {
+  while @row_size * page_size < slot_count {
+    var wider = List<u32>()
+    for row in @table.chunks(@row_size) {
+      wider.extend(row)
+      wider.grow_by(row_step, 0)
+    }
 
-inline fn SlotSets.start(self, block: Block) -> Cursor {
-  Cursor { before: last, at: @heads[block] }
+    (@table, @row_size) = (wider, @row_size + row_step)
+  }
 }
 
-inline fn SlotSets.seek(self, from: Cursor, number: Int) -> Cursor {
-  var cursor = from
-  while @links[cursor.at].number < number {
-    cursor = Cursor { before: cursor.at, at: @links[cursor.at].next }
+// The memory that's in use.
+pub inline fn SlotSets.byte_count(self) -> Int {
+  4 * (@table.size - @spare_rows.size * @row_size)
+    + 8 * words_per_page * (@sheets.size - @spare_sheets.size)
+}
+
+inline fn SlotSets.row_start(self, block: Block) -> Int { Int(@rows[block]) * @row_size }
+
+inline fn SlotSets.open_row(edit self, block: Block) -> Int {
+  if @rows[block] == 0 {
+    @rows[block] = @spare_rows.pop() else {
+      @table.grow_by(@row_size, 0)
+      u32(@table.size / @row_size - 1)
+    }
   }
 
-  cursor
+  @row_start(block)
 }
 
-inline fn SlotSets.link_after(edit self, block: Block, before: Sheet, next: Sheet) {
-  if before == last { @heads[block] = next } else { @links[before].next = next }
-}
-
-inline fn SlotSets.insert(edit self, block: Block, cursor: Cursor, page: Page) -> Sheet {
-  if @spare == last {
-    @spare = Sheet(@links.size)
-    @links.push(Link { number: 0, next: last })
-    @sheets.push(page.bits)
+inline fn SlotSets.new_sheet(edit self, bits: Bits) -> u32 {
+  if @spare_sheets.pop() is some(sheet) {
+    @sheets[sheet] = bits
+    return sheet
   }
 
-  sheet = @spare
-  @spare = @links[sheet].next
-  @links[sheet] = Link { number: page.number, next: cursor.at }
-  @sheets[sheet] = page.bits
-  @link_after(block, cursor.before, sheet)
-  @page_count += 1
-  sheet
+  @sheets.push(bits)
+  u32(@sheets.size - 1)
 }
 
-inline fn SlotSets.unlink(edit self, block: Block, cursor: Cursor) {
-  @link_after(block, cursor.before, replace(edit @links[cursor.at].next, @spare))
-  @spare = cursor.at
-  @page_count -= 1
+// Visits the number of each page that a row has.
+inline fn each_number(row: [u32], visit: fn(Size)) {
+  for step in 0..row.size / row_step {
+    sheets = row[step * row_step..step * row_step + row_step]
+    var left: u32 = 0
+    for k in 0..row_step {
+      left |= if sheets[k] != 0 { u32(1) << k } else { 0 }
+    }
+
+    each_bit(left, k => visit(step * row_step + k))
+  }
 }
 
 pub inline fn SlotSets.each_page(self, block: Block, visit: fn(Page)) {
-  var at = @heads[block]
-  while at != last {
-    visit(Page { bits: @sheets[at], number: @links[at].number })
-    at = @links[at].next
-  }
+  if @rows[block] == 0 { return }
+  row = @table[@row_start(block)..][..@row_size]
+  each_number(row, number => visit(Page { bits: @sheets[row[number]], number: u32(number) }))
 }
 
-pub inline fn SlotSets.clear(edit self, block: Block) {
-  while @heads[block] != last { @unlink(block, @start(block)) }
+// Empties a block's set, and visits the pages that it had.
+pub inline fn SlotSets.drain(edit self, block: Block, visit: fn(Page)) {
+  if @rows[block] == 0 { return }
+  edit row = @table[@row_start(block)..][..@row_size]
+  each_number(row, number => {
+    visit(Page { bits: @sheets[row[number]], number: u32(number) })
+    @spare_sheets.push(row[number])
+  })
+
+  row.fill(0)
+  @spare_rows.push(replace(edit @rows[block], 0))
 }
 
 pub inline fn SlotSets.has(self, block: Block, slot: Slot) -> Bool {
-  number = Int(slot) / page_size
-  at = @seek(@start(block), number).at
-  @links[at].number == number and @sheets[at][word_of(slot)] & bit_of(slot) != 0
+  @sheets[@table[@row_start(block) + Int(slot) / page_size]][word_of(slot)] & bit_of(slot) != 0
 }
 
 // Says whether the slot was a member.
 pub inline fn SlotSets.remove(edit self, block: Block, slot: Slot) -> Bool {
   number = Int(slot) / page_size
-  cursor = @seek(@start(block), number)
-  if @links[cursor.at].number != number { return false }
-  word = @sheets[cursor.at][word_of(slot)]
-  @sheets[cursor.at][word_of(slot)] = word & ~bit_of(slot)
-  if word == bit_of(slot) and is_zero(@sheets[cursor.at]) { @unlink(block, cursor) }
+  sheet = @table[@row_start(block) + number]
+  word = @sheets[sheet][word_of(slot)]
+  @sheets[sheet][word_of(slot)] = word & ~bit_of(slot)
+  if word == bit_of(slot) and is_zero(@sheets[sheet]) { @close(block, number) }
   word & bit_of(slot) != 0
+}
+
+// Gives up a page that has become all zeros, and its row if it was the last.
+fn SlotSets.close(edit self, block: Block, number: Size) {
+  edit row = @table[@row_start(block)..][..@row_size]
+  @spare_sheets.push(replace(edit row[number], 0))
+  if row.all(sheet => sheet == 0) { @spare_rows.push(replace(edit @rows[block], 0)) }
 }
 
 // Says whether the slot is new.
 pub fn SlotSets.add(edit self, block: Block, slot: Slot) -> Bool {
-  number = u32(Int(slot) / page_size)
-  cursor = @seek(@start(block), number)
-  at = if @links[cursor.at].number == number {
-    cursor.at
-  } else {
-    @insert(block, cursor, Page { bits: [0; words_per_page], number })
-  }
-
-  edit word = @sheets[at][word_of(slot)]
+  at = @open_row(block) + Int(slot) / page_size
+  if @table[at] == 0 { @table[at] = @new_sheet([0; words_per_page]) }
+  edit word = @sheets[@table[at]][word_of(slot)]
   replace(edit word, word | bit_of(slot)) & bit_of(slot) == 0
 }
 
-// Adds some pages, which are in order. It writes the members that are new at the start of `fresh`,
-// and returns how many pages they take, or none if every member is new.
+// Adds some pages, none of them all zeros. It writes the members that are new at the start of
+// `fresh`, and returns how many pages they take, or none if every member is new.
 pub inline fn SlotSets.add_all(
   edit self,
   block: Block,
@@ -154,24 +173,18 @@ pub inline fn SlotSets.add_all(
 ) -> Size? {
   require fresh.size >= added.size
 
-  var cursor = @start(block), count = 0, overlap: Bits = [0; words_per_page]
+  if added.is_empty() { return none }
+  start = @open_row(block)
+  var count = 0, overlap: Bits = [0; words_per_page]
   for page in added {
-    cursor = @seek(cursor, page.number)
-    if @links[cursor.at].number != page.number {
-      cursor.before = @insert(block, cursor, page)
-      fresh[count] = page
-      count += 1
-      continue
-    }
-
-    var bits = @sheets[cursor.at], new_bits = bits
+    sheet = @table[start + page.number]
+    var bits = @sheets[sheet], new_bits = bits
     for k in 0..words_per_page { overlap[k] |= page.bits[k] & bits[k] }
     for k in 0..words_per_page { new_bits[k] = page.bits[k] & ~bits[k] }
     for k in 0..words_per_page { bits[k] |= new_bits[k] }
-    @sheets[cursor.at] = bits
+    if sheet == 0 { @table[start + page.number] = @new_sheet(bits) } else { @sheets[sheet] = bits }
     fresh[count] = Page { bits: new_bits, number: page.number }
     count += Int(not is_zero(new_bits))
-    cursor = Cursor { before: cursor.at, at: @links[cursor.at].next }
   }
 
   if is_zero(overlap) { none } else { count }

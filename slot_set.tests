@@ -6,6 +6,7 @@ const block = Block(0)
 fn sets_of(slots: [Slot]) -> SlotSets {
   var sets = SlotSets.new()
   sets.cover(2)
+  sets.cover_slots(3 * page_size)
   for slot in slots { _ = sets.add(block, slot) }
   sets
 }
@@ -32,13 +33,15 @@ test "two sets that share a pool agree with a plain set" (changes: List<(u8, Boo
       expect sets.remove(owner, slot) == was_member
       _ = plain.swap_remove((owner, slot))
     } else {
-      sets.clear(owner)
+      sets.drain(owner, _ => {})
       plain.retain(member => member.0 != owner)
     }
 
     for other in some_slots() { expect sets.has(block, other) == plain.has((block, other)) }
-    expect sets.page_count
-      == Set.of(plain.map(member => (member.0, Int(member.1) / page_size))).size
+    page_count = Set.of(plain.map(member => (member.0, Int(member.1) / page_size))).size
+    row_count = Set.of(plain.map(member => member.0)).size
+    expect sets.byte_count()
+      == sets_of([]).byte_count() + 64 * page_count + 4 * row_step * row_count
   }
 }
 
@@ -62,4 +65,13 @@ test "a dense set gives up the members that another has too" (first: u16, second
   for slot in chosen_by(second) { filter.add(slot) }
   for _ in 0..2 { union.drain(filter, edit pages) }
   expect pages == sets_of(chosen_by(first & second)).pages()
+}
+
+test "sets keep their members when there come to be more slots" (first: u16) {
+  var sets = sets_of(chosen_by(first))
+  sets.cover_slots(20 * page_size)
+  expect sets.pages() == sets_of(chosen_by(first)).pages()
+  far = Slot(19 * page_size)
+  expect sets.add(block, far) and sets.has(block, far) and not sets.has(Block(1), far)
+  expect sets.pages().last()?.number == 19
 }

@@ -20,8 +20,8 @@ fn Scene.residents(self) -> List<Placement> {
   @layout.in_order().map(slot => @layout.residents[slot].place())
 }
 
-fn Scene.chooser(self, pages_per_block: Size = 32) -> Chooser {
-  var chooser = Chooser.new(@graph, @layout, Histories.new(pages_per_block))
+fn Scene.chooser(self, bytes_per_block: Size = 400) -> Chooser {
+  var chooser = Chooser.new(@graph, @layout, Histories.new(bytes_per_block))
   for block in @kept {
     chooser.keep(@layout.slot_of(block) else panic("only residents are kept"))
   }
@@ -139,7 +139,7 @@ fn random_scene(edit rng: random.Rng, block_count: Size) -> Scene {
 test "the window is as cheap as any place that the block could go" (seed: u32) {
   var rng = random.new(seed)
   scene = random_scene(edit rng, each(3, 12, 400))
-  var chooser = scene.chooser(pages_per_block: [0, 1, 32][rng.below(3)])
+  var chooser = scene.chooser(bytes_per_block: [0, 20, 400][rng.below(3)])
   residents = scene.residents()
   for size in [1, 2, 3, 5, 8, 30, 70] {
     if scene.layout.best_hole(size) is not none { continue }
