@@ -124,6 +124,7 @@ pub simd fn Histories.note_dropped(
   first_gain = if is_counting and needing_count > 0 { @count_for(graph, block, 1) } else { nobody }
   @walker.begin_at_dropped(graph, block, first_gain)
   while @walker.next() is some(visit) {
+    @prefetch(graph, slot)
     was_counted = @counted_for.remove(visit.block, slot)
     if visit.tag != nobody and @is_full() { is_counting = false }
     gain = if is_counting and visit.tag != nobody {
@@ -230,12 +231,20 @@ pub fn Histories.cost_together(
   }
 
   while total <= cutoff and @walker.next()?.block is some(input) {
+    @prefetch(graph, largest)
     if is_known and @counted_for.has(input, largest) { continue }
     total += graph.nodes[input].cost
     @walker.reach_inputs(graph, input)
   }
 
   total
+}
+
+inline fn Histories.prefetch(self, graph: Graph, slot: Slot) {
+  far = @walker.upcoming(6)
+  graph.nodes.prefetch(Int(far))
+  @counted_for.prefetch_row(far)
+  @counted_for.prefetch_page(@walker.upcoming(2), slot)
 }
 
 inline fn list_fallen(all_margins: [Int], page: Page, edit fallen: List<Slot>) {

@@ -134,6 +134,12 @@ pub inline fn SlotSets.drain(edit self, block: Block, visit: fn(Page)) {
   @spare_rows.push(replace(edit @rows[block], 0))
 }
 
+pub inline fn SlotSets.prefetch_row(self, block: Block) { @table.prefetch(@row_start(block)) }
+
+pub inline fn SlotSets.prefetch_page(self, block: Block, slot: Slot) {
+  @sheets.prefetch(@table[@row_start(block) + Int(slot) / page_size])
+}
+
 pub inline fn SlotSets.has(self, block: Block, slot: Slot) -> Bool {
   @sheets[@table[@row_start(block) + Int(slot) / page_size]][word_of(slot)] & bit_of(slot) != 0
 }

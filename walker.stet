@@ -80,3 +80,8 @@ pub inline fn Walker.next(edit self) -> Visit? {
   @visited += 1
   @queue[@visited - 1]
 }
+
+// Returns a block that will be visited soon, or else the last that was reached.
+pub inline fn Walker.upcoming(self, distance: Size) -> Block {
+  @queue[min(@visited + distance, @reached - 1)].block
+}
