@@ -6,14 +6,17 @@
 // of its history adds that history to every slot that needs the block.
 //
 // A slot is *exact* if all of its history is counted. Otherwise its cost is only a floor, until
-// it's measured. That's how a discard avoids a walk, and how the sets stay within their share of
-// memory.
+// it's measured. That's how a discard avoids a walk.
+//
+// The sets have a share of memory, and stop growing when it's full. A slot that's measured then is
+// *loose*: the blocks that it counts are only flagged, and calculating any flagged block lowers
+// every loose slot's floor.
 
 import cpu/simd512
-import ./graph { Block, Graph }
+import ./graph { Block, Cost, Graph }
 import ./layout { Layout, Slot }
-import ./loose_floors { LooseFloors }
-import ./slot_set { DenseSet, Page, SlotSets, each_bit, each_word }
+import ./margins { Margins }
+import ./slot_set { DenseSet, Page, SlotSets }
 import ./walker { Walker }
 
 // The slots in `needing[from..to]`, and the cost of the blocks that have been counted for just
@@ -25,12 +28,11 @@ pub type Histories {
   // The sets stop growing when they have this many bytes for each block of the graph.
   bytes_per_block: Size,
   most_bytes: Int = 0,
-  // What's counted for each slot is its alarm level plus its margin, so that a calculation only has
-  // to look for margins that go negative.
-  alarms: SideTable<Slot, Int> = SideTable.new(),
-  margins: SideTable<Slot, Int> = SideTable.new(),
+  costs: Margins = Margins.new(),
   exact: DenseSet = DenseSet.new(),
-  loose: LooseFloors = LooseFloors.new(),
+  loose: DenseSet = DenseSet.new(),
+  // It's empty until a slot is first loose.
+  is_flagged: SideTable<Block, Bool> = SideTable.new(),
   walker: Walker = Walker.new(),
   // The rest are scratch space for a drop.
   union: DenseSet = DenseSet.new(),
@@ -51,33 +53,28 @@ pub fn Histories.cover(edit self, block_count: Size) {
 
 pub inline fn Histories.is_exact(self, slot: Slot) -> Bool { @exact.has(slot) }
 
-pub inline fn Histories.counted(self, slot: Slot) -> Int { @alarms[slot] + @margins[slot] }
-
-// Asks to be told if what's counted for a slot falls below a level, which it has to be at now.
-pub inline fn Histories.set_alarm(edit self, slot: Slot, level: Int) {
-  @margins[slot] = @counted(slot) - level
-  @alarms[slot] = level
-}
-
 // A resident's history costs at least this much, and just this much if it's exact.
-pub inline fn Histories.floor(self, slot: Slot, block: Block) -> Int {
-  if @is_exact(slot) { @counted(slot) } else { max(@counted(slot), @loose.floor(block)) }
+pub inline fn Histories.floor(self, slot: Slot) -> Int { @costs.cost(slot) }
+
+// Asks to be told if a slot's floor falls below a level, which it has to be at now.
+pub inline fn Histories.set_alarm(edit self, slot: Slot, level: Cost) {
+  @costs.set_alarm(slot, level)
 }
 
-inline fn Histories.is_full(self) -> Bool { @counted_for.byte_count() >= @most_bytes }
+pub inline fn Histories.is_full(self) -> Bool { @counted_for.byte_count() >= @most_bytes }
 
 // Records a block that's in memory and whose history is unknown.
 pub inline fn Histories.note_resident(edit self, slot: Slot, block: Block) {
-  if Int(slot) >= @margins.items.size {
-    @alarms.items.grow_to((Int(slot) + 1).round_up(64), 0)
-    @margins.items.grow_to(@alarms.items.size, 0)
-    @counted_for.cover_slots(@alarms.items.size)
-    @exact.cover(@alarms.items.size)
-    @union.cover(@alarms.items.size)
-  }
-
-  (@alarms[slot], @margins[slot]) = (0, 0)
+  if Int(slot) >= @costs.slot_count() { @cover_slots(Int(slot) + 1) }
   @walker.note_in_memory(block)
+}
+
+fn Histories.cover_slots(edit self, slot_count: Size) {
+  @costs.cover(slot_count)
+  @counted_for.cover_slots(slot_count)
+  @exact.cover(slot_count)
+  @loose.cover(slot_count)
+  @union.cover(slot_count)
 }
 
 // Records a block that has just been calculated, and so has no history. It lists the slots whose
@@ -91,11 +88,14 @@ pub simd fn Histories.note_calculated(
 ) {
   simd512.enable()
   cost = graph.nodes[block].cost
-  @counted_for.drain(block, page => {
-    if charge(edit @margins.items, page, -cost) { list_fallen(@margins.items, page, edit fallen) }
-  })
+  if edit @is_flagged.get(block) is some(is_flagged) and replace(edit is_flagged, false) {
+    @union = @loose
+    @counted_for.drain(block, page => @union.add_page(page))
+    @union.drain(page => @costs.subtract(page, cost, edit fallen))
+  } else {
+    @counted_for.drain(block, page => @costs.subtract(page, cost, edit fallen))
+  }
 
-  @loose.note_calculated(block, cost)
   @note_resident(slot, block)
   @exact.add(slot)
 }
@@ -112,6 +112,8 @@ pub simd fn Histories.note_dropped(
 ) {
   simd512.enable()
   @exact.remove(slot)
+  @loose.remove(slot)
+  @costs.reset(slot)
   needing_count = @find_needing(graph, layout, block)
   @gains.clear()
   @gains.push(Gain { from: 0, to: 0, cost: 0 })
@@ -142,9 +144,7 @@ pub simd fn Histories.note_dropped(
 
   for gain in @gains {
     if gain.cost == 0 { continue }
-    for page in @needing[gain.from..gain.to] {
-      if charge(edit @margins.items, page, gain.cost) { panic("all the costs add up to an Int") }
-    }
+    for page in @needing[gain.from..gain.to] { @costs.add(page, gain.cost) }
   }
 }
 
@@ -163,7 +163,8 @@ inline fn Histories.find_needing(edit self, graph: Graph, layout: Layout, block:
   }
 
   @needing.clear()
-  @union.drain(@exact, edit @needing)
+  @union.retain(@exact)
+  @union.drain(page => @needing.push(page))
   @needing.size
 }
 
@@ -189,27 +190,22 @@ inline fn Histories.count_for(edit self, graph: Graph, block: Block, offer: u32)
 
 // Raises an inexact slot's floor to the cost of its history, or at least to beyond `cutoff`.
 pub fn Histories.measure(edit self, graph: Graph, slot: Slot, block: Block, cutoff: Int) {
-  if @floor(slot, block) > cutoff { return }
-  is_recorded = not @is_full()
-  if not is_recorded { @loose.cover(graph.nodes.size) }
+  if @floor(slot) > cutoff { return }
+  is_loose = @is_full()
+  if is_loose { @is_flagged.items.grow_to(graph.nodes.size, false) }
 
   var total = 0
   @walker.begin()
   @walker.reach_inputs(graph, block)
-  while @walker.next()?.block is some(input) {
-    cost = graph.nodes[input].cost
-    if is_recorded {
-      if @counted_for.add(input, slot) { @margins[slot] += cost }
-    } else {
-      @loose.count(input)
-    }
-
-    total += cost
-    if total > cutoff { break }
+  while total <= cutoff and @walker.next()?.block is some(input) {
+    if is_loose { @is_flagged[input] = true } else { @counted_for.add(input, slot) }
+    total += graph.nodes[input].cost
     @walker.reach_inputs(graph, input)
   }
 
-  if not is_recorded { @loose.set_floor(block, total) } else if total <= cutoff { @exact.add(slot) }
+  @costs.raise_to(slot, total)
+  if is_loose { @loose.add(slot) } else { @loose.remove(slot) }
+  if not is_loose and total <= cutoff { @exact.add(slot) }
 }
 
 // Returns the cost of some residents' histories together, or any cost beyond `cutoff` that they
@@ -223,10 +219,10 @@ pub fn Histories.cost_together(
   cutoff: Int,
 ) -> Int {
   is_known = @is_exact(largest)
-  var total = if is_known { @counted(largest) } else { 0 }
+  var total = if is_known { @floor(largest) } else { 0 }
   @walker.begin()
   for slot in slots {
-    is_needed = not @is_exact(slot) or (slot != largest and @counted(slot) > 0)
+    is_needed = not @is_exact(slot) or (slot != largest and @floor(slot) > 0)
     if is_needed { @walker.reach_inputs(graph, layout.residents[slot].block) }
   }
 
@@ -245,39 +241,4 @@ inline fn Histories.prefetch(self, graph: Graph, slot: Slot) {
   graph.nodes.prefetch(Int(far))
   @counted_for.prefetch_row(far)
   @counted_for.prefetch_page(@walker.upcoming(2), slot)
-}
-
-inline fn list_fallen(all_margins: [Int], page: Page, edit fallen: List<Slot>) {
-  each_word(page, (first, _) => {
-    margins = all_margins[first..first + 64]
-    var below: u64 = 0
-    for k in 0..64 {
-      below |= if margins[k] < 0 { u64(1) << k } else { 0 }
-    }
-
-    each_bit(below, k => fallen.push(Slot(first + k)))
-  })
-}
-
-// Adds to the margin of each slot in a page, and says whether any is then negative. They start out
-// at 0 or more, so that one test also catches any sum that overflows, in place of a guard for each.
-inline fn charge(edit all_margins: [Int], page: Page, cost: Int) -> Bool {
-  var signs = [0; 8]
-  each_word(page, (first, bits) => {
-    edit margins = all_margins[first..first + 64]
-    for row in 0..8 {
-      var lanes = [0; 8]
-      for k in 0..8 { lanes[k] = margins[8 * row + k] }
-      for k in 0..8 {
-        lanes[k] = if bits & (u64(1) << (8 * row + k)) != 0 { lanes[k] +% cost } else { lanes[k] }
-      }
-
-      for k in 0..8 { margins[8 * row + k] = lanes[k] }
-      for k in 0..8 { signs[k] |= lanes[k] }
-    }
-  })
-
-  var sign = 0
-  for k in 0..8 { sign |= signs[k] }
-  sign < 0
 }

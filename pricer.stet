@@ -21,7 +21,9 @@ const longest_short_window = 24
 // A window of the slots `members[from..to]`, which is waiting to be priced.
 data Candidate { floor: Int, own_cost: Int, offset: Size, from: Size, to: Size }
 
-fn is_more_promising(a: Candidate, b: Candidate) -> Bool { a.floor < b.floor }
+fn is_more_promising(a: Candidate, b: Candidate) -> Bool {
+  (a.floor, a.offset) < (b.floor, b.offset)
+}
 
 pub type Pricer {
   pub histories: Histories,
@@ -37,7 +39,6 @@ pub fn Pricer.new(take histories: Histories) -> Pricer { Pricer { histories } }
 // cheaper one may have ruled it out.
 pub inline fn Pricer.propose(
   edit self,
-  layout: Layout,
   window: [Slot],
   own_cost: Int,
   offset: Size,
@@ -46,7 +47,7 @@ pub inline fn Pricer.propose(
   limit = best.limit(offset) - own_cost
   var highest = 0, sum: i128 = 0, are_exact = true
   for slot in window {
-    floor = @histories.floor(slot, layout.residents[slot].block)
+    floor = @histories.floor(slot)
     highest = max(highest, floor)
     sum += floor
     are_exact = are_exact and @histories.is_exact(slot)
@@ -116,7 +117,7 @@ pub fn Pricer.slide(
   for last, slot in row {
     resident = layout.residents[slot]
     cost = resident.cost
-    if cost + @histories.floor(slot, resident.block) > best.price {
+    if cost + @histories.floor(slot) > best.price {
       (from, own_cost) = (last + 1, 0)
       continue
     }
@@ -156,13 +157,13 @@ pub fn Pricer.history_cost(
   var largest = window[0], highest = 0
   for slot in window {
     block = layout.residents[slot].block
-    if not @histories.is_exact(slot) and @histories.floor(slot, block) <= limit {
+    if not @histories.is_exact(slot) and @histories.floor(slot) <= limit {
       // Measuring goes well past the limit, so that the floor will last for many searches.
       price = limit.saturating_add(graph.nodes[block].cost)
       @histories.measure(graph, slot, block, price.saturating_mul(4))
     }
 
-    floor = @histories.floor(slot, block)
+    floor = @histories.floor(slot)
     if floor > limit { return floor }
     if floor > highest { (largest, highest) = (slot, floor) }
   }

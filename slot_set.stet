@@ -161,12 +161,10 @@ fn SlotSets.close(edit self, block: Block, number: Size) {
   if row.all(sheet => sheet == 0) { @spare_rows.push(replace(edit @rows[block], 0)) }
 }
 
-// Says whether the slot is new.
-pub fn SlotSets.add(edit self, block: Block, slot: Slot) -> Bool {
+pub fn SlotSets.add(edit self, block: Block, slot: Slot) {
   at = @open_row(block) + Int(slot) / page_size
   if @table[at] == 0 { @table[at] = @new_sheet([0; words_per_page]) }
-  edit word = @sheets[@table[at]][word_of(slot)]
-  replace(edit word, word | bit_of(slot)) & bit_of(slot) == 0
+  @sheets[@table[at]][word_of(slot)] |= bit_of(slot)
 }
 
 // Adds some pages, none of them all zeros. It writes the members that are new at the start of
@@ -227,14 +225,18 @@ pub fn DenseSet.remove_page(edit self, page: Page) {
   for k in 0..words_per_page { words[k] &= ~page.bits[k] }
 }
 
-// Empties the set, and lists the members that `filter` has too.
-pub inline fn DenseSet.drain(edit self, filter: DenseSet, edit out: List<Page>) {
+// Keeps only the members that another set has too.
+pub inline fn DenseSet.retain(edit self, other: DenseSet) {
+  for at, allowed in other.words[..@words.size] { @words[at] &= allowed }
+}
+
+// Empties the set, and visits its pages that aren't all zeros.
+pub inline fn DenseSet.drain(edit self, visit: fn(Page)) {
   for number in 0..@words.size / words_per_page {
     edit words = @page(number)
-    allowed = filter.page(number)
     var bits: Bits = [0; words_per_page]
-    for k in 0..words_per_page { bits[k] = words[k] & allowed[k] }
+    for k in 0..words_per_page { bits[k] = words[k] }
     for k in 0..words_per_page { words[k] = 0 }
-    if not is_zero(bits) { out.push(Page { bits, number: u32(number) }) }
+    if not is_zero(bits) { visit(Page { bits, number: u32(number) }) }
   }
 }

@@ -7,7 +7,7 @@ fn sets_of(slots: [Slot]) -> SlotSets {
   var sets = SlotSets.new()
   sets.cover(2)
   sets.cover_slots(3 * page_size)
-  for slot in slots { _ = sets.add(block, slot) }
+  for slot in slots { sets.add(block, slot) }
   sets
 }
 
@@ -27,7 +27,7 @@ test "two sets that share a pool agree with a plain set" (changes: List<(u8, Boo
     (owner, slot) = (Block(Int(is_other)), some_slots()[number % 12])
     was_member = plain.has((owner, slot))
     if kind % 8 < 4 {
-      expect sets.add(owner, slot) != was_member
+      sets.add(owner, slot)
       plain.add((owner, slot))
     } else if kind % 8 < 7 {
       expect sets.remove(owner, slot) == was_member
@@ -63,7 +63,8 @@ test "a dense set gives up the members that another has too" (first: u16, second
   filter.cover(3 * page_size)
   for page in sets_of(chosen_by(first)).pages() { union.add_page(page) }
   for slot in chosen_by(second) { filter.add(slot) }
-  for _ in 0..2 { union.drain(filter, edit pages) }
+  union.retain(filter)
+  for _ in 0..2 { union.drain(page => pages.push(page)) }
   expect pages == sets_of(chosen_by(first & second)).pages()
 }
 
@@ -72,6 +73,7 @@ test "sets keep their members when there come to be more slots" (first: u16) {
   sets.cover_slots(20 * page_size)
   expect sets.pages() == sets_of(chosen_by(first)).pages()
   far = Slot(19 * page_size)
-  expect sets.add(block, far) and sets.has(block, far) and not sets.has(Block(1), far)
+  sets.add(block, far)
+  expect sets.has(block, far) and not sets.has(Block(1), far)
   expect sets.pages().last()?.number == 19
 }

@@ -55,7 +55,7 @@ pub inline fn Chooser.release(edit self, layout: Layout, slot: Slot) {
 
 // Histories shrink a block at a time, so a grade leaves some to spare.
 inline fn Chooser.grade_for(self, slot: Slot, cost: Cost) -> Size {
-  grade(cost + @pricer.histories.counted(slot) / 8 * 7)
+  grade(cost + @pricer.histories.floor(slot) / 8 * 7)
 }
 
 inline fn Chooser.rank(edit self, layout: Layout, slot: Slot, cost: Cost, new_grade: Size) {
@@ -131,14 +131,11 @@ inline fn Chooser.examine(
   resident = layout.residents[slot]
   cost = resident.cost
   own_grade = @ranking.grade_of(slot)
-  if not @pricer.histories.is_exact(slot) {
-    if cost + @pricer.histories.floor(slot, resident.block) > best.price { return :tried }
-    @pricer.histories.measure(
-      graph,
-      slot,
-      resident.block,
-      lowest_of(own_grade).saturating_add(1).saturating_mul(4),
-    )
+  if not @pricer.histories.is_exact(slot) and not @pricer.histories.is_full() {
+    // This is far enough to raise its grade, so a long history is only walked if the search gets
+    // there.
+    cutoff = lowest_of(own_grade).saturating_add(1).saturating_mul(4)
+    @pricer.histories.measure(graph, slot, resident.block, cutoff)
   }
 
   due_grade = @grade_for(slot, cost)
@@ -147,7 +144,7 @@ inline fn Chooser.examine(
     return :moved
   }
 
-  floor = @pricer.histories.floor(slot, resident.block)
+  floor = @pricer.histories.floor(slot)
   own_start = layout.hole_start(slot)
   own_end = layout.residents[resident.above].offset
   if own_end - own_start >= size and @pricer.histories.is_exact(slot) {
@@ -208,7 +205,7 @@ inline fn Chooser.examine(
     if top.offset - start < size <= end - start
         and first <= longest_run - from <= at
         and own_cost + floor <= best.price {
-      @pricer.propose(layout, run[first..at + 1], own_cost, start, edit best)
+      @pricer.propose(run[first..at + 1], own_cost, start, edit best)
     }
   }
 
