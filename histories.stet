@@ -148,6 +148,23 @@ pub simd fn Histories.note_dropped(
   }
 }
 
+// Takes some residents that are about to be dropped out of every set, in one walk. Otherwise each
+// drop would walk the history that they share.
+pub simd fn Histories.forget(edit self, graph: Graph, layout: Layout, slots: [Slot]) {
+  @walker.begin()
+  for slot in slots {
+    @exact.remove(slot)
+    @union.add(slot)
+    @walker.reach_inputs(graph, layout.residents[slot].block)
+  }
+
+  @needing.clear()
+  @union.drain(page => @needing.push(page))
+  while @walker.next()?.block is some(input) {
+    if @counted_for.remove_all(input, @needing) { @walker.reach_inputs(graph, input) }
+  }
+}
+
 // The first gain has no slots.
 const nobody = u32(0)
 

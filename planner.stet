@@ -43,6 +43,8 @@ pub type Planner {
   holds: SideTable<Block, u32> = SideTable.new(),
   // Whether it has begun a plan that the region hasn't carried out.
   is_ahead: Bool = false,
+  // This is only scratch space.
+  victims: List<Slot> = [],
 }
 
 pub fn Planner.new(
@@ -83,7 +85,9 @@ pub fn Planner.note_done(edit self) { @is_ahead = false }
 pub fn Planner.discard(edit self, graph: Graph, region: Region, block: Block) -> Drop {
   @match_up(graph, region)
   slot = @layout.slot_of(block) else panic("the planner has the region's blocks")
-  @drop(graph, slot, is_searching: false)
+  above = @layout.block_in(@layout.residents[slot].above)
+  @chooser.drop(graph, edit @layout, slot, is_searching: false)
+  Drop { block, above }
 }
 
 // Gives up the end of the room, and drops the blocks there. The region has to do the same.
@@ -105,19 +109,28 @@ inline fn Planner.clear(
   is_searching: Bool,
 ) -> Slot {
   var next = site.next
+  @victims.clear()
   for _ in 0..@layout.resident_count {
     if @layout.residents[next].offset >= site.offset + size { break }
-    victim = replace(edit next, @layout.residents[next].above)
-    drops.push(@drop(graph, victim, is_searching))
+    @victims.push(replace(edit next, @layout.residents[next].above))
   }
 
+  @drop_victims(graph, edit drops, is_searching)
   next
 }
 
-inline fn Planner.drop(edit self, graph: Graph, slot: Slot, is_searching: Bool) -> Drop {
-  resident = @layout.residents[slot]
-  @chooser.drop(graph, edit @layout, slot, is_searching)
-  Drop { block: resident.block, above: @layout.block_in(resident.above) }
+inline fn Planner.drop_victims(
+  edit self,
+  graph: Graph,
+  edit drops: List<Drop>,
+  is_searching: Bool,
+) {
+  @chooser.expect_drops(graph, @layout, @victims)
+  for slot in @victims {
+    resident = @layout.residents[slot]
+    drops.push(Drop { block: resident.block, above: @layout.block_in(resident.above) })
+    @chooser.drop(graph, edit @layout, slot, is_searching)
+  }
 }
 
 // Returns the calculations, in order, that leave the wanted blocks in memory.
@@ -173,7 +186,7 @@ fn Planner.attempt(
 
   @is_ahead = true
   if strategy.starts_over {
-    attempt.plan.drops = @drop_ancestors(graph, goals)
+    @drop_ancestors(graph, goals, edit attempt.plan.drops)
     attempt.plan.cleared_count = attempt.plan.drops.size
   }
 
@@ -218,18 +231,17 @@ spec fn Unfinished.inputs_to_hold(self, graph: Graph) -> Int {
 type Side = low | high
 
 // Drops the goals and all that they're calculated from.
-fn Planner.drop_ancestors(edit self, graph: Graph, goals: [Block]) -> List<Drop> {
-  var is_ancestor = SideTable<Block, Bool>.filled(graph.nodes, false), dropped = List<Drop>()
+fn Planner.drop_ancestors(edit self, graph: Graph, goals: [Block], edit drops: List<Drop>) {
+  var is_ancestor = SideTable<Block, Bool>.filled(graph.nodes, false)
   for goal in goals { is_ancestor[goal] = true }
+  @victims.clear()
   for block: Block, _ in reverse graph.nodes {
     if not is_ancestor[block] { continue }
     for input in graph.dependencies(block) { is_ancestor[input] = true }
-    if @layout.slot_of(block) is some(slot) {
-      dropped.push(@drop(graph, slot, is_searching: false))
-    }
+    if @layout.slot_of(block) is some(slot) { @victims.push(slot) }
   }
 
-  dropped
+  @drop_victims(graph, edit drops, is_searching: false)
 }
 
 // Counts one more read of each block. Returns the missing blocks that this adds to the work.

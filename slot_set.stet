@@ -154,6 +154,23 @@ pub inline fn SlotSets.remove(edit self, block: Block, slot: Slot) -> Bool {
   word & bit_of(slot) != 0
 }
 
+// Removes the members that `removed` has, and says whether there were any.
+pub inline fn SlotSets.remove_all(edit self, block: Block, removed: [Page]) -> Bool {
+  var is_changed = false
+  for page in removed {
+    sheet = @table[@row_start(block) + page.number]
+    var bits = @sheets[sheet], common = copy bits
+    for k in 0..words_per_page { common[k] &= page.bits[k] }
+    if is_zero(common) { continue }
+    for k in 0..words_per_page { bits[k] ^= common[k] }
+    @sheets[sheet] = bits
+    is_changed = true
+    if is_zero(bits) { @close(block, page.number) }
+  }
+
+  is_changed
+}
+
 // Gives up a page that has become all zeros, and its row if it was the last.
 fn SlotSets.close(edit self, block: Block, number: Size) {
   edit row = @table[@row_start(block)..][..@row_size]

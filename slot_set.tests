@@ -77,3 +77,14 @@ test "sets keep their members when there come to be more slots" (first: u16) {
   expect sets.has(block, far) and not sets.has(Block(1), far)
   expect sets.pages().last()?.number == 19
 }
+
+test "removing one set from another says whether they had members in common" (
+  first: u16,
+  second: u16,
+) {
+  var sets = sets_of(chosen_by(first))
+  is_changed = sets.remove_all(block, sets_of(chosen_by(second)).pages())
+  expect is_changed != chosen_by(first & second).is_empty()
+  left = sets_of(chosen_by(first & ~second))
+  expect sets.pages() == left.pages() and sets.byte_count() == left.byte_count()
+}

@@ -71,6 +71,11 @@ pub inline fn Chooser.note_calculated(edit self, graph: Graph, layout: Layout, s
   for at in 0..@fallen.size { @release(layout, @fallen[at]) }
 }
 
+// Says that some blocks are all about to be dropped, which saves time if there are several.
+pub inline fn Chooser.expect_drops(edit self, graph: Graph, layout: Layout, slots: [Slot]) {
+  if slots.size > 2 { @pricer.histories.forget(graph, layout, slots) }
+}
+
 // Takes a block out of the layout. `is_searching` is whether a search is likely to follow soon.
 pub inline fn Chooser.drop(
   edit self,
