@@ -21,9 +21,14 @@ pub data Node {
   reader_count: u32 = 0,
 }
 
+const huge = -1
+
 // Its lists are ranges of the graph's, so that a block needs no allocation of its own.
 data Details {
   size: Length,
+  // The most memory that's held at once to calculate it from the originals, if nothing is shared.
+  // Only an original's is 0, and one that's too large for this is `huge`.
+  peak: Int,
   // Its links are its dependencies, if they don't fit in its node, and then its inputs. They end
   // where the next block's begin.
   links_from: Size,
@@ -35,11 +40,12 @@ pub type Graph {
   pub readonly nodes: List<Node> = [],
   details: SideTable<Block, Details> = SideTable.new(),
   links: List<Block> = [],
-  // Each block's readers have room for the next power of two, and move to the end when it's full.
+  // Each block's readers have room for the next power of two, and move when that's full.
   reader_lists: List<Block> = [],
-  // The most memory that's held at once to calculate each block from the originals, if nothing is
-  // shared. Only an original's is 0.
-  peaks: SideTable<Block, i128> = SideTable.new(),
+  // Where the lists that have moved used to be, by the log of their size.
+  vacated: List<List<Size>> = [],
+  // The peaks that don't fit in their blocks' details.
+  huge_peaks: Map<Block, i128> = Map(),
   // The most that any block needs together with its dependencies.
   pub readonly largest_step: i128 = 0,
   total_cost: Cost = 0,
@@ -57,6 +63,10 @@ CostOverflow is Shown {
 pub fn Graph.new() -> Graph { Graph {} }
 
 pub inline fn Graph.size_of(self, block: Block) -> Length { @details[block].size }
+
+fn Graph.peak_of(self, block: Block) -> i128 {
+  if @details[block].peak == huge { @huge_peaks[block] } else { @details[block].peak }
+}
 
 // The inputs that can be dropped, each once, in the order that it's best to calculate them.
 pub inline fn Graph.dependencies(self, block: Block) -> [Block] {
@@ -82,8 +92,7 @@ pub inline fn Graph.readers(self, block: Block) -> [Block] {
 pub fn Graph.add_original(edit self, size: Length) -> Block {
   block = Block(@nodes.size)
   @nodes.push(Node { cost: 0, first: [block; inline_count], dependency_count: 0 })
-  @details.push(Details { size, links_from: @links.size })
-  @peaks.push(0)
+  @details.push(Details { size, peak: 0, links_from: @links.size })
   block
 }
 
@@ -96,17 +105,18 @@ pub fn Graph.add_calculated(edit self, size: Length, cost: Cost, inputs: [Block]
 
   var peak: i128 = 0, held: i128 = 0
   for input in dependencies {
-    peak = max(peak, held + @peaks[input])
+    peak = max(peak, held + @peak_of(input))
     held += @size_of(input)
     @add_reader(input, block)
   }
 
   @largest_step = max(@largest_step, held + size)
-  @peaks.push(max(peak, held + size))
+  peak = max(peak, held + size)
+  if peak > Int.max_value() { @huge_peaks[block] = peak }
   var first = [block; inline_count]
   for at, input in dependencies.first_items(inline_count) { first[at] = input }
   @nodes.push(Node { cost, first, dependency_count: u32(dependencies.size) })
-  @details.push(Details { size, links_from: @links.size })
+  @details.push(Details { size, peak: Int.of(peak) else huge, links_from: @links.size })
   if dependencies.size > inline_count { @links.extend(dependencies) }
   @links.extend(inputs)
   block
@@ -116,9 +126,12 @@ fn Graph.add_reader(edit self, input: Block, reader: Block) {
   edit from = @details[input].readers_from
   count = Int(@nodes[input].reader_count)
   if count == 0 or count.is_power_of_two() {
-    moved_to = @reader_lists.size
-    @reader_lists.grow_by(max(2 * count, 1), reader)
+    log = u64(count).bit_width()
+    @vacated.grow_to(log + 1, [])
+    moved_to = @vacated[log].pop() else @reader_lists.size
+    @reader_lists.grow_to(moved_to + (1 << log), reader)
     @reader_lists.copy_items(from, moved_to, count)
+    if count > 0 { @vacated[log - 1].push(from) }
     from = moved_to
   }
 
@@ -129,8 +142,8 @@ fn Graph.add_reader(edit self, input: Block, reader: Block) {
 // Returns the blocks that aren't originals, each once. Those that need the most scratch space come
 // first, while the least is held, as in Sethi and Ullman's allocation of registers.
 pub fn Graph.droppable(self, blocks: [Block]) -> List<Block> {
-  var found = blocks.filter(block => @peaks[block] > 0)
-  found.sort_by(block => (@size_of(block) - @peaks[block], block))
+  var found = blocks.filter(block => @details[block].peak != 0)
+  found.sort_by(block => (@size_of(block) - @peak_of(block), block))
   found.dedup()
   found
 }

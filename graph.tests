@@ -30,3 +30,10 @@ test "a block's lists are right whether or not its dependencies fit in its node"
     expect graph.dependencies(block) == inputs and graph.inputs(block) == inputs + inputs
   }
 }
+
+test "peaks that don't fit in an Int still set the order" {
+  var graph = Graph.new()
+  leaves = List.filled_by(300, _ => graph.add_calculated(1 << 56, 1, []))
+  totals = [100, 200, 300].map(count => graph.add_calculated(1, 1, leaves[..count]))
+  expect graph.droppable(totals) == totals.reversed()
+}
