@@ -77,6 +77,9 @@ fn Histories.cover_slots(edit self, slot_count: Size) {
   @union.cover(slot_count)
 }
 
+// Says that a block is about to be calculated.
+pub inline fn Histories.expect_calculation(self, block: Block) { @counted_for.prefetch_set(block) }
+
 // Records a block that has just been calculated, and so has no history. It lists the slots whose
 // alarms that sets off.
 pub simd fn Histories.note_calculated(

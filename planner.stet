@@ -295,6 +295,7 @@ fn Planner.restore(edit self, graph: Graph, edit attempt: Attempt, goal: Block) 
 // Places a block whose inputs are all held, and then lets go of them.
 fn Planner.calculate(edit self, graph: Graph, edit attempt: Attempt, block: Block, side: Side)
     fails Refusal {
+  @chooser.expect_calculation(block)
   size = graph.size_of(block)
   site =
     @find_place(graph, attempt.strategy, size, side) else fail :no_gap(@describe_gaps(graph, block))

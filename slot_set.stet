@@ -140,6 +140,10 @@ pub inline fn SlotSets.prefetch_page(self, block: Block, slot: Slot) {
   @sheets.prefetch(@table[@row_start(block) + Int(slot) / page_size])
 }
 
+pub inline fn SlotSets.prefetch_set(self, block: Block) {
+  for sheet in @table[@row_start(block)..][..row_step] { @sheets.prefetch(sheet) }
+}
+
 pub inline fn SlotSets.has(self, block: Block, slot: Slot) -> Bool {
   @sheets[@table[@row_start(block) + Int(slot) / page_size]][word_of(slot)] & bit_of(slot) != 0
 }

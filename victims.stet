@@ -63,6 +63,10 @@ inline fn Chooser.rank(edit self, layout: Layout, slot: Slot, cost: Cost, new_gr
   @pricer.histories.set_alarm(slot, max(lowest_of(new_grade) - cost, 0))
 }
 
+pub inline fn Chooser.expect_calculation(self, block: Block) {
+  @pricer.histories.expect_calculation(block)
+}
+
 // Records a block that has just been calculated. It starts out kept.
 pub inline fn Chooser.note_calculated(edit self, graph: Graph, layout: Layout, slot: Slot) {
   @ranking.cover(layout.residents.size)
