@@ -50,6 +50,17 @@ pub type Graph {
   pub readonly largest_step: i128 = 0,
   total_cost: Cost = 0,
 }
+  claim @details.items.size == @nodes.size
+
+  claim every i, node in @nodes {
+    from = @details.items[i].links_from
+    if node.dependency_count <= inline_count {
+      every k in 0..node.dependency_count { Int(node.first[k]) < i }
+    } else {
+      from + node.dependency_count <= @links.size
+        and every k in from..from + node.dependency_count { Int(@links[k]) < i }
+    }
+  }
 
 // The costs of all the blocks have to add up to an Int, so that any part of them does too.
 pub data CostOverflow {}
@@ -70,6 +81,9 @@ fn Graph.peak_of(self, block: Block) -> i128 {
 
 // The inputs that can be dropped, each once, in the order that it's best to calculate them.
 pub inline fn Graph.dependencies(self, block: Block) -> [Block] {
+  claim result.size == @nodes[block].dependency_count
+  claim every input in result { input < block }
+
   count = @nodes[block].dependency_count
   if count <= inline_count { return @nodes[block].first[..count] }
   from = @details[block].links_from

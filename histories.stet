@@ -128,7 +128,8 @@ pub simd fn Histories.note_dropped(
   var is_counting = is_searching and not @is_full()
   first_gain = if is_counting and needing_count > 0 { @count_for(graph, block, 1) } else { nobody }
   @walker.begin_at_dropped(graph, block, first_gain)
-  while @walker.next() is some(visit) {
+  for _ in 0..@walker.most_visits() {
+    visit = @walker.next() else break
     @prefetch(graph, slot)
     was_counted = @counted_for.remove(visit.block, slot)
     if visit.tag != nobody and @is_full() { is_counting = false }
@@ -163,7 +164,8 @@ pub simd fn Histories.forget(edit self, graph: Graph, layout: Layout, slots: [Sl
 
   @needing.clear()
   @union.drain(page => @needing.push(page))
-  while @walker.next()?.block is some(input) {
+  for _ in 0..@walker.most_visits() {
+    input = @walker.next()?.block else break
     if @counted_for.remove_all(input, @needing) { @walker.reach_inputs(graph, input) }
   }
 }
@@ -217,7 +219,9 @@ pub fn Histories.measure(edit self, graph: Graph, slot: Slot, block: Block, cuto
   var total = 0
   @walker.begin()
   @walker.reach_inputs(graph, block)
-  while total <= cutoff and @walker.next()?.block is some(input) {
+  for _ in 0..@walker.most_visits() {
+    if total > cutoff { break }
+    input = @walker.next()?.block else break
     if is_loose { @is_flagged[input] = true } else { @counted_for.add(input, slot) }
     total += graph.nodes[input].cost
     @walker.reach_inputs(graph, input)
@@ -246,7 +250,9 @@ pub fn Histories.cost_together(
     if is_needed { @walker.reach_inputs(graph, layout.residents[slot].block) }
   }
 
-  while total <= cutoff and @walker.next()?.block is some(input) {
+  for _ in 0..@walker.most_visits() {
+    if total > cutoff { break }
+    input = @walker.next()?.block else break
     @prefetch(graph, largest)
     if is_known and @counted_for.has(input, largest) { continue }
     total += graph.nodes[input].cost

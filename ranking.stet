@@ -19,6 +19,9 @@ const unranked = u16.max_value()
 // The room of a block that isn't hemmed in.
 const unlimited = 1 << 56
 
+// Two for each grade.
+pub const bin_count = 2 * 488
+
 pub type Ranking {
   // Each grade has a bin for the blocks that are hemmed in, and then one for the rest.
   bins: Bins = Bins.new(),
@@ -81,13 +84,15 @@ fn Ranking.reopen_around(edit self, layout: Layout, slot: Slot, lowest_grade: Si
   distance = replace(edit @hems_within[slot], 0)
   center = layout.residents[slot]
   var other = center.below
-  while other != edge and center.offset - layout.residents[other].offset <= distance {
+  for _ in 0..layout.resident_count {
+    if other == edge or center.offset - layout.residents[other].offset > distance { break }
     @reopen(other, slot, lowest_grade)
     other = layout.residents[other].below
   }
 
   other = center.above
-  while other != edge and layout.residents[other].end - center.end <= distance {
+  for _ in 0..layout.resident_count {
+    if other == edge or layout.residents[other].end - center.end > distance { break }
     @reopen(other, slot, lowest_grade)
     other = layout.residents[other].above
   }
@@ -105,6 +110,8 @@ inline fn Ranking.reopen(edit self, slot: Slot, neighbor: Slot, lowest_grade: Si
 
 // Returns the first bin from this one on whose blocks might make room, for no more than a price.
 pub inline fn Ranking.next_bin(self, from: Size, size: Length, price: Int) -> Size? {
+  claim if result is some(bin) { from <= bin < bin_count }
+
   end = min(2 * grade(price) + 2, @most_room.size)
   var first = from / 16 * 16, skipped = from % 16
   while first < end {

@@ -23,7 +23,9 @@ pub type Region {
   positions: SideTable<Block, u32> = SideTable.new(),
 }
   claim @top_floor <= @room <= @capacity
-  claim every at, plot in @plots { @positions.get(plot.place.block) == u32(at) }
+  claim every at, plot in @plots {
+    @positions.get(plot.place.block) is some(position) and position == at
+  }
 
   claim every plot in @plots {
     plot.floor <= plot.place.offset
@@ -40,7 +42,11 @@ pub type Region {
 pub fn Region.new(capacity: Size) -> Region { Region { capacity, room: capacity } }
 
 // Makes the next block known. It isn't in memory yet.
-pub fn Region.add_block(edit self) { @positions.push(0) }
+pub fn Region.add_block(edit self) {
+  claim @keeps_originals_of(old self)
+
+  @positions.push(0)
+}
 
 inline fn Region.position(self, block: Block) -> Size? {
   at = Int(@positions[block])
@@ -65,6 +71,8 @@ inline fn Region.resident(self, block: Block) -> Size {
 
 // Frees a calculated block, and returns where it was. `above` is the next one up, if there is one.
 pub inline fn Region.remove(edit self, block: Block, above: Block?) -> Placement {
+  claim @keeps_originals_of(old self)
+
   at = @resident(block)
   plot = @plots[at]
   edit floor = if above is some(next) { @plots[@resident(next)].floor } else { @top_floor }
@@ -86,6 +94,7 @@ pub inline fn Region.can_insert(self, place: Placement, above: Block?) -> Bool {
 
 pub inline fn Region.insert(edit self, place: Placement, above: Block?) {
   require @can_insert(place, above)
+  claim @keeps_originals_of(old self)
 
   edit floor = if above is some(next) { @plots[@resident(next)].floor } else { @top_floor }
   plot = Plot { place, floor: replace(edit floor, place.end()) }
@@ -96,6 +105,11 @@ pub inline fn Region.insert(edit self, place: Placement, above: Block?) {
 // Gives the end of the room to a missing block, for good. That part has to be free.
 pub fn Region.add_original(edit self, block: Block, size: Length) -> Placement {
   require @position(block) is none, @top_floor + size <= @room
+  claim @keeps_originals_of(old self)
+  claim @is_original(block)
+    and @locate(block) == result
+    and result.block == block
+    and result.size == size
 
   @room -= size
   place = Placement { block, offset: @room, size }
@@ -106,4 +120,12 @@ pub fn Region.add_original(edit self, block: Block, size: Length) -> Placement {
 
 pub spec fn Region.is_original(self, block: Block) -> Bool {
   Int(block) < @positions.items.size and @locate(block) is some(place) and place.offset >= @room
+}
+
+pub spec fn Region.keeps_originals_of(self, earlier: Region) -> Bool {
+  @capacity == earlier.capacity and every block: Block {
+    if earlier.is_original(block) {
+      @is_original(block) and @locate(block) == earlier.locate(block)
+    }
+  }
 }

@@ -6,7 +6,7 @@
 pub module
 
 import ./graph as graphs { Graph }
-import ./planner { Plan, Planner }
+import ./planner { Drop, Plan, Planner }
 import ./refusal
 import ./region as regions { Region }
 
@@ -77,8 +77,8 @@ pub fn BlockHeap.add_original(edit self, size: Length) -> Allocation fails Regio
   }
 
   if size > @region.room { fail RegionFull { size, room: @region.room } }
-  drops = @planner.shrink(@graph, @region, size)
-  dropped = drops.map(drop => @region.remove(drop.block, drop.above))
+  var dropped = List<Placement>()
+  remove_all(edit @region, @planner.shrink(@graph, @region, size), edit dropped)
   block = @graph.add_original(size)
   @region.add_block()
   Allocation { placement: @region.add_original(block, size), dropped }
@@ -137,13 +137,15 @@ pub fn BlockHeap.discard(edit self, block: Block) -> Bool {
 // This doesn't trust the plan. It looks up each step's inputs after that step's victims have gone,
 // so a mistake in the planner would panic before the caller could touch the wrong memory.
 fn carry_out<E>(graph: Graph, edit region: Region, plan: Plan, perform: fn(Step) fails E) fails E {
+  claim region.keeps_originals_of(old region)
+
   // The steps are only lent to the caller, so their lists are used again.
   var dropped = List<Placement>(), inputs = List<Placement>(), drops_done = 0
   for move in plan.moves {
+    invariant region.keeps_originals_of(old region)
+
     dropped.clear()
-    for drop in plan.drops[drops_done..move.drops_end] {
-      dropped.push(region.remove(drop.block, drop.above))
-    }
+    remove_all(edit region, plan.drops[drops_done..move.drops_end], edit dropped)
 
     // A step lists its own victims before any that were cleared to start over.
     if drops_done < plan.cleared_count {
@@ -164,6 +166,16 @@ fn carry_out<E>(graph: Graph, edit region: Region, plan: Plan, perform: fn(Step)
     if edit allocate is :allocate(allocation) { dropped = allocation.dropped.take() }
     if edit calculate is :calculate(work) { inputs = work.inputs.take() }
     region.insert(output, move.above)
+  }
+}
+
+inline fn remove_all(edit region: Region, drops: [Drop], edit dropped: List<Placement>) {
+  claim region.keeps_originals_of(old region)
+
+  for drop in drops {
+    invariant region.keeps_originals_of(old region)
+
+    dropped.push(region.remove(drop.block, drop.above))
   }
 }
 

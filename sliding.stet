@@ -41,7 +41,10 @@ pub fn SlidingHistory.finish(edit self, graph: Graph, layout: Layout, row: [Slot
 // Brings some residents into the window if `step` is 1, and takes them out if it's -1.
 inline fn SlidingHistory.change(edit self, graph: Graph, layout: Layout, slots: [Slot], step: Int) {
   for slot in slots { @waiting.push(layout.residents[slot].block) }
-  while @waiting.pop() is some(block) {
+
+  // Each block comes or goes at most once.
+  for _ in 0..graph.nodes.size {
+    block = @waiting.pop() else break
     for input in graph.dependencies(block) {
       if layout.has(input) { continue }
       reads = Int(@reads[input])

@@ -10,7 +10,7 @@ import ./graph { Block, Cost, Graph, Length }
 import ./histories { Histories }
 import ./layout { Layout, Slot, edge }
 import ./pricer { Choice, Pricer }
-import ./ranking { Ranking }
+import ./ranking { Ranking, bin_count }
 
 // If a block leads a longer run than this, the whole region is searched by sliding.
 const longest_run = 48
@@ -98,6 +98,8 @@ pub inline fn Chooser.drop(
 pub simd fn Chooser.cheapest(edit self, graph: Graph, layout: Layout, size: Length) -> Choice {
   var best = Choice {}, from = 0, is_long = false
   while not is_long and @ranking.next_bin(from, size, best.price) is some(bin) {
+    decreases bin_count - from
+
     from = bin + 1
     @pricer.settle(graph, layout, lowest_of(bin / 2), edit best)
     if lowest_of(bin / 2) > best.price { break }

@@ -75,6 +75,9 @@ inline fn Walker.reach(edit self, inputs: [Block], tag: u32) {
   @reached += count
 }
 
+// A walk visits each block at most once.
+pub inline fn Walker.most_visits(self) -> Size { @marks.items.size }
+
 pub inline fn Walker.next(edit self) -> Visit? {
   if @visited == @reached { return none }
   @visited += 1
