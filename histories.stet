@@ -23,6 +23,10 @@ import ./walker { Walker }
 // them.
 data Gain { from: Size, to: Size, cost: Int }
 
+// A drop's first gain has no slots, and its second has all that need the dropped block.
+const nobody = u32(0)
+const everybody = u32(1)
+
 pub type Histories {
   counted_for: SlotSets = SlotSets.new(),
   // The sets stop growing when they have this many bytes for each block of the graph.
@@ -40,6 +44,7 @@ pub type Histories {
   gains: List<Gain> = [],
 }
 
+// The default is enough for every block to be in the history of every one of 2,500 residents.
 pub fn Histories.new(bytes_per_block: Size = 400) -> Histories { Histories { bytes_per_block } }
 
 pub fn Histories.emptied(self) -> Histories { Histories.new(@bytes_per_block) }
@@ -126,7 +131,12 @@ pub simd fn Histories.note_dropped(
   // only to the slots that it was new to. And whatever is counted for the dropped block's own slot
   // can be reached through other blocks that are.
   var is_counting = is_searching and not @is_full()
-  first_gain = if is_counting and needing_count > 0 { @count_for(graph, block, 1) } else { nobody }
+  first_gain = if is_counting and needing_count > 0 {
+    @count_for(graph, block, everybody)
+  } else {
+    nobody
+  }
+
   @walker.begin_at_dropped(graph, block, first_gain)
   for _ in 0..@walker.most_visits() {
     visit = @walker.next() else break
@@ -169,9 +179,6 @@ pub simd fn Histories.forget(edit self, graph: Graph, layout: Layout, slots: [Sl
     if @counted_for.remove_all(input, @needing) { @walker.reach_inputs(graph, input) }
   }
 }
-
-// The first gain has no slots.
-const nobody = u32(0)
 
 // Lists the exact slots whose history a block has just joined, and returns how many pages they
 // take.
@@ -262,6 +269,7 @@ pub fn Histories.cost_together(
   total
 }
 
+// A walk mostly waits for memory, so this asks for what its next few visits will read.
 inline fn Histories.prefetch(self, graph: Graph, slot: Slot) {
   far = @walker.upcoming(6)
   graph.nodes.prefetch(Int(far))

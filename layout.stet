@@ -17,8 +17,8 @@ pub fn Resident.place(self) -> Placement {
 // The list is a ring, which this slot closes. It "ends" at 0, and "starts" where the room ends.
 pub const edge = Slot(0)
 
-// Slots come in groups of this many, so that a set of them is a few words of bits.
-pub const group_size = 64
+// Slots are handed out in groups of this many, which is a word of any set of them.
+const group_size = 64
 
 pub type Layout {
   pub readonly residents: List<Resident>,
@@ -61,6 +61,11 @@ pub inline fn Layout.block_in(self, slot: Slot) -> Block? {
 
 // The start of the hole below a slot, which may be empty.
 pub inline fn Layout.hole_start(self, slot: Slot) -> Size { @residents[@residents[slot].below].end }
+
+// The end of the hole above a slot.
+pub inline fn Layout.hole_end(self, slot: Slot) -> Size {
+  @residents[@residents[slot].above].offset
+}
 
 // Returns the residents in order of offset.
 pub fn Layout.in_order(self) -> List<Slot> {
@@ -168,7 +173,7 @@ inline fn Layout.list_hole(edit self, slot: Slot) {
 }
 
 // Blocks with nearby numbers tend to have the same history, so they're given slots in the same
-// group if there's room.
+// group if there's room. That keeps sets of slots short.
 inline fn Layout.take_slot(edit self, block: Block) -> Slot {
   @resident_count += 1
   if @resident_count > @vacancies.size * (group_size * 7 / 8) { @vacancies.push(u64.max_value()) }

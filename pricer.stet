@@ -35,9 +35,36 @@ pub type Pricer {
 
 pub fn Pricer.new(take histories: Histories) -> Pricer { Pricer { histories } }
 
+// Proposes each window in a short run that has the block at `leader`.
+pub inline fn Pricer.propose_around(
+  edit self,
+  layout: Layout,
+  run: [Slot],
+  leader: Size,
+  size: Length,
+  edit best: Choice,
+) {
+  floor = @histories.floor(run[leader])
+  var from = 0, own_cost = 0, start = layout.hole_start(run[0])
+  for last, slot in run {
+    own_cost += layout.residents[slot].cost
+    end = layout.hole_end(slot)
+    while from < last and end - layout.residents[run[from]].end >= size {
+      own_cost -= layout.residents[run[from]].cost
+      start = layout.residents[run[from]].end
+      from += 1
+    }
+
+    is_window = layout.residents[slot].offset - start < size <= end - start
+    if is_window and from <= leader <= last and own_cost + floor <= best.price {
+      @propose(run[from..last + 1], own_cost, start, edit best)
+    }
+  }
+}
+
 // Tries a window at once if that takes no walk. Otherwise it waits for `settle`, by which time a
 // cheaper one may have ruled it out.
-pub inline fn Pricer.propose(
+inline fn Pricer.propose(
   edit self,
   window: [Slot],
   own_cost: Int,
@@ -70,7 +97,8 @@ pub inline fn Pricer.propose(
   )
 }
 
-// Prices the waiting windows that may cost less than `price`, most promising first.
+// Prices the waiting windows that may cost no more than `price`, most promising first. A search has
+// to end with a call for every price, since until then the best's price may be too high.
 pub inline fn Pricer.settle(
   edit self,
   graph: Graph,
@@ -96,15 +124,12 @@ fn Pricer.price_candidates(edit self, graph: Graph, layout: Layout, price: Int, 
     }
   }
 
-  if price >= best.price {
-    @candidates.clear()
-    members.clear()
-  }
-
+  if price >= best.price { @candidates.clear() }
+  if @candidates.is_empty() { members.clear() }
   @members = members
 }
 
-// Tries each window in a run of residents.
+// Tries each window in a run of residents, however long.
 pub fn Pricer.slide(
   edit self,
   graph: Graph,
@@ -116,14 +141,13 @@ pub fn Pricer.slide(
   var from = 0, own_cost = 0
   for last, slot in row {
     resident = layout.residents[slot]
-    cost = resident.cost
-    if cost + @histories.floor(slot) > best.price {
+    if resident.cost + @histories.floor(slot) > best.price {
       (from, own_cost) = (last + 1, 0)
       continue
     }
 
-    own_cost += cost
-    end = layout.residents[resident.above].offset
+    own_cost += resident.cost
+    end = layout.hole_end(slot)
     while from < last and end - layout.residents[row[from]].end >= size {
       own_cost -= layout.residents[row[from]].cost
       from += 1
@@ -147,13 +171,7 @@ pub fn Pricer.slide(
 }
 
 // Returns the cost of a window's histories together, or any cost beyond `limit` that they come to.
-pub fn Pricer.history_cost(
-  edit self,
-  graph: Graph,
-  layout: Layout,
-  window: [Slot],
-  limit: Int,
-) -> Int {
+fn Pricer.history_cost(edit self, graph: Graph, layout: Layout, window: [Slot], limit: Int) -> Int {
   var largest = window[0], highest = 0
   for slot in window {
     block = layout.residents[slot].block

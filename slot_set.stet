@@ -140,6 +140,7 @@ pub inline fn SlotSets.prefetch_page(self, block: Block, slot: Slot) {
   @sheets.prefetch(@table[@row_start(block) + Int(slot) / page_size])
 }
 
+// This covers only the first few pages.
 pub inline fn SlotSets.prefetch_set(self, block: Block) {
   for sheet in @table[@row_start(block)..][..row_step] { @sheets.prefetch(sheet) }
 }

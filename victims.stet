@@ -12,7 +12,7 @@ import ./layout { Layout, Slot, edge }
 import ./pricer { Choice, Pricer }
 import ./ranking { Ranking, bin_count }
 
-// If a block leads a longer run than this, the whole region is searched by sliding.
+// If a block leads a longer run than this on either side, the whole region is searched by sliding.
 const longest_run = 48
 
 pub type Chooser {
@@ -63,6 +63,7 @@ inline fn Chooser.rank(edit self, layout: Layout, slot: Slot, cost: Cost, new_gr
   @pricer.histories.set_alarm(slot, max(lowest_of(new_grade) - cost, 0))
 }
 
+// Says that a block is about to be calculated, which only saves time.
 pub inline fn Chooser.expect_calculation(self, block: Block) {
   @pricer.histories.expect_calculation(block)
 }
@@ -130,7 +131,7 @@ pub simd fn Chooser.cheapest(edit self, graph: Graph, layout: Layout, size: Leng
 // A block may be moved to another bin, or lead windows that are too long to try one at a time.
 type Finding = moved | tried | long
 
-// Tries the windows that a block leads.
+// Brings a block's grade up to date, and if it's still where the search is, tries its windows.
 inline fn Chooser.examine(
   edit self,
   graph: Graph,
@@ -140,36 +141,46 @@ inline fn Chooser.examine(
   edit best: Choice,
 ) -> Finding {
   resident = layout.residents[slot]
-  cost = resident.cost
-  own_grade = @ranking.grade_of(slot)
+  old_grade = @ranking.grade_of(slot)
   if not @pricer.histories.is_exact(slot) and not @pricer.histories.is_full() {
     // This is far enough to raise its grade, so a long history is only walked if the search gets
     // there.
-    cutoff = lowest_of(own_grade).saturating_add(1).saturating_mul(4)
+    cutoff = lowest_of(old_grade).saturating_add(1).saturating_mul(4)
     @pricer.histories.measure(graph, slot, resident.block, cutoff)
   }
 
-  due_grade = @grade_for(slot, cost)
-  if due_grade > own_grade {
-    @rank(layout, slot, cost, due_grade)
+  new_grade = @grade_for(slot, resident.cost)
+  if new_grade > old_grade {
+    @rank(layout, slot, resident.cost, new_grade)
     return :moved
   }
 
-  floor = @pricer.histories.floor(slot)
-  own_start = layout.hole_start(slot)
-  own_end = layout.residents[resident.above].offset
-  if own_end - own_start >= size and @pricer.histories.is_exact(slot) {
-    if cost + floor <= best.limit(own_start) {
-      best = Choice { first: slot, offset: own_start, price: cost + floor }
-    }
-
-    return :tried
+  offset = layout.hole_start(slot)
+  if layout.hole_end(slot) - offset < size or not @pricer.histories.is_exact(slot) {
+    return @try_leading(layout, slot, size, edit best)
   }
 
-  // The run of blocks that it could lead, as far as a window could reach or afford on each side.
-  budget = best.price - cost - floor
+  price = resident.cost + @pricer.histories.floor(slot)
+  if price <= best.limit(offset) { best = Choice { first: slot, offset, price } }
+  :tried
+}
+
+// Finds the run of blocks that one could lead, as far as a window could reach or afford on each
+// side, and tries the windows in it.
+inline fn Chooser.try_leading(
+  edit self,
+  layout: Layout,
+  slot: Slot,
+  size: Length,
+  edit best: Choice,
+) -> Finding {
+  resident = layout.residents[slot]
+  own_grade = @ranking.grade_of(slot)
+  (own_start, own_end) = (layout.hole_start(slot), layout.hole_end(slot))
+  budget = best.price - resident.cost - @pricer.histories.floor(slot)
+  @run[longest_run] = slot
+
   var below = resident.below, start = own_start, from = longest_run, spent_below = 0
-  @run[from] = slot
   while own_end - start < size and @ranking.grade_of(below) < own_grade {
     spent_below += layout.residents[below].cost
     if spent_below > budget { break }
@@ -191,33 +202,13 @@ inline fn Chooser.examine(
     end = layout.residents[above].offset
   }
 
-  if end - start < size {
-    if @ranking.grade_of(below) < own_grade or @ranking.grade_of(above) <= own_grade {
-      return :tried
+  if end - start >= size {
+    if budget >= 0 {
+      @pricer.propose_around(layout, @run[from..last + 1], longest_run - from, size, edit best)
     }
-
+  } else if @ranking.grade_of(below) >= own_grade and @ranking.grade_of(above) > own_grade {
     @ranking.hem_in(slot, end - start, below, above)
     return :moved
-  }
-
-  if budget < 0 { return :tried }
-  run = @run[from..last + 1]
-  var first = 0, own_cost = 0
-  for at, member in run {
-    top = layout.residents[member]
-    own_cost += top.cost
-    end = layout.residents[top.above].offset
-    while first < at and end - layout.residents[run[first]].end >= size {
-      own_cost -= layout.residents[run[first]].cost
-      start = layout.residents[run[first]].end
-      first += 1
-    }
-
-    if top.offset - start < size <= end - start
-        and first <= longest_run - from <= at
-        and own_cost + floor <= best.price {
-      @pricer.propose(run[first..at + 1], own_cost, start, edit best)
-    }
   }
 
   :tried
