@@ -2,6 +2,8 @@
 
 import remat { Block, BlockHeap }
 import ../bench/models
+import ../bench/tally { Tally }
+import ../bench/ten_years { Shape }
 
 data Failed { what: Text }
 
@@ -9,7 +11,7 @@ Failed is Shown {
   fn text(self) -> Text { @what }
 }
 
-// The time limit is about ten times what this takes, so that a slower machine passes.
+// The time limits are about ten times what these take, so that a slower machine passes.
 fn check(name: Str, edit heap: BlockHeap, wanted: Block, expected_calculations: Int) {
   var calculations = 0
   start = Clock.monotonic()
@@ -20,7 +22,23 @@ fn check(name: Str, edit heap: BlockHeap, wanted: Block, expected_calculations: 
   Console.print(summary)
 }
 
+// The hashes cover every step, and come from the package as it was before it was tuned.
+fn check_ten_years(shape: Shape, expected_hash: u64) {
+  var last = Tally {}
+  start = Clock.monotonic()
+  ten_years.run(shape, (_, tally) => last = tally)
+  elapsed = Clock.monotonic() - start
+  summary = "ten years with room for {shape.slots}: {last}, in {elapsed}"
+  if last.hash != expected_hash or elapsed > 3m { fail Failed { what: summary } }
+  Console.print(summary)
+}
+
 fn main() {
+  check_ten_years(Shape { slots: 5000 }, 10560441649084118658)
+  check_ten_years(Shape { slots: 1000 }, 18339749887967058342)
+  check_ten_years(Shape { slots: 5000, is_skewed: true }, 3465538624130835651)
+  check_ten_years(Shape { slots: 5000, reach: 10 }, 15128592055032266013)
+
   var ledger = models.ledger(5000, 200, 100)
   check("20,000 blocks with room for 5,000", edit ledger.heap, ledger.blocks[19_999], 20_000)
   check("one block of half the region", edit ledger.heap, ledger.heap.define(250_000, 1, []), 1)
