@@ -73,14 +73,26 @@ After the last two, some other order might still have fitted, since the planner 
 
 ## Speed
 
-With 5,000 blocks in memory out of 20,000, planning took 0.1 to 0.5 ms for each calculation, in 14 MB. Making room for one block of half the region, which dropped 2,700 others, took up to 0.2 s. A search's time grows with the blocks in memory, and with the dropped history behind the cheapest windows. bench/main.stet measures this.
+The heap keeps each block's price up to date as others are calculated and dropped, and ranks the blocks by it, so most searches look at only a few. bench/planning.stet times a ten-year monthly model of 36,000 blocks:
+
+| Room for | Calculations | Time | For each |
+|-|-|-|-|
+| 5,000 blocks | 70,000 | 0.33 s | 5 µs |
+| 1,000 blocks | 495,000 | 1.4 s | 3 µs |
+
+Both take about 11 MB. Those are the best times on a shared machine with AVX-512, and AVX2 alone takes about a third longer. bench/main.stet times other shapes.
+
+- Dropping a block takes time for each block of its dropped history. If each line of that model reads only the ten before it, histories are far longer, and a calculation takes about 20 µs with room for 1,000.
+- A block that displaces dozens of others searches the whole region. One of half the region, which dropped 2,700 others, took 20 to 60 ms.
+- The prices take up to about 400 bytes for each block that you've defined. Past that the heap walks more, and gives the same answers.
+- If a plan gets stuck, or `perform` fails, the heap forgets its prices and works them out again as it needs them. `preview` copies them.
 
 ## What's proved, and what isn't
 
 Proved, for calls that return:
-- No two blocks that `locate` reports share memory, and none lies outside the region. This rests on a check at each placement, so a bug in the planner would be a panic.
+- No two blocks that `locate` reports share memory, and none lies outside the region. This rests on a check at each placement and drop, so a bug in the planner would be a panic.
 - An original is refused only if it's larger than what the earlier ones have left. Once added, it's never dropped or moved.
-- A refused `fetch` leaves the heap as it was.
+- A refused `fetch` leaves every block as it was. That leaves out the planner's prices and indexes, which are only tested never to change an answer.
 
 It's also proved that planning never loops forever. The proofs about `fetch` are for the closures that this package gives it, including one that may fail at any step.
 
@@ -90,6 +102,7 @@ Checked on every call, before you're given the step:
 
 Only tested:
 - The victims are the cheapest, by comparison with a plain search of every offset.
+- Every step and refusal is the one that a plain heap with no index gives (plain.tests).
 - Those checks never fire, and the steps report every drop, by a caller that keeps its own memory and is interrupted at random.
 - A request succeeds if all that it's calculated from fits at once. A tree of blocks succeeds in the least room that finishing one input at a time can take.
 - The explanations, and the speed.
