@@ -44,7 +44,7 @@ pub type Histories {
   gains: List<Gain> = [],
 }
 
-// The default is enough for every block to be in the history of every one of 2,500 residents.
+// The default is enough for every block to be in the history of every one of 2,000 residents.
 pub fn Histories.new(bytes_per_block: Size = 400) -> Histories { Histories { bytes_per_block } }
 
 pub fn Histories.emptied(self) -> Histories { Histories.new(@bytes_per_block) }

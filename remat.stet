@@ -142,8 +142,6 @@ fn carry_out<E>(graph: Graph, edit region: Region, plan: Plan, perform: fn(Step)
   // The steps are only lent to the caller, so their lists are used again.
   var dropped = List<Placement>(), inputs = List<Placement>(), drops_done = 0
   for move in plan.moves {
-    invariant region.keeps_originals_of(old region)
-
     dropped.clear()
     remove_all(edit region, plan.drops[drops_done..move.drops_end], edit dropped)
 
@@ -172,11 +170,7 @@ fn carry_out<E>(graph: Graph, edit region: Region, plan: Plan, perform: fn(Step)
 inline fn remove_all(edit region: Region, drops: [Drop], edit dropped: List<Placement>) {
   claim region.keeps_originals_of(old region)
 
-  for drop in drops {
-    invariant region.keeps_originals_of(old region)
-
-    dropped.push(region.remove(drop.block, drop.above))
-  }
+  for drop in drops { dropped.push(region.remove(drop.block, drop.above)) }
 }
 
 inline fn find(region: Region, block: Block) -> Placement {
