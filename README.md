@@ -55,7 +55,7 @@ demo/main.stet does real arithmetic in real memory. Build it with `stet build de
 | `locate(block)` | Returns where a block is, or none if it's missing. |
 | `discard(block)` | Frees a calculated block now. It can still be fetched again. |
 
-Sizes and costs are in any units that you like. If the capacity and every size are multiples of an alignment, so is every offset. Use a block only with the heap that it came from.
+Sizes and costs are in any units that you like. If the capacity and every size are multiples of an alignment, so is every offset. Use a block only with the heap that it came from. A block is just its number, so one from another heap panics, saying so, if this heap has fewer blocks. Otherwise it's taken for this heap's block of that number.
 
 **Fetch the results that you want, or discard what you've finished with.** The heap goes by cost, and can't know your next request. The newest blocks look cheapest, because their inputs are still there. On a 20,000-block model with room for 5,000, fetching the last block took 20,000 calculations, and fetching every block in turn with no discards took 620,000.
 

@@ -41,6 +41,8 @@ pub type Region {
 
 pub fn Region.new(capacity: Size) -> Region { Region { capacity, room: capacity } }
 
+pub spec fn Region.block_count(self) -> Int { @positions.items.size }
+
 // Makes the next block known. It isn't in memory yet.
 pub fn Region.add_block(edit self) {
   claim @keeps_originals_of(old self)

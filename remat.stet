@@ -49,6 +49,7 @@ pub type BlockHeap {
   max_repeats: Size,
 }
   claim @region.capacity == @capacity
+  claim @region.block_count() == @graph.nodes.size
 
   // An original is never dropped or moved.
   claim every pub method {
@@ -87,13 +88,24 @@ pub fn BlockHeap.add_original(edit self, size: Length) -> Allocation fails Regio
 // Records a block that's calculated from earlier ones. It takes no memory until it's fetched.
 pub fn BlockHeap.define(edit self, size: Length, cost: Cost, inputs: [Block]) -> Block
     fails CostOverflow {
+  for input in inputs { @check_is_known(input) }
   block = @graph.add_calculated(size, cost, inputs)
   @region.add_block()
   block
 }
 
 // Returns where a block is, or none if it's missing.
-pub fn BlockHeap.locate(self, block: Block) -> Placement? { @region.locate(block) }
+pub fn BlockHeap.locate(self, block: Block) -> Placement? {
+  @check_is_known(block)
+  @region.locate(block)
+}
+
+// A block is only a number, so one from another heap is caught only if this heap has fewer.
+inline fn BlockHeap.check_is_known(self, block: Block) {
+  if Int(block) >= @graph.nodes.size {
+    panic("use a block only with the heap that it came from: this one has no block {Int(block)}")
+  }
+}
 
 spec fn BlockHeap.is_original(self, block: Block) -> Bool { @region.is_original(block) }
 
@@ -106,6 +118,7 @@ pub fn BlockHeap.fetch<E>(edit self, wanted: [Block], perform: fn(Step) fails E)
     fails Refusal | E {
   claim if fails Refusal(_) { identical(self, BlockHeap { ..old self, planner: @planner }) }
 
+  for block in wanted { @check_is_known(block) }
   if wanted.any(block => @locate(block) is none) {
     plan = @planner.plan(@graph, @region, wanted, @max_repeats)
     carry_out(@graph, edit @region, plan, perform)
@@ -119,6 +132,7 @@ pub fn BlockHeap.fetch<E>(edit self, wanted: [Block], perform: fn(Step) fails E)
 pub fn BlockHeap.preview(self, wanted: [Block]) -> List<Step> fails Refusal {
   claim terminates
 
+  for block in wanted { @check_is_known(block) }
   var planner = copy @planner, region = copy @region, steps = List<Step>()
   plan = planner.plan(@graph, @region, wanted, @max_repeats)
   carry_out(@graph, edit region, plan, step => steps.push(step))
@@ -138,6 +152,7 @@ pub fn BlockHeap.discard(edit self, block: Block) -> Bool {
 // so a mistake in the planner would panic before the caller could touch the wrong memory.
 fn carry_out<E>(graph: Graph, edit region: Region, plan: Plan, perform: fn(Step) fails E) fails E {
   claim region.keeps_originals_of(old region)
+  claim region.block_count() == (old region).block_count()
 
   // The steps are only lent to the caller, so their lists are used again.
   var dropped = List<Placement>(), inputs = List<Placement>(), drops_done = 0

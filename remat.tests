@@ -1,4 +1,7 @@
 import random
+import runtime
+import sim
+import tasks
 import ./histories { Histories }
 import ./twins { Twins }
 
@@ -154,4 +157,30 @@ test "the answers are the same when there's little or no room to record historie
   heap.planner =
     Planner.new(heap.graph, heap.region, Histories.new(bytes_per_block: rng.below(2) * 20))
   twins.call_at_random(edit rng, 300)
+}
+
+type Call = locate | discard | define | fetch | preview
+
+test "each call that's given a block from another heap says so" {
+  var heap = BlockHeap.new(4), other = BlockHeap.new(4)
+  own = List.filled_by(2, _ => heap.define(1, 1, []))
+  foreign = List.filled_by(3, _ => other.define(1, 1, []))[2]
+  call = each(Call.all)
+  sim.allow_panics(1)
+  tasks.isolated(() => {
+    var misused = copy heap
+    match call {
+      :locate => _ = misused.locate(foreign)
+      :discard => _ = misused.discard(foreign)
+      :define => _ = misused.define(1, 1, own + [foreign])
+      :fetch => _ = misused.fetch(own + [foreign], _ => {})
+      :preview => _ = misused.preview(own + [foreign])
+    }
+  }) catch tasks.StopReport(_) {
+    stop = runtime.last_stop() else panic("the call was stopped")
+    expect stop.message.contains("only with the heap that it came from")
+    return
+  }
+
+  panic("the call should be stopped")
 }
