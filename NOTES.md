@@ -4,6 +4,7 @@
 - **Should recent use count, as well as cost?** The spec says cost alone, and so it is. But the newest blocks look cheapest, so a caller that fetches a long model one block at a time, and never discards, repeats a great deal of work. README.md has figures.
 - **May a cheap block be dropped when the same request is about to read it?** The spec protects only the current step's blocks. Here, the cheapest window is first sought among blocks that the request has no more use for, since dropping one of the others is sure to cost its recalculation. They go only if the orders that are tried can't do without that.
 - **Should a request stop as soon as its inputs are in each other's way?** Here it first tries starting over, which can drop blocks that aren't the cheapest. Blocks are never moved, since the spec has no such step.
+- **May starting over be a step of its own?** Its drops used to be listed in the first allocation, which could then drop the very block that it placed. They're now a `start_over` step. A caller's `match` needs a new arm, and one that looks for drops with `if step is :allocate(…)` has to look there too.
 - **Does a dropped input that several victims share count once, or once for each?** Once, since it would be calculated once.
 - **Where does an original go?** The spec doesn't say. One in the middle would split the region for good, so they're packed at its end. One that's added late drops the blocks that lie there, even if a hole elsewhere would fit it.
 - **Is exponential work "looping forever"?** It's taken to be, which is why there's a `max_repeats`. The caller can raise it.
@@ -22,5 +23,5 @@
 - An input that a waiting step has already got ready is kept until that step runs, and so is a requested block until the request ends.
 - A block's size is at least 1, and its cost at least 0. `define` fails if all the costs together wouldn't fit in an Int.
 - A block that could never fit can be defined. It's refused when it's needed.
-- If `perform` fails on an allocation, that step's victims are already dropped.
+- If `perform` fails on an allocation or on starting over, the blocks that the step lists are already dropped.
 - The same calls always give the same steps.

@@ -20,6 +20,7 @@ fn main() {
 
   for block in [tax, profit, tax] {
     places = heap.fetch([block], step => match step {
+      :start_over(dropped) => for victim in dropped { Console.print("drop {Int(victim.block)}") }
       :allocate(allocation) => for victim in allocation.dropped {
         Console.print("drop {Int(victim.block)}")
       }
@@ -54,6 +55,12 @@ demo/main.stet does real arithmetic in real memory. Build it with `stet build de
 | `preview(blocks)` | Returns the steps that `fetch` would give, and changes nothing. |
 | `locate(block)` | Returns where a block is, or none if it's missing. |
 | `discard(block)` | Frees a calculated block now. It can still be fetched again. |
+
+| Step | What it means |
+|-|-|
+| `start_over(dropped)` | These blocks are dropped, since they're in each other's way. Later steps may calculate them again elsewhere. It's rare, and only ever a request's first step. |
+| `allocate(allocation)` | A missing block is given a place. `dropped` has the other blocks that overlapped it. |
+| `calculate(work)` | Fill that place from the inputs. |
 
 Sizes and costs are in any units that you like. If the capacity and every size are multiples of an alignment, so is every offset. Use a block only with the heap that it came from. A block is just its number, so one from another heap panics, saying so, if this heap has fewer blocks. Otherwise it's taken for this heap's block of that number.
 

@@ -72,6 +72,7 @@ fn PlainHeap.insert(edit self, placement: Placement) {
 pub fn PlainHeap.perform(edit self, steps: [Step]) {
   for step in steps {
     match step {
+      :start_over(dropped) => for victim in dropped { _ = @clear(victim) }
       :allocate(allocation) => for victim in allocation.dropped { _ = @clear(victim) }
       :calculate(work) => @insert(work.output)
     }
@@ -175,19 +176,19 @@ type Attempt {
   holds: List<Int>,
   max_repeats: Size,
   calculations_left: Int = 0,
-  // What starting over dropped, which the first step reports.
-  cleared: List<Placement> = [],
   steps: List<Step> = [],
 }
 
 fn Attempt.run(edit self, goals: [Block]) fails Refusal {
   if @strategy.starts_over {
-    var ancestors = Set.of(goals)
+    var ancestors = Set.of(goals), cleared = List<Placement>()
     for block in reverse List.filled_by(@heap.recipes.size, number => Block(number)) {
       if not ancestors.has(block) { continue }
       ancestors.extend(@heap.recipe(block).dependencies)
-      if @heap.locate(block) is some(place) { @cleared.append(@heap.clear(place)) }
+      if @heap.locate(block) is some(place) { cleared.append(@heap.clear(place)) }
     }
+
+    if not cleared.is_empty() { @steps.push(:start_over(cleared)) }
   }
 
   missing = @expect_reads(goals)
@@ -239,7 +240,7 @@ fn Attempt.restore(edit self, block: Block, depth: Int) fails Refusal {
   dropped = @heap.clear(output)
   @heap.insert(output)
   inputs = recipe.inputs.map(input => @heap.locate(input) else panic("the inputs are held"))
-  @steps.push(:allocate(Allocation { placement: output, dropped: dropped + @cleared.take() }))
+  @steps.push(:allocate(Allocation { placement: output, dropped }))
   @steps.push(:calculate(Calculation { output, inputs }))
 
   for input in recipe.dependencies {

@@ -22,10 +22,11 @@ pub type TooLarge = refusal.TooLarge
 pub type NoGap = refusal.NoGap
 pub type TooMuchWork = refusal.TooMuchWork
 
-// Each allocation is followed by the calculation that fills it.
-pub type Step = allocate(Allocation) | calculate(Calculation)
+// Each allocation is followed by the calculation that fills it. If blocks are in each other's way,
+// the first step is to start over, which drops those that it lists.
+pub type Step = start_over(List<Placement>) | allocate(Allocation) | calculate(Calculation)
 
-// Where a block goes, and the blocks that are dropped to make room for it.
+// Where a missing block goes, and the other blocks that are dropped because they overlap it.
 pub data Allocation { placement: Placement, dropped: List<Placement> }
 
 // The inputs are in the order that `define` was given them, and none overlaps the output.
@@ -155,16 +156,13 @@ fn carry_out<E>(graph: Graph, edit region: Region, plan: Plan, perform: fn(Step)
   claim region.block_count() == (old region).block_count()
 
   // The steps are only lent to the caller, so their lists are used again.
-  var dropped = List<Placement>(), inputs = List<Placement>(), drops_done = 0
+  var dropped = List<Placement>(), inputs = List<Placement>(), drops_done = plan.cleared_count
+  remove_all(edit region, plan.drops[..drops_done], edit dropped)
+  if not dropped.is_empty() { perform(:start_over(dropped.take())) }
+
   for move in plan.moves {
     dropped.clear()
     remove_all(edit region, plan.drops[drops_done..move.drops_end], edit dropped)
-
-    // A step lists its own victims before any that were cleared to start over.
-    if drops_done < plan.cleared_count {
-      dropped = dropped[plan.cleared_count..] + dropped[..plan.cleared_count]
-    }
-
     drops_done = move.drops_end
     output = Placement { block: move.block, offset: move.offset, size: graph.size_of(move.block) }
 

@@ -13,6 +13,7 @@ fn shown(placement: Placement) -> Text { "{Int(placement.block)}@{placement.offs
 fn BlockHeap.steps(edit self, wanted: [Block]) -> List<Text> {
   var lines = List<Text>()
   _ = @fetch(wanted, step => match step {
+    :start_over(dropped) => lines.push("start over: {dropped.map(shown).join(" ")}")
     :allocate(allocation) => for victim in allocation.dropped { lines.push("drop {shown(victim)}") }
     :calculate(work) => lines.push("{shown(work.output)} = {work.inputs.map(shown).join(" ")}")
   })
@@ -57,6 +58,19 @@ test "a block that a later step reads is dropped only if nothing else makes room
   second = heap.define(1, 1, [])
   _ = heap.steps([second, heap.define(heap.capacity - 1, 1000, [])])
   expect heap.steps([first, second]).has("drop 2@0") == (heap.capacity == 3)
+}
+
+test "starting over is a step of its own, so no allocation drops the block that it places" {
+  var heap = BlockHeap.new(4)
+  (a, b) = (heap.define(1, 1, []), heap.define(1, 1, []))
+  c = heap.define(3, 1, [b])
+  expect heap.steps([a]) + heap.steps([b]) == ["0@0 = ", "1@1 = "]
+
+  var interrupted = copy heap
+  expect heap.steps([c]) == ["start over: 1@1", "drop 0@0", "1@0 = ", "2@1 = 1@0"]
+
+  expect interrupted.fetch([c], _ => fail DiskFailed {}) fails DiskFailed {}
+  expect interrupted.locate(a)?.offset == 0 and interrupted.locate(b) is none
 }
 
 test "a late original takes the end of the region" {

@@ -51,8 +51,8 @@ fn Twins.fetch(edit self, wanted: [Block], interrupt_at: Int = Int.max_value()) 
 
   expect steps == expected.first_items(min(interrupt_at, expected.size))
 
-  // An allocation that fails has still dropped its victims.
-  if expected.get(interrupt_at) is some(step) and step is :allocate(_) { steps.push(step) }
+  // A step that fails has still dropped the blocks that it lists.
+  if expected.get(interrupt_at) is some(step) and step is not :calculate(_) { steps.push(step) }
   @plain.perform(steps)
 }
 

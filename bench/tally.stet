@@ -15,12 +15,15 @@ fn Tally.mix(edit self, place: Placement) {
   @hash = (@hash.rotate_left(5) ^ u64(place.offset + Int(place.block))) *% 0x517c_c1b7_2722_0a95
 }
 
+fn Tally.drop(edit self, victims: [Placement]) {
+  @drops += victims.size
+  for victim in victims { @mix(victim) }
+}
+
 fn Tally.record(edit self, step: Step) {
   match step {
-    :allocate(allocation) => {
-      @drops += allocation.dropped.size
-      for victim in allocation.dropped { @mix(victim) }
-    }
+    :start_over(dropped) => @drop(dropped)
+    :allocate(allocation) => @drop(allocation.dropped)
     :calculate(work) => {
       @calculations += 1
       for input in work.inputs { @mix(input) }

@@ -1,6 +1,6 @@
 // A plan for four quarters, whose five calculated arrays share the room for three.
 
-import remat { Block, BlockHeap, Calculation }
+import remat { Block, BlockHeap, Calculation, Placement }
 
 const quarters = 4
 
@@ -39,11 +39,14 @@ fn calculate(edit memory: [Int], formula: Formula, work: Calculation) {
   }
 }
 
+fn report_drops(names: Map<Block, Text>, victims: [Placement]) {
+  for victim in victims { Console.print("  drop {names[victim.block]}") }
+}
+
 fn Workbook.show(edit self, block: Block) {
   places = @heap.fetch([block], step => match step {
-    :allocate(allocation) => for victim in allocation.dropped {
-      Console.print("  drop {@names[victim.block]}")
-    }
+    :start_over(dropped) => report_drops(@names, dropped)
+    :allocate(allocation) => report_drops(@names, allocation.dropped)
     :calculate(work) => {
       Console.print("  calculate {@names[work.output.block]} at {work.output.offset}")
       calculate(edit @memory, @formulas[work.output.block], work)

@@ -25,9 +25,13 @@ fn Caller.forget(edit self, placement: Placement) {
 }
 
 fn Caller.allocate(edit self, allocation: Allocation) {
-  for victim in allocation.dropped { @forget(victim) }
   place = allocation.placement
   expect @allocated is none and not @filled.has(place.block)
+  for victim in allocation.dropped {
+    expect victim.offset < place.end() and place.offset < victim.end()
+    @forget(victim)
+  }
+
   expect place.size == @recipes[place.block].size
   expect @cells[place.offset..place.offset + place.size].all(cell => cell is none)
   @allocated = place
@@ -70,6 +74,11 @@ fn Caller.fetch(edit self, wanted: [Block], interrupt_at: Int) {
   var heap = copy @heap, steps = List<remat.Step>()
   places = heap.fetch(wanted, step => {
     steps.push(step)
+    if step is :start_over(dropped) {
+      expect steps.size == 1 and not dropped.is_empty()
+      for victim in dropped { @forget(victim) }
+    }
+
     if step is :allocate(allocation) { @allocate(allocation) }
     if steps.size > interrupt_at { fail Interrupted {} }
     if step is :calculate(work) { @calculate(work) }
