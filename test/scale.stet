@@ -1,5 +1,6 @@
-// Runs large models through the built package.
+// Runs large models through the built package, and checks their steps and their times.
 
+import random
 import remat { Block, BlockHeap }
 import ../bench/models
 import ../bench/tally { Tally }
@@ -11,40 +12,77 @@ Failed is Shown {
   fn text(self) -> Text { @what }
 }
 
-// The time limits are about ten times what these take, so that a slower machine passes.
-fn check(name: Str, edit heap: BlockHeap, wanted: Block, expected_calculations: Int) {
-  var calculations = 0
+// A run may take this many times as long as it usually does. Before the package was tuned, all but
+// the shortest took from 9 to 120 times as long.
+const allowance = 5
+
+// How long `time_yardstick` takes on the machine that the usual times come from.
+const usual_yardstick = 16ms
+
+// Times some work that has nothing to do with the package, to see how fast this machine is now.
+fn time_yardstick() -> Duration {
+  var rng = random.new(1), counts = Map<Int, Int>()
   start = Clock.monotonic()
-  _ = heap.fetch([wanted], step => if step is :calculate(_) { calculations += 1 })
-  elapsed = Clock.monotonic() - start
-  summary = "{name}: {calculations} calculations in {elapsed}"
-  if calculations != expected_calculations or elapsed > 40s { fail Failed { what: summary } }
-  Console.print(summary)
+  for _ in 0..2_000_000 { counts.increment(rng.below(50_000)) }
+  if counts.values().sum() != 2_000_000 { panic("each number is counted once") }
+  Clock.monotonic() - start
+}
+
+// One quick run is enough, since other programs can slow any of them down.
+fn check_time<E>(name: Str, usual: Duration, run: fn() fails E) fails Failed | E {
+  for _ in 0..3 {
+    yardstick = time_yardstick()
+    limit = usual * allowance * max(yardstick, usual_yardstick).micros() / usual_yardstick.micros()
+    start = Clock.monotonic()
+    run()
+    elapsed = Clock.monotonic() - start
+    Console.print("{name}: {elapsed}, of a limit of {limit} (yardstick {yardstick})")
+    if elapsed <= limit { return }
+  }
+
+  fail Failed { what: "{name}: too slow" }
+}
+
+// Returns the heap as the request leaves it.
+fn check_fetch(
+  name: Str,
+  heap: BlockHeap,
+  wanted: Block,
+  calculations: Int,
+  usual: Duration,
+) -> BlockHeap {
+  var after = copy heap
+  check_time(name, usual, () => {
+    var tally = Tally {}
+    after = heap
+    tally.fetch(edit after, [wanted])
+    if tally.calculations != calculations { fail Failed { what: "{name}: {tally}" } }
+  })
+
+  after
 }
 
 // The hashes cover every step, and come from the package as it was before it was tuned.
-fn check_ten_years(shape: Shape, expected_hash: u64) {
-  var last = Tally {}
-  start = Clock.monotonic()
-  ten_years.run(shape, (_, tally) => last = tally)
-  elapsed = Clock.monotonic() - start
-  summary = "ten years with room for {shape.slots}: {last}, in {elapsed}"
-  if last.hash != expected_hash or elapsed > 3m { fail Failed { what: summary } }
-  Console.print(summary)
+fn check_ten_years(shape: Shape, hash: u64, usual: Duration) {
+  name = "ten years, {shape}"
+  check_time(name, usual, () => {
+    var last = Tally {}
+    ten_years.run(shape, (_, tally) => last = tally)
+    if last.hash != hash { fail Failed { what: "{name}: {last}" } }
+  })
 }
 
 fn main() {
-  check_ten_years(Shape { slots: 5000 }, 10560441649084118658)
-  check_ten_years(Shape { slots: 1000 }, 18339749887967058342)
-  check_ten_years(Shape { slots: 5000, is_skewed: true }, 3465538624130835651)
-  check_ten_years(Shape { slots: 5000, reach: 10 }, 15128592055032266013)
+  check_ten_years(Shape { slots: 5000 }, 10560441649084118658, 280ms)
+  check_ten_years(Shape { slots: 1000 }, 18339749887967058342, 1100ms)
+  check_ten_years(Shape { slots: 5000, is_skewed: true }, 3465538624130835651, 220ms)
+  check_ten_years(Shape { slots: 5000, reach: 10 }, 15128592055032266013, 400ms)
 
-  var ledger = models.ledger(5000, 200, 100)
-  check("20,000 blocks with room for 5,000", edit ledger.heap, ledger.blocks[19_999], 20_000)
-  check("one block of half the region", edit ledger.heap, ledger.heap.define(250_000, 1, []), 1)
+  ledger = models.ledger(5000, 200, 100)
+  var full = check_fetch("a ledger of 20,000", ledger.heap, ledger.blocks[19_999], 20_000, 70ms)
+  half = full.define(250_000, 1, [])
+  _ = check_fetch("one block of half the region", full, half, 1, 25ms)
 
-  var chain = BlockHeap.new(1000)
-  var last = chain.define(1, 1, [])
-  for _ in 1..100_000 { last = chain.define(1, 1, [last]) }
-  check("a chain of 100,000", edit chain, last, 100_000)
+  chain = models.chain(1000, 100_000)
+  _ = check_fetch("a chain of 100,000", chain.heap, chain.blocks[99_999], 100_000, 180ms)
 }
