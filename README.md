@@ -92,14 +92,15 @@ Both take about 11 MB. Those are the best times on a shared machine with AVX-512
 - Dropping a block takes time for each block of its dropped history. If each line of that model reads only the ten before it, histories are far longer, and a calculation takes about 20 µs with room for 1,000.
 - A block that displaces dozens of others searches the whole region. One of half the region, which dropped 2,700 others, took 20 to 60 ms.
 - The prices take up to about 400 bytes for each block that you've defined. Past that the heap walks more, and gives the same answers.
-- If a plan gets stuck, or `perform` fails, the heap forgets its prices and works them out again as it needs them. `preview` copies them.
+- A request is planned on a copy of the prices, unless it's sure to fit wherever the blocks that it needs come to lie. That's how a refusal changes nothing. No request of that model takes a copy. If most of its lines are small, 1 in 180 does, and the peak memory doubles. With room for only 5 of 60,000 blocks, a request takes 17 µs, where it would take 3. `preview` always copies.
+- If a request needs a second order of calculation, or `perform` fails, the heap forgets its prices and works them out again as it needs them.
 
 ## What's proved, and what isn't
 
 Proved, for calls that return:
 - No two blocks that `locate` reports share memory, and none lies outside the region. This rests on a check at each placement and drop, so a bug in the planner would be a panic.
 - An original is refused only if it's larger than what the earlier ones have left. Once added, it's never dropped or moved.
-- A refused `fetch` leaves every block as it was. That leaves out the planner's prices and indexes, which are only tested never to change an answer.
+- A refused `fetch` leaves the whole heap exactly as it was, prices and all, so every later call answers as if it had never been made.
 
 It's also proved that planning never loops forever. The proofs about `fetch` are for the closures that this package gives it, including one that may fail at any step.
 

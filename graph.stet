@@ -48,6 +48,8 @@ pub type Graph {
   huge_peaks: Map<Block, i128> = Map(),
   // The most that any block needs together with its dependencies.
   pub readonly largest_step: i128 = 0,
+  // The largest number that divides every block's size.
+  pub readonly unit: Size = 0,
   total_cost: Cost = 0,
 }
   claim @details.items.size == @nodes.size
@@ -105,6 +107,7 @@ pub inline fn Graph.readers(self, block: Block) -> [Block] {
 
 pub fn Graph.add_original(edit self, size: Length) -> Block {
   block = Block(@nodes.size)
+  @unit = size.gcd(@unit)
   @nodes.push(Node { cost: 0, first: [block; inline_count], dependency_count: 0 })
   @details.push(Details { size, peak: 0, links_from: @links.size })
   block
@@ -125,6 +128,7 @@ pub fn Graph.add_calculated(edit self, size: Length, cost: Cost, inputs: [Block]
   }
 
   @largest_step = max(@largest_step, held + size)
+  @unit = size.gcd(@unit)
   peak = max(peak, held + size)
   if peak > Int.max_value() { @huge_peaks[block] = peak }
   var first = [block; inline_count]

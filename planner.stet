@@ -1,7 +1,9 @@
 // Plans how to get missing blocks back. The planner has a layout of its own, which runs ahead of
-// the region. If a plan fails or isn't carried out, the planner is made again from the region.
+// the region. If an attempt fails or a plan isn't carried out, the planner is made again from the
+// region.
 
 import ./graph { Block, Graph, Length }
+import ./headroom { is_sure_to_fit }
 import ./histories { Histories }
 import ./layout { Layout, Site, Slot, edge }
 import ./refusal { NoGap, Refusal, TooLarge, TooMuchWork }
@@ -141,7 +143,42 @@ pub fn Planner.plan(
   wanted: [Block],
   max_repeats: Size,
 ) -> Plan fails Refusal {
+  claim if fails { identical(self, old self) }
+
+  // Planning can't be undone, so a request that might be refused is tried on a copy.
   goals = graph.droppable(wanted)
+  if not is_sure_to_fit(graph, region, goals) {
+    var trial = copy self
+    plan = trial.try_each_strategy(graph, region, goals, max_repeats)
+    self = trial
+    return plan
+  }
+
+  @match_up(graph, region)
+  @attempt(graph, goals, :declared, max_repeats) catch _ {
+    panic("a request that's sure to fit isn't refused")
+  }
+}
+
+// Returns what `plan` would.
+pub fn Planner.preview(
+  self,
+  graph: Graph,
+  region: Region,
+  wanted: [Block],
+  max_repeats: Size,
+) -> Plan fails Refusal {
+  var trial = copy self
+  trial.try_each_strategy(graph, region, graph.droppable(wanted), max_repeats)
+}
+
+fn Planner.try_each_strategy(
+  edit self,
+  graph: Graph,
+  region: Region,
+  goals: [Block],
+  max_repeats: Size,
+) -> Plan fails Refusal {
   check_fits_together(graph, region.room, none, goals)
 
   var latest: Refusal? = none

@@ -66,3 +66,37 @@ test "short of starting over, a plan drops the cheapest blocks that it won't rea
     planner.note_done()
   }
 }
+
+// With few sizes and little room, many requests are only just sure, or only just not.
+test "a request that's sure to fit is planned at the first try" (seed: u32) {
+  var rng = random.new(seed), graph = Graph.new(), blocks = List<Block>()
+  (unit, largest) = (rng.between(1, 3), rng.between(1, 4))
+  var region = Region.new(unit * rng.between(2, 8 * largest) + rng.below(2))
+  for _ in 0..30 {
+    inputs = rng.sample(blocks.last_items(8), min(rng.below(4), blocks.size))
+    blocks.push(graph.add_calculated(unit * rng.between(1, largest), rng.below(20), inputs))
+    region.add_block()
+  }
+
+  var planner = Planner.new(graph, region)
+  for _ in 0..60 {
+    goals = graph.droppable(rng.sample(blocks, rng.between(1, 3)))
+    if is_sure_to_fit(graph, region, goals) {
+      var trial = copy planner
+      expect trial.attempt(graph, goals, :declared, 0) succeeds
+    }
+
+    plan = planner.plan(graph, region, goals, 20) catch _ { continue }
+    var drops_done = 0
+    for move in plan.moves {
+      for drop in plan.drops[replace(edit drops_done, move.drops_end)..move.drops_end] {
+        _ = region.remove(drop.block, drop.above)
+      }
+
+      size = graph.size_of(move.block)
+      region.insert(Placement { block: move.block, offset: move.offset, size }, move.above)
+    }
+
+    planner.note_done()
+  }
+}

@@ -117,7 +117,7 @@ spec fn BlockHeap.is_original(self, block: Block) -> Bool { @region.is_original(
 // changes. If `perform` fails, the steps before that one stay done, and its block stays missing.
 pub fn BlockHeap.fetch<E>(edit self, wanted: [Block], perform: fn(Step) fails E) -> List<Placement>
     fails Refusal | E {
-  claim if fails Refusal(_) { identical(self, BlockHeap { ..old self, planner: @planner }) }
+  claim if fails Refusal(_) { identical(self, old self) }
 
   for block in wanted { @check_is_known(block) }
   if wanted.any(block => @locate(block) is none) {
@@ -134,8 +134,8 @@ pub fn BlockHeap.preview(self, wanted: [Block]) -> List<Step> fails Refusal {
   claim terminates
 
   for block in wanted { @check_is_known(block) }
-  var planner = copy @planner, region = copy @region, steps = List<Step>()
-  plan = planner.plan(@graph, @region, wanted, @max_repeats)
+  var region = copy @region, steps = List<Step>()
+  plan = @planner.preview(@graph, @region, wanted, @max_repeats)
   carry_out(@graph, edit region, plan, step => steps.push(step))
   steps
 }
