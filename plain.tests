@@ -7,7 +7,7 @@ import ./remat { TooLarge, TooMuchWork }
 data Recipe { size: Int, cost: Int, inputs: List<Block>, dependencies: List<Block>, peak: i128 }
 
 pub type PlainHeap {
-  room: Size,
+  pub readonly room: Size,
   max_repeats: Size,
   recipes: List<Recipe> = [],
   places: List<Placement?> = [],

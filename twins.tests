@@ -4,7 +4,14 @@ import random
 import ./plain { PlainHeap }
 import ./remat { Block, BlockHeap, Refusal, Step }
 
-pub data Twins { real: BlockHeap, plain: PlainHeap, blocks: List<Block> = [] }
+pub type Upset = discard | late_original | failed_step | refusal
+
+pub data Twins {
+  real: BlockHeap,
+  plain: PlainHeap,
+  blocks: List<Block> = [],
+  upsets_seen: Set<Upset> = Set(),
+}
 
 pub fn Twins.new(capacity: Size, max_repeats: Size = 30) -> Twins {
   Twins { real: BlockHeap.new(capacity, max_repeats), plain: PlainHeap.new(capacity, max_repeats) }
@@ -18,6 +25,7 @@ fn Twins.add_original(edit self, size: Int) {
   }
 
   expect expected == allocation
+  if not allocation.dropped.is_empty() { @upsets_seen.add(:late_original) }
   @blocks.push(allocation.placement.block)
 }
 
@@ -28,6 +36,12 @@ fn Twins.define(edit self, size: Int, cost: Int, inputs: [Block]) -> Block {
   block
 }
 
+fn Twins.discard(edit self, block: Block) {
+  is_freed = @plain.discard(block)
+  expect @real.discard(block) == is_freed
+  if is_freed { @upsets_seen.add(:discard) }
+}
+
 data Interrupted {}
 
 // The caller gives up instead of performing step number `interrupt_at`.
@@ -35,6 +49,7 @@ fn Twins.fetch(edit self, wanted: [Block], interrupt_at: Int = Int.max_value()) 
   expected = @plain.preview(wanted) catch why {
     _ = @real.fetch(wanted, _ => panic("a refused request has no steps")) catch real_why {
       expect real_why == why
+      @upsets_seen.add(:refusal)
       return
     }
 
@@ -46,6 +61,7 @@ fn Twins.fetch(edit self, wanted: [Block], interrupt_at: Int = Int.max_value()) 
     if steps.size == interrupt_at { fail Interrupted {} }
     steps.push(step)
   }) catch Interrupted(_) {
+    @upsets_seen.add(:failed_step)
     []
   }
 
@@ -65,24 +81,56 @@ fn Twins.pick(self, edit rng: random.Rng, reach: Size, count: Int) -> List<Block
 }
 
 // Each run has its own spread of sizes and costs, so some are full of ties.
-pub fn Twins.call_at_random(edit self, edit rng: random.Rng, call_count: Int) {
-  largest = [1, 3, 8, 8][rng.below(4)]
-  dearest = [0, 2, 50, 10_000, 1 << 50][rng.below(5)]
-  reach = [2, 6, 40][rng.below(3)]
-  most_inputs = [3, 3, 3, 7][rng.below(4)]
-  upsets = rng.below(3)
+data Mix {
+  largest: Int,
+  dearest: Int,
+  reach: Size,
+  most_inputs: Int,
+  // With 1 there are discards and late originals, and with 2 failed steps and stuck requests too.
+  upsets: Int,
+  // A few blocks are as large as this.
+  outsize: Int,
+}
+
+fn random_mix(edit rng: random.Rng, capacity: Size) -> Mix {
+  Mix {
+    largest: [1, 3, 8, 8][rng.below(4)],
+    dearest: [0, 2, 50, 10_000, 1 << 50][rng.below(5)],
+    reach: [2, 6, 40][rng.below(3)],
+    most_inputs: [3, 3, 3, 7][rng.below(4)],
+    upsets: rng.below(3),
+    outsize: 1 + capacity / 2,
+  }
+}
+
+fn Twins.define_at_random(edit self, edit rng: random.Rng, mix: Mix, size: Int) -> Block {
+  inputs = @pick(edit rng, mix.reach, rng.below(mix.most_inputs + 1))
+  @define(size, rng.between(0, mix.dearest), inputs)
+}
+
+// Asks for two blocks that push each other out, which is only refused after every order has been
+// tried. They aren't picked again, since all that read them would be refused too.
+fn Twins.get_stuck(edit self, edit rng: random.Rng) {
+  others = @pick(edit rng, 1000, 1)
+  size = max(@plain.room - 1, 1)
+  rivals = List.filled_by(2, _ => @define(1, 1, [@define(size, 1, [])]))
+  @fetch(rivals + others)
+  @blocks.truncate(@blocks.size - 4)
+}
+
+fn Twins.call(edit self, edit rng: random.Rng, mix: Mix, call_count: Int) {
   for _ in 0..call_count {
-    size = rng.between(1, if rng.chance(0.03) { 1 + @real.capacity / 2 } else { largest })
-    match rng.below(60) {
-      0 if upsets > 0 => @add_original(rng.between(1, largest))
-      1..=4 if upsets > 0 => for block in @pick(edit rng, 30, 2) {
-        expect @real.discard(block) == @plain.discard(block)
+    size = rng.between(1, if rng.chance(0.03) { mix.outsize } else { mix.largest })
+    match rng.below(61) {
+      0 if mix.upsets > 0 => @add_original(rng.between(1, mix.largest))
+      1..=4 if mix.upsets > 0 => for block in @pick(edit rng, [30, 1000][rng.below(2)], 2) {
+        @discard(block)
       }
-      5..=6 if upsets > 1 => @fetch(@pick(edit rng, 1000, 2), rng.below(8))
+      5..=6 if mix.upsets > 1 => @fetch(@pick(edit rng, 1000, 2), rng.below(8))
       7..=12 => @fetch(@pick(edit rng, 1000, rng.below(4)))
       13..=24 => @fetch(@pick(edit rng, 4, 2))
-      else => _ =
-        @define(size, rng.between(0, dearest), @pick(edit rng, reach, rng.below(most_inputs + 1)))
+      25 if mix.upsets > 1 => @get_stuck(edit rng)
+      else => _ = @define_at_random(edit rng, mix, size)
     }
 
     if rng.chance(0.1) { @compare_places() }
@@ -90,6 +138,19 @@ pub fn Twins.call_at_random(edit self, edit rng: random.Rng, call_count: Int) {
 
   @compare_places()
 }
+
+pub fn Twins.call_at_random(edit self, edit rng: random.Rng, call_count: Int) {
+  @call(edit rng, random_mix(edit rng, @real.capacity), call_count)
+}
+
+// Defines and fetches blocks until a few have had to be dropped.
+fn Twins.fill(edit self, edit rng: random.Rng, mix: Mix) {
+  while @blocks.all(block => @plain.locate(block) is not none) {
+    @fetch(List.filled_by(40, _ => @define_at_random(edit rng, mix, rng.between(1, mix.largest))))
+  }
+}
+
+fn Twins.resident_count(self) -> Int { @blocks.count(block => @plain.locate(block) is not none) }
 
 test "the heap gives the plain one's answers in a tight region" (seed: u32) {
   var rng = random.new(seed)
@@ -103,7 +164,38 @@ test "the heap gives the plain one's answers with many blocks in memory" (seed: 
   twins.call_at_random(edit rng, 400)
 }
 
-// This is the ticket's model and its requests, in small.
+// The real heap keeps its prices in pages of 512 slots.
+test "the heap gives the plain one's answers with several pages of blocks in memory" {
+  set_time_limit(120s)
+  var rng = random.new(each(1..=12))
+  mix = Mix { ..random_mix(edit rng, 0), upsets: 2, outsize: 200 }
+  var twins = Twins.new(600 * (1 + mix.largest))
+  twins.fill(edit rng, mix)
+  expect twins.resident_count() > 2 * 512
+  twins.call(edit rng, mix, 500)
+  expect twins.upsets_seen == Set.of(Upset.all)
+}
+
+// Its table of pages is made wider at the ninth, and here that happens while prices are in use.
+test "the heap gives the plain one's answers as a full region comes to hold more blocks" {
+  set_time_limit(120s)
+  var rng = random.new(1), twins = Twins.new(4400)
+  mix = Mix { largest: 1, dearest: 50, reach: 40, most_inputs: 2, upsets: 2, outsize: 30 }
+  filler = twins.define(1000, 1 << 40, [])
+  twins.fetch([filler])
+  twins.blocks.clear()
+  twins.fill(edit rng, mix)
+  twins.call(edit rng, Mix { ..mix, upsets: 0 }, 50)
+
+  twins.discard(filler)
+  while twins.resident_count() < 4400 {
+    twins.fetch(List.filled_by(40, _ => twins.define_at_random(edit rng, mix, 1)))
+  }
+
+  twins.call(edit rng, mix, 150)
+}
+
+// This is the ten-year model and its requests, in small.
 test "the heap gives the plain one's answers on a monthly plan" {
   set_time_limit(120s)
   var rng = random.new(1), twins = Twins.new(each(2000, 6000)), previous = List<Block>()
