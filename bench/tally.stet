@@ -20,7 +20,7 @@ fn Tally.drop(edit self, victims: [Placement]) {
   for victim in victims { @mix(victim) }
 }
 
-fn Tally.record(edit self, step: Step) {
+pub fn Tally.record(edit self, step: Step) {
   match step {
     :start_over(dropped) => @drop(dropped)
     :allocate(allocation) => @drop(allocation.dropped)

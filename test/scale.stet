@@ -2,9 +2,10 @@
 
 import random
 import remat { Block, BlockHeap }
-import ../bench/models
+import ../bench/models { Model }
 import ../bench/tally { Tally }
 import ../bench/ten_years { Shape }
+import ../bench/upsets
 
 data Failed { what: Text }
 
@@ -72,11 +73,28 @@ fn check_ten_years(shape: Shape, hash: u64, usual: Duration) {
   })
 }
 
+// So do these. Each kind of upset has to happen a few times.
+fn check_upsets(name: Str, model: Model, hash: u64, usual: Duration) {
+  check_time(name, usual, () => {
+    seen = upsets.run(model)
+    fewest = min(min(seen.discards, seen.originals), min(seen.failures, seen.tally.refusals))
+    if seen.tally.hash != hash or fewest < 3 { fail Failed { what: "{name}: {seen}" } }
+  })
+}
+
 fn main() {
   check_ten_years(Shape { slots: 5000 }, 10560441649084118658, 280ms)
   check_ten_years(Shape { slots: 1000 }, 18339749887967058342, 1100ms)
   check_ten_years(Shape { slots: 5000, is_skewed: true }, 3465538624130835651, 220ms)
   check_ten_years(Shape { slots: 5000, reach: 10 }, 15128592055032266013, 400ms)
+
+  check_upsets("a ledger with upsets", models.ledger(5000, 150, 100), 7375097927913700307, 450ms)
+  check_upsets(
+    "a tangle with upsets",
+    models.tangle(5000, 15_000, 500),
+    12162618517538401476,
+    350ms,
+  )
 
   ledger = models.ledger(5000, 200, 100)
   var full = check_fetch("a ledger of 20,000", ledger.heap, ledger.blocks[19_999], 20_000, 70ms)
