@@ -35,6 +35,14 @@ data Details {
   readers_from: Size = 0,
 }
 
+// What a block was added with. Its dependencies are worked out from its inputs.
+pub spec data Recipe {
+  size: Length,
+  is_original: Bool = false,
+  inputs: List<Block> = [],
+  dependencies: List<Block> = [],
+}
+
 // A block's inputs were all added before it, so there are no cycles.
 pub type Graph {
   pub readonly nodes: List<Node> = [],
@@ -51,17 +59,40 @@ pub type Graph {
   // The largest number that divides every block's size.
   pub readonly unit: Size = 0,
   total_cost: Cost = 0,
+  pub readonly recipes: ProofOnly<List<Recipe>> = proof_only([]),
 }
-  claim @details.items.size == @nodes.size
+  claim @details.items.size == @nodes.size == @recipes.size
 
-  claim every i, node in @nodes {
-    from = @details.items[i].links_from
-    if node.dependency_count <= inline_count {
-      every k in 0..node.dependency_count { Int(node.first[k]) < i }
-    } else {
-      from + node.dependency_count <= @links.size
-        and every k in from..from + node.dependency_count { Int(@links[k]) < i }
+  // The dependencies are earlier blocks, and leave out only the inputs that are originals.
+  claim every i, recipe in @recipes {
+    every block in recipe.dependencies { Int(block) < i and not @recipes[Int(block)].is_original }
+  }
+
+  claim every i, recipe in @recipes {
+    every block in recipe.inputs {
+      Int(block) < i and (@recipes[Int(block)].is_original or recipe.dependencies.has(block))
     }
+  }
+
+  // The real fields agree with the recipes.
+  claim every i, recipe in @recipes {
+    @details.items[i].size == recipe.size
+      and (@details.items[i].peak == 0) == recipe.is_original
+      and @nodes[i].dependency_count == recipe.dependencies.size
+  }
+
+  claim every i, recipe in @recipes {
+    from = @details.items[i].links_from
+    to = @details.items.get(i + 1)?.links_from else @links.size
+    count = recipe.dependencies.size
+    from <= to <= @links.size
+      and if count <= inline_count {
+        @nodes[i].first[..count] == recipe.dependencies and @links[from..to] == recipe.inputs
+      } else {
+        from + count <= to
+          and @links[from..from + count] == recipe.dependencies
+          and @links[from + count..to] == recipe.inputs
+      }
   }
 
 // The costs of all the blocks have to add up to an Int, so that any part of them does too.
@@ -75,6 +106,14 @@ CostOverflow is Shown {
 
 pub fn Graph.new() -> Graph { Graph {} }
 
+pub spec fn Graph.is_original(self, block: Block) -> Bool {
+  Int(block) < @recipes.size and @recipes[Int(block)].is_original
+}
+
+pub spec fn Graph.is_calculated(self, block: Block) -> Bool {
+  Int(block) < @recipes.size and not @recipes[Int(block)].is_original
+}
+
 pub inline fn Graph.size_of(self, block: Block) -> Length { @details[block].size }
 
 fn Graph.peak_of(self, block: Block) -> i128 {
@@ -83,6 +122,7 @@ fn Graph.peak_of(self, block: Block) -> i128 {
 
 // The inputs that can be dropped, each once, in the order that it's best to calculate them.
 pub inline fn Graph.dependencies(self, block: Block) -> [Block] {
+  claim result == @recipes[Int(block)].dependencies
   claim result.size == @nodes[block].dependency_count
   claim every input in result { input < block }
 
@@ -94,6 +134,8 @@ pub inline fn Graph.dependencies(self, block: Block) -> [Block] {
 
 // The inputs as the caller gave them.
 pub inline fn Graph.inputs(self, block: Block) -> [Block] {
+  claim result == @recipes[Int(block)].inputs
+
   count = @nodes[block].dependency_count
   from = @details[block].links_from + if count <= inline_count { 0 } else { count }
   @links[from..@details.items.get(Int(block) + 1)?.links_from else @links.size]
@@ -106,15 +148,25 @@ pub inline fn Graph.readers(self, block: Block) -> [Block] {
 }
 
 pub fn Graph.add_original(edit self, size: Length) -> Block {
+  claim Int(result) == old @nodes.size
+  claim @recipes == old @recipes + [Recipe { size, is_original: true }]
+
   block = Block(@nodes.size)
   @unit = size.gcd(@unit)
   @nodes.push(Node { cost: 0, first: [block; inline_count], dependency_count: 0 })
   @details.push(Details { size, peak: 0, links_from: @links.size })
+  @recipes = proof_only(@recipes + [Recipe { size, is_original: true }])
   block
 }
 
 pub fn Graph.add_calculated(edit self, size: Length, cost: Cost, inputs: [Block]) -> Block {
   require inputs.all(input => Int(input) < @nodes.size)
+  claim if fails { @recipes == old @recipes }
+  claim if succeeds {
+    Int(result) == old @nodes.size
+      and @recipes
+        == old @recipes + [Recipe { size, inputs, dependencies: (old self).droppable(inputs) }]
+  }
 
   block = Block(@nodes.size)
   dependencies = @droppable(inputs)
@@ -122,6 +174,8 @@ pub fn Graph.add_calculated(edit self, size: Length, cost: Cost, inputs: [Block]
 
   var peak: i128 = 0, held: i128 = 0
   for input in dependencies {
+    invariant held >= 0
+
     peak = max(peak, held + @peak_of(input))
     held += @size_of(input)
     @add_reader(input, block)
@@ -137,6 +191,7 @@ pub fn Graph.add_calculated(edit self, size: Length, cost: Cost, inputs: [Block]
   @details.push(Details { size, peak: Int.of(peak) else huge, links_from: @links.size })
   if dependencies.size > inline_count { @links.extend(dependencies) }
   @links.extend(inputs)
+  @recipes = proof_only(@recipes + [Recipe { size, inputs, dependencies }])
   block
 }
 
@@ -160,6 +215,11 @@ fn Graph.add_reader(edit self, input: Block, reader: Block) {
 // Returns the blocks that aren't originals, each once. Those that need the most scratch space come
 // first, while the least is held, as in Sethi and Ullman's allocation of registers.
 pub fn Graph.droppable(self, blocks: [Block]) -> List<Block> {
+  claim every block in result { @is_calculated(block) and blocks.has(block) }
+  claim every block in blocks {
+    if @is_calculated(block) { result.has(block) }
+  }
+
   var found = blocks.filter(block => @details[block].peak != 0)
   found.sort_by(block => (@size_of(block) - @peak_of(block), block))
   found.dedup()

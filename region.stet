@@ -107,7 +107,14 @@ pub inline fn Region.insert(edit self, place: Placement, above: Block?) {
 // Gives the end of the room to a missing block, for good. That part has to be free.
 pub fn Region.add_original(edit self, block: Block, size: Length) -> Placement {
   require @position(block) is none, @top_floor + size <= @room
-  claim @keeps_originals_of(old self)
+  claim @capacity == old @capacity
+  claim every other: Block {
+    if other != block {
+      @is_original(other) == (old self).is_original(other)
+        and if @is_original(other) { @locate(other) == (old self).locate(other) }
+    }
+  }
+
   claim @is_original(block)
     and @locate(block) == result
     and result.block == block
@@ -126,8 +133,7 @@ pub spec fn Region.is_original(self, block: Block) -> Bool {
 
 pub spec fn Region.keeps_originals_of(self, earlier: Region) -> Bool {
   @capacity == earlier.capacity and every block: Block {
-    if earlier.is_original(block) {
-      @is_original(block) and @locate(block) == earlier.locate(block)
-    }
+    @is_original(block) == earlier.is_original(block)
+      and if earlier.is_original(block) { @locate(block) == earlier.locate(block) }
   }
 }

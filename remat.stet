@@ -52,6 +52,11 @@ pub type BlockHeap {
   claim @region.capacity == @capacity
   claim @region.block_count() == @graph.nodes.size
 
+  claim every block: Block { @region.is_original(block) == @graph.is_original(block) }
+
+  // A block keeps the size and the inputs that it was added with.
+  claim every pub method { @graph.recipes.starts_with(old @graph.recipes) }
+
   // An original is never dropped or moved.
   claim every pub method {
     every block: Block {
@@ -89,6 +94,12 @@ pub fn BlockHeap.add_original(edit self, size: Length) -> Allocation fails Regio
 // Records a block that's calculated from earlier ones. It takes no memory until it's fetched.
 pub fn BlockHeap.define(edit self, size: Length, cost: Cost, inputs: [Block]) -> Block
     fails CostOverflow {
+  claim if succeeds {
+    Int(result) == old @graph.recipes.size
+      and @graph.recipes[Int(result)].size == size
+      and @graph.recipes[Int(result)].inputs == inputs
+  }
+
   for input in inputs { @check_is_known(input) }
   block = @graph.add_calculated(size, cost, inputs)
   @region.add_block()

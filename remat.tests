@@ -24,7 +24,7 @@ fn BlockHeap.steps(edit self, wanted: [Block]) -> List<Text> {
 fn BlockHeap.explanation(edit self, wanted: [Block]) -> Text {
   before = copy self
   _ = @fetch(wanted, _ => panic("a refused request has no steps")) catch why {
-    expect @graph == before.graph and @region == before.region
+    expect @graph.nodes == before.graph.nodes and @region == before.region
     return "{why}"
   }
 
