@@ -8,6 +8,10 @@ pub data Placement { block: Block, offset: Size, size: Length }
 
 pub fn Placement.end(self) -> Int { @offset + @size }
 
+pub spec fn are_apart(a: Placement, b: Placement) -> Bool {
+  a.offset + a.size <= b.offset or b.offset + b.size <= a.offset
+}
+
 // A block owns the hole below it, which starts at `floor` and may be empty.
 data Plot { place: Placement, floor: Size }
 
@@ -46,6 +50,7 @@ pub spec fn Region.block_count(self) -> Int { @positions.items.size }
 // Makes the next block known. It isn't in memory yet.
 pub fn Region.add_block(edit self) {
   claim @keeps_originals_of(old self)
+  claim every block: Block { @place_of(block) == (old self).place_of(block) }
 
   @positions.push(0)
 }
@@ -56,6 +61,23 @@ inline fn Region.position(self, block: Block) -> Size? {
 }
 
 pub inline fn Region.locate(self, block: Block) -> Placement? { @plots[try @position(block)].place }
+
+// Returns where a block is, if it's known to be in memory.
+pub inline fn Region.find(self, block: Block) -> Placement {
+  @locate(block) else panic("a plan keeps what's about to be read")
+}
+
+// It's like `locate`, but takes any number for a block.
+pub spec fn Region.place_of(self, block: Block) -> Placement? {
+  if Int(block) < @positions.items.size { @locate(block) } else { none }
+}
+
+// Whether the other blocks are all where they were.
+spec fn Region.keeps_all_but(self, block: Block, earlier: Region) -> Bool {
+  @capacity == earlier.capacity and @block_count() == earlier.block_count() and every other: Block {
+    if other != block { @place_of(other) == earlier.place_of(other) }
+  }
+}
 
 // Returns the calculated blocks that are in memory, in order of offset.
 pub fn Region.residents(self) -> List<Placement> {
@@ -74,6 +96,8 @@ inline fn Region.resident(self, block: Block) -> Size {
 // Frees a calculated block, and returns where it was. `above` is the next one up, if there is one.
 pub inline fn Region.remove(edit self, block: Block, above: Block?) -> Placement {
   claim @keeps_originals_of(old self)
+  claim (old self).place_of(block) == result and result.offset < @room == old @room
+  claim @place_of(block) is none and @keeps_all_but(block, old self)
 
   at = @resident(block)
   plot = @plots[at]
@@ -88,6 +112,12 @@ pub inline fn Region.remove(edit self, block: Block, above: Block?) -> Placement
 
 // Whether a block is missing, and its place is in the hole below `above`, or else in the top one.
 pub inline fn Region.can_insert(self, place: Placement, above: Block?) -> Bool {
+  claim if result {
+    place.end() <= @room and every block: Block {
+      if @place_of(block) is some(other) { block != place.block and are_apart(other, place) }
+    }
+  }
+
   if @position(place.block) is not none { return false }
   next = above else return @top_floor <= place.offset and place.end() <= @room
   plot = @plots[@resident(next)]
@@ -97,6 +127,7 @@ pub inline fn Region.can_insert(self, place: Placement, above: Block?) -> Bool {
 pub inline fn Region.insert(edit self, place: Placement, above: Block?) {
   require @can_insert(place, above)
   claim @keeps_originals_of(old self)
+  claim @place_of(place.block) == place and @keeps_all_but(place.block, old self)
 
   edit floor = if above is some(next) { @plots[@resident(next)].floor } else { @top_floor }
   plot = Plot { place, floor: replace(edit floor, place.end()) }
@@ -107,7 +138,7 @@ pub inline fn Region.insert(edit self, place: Placement, above: Block?) {
 // Gives the end of the room to a missing block, for good. That part has to be free.
 pub fn Region.add_original(edit self, block: Block, size: Length) -> Placement {
   require @position(block) is none, @top_floor + size <= @room
-  claim @capacity == old @capacity
+  claim @keeps_all_but(block, old self)
   claim every other: Block {
     if other != block {
       @is_original(other) == (old self).is_original(other)

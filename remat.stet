@@ -5,10 +5,11 @@
 
 pub module
 
+import ./books { Books }
 import ./graph as graphs { Graph }
 import ./planner { Drop, Plan, Planner }
 import ./refusal
-import ./region as regions { Region }
+import ./region as regions { Region, are_apart }
 
 // Names a block in the heap that it came from. `Int(block)` is its number, which counts from 0 in
 // the order that blocks were added.
@@ -48,11 +49,15 @@ pub type BlockHeap {
   planner: Planner,
   pub readonly capacity: Size,
   max_repeats: Size,
+  // These are changed only by what the caller is told.
+  books: ProofOnly<Books> = proof_only(Books {}),
 }
-  claim @region.capacity == @capacity
-  claim @region.block_count() == @graph.nodes.size
+  // The caller is told of every drop, and of nothing that doesn't happen.
+  claim agree(@books, @region)
 
-  claim every block: Block { @region.is_original(block) == @graph.is_original(block) }
+  claim @region.capacity == @capacity
+
+  claim is_region_of(@graph, @region)
 
   // A block keeps the size and the inputs that it was added with.
   claim every pub method { @graph.recipes.starts_with(old @graph.recipes) }
@@ -65,6 +70,17 @@ pub type BlockHeap {
       }
     }
   }
+
+spec fn agree(books: Books, region: Region) -> Bool {
+  every block: Block { books.filled.get(block) == region.place_of(block) }
+}
+
+spec fn is_region_of(graph: Graph, region: Region) -> Bool {
+  region.block_count() == graph.nodes.size and every block: Block {
+    region.is_original(block) == graph.is_original(block)
+      and if region.place_of(block) is some(place) { place.size == graph.size_of(block) }
+  }
+}
 
 // Makes a heap for the offsets 0..capacity. In a tight region, a request may have to drop blocks
 // that it will read, and calculate them again. That can grow exponentially, so a request is refused
@@ -83,12 +99,21 @@ pub fn BlockHeap.add_original(edit self, size: Length) -> Allocation fails Regio
     result.placement.size == size and @is_original(result.placement.block)
   }
 
+  claim if succeeds {
+    (old @books).can_allocate(@graph, @capacity, result)
+      and @books == (old @books).without(result.dropped).with(result.placement)
+  }
+
+  claim if fails { identical(self, old self) }
+
   if size > @region.room { fail RegionFull { size, room: @region.room } }
   var dropped = List<Placement>()
   remove_all(edit @region, @planner.shrink(@graph, @region, size), edit dropped)
   block = @graph.add_original(size)
   @region.add_block()
-  Allocation { placement: @region.add_original(block, size), dropped }
+  placement = @region.add_original(block, size)
+  @books = proof_only(@books.without(dropped).with(placement))
+  Allocation { placement, dropped }
 }
 
 // Records a block that's calculated from earlier ones. It takes no memory until it's fetched.
@@ -128,16 +153,19 @@ spec fn BlockHeap.is_original(self, block: Block) -> Bool { @region.is_original(
 // changes. If `perform` fails, the steps before that one stay done, and its block stays missing.
 pub fn BlockHeap.fetch<E>(edit self, wanted: [Block], perform: fn(Step) fails E) -> List<Placement>
     fails Refusal | E {
+  claim if succeeds { @books.has_all(wanted, result) }
   claim if fails Refusal(_) { identical(self, old self) }
 
   for block in wanted { @check_is_known(block) }
   if wanted.any(block => @locate(block) is none) {
     plan = @planner.plan(@graph, @region, wanted, @max_repeats)
-    carry_out(@graph, edit @region, plan, perform)
+    carry_out(@graph, edit @region, edit @books, plan, perform)
     @planner.note_done()
   }
 
-  wanted.map(block => find(@region, block))
+  var places = List<Placement>()
+  for block in wanted { places.push(@region.find(block)) }
+  places
 }
 
 // Returns the steps that `fetch` would give now, and changes nothing.
@@ -145,58 +173,106 @@ pub fn BlockHeap.preview(self, wanted: [Block]) -> List<Step> fails Refusal {
   claim terminates
 
   for block in wanted { @check_is_known(block) }
-  var region = copy @region, steps = List<Step>()
+  var region = copy @region, books = @books, steps = List<Step>()
   plan = @planner.preview(@graph, @region, wanted, @max_repeats)
-  carry_out(@graph, edit region, plan, step => steps.push(step))
+  carry_out(@graph, edit region, edit books, plan, step => steps.push(step))
   steps
 }
 
 // Frees a calculated block now, and says whether it did. It can still be fetched again. An original
 // is never freed.
 pub fn BlockHeap.discard(edit self, block: Block) -> Bool {
+  claim result == ((old @books).filled.has(block) and not @is_original(block))
+  claim @books.filled == if result { (old @books).filled.without(block) } else { old @books.filled }
+
   place = @locate(block) else return false
   if place.offset >= @region.room { return false }
   _ = @region.remove(block, @planner.discard(@graph, @region, block).above)
+  @books = proof_only(@books.without([place]))
   true
 }
 
 // This doesn't trust the plan. It looks up each step's inputs after that step's victims have gone,
 // so a mistake in the planner would panic before the caller could touch the wrong memory.
-fn carry_out<E>(graph: Graph, edit region: Region, plan: Plan, perform: fn(Step) fails E) fails E {
+fn carry_out<E>(
+  graph: Graph,
+  edit region: Region,
+  edit books: ProofOnly<Books>,
+  plan: Plan,
+  perform: fn(Step) fails E,
+) fails E {
+  proved require is_region_of(graph, region) and agree(books, region)
+  claim is_region_of(graph, region) and agree(books, region)
   claim region.keeps_originals_of(old region)
-  claim region.block_count() == (old region).block_count()
 
   // The steps are only lent to the caller, so their lists are used again.
   var dropped = List<Placement>(), inputs = List<Placement>(), drops_done = plan.cleared_count
   remove_all(edit region, plan.drops[..drops_done], edit dropped)
-  if not dropped.is_empty() { perform(:start_over(dropped.take())) }
+  if not dropped.is_empty() {
+    give(graph, region, edit books, :start_over(dropped.take()), perform)
+  }
 
   for move in plan.moves {
-    dropped.clear()
+    invariant is_region_of(graph, region) and agree(books, region)
+
     remove_all(edit region, plan.drops[drops_done..move.drops_end], edit dropped)
     drops_done = move.drops_end
     output = Placement { block: move.block, offset: move.offset, size: graph.size_of(move.block) }
 
     if not region.can_insert(output, move.above) { panic("a block is allocated only in a hole") }
     inputs.clear()
-    for input in graph.inputs(move.block) { inputs.push(find(region, input)) }
+    for input in graph.inputs(move.block) { inputs.push(region.find(input)) }
+    spec after_drops = books.without(dropped)
+    prove agree(after_drops, region)
+    prove after_drops.has_all(graph.inputs(move.block), inputs)
+    prove every input in inputs { are_apart(input, output) }
+    prove books.can_drop(graph, dropped)
+    prove books.can_allocate(graph, region.capacity, Allocation { placement: output, dropped })
 
     var allocate = Step.allocate(Allocation { placement: output, dropped: dropped.take() })
     var calculate = Step.calculate(Calculation { output, inputs: inputs.take() })
-    perform(allocate)
-    perform(calculate)
+    give(graph, region, edit books, allocate, perform)
+    give(graph, region, edit books, calculate, perform)
     if edit allocate is :allocate(allocation) { dropped = allocation.dropped.take() }
     if edit calculate is :calculate(work) { inputs = work.inputs.take() }
     region.insert(output, move.above)
   }
 }
 
-inline fn remove_all(edit region: Region, drops: [Drop], edit dropped: List<Placement>) {
-  claim region.keeps_originals_of(old region)
+// Every step goes to the caller through this.
+inline fn give<E>(
+  graph: Graph,
+  region: Region,
+  edit books: ProofOnly<Books>,
+  step: Step,
+  perform: fn(Step) fails E,
+) fails E {
+  proved require books.allows(graph, region.capacity, step)
 
-  for drop in drops { dropped.push(region.remove(drop.block, drop.above)) }
+  books = proof_only(books.on_hearing(step))
+  perform(step)
+  books = proof_only(if step is :calculate(work) { books.with(work.output) } else { books })
 }
 
-inline fn find(region: Region, block: Block) -> Placement {
-  region.locate(block) else panic("a plan keeps what's about to be read")
+inline fn remove_all(edit region: Region, drops: [Drop], edit dropped: List<Placement>) {
+  claim region.keeps_originals_of(old region)
+  claim region.room == (old region).room and region.block_count() == (old region).block_count()
+  claim dropped.size == drops.size and every i, victim in dropped {
+    victim.block == drops[i].block
+      and (old region).place_of(victim.block) == victim
+      and victim.offset < region.room
+      and every j in 0..i { dropped[j].block != victim.block }
+  }
+
+  claim every block: Block {
+    region.place_of(block)
+      == if dropped.any(victim => victim.block == block) {
+        none
+      } else {
+        (old region).place_of(block)
+      }
+  }
+
+  dropped.clear()
+  for drop in drops { dropped.push(region.remove(drop.block, drop.above)) }
 }

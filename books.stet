@@ -1,0 +1,75 @@
+// What a caller knows about its memory if it believes all that it's told, and which steps are safe
+// for it to perform. This file is only here for the proofs, and knows nothing about planning.
+
+import ./graph { Block, Graph }
+import ./region { Placement, are_apart }
+import ./remat { Allocation, Calculation, Step }
+
+pub spec data Books {
+  // The blocks that have been filled in, and haven't been reported as dropped since.
+  filled: SpecMap<Block, Placement> = SpecMap<Block, Placement>(),
+  // The place that the last step allocated, which is waiting to be filled.
+  allocated: Placement? = none,
+}
+
+pub spec fn Books.without(self, dropped: [Placement]) -> Books {
+  Books { filled: @filled.filter((block, _) => not dropped.any(victim => victim.block == block)) }
+}
+
+pub spec fn Books.with(self, place: Placement) -> Books {
+  Books { filled: @filled.with_entry(place.block, place) }
+}
+
+// A step's drops count as soon as it's given, even if the caller then fails.
+pub spec fn Books.on_hearing(self, step: Step) -> Books {
+  match step {
+    :start_over(dropped) => @without(dropped)
+    :allocate(allocation) => Books {
+      ..@without(allocation.dropped),
+      allocated: allocation.placement,
+    }
+    :calculate(_) => Books { filled: @filled }
+  }
+}
+
+pub spec fn Books.allows(self, graph: Graph, capacity: Int, step: Step) -> Bool {
+  match step {
+    :start_over(dropped) => @can_drop(graph, dropped)
+    :allocate(allocation) => @can_allocate(graph, capacity, allocation)
+    :calculate(work) => @can_calculate(graph, work)
+  }
+}
+
+// Each is a calculated block, is where it's said to be, and is listed once.
+pub spec fn Books.can_drop(self, graph: Graph, dropped: [Placement]) -> Bool {
+  every i, victim in dropped {
+    @filled.get(victim.block) == victim
+      and graph.is_calculated(victim.block)
+      and every j in 0..i { dropped[j].block != victim.block }
+  }
+}
+
+// The block is missing, and once the victims have gone, its place is free and inside the region.
+pub spec fn Books.can_allocate(self, graph: Graph, capacity: Int, allocation: Allocation) -> Bool {
+  place = allocation.placement
+  @can_drop(graph, allocation.dropped)
+    and graph.recipes.get(Int(place.block))?.size == place.size
+    and place.offset + place.size <= capacity
+    and every _, other in @without(allocation.dropped).filled {
+      other.block != place.block and are_apart(other, place)
+    }
+}
+
+// The output has just been allocated, and each input that it was defined with is there to be read.
+pub spec fn Books.can_calculate(self, graph: Graph, work: Calculation) -> Bool {
+  @allocated == work.output
+    and graph.is_calculated(work.output.block)
+    and @has_all(graph.recipes[Int(work.output.block)].inputs, work.inputs)
+    and every input in work.inputs { are_apart(input, work.output) }
+}
+
+// Whether these are the places of those blocks, in order.
+pub spec fn Books.has_all(self, blocks: [Block], places: [Placement]) -> Bool {
+  places.size == blocks.size
+    and every i, place in places { place.block == blocks[i] and @filled.get(blocks[i]) == place }
+}
