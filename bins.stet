@@ -99,7 +99,7 @@ pub inline fn Bins.size_of(self, slot: Slot) -> Size? {
 
 // Returns the first bin from this one on that isn't empty.
 pub inline fn Bins.first_from(self, bin: Size) -> Size? {
-  claim if result is some(first) { first >= bin }
+  claim if result is some(first) { first >= bin and not @entries(first).is_empty() }
   claim every slot: Slot {
     if @filing(slot) is some(filing) and filing.bin >= bin {
       result is some(first) and first <= filing.bin

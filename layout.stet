@@ -1,9 +1,10 @@
 // Where the calculated blocks lie as a plan goes along: a linked list in order of offset, and its
 // holes in bins by size.
 
-import ./bins { Bins, Entry, grade }
+import ./bins { Bins, Entry, grade, grades_keep_order }
 import ./graph { Block, Cost, Length }
 import ./region { Placement }
+import ./vacancies { Vacancies }
 
 // A block has a slot for as long as it's in memory.
 pub type Slot = index of Layout.residents
@@ -17,30 +18,115 @@ pub fn Resident.place(self) -> Placement {
 // The list is a ring, which this slot closes. It "ends" at 0, and "starts" where the room ends.
 pub const edge = Slot(0)
 
-// Slots are handed out in groups of this many, which is a word of any set of them.
-const group_size = 64
+// Where the calculated blocks are at one moment.
+pub type Scene = SpecMap<Block, Placement>
 
 pub type Layout {
   pub readonly residents: List<Resident>,
-  pub readonly resident_count: Size = 0,
   // A missing block's is the edge.
   slots: SideTable<Block, Slot> = SideTable.new(),
-  // For each group, a bit for each slot that's free.
-  vacancies: List<u64> = [~u64(1)],
+  vacancies: Vacancies = Vacancies.new(),
   // Each hole that isn't empty, under the slot that's above it.
-  holes: Bins = Bins.new(),
+  holes: Bins,
+  // The slots that have blocks in them.
+  pub readonly live: ProofOnly<SpecSet<Slot>> = proof_only(SpecSet<Slot>()),
+  // Where the blocks are.
+  pub readonly scene: ProofOnly<Scene> = proof_only(Scene()),
+}
+  claim @residents.size > 0 and @residents[edge].end == 0
+  claim not @live.has(edge) and @vacancies.is_taken(0)
+
+  // The blocks and their slots point at each other.
+  claim every block, slot in @slots.items {
+    slot == edge
+      or (@live.has(slot) and Int(slot) < @residents.size and Int(@residents[slot].block) == block)
+  }
+
+  claim every slot: Slot {
+    if @live.has(slot) {
+      Int(slot) < @residents.size
+        and @vacancies.is_taken(Int(slot))
+        and @slots.get(@residents[slot].block) == slot
+        and @residents[slot].offset < @residents[slot].end <= @residents[edge].offset
+    }
+  }
+
+  claim every block: Block {
+    if @slots.get(block) is some(slot) and slot != edge {
+      @scene.get(block) is some(place)
+        and place.block == block
+        and @residents.get(Int(slot)) is some(resident)
+        and place.offset == resident.offset
+        and place.offset + place.size == resident.end
+    } else {
+      not @scene.has(block)
+    }
+  }
+
+  // So do neighbors.
+  claim every slot: Slot {
+    if slot == edge or @live.has(slot) { is_linked(@residents, @live, slot) }
+  }
+
+  // Nothing lies in a block, or in the hole below it.
+  claim every slot: Slot {
+    every other: Slot {
+      if (slot == edge or @live.has(slot)) and @live.has(other) and other != slot {
+        @residents[other].end <= @residents[@residents[slot].below].end
+          or (slot != edge and @residents[slot].end <= @residents[other].offset)
+      }
+    }
+  }
+
+  // The bins have the holes, and nothing else.
+  claim every slot: Slot {
+    if slot == edge or @live.has(slot) {
+      is_filed(@holes, slot, @residents[slot].offset - @residents[@residents[slot].below].end)
+    } else {
+      @holes.filing(slot) is none
+    }
+  }
+
+spec fn is_linked(residents: [Resident], live: SpecSet<Slot>, slot: Slot) -> Bool {
+  resident = residents.get(Int(slot)) else return false
+  below = residents.get(Int(resident.below)) else return false
+  above = residents.get(Int(resident.above)) else return false
+  (resident.below == edge or live.has(resident.below))
+    and (resident.above == edge or live.has(resident.above))
+    and below.above == slot
+    and above.below == slot
+    and below.end <= resident.offset
+}
+
+spec fn is_filed(holes: Bins, slot: Slot, size: Int) -> Bool {
+  match holes.filing(slot) {
+    some(filing) => filing.size == size > 0 and filing.bin == grade(filing.size)
+    none => size == 0
+  }
+}
+
+pub spec fn Layout.is_in_ring(self, slot: Slot) -> Bool { slot == edge or @live.has(slot) }
+
+// Whether the slots that are in both layouts have the same blocks in the same places.
+pub spec fn Layout.leaves_in_place(self, earlier: Layout) -> Bool {
+  every slot: Slot {
+    if @live.has(slot) and earlier.live.has(slot) {
+      @residents[slot].block == earlier.residents[slot].block
+        and @residents[slot].offset == earlier.residents[slot].offset
+        and @residents[slot].end == earlier.residents[slot].end
+    }
+  }
 }
 
 pub fn Layout.new(room: Size) -> Layout {
-  var layout = Layout {
-    residents: [
-      Resident { offset: room, end: 0, cost: 0, block: Block(0), below: edge, above: edge },
-    ],
-  }
+  claim result.room() == room and result.hole_start(edge) == 0
+  claim result.scene == Scene() and result.live == SpecSet<Slot>()
 
-  layout.holes.cover(1)
-  layout.list_hole(edge)
-  layout
+  var holes = Bins.new()
+  holes.cover(1)
+  file_hole(edit holes, edge, room)
+  resident = Resident { offset: room, end: 0, cost: 0, block: Block(0), below: edge, above: edge }
+  Layout { residents: [resident], holes }
 }
 
 // Makes this many blocks known. The new ones aren't in memory.
@@ -62,17 +148,39 @@ pub inline fn Layout.block_in(self, slot: Slot) -> Block? {
 // The start of the hole below a slot, which may be empty.
 pub inline fn Layout.hole_start(self, slot: Slot) -> Size { @residents[@residents[slot].below].end }
 
+pub spec fn Layout.hole_size(self, slot: Slot) -> Int {
+  require @is_in_ring(slot)
+
+  @residents[slot].offset - @hole_start(slot)
+}
+
 // The end of the hole above a slot.
 pub inline fn Layout.hole_end(self, slot: Slot) -> Size {
   @residents[@residents[slot].above].offset
 }
 
+// Whether each of these has a block, and is the next one up from the one before.
+pub spec fn Layout.is_chain(self, slots: [Slot]) -> Bool {
+  every i, slot in slots {
+    @live.has(slot) and (i == 0 or @residents[slot].below == slots[i - 1])
+  }
+}
+
 // Returns the residents in order of offset.
 pub fn Layout.in_order(self) -> List<Slot> {
-  var slots = List<Slot>(), slot = edge
-  for _ in 0..@resident_count {
-    slot = @residents[slot].above
+  claim @is_chain(result)
+  claim (result.first() else edge) == @residents[edge].above
+  claim (result.last() else edge) == @residents[edge].below
+
+  var slots = List<Slot>(), slot = @residents[edge].above
+  while slot != edge {
+    invariant @is_in_ring(slot) and @is_chain(slots)
+    invariant (slots.first() else slot) == @residents[edge].above
+    invariant (slots.last() else edge) == @residents[slot].below
+    decreases @room() - @hole_start(slot)
+
     slots.push(slot)
+    slot = @residents[slot].above
   }
 
   slots
@@ -81,14 +189,29 @@ pub fn Layout.in_order(self) -> List<Slot> {
 // Where a block can go, and the lowest resident that ends after that offset, or else the edge.
 pub data Site { offset: Size, next: Slot }
 
+pub spec fn Layout.is_site(self, site: Site) -> Bool {
+  @is_in_ring(site.next)
+    and @hole_start(site.next) <= site.offset
+    and (site.next == edge or site.offset < @residents[site.next].end)
+}
+
+// Whether a block of this size can go at a site with nothing dropped.
+pub spec fn Layout.has_hole(self, site: Site, size: Int) -> Bool {
+  @is_site(site) and site.offset + size <= @residents[site.next].offset
+}
+
 pub inline fn Layout.site_below(self, slot: Slot) -> Site {
   Site { offset: @hole_start(slot), next: slot }
 }
 
 pub fn Layout.site_at(self, offset: Size) -> Site {
+  claim @is_site(result) and result.offset == offset
+
   var next = edge
-  for _ in 0..@resident_count {
-    if @hole_start(next) <= offset { break }
+  while @hole_start(next) > offset {
+    invariant @is_site(Site { offset, next }) or @is_in_ring(next) and @hole_start(next) > offset
+    decreases @hole_start(next)
+
     next = @residents[next].below
   }
 
@@ -97,11 +220,32 @@ pub fn Layout.site_at(self, offset: Size) -> Site {
 
 // Returns the start of the smallest hole that fits, and the lowest if several tie.
 pub inline fn Layout.best_hole(self, size: Length) -> Site? {
+  claim if result is some(site) { @has_hole(site, size) }
+  claim if result is none {
+    every slot: Slot { not @is_in_ring(slot) or @hole_size(slot) < size }
+  }
+
+  prove every slot: Slot {
+    if @holes.filing(slot) is some(filing) {
+      (filing.bin >= grade(size) or filing.size < size)
+        and (filing.bin <= grade(size) or filing.size >= size)
+    }
+  } by {
+    if @holes.filing(slot) is some(filing) {
+      grades_keep_order(min(size, filing.size), max(size, filing.size))
+    }
+  }
+
   bin = try @holes.first_from(grade(size))
   @best_in(bin, size) else @best_in(try @holes.first_from(bin + 1), size)
 }
 
 fn Layout.best_in(self, bin: Size, size: Length) -> Site? {
+  claim if result is some(site) { @has_hole(site, size) }
+  claim if result is none {
+    every hole in @holes.entries(bin) { hole.size < size }
+  }
+
   var best = edge, best_size = Int.max_value()
   for hole in @holes.entries(bin) {
     if hole.size < size or hole.size > best_size { continue }
@@ -131,7 +275,22 @@ pub fn Layout.gaps_between(self, is_kept: fn(Block) -> Bool) -> List<Gap> {
 
 // Puts a missing block in the hole below a slot, and returns its own.
 pub fn Layout.insert(edit self, place: Placement, cost: Cost, above: Slot) -> Slot {
-  slot = @take_slot(place.block)
+  require above == edge or @slot_of(@residents[above].block) == above
+  require not @has(place.block)
+  require @hole_start(above) <= place.offset, place.end() <= @residents[above].offset
+  claim @scene == old @scene.with_entry(place.block, place)
+  claim not old @live.has(result) and @live == old @live.with_key(result)
+  claim @residents[result].block == place.block and @hole_start(above) == place.end()
+  claim @leaves_in_place(old self) and @room() == (old self).room()
+
+  // Blocks with nearby numbers tend to have the same history, so they're given nearby slots. That
+  // keeps sets of slots short.
+  slot = Slot(@vacancies.take_near(Int(place.block), @slots.items.size))
+  if Int(slot) >= @residents.size {
+    @residents.grow_to(Int(slot) + 1, @residents[edge])
+    @holes.cover(Int(slot) + 1)
+  }
+
   below = replace(edit @residents[above].below, slot)
   @residents[below].above = slot
   @residents[slot] = Resident {
@@ -144,52 +303,48 @@ pub fn Layout.insert(edit self, place: Placement, cost: Cost, above: Slot) -> Sl
   }
 
   @slots[place.block] = slot
-  @list_hole(slot)
-  @list_hole(above)
+  @live = proof_only(@live.with_key(slot))
+  @scene = proof_only(@scene.with_entry(place.block, place))
+  file_hole(edit @holes, slot, place.offset - @residents[below].end)
+  file_hole(edit @holes, above, @residents[above].offset - place.end())
   slot
 }
 
 pub fn Layout.remove(edit self, slot: Slot) {
+  require slot != edge and @slots[@residents[slot].block] == slot
+  claim @scene == (old @scene).without((old self).residents[slot].block)
+    and @live == (old @live).without(slot)
+  claim @leaves_in_place(old self) and @room() == (old self).room()
+
   resident = @residents[slot]
   @residents[resident.below].above = resident.above
   @residents[resident.above].below = resident.below
   @slots[resident.block] = edge
-  @vacancies[Int(slot) / group_size] |= u64(1) << (Int(slot) % group_size)
-  @resident_count -= 1
+  @live = proof_only(@live.without(slot))
+  @scene = proof_only(@scene.without(resident.block))
+  @vacancies.give_back(Int(slot))
   @holes.remove(slot)
-  @list_hole(resident.above)
+  file_hole(
+    edit @holes,
+    resident.above,
+    @residents[resident.above].offset - @residents[resident.below].end,
+  )
 }
 
 // Gives up the end of the room, which has to be free.
 pub fn Layout.shrink(edit self, size: Length) {
+  require @hole_start(edge) + size <= @room()
+  claim @room() == (old self).room() - size and @scene == old @scene and @live == old @live
+  claim @leaves_in_place(old self)
+
+  hole_size = @room() - size - @hole_start(edge)
   @residents[edge].offset -= size
-  @list_hole(edge)
+  file_hole(edit @holes, edge, hole_size)
 }
 
-inline fn Layout.list_hole(edit self, slot: Slot) {
-  size = @residents[slot].offset - @hole_start(slot)
-  @holes.remove(slot)
-  if size > 0 { @holes.add(grade(size), Entry { slot, size }) }
-}
+inline fn file_hole(edit holes: Bins, slot: Slot, size: Size) {
+  claim is_filed(holes, slot, size) and holes.keeps_all_but(slot, old holes)
 
-// Blocks with nearby numbers tend to have the same history, so they're given slots in the same
-// group if there's room. That keeps sets of slots short.
-inline fn Layout.take_slot(edit self, block: Block) -> Slot {
-  @resident_count += 1
-  if @resident_count > @vacancies.size * (group_size * 7 / 8) { @vacancies.push(u64.max_value()) }
-
-  var group = Int(block) * @vacancies.size / @slots.items.size
-  for _ in 0..@vacancies.size {
-    if @vacancies[group] != 0 { break }
-    group = if group + 1 < @vacancies.size { group + 1 } else { 0 }
-  }
-
-  number = group * group_size + @vacancies[group].trailing_zeros()
-  @vacancies[group] &= @vacancies[group] - 1
-  if number >= @residents.size {
-    @residents.grow_to(number + 1, @residents[edge])
-    @holes.cover(number + 1)
-  }
-
-  Slot(number)
+  holes.remove(slot)
+  if size > 0 { holes.add(grade(size), Entry { slot, size }) }
 }

@@ -112,7 +112,7 @@ inline fn Planner.clear(
 ) -> Slot {
   var next = site.next
   @victims.clear()
-  for _ in 0..@layout.resident_count {
+  for _ in 0..@layout.residents.size {
     if @layout.residents[next].offset >= site.offset + size { break }
     @victims.push(replace(edit next, @layout.residents[next].above))
   }

@@ -84,14 +84,14 @@ fn Ranking.reopen_around(edit self, layout: Layout, slot: Slot, lowest_grade: Si
   distance = replace(edit @hems_within[slot], 0)
   center = layout.residents[slot]
   var other = center.below
-  for _ in 0..layout.resident_count {
+  for _ in 0..layout.residents.size {
     if other == edge or center.offset - layout.residents[other].offset > distance { break }
     @reopen(other, slot, lowest_grade)
     other = layout.residents[other].below
   }
 
   other = center.above
-  for _ in 0..layout.resident_count {
+  for _ in 0..layout.residents.size {
     if other == edge or layout.residents[other].end - center.end > distance { break }
     @reopen(other, slot, lowest_grade)
     other = layout.residents[other].above
