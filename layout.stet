@@ -25,6 +25,9 @@ pub type Layout {
   pub readonly residents: List<Resident>,
   // A missing block's is the edge.
   slots: SideTable<Block, Slot> = SideTable.new(),
+  // How many unfinished steps are holding each block. A held block can't be dropped, which is what
+  // stops two inputs from pushing each other out forever.
+  holds: SideTable<Block, u32> = SideTable.new(),
   vacancies: Vacancies = Vacancies.new(),
   // Each hole that isn't empty, under the slot that's above it.
   holes: Bins,
@@ -35,6 +38,10 @@ pub type Layout {
 }
   claim @residents.size > 0 and @residents[edge].end == 0
   claim not @live.has(edge) and @vacancies.is_taken(0)
+
+  // A held block is in memory.
+  claim @holds.items.size == @slots.items.size
+  claim every block, count in @holds.items { count == 0 or @slots.items[block] != edge }
 
   // The blocks and their slots point at each other.
   claim every block, slot in @slots.items {
@@ -107,9 +114,9 @@ spec fn is_filed(holes: Bins, slot: Slot, size: Int) -> Bool {
 
 pub spec fn Layout.is_in_ring(self, slot: Slot) -> Bool { slot == edge or @live.has(slot) }
 
-// Whether the slots that are in both layouts have the same blocks in the same places.
+// Whether the holds are the same, and the slots that are in both have the same blocks and places.
 pub spec fn Layout.leaves_in_place(self, earlier: Layout) -> Bool {
-  every slot: Slot {
+  @has_holds_of(earlier) and every slot: Slot {
     if @live.has(slot) and earlier.live.has(slot) {
       @residents[slot].block == earlier.residents[slot].block
         and @residents[slot].offset == earlier.residents[slot].offset
@@ -120,6 +127,7 @@ pub spec fn Layout.leaves_in_place(self, earlier: Layout) -> Bool {
 
 pub fn Layout.new(room: Size) -> Layout {
   claim result.room() == room and result.hole_start(edge) == 0
+  claim every block: Block { result.hold_count(block) == 0 }
   claim result.scene == Scene() and result.live == SpecSet<Slot>()
 
   var holes = Bins.new()
@@ -130,7 +138,13 @@ pub fn Layout.new(room: Size) -> Layout {
 }
 
 // Makes this many blocks known. The new ones aren't in memory.
-pub fn Layout.cover(edit self, block_count: Size) { @slots.items.grow_to(block_count, edge) }
+pub fn Layout.cover(edit self, block_count: Size) {
+  claim @scene == old @scene and @live == old @live and @residents == old @residents
+  claim @has_holds_of(old self)
+
+  @slots.items.grow_to(block_count, edge)
+  @holds.items.grow_to(block_count, 0)
+}
 
 // Calculated blocks lie below this offset, and the originals lie from there on.
 pub fn Layout.room(self) -> Size { @residents[edge].offset }
@@ -144,6 +158,28 @@ pub inline fn Layout.slot_of(self, block: Block) -> Slot? {
 pub inline fn Layout.block_in(self, slot: Slot) -> Block? {
   if slot == edge { none } else { @residents[slot].block }
 }
+
+pub inline fn Layout.is_held(self, block: Block) -> Bool { @holds[block] > 0 }
+
+pub spec fn Layout.hold_count(self, block: Block) -> Int { @holds.get(block) else 0 }
+
+pub spec fn Layout.has_holds_of(self, earlier: Layout) -> Bool {
+  every block: Block { @hold_count(block) == earlier.hold_count(block) }
+}
+
+pub spec fn Layout.can_drop(self, slot: Slot) -> Bool {
+  @live.has(slot) and @hold_count(@residents[slot].block) == 0
+}
+
+// Returns the block's slot.
+pub inline fn Layout.hold(edit self, block: Block) -> ignorable Slot {
+  require @has(block)
+
+  @holds[block] += 1
+  @slots[block]
+}
+
+pub inline fn Layout.let_go(edit self, block: Block) { @holds[block] -= 1 }
 
 // The start of the hole below a slot, which may be empty.
 pub inline fn Layout.hole_start(self, slot: Slot) -> Size { @residents[@residents[slot].below].end }
@@ -312,6 +348,7 @@ pub fn Layout.insert(edit self, place: Placement, cost: Cost, above: Slot) -> Sl
 
 pub fn Layout.remove(edit self, slot: Slot) {
   require slot != edge and @slots[@residents[slot].block] == slot
+  require not @is_held(@residents[slot].block)
   claim @scene == (old @scene).without((old self).residents[slot].block)
     and @live == (old @live).without(slot)
   claim @leaves_in_place(old self) and @room() == (old self).room()

@@ -40,9 +40,6 @@ pub type Planner {
   // How many reads of each block are still to come. A missing block that has any will be
   // calculated, so it's counted among the readers of its own inputs.
   readers: SideTable<Block, u32> = SideTable.new(),
-  // How many unfinished steps are holding each block. A held block can't be dropped, which is what
-  // stops two inputs from pushing each other out forever.
-  holds: SideTable<Block, u32> = SideTable.new(),
   // Whether it has begun a plan that the region hasn't carried out.
   is_ahead: Bool = false,
   // This is only scratch space.
@@ -69,7 +66,6 @@ fn Planner.cover(edit self, graph: Graph) {
   @layout.cover(graph.nodes.size)
   @chooser.cover(graph)
   @readers.items.grow_to(graph.nodes.size, 0)
-  @holds.items.grow_to(graph.nodes.size, 0)
 }
 
 fn Planner.match_up(edit self, graph: Graph, region: Region) {
@@ -241,7 +237,7 @@ fn Planner.attempt(
 
   for goal in goals {
     @restore(graph, edit attempt, goal)
-    @holds[goal] += 1
+    @hold(goal)
   }
 
   for goal in goals { @finish_read(goal) }
@@ -311,7 +307,7 @@ fn Planner.restore(edit self, graph: Graph, edit attempt: Attempt, goal: Block) 
 
     if graph.dependencies(step.block).get(step.held_count) is some(input) {
       if @layout.has(input) {
-        @holds[input] += 1
+        @hold(input)
         step.held_count += 1
       } else {
         waiting.push(step)
@@ -357,12 +353,19 @@ fn Planner.calculate(edit self, graph: Graph, edit attempt: Attempt, block: Bloc
   }
 }
 
+// A held block has a read to come, so it's kept already. But it's safe however those are counted.
+inline fn Planner.hold(edit self, block: Block) { @chooser.keep(@layout.hold(block)) }
+
 inline fn Planner.finish_read(edit self, block: Block) {
-  @holds[block] -= 1
+  @layout.let_go(block)
   @readers[block] -= 1
-  if @readers[block] == 0 and @layout.slot_of(block) is some(slot) {
+  if not @is_needed(block) and @layout.slot_of(block) is some(slot) {
     @chooser.release(@layout, slot)
   }
+}
+
+inline fn Planner.is_needed(self, block: Block) -> Bool {
+  @readers[block] > 0 or @layout.is_held(block)
 }
 
 // A block that has reads to come is sure to be calculated again if it's dropped, so it's spared if
@@ -381,11 +384,11 @@ fn Planner.find_place(
   }
 
   if harmless is not none or not strategy.may_repeat { return harmless }
-  @chooser.sweep(graph, @layout, size, block => @holds[block] > 0).site()
+  @chooser.sweep(graph, @layout, size).site()
 }
 
 fn Planner.outermost_place(self, size: Length, side: Side) -> Site? {
-  gaps = @layout.gaps_between(block => @readers[block] > 0).filter(gap => gap.size >= size)
+  gaps = @layout.gaps_between(block => @is_needed(block)).filter(gap => gap.size >= size)
   offset = match side {
     :low => gaps.first()?.offset
     :high => gaps.last().map(gap => gap.offset + gap.size - size)
@@ -395,12 +398,12 @@ fn Planner.outermost_place(self, size: Length, side: Side) -> Site? {
 }
 
 fn Planner.describe_gaps(self, graph: Graph, block: Block) -> NoGap {
-  gap_sizes = @layout.gaps_between(other => @holds[other] > 0).map(gap => gap.size)
+  gap_sizes = @layout.gaps_between(other => @layout.is_held(other)).map(gap => gap.size)
   residents = @layout.in_order().map(slot => @layout.residents[slot].place())
   NoGap {
     block,
     size: graph.size_of(block),
     largest_gap: gap_sizes.max() else panic("there's a gap at the end, even if it's empty"),
-    held: residents.filter(resident => @holds[resident.block] > 0),
+    held: residents.filter(resident => @layout.is_held(resident.block)),
   }
 }

@@ -214,18 +214,12 @@ inline fn Chooser.try_leading(
   :tried
 }
 
-// Slides a window over all of the residents, and returns the best that has no block that `is_kept`.
-// No hole may fit by itself.
-pub fn Chooser.sweep(
-  edit self,
-  graph: Graph,
-  layout: Layout,
-  size: Length,
-  is_kept: fn(Block) -> Bool,
-) -> Choice {
+// Slides a window over all of the residents, and returns the best that has no held block. No hole
+// may fit by itself.
+pub fn Chooser.sweep(edit self, graph: Graph, layout: Layout, size: Length) -> Choice {
   var best = Choice {}
   row = layout.in_order()
-  for run in row.split_where(slot => is_kept(layout.residents[slot].block)) {
+  for run in row.split_where(slot => layout.is_held(layout.residents[slot].block)) {
     @pricer.slide(graph, layout, run, size, edit best)
   }
 

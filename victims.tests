@@ -3,7 +3,7 @@ import ./layout { edge }
 import ./region { Placement }
 
 // The blocks of a test, of which some are in memory.
-type Scene { graph: Graph = Graph.new(), layout: Layout, kept: Set<Block> = Set() }
+type Scene { graph: Graph = Graph.new(), layout: Layout }
 
 fn Scene.dropped(edit self, cost: Int, inputs: [Block], size: Length = 1) -> Block {
   @layout.cover(@graph.nodes.size + 1)
@@ -22,8 +22,8 @@ fn Scene.residents(self) -> List<Placement> {
 
 fn Scene.chooser(self, bytes_per_block: Size = 400) -> Chooser {
   var chooser = Chooser.new(@graph, @layout, Histories.new(bytes_per_block))
-  for block in @kept {
-    chooser.keep(@layout.slot_of(block) else panic("only residents are kept"))
+  for slot in @layout.in_order() {
+    if @layout.is_held(@layout.residents[slot].block) { chooser.keep(slot) }
   }
 
   chooser
@@ -34,7 +34,7 @@ data Window { from: Size, to: Size, cost: Int }
 
 fn Scene.choice_by(self, edit chooser: Chooser, size: Length) -> Window? {
   choice = chooser.cheapest(@graph, @layout, size)
-  expect choice == chooser.sweep(@graph, @layout, size, block => @kept.has(block))
+  expect choice == chooser.sweep(@graph, @layout, size)
   site = try choice.site()
   from = try @layout.in_order().find(site.next)
   Window { from, to: @residents().count(r => r.offset < site.offset + size), cost: choice.price }
@@ -54,7 +54,7 @@ test "two cheap neighbors go before the cheapest block and its costly neighbor" 
 test "holes are free, and a kept block splits the region" {
   var scene = Scene { layout: Layout.new(7) }
   _ = scene.resident(1, 1, 9, [])
-  scene.kept.add(scene.resident(3, 1, 0, []))
+  scene.layout.hold(scene.resident(3, 1, 0, []))
   _ = scene.resident(4, 1, 7, [])
   expect scene.choice(3) == Window { from: 2, to: 3, cost: 7 }
   expect scene.choice(4) is none
@@ -103,7 +103,7 @@ fn Scene.plain_lowest_cost(self, size: Length) -> Int? {
   residents = @residents()
   for offset in 0..=@layout.room() - size {
     victims = residents.filter(r => r.offset < offset + size and offset < r.offset + r.size)
-    if not victims.any(victim => @kept.has(victim.block)) { costs.push(@plain_cost(victims)) }
+    if not victims.any(victim => @layout.is_held(victim.block)) { costs.push(@plain_cost(victims)) }
   }
 
   costs.min()
@@ -128,7 +128,7 @@ fn random_scene(edit rng: random.Rng, block_count: Size) -> Scene {
     size = scene.graph.size_of(block)
     if offset + size > scene.layout.room() { break }
     _ = scene.layout.insert(Placement { block, offset, size }, scene.graph.nodes[block].cost, edge)
-    if rng.chance(kept_share) { scene.kept.add(block) }
+    if rng.chance(kept_share) { scene.layout.hold(block) }
     offset += size
   }
 
@@ -156,7 +156,7 @@ test "the window is as cheap as any place that the block could go" (seed: u32) {
 
     expect victims == residents[window.from..window.to]
     expect scene.plain_cost(victims) == window.cost
-    expect not victims.any(victim => scene.kept.has(victim.block))
+    expect not victims.any(victim => scene.layout.is_held(victim.block))
     expect cleared.best_hole(size) is not none
   }
 }
