@@ -5,6 +5,7 @@ import ./layout { Slot }
 // Numbers are graded on a log scale, with eight grades to each doubling. An Int's is below 488.
 pub inline fn grade(number: Int) -> Size {
   require number >= 0
+  claim result < 488
 
   shift = max(u64(number).bit_width(), 4) - 4
   8 * shift + (number >> shift)

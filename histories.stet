@@ -61,6 +61,16 @@ pub inline fn Histories.is_exact(self, slot: Slot) -> Bool { @exact.has(slot) }
 // A resident's history costs at least this much, and just this much if it's exact.
 pub inline fn Histories.floor(self, slot: Slot) -> Int { @costs.cost(slot) }
 
+pub spec fn Histories.has_alarm(self, slot: Slot) -> Bool { @costs.has_alarm(slot) }
+
+pub spec fn Histories.has_no_alarms(self) -> Bool {
+  every slot: Slot { not @has_alarm(slot) }
+}
+
+pub spec fn Histories.has_no_more_alarms(self, earlier: Histories) -> Bool {
+  @costs.has_no_more_alarms(earlier.costs)
+}
+
 // Asks to be told if a slot's floor falls below a level, which it has to be at now.
 pub inline fn Histories.set_alarm(edit self, slot: Slot, level: Cost) {
   @costs.set_alarm(slot, level)
@@ -94,6 +104,9 @@ pub simd fn Histories.note_calculated(
   block: Block,
   edit fallen: List<Slot>,
 ) {
+  claim @has_no_more_alarms(old self)
+  claim every other in fallen { (old fallen).has(other) or (old self).has_alarm(other) }
+
   simd512.enable()
   cost = graph.nodes[block].cost
   if edit @is_flagged.get(block) is some(is_flagged) and replace(edit is_flagged, false) {
@@ -118,6 +131,8 @@ pub simd fn Histories.note_dropped(
   block: Block,
   is_searching: Bool,
 ) {
+  claim @has_no_more_alarms(old self) and not @has_alarm(slot)
+
   simd512.enable()
   @exact.remove(slot)
   @loose.remove(slot)
@@ -165,6 +180,8 @@ pub simd fn Histories.note_dropped(
 // Takes some residents that are about to be dropped out of every set, in one walk. Otherwise each
 // drop would walk the history that they share.
 pub simd fn Histories.forget(edit self, graph: Graph, layout: Layout, slots: [Slot]) {
+  claim @has_no_more_alarms(old self)
+
   @walker.begin()
   for slot in slots {
     @exact.remove(slot)
@@ -219,6 +236,8 @@ inline fn Histories.count_for(edit self, graph: Graph, block: Block, offer: u32)
 
 // Raises an inexact slot's floor to the cost of its history, or at least to beyond `cutoff`.
 pub fn Histories.measure(edit self, graph: Graph, slot: Slot, block: Block, cutoff: Int) {
+  claim @has_no_more_alarms(old self)
+
   if @floor(slot) > cutoff { return }
   is_loose = @is_full()
   if is_loose { @is_flagged.items.grow_to(graph.nodes.size, false) }
@@ -249,6 +268,8 @@ pub fn Histories.cost_together(
   largest: Slot,
   cutoff: Int,
 ) -> Int {
+  claim @has_no_more_alarms(old self)
+
   is_known = @is_exact(largest)
   var total = if is_known { @floor(largest) } else { 0 }
   @walker.begin()

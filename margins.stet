@@ -11,6 +11,14 @@ pub type Margins {
   margins: SideTable<Slot, Int> = SideTable.new(),
 }
 
+pub spec fn Margins.has_alarm(self, slot: Slot) -> Bool { (@levels.get(slot) else 0) > 0 }
+
+pub spec fn Margins.has_no_more_alarms(self, earlier: Margins) -> Bool {
+  every slot: Slot {
+    if @has_alarm(slot) { earlier.has_alarm(slot) }
+  }
+}
+
 pub fn Margins.new() -> Margins { Margins {} }
 
 pub fn Margins.slot_count(self) -> Size { @margins.items.size }
@@ -42,6 +50,9 @@ pub inline fn Margins.add(edit self, page: Page, cost: Cost) {
 // Takes as much as it can of a cost off some slots. It lists those whose alarms go off, and turns
 // the alarms off.
 pub inline fn Margins.subtract(edit self, page: Page, cost: Cost, edit fallen: List<Slot>) {
+  claim @has_no_more_alarms(old self)
+  claim every slot in fallen { (old fallen).has(slot) or (old self).has_alarm(slot) }
+
   if not charge(edit @margins.items, page, -cost) { return }
   each_word(page, (first, _) => {
     margins = @margins.items[first..first + 64]

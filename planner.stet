@@ -51,6 +51,8 @@ pub fn Planner.new(
   region: Region,
   take histories: Histories = Histories.new(),
 ) -> Planner {
+  proved require histories.has_no_alarms()
+
   var layout = Layout.new(region.room)
   layout.cover(graph.nodes.size)
   for place in region.residents() {

@@ -31,11 +31,31 @@ pub type Ranking {
   // How far from each slot there may be blocks that it hems in.
   hems_within: SideTable<Slot, Size> = SideTable.new(),
 }
+  claim every slot: Slot {
+    if @bins.filing(slot) is not none { has_grade(@grades, slot) }
+  }
 
-pub fn Ranking.new() -> Ranking { Ranking {} }
+spec fn has_grade(grades: SideTable<Slot, u16>, slot: Slot) -> Bool {
+  grades.get(slot) is some(number) and number != unranked
+}
+
+// It's like `is_ranked`, but takes any number for a slot.
+pub spec fn Ranking.has(self, slot: Slot) -> Bool { has_grade(@grades, slot) }
+
+pub spec fn Ranking.has_slots_of(self, earlier: Ranking) -> Bool {
+  every slot: Slot { @has(slot) == earlier.has(slot) }
+}
+
+pub fn Ranking.new() -> Ranking {
+  claim every slot: Slot { not result.has(slot) }
+
+  Ranking {}
+}
 
 // Makes this many slots known. A block is unranked until it's given a price.
 pub inline fn Ranking.cover(edit self, slot_count: Size) {
+  claim @has_slots_of(old self)
+
   if slot_count <= @grades.items.size { return }
   @bins.cover(slot_count)
   @grades.items.grow_to(slot_count, unranked)
@@ -48,30 +68,41 @@ pub fn Ranking.is_ranked(self, slot: Slot) -> Bool { @grades[slot] != unranked }
 
 // Grades a block. This has to be done again before its price falls below that grade.
 pub fn Ranking.rank(edit self, layout: Layout, slot: Slot, new_grade: Size) {
+  proved require new_grade < unranked
+  claim every other: Slot { @has(other) == (other == slot or (old self).has(other)) }
+
   old_grade = replace(edit @grades[slot], u16(new_grade))
   @file(slot, unlimited)
   if new_grade < old_grade and @hems_within[slot] > 0 { @reopen_around(layout, slot, new_grade) }
 }
 
 pub inline fn Ranking.unrank(edit self, slot: Slot) {
+  claim every other: Slot { @has(other) == (other != slot and (old self).has(other)) }
+
   @grades[slot] = unranked
   @bins.remove(slot)
 }
 
 // This has to be called just before a block leaves the layout.
 pub inline fn Ranking.note_leaving(edit self, layout: Layout, slot: Slot) {
+  claim every other: Slot { @has(other) == (other != slot and (old self).has(other)) }
+
   @unrank(slot)
   if @hems_within[slot] > 0 { @reopen_around(layout, slot, 0) }
 }
 
 // Records that a block leads no window that goes as far as `below` or `above`.
 pub inline fn Ranking.hem_in(edit self, slot: Slot, room: Size, below: Slot, above: Slot) {
+  claim @has_slots_of(old self)
+
   @file(slot, room)
   @hems_within[below] = max(@hems_within[below], room)
   @hems_within[above] = max(@hems_within[above], room)
 }
 
 inline fn Ranking.file(edit self, slot: Slot, room: Size) {
+  claim @grades == old @grades
+
   bin = 2 * Int(@grades[slot]) + Int(room == unlimited)
   @bins.remove(slot)
   @bins.add(bin, Entry { slot, size: room })
@@ -81,6 +112,8 @@ inline fn Ranking.file(edit self, slot: Slot, room: Size) {
 
 // Reopens the blocks of at least a grade that a slot may hem in.
 fn Ranking.reopen_around(edit self, layout: Layout, slot: Slot, lowest_grade: Size) {
+  claim @grades == old @grades
+
   distance = replace(edit @hems_within[slot], 0)
   center = layout.residents[slot]
   var other = center.below
@@ -131,6 +164,8 @@ pub inline fn Ranking.next_bin(self, from: Size, size: Length, price: Int) -> Si
 // Copies the blocks in a bin that might make room to the start of `drawn`, and counts them. Each
 // has to be put back, by `rank`, `hem_in` or `leave`.
 pub inline fn Ranking.draw(edit self, bin: Size, size: Length, edit drawn: List<Entry>) -> Size {
+  claim result <= drawn.size and every at in 0..result { @has(drawn[at].slot) }
+
   entries = @bins.entries(bin)
   if entries.size > drawn.size { drawn.grow_to(2 * entries.size, entries[0]) }
   var most_left = 0, count = 0

@@ -23,9 +23,15 @@ pub type Chooser {
   fallen: List<Slot> = [],
   run: [Slot; 2 * longest_run + 1] = [edge; 2 * longest_run + 1],
 }
+  // So an alarm never brings back a block that's kept.
+  claim every slot: Slot {
+    if @pricer.histories.has_alarm(slot) { @ranking.has(slot) }
+  }
 
 // Makes a chooser for the blocks that are in a layout now. None is kept.
 pub fn Chooser.new(graph: Graph, layout: Layout, take histories: Histories) -> Chooser {
+  proved require histories.has_no_alarms()
+
   var chooser = Chooser { pricer: Pricer.new(histories) }
   chooser.cover(graph)
   chooser.ranking.cover(layout.residents.size)
@@ -59,6 +65,8 @@ inline fn Chooser.grade_for(self, slot: Slot, cost: Cost) -> Size {
 }
 
 inline fn Chooser.rank(edit self, layout: Layout, slot: Slot, cost: Cost, new_grade: Size) {
+  proved require new_grade < 488
+
   @ranking.rank(layout, slot, new_grade)
   @pricer.histories.set_alarm(slot, max(lowest_of(new_grade) - cost, 0))
 }
