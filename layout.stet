@@ -222,6 +222,28 @@ pub fn Layout.in_order(self) -> List<Slot> {
   slots
 }
 
+// Returns the chains of residents that lie between the kept ones, in order.
+pub fn Layout.chains_between(self, is_kept: fn(Slot) -> Bool) -> List<List<Slot>> {
+  claim every chain in result {
+    @is_chain(chain) and every slot in chain { not is_kept(slot) }
+  }
+
+  var chains = List<List<Slot>>(), chain = List<Slot>()
+  row = @in_order()
+  for at, slot in row {
+    invariant chain.size <= at and chain == row[at - chain.size..at]
+    invariant every member in chain { not is_kept(member) }
+    invariant every done in chains {
+      @is_chain(done) and every member in done { not is_kept(member) }
+    }
+
+    if is_kept(slot) { chains.push(chain.take()) } else { chain.push(slot) }
+  }
+
+  chains.push(chain)
+  chains
+}
+
 // Where a block can go, and the lowest resident that ends after that offset, or else the edge.
 pub data Site { offset: Size, next: Slot }
 
@@ -234,6 +256,33 @@ pub spec fn Layout.is_site(self, site: Site) -> Bool {
 // Whether a block of this size can go at a site with nothing dropped.
 pub spec fn Layout.has_hole(self, site: Site, size: Int) -> Bool {
   @is_site(site) and site.offset + size <= @residents[site.next].offset
+}
+
+// Whether some offsets are all in the room, and no held block has any of them.
+pub spec fn Layout.is_open(self, from: Int, to: Int) -> Bool {
+  to <= @room() and every slot: Slot {
+    if @live.has(slot) and not @can_drop(slot) {
+      @residents[slot].end <= from or to <= @residents[slot].offset
+    }
+  }
+}
+
+// Whether a block of this size can go at a site, once the blocks that overlap it have gone.
+pub spec fn Layout.can_clear(self, site: Site, size: Int) -> Bool {
+  @is_site(site) and @is_open(site.offset, site.offset + size)
+}
+
+// A run is a chain of blocks that can all be dropped.
+pub spec fn Layout.is_run(self, slots: [Slot]) -> Bool {
+  @is_chain(slots) and every slot in slots { @can_drop(slot) }
+}
+
+pub proof fn run_is_open(layout: Layout, run: [Slot], first: Int, last: Int) {
+  require layout.is_run(run), 0 <= first <= last < run.size
+  decreases last
+  claim layout.is_open(layout.hole_start(run[first]), layout.hole_end(run[last]))
+
+  if first < last { run_is_open(layout, run, first, last - 1) }
 }
 
 pub inline fn Layout.site_below(self, slot: Slot) -> Site {

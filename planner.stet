@@ -45,6 +45,7 @@ pub type Planner {
   // This is only scratch space.
   victims: List<Slot> = [],
 }
+  claim @chooser.suits(@layout) and @chooser.is_idle()
 
 pub fn Planner.new(
   graph: Graph,

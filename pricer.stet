@@ -2,7 +2,7 @@
 
 import ./graph { Graph, Length }
 import ./histories { Histories }
-import ./layout { Layout, Site, Slot, edge }
+import ./layout { Layout, Site, Slot, edge, run_is_open }
 import ./sliding { SlidingHistory }
 
 // The best window so far in a search. Its first slot is the edge if there's none yet.
@@ -13,6 +13,17 @@ pub inline fn Choice.limit(self, offset: Size) -> Int { @price - Int(offset >= @
 
 pub fn Choice.site(self) -> Site? {
   if @first == edge { none } else { Site { offset: Size(@offset), next: @first } }
+}
+
+// Whether a window starts at the hole below its first block, and takes in no held block.
+spec fn is_safe_window(layout: Layout, size: Int, first: Slot, offset: Int) -> Bool {
+  layout.live.has(first)
+    and offset == layout.hole_start(first)
+    and layout.is_open(offset, offset + size)
+}
+
+pub spec fn Choice.is_safe(self, layout: Layout, size: Int) -> Bool {
+  @first == edge or is_safe_window(layout, size, @first, @offset)
 }
 
 // A window of more blocks than this is priced by sliding, and a shorter one by itself.
@@ -33,6 +44,20 @@ pub type Pricer {
   members: List<Slot> = [],
 }
 
+pub spec fn Pricer.is_idle(self) -> Bool { @candidates.items().is_empty() }
+
+// Whether the windows that are waiting are all safe.
+pub spec fn Pricer.is_safe(self, layout: Layout, size: Int) -> Bool {
+  are_safe(@candidates.items(), @members, layout, size)
+}
+
+spec fn are_safe(candidates: [Candidate], members: [Slot], layout: Layout, size: Int) -> Bool {
+  every candidate in candidates {
+    members.get(candidate.from) is some(first)
+      and is_safe_window(layout, size, first, candidate.offset)
+  }
+}
+
 pub fn Pricer.new(take histories: Histories) -> Pricer { Pricer { histories } }
 
 // Proposes each window in a short run that has the block at `leader`.
@@ -44,12 +69,21 @@ pub inline fn Pricer.propose_around(
   size: Length,
   edit best: Choice,
 ) {
+  proved require layout.is_run(run) and @is_safe(layout, size) and best.is_safe(layout, size)
+  claim @is_safe(layout, size) and best.is_safe(layout, size)
+  claim @histories.has_no_more_alarms(old @histories)
+
   floor = @histories.floor(run[leader])
   var from = 0, own_cost = 0, start = layout.hole_start(run[0])
   for last, slot in run {
+    invariant @is_safe(layout, size) and best.is_safe(layout, size)
+    invariant 0 <= from <= last and from < run.size and start == layout.hole_start(run[from])
+
     own_cost += layout.residents[slot].cost
     end = layout.hole_end(slot)
     while from < last and end - layout.residents[run[from]].end >= size {
+      invariant 0 <= from <= last and start == layout.hole_start(run[from])
+
       own_cost -= layout.residents[run[from]].cost
       start = layout.residents[run[from]].end
       from += 1
@@ -57,6 +91,8 @@ pub inline fn Pricer.propose_around(
 
     is_window = layout.residents[slot].offset - start < size <= end - start
     if is_window and from <= leader <= last and own_cost + floor <= best.price {
+      proof run_is_open(layout, run, from, last)
+      prove is_safe_window(layout, size, run[from], start)
       @propose(run[from..last + 1], own_cost, start, edit best)
     }
   }
@@ -106,14 +142,38 @@ pub inline fn Pricer.settle(
   price: Int,
   edit best: Choice,
 ) {
+  claim every size: Int {
+    if (old self).is_safe(layout, size) and (old best).is_safe(layout, size) {
+      @is_safe(layout, size) and best.is_safe(layout, size)
+    }
+  }
+
+  claim if price == Int.max_value() { @is_idle() }
+  claim @histories.has_no_more_alarms(old @histories)
+
   if @candidates.peek() is some(next) and next.floor <= price {
     @price_candidates(graph, layout, price, edit best)
   }
 }
 
 fn Pricer.price_candidates(edit self, graph: Graph, layout: Layout, price: Int, edit best: Choice) {
+  claim every size: Int {
+    if (old self).is_safe(layout, size) and (old best).is_safe(layout, size) {
+      @is_safe(layout, size) and best.is_safe(layout, size)
+    }
+  }
+
+  claim if price == Int.max_value() { @is_idle() }
+  claim @histories.has_no_more_alarms(old @histories)
+
   var members = @members.take()
   while @candidates.peek() is some(top) and top.floor <= min(price, best.price) {
+    invariant every size: Int {
+      if (old self).is_safe(layout, size) and (old best).is_safe(layout, size) {
+        are_safe(@candidates.items(), members, layout, size) and best.is_safe(layout, size)
+      }
+    }
+
     next = @candidates.pop(is_more_promising) else break
     limit = best.limit(next.offset)
     if next.floor > limit { continue }
@@ -138,8 +198,14 @@ pub fn Pricer.slide(
   size: Length,
   edit best: Choice,
 ) {
+  proved require layout.is_run(row) and best.is_safe(layout, size)
+  claim best.is_safe(layout, size) and @is_idle() == (old self).is_idle()
+  claim @histories.has_no_more_alarms(old @histories)
+
   var from = 0, own_cost = 0
   for last, slot in row {
+    invariant 0 <= from <= last and best.is_safe(layout, size)
+
     resident = layout.residents[slot]
     if resident.cost + @histories.floor(slot) > best.price {
       (from, own_cost) = (last + 1, 0)
@@ -164,6 +230,7 @@ pub fn Pricer.slide(
         @sliding.move_to(graph, layout, row, from, last + 1)
       }
 
+    proof run_is_open(layout, row, from, last)
     if price <= limit { best = Choice { first: row[from], offset, price } }
   }
 
@@ -172,6 +239,9 @@ pub fn Pricer.slide(
 
 // Returns the cost of a window's histories together, or any cost beyond `limit` that they come to.
 fn Pricer.history_cost(edit self, graph: Graph, layout: Layout, window: [Slot], limit: Int) -> Int {
+  claim @histories.has_no_more_alarms(old @histories)
+  claim identical(@candidates, old @candidates)
+
   var largest = window[0], highest = 0
   for slot in window {
     block = layout.residents[slot].block

@@ -35,19 +35,16 @@ pub type Ranking {
     if @bins.filing(slot) is not none { has_grade(@grades, slot) }
   }
 
-spec fn has_grade(grades: SideTable<Slot, u16>, slot: Slot) -> Bool {
+fn has_grade(grades: SideTable<Slot, u16>, slot: Slot) -> Bool {
   grades.get(slot) is some(number) and number != unranked
 }
 
-// It's like `is_ranked`, but takes any number for a slot.
-pub spec fn Ranking.has(self, slot: Slot) -> Bool { has_grade(@grades, slot) }
-
 pub spec fn Ranking.has_slots_of(self, earlier: Ranking) -> Bool {
-  every slot: Slot { @has(slot) == earlier.has(slot) }
+  every slot: Slot { @is_ranked(slot) == earlier.is_ranked(slot) }
 }
 
 pub fn Ranking.new() -> Ranking {
-  claim every slot: Slot { not result.has(slot) }
+  claim every slot: Slot { not result.is_ranked(slot) }
 
   Ranking {}
 }
@@ -64,12 +61,14 @@ pub inline fn Ranking.cover(edit self, slot_count: Size) {
 
 pub inline fn Ranking.grade_of(self, slot: Slot) -> Int { @grades[slot] }
 
-pub fn Ranking.is_ranked(self, slot: Slot) -> Bool { @grades[slot] != unranked }
+pub fn Ranking.is_ranked(self, slot: Slot) -> Bool { has_grade(@grades, slot) }
 
 // Grades a block. This has to be done again before its price falls below that grade.
 pub fn Ranking.rank(edit self, layout: Layout, slot: Slot, new_grade: Size) {
   proved require new_grade < unranked
-  claim every other: Slot { @has(other) == (other == slot or (old self).has(other)) }
+  claim every other: Slot {
+    @is_ranked(other) == (other == slot or (old self).is_ranked(other))
+  }
 
   old_grade = replace(edit @grades[slot], u16(new_grade))
   @file(slot, unlimited)
@@ -77,7 +76,9 @@ pub fn Ranking.rank(edit self, layout: Layout, slot: Slot, new_grade: Size) {
 }
 
 pub inline fn Ranking.unrank(edit self, slot: Slot) {
-  claim every other: Slot { @has(other) == (other != slot and (old self).has(other)) }
+  claim every other: Slot {
+    @is_ranked(other) == (other != slot and (old self).is_ranked(other))
+  }
 
   @grades[slot] = unranked
   @bins.remove(slot)
@@ -85,7 +86,9 @@ pub inline fn Ranking.unrank(edit self, slot: Slot) {
 
 // This has to be called just before a block leaves the layout.
 pub inline fn Ranking.note_leaving(edit self, layout: Layout, slot: Slot) {
-  claim every other: Slot { @has(other) == (other != slot and (old self).has(other)) }
+  claim every other: Slot {
+    @is_ranked(other) == (other != slot and (old self).is_ranked(other))
+  }
 
   @unrank(slot)
   if @hems_within[slot] > 0 { @reopen_around(layout, slot, 0) }
@@ -164,7 +167,7 @@ pub inline fn Ranking.next_bin(self, from: Size, size: Length, price: Int) -> Si
 // Copies the blocks in a bin that might make room to the start of `drawn`, and counts them. Each
 // has to be put back, by `rank`, `hem_in` or `leave`.
 pub inline fn Ranking.draw(edit self, bin: Size, size: Length, edit drawn: List<Entry>) -> Size {
-  claim result <= drawn.size and every at in 0..result { @has(drawn[at].slot) }
+  claim result <= drawn.size and every at in 0..result { @is_ranked(drawn[at].slot) }
 
   entries = @bins.entries(bin)
   if entries.size > drawn.size { drawn.grow_to(2 * entries.size, entries[0]) }

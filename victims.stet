@@ -25,12 +25,28 @@ pub type Chooser {
 }
   // So an alarm never brings back a block that's kept.
   claim every slot: Slot {
-    if @pricer.histories.has_alarm(slot) { @ranking.has(slot) }
+    if @pricer.histories.has_alarm(slot) { @ranking.is_ranked(slot) }
   }
+
+// Whether it offers this slot to a search.
+pub spec fn Chooser.offers(self, slot: Slot) -> Bool { @ranking.is_ranked(slot) }
+
+// Whether it offers only blocks that can be dropped.
+pub spec fn Chooser.suits(self, layout: Layout) -> Bool {
+  every slot: Slot {
+    if @offers(slot) { layout.can_drop(slot) }
+  }
+}
+
+// Whether no search is under way.
+pub spec fn Chooser.is_idle(self) -> Bool { @pricer.is_idle() }
 
 // Makes a chooser for the blocks that are in a layout now. None is kept.
 pub fn Chooser.new(graph: Graph, layout: Layout, take histories: Histories) -> Chooser {
   proved require histories.has_no_alarms()
+  claim result.is_idle() and every slot: Slot {
+    if result.offers(slot) { layout.live.has(slot) }
+  }
 
   var chooser = Chooser { pricer: Pricer.new(histories) }
   chooser.cover(graph)
@@ -78,6 +94,8 @@ pub inline fn Chooser.expect_calculation(self, block: Block) {
 
 // Records a block that has just been calculated. It starts out kept.
 pub inline fn Chooser.note_calculated(edit self, graph: Graph, layout: Layout, slot: Slot) {
+  claim @ranking.has_slots_of(old @ranking) and @is_idle() == (old self).is_idle()
+
   @ranking.cover(layout.residents.size)
   @fallen.clear()
   @pricer.histories.note_calculated(graph, slot, layout.residents[slot].block, edit @fallen)
@@ -105,14 +123,23 @@ pub inline fn Chooser.drop(
 
 // Returns the best window that has no kept block. No hole may fit by itself.
 pub simd fn Chooser.cheapest(edit self, graph: Graph, layout: Layout, size: Length) -> Choice {
+  proved require @suits(layout) and @is_idle()
+  claim result.is_safe(layout, size)
+  claim @ranking.has_slots_of(old @ranking) and @is_idle()
+
   var best = Choice {}, from = 0, is_long = false
   while not is_long and @ranking.next_bin(from, size, best.price) is some(bin) {
+    invariant @ranking.has_slots_of(old @ranking)
+    invariant @pricer.is_safe(layout, size) and best.is_safe(layout, size)
     decreases bin_count - from
 
     from = bin + 1
     @pricer.settle(graph, layout, lowest_of(bin / 2), edit best)
     if lowest_of(bin / 2) > best.price { break }
     for at in 0..@ranking.draw(bin, size, edit @drawn) {
+      invariant @ranking.has_slots_of(old @ranking)
+      invariant @pricer.is_safe(layout, size) and best.is_safe(layout, size)
+
       entry = @drawn[at]
       match if is_long { :long } else { @examine(graph, layout, entry.slot, size, edit best) } {
         :moved => {}
@@ -127,10 +154,13 @@ pub simd fn Chooser.cheapest(edit self, graph: Graph, layout: Layout, size: Leng
 
   @pricer.settle(graph, layout, Int.max_value(), edit best)
   if is_long {
-    row = layout.in_order()
-    for run in row.split_where(slot => not @ranking.is_ranked(slot)) {
-      @pricer.slide(graph, layout, run, size, edit best)
+    runs = layout.chains_between(slot => not @ranking.is_ranked(slot))
+    prove every run in runs {
+      every slot in run { @offers(slot) }
     }
+
+    prove every run in runs { layout.is_run(run) }
+    for run in runs { @pricer.slide(graph, layout, run, size, edit best) }
   }
 
   best
@@ -148,6 +178,13 @@ inline fn Chooser.examine(
   size: Length,
   edit best: Choice,
 ) -> Finding {
+  proved require @suits(layout) and @ranking.is_ranked(slot)
+  proved require @pricer.is_safe(layout, size) and best.is_safe(layout, size)
+  claim @ranking.has_slots_of(old @ranking)
+  claim @pricer.is_safe(layout, size) and best.is_safe(layout, size)
+
+  claim @drawn == old @drawn
+
   resident = layout.residents[slot]
   old_grade = @ranking.grade_of(slot)
   if not @pricer.histories.is_exact(slot) and not @pricer.histories.is_full() {
@@ -182,6 +219,13 @@ inline fn Chooser.try_leading(
   size: Length,
   edit best: Choice,
 ) -> Finding {
+  proved require @suits(layout) and @ranking.is_ranked(slot)
+  proved require @pricer.is_safe(layout, size) and best.is_safe(layout, size)
+  claim @ranking.has_slots_of(old @ranking)
+  claim @pricer.is_safe(layout, size) and best.is_safe(layout, size)
+
+  claim @drawn == old @drawn
+
   resident = layout.residents[slot]
   own_grade = @ranking.grade_of(slot)
   (own_start, own_end) = (layout.hole_start(slot), layout.hole_end(slot))
@@ -190,6 +234,10 @@ inline fn Chooser.try_leading(
 
   var below = resident.below, start = own_start, from = longest_run, spent_below = 0
   while own_end - start < size and @ranking.grade_of(below) < own_grade {
+    invariant 0 <= from <= longest_run and @run[longest_run] == slot
+    invariant layout.is_run(@run[from..longest_run + 1])
+      and below == layout.residents[@run[from]].below
+
     spent_below += layout.residents[below].cost
     if spent_below > budget { break }
     if from == 0 { return :long }
@@ -201,6 +249,9 @@ inline fn Chooser.try_leading(
 
   var above = resident.above, end = own_end, last = longest_run, spent_above = 0
   while end - own_start < size and @ranking.grade_of(above) <= own_grade {
+    invariant longest_run <= last <= 2 * longest_run
+    invariant layout.is_run(@run[from..last + 1]) and above == layout.residents[@run[last]].above
+
     spent_above += layout.residents[above].cost
     if spent_above > budget { break }
     if last == 2 * longest_run { return :long }
@@ -225,9 +276,11 @@ inline fn Chooser.try_leading(
 // Slides a window over all of the residents, and returns the best that has no held block. No hole
 // may fit by itself.
 pub fn Chooser.sweep(edit self, graph: Graph, layout: Layout, size: Length) -> Choice {
+  claim result.is_safe(layout, size)
+  claim @ranking.has_slots_of(old @ranking) and @is_idle() == (old self).is_idle()
+
   var best = Choice {}
-  row = layout.in_order()
-  for run in row.split_where(slot => layout.is_held(layout.residents[slot].block)) {
+  for run in layout.chains_between(slot => layout.is_held(layout.residents[slot].block)) {
     @pricer.slide(graph, layout, run, size, edit best)
   }
 
