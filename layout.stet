@@ -114,6 +114,12 @@ spec fn is_filed(holes: Bins, slot: Slot, size: Int) -> Bool {
 
 pub spec fn Layout.is_in_ring(self, slot: Slot) -> Bool { slot == edge or @live.has(slot) }
 
+pub spec fn Layout.has_blocks_of(self, earlier: Layout) -> Bool {
+  identical(@scene, earlier.scene)
+    and identical(@live, earlier.live)
+    and identical(@residents, earlier.residents)
+}
+
 // Whether the holds are the same, and the slots that are in both have the same blocks and places.
 pub spec fn Layout.leaves_in_place(self, earlier: Layout) -> Bool {
   @has_holds_of(earlier) and every slot: Slot {
@@ -127,7 +133,7 @@ pub spec fn Layout.leaves_in_place(self, earlier: Layout) -> Bool {
 
 pub fn Layout.new(room: Size) -> Layout {
   claim result.room() == room and result.hole_start(edge) == 0
-  claim every block: Block { result.hold_count(block) == 0 }
+  claim result.has_no_holds()
   claim result.scene == Scene() and result.live == SpecSet<Slot>()
 
   var holes = Bins.new()
@@ -139,8 +145,7 @@ pub fn Layout.new(room: Size) -> Layout {
 
 // Makes this many blocks known. The new ones aren't in memory.
 pub fn Layout.cover(edit self, block_count: Size) {
-  claim @scene == old @scene and @live == old @live and @residents == old @residents
-  claim @has_holds_of(old self)
+  claim @has_blocks_of(old self) and @has_holds_of(old self)
 
   @slots.items.grow_to(block_count, edge)
   @holds.items.grow_to(block_count, 0)
@@ -163,6 +168,10 @@ pub inline fn Layout.is_held(self, block: Block) -> Bool { @holds[block] > 0 }
 
 pub spec fn Layout.hold_count(self, block: Block) -> Int { @holds.get(block) else 0 }
 
+pub spec fn Layout.has_no_holds(self) -> Bool {
+  every block: Block { @hold_count(block) == 0 }
+}
+
 pub spec fn Layout.has_holds_of(self, earlier: Layout) -> Bool {
   every block: Block { @hold_count(block) == earlier.hold_count(block) }
 }
@@ -173,13 +182,26 @@ pub spec fn Layout.can_drop(self, slot: Slot) -> Bool {
 
 // Returns the block's slot.
 pub inline fn Layout.hold(edit self, block: Block) -> ignorable Slot {
-  require @has(block)
+  proved require @scene.has(block)
+  claim @live.has(result) and @residents[result].block == block
+  claim @has_blocks_of(old self)
+  claim every other: Block {
+    @hold_count(other) == (old self).hold_count(other) + Int(other == block)
+  }
 
   @holds[block] += 1
   @slots[block]
 }
 
-pub inline fn Layout.let_go(edit self, block: Block) { @holds[block] -= 1 }
+pub inline fn Layout.let_go(edit self, block: Block) {
+  proved require @hold_count(block) > 0
+  claim @has_blocks_of(old self)
+  claim every other: Block {
+    @hold_count(other) == (old self).hold_count(other) - Int(other == block)
+  }
+
+  @holds[block] -= 1
+}
 
 // The start of the hole below a slot, which may be empty.
 pub inline fn Layout.hole_start(self, slot: Slot) -> Size { @residents[@residents[slot].below].end }

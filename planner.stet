@@ -109,6 +109,11 @@ inline fn Planner.clear(
   edit drops: List<Drop>,
   is_searching: Bool,
 ) -> Slot {
+  claim @layout.has_holds_of(old @layout)
+  claim every block: Block {
+    if @layout.scene.has(block) { (old @layout).scene.has(block) }
+  }
+
   var next = site.next
   @victims.clear()
   for _ in 0..@layout.residents.size {
@@ -126,6 +131,11 @@ inline fn Planner.drop_victims(
   edit drops: List<Drop>,
   is_searching: Bool,
 ) {
+  claim @layout.has_holds_of(old @layout)
+  claim every block: Block {
+    if @layout.scene.has(block) { (old @layout).scene.has(block) }
+  }
+
   @chooser.expect_drops(graph, @layout, @victims)
   for slot in @victims {
     resident = @layout.residents[slot]
@@ -210,6 +220,11 @@ fn Planner.attempt(
   strategy: Strategy,
   max_repeats: Size,
 ) -> Plan fails Refusal {
+  claim if succeeds { @layout.has_holds_of(old @layout) }
+  claim if succeeds {
+    every goal in goals { @layout.scene.has(goal) }
+  }
+
   var attempt = Attempt {
     strategy,
     // Past this many repeats, it's less work to start over.
@@ -235,15 +250,23 @@ fn Planner.attempt(
 
   attempt.calculations_left = missing.size + attempt.max_repeats
   if strategy.in_declared_order {
-    for block in missing.sorted() { @restore(graph, edit attempt, block) }
+    for block in missing.sorted() {
+      invariant @layout.has_holds_of(old @layout)
+
+      @restore(graph, edit attempt, block)
+    }
   }
 
-  for goal in goals {
+  for at, goal in goals {
+    invariant every block: Block {
+      @layout.hold_count(block) == (old @layout).hold_count(block) + times_in(goals[..at], block)
+    }
+
     @restore(graph, edit attempt, goal)
     @hold(goal)
   }
 
-  for goal in goals { @finish_read(goal) }
+  @finish_reads(goals)
   take attempt.plan
 }
 
@@ -257,6 +280,20 @@ fn check_fits_together(graph: Graph, room: Size, output: Block?, inputs: [Block]
 // A step that holds its first few dependencies, and is waiting for the rest.
 data Unfinished { block: Block, held_count: Size = 0 }
 
+spec fn Unfinished.holds_on(self, graph: Graph, block: Block) -> Int {
+  claim result >= 0
+
+  recipe = graph.recipes.get(Int(@block)) else return 0
+  times_in(recipe.dependencies[..min(@held_count, recipe.dependencies.size)], block)
+}
+
+spec fn holds_of(steps: [Unfinished], graph: Graph, block: Block) -> Int {
+  claim result >= 0
+
+  last = steps.last() else return 0
+  holds_of(steps[..steps.size - 1], graph, block) + last.holds_on(graph, block)
+}
+
 spec fn Unfinished.inputs_to_hold(self, graph: Graph) -> Int {
   node = graph.nodes.get(Int(@block)) else return 0
   max(node.dependency_count - @held_count, 0)
@@ -268,6 +305,8 @@ type Side = low | high
 
 // Drops the goals and all that they're calculated from.
 fn Planner.drop_ancestors(edit self, graph: Graph, goals: [Block], edit drops: List<Drop>) {
+  claim @layout.has_holds_of(old @layout)
+
   var is_ancestor = SideTable<Block, Bool>.filled(graph.nodes, false)
   for goal in goals { is_ancestor[goal] = true }
   @victims.clear()
@@ -282,6 +321,8 @@ fn Planner.drop_ancestors(edit self, graph: Graph, goals: [Block], edit drops: L
 
 // Counts one more read of each block. Returns the missing blocks that this adds to the work.
 fn Planner.expect_reads(edit self, graph: Graph, blocks: [Block]) -> List<Block> {
+  claim identical(@layout, old @layout) and @is_ahead == old @is_ahead
+
   var uncounted = copy blocks, missing = List<Block>()
   while uncounted.pop() is some(block) {
     decreases (@readers.items.count(reads => reads == 0), uncounted.size)
@@ -302,19 +343,42 @@ fn Planner.expect_reads(edit self, graph: Graph, blocks: [Block]) -> List<Block>
 // Calculates a block if it's missing, after any missing inputs. A model's history can be far deeper
 // than the call stack, so this keeps a stack of its own.
 fn Planner.restore(edit self, graph: Graph, edit attempt: Attempt, goal: Block) fails Refusal {
+  claim if succeeds {
+    @layout.scene.has(goal) and @layout.has_holds_of(old @layout)
+  }
+
   if @layout.has(goal) { return }
   var step = Unfinished { block: goal }, waiting = List<Unfinished>()
   loop {
+    invariant (waiting.first() else step).block == goal
+    invariant every block: Block {
+      @layout.hold_count(block)
+        == (old @layout).hold_count(block)
+          + step.holds_on(graph, block)
+          + holds_of(waiting, graph, block)
+    }
+
     // Each pass calculates a block, moves on to an earlier block, or holds one more input.
     decreases (attempt.calculations_left, Int(step.block), step.inputs_to_hold(graph))
 
     if graph.dependencies(step.block).get(step.held_count) is some(input) {
       if @layout.has(input) {
         @hold(input)
+        spec before = step
         step.held_count += 1
+        prove every block: Block {
+          step.holds_on(graph, block) == before.holds_on(graph, block) + Int(block == input)
+        }
       } else {
+        spec before = waiting
         waiting.push(step)
+        prove every block: Block {
+          holds_of(waiting, graph, block)
+            == holds_of(before, graph, block) + step.holds_on(graph, block)
+        }
+
         step = Unfinished { block: input }
+        prove every block: Block { step.holds_on(graph, block) == 0 }
       }
     } else {
       if attempt.calculations_left <= 0 {
@@ -323,7 +387,17 @@ fn Planner.restore(edit self, graph: Graph, edit attempt: Attempt, goal: Block) 
 
       attempt.calculations_left -= 1
       @calculate(graph, edit attempt, step.block, if waiting.size % 2 == 0 { :low } else { :high })
+      prove every block: Block {
+        @layout.hold_count(block)
+          == (old @layout).hold_count(block) + holds_of(waiting, graph, block)
+      }
+
+      spec before = waiting
       step = waiting.pop() else return
+      prove every block: Block {
+        holds_of(before, graph, block)
+          == holds_of(waiting, graph, block) + step.holds_on(graph, block)
+      }
     }
   }
 }
@@ -331,6 +405,15 @@ fn Planner.restore(edit self, graph: Graph, edit attempt: Attempt, goal: Block) 
 // Places a block whose inputs are all held, and then lets go of them.
 fn Planner.calculate(edit self, graph: Graph, edit attempt: Attempt, block: Block, side: Side)
     fails Refusal {
+  spec inputs = graph.recipes[Int(block)].dependencies
+  proved require Int(block) < graph.recipes.size
+  proved require every other: Block { @layout.hold_count(other) >= times_in(inputs, other) }
+  claim if succeeds {
+    @layout.scene.has(block) and every other: Block {
+      @layout.hold_count(other) == (old @layout).hold_count(other) - times_in(inputs, other)
+    }
+  }
+
   @chooser.expect_calculation(block)
   size = graph.size_of(block)
   site =
@@ -348,7 +431,7 @@ fn Planner.calculate(edit self, graph: Graph, edit attempt: Attempt, block: Bloc
 
   slot = @layout.insert(Placement { block, offset, size }, graph.nodes[block].cost, above)
   @chooser.note_calculated(graph, @layout, slot)
-  for input in graph.dependencies(block) { @finish_read(input) }
+  @finish_reads(graph.dependencies(block))
 
   // The filter has to come first, or a victim that another one reads would be counted twice.
   for victim in plan.drops[first_drop..].filter(victim => @readers[victim.block] > 0) {
@@ -357,15 +440,35 @@ fn Planner.calculate(edit self, graph: Graph, edit attempt: Attempt, block: Bloc
 }
 
 // A held block has a read to come, so it's kept already. But it's safe however those are counted.
-inline fn Planner.hold(edit self, block: Block) { @chooser.keep(@layout.hold(block)) }
+inline fn Planner.hold(edit self, block: Block) {
+  proved require @layout.scene.has(block)
 
-inline fn Planner.finish_read(edit self, block: Block) {
-  @layout.let_go(block)
-  @readers[block] -= 1
-  if not @is_needed(block) and @layout.slot_of(block) is some(slot) {
-    @chooser.release(@layout, slot)
+  @chooser.keep(@layout.hold(block))
+}
+
+inline fn Planner.finish_reads(edit self, blocks: [Block]) {
+  proved require every block: Block { @layout.hold_count(block) >= times_in(blocks, block) }
+  claim every block: Block {
+    @layout.hold_count(block) == (old @layout).hold_count(block) - times_in(blocks, block)
+  }
+
+  claim @layout.has_blocks_of(old @layout) and @is_ahead == old @is_ahead
+
+  for at, block in blocks {
+    invariant every other: Block {
+      @layout.hold_count(other) == (old @layout).hold_count(other) - times_in(blocks[..at], other)
+    }
+
+    prove times_in(blocks, block) > times_in(blocks[..at], block)
+    @layout.let_go(block)
+    @readers[block] -= 1
+    if not @is_needed(block) and @layout.slot_of(block) is some(slot) {
+      @chooser.release(@layout, slot)
+    }
   }
 }
+
+spec fn times_in(blocks: [Block], block: Block) -> Int { blocks.count(other => other == block) }
 
 inline fn Planner.is_needed(self, block: Block) -> Bool {
   @readers[block] > 0 or @layout.is_held(block)
