@@ -366,12 +366,19 @@ fn Layout.best_in(self, bin: Size, size: Length) -> Site? {
 
 pub data Gap { offset: Size, size: Size }
 
-// Returns the holes that there would be if only some blocks were kept, in order.
+// Returns the holes that there would be if only the held blocks and some others were kept, in
+// order.
 pub fn Layout.gaps_between(self, is_kept: fn(Block) -> Bool) -> List<Gap> {
+  claim every gap in result { @is_open(gap.offset, gap.offset + gap.size) }
+
   var gaps = List<Gap>(), offset = 0
-  for slot in @in_order() {
+  row = @in_order()
+  for at, slot in row {
+    invariant @is_open(offset, @residents[row.get(at) else edge].offset)
+    invariant every gap in gaps { @is_open(gap.offset, gap.offset + gap.size) }
+
     resident = @residents[slot]
-    if not is_kept(resident.block) { continue }
+    if not (@is_held(resident.block) or is_kept(resident.block)) { continue }
     gaps.push(Gap { offset, size: resident.offset - offset })
     offset = resident.end
   }
@@ -382,9 +389,8 @@ pub fn Layout.gaps_between(self, is_kept: fn(Block) -> Bool) -> List<Gap> {
 
 // Puts a missing block in the hole below a slot, and returns its own.
 pub fn Layout.insert(edit self, place: Placement, cost: Cost, above: Slot) -> Slot {
-  require above == edge or @slot_of(@residents[above].block) == above
-  require not @has(place.block)
-  require @hole_start(above) <= place.offset, place.end() <= @residents[above].offset
+  proved require not @scene.has(place.block)
+  proved require @has_hole(Site { offset: place.offset, next: above }, place.size)
   claim @scene == old @scene.with_entry(place.block, place)
   claim not old @live.has(result) and @live == old @live.with_key(result)
   claim @residents[result].block == place.block and @hole_start(above) == place.end()
@@ -418,8 +424,7 @@ pub fn Layout.insert(edit self, place: Placement, cost: Cost, above: Slot) -> Sl
 }
 
 pub fn Layout.remove(edit self, slot: Slot) {
-  require slot != edge and @slots[@residents[slot].block] == slot
-  require not @is_held(@residents[slot].block)
+  proved require @can_drop(slot)
   claim @scene == (old @scene).without((old self).residents[slot].block)
     and @live == (old @live).without(slot)
   claim @leaves_in_place(old self) and @room() == (old self).room()
@@ -439,9 +444,9 @@ pub fn Layout.remove(edit self, slot: Slot) {
   )
 }
 
-// Gives up the end of the room, which has to be free.
+// Gives up the end of the room.
 pub fn Layout.shrink(edit self, size: Length) {
-  require @hole_start(edge) + size <= @room()
+  proved require @hole_start(edge) + size <= @room()
   claim @room() == (old self).room() - size and @scene == old @scene and @live == old @live
   claim @leaves_in_place(old self)
 

@@ -53,10 +53,20 @@ pub fn Planner.new(
   take histories: Histories = Histories.new(),
 ) -> Planner {
   proved require histories.has_no_alarms()
+  claim result.layout.has_no_holds()
 
   var layout = Layout.new(region.room)
   layout.cover(graph.nodes.size)
-  for place in region.residents() {
+  places = region.residents()
+  for at, place in places {
+    invariant layout.has_no_holds() and layout.room() == region.room
+    invariant layout.hole_start(edge) == (places[..at].last()?.end() else 0)
+    invariant every block: Block {
+      if layout.scene.has(block) {
+        any earlier in places[..at] { earlier.block == block }
+      }
+    }
+
     _ = layout.insert(place, graph.nodes[place.block].cost, edge)
   }
 
@@ -65,6 +75,11 @@ pub fn Planner.new(
   planner
 }
 
+// Whether it holds nothing, or else will be made again.
+pub spec fn Planner.is_ready(self) -> Bool { @is_ahead or @is_done() }
+
+pub spec fn Planner.is_done(self) -> Bool { @layout.has_no_holds() }
+
 fn Planner.cover(edit self, graph: Graph) {
   @layout.cover(graph.nodes.size)
   @chooser.cover(graph)
@@ -72,6 +87,9 @@ fn Planner.cover(edit self, graph: Graph) {
 }
 
 fn Planner.match_up(edit self, graph: Graph, region: Region) {
+  proved require @is_ready()
+  claim @is_done()
+
   if @is_ahead {
     self = Planner.new(graph, region, @chooser.empty_histories())
   } else {
@@ -84,6 +102,9 @@ pub fn Planner.note_done(edit self) { @is_ahead = false }
 
 // Drops a calculated block that's in memory. The region has to do the same.
 pub fn Planner.discard(edit self, graph: Graph, region: Region, block: Block) -> Drop {
+  proved require @is_ready()
+  claim @is_done()
+
   @match_up(graph, region)
   slot = @layout.slot_of(block) else panic("the planner has the region's blocks")
   above = @layout.block_in(@layout.residents[slot].above)
@@ -93,6 +114,9 @@ pub fn Planner.discard(edit self, graph: Graph, region: Region, block: Block) ->
 
 // Gives up the end of the room, and drops the blocks there. The region has to do the same.
 pub fn Planner.shrink(edit self, graph: Graph, region: Region, size: Length) -> List<Drop> {
+  proved require @is_ready()
+  claim @is_done()
+
   @match_up(graph, region)
   var drops = List<Drop>()
   _ = @clear(graph, @layout.site_at(@layout.room() - size), size, edit drops, is_searching: false)
@@ -109,15 +133,33 @@ inline fn Planner.clear(
   edit drops: List<Drop>,
   is_searching: Bool,
 ) -> Slot {
-  claim @layout.has_holds_of(old @layout)
+  proved require @layout.can_clear(site, size)
+  claim @layout.has_hole(Site { offset: site.offset, next: result }, size)
+  claim @layout.has_holds_of(old @layout) and @layout.room() == (old @layout).room()
   claim every block: Block {
     if @layout.scene.has(block) { (old @layout).scene.has(block) }
   }
 
   var next = site.next
   @victims.clear()
-  for _ in 0..@layout.residents.size {
-    if @layout.residents[next].offset >= site.offset + size { break }
+  while @layout.residents[next].offset < site.offset + size {
+    invariant @layout.is_in_ring(next)
+      and (next == edge or site.offset < @layout.residents[next].end)
+    invariant every i, slot in @victims {
+      @layout.can_drop(slot)
+        and @layout.residents[slot].end <= @layout.hole_start(next)
+        and every j in 0..i { @victims[j] != slot }
+    }
+
+    invariant every slot: Slot {
+      if @layout.live.has(slot)
+          and site.offset < @layout.residents[slot].end <= @layout.hole_start(next) {
+        @victims.has(slot)
+      }
+    }
+
+    decreases @layout.room() - @layout.hole_start(next)
+
     @victims.push(replace(edit next, @layout.residents[next].above))
   }
 
@@ -131,13 +173,30 @@ inline fn Planner.drop_victims(
   edit drops: List<Drop>,
   is_searching: Bool,
 ) {
-  claim @layout.has_holds_of(old @layout)
+  proved require every i, slot in @victims {
+    @layout.can_drop(slot) and every j in 0..i { @victims[j] != slot }
+  }
+
+  claim @layout.leaves_in_place(old @layout) and @layout.room() == (old @layout).room()
+  claim every slot: Slot {
+    @layout.live.has(slot) == ((old @layout).live.has(slot) and not (old @victims).has(slot))
+  }
+
   claim every block: Block {
     if @layout.scene.has(block) { (old @layout).scene.has(block) }
   }
 
   @chooser.expect_drops(graph, @layout, @victims)
-  for slot in @victims {
+  for at, slot in @victims {
+    invariant @layout.leaves_in_place(old @layout) and @layout.room() == (old @layout).room()
+    invariant every other: Slot {
+      @layout.live.has(other) == ((old @layout).live.has(other) and not @victims[..at].has(other))
+    }
+
+    invariant every block: Block {
+      if @layout.scene.has(block) { (old @layout).scene.has(block) }
+    }
+
     resident = @layout.residents[slot]
     drops.push(Drop { block: resident.block, above: @layout.block_in(resident.above) })
     @chooser.drop(graph, edit @layout, slot, is_searching)
@@ -152,6 +211,8 @@ pub fn Planner.plan(
   wanted: [Block],
   max_repeats: Size,
 ) -> Plan fails Refusal {
+  proved require @is_ready()
+  claim if succeeds { @is_done() }
   claim if fails { identical(self, old self) }
 
   // Planning can't be undone, so a request that might be refused is tried on a copy.
@@ -177,6 +238,8 @@ pub fn Planner.preview(
   wanted: [Block],
   max_repeats: Size,
 ) -> Plan fails Refusal {
+  proved require @is_ready()
+
   var trial = copy self
   trial.try_each_strategy(graph, region, graph.droppable(wanted), max_repeats)
 }
@@ -188,10 +251,15 @@ fn Planner.try_each_strategy(
   goals: [Block],
   max_repeats: Size,
 ) -> Plan fails Refusal {
+  proved require @is_ready()
+  claim if succeeds { @is_done() }
+
   check_fits_together(graph, region.room, none, goals)
 
   var latest: Refusal? = none
   for strategy in Strategy.all {
+    invariant @is_ready()
+
     @match_up(graph, region)
     return @attempt(graph, goals, strategy, max_repeats) catch why {
       // No later strategy can avoid a step that's too large. If only starting over has run into
@@ -220,7 +288,9 @@ fn Planner.attempt(
   strategy: Strategy,
   max_repeats: Size,
 ) -> Plan fails Refusal {
-  claim if succeeds { @layout.has_holds_of(old @layout) }
+  proved require @is_done()
+  claim @is_ahead
+  claim if succeeds { @is_done() }
   claim if succeeds {
     every goal in goals { @layout.scene.has(goal) }
   }
@@ -305,12 +375,19 @@ type Side = low | high
 
 // Drops the goals and all that they're calculated from.
 fn Planner.drop_ancestors(edit self, graph: Graph, goals: [Block], edit drops: List<Drop>) {
-  claim @layout.has_holds_of(old @layout)
+  proved require @is_done()
+  claim @is_done() and @is_ahead == old @is_ahead
 
   var is_ancestor = SideTable<Block, Bool>.filled(graph.nodes, false)
   for goal in goals { is_ancestor[goal] = true }
   @victims.clear()
   for block: Block, _ in reverse graph.nodes {
+    invariant every i, slot in @victims {
+      @layout.live.has(slot)
+        and Int(@layout.residents[slot].block) >= Int(block)
+        and every j in 0..i { @victims[j] != slot }
+    }
+
     if not is_ancestor[block] { continue }
     for input in graph.dependencies(block) { is_ancestor[input] = true }
     if @layout.slot_of(block) is some(slot) { @victims.push(slot) }
@@ -350,7 +427,13 @@ fn Planner.restore(edit self, graph: Graph, edit attempt: Attempt, goal: Block) 
   if @layout.has(goal) { return }
   var step = Unfinished { block: goal }, waiting = List<Unfinished>()
   loop {
-    invariant (waiting.first() else step).block == goal
+    invariant (waiting.first() else step).block == goal and not @layout.scene.has(step.block)
+    invariant every i, other in waiting {
+      not @layout.scene.has(other.block)
+        and other.block > step.block
+        and every j in 0..i { waiting[j].block > other.block }
+    }
+
     invariant every block: Block {
       @layout.hold_count(block)
         == (old @layout).hold_count(block)
@@ -406,7 +489,11 @@ fn Planner.restore(edit self, graph: Graph, edit attempt: Attempt, goal: Block) 
 fn Planner.calculate(edit self, graph: Graph, edit attempt: Attempt, block: Block, side: Side)
     fails Refusal {
   spec inputs = graph.recipes[Int(block)].dependencies
-  proved require Int(block) < graph.recipes.size
+  proved require Int(block) < graph.recipes.size and not @layout.scene.has(block)
+  claim every other: Block {
+    if @layout.scene.has(other) { other == block or (old @layout).scene.has(other) }
+  }
+
   proved require every other: Block { @layout.hold_count(other) >= times_in(inputs, other) }
   claim if succeeds {
     @layout.scene.has(block) and every other: Block {
@@ -462,17 +549,15 @@ inline fn Planner.finish_reads(edit self, blocks: [Block]) {
     prove times_in(blocks, block) > times_in(blocks[..at], block)
     @layout.let_go(block)
     @readers[block] -= 1
-    if not @is_needed(block) and @layout.slot_of(block) is some(slot) {
+    if @readers[block] == 0
+        and not @layout.is_held(block)
+        and @layout.slot_of(block) is some(slot) {
       @chooser.release(@layout, slot)
     }
   }
 }
 
 spec fn times_in(blocks: [Block], block: Block) -> Int { blocks.count(other => other == block) }
-
-inline fn Planner.is_needed(self, block: Block) -> Bool {
-  @readers[block] > 0 or @layout.is_held(block)
-}
 
 // A block that has reads to come is sure to be calculated again if it's dropped, so it's spared if
 // possible.
@@ -483,6 +568,9 @@ fn Planner.find_place(
   size: Length,
   side: Side,
 ) -> Site? {
+  claim identical(@layout, old @layout) and @is_ahead == old @is_ahead
+  claim if result is some(site) { @layout.can_clear(site, size) }
+
   harmless = if strategy.starts_over {
     @outermost_place(size, side)
   } else {
@@ -494,7 +582,9 @@ fn Planner.find_place(
 }
 
 fn Planner.outermost_place(self, size: Length, side: Side) -> Site? {
-  gaps = @layout.gaps_between(block => @is_needed(block)).filter(gap => gap.size >= size)
+  claim if result is some(site) { @layout.can_clear(site, size) }
+
+  gaps = @layout.gaps_between(block => @readers[block] > 0).filter(gap => gap.size >= size)
   offset = match side {
     :low => gaps.first()?.offset
     :high => gaps.last().map(gap => gap.offset + gap.size - size)
@@ -504,7 +594,7 @@ fn Planner.outermost_place(self, size: Length, side: Side) -> Site? {
 }
 
 fn Planner.describe_gaps(self, graph: Graph, block: Block) -> NoGap {
-  gap_sizes = @layout.gaps_between(other => @layout.is_held(other)).map(gap => gap.size)
+  gap_sizes = @layout.gaps_between(_ => false).map(gap => gap.size)
   residents = @layout.in_order().map(slot => @layout.residents[slot].place())
   NoGap {
     block,

@@ -81,6 +81,15 @@ spec fn Region.keeps_all_but(self, block: Block, earlier: Region) -> Bool {
 
 // Returns the calculated blocks that are in memory, in order of offset.
 pub fn Region.residents(self) -> List<Placement> {
+  claim every place in result { @place_of(place.block) == place and place.end() <= @room }
+  claim every block: Block {
+    if @place_of(block) is some(place) and place.offset < @room { result.has(place) }
+  }
+
+  claim every j, upper in result {
+    every i in 0..j { result[i].end() <= upper.offset }
+  }
+
   var found = @plots.map(plot => plot.place).into_filtered(place => place.offset < @room)
   found.sort_by_int(place => place.offset)
   found

@@ -58,6 +58,7 @@ pub type BlockHeap {
   claim @region.capacity == @capacity
 
   claim is_region_of(@graph, @region)
+  claim @planner.is_ready()
 
   // A block keeps the size and the inputs that it was added with.
   claim every pub method { @graph.recipes.starts_with(old @graph.recipes) }

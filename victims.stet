@@ -115,6 +115,8 @@ pub inline fn Chooser.drop(
   slot: Slot,
   is_searching: Bool,
 ) {
+  proved require layout.can_drop(slot)
+
   block = layout.residents[slot].block
   @ranking.note_leaving(layout, slot)
   layout.remove(slot)
