@@ -3,7 +3,7 @@
 
 import ./bins { Bins, Entry, grade, grades_keep_order }
 import ./graph { Block, Cost, Length }
-import ./region { Placement }
+import ./region { Placement, Scene }
 import ./vacancies { Vacancies }
 
 // A block has a slot for as long as it's in memory.
@@ -17,9 +17,6 @@ pub fn Resident.place(self) -> Placement {
 
 // The list is a ring, which this slot closes. It "ends" at 0, and "starts" where the room ends.
 pub const edge = Slot(0)
-
-// Where the calculated blocks are at one moment.
-pub type Scene = SpecMap<Block, Placement>
 
 pub type Layout {
   pub readonly residents: List<Resident>,

@@ -6,22 +6,10 @@ import ./graph { Block, Graph, Length }
 import ./headroom { is_sure_to_fit }
 import ./histories { Histories }
 import ./layout { Layout, Site, Slot, edge }
+import ./plan { Drop, Plan, are_dropped, drops_block, is_safe_move }
 import ./refusal { NoGap, Refusal, TooLarge, TooMuchWork }
-import ./region { Placement, Region }
+import ./region { Placement, Region, Scene, are_apart }
 import ./victims { Chooser }
-
-// In these, `above` is the next calculated block up at the time, which the region needs.
-pub data Drop { block: Block, above: Block? }
-
-// Where a block is calculated, once the plan's drops before `drops_end` have been made.
-pub data Move { block: Block, offset: Size, above: Block?, drops_end: Size }
-
-pub data Plan {
-  moves: List<Move> = [],
-  drops: List<Drop> = [],
-  // How many of the first drops are there to start over, and not to make room.
-  cleared_count: Size = 0,
-}
 
 // Deciding whether any order fits is PSPACE-hard, so a few are tried, and the first that works is
 // the plan. Declared order suits a model that moves forward a month at a time, and depth-first
@@ -42,8 +30,9 @@ pub type Planner {
   readers: SideTable<Block, u32> = SideTable.new(),
   // Whether it has begun a plan that the region hasn't carried out.
   is_ahead: Bool = false,
-  // This is only scratch space.
+  // These are only scratch space.
   victims: List<Slot> = [],
+  drops: List<Drop> = [],
 }
   claim @chooser.suits(@layout) and @chooser.is_idle()
 
@@ -53,7 +42,7 @@ pub fn Planner.new(
   take histories: Histories = Histories.new(),
 ) -> Planner {
   proved require histories.has_no_alarms()
-  claim result.layout.has_no_holds()
+  claim result.is_level_with(region)
 
   var layout = Layout.new(region.room)
   layout.cover(graph.nodes.size)
@@ -61,10 +50,9 @@ pub fn Planner.new(
   for at, place in places {
     invariant layout.has_no_holds() and layout.room() == region.room
     invariant layout.hole_start(edge) == (places[..at].last()?.end() else 0)
+    invariant every earlier in places[..at] { layout.scene.get(earlier.block) == earlier }
     invariant every block: Block {
-      if layout.scene.has(block) {
-        any earlier in places[..at] { earlier.block == block }
-      }
+      if layout.scene.get(block) is some(there) { places[..at].has(there) }
     }
 
     _ = layout.insert(place, graph.nodes[place.block].cost, edge)
@@ -75,10 +63,17 @@ pub fn Planner.new(
   planner
 }
 
-// Whether it holds nothing, or else will be made again.
-pub spec fn Planner.is_ready(self) -> Bool { @is_ahead or @is_done() }
+// Whether it has the region's blocks, or else will be made again.
+pub spec fn Planner.is_ready(self, region: Region) -> Bool { @is_ahead or @is_level_with(region) }
 
-pub spec fn Planner.is_done(self) -> Bool { @layout.has_no_holds() }
+spec fn Planner.is_level_with(self, region: Region) -> Bool {
+  @layout.has_no_holds() and @layout.room() == region.room and region.shows(@layout.scene)
+}
+
+// Whether it's between plans, with its blocks where a scene has them.
+pub spec fn Planner.is_at(self, scene: Scene, room: Int) -> Bool {
+  @layout.has_no_holds() and @layout.room() == room and @layout.scene == scene
+}
 
 fn Planner.cover(edit self, graph: Graph) {
   @layout.cover(graph.nodes.size)
@@ -87,8 +82,8 @@ fn Planner.cover(edit self, graph: Graph) {
 }
 
 fn Planner.match_up(edit self, graph: Graph, region: Region) {
-  proved require @is_ready()
-  claim @is_done()
+  proved require @is_ready(region)
+  claim @is_level_with(region)
 
   if @is_ahead {
     self = Planner.new(graph, region, @chooser.empty_histories())
@@ -102,8 +97,11 @@ pub fn Planner.note_done(edit self) { @is_ahead = false }
 
 // Drops a calculated block that's in memory. The region has to do the same.
 pub fn Planner.discard(edit self, graph: Graph, region: Region, block: Block) -> Drop {
-  proved require @is_ready()
-  claim @is_done()
+  proved require @is_ready(region)
+  claim result.block == block
+  claim @is_at(@layout.scene, region.room) and every other: Block {
+    @layout.scene.get(other) == if other == block { none } else { region.calculated_place(other) }
+  }
 
   @match_up(graph, region)
   slot = @layout.slot_of(block) else panic("the planner has the region's blocks")
@@ -114,14 +112,22 @@ pub fn Planner.discard(edit self, graph: Graph, region: Region, block: Block) ->
 
 // Gives up the end of the room, and drops the blocks there. The region has to do the same.
 pub fn Planner.shrink(edit self, graph: Graph, region: Region, size: Length) -> List<Drop> {
-  proved require @is_ready()
-  claim @is_done()
+  proved require @is_ready(region)
+  claim @is_at(@layout.scene, region.room - size) and every i, drop in result {
+    every j in 0..i { result[j].block != drop.block }
+  }
+
+  claim every block: Block {
+    place = region.calculated_place(block)
+    is_over = place is some(there) and there.end() > region.room - size
+    drops_block(result, block) == is_over
+      and @layout.scene.get(block) == if is_over { none } else { place }
+  }
 
   @match_up(graph, region)
-  var drops = List<Drop>()
-  _ = @clear(graph, @layout.site_at(@layout.room() - size), size, edit drops, is_searching: false)
+  _ = @clear(graph, @layout.site_at(@layout.room() - size), size, is_searching: false)
   @layout.shrink(size)
-  drops
+  @drops.take()
 }
 
 // Drops the blocks that overlap a site, and returns the slot that's then above it.
@@ -130,14 +136,18 @@ inline fn Planner.clear(
   graph: Graph,
   site: Site,
   size: Length,
-  edit drops: List<Drop>,
   is_searching: Bool,
 ) -> Slot {
   proved require @layout.can_clear(site, size)
   claim @layout.has_hole(Site { offset: site.offset, next: result }, size)
   claim @layout.has_holds_of(old @layout) and @layout.room() == (old @layout).room()
+  claim are_dropped((old @layout).scene, @drops, @layout.scene) and @is_ahead == old @is_ahead
+
   claim every block: Block {
-    if @layout.scene.has(block) { (old @layout).scene.has(block) }
+    if (old @layout).scene.get(block) is some(place) {
+      drops_block(@drops, block)
+        == (place.offset < site.offset + size and site.offset < place.end())
+    }
   }
 
   var next = site.next
@@ -147,7 +157,8 @@ inline fn Planner.clear(
       and (next == edge or site.offset < @layout.residents[next].end)
     invariant every i, slot in @victims {
       @layout.can_drop(slot)
-        and @layout.residents[slot].end <= @layout.hole_start(next)
+        and site.offset < @layout.residents[slot].end <= @layout.hole_start(next)
+        and @layout.residents[slot].offset < site.offset + size
         and every j in 0..i { @victims[j] != slot }
     }
 
@@ -163,16 +174,11 @@ inline fn Planner.clear(
     @victims.push(replace(edit next, @layout.residents[next].above))
   }
 
-  @drop_victims(graph, edit drops, is_searching)
+  @drop_victims(graph, is_searching)
   next
 }
 
-inline fn Planner.drop_victims(
-  edit self,
-  graph: Graph,
-  edit drops: List<Drop>,
-  is_searching: Bool,
-) {
+inline fn Planner.drop_victims(edit self, graph: Graph, is_searching: Bool) {
   proved require every i, slot in @victims {
     @layout.can_drop(slot) and every j in 0..i { @victims[j] != slot }
   }
@@ -182,10 +188,12 @@ inline fn Planner.drop_victims(
     @layout.live.has(slot) == ((old @layout).live.has(slot) and not (old @victims).has(slot))
   }
 
-  claim every block: Block {
-    if @layout.scene.has(block) { (old @layout).scene.has(block) }
-  }
+  claim are_dropped((old @layout).scene, @drops, @layout.scene) and @is_ahead == old @is_ahead
 
+  claim @drops.size == old @victims.size
+    and every i, slot in old @victims { @drops[i].block == (old @layout).residents[slot].block }
+
+  @drops.clear()
   @chooser.expect_drops(graph, @layout, @victims)
   for at, slot in @victims {
     invariant @layout.leaves_in_place(old @layout) and @layout.room() == (old @layout).room()
@@ -193,12 +201,13 @@ inline fn Planner.drop_victims(
       @layout.live.has(other) == ((old @layout).live.has(other) and not @victims[..at].has(other))
     }
 
-    invariant every block: Block {
-      if @layout.scene.has(block) { (old @layout).scene.has(block) }
+    invariant are_dropped((old @layout).scene, @drops, @layout.scene)
+    invariant @drops.size == at and every i in 0..at {
+      @drops[i].block == (old @layout).residents[@victims[i]].block
     }
 
     resident = @layout.residents[slot]
-    drops.push(Drop { block: resident.block, above: @layout.block_in(resident.above) })
+    @drops.push(Drop { block: resident.block, above: @layout.block_in(resident.above) })
     @chooser.drop(graph, edit @layout, slot, is_searching)
   }
 }
@@ -211,8 +220,16 @@ pub fn Planner.plan(
   wanted: [Block],
   max_repeats: Size,
 ) -> Plan fails Refusal {
-  proved require @is_ready()
-  claim if succeeds { @is_done() }
+  proved require @is_ready(region)
+  claim if succeeds {
+    result.is_safe(graph, region.room) and region.shows(result.start)
+  }
+
+  claim if succeeds { @is_ahead and @is_at(result.end(), region.room) }
+  claim if succeeds {
+    every block in wanted { graph.is_original(block) or result.end().has(block) }
+  }
+
   claim if fails { identical(self, old self) }
 
   // Planning can't be undone, so a request that might be refused is tried on a copy.
@@ -238,7 +255,10 @@ pub fn Planner.preview(
   wanted: [Block],
   max_repeats: Size,
 ) -> Plan fails Refusal {
-  proved require @is_ready()
+  proved require @is_ready(region)
+  claim if succeeds {
+    result.is_safe(graph, region.room) and region.shows(result.start)
+  }
 
   var trial = copy self
   trial.try_each_strategy(graph, region, graph.droppable(wanted), max_repeats)
@@ -251,14 +271,22 @@ fn Planner.try_each_strategy(
   goals: [Block],
   max_repeats: Size,
 ) -> Plan fails Refusal {
-  proved require @is_ready()
-  claim if succeeds { @is_done() }
+  proved require @is_ready(region)
+  proved require every goal in goals { graph.is_calculated(goal) }
+  claim if succeeds {
+    result.is_safe(graph, region.room) and region.shows(result.start)
+  }
+
+  claim if succeeds { @is_ahead and @is_at(result.end(), region.room) }
+  claim if succeeds {
+    every goal in goals { result.end().has(goal) }
+  }
 
   check_fits_together(graph, region.room, none, goals)
 
   var latest: Refusal? = none
   for strategy in Strategy.all {
-    invariant @is_ready()
+    invariant @is_ready(region)
 
     @match_up(graph, region)
     return @attempt(graph, goals, strategy, max_repeats) catch why {
@@ -274,11 +302,14 @@ fn Planner.try_each_strategy(
 }
 
 // One try at a request.
-data Attempt {
-  strategy: Strategy,
-  max_repeats: Size,
-  calculations_left: Int = 0,
-  plan: Plan = Plan {},
+data Attempt { strategy: Strategy, max_repeats: Size, calculations_left: Int = 0, plan: Plan }
+
+// Whether a plan is safe so far, and leads from a scene to where the layout is now.
+spec fn Planner.has_followed(self, graph: Graph, plan: Plan, start: Scene, room: Int) -> Bool {
+  plan.is_safe(graph, room)
+    and identical(plan.start, start)
+    and identical(plan.end(), @layout.scene)
+    and @layout.room() == room
 }
 
 fn Planner.attempt(
@@ -288,27 +319,30 @@ fn Planner.attempt(
   strategy: Strategy,
   max_repeats: Size,
 ) -> Plan fails Refusal {
-  proved require @is_done()
+  spec start = old @layout.scene
+  spec room = (old @layout).room()
+  proved require @layout.has_no_holds() and every goal in goals { graph.is_calculated(goal) }
   claim @is_ahead
-  claim if succeeds { @is_done() }
+  claim if succeeds {
+    @layout.has_no_holds() and @has_followed(graph, result, start, room)
+  }
+
   claim if succeeds {
     every goal in goals { @layout.scene.has(goal) }
   }
 
+  @is_ahead = true
+  @drops.clear()
+  if strategy.starts_over { @drop_ancestors(graph, goals) }
   var attempt = Attempt {
     strategy,
+    plan: Plan.new(proof_only(start), copy @drops, @layout.scene),
     // Past this many repeats, it's less work to start over.
     max_repeats: if strategy.starts_over {
       max_repeats
     } else {
       min(max_repeats, graph.nodes.size)
     },
-  }
-
-  @is_ahead = true
-  if strategy.starts_over {
-    @drop_ancestors(graph, goals, edit attempt.plan.drops)
-    attempt.plan.cleared_count = attempt.plan.drops.size
   }
 
   missing = @expect_reads(graph, goals)
@@ -321,21 +355,21 @@ fn Planner.attempt(
   attempt.calculations_left = missing.size + attempt.max_repeats
   if strategy.in_declared_order {
     for block in missing.sorted() {
-      invariant @layout.has_holds_of(old @layout)
+      invariant @layout.has_no_holds() and @has_followed(graph, attempt.plan, start, room)
 
       @restore(graph, edit attempt, block)
     }
   }
 
   for at, goal in goals {
-    invariant every block: Block {
-      @layout.hold_count(block) == (old @layout).hold_count(block) + times_in(goals[..at], block)
-    }
+    invariant @has_followed(graph, attempt.plan, start, room)
+    invariant every block: Block { @layout.hold_count(block) == times_in(goals[..at], block) }
 
     @restore(graph, edit attempt, goal)
     @hold(goal)
   }
 
+  prove every goal in goals { times_in(goals, goal) > 0 }
   @finish_reads(goals)
   take attempt.plan
 }
@@ -374,9 +408,10 @@ spec fn Unfinished.inputs_to_hold(self, graph: Graph) -> Int {
 type Side = low | high
 
 // Drops the goals and all that they're calculated from.
-fn Planner.drop_ancestors(edit self, graph: Graph, goals: [Block], edit drops: List<Drop>) {
-  proved require @is_done()
-  claim @is_done() and @is_ahead == old @is_ahead
+fn Planner.drop_ancestors(edit self, graph: Graph, goals: [Block]) {
+  proved require @layout.has_no_holds()
+  claim @layout.has_no_holds() and @layout.room() == (old @layout).room()
+  claim are_dropped((old @layout).scene, @drops, @layout.scene) and @is_ahead == old @is_ahead
 
   var is_ancestor = SideTable<Block, Bool>.filled(graph.nodes, false)
   for goal in goals { is_ancestor[goal] = true }
@@ -393,15 +428,23 @@ fn Planner.drop_ancestors(edit self, graph: Graph, goals: [Block], edit drops: L
     if @layout.slot_of(block) is some(slot) { @victims.push(slot) }
   }
 
-  @drop_victims(graph, edit drops, is_searching: false)
+  @drop_victims(graph, is_searching: false)
 }
 
 // Counts one more read of each block. Returns the missing blocks that this adds to the work.
 fn Planner.expect_reads(edit self, graph: Graph, blocks: [Block]) -> List<Block> {
   claim identical(@layout, old @layout) and @is_ahead == old @is_ahead
+  claim if every block in blocks { graph.is_calculated(block) } {
+    every block in result { graph.is_calculated(block) }
+  }
 
   var uncounted = copy blocks, missing = List<Block>()
   while uncounted.pop() is some(block) {
+    invariant if every given in blocks { graph.is_calculated(given) } {
+      (every other in uncounted { graph.is_calculated(other) })
+        and every other in missing { graph.is_calculated(other) }
+    }
+
     decreases (@readers.items.count(reads => reads == 0), uncounted.size)
 
     @readers[block] += 1
@@ -420,6 +463,11 @@ fn Planner.expect_reads(edit self, graph: Graph, blocks: [Block]) -> List<Block>
 // Calculates a block if it's missing, after any missing inputs. A model's history can be far deeper
 // than the call stack, so this keeps a stack of its own.
 fn Planner.restore(edit self, graph: Graph, edit attempt: Attempt, goal: Block) fails Refusal {
+  spec start = old attempt.plan.start
+  spec room = (old @layout).room()
+  proved require graph.is_calculated(goal) and @has_followed(graph, attempt.plan, start, room)
+  claim @is_ahead == old @is_ahead
+  claim if succeeds { @has_followed(graph, attempt.plan, start, room) }
   claim if succeeds {
     @layout.scene.has(goal) and @layout.has_holds_of(old @layout)
   }
@@ -427,9 +475,11 @@ fn Planner.restore(edit self, graph: Graph, edit attempt: Attempt, goal: Block) 
   if @layout.has(goal) { return }
   var step = Unfinished { block: goal }, waiting = List<Unfinished>()
   loop {
+    invariant @has_followed(graph, attempt.plan, start, room) and graph.is_calculated(step.block)
     invariant (waiting.first() else step).block == goal and not @layout.scene.has(step.block)
     invariant every i, other in waiting {
       not @layout.scene.has(other.block)
+        and graph.is_calculated(other.block)
         and other.block > step.block
         and every j in 0..i { waiting[j].block > other.block }
     }
@@ -489,7 +539,12 @@ fn Planner.restore(edit self, graph: Graph, edit attempt: Attempt, goal: Block) 
 fn Planner.calculate(edit self, graph: Graph, edit attempt: Attempt, block: Block, side: Side)
     fails Refusal {
   spec inputs = graph.recipes[Int(block)].dependencies
-  proved require Int(block) < graph.recipes.size and not @layout.scene.has(block)
+  spec start = old attempt.plan.start
+  spec room = (old @layout).room()
+  proved require graph.is_calculated(block) and not @layout.scene.has(block)
+  proved require @has_followed(graph, attempt.plan, start, room)
+  claim @is_ahead == old @is_ahead
+  claim if succeeds { @has_followed(graph, attempt.plan, start, room) }
   claim every other: Block {
     if @layout.scene.has(other) { other == block or (old @layout).scene.has(other) }
   }
@@ -505,23 +560,17 @@ fn Planner.calculate(edit self, graph: Graph, edit attempt: Attempt, block: Bloc
   size = graph.size_of(block)
   site =
     @find_place(graph, attempt.strategy, size, side) else fail :no_gap(@describe_gaps(graph, block))
-  edit plan = attempt.plan
-  first_drop = plan.drops.size
-  above = @clear(graph, site, size, edit plan.drops, is_searching: not attempt.strategy.starts_over)
+  above = @clear(graph, site, size, is_searching: not attempt.strategy.starts_over)
+  prove every input in inputs { @layout.hold_count(input) > 0 and @layout.scene.has(input) }
   offset = site.offset
-  plan.moves.push(Move {
-    block,
-    offset,
-    above: @layout.block_in(above),
-    drops_end: plan.drops.size,
-  })
-
   slot = @layout.insert(Placement { block, offset, size }, graph.nodes[block].cost, above)
+  prove is_safe_move(graph, room, attempt.plan.end(), @drops, block, offset, @layout.scene)
+  attempt.plan.add_move(@drops, block, offset, @layout.block_in(above), @layout.scene)
   @chooser.note_calculated(graph, @layout, slot)
   @finish_reads(graph.dependencies(block))
 
   // The filter has to come first, or a victim that another one reads would be counted twice.
-  for victim in plan.drops[first_drop..].filter(victim => @readers[victim.block] > 0) {
+  for victim in @drops.filter(victim => @readers[victim.block] > 0) {
     _ = @expect_reads(graph, graph.dependencies(victim.block))
   }
 }

@@ -12,6 +12,9 @@ pub spec fn are_apart(a: Placement, b: Placement) -> Bool {
   a.offset + a.size <= b.offset or b.offset + b.size <= a.offset
 }
 
+// Where the calculated blocks are at one moment.
+pub type Scene = SpecMap<Block, Placement>
+
 // A block owns the hole below it, which starts at `floor` and may be empty.
 data Plot { place: Placement, floor: Size }
 
@@ -62,14 +65,29 @@ inline fn Region.position(self, block: Block) -> Size? {
 
 pub inline fn Region.locate(self, block: Block) -> Placement? { @plots[try @position(block)].place }
 
-// Returns where a block is, if it's known to be in memory.
-pub inline fn Region.find(self, block: Block) -> Placement {
-  @locate(block) else panic("a plan keeps what's about to be read")
+// Lists where some blocks are. They're all in memory.
+pub inline fn Region.find_all(self, blocks: [Block], edit places: List<Placement>) {
+  proved require every block in blocks { @place_of(block) is not none }
+  claim places.size == blocks.size
+  claim every i, place in places { place.block == blocks[i] and @place_of(blocks[i]) == place }
+
+  places.clear()
+  for block in blocks {
+    places.push(@locate(block) else panic("the caller proves that it's there"))
+  }
 }
 
 // It's like `locate`, but takes any number for a block.
 pub spec fn Region.place_of(self, block: Block) -> Placement? {
   if Int(block) < @positions.items.size { @locate(block) } else { none }
+}
+
+pub spec fn Region.calculated_place(self, block: Block) -> Placement? {
+  if @place_of(block) is some(place) and place.offset < @room { place } else { none }
+}
+
+pub spec fn Region.shows(self, scene: Scene) -> Bool {
+  every block: Block { scene.get(block) == @calculated_place(block) }
 }
 
 // Whether the other blocks are all where they were.
@@ -136,6 +154,7 @@ pub inline fn Region.can_insert(self, place: Placement, above: Block?) -> Bool {
 pub inline fn Region.insert(edit self, place: Placement, above: Block?) {
   require @can_insert(place, above)
   claim @keeps_originals_of(old self)
+  claim @room == old @room
   claim @place_of(place.block) == place and @keeps_all_but(place.block, old self)
 
   edit floor = if above is some(next) { @plots[@resident(next)].floor } else { @top_floor }
@@ -147,7 +166,7 @@ pub inline fn Region.insert(edit self, place: Placement, above: Block?) {
 // Gives the end of the room to a missing block, for good. That part has to be free.
 pub fn Region.add_original(edit self, block: Block, size: Length) -> Placement {
   require @position(block) is none, @top_floor + size <= @room
-  claim @keeps_all_but(block, old self)
+  claim @keeps_all_but(block, old self) and @room == old @room - size
   claim every other: Block {
     if other != block {
       @is_original(other) == (old self).is_original(other)

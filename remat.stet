@@ -7,7 +7,8 @@ pub module
 
 import ./books { Books }
 import ./graph as graphs { Graph }
-import ./planner { Drop, Plan, Planner }
+import ./plan { Drop, Plan, drops_block, is_safe_move }
+import ./planner { Planner }
 import ./refusal
 import ./region as regions { Region, are_apart }
 
@@ -58,7 +59,7 @@ pub type BlockHeap {
   claim @region.capacity == @capacity
 
   claim is_region_of(@graph, @region)
-  claim @planner.is_ready()
+  claim @planner.is_ready(@region)
 
   // A block keeps the size and the inputs that it was added with.
   claim every pub method { @graph.recipes.starts_with(old @graph.recipes) }
@@ -165,7 +166,7 @@ pub fn BlockHeap.fetch<E>(edit self, wanted: [Block], perform: fn(Step) fails E)
   }
 
   var places = List<Placement>()
-  for block in wanted { places.push(@region.find(block)) }
+  @region.find_all(wanted, edit places)
   places
 }
 
@@ -203,7 +204,10 @@ fn carry_out<E>(
   perform: fn(Step) fails E,
 ) fails E {
   proved require is_region_of(graph, region) and agree(books, region)
+  proved require plan.is_safe(graph, region.room) and region.shows(plan.start)
   claim is_region_of(graph, region) and agree(books, region)
+  claim region.room == (old region).room
+  claim if succeeds { region.shows(plan.end()) }
   claim region.keeps_originals_of(old region)
 
   // The steps are only lent to the caller, so their lists are used again.
@@ -213,16 +217,37 @@ fn carry_out<E>(
     give(graph, region, edit books, :start_over(dropped.take()), perform)
   }
 
-  for move in plan.moves {
+  for at, move in plan.moves {
+    invariant region.room == (old region).room
+      and region.shows(plan.scenes[at])
+      and drops_done == plan.drops_before(at)
     invariant is_region_of(graph, region) and agree(books, region)
 
-    remove_all(edit region, plan.drops[drops_done..move.drops_end], edit dropped)
+    drops = plan.drops[drops_done..move.drops_end]
+    prove is_safe_move(
+      graph,
+      region.room,
+      plan.scenes[at],
+      drops,
+      move.block,
+      move.offset,
+      plan.scenes[at + 1],
+    )
+    proof unfold is_safe_move(
+      graph,
+      region.room,
+      plan.scenes[at],
+      drops,
+      move.block,
+      move.offset,
+      plan.scenes[at + 1],
+    )
+    remove_all(edit region, drops, edit dropped)
     drops_done = move.drops_end
     output = Placement { block: move.block, offset: move.offset, size: graph.size_of(move.block) }
 
     if not region.can_insert(output, move.above) { panic("a block is allocated only in a hole") }
-    inputs.clear()
-    for input in graph.inputs(move.block) { inputs.push(region.find(input)) }
+    region.find_all(graph.inputs(move.block), edit inputs)
     spec after_drops = books.without(dropped)
     prove agree(after_drops, region)
     prove after_drops.has_all(graph.inputs(move.block), inputs)
@@ -267,11 +292,7 @@ inline fn remove_all(edit region: Region, drops: [Drop], edit dropped: List<Plac
 
   claim every block: Block {
     region.place_of(block)
-      == if dropped.any(victim => victim.block == block) {
-        none
-      } else {
-        (old region).place_of(block)
-      }
+      == if drops_block(drops, block) { none } else { (old region).place_of(block) }
   }
 
   dropped.clear()

@@ -1,0 +1,130 @@
+// The drops and calculations that meet a request, and what makes them safe to carry out.
+
+import ./graph { Block, Graph }
+import ./region { Placement, Scene, are_apart }
+
+// In these, `above` is the next calculated block up at the time, which the region needs.
+pub data Drop { block: Block, above: Block? }
+
+// Where a block is calculated, once the plan's drops before `drops_end` have been made.
+pub data Move { block: Block, offset: Size, above: Block?, drops_end: Size }
+
+pub type Plan {
+  pub readonly moves: List<Move> = [],
+  pub readonly drops: List<Drop> = [],
+  // How many of the first drops are there to start over, and not to make room.
+  pub readonly cleared_count: Size = 0,
+  // The scene that it was made for.
+  pub readonly start: ProofOnly<Scene>,
+  // The scene before each move's drops, and then the one after the last move.
+  pub readonly scenes: ProofOnly<List<Scene>>,
+}
+  claim @scenes.size == @moves.size + 1
+
+pub spec fn Plan.end(self) -> Scene { @scenes[@moves.size] }
+
+// Where a move's drops begin.
+pub spec fn Plan.drops_before(self, at: Int) -> Int {
+  require 0 <= at <= @moves.size
+
+  if at == 0 { @cleared_count } else { @moves[at - 1].drops_end }
+}
+
+pub spec fn Plan.is_safe(self, graph: Graph, room: Int) -> Bool {
+  @drops_before(@moves.size) == @drops.size
+    and @cleared_count <= @drops.size
+    and are_dropped(@start, @drops[..@cleared_count], @scenes[0])
+    and every at, move in @moves {
+      @drops_before(at) <= move.drops_end <= @drops.size
+        and is_safe_move(
+          graph,
+          room,
+          @scenes[at],
+          @drops[@drops_before(at)..move.drops_end],
+          move.block,
+          move.offset,
+          @scenes[at + 1],
+        )
+    }
+}
+
+pub spec fn drops_block(drops: [Drop], block: Block) -> Bool {
+  drops.any(drop => drop.block == block)
+}
+
+// Whether each block is there to be dropped, and is dropped once.
+pub spec fn can_drop(scene: Scene, drops: [Drop]) -> Bool {
+  every i, drop in drops {
+    scene.has(drop.block) and every j in 0..i { drops[j].block != drop.block }
+  }
+}
+
+pub spec fn are_dropped(before: Scene, drops: [Drop], after: Scene) -> Bool {
+  can_drop(before, drops) and every block: Block {
+    after.get(block) == if drops_block(drops, block) { none } else { before.get(block) }
+  }
+}
+
+// A missing block is put in the room. Just the blocks that overlap it are dropped, and its
+// dependencies are all among the rest.
+pub spec fn is_safe_move(
+  graph: Graph,
+  room: Int,
+  before: Scene,
+  drops: [Drop],
+  block: Block,
+  offset: Size,
+  after: Scene,
+) -> Bool {
+  opaque
+  if not graph.is_calculated(block) { return false }
+  recipe = graph.recipes[Int(block)]
+  place = Placement { block, offset, size: recipe.size }
+  offset + recipe.size <= room
+    and not before.has(block)
+    and can_drop(before, drops)
+    and (every input in recipe.dependencies { before.has(input) and not drops_block(drops, input) })
+    and every other: Block {
+      (if before.get(other) is some(there) { drops_block(drops, other) != are_apart(there, place) })
+        and after.get(other)
+          == if other == block {
+            place
+          } else if drops_block(drops, other) {
+            none
+          } else {
+            before.get(other)
+          }
+    }
+}
+
+// Makes a plan that has only the drops, if any, that start over.
+pub fn Plan.new(start: ProofOnly<Scene>, take drops: List<Drop>, after: ProofOnly<Scene>) -> Plan {
+  Plan { cleared_count: drops.size, drops, start, scenes: proof_only([after]) }
+}
+
+pub inline fn Plan.add_move(
+  edit self,
+  drops: [Drop],
+  block: Block,
+  offset: Size,
+  above: Block?,
+  after: ProofOnly<Scene>,
+) {
+  claim identical(@start, old @start) and identical(@end(), after)
+  claim every graph: Graph {
+    every room: Size {
+      if (old self).is_safe(graph, room)
+          and is_safe_move(graph, room, (old self).end(), drops, block, offset, after) {
+        @is_safe(graph, room)
+      }
+    }
+  }
+
+  @drops.extend(drops)
+  @moves.push(Move { block, offset, above, drops_end: @drops.size })
+  @scenes = proof_only(@scenes + [after])
+  prove @drops[old @drops.size..@drops.size] == drops
+  prove every from in 0..=old @drops.size {
+    every to in from..=old @drops.size { @drops[from..to] == (old @drops)[from..to] }
+  }
+}
