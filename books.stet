@@ -49,15 +49,16 @@ pub spec fn Books.can_drop(self, graph: Graph, dropped: [Placement]) -> Bool {
   }
 }
 
-// The block is missing, and once the victims have gone, its place is free and inside the region.
+// The block is missing, the victims overlap its place, and once they've gone that place is free and
+// inside the region.
 pub spec fn Books.can_allocate(self, graph: Graph, capacity: Int, allocation: Allocation) -> Bool {
   place = allocation.placement
   @can_drop(graph, allocation.dropped)
+    and not @filled.has(place.block)
+    and (every victim in allocation.dropped { not are_apart(victim, place) })
     and graph.recipes.get(Int(place.block))?.size == place.size
     and place.offset + place.size <= capacity
-    and every _, other in @without(allocation.dropped).filled {
-      other.block != place.block and are_apart(other, place)
-    }
+    and every _, other in @without(allocation.dropped).filled { are_apart(other, place) }
 }
 
 // The output has just been allocated, and each input that it was defined with is there to be read.

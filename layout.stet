@@ -157,10 +157,6 @@ pub inline fn Layout.slot_of(self, block: Block) -> Slot? {
   if @has(block) { @slots[block] } else { none }
 }
 
-pub inline fn Layout.block_in(self, slot: Slot) -> Block? {
-  if slot == edge { none } else { @residents[slot].block }
-}
-
 pub inline fn Layout.is_held(self, block: Block) -> Bool { @holds[block] > 0 }
 
 pub spec fn Layout.hold_count(self, block: Block) -> Int { @holds.get(block) else 0 }

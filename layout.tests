@@ -29,6 +29,10 @@ test "holes of nearly the same size are told apart" {
   expect layout.best_offset(67) == 132
 }
 
+fn Layout.block_in(self, slot: Slot) -> Block? {
+  if slot == edge { none } else { @residents[slot].block }
+}
+
 test "a site's next block is the first that overlaps, and not one that only touches" {
   layout = drawn("0011.2233.")
   nexts = [0, 1, 2, 4, 8, 9].map(offset => layout.block_in(layout.site_at(offset).next))

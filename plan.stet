@@ -3,15 +3,12 @@
 import ./graph { Block, Graph }
 import ./region { Placement, Scene, are_apart }
 
-// In these, `above` is the next calculated block up at the time, which the region needs.
-pub data Drop { block: Block, above: Block? }
-
 // Where a block is calculated, once the plan's drops before `drops_end` have been made.
-pub data Move { block: Block, offset: Size, above: Block?, drops_end: Size }
+pub data Move { block: Block, offset: Size, drops_end: Size }
 
 pub type Plan {
   pub readonly moves: List<Move> = [],
-  pub readonly drops: List<Drop> = [],
+  pub readonly drops: List<Block> = [],
   // How many of the first drops are there to start over, and not to make room.
   pub readonly cleared_count: Size = 0,
   // The scene that it was made for.
@@ -48,20 +45,16 @@ pub spec fn Plan.is_safe(self, graph: Graph, room: Int) -> Bool {
     }
 }
 
-pub spec fn drops_block(drops: [Drop], block: Block) -> Bool {
-  drops.any(drop => drop.block == block)
-}
-
 // Whether each block is there to be dropped, and is dropped once.
-pub spec fn can_drop(scene: Scene, drops: [Drop]) -> Bool {
-  every i, drop in drops {
-    scene.has(drop.block) and every j in 0..i { drops[j].block != drop.block }
+pub spec fn can_drop(scene: Scene, drops: [Block]) -> Bool {
+  every i, block in drops {
+    scene.has(block) and every j in 0..i { drops[j] != block }
   }
 }
 
-pub spec fn are_dropped(before: Scene, drops: [Drop], after: Scene) -> Bool {
+pub spec fn are_dropped(before: Scene, drops: [Block], after: Scene) -> Bool {
   can_drop(before, drops) and every block: Block {
-    after.get(block) == if drops_block(drops, block) { none } else { before.get(block) }
+    after.get(block) == if drops.has(block) { none } else { before.get(block) }
   }
 }
 
@@ -71,7 +64,7 @@ pub spec fn is_safe_move(
   graph: Graph,
   room: Int,
   before: Scene,
-  drops: [Drop],
+  drops: [Block],
   block: Block,
   offset: Size,
   after: Scene,
@@ -83,13 +76,13 @@ pub spec fn is_safe_move(
   offset + recipe.size <= room
     and not before.has(block)
     and can_drop(before, drops)
-    and (every input in recipe.dependencies { before.has(input) and not drops_block(drops, input) })
+    and (every input in recipe.dependencies { before.has(input) and not drops.has(input) })
     and every other: Block {
-      (if before.get(other) is some(there) { drops_block(drops, other) != are_apart(there, place) })
+      (if before.get(other) is some(there) { drops.has(other) != are_apart(there, place) })
         and after.get(other)
           == if other == block {
             place
-          } else if drops_block(drops, other) {
+          } else if drops.has(other) {
             none
           } else {
             before.get(other)
@@ -98,16 +91,15 @@ pub spec fn is_safe_move(
 }
 
 // Makes a plan that has only the drops, if any, that start over.
-pub fn Plan.new(start: ProofOnly<Scene>, take drops: List<Drop>, after: ProofOnly<Scene>) -> Plan {
+pub fn Plan.new(start: ProofOnly<Scene>, take drops: List<Block>, after: ProofOnly<Scene>) -> Plan {
   Plan { cleared_count: drops.size, drops, start, scenes: proof_only([after]) }
 }
 
 pub inline fn Plan.add_move(
   edit self,
-  drops: [Drop],
+  drops: [Block],
   block: Block,
   offset: Size,
-  above: Block?,
   after: ProofOnly<Scene>,
 ) {
   claim identical(@start, old @start) and identical(@end(), after)
@@ -121,7 +113,7 @@ pub inline fn Plan.add_move(
   }
 
   @drops.extend(drops)
-  @moves.push(Move { block, offset, above, drops_end: @drops.size })
+  @moves.push(Move { block, offset, drops_end: @drops.size })
   @scenes = proof_only(@scenes + [after])
   prove @drops[old @drops.size..@drops.size] == drops
   prove every from in 0..=old @drops.size {

@@ -6,7 +6,7 @@ import ./graph { Block, Graph, Length }
 import ./headroom { is_sure_to_fit }
 import ./histories { Histories }
 import ./layout { Layout, Site, Slot, edge }
-import ./plan { Drop, Plan, are_dropped, drops_block, is_safe_move }
+import ./plan { Plan, are_dropped, is_safe_move }
 import ./refusal { NoGap, Refusal, TooLarge, TooMuchWork }
 import ./region { Placement, Region, Scene, are_apart }
 import ./victims { Chooser }
@@ -32,7 +32,7 @@ pub type Planner {
   is_ahead: Bool = false,
   // These are only scratch space.
   victims: List<Slot> = [],
-  drops: List<Drop> = [],
+  drops: List<Block> = [],
 }
   claim @chooser.suits(@layout) and @chooser.is_idle()
 
@@ -96,32 +96,28 @@ fn Planner.match_up(edit self, graph: Graph, region: Region) {
 pub fn Planner.note_done(edit self) { @is_ahead = false }
 
 // Drops a calculated block that's in memory. The region has to do the same.
-pub fn Planner.discard(edit self, graph: Graph, region: Region, block: Block) -> Drop {
-  proved require @is_ready(region)
-  claim result.block == block
+pub fn Planner.discard(edit self, graph: Graph, region: Region, block: Block) {
+  proved require @is_ready(region) and region.calculated_place(block) is not none
   claim @is_at(@layout.scene, region.room) and every other: Block {
     @layout.scene.get(other) == if other == block { none } else { region.calculated_place(other) }
   }
 
   @match_up(graph, region)
   slot = @layout.slot_of(block) else panic("the planner has the region's blocks")
-  above = @layout.block_in(@layout.residents[slot].above)
   @chooser.drop(graph, edit @layout, slot, is_searching: false)
-  Drop { block, above }
 }
 
 // Gives up the end of the room, and drops the blocks there. The region has to do the same.
-pub fn Planner.shrink(edit self, graph: Graph, region: Region, size: Length) -> List<Drop> {
+pub fn Planner.shrink(edit self, graph: Graph, region: Region, size: Length) -> List<Block> {
   proved require @is_ready(region)
-  claim @is_at(@layout.scene, region.room - size) and every i, drop in result {
-    every j in 0..i { result[j].block != drop.block }
+  claim @is_at(@layout.scene, region.room - size) and every i, block in result {
+    every j in 0..i { result[j] != block }
   }
 
   claim every block: Block {
     place = region.calculated_place(block)
     is_over = place is some(there) and there.end() > region.room - size
-    drops_block(result, block) == is_over
-      and @layout.scene.get(block) == if is_over { none } else { place }
+    result.has(block) == is_over and @layout.scene.get(block) == if is_over { none } else { place }
   }
 
   @match_up(graph, region)
@@ -145,8 +141,7 @@ inline fn Planner.clear(
 
   claim every block: Block {
     if (old @layout).scene.get(block) is some(place) {
-      drops_block(@drops, block)
-        == (place.offset < site.offset + size and site.offset < place.end())
+      @drops.has(block) == (place.offset < site.offset + size and site.offset < place.end())
     }
   }
 
@@ -191,7 +186,7 @@ inline fn Planner.drop_victims(edit self, graph: Graph, is_searching: Bool) {
   claim are_dropped((old @layout).scene, @drops, @layout.scene) and @is_ahead == old @is_ahead
 
   claim @drops.size == old @victims.size
-    and every i, slot in old @victims { @drops[i].block == (old @layout).residents[slot].block }
+    and every i, slot in old @victims { @drops[i] == (old @layout).residents[slot].block }
 
   @drops.clear()
   @chooser.expect_drops(graph, @layout, @victims)
@@ -202,12 +197,10 @@ inline fn Planner.drop_victims(edit self, graph: Graph, is_searching: Bool) {
     }
 
     invariant are_dropped((old @layout).scene, @drops, @layout.scene)
-    invariant @drops.size == at and every i in 0..at {
-      @drops[i].block == (old @layout).residents[@victims[i]].block
-    }
+    invariant @drops.size == at
+      and every i in 0..at { @drops[i] == (old @layout).residents[@victims[i]].block }
 
-    resident = @layout.residents[slot]
-    @drops.push(Drop { block: resident.block, above: @layout.block_in(resident.above) })
+    @drops.push(@layout.residents[slot].block)
     @chooser.drop(graph, edit @layout, slot, is_searching)
   }
 }
@@ -565,13 +558,13 @@ fn Planner.calculate(edit self, graph: Graph, edit attempt: Attempt, block: Bloc
   offset = site.offset
   slot = @layout.insert(Placement { block, offset, size }, graph.nodes[block].cost, above)
   prove is_safe_move(graph, room, attempt.plan.end(), @drops, block, offset, @layout.scene)
-  attempt.plan.add_move(@drops, block, offset, @layout.block_in(above), @layout.scene)
+  attempt.plan.add_move(@drops, block, offset, @layout.scene)
   @chooser.note_calculated(graph, @layout, slot)
   @finish_reads(graph.dependencies(block))
 
   // The filter has to come first, or a victim that another one reads would be counted twice.
-  for victim in @drops.filter(victim => @readers[victim.block] > 0) {
-    _ = @expect_reads(graph, graph.dependencies(victim.block))
+  for victim in @drops.filter(victim => @readers[victim] > 0) {
+    _ = @expect_reads(graph, graph.dependencies(victim))
   }
 }
 

@@ -57,10 +57,10 @@ test "short of starting over, a plan drops the cheapest blocks that it won't rea
     for move in plan.moves {
       before = copy region
       drops = plan.drops[replace(edit drops_done, move.drops_end)..move.drops_end]
-      dropped = drops.map(drop => region.remove(drop.block, drop.above))
+      dropped = drops.map(block => region.remove(block))
       size = graph.size_of(move.block)
       if not strategy.starts_over { check_choice(graph, before, goals, size, dropped) }
-      region.insert(Placement { block: move.block, offset: move.offset, size }, move.above)
+      region.insert(Placement { block: move.block, offset: move.offset, size })
     }
 
     planner.note_done()
@@ -89,12 +89,12 @@ test "a request that's sure to fit is planned at the first try" (seed: u32) {
     plan = planner.plan(graph, region, goals, 20) catch _ { continue }
     var drops_done = 0
     for move in plan.moves {
-      for drop in plan.drops[replace(edit drops_done, move.drops_end)..move.drops_end] {
-        _ = region.remove(drop.block, drop.above)
+      for block in plan.drops[replace(edit drops_done, move.drops_end)..move.drops_end] {
+        _ = region.remove(block)
       }
 
       size = graph.size_of(move.block)
-      region.insert(Placement { block: move.block, offset: move.offset, size }, move.above)
+      region.insert(Placement { block: move.block, offset: move.offset, size })
     }
 
     planner.note_done()

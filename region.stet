@@ -1,5 +1,4 @@
-// Where each block is, as the caller knows it. The planner proposes each change and names the
-// neighbor that it needs, and this checks it in constant time.
+// Where each block is, as the caller knows it.
 
 import ./graph { Block, Length }
 
@@ -15,35 +14,28 @@ pub spec fn are_apart(a: Placement, b: Placement) -> Bool {
 // Where the calculated blocks are at one moment.
 pub type Scene = SpecMap<Block, Placement>
 
-// A block owns the hole below it, which starts at `floor` and may be empty.
-data Plot { place: Placement, floor: Size }
-
 pub type Region {
   pub readonly capacity: Size,
   // Calculated blocks lie below this offset, and the originals lie from there on.
   pub readonly room: Size,
-  // The start of the hole that's above all of the calculated blocks.
-  top_floor: Size = 0,
   // One for each block that's in memory, in no order.
-  plots: List<Plot> = [],
-  // The position of each block's plot. A missing block's is left over, and means nothing.
+  places: List<Placement> = [],
+  // The position of each block's place. A missing block's is left over, and means nothing.
   positions: SideTable<Block, u32> = SideTable.new(),
 }
-  claim @top_floor <= @room <= @capacity
-  claim every at, plot in @plots {
-    @positions.get(plot.place.block) is some(position) and position == at
+  claim @room <= @capacity
+  claim every at, place in @places {
+    @positions.get(place.block) is some(position) and position == at
   }
 
-  claim every plot in @plots {
-    plot.floor <= plot.place.offset
-      and plot.place.end() <= @capacity
-      and (plot.place.end() <= @top_floor or @room <= plot.floor)
+  // No block lies outside the region, or across the end of the room.
+  claim every place in @places {
+    place.end() <= @capacity and (place.end() <= @room or @room <= place.offset)
   }
 
-  claim every i, first in @plots {
-    every j, second in @plots {
-      i == j or first.place.end() <= second.floor or second.place.end() <= first.floor
-    }
+  // No two share memory.
+  claim every i, first in @places {
+    every j, second in @places { i == j or are_apart(first, second) }
   }
 
 pub fn Region.new(capacity: Size) -> Region { Region { capacity, room: capacity } }
@@ -60,21 +52,20 @@ pub fn Region.add_block(edit self) {
 
 inline fn Region.position(self, block: Block) -> Size? {
   at = Int(@positions[block])
-  if at < @plots.size and @plots[at].place.block == block { at } else { none }
+  if at < @places.size and @places[at].block == block { at } else { none }
 }
 
-pub inline fn Region.locate(self, block: Block) -> Placement? { @plots[try @position(block)].place }
+pub inline fn Region.locate(self, block: Block) -> Placement? { @places[try @position(block)] }
 
 // Lists where some blocks are. They're all in memory.
 pub inline fn Region.find_all(self, blocks: [Block], edit places: List<Placement>) {
   proved require every block in blocks { @place_of(block) is not none }
+  claim never panics
   claim places.size == blocks.size
   claim every i, place in places { place.block == blocks[i] and @place_of(blocks[i]) == place }
 
   places.clear()
-  for block in blocks {
-    places.push(@locate(block) else panic("the caller proves that it's there"))
-  }
+  for block in blocks { places.push(@locate(block) else never) }
 }
 
 // It's like `locate`, but takes any number for a block.
@@ -108,81 +99,52 @@ pub fn Region.residents(self) -> List<Placement> {
     every i in 0..j { result[i].end() <= upper.offset }
   }
 
-  var found = @plots.map(plot => plot.place).into_filtered(place => place.offset < @room)
+  var found = @places.filter(place => place.offset < @room)
   found.sort_by_int(place => place.offset)
   found
 }
 
-// The position of a calculated block that's in memory.
-inline fn Region.resident(self, block: Block) -> Size {
-  at = @position(block) else panic("a plan names only blocks that are in memory")
-  if @plots[at].place.offset >= @room { panic("a plan leaves the originals alone") }
-  at
+// Frees a calculated block, and returns where it was.
+pub inline fn Region.remove(edit self, block: Block) -> Placement {
+  proved require @calculated_place(block) is not none
+  claim never panics
+  claim (old self).place_of(block) == result and @place_of(block) is none
+  claim @keeps_all_but(block, old self) and @room == old @room
+
+  at = @positions[block]
+  @positions[@places[@places.size - 1].block] = at
+  @places.swap_remove(at)
 }
 
-// Frees a calculated block, and returns where it was. `above` is the next one up, if there is one.
-pub inline fn Region.remove(edit self, block: Block, above: Block?) -> Placement {
-  claim @keeps_originals_of(old self)
-  claim (old self).place_of(block) == result and result.offset < @room == old @room
-  claim @place_of(block) is none and @keeps_all_but(block, old self)
-
-  at = @resident(block)
-  plot = @plots[at]
-  edit floor = if above is some(next) { @plots[@resident(next)].floor } else { @top_floor }
-  if floor != plot.place.end() { panic("a block's space goes to the next one up") }
-  floor = plot.floor
-
-  @positions[@plots[@plots.size - 1].place.block] = u32(at)
-  @plots.swap_remove(at)
-  plot.place
-}
-
-// Whether a block is missing, and its place is in the hole below `above`, or else in the top one.
-pub inline fn Region.can_insert(self, place: Placement, above: Block?) -> Bool {
-  claim if result {
-    place.end() <= @room and every block: Block {
-      if @place_of(block) is some(other) { block != place.block and are_apart(other, place) }
-    }
+// Whether a block is missing, and a place in the room is free for it.
+pub spec fn Region.can_insert(self, place: Placement) -> Bool {
+  place.end() <= @room and every block: Block {
+    if @place_of(block) is some(other) { block != place.block and are_apart(other, place) }
   }
-
-  if @position(place.block) is not none { return false }
-  next = above else return @top_floor <= place.offset and place.end() <= @room
-  plot = @plots[@resident(next)]
-  plot.floor <= place.offset and place.end() <= plot.place.offset
 }
 
-pub inline fn Region.insert(edit self, place: Placement, above: Block?) {
-  require @can_insert(place, above)
-  claim @keeps_originals_of(old self)
-  claim @room == old @room
-  claim @place_of(place.block) == place and @keeps_all_but(place.block, old self)
+pub inline fn Region.insert(edit self, place: Placement) {
+  proved require @can_insert(place)
+  claim @place_of(place.block) == place
+  claim @keeps_all_but(place.block, old self) and @room == old @room
 
-  edit floor = if above is some(next) { @plots[@resident(next)].floor } else { @top_floor }
-  plot = Plot { place, floor: replace(edit floor, place.end()) }
-  @positions[place.block] = u32(@plots.size)
-  @plots.push(plot)
+  prove every other in @places { @place_of(other.block) == other }
+  @positions[place.block] = u32(@places.size)
+  @places.push(place)
 }
 
-// Gives the end of the room to a missing block, for good. That part has to be free.
+// Gives the end of the room to a missing block, for good.
 pub fn Region.add_original(edit self, block: Block, size: Length) -> Placement {
-  require @position(block) is none, @top_floor + size <= @room
+  proved require size <= @room and @can_insert(Placement { block, offset: @room - size, size })
+  claim result == Placement { block, offset: @room, size } and @place_of(block) == result
   claim @keeps_all_but(block, old self) and @room == old @room - size
   claim every other: Block {
-    if other != block {
-      @is_original(other) == (old self).is_original(other)
-        and if @is_original(other) { @locate(other) == (old self).locate(other) }
-    }
+    @is_original(other) == (other == block or (old self).is_original(other))
   }
 
-  claim @is_original(block)
-    and @locate(block) == result
-    and result.block == block
-    and result.size == size
-
+  place = Placement { block, offset: @room - size, size }
+  @insert(place)
   @room -= size
-  place = Placement { block, offset: @room, size }
-  @positions[block] = u32(@plots.size)
-  @plots.push(Plot { place, floor: @room })
   place
 }
 

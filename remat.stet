@@ -7,7 +7,7 @@ pub module
 
 import ./books { Books }
 import ./graph as graphs { Graph }
-import ./plan { Drop, Plan, drops_block, is_safe_move }
+import ./plan { Plan, is_safe_move }
 import ./planner { Planner }
 import ./refusal
 import ./region as regions { Region, are_apart }
@@ -189,13 +189,12 @@ pub fn BlockHeap.discard(edit self, block: Block) -> Bool {
 
   place = @locate(block) else return false
   if place.offset >= @region.room { return false }
-  _ = @region.remove(block, @planner.discard(@graph, @region, block).above)
+  @planner.discard(@graph, @region, block)
+  _ = @region.remove(block)
   @books = proof_only(@books.without([place]))
   true
 }
 
-// This doesn't trust the plan. It looks up each step's inputs after that step's victims have gone,
-// so a mistake in the planner would panic before the caller could touch the wrong memory.
 fn carry_out<E>(
   graph: Graph,
   edit region: Region,
@@ -224,15 +223,6 @@ fn carry_out<E>(
     invariant is_region_of(graph, region) and agree(books, region)
 
     drops = plan.drops[drops_done..move.drops_end]
-    prove is_safe_move(
-      graph,
-      region.room,
-      plan.scenes[at],
-      drops,
-      move.block,
-      move.offset,
-      plan.scenes[at + 1],
-    )
     proof unfold is_safe_move(
       graph,
       region.room,
@@ -246,7 +236,7 @@ fn carry_out<E>(
     drops_done = move.drops_end
     output = Placement { block: move.block, offset: move.offset, size: graph.size_of(move.block) }
 
-    if not region.can_insert(output, move.above) { panic("a block is allocated only in a hole") }
+    prove region.can_insert(output)
     region.find_all(graph.inputs(move.block), edit inputs)
     spec after_drops = books.without(dropped)
     prove agree(after_drops, region)
@@ -261,7 +251,7 @@ fn carry_out<E>(
     give(graph, region, edit books, calculate, perform)
     if edit allocate is :allocate(allocation) { dropped = allocation.dropped.take() }
     if edit calculate is :calculate(work) { inputs = work.inputs.take() }
-    region.insert(output, move.above)
+    region.insert(output)
   }
 }
 
@@ -280,21 +270,24 @@ inline fn give<E>(
   books = proof_only(if step is :calculate(work) { books.with(work.output) } else { books })
 }
 
-inline fn remove_all(edit region: Region, drops: [Drop], edit dropped: List<Placement>) {
+inline fn remove_all(edit region: Region, drops: [Block], edit dropped: List<Placement>) {
+  proved require every i, block in drops {
+    region.calculated_place(block) is not none and every j in 0..i { drops[j] != block }
+  }
+
   claim region.keeps_originals_of(old region)
   claim region.room == (old region).room and region.block_count() == (old region).block_count()
   claim dropped.size == drops.size and every i, victim in dropped {
-    victim.block == drops[i].block
+    victim.block == drops[i]
       and (old region).place_of(victim.block) == victim
       and victim.offset < region.room
       and every j in 0..i { dropped[j].block != victim.block }
   }
 
   claim every block: Block {
-    region.place_of(block)
-      == if drops_block(drops, block) { none } else { (old region).place_of(block) }
+    region.place_of(block) == if drops.has(block) { none } else { (old region).place_of(block) }
   }
 
   dropped.clear()
-  for drop in drops { dropped.push(region.remove(drop.block, drop.above)) }
+  for block in drops { dropped.push(region.remove(block)) }
 }
