@@ -300,6 +300,32 @@ pub proof fn run_is_open(layout: Layout, run: [Slot], first: Int, last: Int) {
   if first < last { run_is_open(layout, run, first, last - 1) }
 }
 
+// Whether a block could go at an offset with nothing dropped, by the scene alone.
+pub spec fn Layout.is_free(self, offset: Int, size: Int) -> Bool {
+  0 <= offset and offset + size <= @room() and every block: Block {
+    if @scene.get(block) is some(place) { place.end() <= offset or offset + size <= place.offset }
+  }
+}
+
+// The lowest resident from this one down that ends after an offset.
+spec fn Layout.next_after(self, offset: Size, slot: Slot) -> Slot {
+  require @is_in_ring(slot), slot == edge or offset < @residents[slot].end
+  decreases @hole_start(slot)
+  claim @is_site(Site { offset, next: result })
+
+  if @hole_start(slot) <= offset { slot } else { @next_after(offset, @residents[slot].below) }
+}
+
+pub proof fn free_space_is_in_a_hole(layout: Layout, offset: Size, size: Length) {
+  claim if layout.is_free(offset, size) {
+    any slot: Slot { layout.is_in_ring(slot) and layout.hole_size(slot) >= size }
+  }
+
+  next = layout.next_after(offset, edge)
+  prove next == edge or layout.scene.has(layout.residents[next].block)
+  prove if layout.is_free(offset, size) { layout.hole_size(next) >= size }
+}
+
 pub inline fn Layout.site_below(self, slot: Slot) -> Site {
   Site { offset: @hole_start(slot), next: slot }
 }
@@ -318,11 +344,24 @@ pub fn Layout.site_at(self, offset: Size) -> Site {
   Site { offset, next }
 }
 
+// Whether the hole below one slot is smaller than the one below another, or as large and no higher.
+pub spec fn Layout.is_as_good(self, slot: Slot, other: Slot) -> Bool {
+  @is_in_ring(slot)
+    and @is_in_ring(other)
+    and (@hole_size(slot) < @hole_size(other)
+      or (@hole_size(slot) == @hole_size(other)
+        and @residents[slot].offset <= @residents[other].offset))
+}
+
 // Returns the start of the smallest hole that fits, and the lowest if several tie.
 pub inline fn Layout.best_hole(self, size: Length) -> Site? {
   claim if result is some(site) { @has_hole(site, size) }
-  claim if result is none {
-    every slot: Slot { not @is_in_ring(slot) or @hole_size(slot) < size }
+  claim every slot: Slot {
+    if @is_in_ring(slot) and @hole_size(slot) >= size {
+      result is some(site)
+        and @is_as_good(site.next, slot)
+        and site.offset == @hole_start(site.next)
+    }
   }
 
   prove every slot: Slot {
@@ -336,18 +375,48 @@ pub inline fn Layout.best_hole(self, size: Length) -> Site? {
     }
   }
 
+  prove every slot: Slot {
+    every other: Slot {
+      if @holes.filing(slot) is some(low)
+          and @holes.filing(other) is some(high)
+          and low.bin < high.bin {
+        low.size < high.size
+      }
+    }
+  } by {
+    if @holes.filing(slot) is some(low) and @holes.filing(other) is some(high) {
+      grades_keep_order(min(low.size, high.size), max(low.size, high.size))
+    }
+  }
+
   bin = try @holes.first_from(grade(size))
   @best_in(bin, size) else @best_in(try @holes.first_from(bin + 1), size)
 }
 
 fn Layout.best_in(self, bin: Size, size: Length) -> Site? {
   claim if result is some(site) { @has_hole(site, size) }
-  claim if result is none {
-    every hole in @holes.entries(bin) { hole.size < size }
+  claim if result is some(site) {
+    @holes.filing(site.next)?.bin == bin and site.offset == @hole_start(site.next)
+  }
+
+  claim every hole in @holes.entries(bin) {
+    if hole.size >= size { result is some(site) and @is_as_good(site.next, hole.slot) }
   }
 
   var best = edge, best_size = Int.max_value()
-  for hole in @holes.entries(bin) {
+  holes = @holes.entries(bin)
+  for at, hole in holes {
+    invariant best_size == Int.max_value()
+      or (best_size >= size
+        and @holes.filing(best) is some(filing)
+        and filing.bin == bin
+        and filing.size == best_size)
+    invariant every other in holes[..at] {
+      other.size < size
+        or best_size < other.size
+        or (best_size == other.size and @residents[best].offset <= @residents[other.slot].offset)
+    }
+
     if hole.size < size or hole.size > best_size { continue }
     if hole.size < best_size or @residents[hole.slot].offset < @residents[best].offset {
       (best, best_size) = (hole.slot, hole.size)

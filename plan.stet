@@ -102,6 +102,7 @@ pub inline fn Plan.add_move(
   offset: Size,
   after: ProofOnly<Scene>,
 ) {
+  claim @drops == old @drops + drops
   claim identical(@start, old @start) and identical(@end(), after)
   claim every graph: Graph {
     every room: Size {

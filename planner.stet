@@ -5,7 +5,7 @@
 import ./graph { Block, Graph, Length }
 import ./headroom { is_sure_to_fit }
 import ./histories { Histories }
-import ./layout { Layout, Site, Slot, edge }
+import ./layout { Layout, Site, Slot, edge, free_space_is_in_a_hole }
 import ./plan { Plan, are_dropped, is_safe_move }
 import ./refusal { NoGap, Refusal, TooLarge, TooMuchWork }
 import ./region { Placement, Region, Scene, are_apart }
@@ -144,6 +144,8 @@ inline fn Planner.clear(
       @drops.has(block) == (place.offset < site.offset + size and site.offset < place.end())
     }
   }
+
+  claim if (old @layout).has_hole(site, size) { @drops.is_empty() }
 
   var next = site.next
   @victims.clear()
@@ -549,6 +551,14 @@ fn Planner.calculate(edit self, graph: Graph, edit attempt: Attempt, block: Bloc
     }
   }
 
+  // Nothing is dropped while the block would fit anywhere, unless the plan has started over.
+  claim every offset: Size {
+    if not old attempt.strategy.starts_over
+        and (old @layout).is_free(offset, graph.size_of(block)) {
+      succeeds and attempt.plan.drops == old attempt.plan.drops
+    }
+  }
+
   @chooser.expect_calculation(block)
   size = graph.size_of(block)
   site =
@@ -612,6 +622,13 @@ fn Planner.find_place(
 ) -> Site? {
   claim identical(@layout, old @layout) and @is_ahead == old @is_ahead
   claim if result is some(site) { @layout.can_clear(site, size) }
+  claim every offset: Size {
+    if not strategy.starts_over and @layout.is_free(offset, size) {
+      result is some(site) and @layout.has_hole(site, size)
+    }
+  } by {
+    free_space_is_in_a_hole(@layout, offset, size)
+  }
 
   harmless = if strategy.starts_over {
     @outermost_place(size, side)
