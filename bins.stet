@@ -5,7 +5,7 @@ import ./layout { Slot }
 // Numbers are graded on a log scale, with eight grades to each doubling. An Int's is below 488.
 pub inline fn grade(number: Int) -> Size {
   require number >= 0
-  claim result < 488
+  claim result < 488 and lowest_of(result) <= number
 
   shift = max(u64(number).bit_width(), 4) - 4
   8 * shift + (number >> shift)
@@ -18,6 +18,9 @@ pub proof fn grades_keep_order(low: Size, high: Size) {
 
 // The lowest number that has a grade.
 pub inline fn lowest_of(grade: Size) -> Int {
+  require grade < 488
+  claim never panics
+
   if grade < 8 { grade } else { (8 + grade % 8) << (grade / 8 - 1) }
 }
 

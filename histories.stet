@@ -61,6 +61,8 @@ pub inline fn Histories.is_exact(self, slot: Slot) -> Bool { @exact.has(slot) }
 // A resident's history costs at least this much, and just this much if it's exact.
 pub inline fn Histories.floor(self, slot: Slot) -> Int { @costs.cost(slot) }
 
+pub spec fn Histories.floor_of(self, slot: Slot) -> Int { @costs.cost_of(slot) }
+
 pub spec fn Histories.has_alarm(self, slot: Slot) -> Bool { @costs.has_alarm(slot) }
 
 pub spec fn Histories.has_no_alarms(self) -> Bool {
@@ -71,8 +73,10 @@ pub spec fn Histories.has_no_more_alarms(self, earlier: Histories) -> Bool {
   @costs.has_no_more_alarms(earlier.costs)
 }
 
-// Asks to be told if a slot's floor falls below a level, which it has to be at now.
+// Asks to be told if a slot's floor falls below a level.
 pub inline fn Histories.set_alarm(edit self, slot: Slot, level: Cost) {
+  proved require level <= @floor_of(slot)
+
   @costs.set_alarm(slot, level)
 }
 

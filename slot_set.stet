@@ -11,6 +11,11 @@ pub type Bits = [u64; words_per_page]
 // The members from `number * page_size` on.
 pub data Page { bits: Bits, number: u32 }
 
+pub spec fn Page.has(self, slot: Int) -> Bool {
+  at = slot - Int(@number) * page_size
+  0 <= at < page_size and has_bit(@bits[at / 64], at % 64)
+}
+
 inline fn is_zero(bits: Bits) -> Bool {
   var any_bits: u64 = 0
   for k in 0..words_per_page { any_bits |= bits[k] }
@@ -18,21 +23,40 @@ inline fn is_zero(bits: Bits) -> Bool {
 }
 
 // Visits the words of a page that aren't zero, each with the number of its first slot.
-pub inline fn each_word(page: Page, visit: fn(Size, u64)) {
+pub inline fn each_word(page: Page, visit: fn(Int, u64)) {
   var left: u32 = 0
   for k in 0..words_per_page {
     left |= if page.bits[k] != 0 { u32(1) << k } else { 0 }
+  }
+
+  prove every k in 0..64 {
+    has_bit(u64(left), k) == (k < words_per_page and page.bits[k] != 0)
+  }
+
+  prove every slot: Int {
+    if page.has(slot) {
+      has_bit(u64(left), (slot - Int(page.number) * page_size) / 64)
+    }
   }
 
   each_bit(left, word => visit(Int(page.number) * page_size + word * 64, page.bits[word]))
 }
 
 // Visits the position of each bit that's set.
-pub inline fn each_bit(bits: u64, visit: fn(Size)) {
+pub inline fn each_bit(bits: u64, visit: fn(Int)) {
   var left = bits
   while left != 0 {
+    invariant every k in 0..64 {
+      has_bit(left, k) == (has_bit(bits, k) and k >= left.trailing_zeros())
+    }
+
     visit(left.trailing_zeros())
+    spec done = left.trailing_zeros()
     left &= left - 1
+    prove done < left.trailing_zeros()
+    prove every k in 0..64 {
+      if done < k < left.trailing_zeros() { not has_bit(bits, k) }
+    }
   }
 }
 

@@ -81,7 +81,7 @@ inline fn Chooser.grade_for(self, slot: Slot, cost: Cost) -> Size {
 }
 
 inline fn Chooser.rank(edit self, layout: Layout, slot: Slot, cost: Cost, new_grade: Size) {
-  proved require new_grade < 488
+  proved require new_grade < 488 and lowest_of(new_grade) <= cost + @pricer.histories.floor_of(slot)
 
   @ranking.rank(layout, slot, new_grade)
   @pricer.histories.set_alarm(slot, max(lowest_of(new_grade) - cost, 0))
