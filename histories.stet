@@ -69,8 +69,10 @@ pub spec fn Histories.has_no_alarms(self) -> Bool {
   every slot: Slot { not @has_alarm(slot) }
 }
 
-pub spec fn Histories.has_no_more_alarms(self, earlier: Histories) -> Bool {
-  @costs.has_no_more_alarms(earlier.costs)
+pub spec fn Histories.alarm_level(self, slot: Slot) -> Int { @costs.level_of(slot) }
+
+pub spec fn Histories.has_alarms_of(self, earlier: Histories) -> Bool {
+  every slot: Slot { @alarm_level(slot) == earlier.alarm_level(slot) }
 }
 
 // Asks to be told if a slot's floor falls below a level.
@@ -108,7 +110,11 @@ pub simd fn Histories.note_calculated(
   block: Block,
   edit fallen: List<Slot>,
 ) {
-  claim @has_no_more_alarms(old self)
+  claim every other: Slot {
+    @alarm_level(other) == (old self).alarm_level(other) or fallen.has(other)
+  }
+
+  claim every other: Slot { @alarm_level(other) <= (old self).alarm_level(other) }
   claim every other in fallen { (old fallen).has(other) or (old self).has_alarm(other) }
 
   simd512.enable()
@@ -135,7 +141,9 @@ pub simd fn Histories.note_dropped(
   block: Block,
   is_searching: Bool,
 ) {
-  claim @has_no_more_alarms(old self) and not @has_alarm(slot)
+  claim every other: Slot {
+    @alarm_level(other) == if other == slot { 0 } else { (old self).alarm_level(other) }
+  }
 
   simd512.enable()
   @exact.remove(slot)
@@ -184,7 +192,7 @@ pub simd fn Histories.note_dropped(
 // Takes some residents that are about to be dropped out of every set, in one walk. Otherwise each
 // drop would walk the history that they share.
 pub simd fn Histories.forget(edit self, graph: Graph, layout: Layout, slots: [Slot]) {
-  claim @has_no_more_alarms(old self)
+  claim @has_alarms_of(old self)
 
   @walker.begin()
   for slot in slots {
@@ -240,7 +248,7 @@ inline fn Histories.count_for(edit self, graph: Graph, block: Block, offer: u32)
 
 // Raises an inexact slot's floor to the cost of its history, or at least to beyond `cutoff`.
 pub fn Histories.measure(edit self, graph: Graph, slot: Slot, block: Block, cutoff: Int) {
-  claim @has_no_more_alarms(old self)
+  claim @has_alarms_of(old self)
 
   if @floor(slot) > cutoff { return }
   is_loose = @is_full()
@@ -272,7 +280,7 @@ pub fn Histories.cost_together(
   largest: Slot,
   cutoff: Int,
 ) -> Int {
-  claim @has_no_more_alarms(old self)
+  claim @has_alarms_of(old self)
 
   is_known = @is_exact(largest)
   var total = if is_known { @floor(largest) } else { 0 }

@@ -123,6 +123,7 @@ pub spec fn Layout.leaves_in_place(self, earlier: Layout) -> Bool {
     if @live.has(slot) and earlier.live.has(slot) {
       @residents[slot].block == earlier.residents[slot].block
         and @residents[slot].offset == earlier.residents[slot].offset
+        and @residents[slot].cost == earlier.residents[slot].cost
         and @residents[slot].end == earlier.residents[slot].end
     }
   }

@@ -22,12 +22,6 @@ pub spec fn Margins.cost_of(self, slot: Slot) -> Int {
 
 pub spec fn Margins.has_alarm(self, slot: Slot) -> Bool { @level_of(slot) > 0 }
 
-pub spec fn Margins.has_no_more_alarms(self, earlier: Margins) -> Bool {
-  every slot: Slot {
-    if @has_alarm(slot) { earlier.has_alarm(slot) }
-  }
-}
-
 pub fn Margins.new() -> Margins { Margins {} }
 
 pub fn Margins.slot_count(self) -> Size { @margins.items.size }
@@ -68,7 +62,7 @@ pub inline fn Margins.add(edit self, page: Page, cost: Cost) {
 // Takes as much as it can of a cost off some slots. It lists those whose alarms go off, and turns
 // the alarms off.
 pub inline fn Margins.subtract(edit self, page: Page, cost: Cost, edit fallen: List<Slot>) {
-  claim @has_no_more_alarms(old self)
+  claim every slot: Slot { @level_of(slot) <= (old self).level_of(slot) }
   claim every slot in fallen { (old fallen).has(slot) or (old self).has_alarm(slot) }
   claim every slot: Slot {
     @cost_of(slot) == max((old self).cost_of(slot) - if page.has(Int(slot)) { cost } else { 0 }, 0)

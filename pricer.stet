@@ -71,7 +71,7 @@ pub inline fn Pricer.propose_around(
 ) {
   proved require layout.is_run(run) and @is_safe(layout, size) and best.is_safe(layout, size)
   claim @is_safe(layout, size) and best.is_safe(layout, size)
-  claim @histories.has_no_more_alarms(old @histories)
+  claim @histories.has_alarms_of(old @histories)
 
   floor = @histories.floor(run[leader])
   var from = 0, own_cost = 0, start = layout.hole_start(run[0])
@@ -149,7 +149,7 @@ pub inline fn Pricer.settle(
   }
 
   claim if price == Int.max_value() { @is_idle() }
-  claim @histories.has_no_more_alarms(old @histories)
+  claim @histories.has_alarms_of(old @histories)
 
   if @candidates.peek() is some(next) and next.floor <= price {
     @price_candidates(graph, layout, price, edit best)
@@ -164,7 +164,7 @@ fn Pricer.price_candidates(edit self, graph: Graph, layout: Layout, price: Int, 
   }
 
   claim if price == Int.max_value() { @is_idle() }
-  claim @histories.has_no_more_alarms(old @histories)
+  claim @histories.has_alarms_of(old @histories)
 
   var members = @members.take()
   while @candidates.peek() is some(top) and top.floor <= min(price, best.price) {
@@ -200,7 +200,7 @@ pub fn Pricer.slide(
 ) {
   proved require layout.is_run(row) and best.is_safe(layout, size)
   claim best.is_safe(layout, size) and @is_idle() == (old self).is_idle()
-  claim @histories.has_no_more_alarms(old @histories)
+  claim @histories.has_alarms_of(old @histories)
 
   var from = 0, own_cost = 0
   for last, slot in row {
@@ -239,7 +239,7 @@ pub fn Pricer.slide(
 
 // Returns the cost of a window's histories together, or any cost beyond `limit` that they come to.
 fn Pricer.history_cost(edit self, graph: Graph, layout: Layout, window: [Slot], limit: Int) -> Int {
-  claim @histories.has_no_more_alarms(old @histories)
+  claim @histories.has_alarms_of(old @histories)
   claim identical(@candidates, old @candidates)
 
   var largest = window[0], highest = 0

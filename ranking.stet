@@ -39,6 +39,14 @@ fn has_grade(grades: SideTable<Slot, u16>, slot: Slot) -> Bool {
   grades.get(slot) is some(number) and number != unranked
 }
 
+pub spec fn Ranking.grade_if_any(self, slot: Slot) -> Int? {
+  if @is_ranked(slot) { Int(@grades[slot]) } else { none }
+}
+
+pub spec fn Ranking.has_grades_of(self, earlier: Ranking) -> Bool {
+  every slot: Slot { @grade_if_any(slot) == earlier.grade_if_any(slot) }
+}
+
 pub spec fn Ranking.has_slots_of(self, earlier: Ranking) -> Bool {
   every slot: Slot { @is_ranked(slot) == earlier.is_ranked(slot) }
 }
@@ -51,7 +59,7 @@ pub fn Ranking.new() -> Ranking {
 
 // Makes this many slots known. A block is unranked until it's given a price.
 pub inline fn Ranking.cover(edit self, slot_count: Size) {
-  claim @has_slots_of(old self)
+  claim @has_grades_of(old self)
 
   if slot_count <= @grades.items.size { return }
   @bins.cover(slot_count)
@@ -67,7 +75,7 @@ pub fn Ranking.is_ranked(self, slot: Slot) -> Bool { has_grade(@grades, slot) }
 pub fn Ranking.rank(edit self, layout: Layout, slot: Slot, new_grade: Size) {
   proved require new_grade < unranked
   claim every other: Slot {
-    @is_ranked(other) == (other == slot or (old self).is_ranked(other))
+    @grade_if_any(other) == if other == slot { new_grade } else { (old self).grade_if_any(other) }
   }
 
   old_grade = replace(edit @grades[slot], u16(new_grade))
@@ -77,7 +85,7 @@ pub fn Ranking.rank(edit self, layout: Layout, slot: Slot, new_grade: Size) {
 
 pub inline fn Ranking.unrank(edit self, slot: Slot) {
   claim every other: Slot {
-    @is_ranked(other) == (other != slot and (old self).is_ranked(other))
+    @grade_if_any(other) == if other == slot { none } else { (old self).grade_if_any(other) }
   }
 
   @grades[slot] = unranked
@@ -87,7 +95,7 @@ pub inline fn Ranking.unrank(edit self, slot: Slot) {
 // This has to be called just before a block leaves the layout.
 pub inline fn Ranking.note_leaving(edit self, layout: Layout, slot: Slot) {
   claim every other: Slot {
-    @is_ranked(other) == (other != slot and (old self).is_ranked(other))
+    @grade_if_any(other) == if other == slot { none } else { (old self).grade_if_any(other) }
   }
 
   @unrank(slot)
@@ -96,7 +104,7 @@ pub inline fn Ranking.note_leaving(edit self, layout: Layout, slot: Slot) {
 
 // Records that a block leads no window that goes as far as `below` or `above`.
 pub inline fn Ranking.hem_in(edit self, slot: Slot, room: Size, below: Slot, above: Slot) {
-  claim @has_slots_of(old self)
+  claim @has_grades_of(old self)
 
   @file(slot, room)
   @hems_within[below] = max(@hems_within[below], room)

@@ -31,11 +31,26 @@ pub type Chooser {
 // Whether it offers this slot to a search.
 pub spec fn Chooser.offers(self, slot: Slot) -> Bool { @ranking.is_ranked(slot) }
 
-// Whether it offers only blocks that can be dropped.
+// Whether it offers only blocks that can be dropped, and would notice if one fell below its grade.
 pub spec fn Chooser.suits(self, layout: Layout) -> Bool {
   every slot: Slot {
-    if @offers(slot) { layout.can_drop(slot) }
+    if @offers(slot) { layout.can_drop(slot) and @is_watched(layout, slot) }
   }
+}
+
+// Whether a block's alarm goes off before its price can fall below its grade.
+pub spec fn Chooser.is_watched(self, layout: Layout, slot: Slot) -> Bool {
+  @ranking.grade_if_any(slot) is some(number)
+    and 0 <= number < 488
+    and Int(slot) < layout.residents.size
+    and lowest_of(Size(number)) <= layout.residents[slot].cost + @pricer.histories.alarm_level(slot)
+}
+
+// So a search that stops at a grade passes over no block that's known to be cheaper.
+pub proof fn grades_are_no_higher_than_prices(chooser: Chooser, layout: Layout, slot: Slot) {
+  require chooser.suits(layout), chooser.offers(slot)
+  claim lowest_of(Size(chooser.ranking.grade_of(slot)))
+    <= layout.residents[slot].cost + chooser.pricer.histories.floor_of(slot)
 }
 
 // Whether no search is under way.
@@ -45,7 +60,7 @@ pub spec fn Chooser.is_idle(self) -> Bool { @pricer.is_idle() }
 pub fn Chooser.new(graph: Graph, layout: Layout, take histories: Histories) -> Chooser {
   proved require histories.has_no_alarms()
   claim result.is_idle() and every slot: Slot {
-    if result.offers(slot) { layout.live.has(slot) }
+    if result.offers(slot) { layout.live.has(slot) and result.is_watched(layout, slot) }
   }
 
   var chooser = Chooser { pricer: Pricer.new(histories) }
@@ -94,12 +109,21 @@ pub inline fn Chooser.expect_calculation(self, block: Block) {
 
 // Records a block that has just been calculated. It starts out kept.
 pub inline fn Chooser.note_calculated(edit self, graph: Graph, layout: Layout, slot: Slot) {
-  claim @ranking.has_slots_of(old @ranking) and @is_idle() == (old self).is_idle()
+  proved require @suits(layout)
+  claim @suits(layout) and @is_idle() == (old self).is_idle()
 
   @ranking.cover(layout.residents.size)
   @fallen.clear()
   @pricer.histories.note_calculated(graph, slot, layout.residents[slot].block, edit @fallen)
-  for at in 0..@fallen.size { @release(layout, @fallen[at]) }
+  spec fallen = @fallen
+  for at in 0..@fallen.size {
+    invariant @fallen == fallen and @ranking.has_slots_of(old @ranking)
+    invariant every other: Slot {
+      if @offers(other) { @is_watched(layout, other) or fallen[at..].has(other) }
+    }
+
+    @release(layout, @fallen[at])
+  }
 }
 
 // Says that some blocks are all about to be dropped, which saves time if there are several.
@@ -127,11 +151,11 @@ pub inline fn Chooser.drop(
 pub simd fn Chooser.cheapest(edit self, graph: Graph, layout: Layout, size: Length) -> Choice {
   proved require @suits(layout) and @is_idle()
   claim result.is_safe(layout, size)
-  claim @ranking.has_slots_of(old @ranking) and @is_idle()
+  claim @suits(layout) and @is_idle()
 
   var best = Choice {}, from = 0, is_long = false
   while not is_long and @ranking.next_bin(from, size, best.price) is some(bin) {
-    invariant @ranking.has_slots_of(old @ranking)
+    invariant @suits(layout) and @ranking.has_slots_of(old @ranking)
     invariant @pricer.is_safe(layout, size) and best.is_safe(layout, size)
     decreases bin_count - from
 
@@ -139,7 +163,7 @@ pub simd fn Chooser.cheapest(edit self, graph: Graph, layout: Layout, size: Leng
     @pricer.settle(graph, layout, lowest_of(bin / 2), edit best)
     if lowest_of(bin / 2) > best.price { break }
     for at in 0..@ranking.draw(bin, size, edit @drawn) {
-      invariant @ranking.has_slots_of(old @ranking)
+      invariant @suits(layout) and @ranking.has_slots_of(old @ranking)
       invariant @pricer.is_safe(layout, size) and best.is_safe(layout, size)
 
       entry = @drawn[at]
@@ -182,7 +206,7 @@ inline fn Chooser.examine(
 ) -> Finding {
   proved require @suits(layout) and @ranking.is_ranked(slot)
   proved require @pricer.is_safe(layout, size) and best.is_safe(layout, size)
-  claim @ranking.has_slots_of(old @ranking)
+  claim @suits(layout) and @ranking.has_slots_of(old @ranking)
   claim @pricer.is_safe(layout, size) and best.is_safe(layout, size)
 
   claim @drawn == old @drawn
@@ -223,7 +247,7 @@ inline fn Chooser.try_leading(
 ) -> Finding {
   proved require @suits(layout) and @ranking.is_ranked(slot)
   proved require @pricer.is_safe(layout, size) and best.is_safe(layout, size)
-  claim @ranking.has_slots_of(old @ranking)
+  claim @suits(layout) and @ranking.has_slots_of(old @ranking)
   claim @pricer.is_safe(layout, size) and best.is_safe(layout, size)
 
   claim @drawn == old @drawn
@@ -279,7 +303,8 @@ inline fn Chooser.try_leading(
 // may fit by itself.
 pub fn Chooser.sweep(edit self, graph: Graph, layout: Layout, size: Length) -> Choice {
   claim result.is_safe(layout, size)
-  claim @ranking.has_slots_of(old @ranking) and @is_idle() == (old self).is_idle()
+  claim if (old self).suits(layout) { @suits(layout) }
+  claim @is_idle() == (old self).is_idle()
 
   var best = Choice {}
   for run in layout.chains_between(slot => layout.is_held(layout.residents[slot].block)) {
