@@ -127,6 +127,8 @@ pub fn BlockHeap.define(edit self, size: Length, cost: Cost, inputs: [Block]) ->
       and @graph.recipes[Int(result)].inputs == inputs
   }
 
+  claim identical(@books, old @books)
+
   for input in inputs { @check_is_known(input) }
   block = @graph.add_calculated(size, cost, inputs)
   @region.add_block()
@@ -255,7 +257,7 @@ fn carry_out<E>(
   }
 }
 
-// Every step goes to the caller through this.
+// Every step goes to the caller through this, so each is proved to be safe, and goes in the books.
 inline fn give<E>(
   graph: Graph,
   region: Region,
