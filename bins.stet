@@ -103,7 +103,10 @@ pub inline fn Bins.size_of(self, slot: Slot) -> Size? {
 
 // Returns the first bin from this one on that isn't empty.
 pub inline fn Bins.first_from(self, bin: Size) -> Size? {
-  claim if result is some(first) { first >= bin and not @entries(first).is_empty() }
+  claim if result is some(first) {
+    first >= bin and any slot: Slot { @filing(slot)?.bin == first }
+  }
+
   claim every slot: Slot {
     if @filing(slot) is some(filing) and filing.bin >= bin {
       result is some(first) and first <= filing.bin
@@ -124,7 +127,9 @@ pub inline fn Bins.first_from(self, bin: Size) -> Size? {
     bits = @occupied[word]
   }
 
-  word * 64 + bits.trailing_zeros()
+  first = word * 64 + bits.trailing_zeros()
+  prove @lists.get(first)?.first() is some(entry) and @filing(entry.slot)?.bin == first
+  first
 }
 
 pub inline fn Bins.add(edit self, bin: Size, entry: Entry) {

@@ -365,43 +365,62 @@ pub inline fn Layout.best_hole(self, size: Length) -> Site? {
     }
   }
 
+  proof holes_are_graded(self, size)
+  bin = try @holes.first_from(grade(size))
+  if @best_in(bin, size) is some(site) { return site }
+
+  // Any hole in a later bin is large enough.
   prove every slot: Slot {
-    if @holes.filing(slot) is some(filing) {
-      (filing.bin >= grade(size) or filing.size < size)
-        and (filing.bin <= grade(size) or filing.size >= size)
+    if @is_in_ring(slot) and @hole_size(slot) >= size { @bin_of(slot) > bin }
+  }
+
+  @best_in(try @holes.first_from(bin + 1), size)
+}
+
+// The bin of the hole below a slot, or -1 if there's no hole.
+spec fn Layout.bin_of(self, slot: Slot) -> Int { @holes.filing(slot)?.bin else -1 }
+
+proof fn holes_are_graded(layout: Layout, size: Length) {
+  claim every slot: Slot {
+    if layout.is_in_ring(slot) and layout.hole_size(slot) >= size {
+      layout.bin_of(slot) >= grade(size)
     }
   } by {
-    if @holes.filing(slot) is some(filing) {
-      grades_keep_order(min(size, filing.size), max(size, filing.size))
+    if layout.is_in_ring(slot) and layout.hole_size(slot) >= size {
+      grades_keep_order(size, Size(layout.hole_size(slot)))
     }
   }
 
-  prove every slot: Slot {
+  claim every slot: Slot {
     every other: Slot {
-      if @holes.filing(slot) is some(low)
-          and @holes.filing(other) is some(high)
-          and low.bin < high.bin {
-        low.size < high.size
-      }
+      if 0 <= layout.bin_of(slot) < layout.bin_of(other) { layout.is_as_good(slot, other) }
     }
   } by {
-    if @holes.filing(slot) is some(low) and @holes.filing(other) is some(high) {
+    if layout.holes.filing(slot) is some(low) and layout.holes.filing(other) is some(high) {
       grades_keep_order(min(low.size, high.size), max(low.size, high.size))
     }
   }
 
-  bin = try @holes.first_from(grade(size))
-  @best_in(bin, size) else @best_in(try @holes.first_from(bin + 1), size)
+  claim every slot: Slot {
+    if layout.holes.filing(slot) is some(filing) and filing.bin > grade(size) {
+      filing.size >= size
+    }
+  } by {
+    if layout.holes.filing(slot) is some(filing) {
+      grades_keep_order(min(size, filing.size), max(size, filing.size))
+    }
+  }
 }
 
 fn Layout.best_in(self, bin: Size, size: Length) -> Site? {
-  claim if result is some(site) { @has_hole(site, size) }
   claim if result is some(site) {
-    @holes.filing(site.next)?.bin == bin and site.offset == @hole_start(site.next)
+    @has_hole(site, size) and @bin_of(site.next) == bin and site.offset == @hole_start(site.next)
   }
 
-  claim every hole in @holes.entries(bin) {
-    if hole.size >= size { result is some(site) and @is_as_good(site.next, hole.slot) }
+  claim every slot: Slot {
+    if @holes.filing(slot) is some(filing) and filing.bin == bin and filing.size >= size {
+      result is some(site) and @is_as_good(site.next, slot)
+    }
   }
 
   var best = edge, best_size = Int.max_value()
