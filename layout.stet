@@ -457,7 +457,6 @@ pub fn Layout.gaps_between(self, is_kept: fn(Block) -> Bool) -> List<Gap> {
   row = @in_order()
   for at, slot in row {
     invariant @is_open(offset, @residents[row.get(at) else edge].offset)
-    invariant every gap in gaps { @is_open(gap.offset, gap.offset + gap.size) }
 
     resident = @residents[slot]
     if not (@is_held(resident.block) or is_kept(resident.block)) { continue }

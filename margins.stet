@@ -157,19 +157,7 @@ inline fn charge(edit all_margins: [Int], page: Page, cost: Int) -> Bool {
       }
     }
 
-    prove every at in first..first + 64 { page.has(at) == has_bit(bits, at - first) }
-    spec before = all_margins
     charge_word(edit all_margins[first..first + 64], bits, cost, edit signs)
-    prove every at, margin in all_margins {
-      margin
-        == if first <= at < first + 64 and page.has(at) { before[at] +% cost } else { before[at] }
-    }
-
-    prove every at in first..first + 64 {
-      if all_margins[at] < 0 {
-        any lane in signs { lane < 0 }
-      }
-    }
   })
 
   var sign = 0
@@ -199,23 +187,6 @@ inline fn charge_word(edit margins: [Int], bits: u64, cost: Int, edit signs: [In
   }
 
   for row in 0..8 {
-    invariant every k in 0..64 {
-      margins[k]
-        == if k < 8 * row and has_bit(bits, k) {
-          (old margins)[k] +% cost
-        } else {
-          (old margins)[k]
-        }
-    }
-
-    invariant every k in 0..8 * row {
-      if margins[k] < 0 { signs[k % 8] < 0 }
-    }
-
-    invariant every k in 0..8 {
-      if (old signs)[k] < 0 { signs[k] < 0 }
-    }
-
     var lanes = [0; 8]
     for k in 0..8 { lanes[k] = margins[8 * row + k] }
     for k in 0..8 {

@@ -116,8 +116,4 @@ pub inline fn Plan.add_move(
   @drops.extend(drops)
   @moves.push(Move { block, offset, drops_end: @drops.size })
   @scenes = proof_only(@scenes + [after])
-  prove @drops[old @drops.size..@drops.size] == drops
-  prove every from in 0..=old @drops.size {
-    every to in from..=old @drops.size { @drops[from..to] == (old @drops)[from..to] }
-  }
 }

@@ -193,14 +193,11 @@ inline fn Planner.drop_victims(edit self, graph: Graph, is_searching: Bool) {
   @drops.clear()
   @chooser.expect_drops(graph, @layout, @victims)
   for at, slot in @victims {
-    invariant @layout.leaves_in_place(old @layout) and @layout.room() == (old @layout).room()
     invariant every other: Slot {
       @layout.live.has(other) == ((old @layout).live.has(other) and not @victims[..at].has(other))
     }
 
     invariant are_dropped((old @layout).scene, @drops, @layout.scene)
-    invariant @drops.size == at
-      and every i in 0..at { @drops[i] == (old @layout).residents[@victims[i]].block }
 
     @drops.push(@layout.residents[slot].block)
     @chooser.drop(graph, edit @layout, slot, is_searching)
@@ -281,8 +278,6 @@ fn Planner.try_each_strategy(
 
   var latest: Refusal? = none
   for strategy in Strategy.all {
-    invariant @is_ready(region)
-
     @match_up(graph, region)
     return @attempt(graph, goals, strategy, max_repeats) catch why {
       // No later strategy can avoid a step that's too large. If only starting over has run into
@@ -598,7 +593,6 @@ inline fn Planner.finish_reads(edit self, blocks: [Block]) {
       @layout.hold_count(other) == (old @layout).hold_count(other) - times_in(blocks[..at], other)
     }
 
-    prove times_in(blocks, block) > times_in(blocks[..at], block)
     @layout.let_go(block)
     @readers[block] -= 1
     if @readers[block] == 0

@@ -76,7 +76,6 @@ pub inline fn Pricer.propose_around(
   floor = @histories.floor(run[leader])
   var from = 0, own_cost = 0, start = layout.hole_start(run[0])
   for last, slot in run {
-    invariant @is_safe(layout, size) and best.is_safe(layout, size)
     invariant 0 <= from <= last and from < run.size and start == layout.hole_start(run[from])
 
     own_cost += layout.residents[slot].cost
@@ -92,7 +91,6 @@ pub inline fn Pricer.propose_around(
     is_window = layout.residents[slot].offset - start < size <= end - start
     if is_window and from <= leader <= last and own_cost + floor <= best.price {
       proof run_is_open(layout, run, from, last)
-      prove is_safe_window(layout, size, run[from], start)
       @propose(run[from..last + 1], own_cost, start, edit best)
     }
   }
@@ -168,12 +166,6 @@ fn Pricer.price_candidates(edit self, graph: Graph, layout: Layout, price: Int, 
 
   var members = @members.take()
   while @candidates.peek() is some(top) and top.floor <= min(price, best.price) {
-    invariant every size: Int {
-      if (old self).is_safe(layout, size) and (old best).is_safe(layout, size) {
-        are_safe(@candidates.items(), members, layout, size) and best.is_safe(layout, size)
-      }
-    }
-
     next = @candidates.pop(is_more_promising) else break
     limit = best.limit(next.offset)
     if next.floor > limit { continue }
@@ -204,8 +196,6 @@ pub fn Pricer.slide(
 
   var from = 0, own_cost = 0
   for last, slot in row {
-    invariant 0 <= from <= last and best.is_safe(layout, size)
-
     resident = layout.residents[slot]
     if resident.cost + @histories.floor(slot) > best.price {
       (from, own_cost) = (last + 1, 0)

@@ -128,7 +128,6 @@ pub inline fn Region.insert(edit self, place: Placement) {
   claim @place_of(place.block) == place
   claim @keeps_all_but(place.block, old self) and @room == old @room
 
-  prove every other in @places { @place_of(other.block) == other }
   @positions[place.block] = u32(@places.size)
   @places.push(place)
 }

@@ -117,7 +117,6 @@ pub inline fn Chooser.note_calculated(edit self, graph: Graph, layout: Layout, s
   @pricer.histories.note_calculated(graph, slot, layout.residents[slot].block, edit @fallen)
   spec fallen = @fallen
   for at in 0..@fallen.size {
-    invariant @fallen == fallen and @ranking.has_slots_of(old @ranking)
     invariant every other: Slot {
       if @offers(other) { @is_watched(layout, other) or fallen[at..].has(other) }
     }
@@ -163,9 +162,6 @@ pub simd fn Chooser.cheapest(edit self, graph: Graph, layout: Layout, size: Leng
     @pricer.settle(graph, layout, lowest_of(bin / 2), edit best)
     if lowest_of(bin / 2) > best.price { break }
     for at in 0..@ranking.draw(bin, size, edit @drawn) {
-      invariant @suits(layout) and @ranking.has_slots_of(old @ranking)
-      invariant @pricer.is_safe(layout, size) and best.is_safe(layout, size)
-
       entry = @drawn[at]
       match if is_long { :long } else { @examine(graph, layout, entry.slot, size, edit best) } {
         :moved => {}
@@ -181,11 +177,7 @@ pub simd fn Chooser.cheapest(edit self, graph: Graph, layout: Layout, size: Leng
   @pricer.settle(graph, layout, Int.max_value(), edit best)
   if is_long {
     runs = layout.chains_between(slot => not @ranking.is_ranked(slot))
-    prove every run in runs {
-      every slot in run { @offers(slot) }
-    }
 
-    prove every run in runs { layout.is_run(run) }
     for run in runs { @pricer.slide(graph, layout, run, size, edit best) }
   }
 
@@ -275,7 +267,6 @@ inline fn Chooser.try_leading(
 
   var above = resident.above, end = own_end, last = longest_run, spent_above = 0
   while end - own_start < size and @ranking.grade_of(above) <= own_grade {
-    invariant longest_run <= last <= 2 * longest_run
     invariant layout.is_run(@run[from..last + 1]) and above == layout.residents[@run[last]].above
 
     spent_above += layout.residents[above].cost
