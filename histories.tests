@@ -34,6 +34,11 @@ fn Scene.drop(edit self, blocks: [Block], is_searching: Bool) {
     @layout.remove(slot)
     @histories.note_dropped(@graph, @layout, slot, block, is_searching)
   }
+
+  // Whatever was left would be taken for the history of the slot's next block.
+  for block: Block, _ in @graph.nodes {
+    expect not slots.any(slot => @histories.counted_for.has(block, slot))
+  }
 }
 
 // 700 blocks take two pages of slots.
