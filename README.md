@@ -97,20 +97,36 @@ Both take about 11 MB. Those are the best times on a shared machine with AVX-512
 
 ## What's proved, and what isn't
 
-Proved, for calls that return:
-- No two blocks that `locate` reports share memory, and none lies outside the region. This rests on a check at each placement and drop, so a bug in the planner would be a panic.
+**Proved.** Suppose that you keep your own books, from what the steps, `add_original` and `discard` tell you. books.stet says exactly what that means, in under 80 lines.
+- No two blocks share memory, and none lies outside the region.
+- When a step reads its inputs, they're the ones that you gave `define`, in that order. Each is at the place that's given, has been calculated or is an original, hasn't been dropped since, and doesn't overlap the output.
+- You're told of every drop, so your books always agree with `locate`, even after `perform` fails.
+- An allocation is for a missing block, and has that block's size. It drops exactly the other blocks that overlap it, each once.
+- A `fetch` that succeeds returns the places of the blocks that you asked for, in that order, and they're all in memory.
 - An original is refused only if it's larger than what the earlier ones have left. Once added, it's never dropped or moved.
-- A refused `fetch` leaves the whole heap exactly as it was, prices and all, so every later call answers as if it had never been made.
+- A refused `fetch` or `add_original` leaves the whole heap exactly as it was, prices and all, so every later call answers as if it had never been made.
+- `fetch` and `preview` never loop forever.
 
-It's also proved that planning never loops forever. The proofs about `fetch` are for the closures that this package gives it, including one that may fail at any step.
+None of those comes from testing a plan as it's carried out. They're proved of the planner itself, down through its layout and its search for victims.
 
-Checked on every call, before you're given the step:
-- A calculation's inputs are in memory after its victims have gone, and its output is in a hole.
-- When `fetch` returns, every requested block is in memory.
+These are proved of parts of the planner:
+- Nothing is dropped for a calculated block that would fit in a hole, unless the planner has fallen back on starting over. The search for a hole finds the smallest that fits, and then the lowest.
+- A change of price reaches just the blocks that it's given, and no block is ranked above the price that's recorded for it. Whether that's the right price is only tested.
 
-Only tested:
-- The victims are the cheapest, by comparison with a plain search of every offset.
-- Every step and refusal is the one that a plain heap with no index gives (plain.tests).
-- Those checks never fire, and the steps report every drop, by a caller that keeps its own memory and is interrupted at random.
+**Where the proofs stop.**
+- They cover calls that don't panic. It isn't proved that planning never panics, as it would on a bad index or an overflow.
+- They don't say that a request succeeds, apart from `add_original`. A `fetch` that refused every request would keep them.
+- Those about `fetch` are for the closures that this package gives it, including one that may fail at any step. Your first `stet release` proves them for yours, which takes about 40 s on four cores.
+- They count the steps that go through `give` in remat.stet, which is the only place that calls `perform`.
+
+**Checked at run time,** by a panic:
+- A block's number is one that this heap has.
+- A request that was judged sure to fit, and so wasn't planned on a copy, isn't then refused.
+
+**Only tested:**
+- The victims are the cheapest, and the prices are right, by comparison with a plain search of every offset and plain walks of each history.
+- Every step and refusal is the one that a plain heap with no index gives (plain.tests), and so doesn't depend on what the prices remember. The random runs have discards, late originals, failed steps and refusals. Most are small, but some have over 1,000 blocks in memory, and one has 4,400.
 - A request succeeds if all that it's calculated from fits at once. A tree of blocks succeeds in the least room that finishing one input at a time can take.
-- The explanations, and the speed.
+- A request that's judged sure to fit does fit.
+- `preview` gives the steps that `fetch` would, and a refusal's figures and words are right.
+- The speed. test/scale.stet allows each large run five times its usual time, scaled to the machine, and checks its steps or counts its calculations. Two of those runs have discards, late originals, failed steps and refusals.

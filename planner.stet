@@ -30,7 +30,7 @@ pub type Planner {
   readers: SideTable<Block, u32> = SideTable.new(),
   // Whether it has begun a plan that the region hasn't carried out.
   is_ahead: Bool = false,
-  // These are only scratch space.
+  // These are only scratch space: the slots that are about to be cleared, and then their blocks.
   victims: List<Slot> = [],
   drops: List<Block> = [],
 }

@@ -46,7 +46,7 @@ RegionFull is Shown {
 pub type BlockHeap {
   graph: Graph,
   region: Region,
-  // It only saves time. The answers depend on the graph and the region alone.
+  // It only saves time. Tests show that the answers depend on the graph and the region alone.
   planner: Planner,
   pub readonly capacity: Size,
   max_repeats: Size,
@@ -197,6 +197,7 @@ pub fn BlockHeap.discard(edit self, block: Block) -> Bool {
   true
 }
 
+// Makes a plan's changes to the region, and gives the caller each step as it goes.
 fn carry_out<E>(
   graph: Graph,
   edit region: Region,

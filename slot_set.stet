@@ -29,6 +29,7 @@ pub inline fn each_word(page: Page, visit: fn(Int, u64)) {
     left |= if page.bits[k] != 0 { u32(1) << k } else { 0 }
   }
 
+  // These steps, and those in `each_bit`, show a caller's proof that no member is passed over.
   prove every k in 0..64 {
     has_bit(u64(left), k) == (k < words_per_page and page.bits[k] != 0)
   }
