@@ -3,6 +3,7 @@
 import random
 import remat { Block, BlockHeap }
 import ../bench/models { Model }
+import ../bench/reports { Reports }
 import ../bench/tally { Tally }
 import ../bench/ten_years { Shape }
 import ../bench/upsets
@@ -82,7 +83,18 @@ fn check_upsets(name: Str, model: Model, hash: u64, usual: Duration) {
   })
 }
 
+// A choice of victims usually takes a few milliseconds here, however the reports' histories lie.
+fn check_reports(reports: Reports, hash: u64) {
+  heap = reports.fill()
+  check_time("{reports}", 150ms, () => {
+    tally = reports.displace(heap)
+    if tally.hash != hash { fail Failed { what: "{reports}: {tally}" } }
+  })
+}
+
 fn main() {
+  check_reports(Reports { lines: 2, count: 5000, history: 5000, window: 2 }, 1342148099797118509)
+
   check_ten_years(Shape { slots: 5000 }, 10560441649084118658, 280ms)
   check_ten_years(Shape { slots: 1000 }, 18339749887967058342, 1100ms)
   check_ten_years(Shape { slots: 5000, is_skewed: true }, 3465538624130835651, 220ms)
