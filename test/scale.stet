@@ -83,17 +83,39 @@ fn check_upsets(name: Str, model: Model, hash: u64, usual: Duration) {
   })
 }
 
-// A choice of victims usually takes a few milliseconds here, however the reports' histories lie.
-fn check_reports(reports: Reports, hash: u64) {
-  heap = reports.fill()
-  check_time("{reports}", 150ms, () => {
-    tally = reports.displace(heap)
+// Each run makes 40 choices of victims.
+fn check_reports(reports: Reports, hash: u64, usual: Duration) {
+  office = reports.fill()
+  check_time("{reports}", usual, () => {
+    tally = reports.displace(office)
     if tally.hash != hash { fail Failed { what: "{reports}: {tally}" } }
   })
 }
 
+// One for each seed from 1 on. They come from pricing each window with a walk of its own.
+const report_hashes: List<u64> = [
+  14707897153944301101, 16409280737214932294, 17988453164579487764, 12294423363331089082,
+  9199673024188738906, 6233483515024856037, 18140245341527648187, 8614694670852402790,
+  11286723537701390359, 15247001262970695801, 9747045126876679237, 16490013972721164115,
+  17238436986910375867, 5794840103536666329, 7352634403882969595, 11638315772852629126,
+]
+
+// A choice takes about 10 ms at most, however the dropped histories lie and whatever the heap has
+// had to forget about them.
+fn check_random_reports() {
+  for at, hash in report_hashes {
+    var rng = random.new(at + 1)
+    check_reports(Reports.at_random(edit rng), hash, 400ms)
+  }
+}
+
 fn main() {
-  check_reports(Reports { lines: 2, count: 5000, history: 5000, window: 2 }, 1342148099797118509)
+  check_reports(
+    Reports { lines: 2, count: 5000, history: 5000, window: 2 },
+    864099027581488962,
+    150ms,
+  )
+  check_random_reports()
 
   check_ten_years(Shape { slots: 5000 }, 10560441649084118658, 280ms)
   check_ten_years(Shape { slots: 1000 }, 18339749887967058342, 1100ms)
