@@ -38,16 +38,22 @@ pub type Histories {
   // It's empty until a slot is first loose.
   is_flagged: SideTable<Block, Bool> = SideTable.new(),
   walker: Walker = Walker.new(),
+  // A search has walked enough once it has made this many visits for each block of the graph.
+  visits_per_block: Size,
+  visits_before_search: Int = 0,
   // The rest are scratch space for a drop.
   union: DenseSet = DenseSet.new(),
   needing: List<Page> = [],
   gains: List<Gain> = [],
 }
 
-// The default is enough for every block to be in the history of every one of 2,000 residents.
-pub fn Histories.new(bytes_per_block: Size = 400) -> Histories { Histories { bytes_per_block } }
+// The default memory is enough for every block to be in the history of every one of 2,000
+// residents.
+pub fn Histories.new(bytes_per_block: Size = 400, visits_per_block: Size = 16) -> Histories {
+  Histories { bytes_per_block, visits_per_block }
+}
 
-pub fn Histories.emptied(self) -> Histories { Histories.new(@bytes_per_block) }
+pub fn Histories.emptied(self) -> Histories { Histories.new(@bytes_per_block, @visits_per_block) }
 
 // Makes this many blocks known. The new ones are missing.
 pub fn Histories.cover(edit self, block_count: Size) {
@@ -83,6 +89,13 @@ pub inline fn Histories.set_alarm(edit self, slot: Slot, level: Cost) {
 }
 
 pub inline fn Histories.is_full(self) -> Bool { @counted_for.byte_count() >= @most_bytes }
+
+pub inline fn Histories.begin_search(edit self) { @visits_before_search = @walker.visit_count() }
+
+// Whether this search should stop walking histories one at a time, if it has many still to price.
+pub inline fn Histories.has_walked_enough(self) -> Bool {
+  @walker.visit_count() - @visits_before_search >= @visits_per_block * @walker.most_visits()
+}
 
 // Records a block that's in memory and whose history is unknown.
 pub inline fn Histories.note_resident(edit self, slot: Slot, block: Block) {

@@ -130,7 +130,7 @@ spec fn is_settled_up_to(
 
 // Adds to the margin of each slot in a page, and says whether any is then negative. They start out
 // at 0 or more, so that one test also catches any sum that overflows, in place of a guard for each.
-inline fn charge(edit all_margins: [Int], page: Page, cost: Int) -> Bool {
+pub inline fn charge(edit all_margins: [Int], page: Page, cost: Int) -> Bool {
   claim all_margins.size == old all_margins.size
   claim every at, margin in all_margins {
     margin == if page.has(at) { (old all_margins)[at] +% cost } else { (old all_margins)[at] }

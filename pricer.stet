@@ -1,5 +1,6 @@
 // Prices windows, as far as it takes to tell whether they beat the best so far.
 
+import ./batch { Batch, batch_size }
 import ./graph { Graph, Length }
 import ./histories { Histories }
 import ./layout { Layout, Site, Slot, edge, run_is_open }
@@ -26,8 +27,11 @@ pub spec fn Choice.is_safe(self, layout: Layout, size: Int) -> Bool {
   @first == edge or is_safe_window(layout, size, @first, @offset)
 }
 
-// A window of more blocks than this is priced by sliding, and a shorter one by itself.
+// A window of more blocks than this is priced by sliding, and a shorter one by a walk.
 const longest_short_window = 24
+
+// Fewer windows than this are quicker to price one at a time than as a batch.
+const smallest_batch = 32
 
 // A window of the slots `members[from..to]`, which is waiting to be priced.
 data Candidate { floor: Int, own_cost: Int, offset: Size, from: Size, to: Size }
@@ -166,6 +170,11 @@ fn Pricer.price_candidates(edit self, graph: Graph, layout: Layout, price: Int, 
 
   var members = @members.take()
   while @candidates.peek() is some(top) and top.floor <= min(price, best.price) {
+    if @candidates.size >= smallest_batch and @histories.has_walked_enough() {
+      @price_batch(graph, layout, members, edit best)
+      continue
+    }
+
     next = @candidates.pop(is_more_promising) else break
     limit = best.limit(next.offset)
     if next.floor > limit { continue }
@@ -181,8 +190,68 @@ fn Pricer.price_candidates(edit self, graph: Graph, layout: Layout, price: Int, 
   @members = members
 }
 
-// Tries each window in a run of residents, however long.
-pub fn Pricer.slide(
+// Prices the most promising windows that are waiting, in one walk.
+fn Pricer.price_batch(edit self, graph: Graph, layout: Layout, members: [Slot], edit best: Choice) {
+  claim every size: Int {
+    if are_safe((old @candidates).items(), members, layout, size)
+        and (old best).is_safe(layout, size) {
+      are_safe(@candidates.items(), members, layout, size) and best.is_safe(layout, size)
+    }
+  }
+
+  claim identical(@histories, old @histories)
+  claim @candidates.size < old @candidates.size or @is_idle()
+
+  var batch = Batch.new(), chosen = List<Candidate>()
+  while chosen.size < batch_size and @candidates.pop(is_more_promising) is some(next) {
+    invariant every size: Int {
+      if are_safe((old @candidates).items(), members, layout, size) {
+        are_safe(@candidates.items(), members, layout, size)
+          and are_safe(chosen, members, layout, size)
+      }
+    }
+
+    limit = best.limit(next.offset)
+    if next.floor > limit { continue }
+    batch.add(graph, layout, members[next.from..next.to], limit - next.own_cost)
+    chosen.push(next)
+  }
+
+  costs = batch.costs(graph, layout)
+  for at, next in chosen {
+    invariant every size: Int {
+      if are_safe(chosen, members, layout, size) and (old best).is_safe(layout, size) {
+        best.is_safe(layout, size)
+      }
+    }
+
+    total = next.own_cost + costs[at]
+    if total <= best.limit(next.offset) {
+      best = Choice { first: members[next.from], offset: next.offset, price: total }
+    }
+  }
+}
+
+// Tries each window in some runs of residents, however long.
+pub fn Pricer.slide_along(
+  edit self,
+  graph: Graph,
+  layout: Layout,
+  runs: [List<Slot>],
+  size: Length,
+  edit best: Choice,
+) {
+  proved require every run in runs { layout.is_run(run) }
+  proved require @is_idle() and best.is_safe(layout, size)
+  claim @is_idle() and best.is_safe(layout, size)
+  claim @histories.has_alarms_of(old @histories)
+
+  for run in runs { @slide(graph, layout, run, size, edit best) }
+  @settle(graph, layout, Int.max_value(), edit best)
+}
+
+// Prices a run's long windows, and proposes its short ones.
+fn Pricer.slide(
   edit self,
   graph: Graph,
   layout: Layout,
@@ -190,8 +259,8 @@ pub fn Pricer.slide(
   size: Length,
   edit best: Choice,
 ) {
-  proved require layout.is_run(row) and best.is_safe(layout, size)
-  claim best.is_safe(layout, size) and @is_idle() == (old self).is_idle()
+  proved require layout.is_run(row) and @is_safe(layout, size) and best.is_safe(layout, size)
+  claim @is_safe(layout, size) and best.is_safe(layout, size)
   claim @histories.has_alarms_of(old @histories)
 
   var from = 0, own_cost = 0
@@ -213,14 +282,13 @@ pub fn Pricer.slide(
     if not resident.offset - offset < size <= end - offset { continue }
     limit = best.limit(offset)
     if own_cost > limit { continue }
-    price = own_cost
-      + if last - from < longest_short_window {
-        @history_cost(graph, layout, row[from..last + 1], limit - own_cost)
-      } else {
-        @sliding.move_to(graph, layout, row, from, last + 1)
-      }
-
     proof run_is_open(layout, row, from, last)
+    if last - from < longest_short_window {
+      @propose(row[from..last + 1], own_cost, offset, edit best)
+      continue
+    }
+
+    price = own_cost + @sliding.move_to(graph, layout, row, from, last + 1)
     if price <= limit { best = Choice { first: row[from], offset, price } }
   }
 

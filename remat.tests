@@ -173,6 +173,14 @@ test "the answers are the same when there's little or no room to record historie
   twins.call_at_random(edit rng, 300)
 }
 
+test "the answers are the same when windows are priced in batches from the start" (seed: u32) {
+  var rng = random.new(seed)
+  var twins = Twins.new(rng.between(100, 300))
+  edit heap = twins.real
+  heap.planner = Planner.new(heap.graph, heap.region, Histories.new(visits_per_block: 0))
+  twins.call_at_random(edit rng, 400)
+}
+
 type Call = locate | discard | define | fetch | preview
 
 test "each call that's given a block from another heap says so" {

@@ -152,6 +152,7 @@ pub simd fn Chooser.cheapest(edit self, graph: Graph, layout: Layout, size: Leng
   claim result.is_safe(layout, size)
   claim @suits(layout) and @is_idle()
 
+  @pricer.histories.begin_search()
   var best = Choice {}, from = 0, is_long = false
   while not is_long and @ranking.next_bin(from, size, best.price) is some(bin) {
     invariant @suits(layout) and @ranking.has_slots_of(old @ranking)
@@ -177,8 +178,7 @@ pub simd fn Chooser.cheapest(edit self, graph: Graph, layout: Layout, size: Leng
   @pricer.settle(graph, layout, Int.max_value(), edit best)
   if is_long {
     runs = layout.chains_between(slot => not @ranking.is_ranked(slot))
-
-    for run in runs { @pricer.slide(graph, layout, run, size, edit best) }
+    @pricer.slide_along(graph, layout, runs, size, edit best)
   }
 
   best
@@ -205,7 +205,9 @@ inline fn Chooser.examine(
 
   resident = layout.residents[slot]
   old_grade = @ranking.grade_of(slot)
-  if not @pricer.histories.is_exact(slot) and not @pricer.histories.is_full() {
+  if not @pricer.histories.is_exact(slot)
+      and not @pricer.histories.is_full()
+      and not @pricer.histories.has_walked_enough() {
     // This is far enough to raise its grade, so a long history is only walked if the search gets
     // there.
     cutoff = lowest_of(old_grade).saturating_add(1).saturating_mul(4)
@@ -293,14 +295,13 @@ inline fn Chooser.try_leading(
 // Slides a window over all of the residents, and returns the best that has no held block. No hole
 // may fit by itself.
 pub fn Chooser.sweep(edit self, graph: Graph, layout: Layout, size: Length) -> Choice {
-  claim result.is_safe(layout, size)
+  proved require @is_idle()
+  claim result.is_safe(layout, size) and @is_idle()
   claim if (old self).suits(layout) { @suits(layout) }
-  claim @is_idle() == (old self).is_idle()
 
+  @pricer.histories.begin_search()
   var best = Choice {}
-  for run in layout.chains_between(slot => layout.is_held(layout.residents[slot].block)) {
-    @pricer.slide(graph, layout, run, size, edit best)
-  }
-
+  runs = layout.chains_between(slot => layout.is_held(layout.residents[slot].block))
+  @pricer.slide_along(graph, layout, runs, size, edit best)
   best
 }

@@ -20,8 +20,8 @@ fn Scene.residents(self) -> List<Placement> {
   @layout.in_order().map(slot => @layout.residents[slot].place())
 }
 
-fn Scene.chooser(self, bytes_per_block: Size = 400) -> Chooser {
-  var chooser = Chooser.new(@graph, @layout, Histories.new(bytes_per_block))
+fn Scene.chooser(self, take histories: Histories = Histories.new()) -> Chooser {
+  var chooser = Chooser.new(@graph, @layout, histories)
   for slot in @layout.in_order() {
     if @layout.is_held(@layout.residents[slot].block) { chooser.keep(slot) }
   }
@@ -139,7 +139,9 @@ fn random_scene(edit rng: random.Rng, block_count: Size) -> Scene {
 test "the window is as cheap as any place that the block could go" (seed: u32) {
   var rng = random.new(seed)
   scene = random_scene(edit rng, each(3, 12, 400))
-  var chooser = scene.chooser(bytes_per_block: [0, 20, 400][rng.below(3)])
+  var chooser = scene.chooser(
+    Histories.new(bytes_per_block: [0, 20, 400][rng.below(3)], visits_per_block: each(0, 16))
+  )
   residents = scene.residents()
   for size in [1, 2, 3, 5, 8, 30, 70] {
     if scene.layout.best_hole(size) is not none { continue }

@@ -13,6 +13,8 @@ pub type Walker {
   queue: List<Visit> = [],
   reached: Size = 0,
   visited: Size = 0,
+  // How many visits the walks before this one made.
+  earlier_visits: Int = 0,
 }
 
 const in_memory = u32.max_value()
@@ -35,6 +37,7 @@ pub inline fn Walker.begin_at_dropped(edit self, graph: Graph, block: Block, tag
 pub inline fn Walker.begin(edit self) {
   if @walk_number == in_memory - 1 { @restart_numbers() }
   @walk_number += 1
+  @earlier_visits += @visited
   (@reached, @visited) = (0, 0)
 }
 
@@ -74,6 +77,9 @@ inline fn Walker.reach(edit self, inputs: [Block], tag: u32) {
 
   @reached += count
 }
+
+// How many visits all the walks so far have made.
+pub inline fn Walker.visit_count(self) -> Int { @earlier_visits + @visited }
 
 // A walk visits each block at most once.
 pub inline fn Walker.most_visits(self) -> Size { @marks.items.size }
