@@ -88,6 +88,21 @@ test "a request succeeds if all that it's calculated from fits at once" (seed: u
   }
 }
 
+// It only just fits, and only if the blocks come to lie as they do in an empty region.
+test "a result that the heap dropped can be fetched again" {
+  var heap = BlockHeap.new(9)
+  sales = heap.define(4, 1, [heap.define(3, 1, [])])
+  tax = heap.define(1, 1, [sales])
+  profit = heap.define(3, 1, [tax, sales])
+  report = heap.define(5, 1, [profit])
+  for block in [report, tax] {
+    _ = heap.fetch([block], _ => {})
+  }
+
+  expect heap.locate(report) is none
+  expect heap.fetch([report], _ => {}) succeeds
+}
+
 // A large result has two summaries, and working out either one pushes the result out of memory.
 fn add_one_repeat(edit heap: BlockHeap) -> Block {
   large = heap.define(100, 1, [])
