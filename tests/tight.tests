@@ -103,6 +103,33 @@ test "a result that the heap dropped can be fetched again" {
   expect heap.fetch([report], _ => {}) succeeds
 }
 
+fn is_met(edit heap: BlockHeap, wanted: [Block]) -> Bool {
+  _ = heap.fetch(wanted, _ => {}) catch _ { return false }
+  true
+}
+
+// Few requests are so near the edge, so this tries every room that's close to it.
+test "a request that an empty heap would meet is met, whatever was fetched before" (seed: u32) {
+  var rng = random.new(seed)
+  var model = BlockHeap.new(40, [0, 3, 100][rng.below(3)])
+  var blocks = List<Block>()
+  for _ in 0..rng.between(5, 20) {
+    inputs = rng.sample(blocks.last_items(5), min(rng.below(4), blocks.size))
+    blocks.push(model.define(rng.between(1, 8), rng.below(9), inputs))
+  }
+
+  for room in 12..30 {
+    var empty = copy model
+    _ = empty.add_original(40 - room)
+    var used = copy empty
+    for _ in 0..12 {
+      wanted = rng.sample(blocks, rng.between(1, 2))
+      var fresh = copy empty
+      expect is_met(edit used, wanted) or not is_met(edit fresh, wanted)
+    }
+  }
+}
+
 // A large result has two summaries, and working out either one pushes the result out of memory.
 fn add_one_repeat(edit heap: BlockHeap) -> Block {
   large = heap.define(100, 1, [])
