@@ -3,7 +3,7 @@
 ## Open questions about the spec
 - **Should recent use count, as well as cost?** The spec says cost alone, and so it is. But the newest blocks look cheapest, so a caller that fetches a long model one block at a time, and never discards, repeats a great deal of work. README.md has figures.
 - **May a cheap block be dropped when the same request is about to read it?** The spec protects only the current step's blocks. Here, the cheapest window is first sought among blocks that the request has no more use for, since dropping one of the others is sure to cost its recalculation. They go only if the orders that are tried can't do without that.
-- **Should a request stop as soon as its inputs are in each other's way?** Here it first tries starting over, which can drop blocks that aren't the cheapest. Blocks are never moved, since the spec has no such step.
+- **Should a request stop as soon as its inputs are in each other's way?** Here it first tries starting over, which can drop blocks that aren't the cheapest, and as a last resort drops them all. Blocks are never moved, since the spec has no such step.
 - **May starting over be a step of its own?** Its drops used to be listed in the first allocation, which could then drop the very block that it placed. They're now a `start_over` step. A caller's `match` needs a new arm, and one that looks for drops with `if step is :allocate(…)` has to look there too.
 - **Does a dropped input that several victims share count once, or once for each?** Once, since it would be calculated once.
 - **Where does an original go?** The spec doesn't say. One in the middle would split the region for good, so they're packed at its end. One that's added late drops the blocks that lie there, even if a hole elsewhere would fit it.
@@ -14,7 +14,7 @@
 2. An original input is never dropped or moved.
 3. When a step reads a block, that block has been calculated, and hasn't been dropped since, not even to make room for the step's own result.
 4. Nothing is dropped while a hole fits. Otherwise the victims are the adjacent blocks that cost least to calculate again, counting their inputs that are already dropped. The questions above give the exceptions.
-5. Every request ends. It either makes the blocks available, or says why it can't and changes nothing.
+5. Every request ends. It either makes the blocks available, or says why it can't and changes nothing. One that an empty heap would meet is met.
 6. Choosing victims stays quick with thousands of blocks.
 
 ## Other rules

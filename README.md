@@ -76,7 +76,7 @@ The whole request is planned before its first step, so a refused one costs you n
 | `no_gap` | A block doesn't fit between those that unfinished steps are holding. It lists them. |
 | `too_much_work` | The plan would drop and repeat more than `max_repeats` calculations that it still needs. |
 
-After the last two, some other order might still have fitted, since the planner only tries a few. Its last resort is to drop everything that the request is calculated from and start over, packing blocks at the region's ends whatever they displace.
+After the last two, some other order might still have fitted, since the planner only tries a few. Before it gives up, it drops everything that the request is calculated from and starts over, packing blocks at the region's ends whatever they displace. Its last resort is to drop every calculated block, and do what an empty heap would. So a request that an empty heap would meet is always met.
 
 ## Speed
 
@@ -126,7 +126,7 @@ These are proved of parts of the planner:
 **Only tested:**
 - The victims are the cheapest, and the prices are right, by comparison with a plain search of every offset and plain walks of each history.
 - Every step and refusal is the one that a plain heap with no index gives (plain.tests), and so doesn't depend on what the prices remember. The random runs have discards, late originals, failed steps and refusals. Most are small, but some have over 1,000 blocks in memory, and one has 4,400.
-- A request succeeds if all that it's calculated from fits at once. A tree of blocks succeeds in the least room that finishing one input at a time can take.
+- A request succeeds if an empty heap would meet it, or if all that it's calculated from fits at once. A tree of blocks succeeds in the least room that finishing one input at a time can take.
 - A request that's judged sure to fit does fit.
 - `preview` gives the steps that `fetch` would, and a refusal's figures and words are right.
 - The speed. test/scale.stet allows each large run five times its usual time, scaled to the machine, and checks its steps or counts its calculations. Two of those runs have discards, late originals, failed steps and refusals.

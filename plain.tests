@@ -142,7 +142,16 @@ table Strategy          | in_declared_order: Bool | may_repeat: Bool | starts_ov
 pub fn PlainHeap.preview(self, wanted: [Block]) -> List<Step> fails Refusal {
   goals = @droppable(wanted)
   @check_fits(none, goals)
+  @try_each_strategy(goals) catch why {
+    var emptied = copy self
+    dropped = @residents.sorted_by(place => -Int(place.block))
+    emptied.perform([:start_over(dropped)])
+    steps = emptied.try_each_strategy(goals) catch _ { fail why }
+    [Step.start_over(dropped)] + steps
+  }
+}
 
+fn PlainHeap.try_each_strategy(self, goals: [Block]) -> List<Step> fails Refusal {
   var latest: Refusal? = none
   for strategy in Strategy.all {
     var attempt = Attempt {

@@ -228,7 +228,7 @@ pub fn Planner.plan(
   goals = graph.droppable(wanted)
   if not is_sure_to_fit(graph, region, goals) {
     var trial = copy self
-    plan = trial.try_each_strategy(graph, region, goals, max_repeats)
+    plan = trial.find_plan(graph, region, goals, max_repeats)
     self = trial
     return plan
   }
@@ -253,10 +253,12 @@ pub fn Planner.preview(
   }
 
   var trial = copy self
-  trial.try_each_strategy(graph, region, graph.droppable(wanted), max_repeats)
+  trial.find_plan(graph, region, graph.droppable(wanted), max_repeats)
 }
 
-fn Planner.try_each_strategy(
+// The last resort is to drop everything and do just what an empty heap would. So the blocks that
+// earlier requests have left are never the reason for a refusal.
+fn Planner.find_plan(
   edit self,
   graph: Graph,
   region: Region,
@@ -275,11 +277,37 @@ fn Planner.try_each_strategy(
   }
 
   check_fits_together(graph, region.room, none, goals)
+  @try_each_strategy(graph, region, goals, max_repeats, drops_all: false) catch why {
+    if why is :too_large(_) or region.residents().is_empty() { fail why }
+    @try_each_strategy(graph, region, goals, max_repeats, drops_all: true) catch _ { fail why }
+  }
+}
+
+fn Planner.try_each_strategy(
+  edit self,
+  graph: Graph,
+  region: Region,
+  goals: [Block],
+  max_repeats: Size,
+  drops_all: Bool,
+) -> Plan fails Refusal {
+  proved require @is_ready(region)
+  proved require every goal in goals { graph.is_calculated(goal) }
+  claim if succeeds {
+    result.is_safe(graph, region.room) and region.shows(result.start)
+  }
+
+  claim if succeeds { @is_ahead and @is_at(result.end(), region.room) }
+  claim if succeeds {
+    every goal in goals { result.end().has(goal) }
+  }
+
+  claim @is_ready(region)
 
   var latest: Refusal? = none
   for strategy in Strategy.all {
     @match_up(graph, region)
-    return @attempt(graph, goals, strategy, max_repeats) catch why {
+    return @attempt(graph, goals, strategy, max_repeats, drops_all) catch why {
       // No later strategy can avoid a step that's too large. If only starting over has run into
       // one, it isn't the reason that the request is stuck.
       if why is :too_large(_) { fail latest else why }
@@ -308,6 +336,7 @@ fn Planner.attempt(
   goals: [Block],
   strategy: Strategy,
   max_repeats: Size,
+  drops_all: Bool = false,
 ) -> Plan fails Refusal {
   spec start = old @layout.scene
   spec room = (old @layout).room()
@@ -323,7 +352,7 @@ fn Planner.attempt(
 
   @is_ahead = true
   @drops.clear()
-  if strategy.starts_over { @drop_ancestors(graph, goals) }
+  if strategy.starts_over or drops_all { @start_over(graph, goals, drops_all) }
   var attempt = Attempt {
     strategy,
     plan: Plan.new(proof_only(start), copy @drops, @layout.scene),
@@ -397,14 +426,14 @@ spec fn Unfinished.inputs_to_hold(self, graph: Graph) -> Int {
 // blocks of a tree then form two stacks, and all the other space is one gap between them.
 type Side = low | high
 
-// Drops the goals and all that they're calculated from.
-fn Planner.drop_ancestors(edit self, graph: Graph, goals: [Block]) {
+// Drops the goals and all that they're calculated from, or else every calculated block.
+fn Planner.start_over(edit self, graph: Graph, goals: [Block], drops_all: Bool) {
   proved require @layout.has_no_holds()
   claim @layout.has_no_holds() and @layout.room() == (old @layout).room()
   claim are_dropped((old @layout).scene, @drops, @layout.scene) and @is_ahead == old @is_ahead
 
-  var is_ancestor = SideTable<Block, Bool>.filled(graph.nodes, false)
-  for goal in goals { is_ancestor[goal] = true }
+  var must_go = SideTable<Block, Bool>.filled(graph.nodes, drops_all)
+  for goal in goals { must_go[goal] = true }
   @victims.clear()
   for block: Block, _ in reverse graph.nodes {
     invariant every i, slot in @victims {
@@ -413,8 +442,8 @@ fn Planner.drop_ancestors(edit self, graph: Graph, goals: [Block]) {
         and every j in 0..i { @victims[j] != slot }
     }
 
-    if not is_ancestor[block] { continue }
-    for input in graph.dependencies(block) { is_ancestor[input] = true }
+    if not must_go[block] { continue }
+    for input in graph.dependencies(block) { must_go[input] = true }
     if @layout.slot_of(block) is some(slot) { @victims.push(slot) }
   }
 
