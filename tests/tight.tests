@@ -164,3 +164,39 @@ test "work that grows exponentially is stopped and explained" {
 
   panic("the request should be refused")
 }
+
+// Returns a summary that's in memory, of a block that a late original then leaves no room for. So a
+// request that reads it can't start over.
+fn add_stranded_summary(edit heap: BlockHeap, room: Size) -> Block {
+  filler = heap.define(1, 1, [])
+  large = heap.define(heap.capacity - 1, 1, [])
+  summary = heap.define(1, 1_000_000, [large])
+  for block in [filler, large, summary] {
+    _ = heap.fetch([block], _ => {})
+  }
+
+  expect heap.add_original(heap.capacity - room).dropped.map(place => place.block) == [large]
+  summary
+}
+
+// Returns a line of the last month. Each line reads two of the month before.
+fn add_tangled_months(
+  edit heap: BlockHeap,
+  edit rng: random.Rng,
+  months: Size,
+  opening: [Block],
+) -> Block {
+  var month = List.filled_by(16, _ => heap.define(1, 1, opening))
+  for _ in 0..months {
+    month = List.filled_by(16, _ => heap.define(1, 1, rng.sample(month, 2)))
+  }
+
+  month[0]
+}
+
+test "a request that can't start over may repeat as much as the caller allows" {
+  var heap = BlockHeap.new(100), rng = random.new(1)
+  summary = add_stranded_summary(edit heap, 15)
+  report = add_tangled_months(edit heap, edit rng, 12, [summary])
+  expect heap.fetch([report], _ => {}) succeeds
+}
