@@ -159,6 +159,7 @@ pub fn BlockHeap.fetch<E>(edit self, wanted: [Block], perform: fn(Step) fails E)
     fails Refusal | E {
   claim if succeeds { @books.has_all(wanted, result) }
   claim if fails Refusal(_) { identical(self, old self) }
+  claim if fails Refusal(:too_much_work(why)) { why.max_repeats == @max_repeats }
 
   for block in wanted { @check_is_known(block) }
   if wanted.any(block => @locate(block) is none) {
@@ -175,6 +176,7 @@ pub fn BlockHeap.fetch<E>(edit self, wanted: [Block], perform: fn(Step) fails E)
 // Returns the steps that `fetch` would give now, and changes nothing.
 pub fn BlockHeap.preview(self, wanted: [Block]) -> List<Step> fails Refusal {
   claim terminates
+  claim if fails :too_much_work(why) { why.max_repeats == @max_repeats }
 
   for block in wanted { @check_is_known(block) }
   var region = copy @region, books = @books, steps = List<Step>()
