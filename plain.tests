@@ -154,28 +154,36 @@ pub fn PlainHeap.preview(self, wanted: [Block]) -> List<Step> fails Refusal {
 fn PlainHeap.try_each_strategy(self, goals: [Block]) -> List<Step> fails Refusal {
   var latest: Refusal? = none
   for strategy in Strategy.all {
-    var attempt = Attempt {
-      heap: self,
-      strategy,
-      readers: List.filled(@recipes.size, 0),
-      holds: List.filled(@recipes.size, 0),
-      max_repeats: if strategy.starts_over {
-        @max_repeats
-      } else {
-        min(@max_repeats, @recipes.size)
-      },
-    }
+    limit = if strategy.starts_over { @max_repeats } else { min(@max_repeats, @recipes.size) }
+    return @attempt(goals, strategy, limit) catch why {
+      if why is :too_large(_) {
+        if latest is some(:too_much_work(_)) {
+          return @attempt(goals, :depth_first_repeating, @max_repeats)
+        }
 
-    attempt.run(goals) catch why {
-      if why is :too_large(_) { fail latest else why }
+        fail latest else why
+      }
+
       latest = why
       continue
     }
-
-    return attempt.steps
   }
 
   fail latest else panic("there's at least one strategy")
+}
+
+fn PlainHeap.attempt(self, goals: [Block], strategy: Strategy, max_repeats: Size) -> List<Step>
+    fails Refusal {
+  var attempt = Attempt {
+    heap: self,
+    strategy,
+    readers: List.filled(@recipes.size, 0),
+    holds: List.filled(@recipes.size, 0),
+    max_repeats,
+  }
+
+  attempt.run(goals)
+  attempt.steps
 }
 
 type Attempt {

@@ -223,6 +223,7 @@ pub fn Planner.plan(
   }
 
   claim if fails { identical(self, old self) }
+  claim if fails :too_much_work(why) { why.max_repeats == max_repeats }
 
   // Planning can't be undone, so a request that might be refused is tried on a copy.
   goals = graph.droppable(wanted)
@@ -252,6 +253,8 @@ pub fn Planner.preview(
     result.is_safe(graph, region.room) and region.shows(result.start)
   }
 
+  claim if fails :too_much_work(why) { why.max_repeats == max_repeats }
+
   var trial = copy self
   trial.find_plan(graph, region, graph.droppable(wanted), max_repeats)
 }
@@ -275,6 +278,8 @@ fn Planner.find_plan(
   claim if succeeds {
     every goal in goals { result.end().has(goal) }
   }
+
+  claim if fails :too_much_work(why) { why.max_repeats == max_repeats }
 
   check_fits_together(graph, region.room, none, goals)
   @try_each_strategy(graph, region, goals, max_repeats, drops_all: false) catch why {
@@ -303,20 +308,35 @@ fn Planner.try_each_strategy(
   }
 
   claim @is_ready(region)
+  claim if fails :too_much_work(why) { why.max_repeats == max_repeats }
 
   var latest: Refusal? = none
   for strategy in Strategy.all {
+    // Past this many repeats, it's less work to start over.
+    limit = if strategy.starts_over { max_repeats } else { min(max_repeats, graph.nodes.size) }
     @match_up(graph, region)
-    return @attempt(graph, goals, strategy, max_repeats, drops_all) catch why {
+    return @attempt(graph, goals, strategy, limit, drops_all) catch why {
       // No later strategy can avoid a step that's too large. If only starting over has run into
       // one, it isn't the reason that the request is stuck.
-      if why is :too_large(_) { fail latest else why }
+      if why is :too_large(_) {
+        if latest is none { fail why }
+        break
+      }
+
       latest = why
       continue
     }
   }
 
-  fail latest else panic("there's at least one strategy")
+  why = latest else panic("there's at least one strategy")
+
+  // If it can't start over after all, it repeats as much as the caller allows.
+  if why is :too_much_work(stop) and stop.max_repeats != max_repeats {
+    @match_up(graph, region)
+    return @attempt(graph, goals, :depth_first_repeating, max_repeats, drops_all)
+  }
+
+  fail why
 }
 
 // One try at a request.
@@ -350,18 +370,15 @@ fn Planner.attempt(
     every goal in goals { @layout.scene.has(goal) }
   }
 
+  claim if fails :too_much_work(why) { why.max_repeats == max_repeats }
+
   @is_ahead = true
   @drops.clear()
   if strategy.starts_over or drops_all { @start_over(graph, goals, drops_all) }
   var attempt = Attempt {
     strategy,
     plan: Plan.new(proof_only(start), copy @drops, @layout.scene),
-    // Past this many repeats, it's less work to start over.
-    max_repeats: if strategy.starts_over {
-      max_repeats
-    } else {
-      min(max_repeats, graph.nodes.size)
-    },
+    max_repeats,
   }
 
   missing = @expect_reads(graph, goals)
@@ -371,7 +388,7 @@ fn Planner.attempt(
     }
   }
 
-  attempt.calculations_left = missing.size + attempt.max_repeats
+  attempt.calculations_left = missing.size + max_repeats
   if strategy.in_declared_order {
     for block in missing.sorted() {
       invariant @layout.has_no_holds() and @has_followed(graph, attempt.plan, start, room)
@@ -490,6 +507,9 @@ fn Planner.restore(edit self, graph: Graph, edit attempt: Attempt, goal: Block) 
   claim if succeeds {
     @layout.scene.has(goal) and @layout.has_holds_of(old @layout)
   }
+
+  claim attempt.max_repeats == old attempt.max_repeats
+  claim if fails :too_much_work(why) { why.max_repeats == attempt.max_repeats }
 
   if @layout.has(goal) { return }
   var step = Unfinished { block: goal }, waiting = List<Unfinished>()
