@@ -64,6 +64,9 @@ pub type BlockHeap {
   // A block keeps the size and the inputs that it was added with.
   claim every pub method { @graph.recipes.starts_with(old @graph.recipes) }
 
+  // Only an original takes room away from the calculated blocks.
+  claim every pub method except [add_original] { @region.room == old @region.room }
+
   // An original is never dropped or moved.
   claim every pub method {
     every block: Block {
@@ -88,6 +91,8 @@ spec fn is_region_of(graph: Graph, region: Region) -> Bool {
 // that it will read, and calculate them again. That can grow exponentially, so a request is refused
 // if it would take more than `max_repeats` such calculations.
 pub fn BlockHeap.new(capacity: Size, max_repeats: Size = 100_000) -> BlockHeap {
+  claim result.region.room == result.capacity == capacity and result.max_repeats == max_repeats
+
   (graph, region) = (Graph.new(), Region.new(capacity))
   BlockHeap { planner: Planner.new(graph, region), graph, region, capacity, max_repeats }
 }
@@ -96,6 +101,7 @@ pub fn BlockHeap.new(capacity: Size, max_repeats: Size = 100_000) -> BlockHeap {
 // Originals are packed at the end of the region, and any calculated blocks there are dropped.
 pub fn BlockHeap.add_original(edit self, size: Length) -> Allocation fails RegionFull {
   claim fails == (size > old @region.room)
+  claim if succeeds { @region.room == old @region.room - size }
   claim if succeeds { @locate(result.placement.block) == result.placement }
   claim if succeeds {
     result.placement.size == size and @is_original(result.placement.block)
