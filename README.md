@@ -78,6 +78,10 @@ The whole request is planned before its first step, so a refused one costs you n
 
 After the last two, some other order might still have fitted, since the planner only tries a few. Before it gives up, it drops everything that the request is calculated from and starts over, packing blocks at the region's ends whatever they displace. Its last resort is to drop every calculated block, and do what an empty heap would. So a request that an empty heap would meet is always met.
 
+- **Leave some room to spare.** Of 200,000 small random models, a third were refused in a region of exactly their peak, which is the most that they hold at once in declared order. With a quarter more room, 2% were, and with double, none.
+- **Add the originals first.** A late one can leave too little room to calculate a block again. The heap doesn't notice, and drops that block like any other, after which it's refused for good.
+- A refusal can take seconds, if the model has tens of thousands of blocks. A lower `max_repeats` makes it quicker.
+
 ## Speed
 
 The heap keeps each block's price up to date as others are calculated and dropped, and ranks the blocks by it, so most searches look at only a few. bench/planning.stet times a ten-year monthly model of 36,000 blocks:
@@ -90,6 +94,8 @@ The heap keeps each block's price up to date as others are calculated and droppe
 Both take about 11 MB. Those are the best times on a shared machine with AVX-512, and AVX2 alone takes about a third longer. bench/main.stet times other shapes.
 
 - Dropping a block takes time for each block of its dropped history. If each line of that model reads only the ten before it, histories are far longer, and a calculation takes about 20 µs with room for 1,000.
+- So a long history in a small region takes quadratic time. With room for two blocks, a chain of 10,000 takes 1 s, and one of 100,000 takes 110 s. Fetching each block in turn and discarding the one before takes 0.03 s.
+- If thousands of blocks have long histories that cost about the same, a search can rule few of them out, and takes 1 to 15 ms.
 - A block that displaces dozens of others searches the whole region. One of half the region, which dropped 2,700 others, took 20 to 60 ms.
 - The prices take up to about 400 bytes for each block that you've defined. Past that the heap walks more, and gives the same answers.
 - A request is planned on a copy of the prices, unless it's sure to fit wherever the blocks that it needs come to lie. That's how a refusal changes nothing. No request of that model takes a copy. If most of its lines are small, 1 in 180 does, and the peak memory doubles. With room for only 5 of 60,000 blocks, a request takes 17 µs, where it would take 3. `preview` always copies.
@@ -104,6 +110,7 @@ Both take about 11 MB. Those are the best times on a shared machine with AVX-512
 - An allocation is for a missing block, and has that block's size. It drops exactly the other blocks that overlap it, each once.
 - A `fetch` that succeeds returns the places of the blocks that you asked for, in that order, and they're all in memory.
 - An original is refused only if it's larger than what the earlier ones have left. Once added, it's never dropped or moved.
+- A refusal for too much work names the `max_repeats` that you gave.
 - A refused `fetch` or `add_original` leaves the whole heap exactly as it was, prices and all, so every later call answers as if it had never been made.
 - `fetch` and `preview` never loop forever.
 
@@ -116,7 +123,7 @@ These are proved of parts of the planner:
 **Where the proofs stop.**
 - They cover calls that don't panic. It isn't proved that planning never panics, as it would on a bad index or an overflow.
 - They don't say that a request succeeds, apart from `add_original`. A `fetch` that refused every request would keep them.
-- Those about `fetch` are for the closures that this package gives it, including one that may fail at any step. Your first `stet release` proves them for yours, which takes about 40 s on four cores.
+- Those about `fetch` are for the closures that this package gives it, including one that may fail at any step. Your first `stet release` proves that each step is safe for yours too, which takes about 40 s on four cores. It takes the rest on trust, and `stet prove deps` checks them, for this package's closures.
 - They count the steps that go through `give` in remat.stet, which is the only place that calls `perform`.
 
 **Checked at run time,** by a panic:
@@ -128,5 +135,5 @@ These are proved of parts of the planner:
 - Every step and refusal is the one that a plain heap with no index gives (plain.tests), and so doesn't depend on what the prices remember. The random runs have discards, late originals, failed steps and refusals. Most are small, but some have over 1,000 blocks in memory, and one has 4,400.
 - A request succeeds if an empty heap would meet it, or if all that it's calculated from fits at once. A tree of blocks succeeds in the least room that finishing one input at a time can take.
 - A request that's judged sure to fit does fit.
-- `preview` gives the steps that `fetch` would, and a refusal's figures and words are right.
-- The speed. test/scale.stet allows each large run five times its usual time, scaled to the machine, and checks its steps or counts its calculations. Two of those runs have discards, late originals, failed steps and refusals.
+- `preview` gives the steps that `fetch` would, and a refusal's other figures and its words are right.
+- The speed. test/scale.stet allows each large run five times its usual time, scaled to the machine, and checks its steps or counts its calculations. Two of those runs have discards, late originals, failed steps and refusals, and 17 have thousands of windows that cost about the same.
