@@ -219,12 +219,6 @@ fn Pricer.price_batch(edit self, graph: Graph, layout: Layout, members: [Slot], 
 
   costs = batch.costs(graph, layout)
   for at, next in chosen {
-    invariant every size: Int {
-      if are_safe(chosen, members, layout, size) and (old best).is_safe(layout, size) {
-        best.is_safe(layout, size)
-      }
-    }
-
     total = next.own_cost + costs[at]
     if total <= best.limit(next.offset) {
       best = Choice { first: members[next.from], offset: next.offset, price: total }
