@@ -10,14 +10,17 @@ pub spec data Books {
   filled: SpecMap<Block, Placement> = SpecMap<Block, Placement>(),
   // The place that the last step allocated, which is waiting to be filled.
   allocated: Placement? = none,
+  // The blocks whose calculation has ever been performed without failing.
+  calculated: SpecSet<Block> = SpecSet<Block>(),
 }
 
 pub spec fn Books.without(self, dropped: [Placement]) -> Books {
-  Books { filled: @filled.filter((block, _) => not dropped.any(victim => victim.block == block)) }
+  filled = @filled.filter((block, _) => not dropped.any(victim => victim.block == block))
+  Books { filled, calculated: @calculated }
 }
 
 pub spec fn Books.with(self, place: Placement) -> Books {
-  Books { filled: @filled.with_entry(place.block, place) }
+  Books { filled: @filled.with_entry(place.block, place), calculated: @calculated }
 }
 
 // A step's drops count as soon as it's given, even if the caller then fails.
@@ -28,8 +31,14 @@ pub spec fn Books.on_hearing(self, step: Step) -> Books {
       ..@without(allocation.dropped),
       allocated: allocation.placement,
     }
-    :calculate(_) => Books { filled: @filled }
+    :calculate(_) => Books { ..self, allocated: none }
   }
+}
+
+// A calculation counts only once the caller has performed it.
+pub spec fn Books.on_performing(self, step: Step) -> Books {
+  :calculate(work) = step else return self
+  Books { ..@with(work.output), calculated: @calculated.with_key(work.output.block) }
 }
 
 pub spec fn Books.allows(self, graph: Graph, capacity: Int, step: Step) -> Bool {

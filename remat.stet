@@ -167,6 +167,11 @@ pub fn BlockHeap.fetch<E>(edit self, wanted: [Block], perform: fn(Step) fails E)
   claim if fails Refusal(_) { identical(self, old self) }
   claim if fails Refusal(:too_much_work(why)) { why.max_repeats == @max_repeats }
 
+  // A block that has once been calculated is never too large by itself.
+  claim if wanted is [block] and (old @books).calculated.has(block) {
+    not fails Refusal(:too_large(_))
+  }
+
   for block in wanted { @check_is_known(block) }
   if wanted.any(block => @locate(block) is none) {
     plan = @planner.plan(@graph, @region, wanted, @max_repeats)
@@ -278,7 +283,7 @@ inline fn give<E>(
 
   books = proof_only(books.on_hearing(step))
   perform(step)
-  books = proof_only(if step is :calculate(work) { books.with(work.output) } else { books })
+  books = proof_only(books.on_performing(step))
 }
 
 inline fn remove_all(edit region: Region, drops: [Block], edit dropped: List<Placement>) {

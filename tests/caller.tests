@@ -14,6 +14,8 @@ type Caller {
   // The blocks that have been filled in, and haven't been dropped since.
   filled: Map<Block, Placement> = Map(),
   allocated: Placement? = none,
+  // The blocks that it has ever finished calculating.
+  calculated: Set<Block> = Set(),
 }
 
 data Interrupted {}
@@ -54,6 +56,7 @@ fn Caller.read(self, blocks: [Block], places: [Placement]) {
 fn Caller.calculate(edit self, work: Calculation) {
   @read(@recipes[work.output.block].inputs, work.inputs)
   @fill(work.output)
+  @calculated.add(work.output.block)
 }
 
 fn Caller.add_original(edit self, size: Int) {
@@ -104,26 +107,47 @@ fn Caller.pick(self, edit rng: random.Rng, count: Int) -> List<Block> {
   List.filled_by(count, _ => rng.choice(candidates)).filter_map(block => block)
 }
 
+fn Caller.new(capacity: Size) -> Caller {
+  Caller { heap: BlockHeap.new(capacity, 200), cells: List.filled(capacity, none) }
+}
+
+fn Caller.call_at_random(edit self, edit rng: random.Rng) {
+  size = 1 + rng.below(6)
+  match rng.below(50) {
+    0 => @add_original(size)
+    1..=20 => {
+      inputs = @pick(edit rng, rng.below(4))
+      block = @heap.define(size, rng.below(9), inputs)
+      @recipes[block] = Recipe { size, inputs, is_original: false }
+    }
+    21..=23 => for block in @pick(edit rng, 1) {
+      if @heap.discard(block) { @forget(@filled[block]) }
+    }
+    24..=28 => @fetch(@pick(edit rng, 2), rng.below(8))
+    else => @fetch(@pick(edit rng, 1 + rng.below(3)), Int.max_value())
+  }
+
+  for block, _ in @recipes { expect @heap.locate(block) == @filled.get(block) }
+}
+
 test "every step is safe to perform, whatever the caller does" (seed: u32) {
   var rng = random.new(seed)
-  capacity = rng.below(50)
-  var caller = Caller { heap: BlockHeap.new(capacity, 200), cells: List.filled(capacity, none) }
-  for _ in 0..150 {
-    size = 1 + rng.below(6)
-    match rng.below(50) {
-      0 => caller.add_original(size)
-      1..=20 => {
-        inputs = caller.pick(edit rng, rng.below(4))
-        block = caller.heap.define(size, rng.below(9), inputs)
-        caller.recipes[block] = Recipe { size, inputs, is_original: false }
-      }
-      21..=23 => for block in caller.pick(edit rng, 1) {
-        if caller.heap.discard(block) { caller.forget(caller.filled[block]) }
-      }
-      24..=28 => caller.fetch(caller.pick(edit rng, 2), rng.below(8))
-      else => caller.fetch(caller.pick(edit rng, 1 + rng.below(3)), Int.max_value())
-    }
+  var caller = Caller.new(rng.below(50))
+  for _ in 0..150 { caller.call_at_random(edit rng) }
+}
 
-    for block, _ in caller.recipes { expect caller.heap.locate(block) == caller.filled.get(block) }
+fn is_too_large(heap: BlockHeap, block: Block) -> Bool {
+  var trial = copy heap
+  _ = trial.fetch([block], _ => {}) catch why { return why is :too_large(_) }
+  false
+}
+
+test "a block that has been calculated is never too large, whatever originals come" (seed: u32) {
+  var rng = random.new(seed)
+  var caller = Caller.new(rng.below(50))
+  for _ in 0..20 {
+    for _ in 0..rng.below(12) { caller.call_at_random(edit rng) }
+    caller.add_original(rng.between(1, 6))
+    for block in caller.calculated { expect not is_too_large(caller.heap, block) }
   }
 }
