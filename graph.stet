@@ -132,6 +132,13 @@ pub inline fn Graph.dependencies(self, block: Block) -> [Block] {
   @links[from..from + count]
 }
 
+// The room that a block takes together with its dependencies.
+pub inline fn Graph.need(self, block: Block) -> i128 {
+  var total: i128 = @size_of(block)
+  for input in @dependencies(block) { total += @size_of(input) }
+  total
+}
+
 // The inputs as the caller gave them.
 pub inline fn Graph.inputs(self, block: Block) -> [Block] {
   claim result == @recipes[Int(block)].inputs

@@ -2,7 +2,7 @@
 // no price, and it shares no code with the real one.
 
 import ./remat { Allocation, Block, Calculation, NoGap, Placement, Refusal, Step }
-import ./remat { TooLarge, TooMuchWork }
+import ./remat { RegionFull, TooLarge, TooLittleLeft, TooMuchWork }
 
 data Recipe { size: Int, cost: Int, inputs: List<Block>, dependencies: List<Block>, peak: i128 }
 
@@ -13,6 +13,7 @@ pub type PlainHeap {
   places: List<Placement?> = [],
   // The calculated blocks that are in memory, in order of offset.
   residents: List<Placement> = [],
+  ever_calculated: Set<Block> = Set(),
 }
 
 pub fn PlainHeap.new(capacity: Size, max_repeats: Size) -> PlainHeap {
@@ -30,9 +31,19 @@ fn PlainHeap.droppable(self, blocks: [Block]) -> List<Block> {
   calculated.sorted_by(block => (@recipe(block).size - @recipe(block).peak, block))
 }
 
-pub fn PlainHeap.add_original(edit self, size: Int) -> Allocation? {
-  if size > @room { return none }
-  @room -= size
+fn PlainHeap.need(self, block: Block) -> Int {
+  @recipe(block).size + @recipe(block).dependencies.sum(input => @recipe(input).size)
+}
+
+pub fn PlainHeap.add_original(edit self, size: Int) -> Allocation fails RegionFull | TooLittleLeft {
+  if size > @room { fail RegionFull { size, room: @room } }
+  room_left = @room - size
+  stranded = @ever_calculated.keys().filter(block => @need(block) > room_left)
+  if stranded.min_by(block => (-@need(block), block)) is some(block) {
+    fail TooLittleLeft { size, room_left, needed: @need(block), block }
+  }
+
+  @room = room_left
   placement = Placement { block: Block(@recipes.size), offset: @room, size }
   @recipes.push(Recipe { size, cost: 0, inputs: [], dependencies: [], peak: 0 })
   @places.push(placement)
@@ -74,7 +85,10 @@ pub fn PlainHeap.perform(edit self, steps: [Step]) {
     match step {
       :start_over(dropped) => for victim in dropped { _ = @clear(victim) }
       :allocate(allocation) => for victim in allocation.dropped { _ = @clear(victim) }
-      :calculate(work) => @insert(work.output)
+      :calculate(work) => {
+        @insert(work.output)
+        @ever_calculated.add(work.output.block)
+      }
     }
   }
 }

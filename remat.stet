@@ -11,6 +11,7 @@ import ./plan { Plan, is_safe_move }
 import ./planner { Planner }
 import ./refusal
 import ./region as regions { Region, are_apart }
+import ./reserve as reserves { Reserve }
 
 // Names a block in the heap that it came from. `Int(block)` is its number, which counts from 0 in
 // the order that blocks were added.
@@ -43,10 +44,22 @@ RegionFull is Shown {
   }
 }
 
+// An original would leave too little room to calculate a block again. Of all the blocks that have
+// been calculated, this is the one that needs the most, and the lowest-numbered if several tie.
+pub data TooLittleLeft { size: Length, room_left: Size, needed: Size, block: Block }
+
+TooLittleLeft is Shown {
+  fn text(self) -> Text {
+    "an original of {@size} would leave {@room_left}, "
+      + "but block {Int(@block)} and its inputs need {@needed} to be calculated again"
+  }
+}
+
 pub type BlockHeap {
   graph: Graph,
   region: Region,
-  // It only saves time. Tests show that the answers depend on the graph and the region alone.
+  reserve: Reserve = Reserve.new(),
+  // It only saves time. Tests show that its plans depend on the graph and the region alone.
   planner: Planner,
   pub readonly capacity: Size,
   max_repeats: Size,
@@ -99,8 +112,14 @@ pub fn BlockHeap.new(capacity: Size, max_repeats: Size = 100_000) -> BlockHeap {
 
 // Sets memory aside for good, for an input that can't be calculated. The caller then fills it.
 // Originals are packed at the end of the region, and any calculated blocks there are dropped.
-pub fn BlockHeap.add_original(edit self, size: Length) -> Allocation fails RegionFull {
-  claim fails == (size > old @region.room)
+//
+// It has to leave room for each block that has ever been calculated, together with those of its
+// inputs that aren't originals. If it's refused, nothing changes.
+pub fn BlockHeap.add_original(edit self, size: Length) -> Allocation
+    fails RegionFull | TooLittleLeft {
+  spec left = old @region.room - size
+  claim (fails RegionFull(_)) == (left < 0)
+  claim fails == (left < (old @reserve.greatest?.size else 0))
   claim if succeeds { @region.room == old @region.room - size }
   claim if succeeds { @locate(result.placement.block) == result.placement }
   claim if succeeds {
@@ -115,6 +134,11 @@ pub fn BlockHeap.add_original(edit self, size: Length) -> Allocation fails Regio
   claim if fails { identical(self, old self) }
 
   if size > @region.room { fail RegionFull { size, room: @region.room } }
+  room_left = @region.room - size
+  if @reserve.greatest is some(need) and room_left < need.size {
+    fail TooLittleLeft { size, room_left, needed: need.size, block: need.block }
+  }
+
   var dropped = List<Placement>()
   remove_all(edit @region, @planner.shrink(@graph, @region, size), edit dropped)
   block = @graph.add_original(size)
@@ -169,13 +193,13 @@ pub fn BlockHeap.fetch<E>(edit self, wanted: [Block], perform: fn(Step) fails E)
 
   // A block that has once been calculated is never too large by itself.
   claim if wanted is [block] and (old @books).calculated.has(block) {
-    not fails Refusal(:too_large(_))
+    never fails Refusal(:too_large(_))
   }
 
   for block in wanted { @check_is_known(block) }
   if wanted.any(block => @locate(block) is none) {
     plan = @planner.plan(@graph, @region, wanted, @max_repeats)
-    carry_out(@graph, edit @region, edit @books, plan, perform)
+    carry_out(@graph, edit @region, edit @reserve, edit @books, plan, perform)
     @planner.note_done()
   }
 
@@ -190,9 +214,9 @@ pub fn BlockHeap.preview(self, wanted: [Block]) -> List<Step> fails Refusal {
   claim if fails :too_much_work(why) { why.max_repeats == @max_repeats }
 
   for block in wanted { @check_is_known(block) }
-  var region = copy @region, books = @books, steps = List<Step>()
+  var region = copy @region, reserve = @reserve, books = @books, steps = List<Step>()
   plan = @planner.preview(@graph, @region, wanted, @max_repeats)
-  carry_out(@graph, edit region, edit books, plan, step => steps.push(step))
+  carry_out(@graph, edit region, edit reserve, edit books, plan, step => steps.push(step))
   steps
 }
 
@@ -214,6 +238,7 @@ pub fn BlockHeap.discard(edit self, block: Block) -> Bool {
 fn carry_out<E>(
   graph: Graph,
   edit region: Region,
+  edit reserve: Reserve,
   edit books: ProofOnly<Books>,
   plan: Plan,
   perform: fn(Step) fails E,
@@ -268,6 +293,7 @@ fn carry_out<E>(
     if edit allocate is :allocate(allocation) { dropped = allocation.dropped.take() }
     if edit calculate is :calculate(work) { inputs = work.inputs.take() }
     region.insert(output)
+    reserve.note_calculated(graph, move.block)
   }
 }
 

@@ -150,20 +150,6 @@ test "remembered prices never change a plan, even after an interrupted one" (see
   }
 }
 
-test "a refusal doesn't blame a block that the request could do without" {
-  var heap = BlockHeap.new(10)
-  large = heap.define(8, 1, [])
-  summary = heap.define(2, 1, [large])
-  middle = heap.define(1, 1, [summary, heap.define(3, 1, [])])
-  _ = heap.steps([middle])
-
-  // The original leaves no room to calculate `large` again, so starting over can't move `middle`.
-  _ = heap.original(3)
-  expect heap.explanation([heap.define(5, 1, [middle])])
-    == "block 5 needs 5, but the largest gap is 3 while these are held for unfinished steps: "
-      + "block 3 at 3..4"
-}
-
 test "the answers are the same when there's little or no room to record histories" (seed: u32) {
   var rng = random.new(seed)
   var twins = Twins.new(rng.between(20, 300))

@@ -2,7 +2,7 @@
 
 import random
 import ./plain { PlainHeap }
-import ./remat { Block, BlockHeap, Refusal, Step }
+import ./remat { Block, BlockHeap, Refusal, RegionFull, Step, TooLittleLeft }
 
 pub type Upset = discard | late_original | failed_step | refusal
 
@@ -18,12 +18,18 @@ pub fn Twins.new(capacity: Size, max_repeats: Size = 30) -> Twins {
 }
 
 fn Twins.add_original(edit self, size: Int) {
-  expected = @plain.add_original(size)
-  allocation = @real.add_original(size) catch _ {
-    expect expected is none
+  expected = @plain.add_original(size) catch problem {
+    match problem {
+      RegionFull(why) =>
+        expect @real.add_original(size) fails RegionFull(real_why) and real_why == why
+      TooLittleLeft(why) =>
+        expect @real.add_original(size) fails TooLittleLeft(real_why) and real_why == why
+    }
+
     return
   }
 
+  allocation = @real.add_original(size)
   expect expected == allocation
   if not allocation.dropped.is_empty() { @upsets_seen.add(:late_original) }
   @blocks.push(allocation.placement.block)
@@ -162,6 +168,23 @@ test "the heap gives the plain one's answers with many blocks in memory" (seed: 
   var rng = random.new(seed)
   var twins = Twins.new(rng.between(60, 300))
   twins.call_at_random(edit rng, 400)
+}
+
+// Each run ends by offering every size from the largest down, so it finds the exact limit.
+test "the heap gives the plain one's answers as late originals use up the room" {
+  var rng = random.new(each(1..=40))
+  mix = Mix { ..random_mix(edit rng, 0), upsets: 2 }
+  var twins = Twins.new(60 * mix.largest)
+  twins.fill(edit rng, mix)
+  for _ in 0..40 {
+    twins.add_original(rng.between(1, 3 * mix.largest))
+    twins.call(edit rng, mix, 5)
+  }
+
+  for size in reverse 1..twins.plain.room + 2 { twins.add_original(size) }
+  twins.call(edit rng, mix, 50)
+  expect twins.upsets_seen.has(:late_original)
+  expect twins.real.add_original(1) fails TooLittleLeft { .. }
 }
 
 // The real heap keeps its prices in pages of 512 slots.

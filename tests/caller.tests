@@ -59,14 +59,21 @@ fn Caller.calculate(edit self, work: Calculation) {
   @calculated.add(work.output.block)
 }
 
+fn Caller.need(self, block: Block) -> Int {
+  inputs = Set.of(@recipes[block].inputs).keys().filter(input => not @recipes[input].is_original)
+  @recipes[block].size + inputs.sum(input => @recipes[input].size)
+}
+
 fn Caller.add_original(edit self, size: Int) {
   room =
     @cells.size - @recipes.values().sum(recipe => if recipe.is_original { recipe.size } else { 0 })
+  fits = size <= room and @calculated.all(block => @need(block) <= room - size)
   allocation = @heap.add_original(size) catch _ {
-    expect size > room
+    expect not fits
     return
   }
 
+  expect fits
   @recipes[allocation.placement.block] = Recipe { size, inputs: [], is_original: true }
   @allocate(allocation)
   @fill(allocation.placement)

@@ -165,20 +165,6 @@ test "work that grows exponentially is stopped and explained" {
   panic("the request should be refused")
 }
 
-// Returns a summary that's in memory, of a block that a late original then leaves no room for. So a
-// request that reads it can't start over.
-fn add_stranded_summary(edit heap: BlockHeap, room: Size) -> Block {
-  filler = heap.define(1, 1, [])
-  large = heap.define(heap.capacity - 1, 1, [])
-  summary = heap.define(1, 1_000_000, [large])
-  for block in [filler, large, summary] {
-    _ = heap.fetch([block], _ => {})
-  }
-
-  expect heap.add_original(heap.capacity - room).dropped.map(place => place.block) == [large]
-  summary
-}
-
 // Returns a line of the last month. Each line reads two of the month before.
 fn add_tangled_months(
   edit heap: BlockHeap,
@@ -194,9 +180,10 @@ fn add_tangled_months(
   month[0]
 }
 
-test "a request that can't start over may repeat as much as the caller allows" {
-  var heap = BlockHeap.new(100), rng = random.new(1)
-  summary = add_stranded_summary(edit heap, 15)
-  report = add_tangled_months(edit heap, edit rng, 12, [summary])
-  expect heap.fetch([report], _ => {}) succeeds
+test "a request may repeat as much as the caller allows, even more than there are blocks" {
+  var heap = BlockHeap.new(15), rng = random.new(1)
+  opening = heap.define(1, 1_000_000, [])
+  report = add_tangled_months(edit heap, edit rng, 12, [opening])
+  block_count = Int(heap.define(1, 1, []))
+  expect calculation_count(edit heap, report) > 2 * block_count
 }
