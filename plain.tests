@@ -171,11 +171,9 @@ fn PlainHeap.try_each_strategy(self, goals: [Block]) -> List<Step> fails Refusal
     limit = if strategy.starts_over { @max_repeats } else { min(@max_repeats, @recipes.size) }
     return @attempt(goals, strategy, limit) catch why {
       if why is :too_large(_) {
-        if latest is some(:too_much_work(_)) {
-          return @attempt(goals, :depth_first_repeating, @max_repeats)
-        }
-
-        fail latest else why
+        // Starting over only adds blocks that have been calculated, and those always fit.
+        expect latest is none
+        fail why
       }
 
       latest = why

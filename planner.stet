@@ -316,27 +316,14 @@ fn Planner.try_each_strategy(
     limit = if strategy.starts_over { max_repeats } else { min(max_repeats, graph.nodes.size) }
     @match_up(graph, region)
     return @attempt(graph, goals, strategy, limit, drops_all) catch why {
-      // No later strategy can avoid a step that's too large. If only starting over has run into
-      // one, it isn't the reason that the request is stuck.
-      if why is :too_large(_) {
-        if latest is none { fail why }
-        break
-      }
-
+      // No later strategy can avoid a step that's too large.
+      if why is :too_large(_) { fail why }
       latest = why
       continue
     }
   }
 
-  why = latest else panic("there's at least one strategy")
-
-  // If it can't start over after all, it repeats as much as the caller allows.
-  if why is :too_much_work(stop) and stop.max_repeats != max_repeats {
-    @match_up(graph, region)
-    return @attempt(graph, goals, :depth_first_repeating, max_repeats, drops_all)
-  }
-
-  fail why
+  fail latest else panic("there's at least one strategy")
 }
 
 // One try at a request.
