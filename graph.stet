@@ -35,12 +35,23 @@ data Details {
   readers_from: Size = 0,
 }
 
-// What a block was added with. Its dependencies are worked out from its inputs.
+// What a block was added with. Its dependencies and its need are worked out from its inputs.
 pub spec data Recipe {
   size: Length,
   is_original: Bool = false,
   inputs: List<Block> = [],
   dependencies: List<Block> = [],
+  need: Int,
+}
+
+pub spec fn total_size(recipes: [Recipe], blocks: [Block]) -> Int {
+  blocks.sum(block => recipes.get(Int(block))?.size else 0)
+}
+
+pub spec fn are_distinct(blocks: [Block]) -> Bool {
+  every i, block in blocks {
+    every j in 0..i { blocks[j] != block }
+  }
 }
 
 // A block's inputs were all added before it, so there are no cycles.
@@ -72,6 +83,16 @@ pub type Graph {
     every block in recipe.inputs {
       Int(block) < i and (@recipes[Int(block)].is_original or recipe.dependencies.has(block))
     }
+  }
+
+  // A block's need counts each of those inputs once, and nothing else but the block itself.
+  claim every recipe in @recipes {
+    are_distinct(recipe.dependencies)
+      and every block in recipe.dependencies { recipe.inputs.has(block) }
+  }
+
+  claim every recipe in @recipes {
+    recipe.need == recipe.size + total_size(@recipes, recipe.dependencies)
   }
 
   // The real fields agree with the recipes.
@@ -114,6 +135,8 @@ pub spec fn Graph.is_calculated(self, block: Block) -> Bool {
   Int(block) < @recipes.size and not @recipes[Int(block)].is_original
 }
 
+pub spec fn Graph.need_of(self, block: Block) -> Int { @recipes.get(Int(block))?.need else 0 }
+
 pub inline fn Graph.size_of(self, block: Block) -> Length { @details[block].size }
 
 fn Graph.peak_of(self, block: Block) -> i128 {
@@ -134,8 +157,16 @@ pub inline fn Graph.dependencies(self, block: Block) -> [Block] {
 
 // The room that a block takes together with its dependencies.
 pub inline fn Graph.need(self, block: Block) -> i128 {
+  claim result == @need_of(block)
+
   var total: i128 = @size_of(block)
-  for input in @dependencies(block) { total += @size_of(input) }
+  dependencies = @dependencies(block)
+  for at, input in dependencies {
+    invariant total == @size_of(block) + total_size(@recipes, dependencies[..at])
+
+    total += @size_of(input)
+  }
+
   total
 }
 
@@ -156,23 +187,24 @@ pub inline fn Graph.readers(self, block: Block) -> [Block] {
 
 pub fn Graph.add_original(edit self, size: Length) -> Block {
   claim Int(result) == old @nodes.size
-  claim @recipes == old @recipes + [Recipe { size, is_original: true }]
+  claim @recipes == old @recipes + [Recipe { size, is_original: true, need: size }]
 
   block = Block(@nodes.size)
   @unit = size.gcd(@unit)
   @nodes.push(Node { cost: 0, first: [block; inline_count], dependency_count: 0 })
   @details.push(Details { size, peak: 0, links_from: @links.size })
-  @recipes = proof_only(@recipes + [Recipe { size, is_original: true }])
+  @recipes = proof_only(@recipes + [Recipe { size, is_original: true, need: size }])
   block
 }
 
 pub fn Graph.add_calculated(edit self, size: Length, cost: Cost, inputs: [Block]) -> Block {
+  spec droppable = (old self).droppable(inputs)
+  spec need = size + total_size(old @recipes, droppable)
   require inputs.all(input => Int(input) < @nodes.size)
   claim if fails { @recipes == old @recipes }
   claim if succeeds {
     Int(result) == old @nodes.size
-      and @recipes
-        == old @recipes + [Recipe { size, inputs, dependencies: (old self).droppable(inputs) }]
+      and @recipes == old @recipes + [Recipe { size, inputs, dependencies: droppable, need }]
   }
 
   block = Block(@nodes.size)
@@ -198,7 +230,7 @@ pub fn Graph.add_calculated(edit self, size: Length, cost: Cost, inputs: [Block]
   @details.push(Details { size, peak: Int.of(peak) else huge, links_from: @links.size })
   if dependencies.size > inline_count { @links.extend(dependencies) }
   @links.extend(inputs)
-  @recipes = proof_only(@recipes + [Recipe { size, inputs, dependencies }])
+  @recipes = proof_only(@recipes + [Recipe { size, inputs, dependencies, need }])
   block
 }
 
@@ -222,6 +254,7 @@ fn Graph.add_reader(edit self, input: Block, reader: Block) {
 // Returns the blocks that aren't originals, each once. Those that need the most scratch space come
 // first, while the least is held, as in Sethi and Ullman's allocation of registers.
 pub fn Graph.droppable(self, blocks: [Block]) -> List<Block> {
+  claim are_distinct(result)
   claim every block in result { @is_calculated(block) and blocks.has(block) }
   claim every block in blocks {
     if @is_calculated(block) { result.has(block) }
@@ -229,6 +262,20 @@ pub fn Graph.droppable(self, blocks: [Block]) -> List<Block> {
 
   var found = blocks.filter(block => @details[block].peak != 0)
   found.sort_by(block => (@size_of(block) - @peak_of(block), block))
+  proof dedup_leaves_each_once(found)
   found.dedup()
   found
+}
+
+proof fn dedup_leaves_each_once(blocks: [Block]) {
+  // Equal blocks are next to each other.
+  require every k, block in blocks {
+    every i in 0..k {
+      if blocks[i] == block { blocks[k - 1] == block }
+    }
+  }
+
+  claim are_distinct(blocks.deduped())
+
+  if blocks.size > 0 { dedup_leaves_each_once(blocks[..blocks.size - 1]) }
 }

@@ -11,7 +11,7 @@ import ./plan { Plan, is_safe_move }
 import ./planner { Planner }
 import ./refusal
 import ./region as regions { Region, are_apart }
-import ./reserve as reserves { Reserve }
+import ./reserve as reserves { Reserve, is_neediest }
 
 // Names a block in the heap that it came from. `Int(block)` is its number, which counts from 0 in
 // the order that blocks were added.
@@ -73,6 +73,7 @@ pub type BlockHeap {
 
   claim is_region_of(@graph, @region)
   claim @planner.is_ready(@region)
+  claim @reserve.is_for(@graph, @books.calculated)
 
   // A block keeps the size and the inputs that it was added with.
   claim every pub method { @graph.recipes.starts_with(old @graph.recipes) }
@@ -118,8 +119,21 @@ pub fn BlockHeap.new(capacity: Size, max_repeats: Size = 100_000) -> BlockHeap {
 pub fn BlockHeap.add_original(edit self, size: Length) -> Allocation
     fails RegionFull | TooLittleLeft {
   spec left = old @region.room - size
+  spec calculated = (old @books).calculated
   claim (fails RegionFull(_)) == (left < 0)
-  claim fails == (left < (old @reserve.greatest?.size else 0))
+  claim if fails RegionFull(why) { why.size == size and why.room == @region.room }
+  claim if fails TooLittleLeft(why) {
+    why.size == size
+      and left == why.room_left < why.needed
+      and why.needed == @graph.need_of(why.block)
+      and is_neediest(@graph, calculated, why.block)
+  }
+
+  claim succeeds
+    == (left >= 0 and every block: Block {
+      if calculated.has(block) { (old @graph).need_of(block) <= left }
+    })
+
   claim if succeeds { @region.room == old @region.room - size }
   claim if succeeds { @locate(result.placement.block) == result.placement }
   claim if succeeds {
@@ -245,7 +259,9 @@ fn carry_out<E>(
 ) fails E {
   proved require is_region_of(graph, region) and agree(books, region)
   proved require plan.is_safe(graph, region.room) and region.shows(plan.start)
+  proved require reserve.is_for(graph, books.calculated)
   claim is_region_of(graph, region) and agree(books, region)
+  claim reserve.is_for(graph, books.calculated)
   claim region.room == (old region).room
   claim if succeeds { region.shows(plan.end()) }
   claim region.keeps_originals_of(old region)
@@ -262,6 +278,7 @@ fn carry_out<E>(
       and region.shows(plan.scenes[at])
       and drops_done == plan.drops_before(at)
     invariant is_region_of(graph, region) and agree(books, region)
+    invariant reserve.is_for(graph, books.calculated)
 
     drops = plan.drops[drops_done..move.drops_end]
     proof unfold is_safe_move(

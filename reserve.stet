@@ -10,6 +10,25 @@ pub type Reserve { pub readonly greatest: Need? = none }
 
 pub fn Reserve.new() -> Reserve { Reserve {} }
 
+// Whether no block of a set needs more than this one, and no earlier one needs as much.
+pub spec fn is_neediest(graph: Graph, blocks: SpecSet<Block>, block: Block) -> Bool {
+  blocks.has(block) and every other: Block {
+    if blocks.has(other) {
+      graph.need_of(other) <= graph.need_of(block)
+        and if other < block { graph.need_of(other) < graph.need_of(block) }
+    }
+  }
+}
+
+pub spec fn Reserve.is_for(self, graph: Graph, calculated: SpecSet<Block>) -> Bool {
+  need = @greatest else return every block: Block { not calculated.has(block) }
+  is_neediest(graph, calculated, need.block)
+    and need.size == graph.need_of(need.block)
+    and every block: Block {
+      if calculated.has(block) { graph.is_calculated(block) }
+    }
+}
+
 // Ties go to the lowest-numbered block.
 fn Need.outranks(self, other: Need) -> Bool {
   @size > other.size or (@size == other.size and @block < other.block)
