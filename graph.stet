@@ -137,6 +137,17 @@ pub spec fn Graph.is_calculated(self, block: Block) -> Bool {
 
 pub spec fn Graph.need_of(self, block: Block) -> Int { @recipes.get(Int(block))?.need else 0 }
 
+// Whether a set has all that its blocks are calculated from, and there's room for each one's need.
+pub spec fn Graph.all_fit(self, blocks: SpecSet<Block>, room: Int) -> Bool {
+  every block: Block {
+    if blocks.has(block) {
+      @is_calculated(block)
+        and @need_of(block) <= room
+        and every input in @recipes[Int(block)].dependencies { blocks.has(input) }
+    }
+  }
+}
+
 pub inline fn Graph.size_of(self, block: Block) -> Length { @details[block].size }
 
 fn Graph.peak_of(self, block: Block) -> i128 {

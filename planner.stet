@@ -2,7 +2,7 @@
 // the region. If an attempt fails or a plan isn't carried out, the planner is made again from the
 // region.
 
-import ./graph { Block, Graph, Length }
+import ./graph { Block, Graph, Length, total_size }
 import ./headroom { is_sure_to_fit }
 import ./histories { Histories }
 import ./layout { Layout, Site, Slot, edge, free_space_is_in_a_hole }
@@ -204,6 +204,14 @@ inline fn Planner.drop_victims(edit self, graph: Graph, is_searching: Bool) {
   }
 }
 
+// Whether these blocks, or some that they're calculated from, include one that needs more room. Any
+// set that has their whole history then has that block too.
+spec fn has_step_over(graph: Graph, goals: [Block], room: Int) -> Bool {
+  every known: SpecSet<Block> {
+    if every goal in goals { known.has(goal) } { not graph.all_fit(known, room) }
+  }
+}
+
 // Returns the calculations, in order, that leave the wanted blocks in memory.
 pub fn Planner.plan(
   edit self,
@@ -224,6 +232,7 @@ pub fn Planner.plan(
 
   claim if fails { identical(self, old self) }
   claim if fails :too_much_work(why) { why.max_repeats == max_repeats }
+  claim if fails :too_large(_) and wanted.size == 1 { has_step_over(graph, wanted, region.room) }
 
   // Planning can't be undone, so a request that might be refused is tried on a copy.
   goals = graph.droppable(wanted)
@@ -254,6 +263,7 @@ pub fn Planner.preview(
   }
 
   claim if fails :too_much_work(why) { why.max_repeats == max_repeats }
+  claim if fails :too_large(_) and wanted.size == 1 { has_step_over(graph, wanted, region.room) }
 
   var trial = copy self
   trial.find_plan(graph, region, graph.droppable(wanted), max_repeats)
@@ -280,6 +290,9 @@ fn Planner.find_plan(
   }
 
   claim if fails :too_much_work(why) { why.max_repeats == max_repeats }
+  claim if fails :too_large(_) {
+    total_size(graph.recipes, goals) > region.room or has_step_over(graph, goals, region.room)
+  }
 
   check_fits_together(graph, region.room, none, goals)
   @try_each_strategy(graph, region, goals, max_repeats, drops_all: false) catch why {
@@ -309,6 +322,7 @@ fn Planner.try_each_strategy(
 
   claim @is_ready(region)
   claim if fails :too_much_work(why) { why.max_repeats == max_repeats }
+  claim if fails :too_large(_) { has_step_over(graph, goals, region.room) }
 
   var latest: Refusal? = none
   for strategy in Strategy.all {
@@ -358,6 +372,7 @@ fn Planner.attempt(
   }
 
   claim if fails :too_much_work(why) { why.max_repeats == max_repeats }
+  claim if fails :too_large(_) { has_step_over(graph, goals, room) }
 
   @is_ahead = true
   @drops.clear()
@@ -398,9 +413,17 @@ fn Planner.attempt(
 }
 
 fn check_fits_together(graph: Graph, room: Size, output: Block?, inputs: [Block]) fails Refusal {
+  spec output_size = if output is some(block) { graph.size_of(block) } else { 0 }
+  claim fails == (output_size + total_size(graph.recipes, inputs) > room)
+
   var needed: i128 = 0
   if output is some(block) { needed += graph.size_of(block) }
-  for input in inputs { needed += graph.size_of(input) }
+  for at, input in inputs {
+    invariant needed == output_size + total_size(graph.recipes, inputs[..at])
+
+    needed += graph.size_of(input)
+  }
+
   if needed > room { fail :too_large(TooLarge { block: output, needed, room }) }
 }
 
@@ -461,11 +484,24 @@ fn Planner.expect_reads(edit self, graph: Graph, blocks: [Block]) -> List<Block>
     every block in result { graph.is_calculated(block) }
   }
 
+  claim every known: SpecSet<Block> {
+    if graph.all_fit(known, @layout.room()) and every block in blocks { known.has(block) } {
+      every block in result { known.has(block) }
+    }
+  }
+
   var uncounted = copy blocks, missing = List<Block>()
   while uncounted.pop() is some(block) {
     invariant if every given in blocks { graph.is_calculated(given) } {
       (every other in uncounted { graph.is_calculated(other) })
         and every other in missing { graph.is_calculated(other) }
+    }
+
+    invariant every known: SpecSet<Block> {
+      if graph.all_fit(known, @layout.room()) and every given in blocks { known.has(given) } {
+        (every other in uncounted { known.has(other) })
+          and every other in missing { known.has(other) }
+      }
     }
 
     decreases (@readers.items.count(reads => reads == 0), uncounted.size)
@@ -497,6 +533,7 @@ fn Planner.restore(edit self, graph: Graph, edit attempt: Attempt, goal: Block) 
 
   claim attempt.max_repeats == old attempt.max_repeats
   claim if fails :too_much_work(why) { why.max_repeats == attempt.max_repeats }
+  claim never fails :too_large(_)
 
   if @layout.has(goal) { return }
   var step = Unfinished { block: goal }, waiting = List<Unfinished>()

@@ -7,6 +7,7 @@ pub module
 
 import ./books { Books }
 import ./graph as graphs { Graph }
+import ./packing { blocks_fit_in_room }
 import ./plan { Plan, is_safe_move }
 import ./planner { Planner }
 import ./refusal
@@ -75,8 +76,18 @@ pub type BlockHeap {
   claim @planner.is_ready(@region)
   claim @reserve.is_for(@graph, @books.calculated)
 
+  // There's still room for every calculation that has been performed.
+  claim @graph.all_fit(@books.calculated, @region.room)
+
   // A block keeps the size and the inputs that it was added with.
   claim every pub method { @graph.recipes.starts_with(old @graph.recipes) }
+
+  // A block that has been calculated stays so.
+  claim every pub method {
+    every block: Block {
+      if (old @books).calculated.has(block) { @books.calculated.has(block) }
+    }
+  }
 
   // Only an original takes room away from the calculated blocks.
   claim every pub method except [add_original] { @region.room == old @region.room }
@@ -91,7 +102,10 @@ pub type BlockHeap {
   }
 
 spec fn agree(books: Books, region: Region) -> Bool {
-  every block: Block { books.filled.get(block) == region.place_of(block) }
+  every block: Block {
+    books.filled.get(block) == region.place_of(block)
+      and if region.calculated_place(block) is not none { books.calculated.has(block) }
+  }
 }
 
 spec fn is_region_of(graph: Graph, region: Region) -> Bool {
@@ -120,6 +134,11 @@ pub fn BlockHeap.add_original(edit self, size: Length) -> Allocation
     fails RegionFull | TooLittleLeft {
   spec left = old @region.room - size
   spec calculated = (old @books).calculated
+  spec leaves_enough = every block: Block {
+    if calculated.has(block) { (old @graph).need_of(block) <= left }
+  }
+
+  claim succeeds == (left >= 0 and leaves_enough)
   claim (fails RegionFull(_)) == (left < 0)
   claim if fails RegionFull(why) { why.size == size and why.room == @region.room }
   claim if fails TooLittleLeft(why) {
@@ -128,11 +147,6 @@ pub fn BlockHeap.add_original(edit self, size: Length) -> Allocation
       and why.needed == @graph.need_of(why.block)
       and is_neediest(@graph, calculated, why.block)
   }
-
-  claim succeeds
-    == (left >= 0 and every block: Block {
-      if calculated.has(block) { (old @graph).need_of(block) <= left }
-    })
 
   claim if succeeds { @region.room == old @region.room - size }
   claim if succeeds { @locate(result.placement.block) == result.placement }
@@ -226,6 +240,7 @@ pub fn BlockHeap.fetch<E>(edit self, wanted: [Block], perform: fn(Step) fails E)
 pub fn BlockHeap.preview(self, wanted: [Block]) -> List<Step> fails Refusal {
   claim terminates
   claim if fails :too_much_work(why) { why.max_repeats == @max_repeats }
+  claim if wanted is [block] and @books.calculated.has(block) { never fails :too_large(_) }
 
   for block in wanted { @check_is_known(block) }
   var region = copy @region, reserve = @reserve, books = @books, steps = List<Step>()
@@ -260,11 +275,15 @@ fn carry_out<E>(
   proved require is_region_of(graph, region) and agree(books, region)
   proved require plan.is_safe(graph, region.room) and region.shows(plan.start)
   proved require reserve.is_for(graph, books.calculated)
+    and graph.all_fit(books.calculated, region.room)
   claim is_region_of(graph, region) and agree(books, region)
-  claim reserve.is_for(graph, books.calculated)
+  claim reserve.is_for(graph, books.calculated) and graph.all_fit(books.calculated, region.room)
   claim region.room == (old region).room
   claim if succeeds { region.shows(plan.end()) }
   claim region.keeps_originals_of(old region)
+  claim every block: Block {
+    if (old books).calculated.has(block) { books.calculated.has(block) }
+  }
 
   // The steps are only lent to the caller, so their lists are used again.
   var dropped = List<Placement>(), inputs = List<Placement>(), drops_done = plan.cleared_count
@@ -279,6 +298,7 @@ fn carry_out<E>(
       and drops_done == plan.drops_before(at)
     invariant is_region_of(graph, region) and agree(books, region)
     invariant reserve.is_for(graph, books.calculated)
+      and graph.all_fit(books.calculated, region.room)
 
     drops = plan.drops[drops_done..move.drops_end]
     proof unfold is_safe_move(
@@ -310,6 +330,11 @@ fn carry_out<E>(
     if edit allocate is :allocate(allocation) { dropped = allocation.dropped.take() }
     if edit calculate is :calculate(work) { inputs = work.inputs.take() }
     region.insert(output)
+    proof blocks_fit_in_room(
+      graph,
+      region,
+      graph.recipes[Int(move.block)].dependencies + [move.block],
+    )
     reserve.note_calculated(graph, move.block)
   }
 }
