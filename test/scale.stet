@@ -1,7 +1,7 @@
 // Runs large models through the built package, and checks their steps and their times.
 
 import random
-import remat { Block, BlockHeap }
+import remat { Block, BlockHeap, TooLittleLeft }
 import ../bench/models { Model }
 import ../bench/reports { Reports }
 import ../bench/tally { Tally }
@@ -109,6 +109,21 @@ fn check_random_reports() {
   }
 }
 
+// Calculates a whole model, and then offers more originals than the region could hold.
+fn check_late_originals(name: Str, model: Model, accepted: Int, usual: Duration) {
+  var full = copy model.heap
+  _ = full.fetch(model.blocks, _ => {})
+  check_time(name, usual, () => {
+    var heap = copy full, count = 0
+    for _ in 0..heap.capacity / 40 {
+      _ = heap.add_original(50) catch TooLittleLeft(_) { continue }
+      count += 1
+    }
+
+    if count != accepted { fail Failed { what: "{name}: {count} were accepted" } }
+  })
+}
+
 fn main() {
   check_reports(
     Reports { lines: 2, count: 5000, history: 5000, window: 2 },
@@ -134,6 +149,14 @@ fn main() {
   var full = check_fetch("a ledger of 20,000", ledger.heap, ledger.blocks[19_999], 20_000, 70ms)
   half = full.define(250_000, 1, [])
   _ = check_fetch("one block of half the region", full, half, 1, 25ms)
+
+  // They fill all of 6,000,000 but the 200 that a link needs.
+  check_late_originals(
+    "originals after a chain of 60,000",
+    models.chain(60_000, 60_000),
+    119_996,
+    35ms,
+  )
 
   chain = models.chain(1000, 100_000)
   _ = check_fetch("a chain of 100,000", chain.heap, chain.blocks[99_999], 100_000, 180ms)
