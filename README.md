@@ -49,7 +49,7 @@ demo/main.stet does real arithmetic in real memory. Build it with `stet build de
 | Call | What it does |
 |-|-|
 | `BlockHeap.new(capacity, max_repeats = 100_000)` | Makes a heap for the offsets `0..capacity`. |
-| `add_original(size)` | Sets memory aside for an input that's never dropped. It returns the place, and any blocks that were dropped for it. |
+| `add_original(size)` | Sets memory aside for an input that's never dropped. It returns the place, and any blocks that were dropped for it. It has to leave room for what you've calculated, as below. |
 | `define(size, cost, inputs)` | Records a block that's calculated from earlier ones. It takes no memory yet. |
 | `fetch(blocks, perform)` | Gives `perform` each step that's needed, and returns where the blocks are. Those places hold until the heap is next changed, so ask for blocks together if you'll read them together. If `perform` fails, the earlier steps stay done, and you can fetch again. |
 | `preview(blocks)` | Returns the steps that `fetch` would give, and changes nothing. |
@@ -66,6 +66,23 @@ Sizes and costs are in any units that you like. If the capacity and every size a
 
 **Fetch the results that you want, or discard what you've finished with.** The heap goes by cost, and can't know your next request. The newest blocks look cheapest, because their inputs are still there. On a 20,000-block model with room for 5,000, fetching the last block took 20,000 calculations, and fetching every block in turn with no discards took 620,000.
 
+## When an original is refused
+
+An original can't be taken out again, so it has to leave room for every block that has been calculated.
+- A block's *need* is its own size, plus the sizes of its inputs that aren't originals, each counted once. Leaving exactly the need is enough.
+- A block *has been calculated* once you've performed its calculation without failing. That stays so if it's dropped or discarded, or if a later step fails. Defining it, previewing it or being refused it doesn't count.
+
+`add_original` fails with one of two types, and then changes nothing. Each prints as a sentence, and `catch TooLittleLeft(why) { … }` handles just that one.
+
+| Failure | Meaning |
+|-|-|
+| `RegionFull { size, room }` | It's larger than the room beside the earlier originals. |
+| `TooLittleLeft { size, room_left, needed, block }` | It fits, but would leave less than a need. `needed` is the greatest need of a block that has been calculated, and `block` is the lowest-numbered that has it. |
+
+So a block that has been calculated is never refused as `too_large` when you ask for it alone.
+
+**The limit: the planner may still find no plan in the room that's left.** A need covers one step, and not the blocks that are held meanwhile for later ones. So after late originals, a result that you once had can still be refused with `no_gap` or `too_much_work`, perhaps for good. Add the originals first if you can, and leave room to spare.
+
 ## When a request can't be met
 
 The whole request is planned before its first step, so a refused one costs you no calculations. The `Refusal` has the figures, and prints as a sentence.
@@ -79,7 +96,6 @@ The whole request is planned before its first step, so a refused one costs you n
 After the last two, some other order might still have fitted, since the planner only tries a few. Before it gives up, it drops everything that the request is calculated from and starts over, packing blocks at the region's ends whatever they displace. Its last resort is to drop every calculated block, and do what an empty heap would. So a request that an empty heap would meet is always met.
 
 - **Leave some room to spare.** Of 200,000 small random models, a third were refused in a region of exactly their peak, which is the most that they hold at once in declared order. With a quarter more room, 2% were, and with double, none.
-- **Add the originals first.** A late one can leave too little room to calculate a block again. The heap doesn't notice, and drops that block like any other, after which it's refused for good.
 - A refusal can take seconds, if the model has tens of thousands of blocks. A lower `max_repeats` makes it quicker.
 
 ## Speed
@@ -99,17 +115,19 @@ Both take about 11 MB. Those are the best times on a shared machine with AVX-512
 - A block that displaces dozens of others searches the whole region. One of half the region, which dropped 2,700 others, took 20 to 60 ms.
 - The prices take up to about 400 bytes for each block that you've defined. Past that the heap walks more, and gives the same answers.
 - A request is planned on a copy of the prices, unless it's sure to fit wherever the blocks that it needs come to lie. That's how a refusal changes nothing. No request of that model takes a copy. If most of its lines are small, 1 in 180 does, and the peak memory doubles. With room for only 5 of 60,000 blocks, a request takes 17 µs, where it would take 3. `preview` always copies.
+- Deciding whether to refuse an original takes constant time. Offering 150,000 originals to a heap of 60,000 calculated blocks takes about 35 ms in all.
 - If a request needs a second order of calculation, or `perform` fails, the heap forgets its prices and works them out again as it needs them.
 
 ## What's proved, and what isn't
 
-**Proved.** Suppose that you keep your own books, from what the steps, `add_original` and `discard` tell you. books.stet says exactly what that means, in under 80 lines.
+**Proved.** Suppose that you keep your own books, from what the steps, `add_original` and `discard` tell you. books.stet says exactly what that means, in under 90 lines.
 - No two blocks share memory, and none lies outside the region.
 - When a step reads its inputs, they're the ones that you gave `define`, in that order. Each is at the place that's given, has been calculated or is an original, hasn't been dropped since, and doesn't overlap the output.
 - You're told of every drop, so your books always agree with `locate`, even after `perform` fails.
 - An allocation is for a missing block, and has that block's size. It drops exactly the other blocks that overlap it, each once.
 - A `fetch` that succeeds returns the places of the blocks that you asked for, in that order, and they're all in memory.
-- An original is refused only if it's larger than what the earlier ones have left. Once added, it's never dropped or moved.
+- An original is refused exactly when it's larger than what the earlier ones have left, or would leave less than the need of a block that has been calculated. The failure's type and figures are the ones in the table above. Once added, an original is never dropped or moved.
+- A block that has been calculated is never refused as `too_large` when you fetch or preview it alone, whatever originals you've added since. The other two refusals are still possible.
 - A refusal for too much work names the `max_repeats` that you gave.
 - A refused `fetch` or `add_original` leaves the whole heap exactly as it was, prices and all, so every later call answers as if it had never been made.
 - `fetch` and `preview` never loop forever.
@@ -136,4 +154,4 @@ These are proved of parts of the planner:
 - A request succeeds if an empty heap would meet it, or if all that it's calculated from fits at once. A tree of blocks succeeds in the least room that finishing one input at a time can take.
 - A request that's judged sure to fit does fit.
 - `preview` gives the steps that `fetch` would, and a refusal's other figures and its words are right.
-- The speed. test/scale.stet allows each large run five times its usual time, scaled to the machine, and checks its steps or counts its calculations. Two of those runs have discards, late originals, failed steps and refusals, and 17 have thousands of windows that cost about the same.
+- The speed. test/scale.stet allows each large run five times its usual time, scaled to the machine, and checks its steps, or counts its calculations or its originals. Two of those runs have discards, late originals, failed steps and refusals, and 17 have thousands of windows that cost about the same.
