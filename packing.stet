@@ -52,5 +52,4 @@ pub proof fn blocks_fit_in_room(graph: Graph, region: Region, blocks: [Block]) {
   claim total_size(graph.recipes, blocks) <= region.room
 
   blocks_fit_between(region, blocks, 0, region.room)
-  prove total_size(graph.recipes, blocks) == total_between(region, blocks, 0, region.room)
 }

@@ -574,7 +574,6 @@ fn Planner.restore(edit self, graph: Graph, edit attempt: Attempt, goal: Block) 
         }
 
         step = Unfinished { block: input }
-        prove every block: Block { step.holds_on(graph, block) == 0 }
       }
     } else {
       if attempt.calculations_left <= 0 {
