@@ -415,6 +415,7 @@ fn Planner.attempt(
 fn check_fits_together(graph: Graph, room: Size, output: Block?, inputs: [Block]) fails Refusal {
   spec output_size = if output is some(block) { graph.size_of(block) } else { 0 }
   claim fails == (output_size + total_size(graph.recipes, inputs) > room)
+  claim succeeds or fails :too_large(_)
 
   var needed: i128 = 0
   if output is some(block) { needed += graph.size_of(block) }

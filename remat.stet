@@ -329,6 +329,9 @@ fn carry_out<E>(
     give(graph, region, edit books, calculate, perform)
     if edit allocate is :allocate(allocation) { dropped = allocation.dropped.take() }
     if edit calculate is :calculate(work) { inputs = work.inputs.take() }
+
+    // The two steps changed the books in just this way.
+    prove identical(books, after_drops.on_performing(:calculate(Calculation { output, inputs })))
     region.insert(output)
     proof blocks_fit_in_room(
       graph,
