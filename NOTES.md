@@ -10,9 +10,12 @@ None.
 4. Nothing is dropped while a hole fits. Otherwise the victims are the adjacent blocks that cost least to calculate again, counting their inputs that are already dropped. The other rules give the exceptions.
 5. Every request ends. It either makes the blocks available, or says why it can't and changes nothing. One that an empty heap would meet is met.
 6. Choosing victims stays quick with thousands of blocks.
-7. A block that has once been calculated is never refused as too large when it's asked for alone, whatever originals have been added since.
+7. A block that has once been calculated is never refused as too large when it's asked for alone, whatever has been added, revised or redefined since.
 8. An original is refused only if it's larger than the room, or would leave less than the need of a block that has been calculated. A refused one changes nothing.
 9. Adding an original stays quick with tens of thousands of blocks.
+10. No stale figure is served. If the caller reports every change, each block that a step reads or a fetch returns holds what calculating afresh from the current originals and definitions would give.
+11. A change drops only stale blocks, and reports each. A refused one changes nothing.
+12. With tens of thousands of blocks, a change that affects few of them stays quick, and so does the fetch after it.
 
 ## Other rules
 - Originals are packed at the region's end. A late one drops the blocks that lie there, even if a hole elsewhere would fit it.
@@ -27,6 +30,8 @@ None.
 - A block is never dropped if the window would be large enough without it, even if it costs nothing.
 - An input that a waiting step has already got ready is kept until that step runs, and so is a requested block until the request ends.
 - A block's size is at least 1, and its cost at least 0. `define` fails if all the costs together wouldn't fit in an Int.
-- A block that could never fit can be defined. It's refused when it's needed.
+- A block that could never fit can be defined, or redefined so if it doesn't count as calculated. It's refused when it's needed.
+- A change affects all of its stale blocks, in memory or not, so it may take time for each of them.
+- After a redefinition, everything goes by the new definition as if it had always been so, though the blocks that are still in memory stay where they are.
 - If `perform` fails on an allocation or on starting over, the blocks that the step lists are already dropped.
 - The same calls always give the same steps.
