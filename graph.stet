@@ -1,5 +1,7 @@
 // What is known about each block wherever it is: its size, its cost and what it's calculated from.
 
+import ./readers { Readers }
+
 // Blocks are numbered from 0, in the order that they were added.
 pub type Block = index of Graph.nodes
 
@@ -18,7 +20,6 @@ pub data Node {
   // Its first dependencies. If it has fewer, the rest are the block itself.
   first: [Block; inline_count],
   dependency_count: u32,
-  reader_count: u32 = 0,
 }
 
 const huge = -1
@@ -32,7 +33,6 @@ data Details {
   // Its links are its dependencies, if they don't fit in its node, and then its inputs. They end
   // where the next block's begin.
   links_from: Size,
-  readers_from: Size = 0,
 }
 
 // What a block was added with. Its dependencies and its need are worked out from its inputs.
@@ -59,10 +59,7 @@ pub type Graph {
   pub readonly nodes: List<Node> = [],
   details: SideTable<Block, Details> = SideTable.new(),
   links: List<Block> = [],
-  // Each block's readers have room for the next power of two, and move when that's full.
-  reader_lists: List<Block> = [],
-  // Where the lists that have moved used to be, by the log of their size.
-  vacated: List<List<Size>> = [],
+  reader_lists: Readers = Readers.new(),
   // The peaks that don't fit in their blocks' details.
   huge_peaks: Map<Block, i128> = Map(),
   // The most that any block needs together with its dependencies.
@@ -190,11 +187,8 @@ pub inline fn Graph.inputs(self, block: Block) -> [Block] {
   @links[from..@details.items.get(Int(block) + 1)?.links_from else @links.size]
 }
 
-// The blocks that have this one among their dependencies.
-pub inline fn Graph.readers(self, block: Block) -> [Block] {
-  from = @details[block].readers_from
-  @reader_lists[from..from + @nodes[block].reader_count]
-}
+// The blocks that have this one among their inputs, each once.
+pub inline fn Graph.readers(self, block: Block) -> [Block] { @reader_lists.of(block) }
 
 pub fn Graph.add_original(edit self, size: Length) -> Block {
   claim Int(result) == old @nodes.size
@@ -204,6 +198,7 @@ pub fn Graph.add_original(edit self, size: Length) -> Block {
   @unit = size.gcd(@unit)
   @nodes.push(Node { cost: 0, first: [block; inline_count], dependency_count: 0 })
   @details.push(Details { size, peak: 0, links_from: @links.size })
+  @reader_lists.add_block()
   @recipes = proof_only(@recipes + [Recipe { size, is_original: true, need: size }])
   block
 }
@@ -228,7 +223,11 @@ pub fn Graph.add_calculated(edit self, size: Length, cost: Cost, inputs: [Block]
 
     peak = max(peak, held + @peak_of(input))
     held += @size_of(input)
-    @add_reader(input, block)
+  }
+
+  @reader_lists.add_block()
+  for input in inputs {
+    if @reader_lists.of(input).last() != block { @reader_lists.add(input, block) }
   }
 
   @largest_step = max(@largest_step, held + size)
@@ -243,23 +242,6 @@ pub fn Graph.add_calculated(edit self, size: Length, cost: Cost, inputs: [Block]
   @links.extend(inputs)
   @recipes = proof_only(@recipes + [Recipe { size, inputs, dependencies, need }])
   block
-}
-
-fn Graph.add_reader(edit self, input: Block, reader: Block) {
-  edit from = @details[input].readers_from
-  count = Int(@nodes[input].reader_count)
-  if count == 0 or count.is_power_of_two() {
-    log = u64(count).bit_width()
-    @vacated.grow_to(log + 1, [])
-    moved_to = @vacated[log].pop() else @reader_lists.size
-    @reader_lists.grow_to(moved_to + (1 << log), reader)
-    @reader_lists.copy_items(from, moved_to, count)
-    if count > 0 { @vacated[log - 1].push(from) }
-    from = moved_to
-  }
-
-  @reader_lists[from + count] = reader
-  @nodes[input].reader_count += 1
 }
 
 // Returns the blocks that aren't originals, each once. Those that need the most scratch space come

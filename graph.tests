@@ -22,6 +22,13 @@ test "each block keeps its readers, however their lists grow" {
   expect graph.readers(readers[0]).is_empty() and graph.inputs(second).is_empty()
 }
 
+test "an original keeps its readers too" {
+  var graph = Graph.new()
+  prices = graph.add_original(1)
+  readers = List.filled_by(3, _ => graph.add_calculated(1, 1, [prices, prices]))
+  expect graph.readers(prices) == readers
+}
+
 test "a block's lists are right whether or not its dependencies fit in its node" {
   var graph = Graph.new()
   inputs = List.filled_by(each(0..7), _ => graph.add_calculated(1, 1, []))
