@@ -147,6 +147,13 @@ pub spec fn Graph.all_fit(self, blocks: SpecSet<Block>, room: Int) -> Bool {
 
 pub inline fn Graph.size_of(self, block: Block) -> Length { @details[block].size }
 
+// Whether a block is calculated, and not an original.
+pub inline fn Graph.has_definition(self, block: Block) -> Bool {
+  claim result == @is_calculated(block)
+
+  @details[block].peak != 0
+}
+
 fn Graph.peak_of(self, block: Block) -> i128 {
   if @details[block].peak == huge { @huge_peaks[block] } else { @details[block].peak }
 }

@@ -67,6 +67,17 @@ pub fn PlainHeap.discard(edit self, block: Block) -> Bool {
   not @clear(place).is_empty()
 }
 
+pub fn PlainHeap.revise(edit self, named: [Block]) -> List<Placement> {
+  var changed = Set.of(named)
+  for number, recipe in @recipes {
+    if recipe.inputs.any(input => changed.has(input)) { changed.add(Block(number)) }
+  }
+
+  dropped = @residents.filter(place => changed.has(place.block)).sorted_by(place => place.block)
+  for victim in dropped { _ = @clear(victim) }
+  dropped
+}
+
 fn PlainHeap.clear(edit self, range: Placement) -> List<Placement> {
   dropped = @residents.filter(other => other.offset < range.end() and range.offset < other.end())
   for victim in dropped { @places[Int(victim.block)] = none }

@@ -107,6 +107,17 @@ pub fn Planner.discard(edit self, graph: Graph, region: Region, block: Block) {
   @chooser.drop(graph, edit @layout, slot, is_searching: false)
 }
 
+// Drops some calculated blocks that are in memory. The region has to do the same.
+pub fn Planner.discard_all(edit self, graph: Graph, region: Region, blocks: [Block]) {
+  @match_up(graph, region)
+  @victims.clear()
+  for block in blocks {
+    @victims.push(@layout.slot_of(block) else panic("the planner has the region's blocks"))
+  }
+
+  @drop_victims(graph, is_searching: false)
+}
+
 // Gives up the end of the room, and drops the blocks there. The region has to do the same.
 pub fn Planner.shrink(edit self, graph: Graph, region: Region, size: Length) -> List<Block> {
   proved require @is_ready(region)

@@ -7,6 +7,7 @@ pub module
 
 import ./books { Books }
 import ./graph as graphs { Graph }
+import ./lineage { stale_blocks }
 import ./packing { blocks_fit_in_room }
 import ./plan { Plan, is_safe_move }
 import ./planner { Planner }
@@ -261,6 +262,26 @@ pub fn BlockHeap.discard(edit self, block: Block) -> Bool {
   _ = @region.remove(block)
   @books = proof_only(@books.without([place]))
   true
+}
+
+// Says that these blocks' figures change: originals that the caller overwrites in place, or
+// calculated blocks whose arithmetic has changed. A calculated block is then stale if it's named,
+// or is calculated from one that is, however indirectly.
+//
+// The stale blocks in memory are dropped. It returns where they were, lowest-numbered block first.
+pub fn BlockHeap.revise(edit self, changed: [Block]) -> List<Placement> {
+  for block in changed { @check_is_known(block) }
+  @drop_all(stale_blocks(@graph, changed))
+}
+
+// Drops those of some calculated blocks that are in memory, and returns where they were.
+fn BlockHeap.drop_all(edit self, blocks: [Block]) -> List<Placement> {
+  residents = blocks.filter(block => @region.locate(block) is not none)
+  var dropped = List<Placement>()
+  @planner.discard_all(@graph, @region, residents)
+  remove_all(edit @region, residents, edit dropped)
+  @books = proof_only(@books.without(dropped))
+  dropped
 }
 
 // Makes a plan's changes to the region, and gives the caller each step as it goes.

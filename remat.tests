@@ -167,7 +167,16 @@ test "the answers are the same when windows are priced in batches from the start
   twins.call_at_random(edit rng, 400)
 }
 
-type Call = locate | discard | define | fetch | preview
+test "changes give the same answers, however little the prices remember" (seed: u32) {
+  var rng = random.new(seed)
+  var twins = Twins.new(rng.between(20, 100))
+  edit heap = twins.real
+  histories = Histories.new(bytes_per_block: rng.below(2) * 20, visits_per_block: rng.below(2) * 16)
+  heap.planner = Planner.new(heap.graph, heap.region, histories)
+  twins.what_if_at_random(edit rng, 50)
+}
+
+type Call = locate | discard | define | fetch | preview | revise
 
 test "each call that's given a block from another heap says so" {
   var heap = BlockHeap.new(4), other = BlockHeap.new(4)
@@ -183,6 +192,7 @@ test "each call that's given a block from another heap says so" {
       :define => _ = misused.define(1, 1, own + [foreign])
       :fetch => _ = misused.fetch(own + [foreign], _ => {})
       :preview => _ = misused.preview(own + [foreign])
+      :revise => _ = misused.revise(own + [foreign])
     }
   }) catch tasks.StopReport(_) {
     stop = runtime.last_stop() else panic("the call was stopped")

@@ -48,6 +48,11 @@ fn Twins.discard(edit self, block: Block) {
   if is_freed { @upsets_seen.add(:discard) }
 }
 
+fn Twins.revise(edit self, changed: [Block]) {
+  expected = @plain.revise(changed)
+  expect @real.revise(changed) == expected
+}
+
 data Interrupted {}
 
 // The caller gives up instead of performing step number `interrupt_at`.
@@ -149,6 +154,25 @@ pub fn Twins.call_at_random(edit self, edit rng: random.Rng, call_count: Int) {
   @call(edit rng, random_mix(edit rng, @real.capacity), call_count)
 }
 
+fn Twins.change_at_random(edit self, edit rng: random.Rng) {
+  @revise(@pick(edit rng, [10, 10_000][rng.below(2)], rng.below(4)))
+}
+
+// Each change is followed by a few calls of the other kinds.
+fn Twins.try_what_ifs(edit self, edit rng: random.Rng, mix: Mix, change_count: Int) {
+  for _ in 0..change_count {
+    @change_at_random(edit rng)
+    @call(edit rng, mix, rng.below(8))
+  }
+}
+
+pub fn Twins.what_if_at_random(edit self, edit rng: random.Rng, change_count: Int) {
+  mix = random_mix(edit rng, @real.capacity)
+  @add_original(1)
+  @call(edit rng, mix, rng.below(200))
+  @try_what_ifs(edit rng, mix, change_count)
+}
+
 // Defines and fetches blocks until a few have had to be dropped.
 fn Twins.fill(edit self, edit rng: random.Rng, mix: Mix) {
   while @blocks.all(block => @plain.locate(block) is not none) {
@@ -168,6 +192,12 @@ test "the heap gives the plain one's answers with many blocks in memory" (seed: 
   var rng = random.new(seed)
   var twins = Twins.new(rng.between(60, 300))
   twins.call_at_random(edit rng, 400)
+}
+
+test "the heap gives the plain one's answers as figures and formulas change" (seed: u32) {
+  var rng = random.new(seed)
+  var twins = Twins.new(rng.below([40, 200][rng.below(2)]))
+  twins.what_if_at_random(edit rng, 60)
 }
 
 // Each run ends by offering every size from the largest down, so it finds the exact limit.
@@ -197,6 +227,20 @@ test "the heap gives the plain one's answers with several pages of blocks in mem
   expect twins.resident_count() > 2 * 512
   twins.call(edit rng, mix, 500)
   expect twins.upsets_seen == Set.of(Upset.all)
+}
+
+test "the heap gives the plain one's answers as several pages of blocks are changed" {
+  set_time_limit(120s)
+  var rng = random.new(each(1..=4))
+  mix = Mix { largest: 2, dearest: 50, reach: 200, most_inputs: 2, upsets: 1, outsize: 60 }
+  var twins = Twins.new(1800)
+  twins.fill(edit rng, mix)
+  for _ in 0..20 {
+    twins.try_what_ifs(edit rng, mix, 3)
+    twins.fetch(List.filled_by(40, _ => twins.define_at_random(edit rng, mix, 2)))
+  }
+
+  expect twins.resident_count() > 512
 }
 
 // Its table of pages is made wider at the ninth, and here that happens while prices are in use.

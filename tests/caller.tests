@@ -4,13 +4,25 @@
 import random
 import remat { Allocation, Block, BlockHeap, Calculation, Placement }
 
-data Recipe { size: Int, inputs: List<Block>, is_original: Bool }
+// The figure stands for an original's contents, or for a calculated block's arithmetic.
+data Recipe { size: Int, inputs: List<Block>, is_original: Bool, figure: u64 = 0 }
+
+fn Recipe.apply(self, values: [u64]) -> u64 {
+  var value = @figure +% u64(@size)
+  for input in values {
+    value = (value.rotate_left(5) ^ input) *% 0x517c_c1b7_2722_0a95
+  }
+
+  value
+}
 
 type Caller {
   heap: BlockHeap,
   recipes: Map<Block, Recipe> = Map(),
   // The block that owns each cell of memory.
   cells: List<Block?>,
+  // What was last written to each cell.
+  values: List<u64>,
   // The blocks that have been filled in, and haven't been dropped since.
   filled: Map<Block, Placement> = Map(),
   allocated: Placement? = none,
@@ -39,15 +51,27 @@ fn Caller.allocate(edit self, allocation: Allocation) {
   @allocated = place
 }
 
-fn Caller.fill(edit self, place: Placement) {
+fn Caller.fill(edit self, place: Placement, inputs: [Placement]) {
   expect @allocated.take() == place
   @cells[place.offset..place.offset + place.size].fill(place.block)
+  value = @recipes[place.block].apply(inputs.map(input => @values[input.offset]))
+  @values[place.offset..place.offset + place.size].fill(value)
   @filled[place.block] = place
+}
+
+// What a block comes to, from the originals and the definitions as they are now.
+fn Caller.afresh(self, block: Block, edit known: Map<Block, u64>) -> u64 {
+  if known.get(block) is some(value) { return value }
+  value = @recipes[block].apply(@recipes[block].inputs.map(input => @afresh(input, edit known)))
+  known[block] = value
+  value
 }
 
 fn Caller.read(self, blocks: [Block], places: [Placement]) {
   expect places.map(place => place.block) == blocks
+  var known = Map<Block, u64>()
   for place in places {
+    expect @values[place.offset] == @afresh(place.block, edit known)
     expect @filled.get(place.block) == place
     expect @cells[place.offset..place.offset + place.size].all(cell => cell == place.block)
   }
@@ -55,7 +79,7 @@ fn Caller.read(self, blocks: [Block], places: [Placement]) {
 
 fn Caller.calculate(edit self, work: Calculation) {
   @read(@recipes[work.output.block].inputs, work.inputs)
-  @fill(work.output)
+  @fill(work.output, work.inputs)
   @calculated.add(work.output.block)
 }
 
@@ -76,7 +100,29 @@ fn Caller.add_original(edit self, size: Int) {
   expect fits
   @recipes[allocation.placement.block] = Recipe { size, inputs: [], is_original: true }
   @allocate(allocation)
-  @fill(allocation.placement)
+  @fill(allocation.placement, [])
+}
+
+// Each of them has to hold a figure that's now wrong, or it was dropped for nothing.
+fn Caller.forget_stale(edit self, dropped: [Placement]) {
+  expect dropped.map(victim => victim.block).is_sorted()
+  var known = Map<Block, u64>()
+  for victim in dropped {
+    expect @values[victim.offset] != @afresh(victim.block, edit known)
+    @forget(victim)
+  }
+}
+
+fn Caller.revise(edit self, changed: [Block], figure: u64) {
+  for block in changed {
+    @recipes[block].figure = figure
+    if @recipes[block].is_original {
+      @allocated = @filled[block]
+      @fill(@filled[block], [])
+    }
+  }
+
+  @forget_stale(@heap.revise(changed))
 }
 
 // The caller gives up instead of performing step number `interrupt_at`.
@@ -115,7 +161,11 @@ fn Caller.pick(self, edit rng: random.Rng, count: Int) -> List<Block> {
 }
 
 fn Caller.new(capacity: Size) -> Caller {
-  Caller { heap: BlockHeap.new(capacity, 200), cells: List.filled(capacity, none) }
+  Caller {
+    heap: BlockHeap.new(capacity, 200),
+    cells: List.filled(capacity, none),
+    values: List.filled(capacity, 0),
+  }
 }
 
 fn Caller.call_at_random(edit self, edit rng: random.Rng) {
@@ -141,6 +191,21 @@ test "every step is safe to perform, whatever the caller does" (seed: u32) {
   var rng = random.new(seed)
   var caller = Caller.new(rng.below(50))
   for _ in 0..150 { caller.call_at_random(edit rng) }
+}
+
+fn Caller.change_at_random(edit self, edit rng: random.Rng) {
+  figure = u64(rng.below(1 << 60))
+  @revise(@pick(edit rng, rng.below(4)), figure)
+}
+
+test "no figure is stale, and none is dropped for nothing, whatever is changed" (seed: u32) {
+  var rng = random.new(seed)
+  var caller = Caller.new(rng.below(60))
+  for _ in 0..200 {
+    if rng.chance(0.03) { caller.add_original(1) }
+    if rng.chance(0.2) { caller.change_at_random(edit rng) }
+    caller.call_at_random(edit rng)
+  }
 }
 
 fn is_too_large(heap: BlockHeap, block: Block) -> Bool {

@@ -1,0 +1,15 @@
+// Follows what is calculated from what, however indirectly, and whether or not it's in memory.
+
+import ./graph { Block, Graph }
+
+// Returns the blocks that a change to the named ones makes stale, lowest-numbered first.
+pub fn stale_blocks(graph: Graph, named: [Block]) -> List<Block> {
+  var reached = Set<Block>(), waiting = copy named
+  while waiting.pop() is some(block) {
+    if reached.add(block) { waiting.extend(graph.readers(block)) }
+  }
+
+  var stale = reached.keys().filter(block => graph.has_definition(block))
+  stale.sort_by_int(block => Int(block))
+  stale
+}
