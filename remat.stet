@@ -244,7 +244,9 @@ pub fn BlockHeap.preview(self, wanted: [Block]) -> List<Step> fails Refusal {
   claim if wanted is [block] and @books.calculated.has(block) { never fails :too_large(_) }
 
   for block in wanted { @check_is_known(block) }
-  var region = copy @region, reserve = @reserve, books = @books, steps = List<Step>()
+
+  // No step depends on the reserve, so it isn't worth copying.
+  var region = copy @region, reserve = Reserve.new(), books = @books, steps = List<Step>()
   plan = @planner.preview(@graph, @region, wanted, @max_repeats)
   carry_out(@graph, edit region, edit reserve, edit books, plan, step => steps.push(step))
   steps
@@ -293,12 +295,13 @@ fn carry_out<E>(
   plan: Plan,
   perform: fn(Step) fails E,
 ) fails E {
+  spec had_reserve = (old reserve).is_for(graph, (old books).calculated)
   proved require is_region_of(graph, region) and agree(books, region)
   proved require plan.is_safe(graph, region.room) and region.shows(plan.start)
-  proved require reserve.is_for(graph, books.calculated)
-    and graph.all_fit(books.calculated, region.room)
+  proved require graph.all_fit(books.calculated, region.room)
   claim is_region_of(graph, region) and agree(books, region)
-  claim reserve.is_for(graph, books.calculated) and graph.all_fit(books.calculated, region.room)
+  claim if had_reserve { reserve.is_for(graph, books.calculated) }
+  claim graph.all_fit(books.calculated, region.room)
   claim region.room == (old region).room
   claim if succeeds { region.shows(plan.end()) }
   claim region.keeps_originals_of(old region)
@@ -318,8 +321,8 @@ fn carry_out<E>(
       and region.shows(plan.scenes[at])
       and drops_done == plan.drops_before(at)
     invariant is_region_of(graph, region) and agree(books, region)
-    invariant reserve.is_for(graph, books.calculated)
-      and graph.all_fit(books.calculated, region.room)
+    invariant if had_reserve { reserve.is_for(graph, books.calculated) }
+    invariant graph.all_fit(books.calculated, region.room)
 
     drops = plan.drops[drops_done..move.drops_end]
     proof unfold is_safe_move(

@@ -5,8 +5,20 @@ import ./graph { Block, Graph }
 // How much room a block takes together with its dependencies.
 pub data Need { block: Block, size: Size }
 
-// It's the greatest need of any block that has been calculated, and none until there is one.
-pub type Reserve { pub readonly greatest: Need? = none }
+const group_size = 128
+
+// The needs of some consecutive blocks, with 0 for one that hasn't been calculated. When the
+// greatest need falls, the next is found by looking into just one group.
+type Group { needs: List<Size> = [], greatest: Size = 0 }
+
+fn Group.put(edit self, at: Size, need: Size) {
+  @needs.grow_to(group_size, 0)
+  has_fallen = replace(edit @needs[at], need) > need
+  @greatest = if has_fallen { @needs.max() else never } else { max(@greatest, need) }
+}
+
+// It has the need of each block that has been calculated.
+pub type Reserve { groups: List<Group> = [], pub readonly greatest: Need? = none }
 
 pub fn Reserve.new() -> Reserve { Reserve {} }
 
@@ -34,9 +46,30 @@ fn Need.outranks(self, other: Need) -> Bool {
   @size > other.size or (@size == other.size and @block < other.block)
 }
 
+pub inline fn Reserve.has(self, block: Block) -> Bool {
+  @groups.get(Int(block) / group_size)?.needs.get(Int(block) % group_size) is some(need)
+    and need > 0
+}
+
+// Records a block's need, in place of any that it had.
+pub fn Reserve.put(edit self, need: Need) {
+  @groups.grow_to(Int(need.block) / group_size + 1, Group {})
+  @groups[Int(need.block) / group_size].put(Int(need.block) % group_size, need.size)
+  if @greatest is some(greatest) and not need.outranks(greatest) {
+    if greatest.block == need.block { @greatest = greatest_in(@groups) }
+  } else {
+    @greatest = need
+  }
+}
+
+fn greatest_in(groups: [Group]) -> Need? {
+  size = try groups.map(group => group.greatest).max()
+  number = try groups.find_where(group => group.greatest == size)
+  at = try groups[number].needs.find(size)
+  Need { block: Block(number * group_size + at), size }
+}
+
 pub inline fn Reserve.note_calculated(edit self, graph: Graph, block: Block) {
   // It has just been in the region with its dependencies, so their total is a Size.
-  need = Need { block, size: Size(graph.need(block)) }
-  if @greatest is some(greatest) and not need.outranks(greatest) { return }
-  @greatest = need
+  if not @has(block) { @put(Need { block, size: Size(graph.need(block)) }) }
 }
