@@ -22,6 +22,12 @@ pub data Node {
   dependency_count: u32,
 }
 
+inline fn Node.new(block: Block, cost: Cost, dependencies: [Block]) -> Node {
+  var first = [block; inline_count]
+  for at, input in dependencies.first_items(inline_count) { first[at] = input }
+  Node { cost, first, dependency_count: u32(dependencies.size) }
+}
+
 const huge = -1
 
 // Its lists are ranges of the graph's, so that a block needs no allocation of its own.
@@ -35,7 +41,8 @@ data Details {
   links_from: Size,
 }
 
-// What a block was added with. Its dependencies and its need are worked out from its inputs.
+// What a block was added or last redefined with. Its dependencies and its need are worked out from
+// its inputs.
 pub spec data Recipe {
   size: Length,
   is_original: Bool = false,
@@ -54,17 +61,19 @@ pub spec fn are_distinct(blocks: [Block]) -> Bool {
   }
 }
 
-// A block's inputs were all added before it, so there are no cycles.
+// A block's inputs are originals, or were added before it, so there are no cycles.
 pub type Graph {
   pub readonly nodes: List<Node> = [],
   details: SideTable<Block, Details> = SideTable.new(),
   links: List<Block> = [],
+  // The links of the blocks whose links aren't the ones that they were added with.
+  changed_links: Map<Block, List<Block>> = Map(),
   reader_lists: Readers = Readers.new(),
   // The peaks that don't fit in their blocks' details.
   huge_peaks: Map<Block, i128> = Map(),
-  // The most that any block needs together with its dependencies.
+  // The most that any block has ever needed together with its dependencies.
   pub readonly largest_step: i128 = 0,
-  // The largest number that divides every block's size.
+  // The largest number that divides every size that a block has had.
   pub readonly unit: Size = 0,
   total_cost: Cost = 0,
   pub readonly recipes: ProofOnly<List<Recipe>> = proof_only([]),
@@ -78,7 +87,8 @@ pub type Graph {
 
   claim every i, recipe in @recipes {
     every block in recipe.inputs {
-      Int(block) < i and (@recipes[Int(block)].is_original or recipe.dependencies.has(block))
+      Int(block) < @recipes.size
+        and (@recipes[Int(block)].is_original or recipe.dependencies.has(block))
     }
   }
 
@@ -102,16 +112,25 @@ pub type Graph {
   claim every i, recipe in @recipes {
     from = @details.items[i].links_from
     to = @details.items.get(i + 1)?.links_from else @links.size
-    count = recipe.dependencies.size
+    links = @changed_links.get(Block(i))
     from <= to <= @links.size
-      and if count <= inline_count {
-        @nodes[i].first[..count] == recipe.dependencies and @links[from..to] == recipe.inputs
+      and if links is some(changed) {
+        is_stored(recipe, @nodes[i], changed)
       } else {
-        from + count <= to
-          and @links[from..from + count] == recipe.dependencies
-          and @links[from + count..to] == recipe.inputs
+        is_stored(recipe, @nodes[i], @links[from..to])
       }
   }
+
+spec fn is_stored(recipe: Recipe, node: Node, links: [Block]) -> Bool {
+  count = recipe.dependencies.size
+  if count <= inline_count {
+    node.first[..count] == recipe.dependencies and links == recipe.inputs
+  } else {
+    count <= links.size
+      and links[..count] == recipe.dependencies
+      and links[count..] == recipe.inputs
+  }
+}
 
 // The costs of all the blocks have to add up to an Int, so that any part of them does too.
 pub data CostOverflow {}
@@ -158,6 +177,13 @@ fn Graph.peak_of(self, block: Block) -> i128 {
   if @details[block].peak == huge { @huge_peaks[block] } else { @details[block].peak }
 }
 
+inline fn Graph.links_of(self, block: Block) -> [Block] {
+  if @changed_links.get(block) is some(links) { return links }
+  @links[
+    @details[block].links_from..@details.items.get(Int(block) + 1)?.links_from else @links.size
+  ]
+}
+
 // The inputs that can be dropped, each once, in the order that it's best to calculate them.
 pub inline fn Graph.dependencies(self, block: Block) -> [Block] {
   claim result == @recipes[Int(block)].dependencies
@@ -166,8 +192,7 @@ pub inline fn Graph.dependencies(self, block: Block) -> [Block] {
 
   count = @nodes[block].dependency_count
   if count <= inline_count { return @nodes[block].first[..count] }
-  from = @details[block].links_from
-  @links[from..from + count]
+  @links_of(block)[..count]
 }
 
 // The room that a block takes together with its dependencies.
@@ -190,8 +215,7 @@ pub inline fn Graph.inputs(self, block: Block) -> [Block] {
   claim result == @recipes[Int(block)].inputs
 
   count = @nodes[block].dependency_count
-  from = @details[block].links_from + if count <= inline_count { 0 } else { count }
-  @links[from..@details.items.get(Int(block) + 1)?.links_from else @links.size]
+  @links_of(block)[if count <= inline_count { 0 } else { count }..]
 }
 
 // The blocks that have this one among their inputs, each once.
@@ -223,6 +247,24 @@ pub fn Graph.add_calculated(edit self, size: Length, cost: Cost, inputs: [Block]
   block = Block(@nodes.size)
   dependencies = @droppable(inputs)
   @total_cost = @total_cost.checked_add(cost) else fail CostOverflow {}
+  peak = @measure(block, size, dependencies)
+
+  @reader_lists.add_block()
+  for input in inputs {
+    if @reader_lists.of(input).last() != block { @reader_lists.add(input, block) }
+  }
+
+  @nodes.push(Node.new(block, cost, dependencies))
+  @details.push(Details { size, peak, links_from: @links.size })
+  if dependencies.size > inline_count { @links.extend(dependencies) }
+  @links.extend(inputs)
+  @recipes = proof_only(@recipes + [Recipe { size, inputs, dependencies, need }])
+  block
+}
+
+// Takes a block's sizes into the figures for the whole graph, and returns the peak for its details.
+inline fn Graph.measure(edit self, block: Block, size: Length, dependencies: [Block]) -> Int {
+  claim result != 0
 
   var peak: i128 = 0, held: i128 = 0
   for input in dependencies {
@@ -232,24 +274,50 @@ pub fn Graph.add_calculated(edit self, size: Length, cost: Cost, inputs: [Block]
     held += @size_of(input)
   }
 
-  @reader_lists.add_block()
-  for input in inputs {
-    if @reader_lists.of(input).last() != block { @reader_lists.add(input, block) }
-  }
-
   @largest_step = max(@largest_step, held + size)
   @unit = size.gcd(@unit)
   peak = max(peak, held + size)
   if peak > Int.max_value() { @huge_peaks[block] = peak }
-  var first = [block; inline_count]
-  for at, input in dependencies.first_items(inline_count) { first[at] = input }
-  @nodes.push(Node { cost, first, dependency_count: u32(dependencies.size) })
-  @details.push(Details { size, peak: Int.of(peak) else huge, links_from: @links.size })
-  if dependencies.size > inline_count { @links.extend(dependencies) }
-  @links.extend(inputs)
-  @recipes = proof_only(@recipes + [Recipe { size, inputs, dependencies, need }])
-  block
+  Int.of(peak) else huge
 }
+
+// What all the costs would add up to, if this were a block's. It's none if that's too much.
+pub fn Graph.total_cost_with(self, block: Block, cost: Cost) -> Int? {
+  (@total_cost - @nodes[block].cost).checked_add(cost)
+}
+
+// Leaves the graph as it would be if the block had been added with this definition.
+pub fn Graph.redefine(edit self, block: Block, size: Length, cost: Cost, inputs: [Block]) {
+  @total_cost = @total_cost_with(block, cost) else panic("the costs have been checked")
+  before = (@size_of(block), @peak_of(block))
+  @rewrite(block, size, cost, inputs)
+  if (size, @peak_of(block)) != before { @reorder_after(block) }
+}
+
+fn Graph.rewrite(edit self, block: Block, size: Length, cost: Cost, inputs: [Block]) {
+  dependencies = @droppable(inputs)
+  peak = @measure(block, size, dependencies)
+  links = if dependencies.size > inline_count { dependencies + inputs } else { copy inputs }
+  earlier_inputs = copy @inputs(block)
+  if @links_of(block) != links { @changed_links[block] = links }
+  @reader_lists.move(block, earlier_inputs, inputs)
+  @nodes[block] = Node.new(block, cost, dependencies)
+  @details[block] = Details { ..@details[block], size, peak }
+}
+
+// A block's size and peak set the order of its readers' dependencies, and their peaks in turn.
+fn Graph.reorder_after(edit self, changed: Block) {
+  var waiting = Heap.of(copy @readers(changed), is_earlier)
+  while waiting.pop(is_earlier) is some(block) {
+    if waiting.peek() == block { continue }
+    peak = @peak_of(block)
+    @rewrite(block, @size_of(block), @nodes[block].cost, copy @inputs(block))
+    if @peak_of(block) == peak { continue }
+    for reader in @readers(block) { waiting.push(reader, is_earlier) }
+  }
+}
+
+fn is_earlier(a: Block, b: Block) -> Bool { a < b }
 
 // Returns the blocks that aren't originals, each once. Those that need the most scratch space come
 // first, while the least is held, as in Sethi and Ullman's allocation of registers.

@@ -1,3 +1,5 @@
+import random
+
 test "dependencies leave out originals and repeats, and inputs keep them" {
   var graph = Graph.new()
   prices = graph.add_original(10)
@@ -43,4 +45,48 @@ test "peaks that don't fit in an Int still set the order" {
   leaves = List.filled_by(300, _ => graph.add_calculated(1 << 56, 1, []))
   totals = [100, 200, 300].map(count => graph.add_calculated(1, 1, leaves[..count]))
   expect graph.droppable(totals) == totals.reversed()
+
+  graph.redefine(totals[0], 1, 1, leaves[..250])
+  graph.redefine(totals[2], 1, 1, leaves[..2])
+  expect graph.droppable(totals) == totals
+}
+
+data Definition { size: Int, cost: Int, inputs: List<Block> }
+
+// Block 0 is an original.
+fn graph_of(definitions: [Definition]) -> Graph {
+  var graph = Graph.new()
+  _ = graph.add_original(1)
+  for given in definitions {
+    _ = graph.add_calculated(given.size, given.cost, given.inputs)
+  }
+
+  graph
+}
+
+fn random_definition(edit rng: random.Rng, number: Int) -> Definition {
+  inputs = List.filled_by(rng.below(9), _ => Block(rng.below(number)))
+  Definition { size: rng.between(1, 9), cost: rng.below(9), inputs }
+}
+
+test "a redefined graph is like one that was defined so from the start" (seed: u32) {
+  var rng = random.new(seed)
+  var definitions = List.filled_by(15, at => random_definition(edit rng, at + 1))
+  var graph = graph_of(definitions)
+  for _ in 0..20 {
+    at = rng.below(definitions.size)
+    given = random_definition(edit rng, at + 1)
+    graph.redefine(Block(at + 1), given.size, given.cost, given.inputs)
+    definitions[at] = given
+
+    fresh = graph_of(definitions)
+    expect graph.nodes == fresh.nodes and graph.total_cost == fresh.total_cost
+    expect graph.largest_step >= fresh.largest_step and fresh.unit % graph.unit == 0
+    for block: Block, _ in fresh.nodes {
+      expect graph.inputs(block) == fresh.inputs(block)
+      expect graph.dependencies(block) == fresh.dependencies(block)
+      expect graph.readers(block).sorted() == fresh.readers(block)
+      expect graph.peak_of(block) == fresh.peak_of(block) and graph.need(block) == fresh.need(block)
+    }
+  }
 }

@@ -30,6 +30,28 @@ pub fn Readers.add(edit self, input: Block, reader: Block) {
   span.count += 1
 }
 
+// Records that a block reads other inputs from now on.
+pub fn Readers.move(edit self, reader: Block, from: [Block], to: [Block]) {
+  if from == to { return }
+  (before, after) = (Set.of(from), Set.of(to))
+  for input in before {
+    if not after.has(input) { @remove(input, reader) }
+  }
+
+  for input in after {
+    if not before.has(input) { @add(input, reader) }
+  }
+}
+
+// The list keeps its room.
+fn Readers.remove(edit self, input: Block, reader: Block) {
+  while @of(input).find(reader) is some(at) {
+    edit span = @spans[input]
+    span.count -= 1
+    @lists[span.from + at] = @lists[span.from + span.count]
+  }
+}
+
 fn Readers.grow(edit self, input: Block) {
   edit span = @spans[input]
   log = span.room.bit_width()
