@@ -10,7 +10,8 @@ pub spec data Books {
   filled: SpecMap<Block, Placement> = SpecMap<Block, Placement>(),
   // The place that the last step allocated, which is waiting to be filled.
   allocated: Placement? = none,
-  // The blocks whose calculation has ever been performed without failing.
+  // The blocks whose calculation has ever been performed without failing, and all that a
+  // redefinition has since had one of them calculated from.
   calculated: SpecSet<Block> = SpecSet<Block>(),
 }
 

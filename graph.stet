@@ -199,12 +199,17 @@ pub inline fn Graph.dependencies(self, block: Block) -> [Block] {
 pub inline fn Graph.need(self, block: Block) -> i128 {
   claim result == @need_of(block)
 
-  var total: i128 = @size_of(block)
-  dependencies = @dependencies(block)
-  for at, input in dependencies {
-    invariant total == @size_of(block) + total_size(@recipes, dependencies[..at])
+  @size_together(@dependencies(block)) + @size_of(block)
+}
 
-    total += @size_of(input)
+pub inline fn Graph.size_together(self, blocks: [Block]) -> i128 {
+  claim result == total_size(@recipes, blocks)
+
+  var total: i128 = 0
+  for at, block in blocks {
+    invariant total == total_size(@recipes, blocks[..at])
+
+    total += @size_of(block)
   }
 
   total

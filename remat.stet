@@ -11,6 +11,7 @@ import ./lineage { stale_blocks }
 import ./packing { blocks_fit_in_room }
 import ./plan { Plan, is_safe_move }
 import ./planner { Planner }
+import ./redefinition { Redefinition }
 import ./refusal
 import ./region as regions { Region, are_apart }
 import ./reserve as reserves { Reserve, is_neediest }
@@ -26,6 +27,9 @@ pub type Refusal = refusal.Refusal
 pub type TooLarge = refusal.TooLarge
 pub type NoGap = refusal.NoGap
 pub type TooMuchWork = refusal.TooMuchWork
+pub type IsOriginal = redefinition.IsOriginal
+pub type LaterInput = redefinition.LaterInput
+pub type NeedTooLarge = redefinition.NeedTooLarge
 
 // Each allocation is followed by the calculation that fills it. If blocks are in each other's way,
 // the first step is to start over, which drops those that it lists.
@@ -80,8 +84,8 @@ pub type BlockHeap {
   // There's still room for every calculation that has been performed.
   claim @graph.all_fit(@books.calculated, @region.room)
 
-  // A block keeps the size and the inputs that it was added with.
-  claim every pub method { @graph.recipes.starts_with(old @graph.recipes) }
+  // A block keeps the size and the inputs that it was added with, until it's redefined.
+  claim every pub method except [redefine] { @graph.recipes.starts_with(old @graph.recipes) }
 
   // A block that has been calculated stays so.
   claim every pub method {
@@ -273,16 +277,38 @@ pub fn BlockHeap.discard(edit self, block: Block) -> Bool {
 // The stale blocks in memory are dropped. It returns where they were, lowest-numbered block first.
 pub fn BlockHeap.revise(edit self, changed: [Block]) -> List<Placement> {
   for block in changed { @check_is_known(block) }
-  @drop_all(stale_blocks(@graph, changed))
+  stale = stale_blocks(@graph, changed).filter(block => @region.locate(block) is not none)
+  var dropped = List<Placement>()
+  @planner.discard_all(@graph, @region, stale)
+  remove_all(edit @region, stale, edit dropped)
+  @books = proof_only(@books.without(dropped))
+  dropped
 }
 
-// Drops those of some calculated blocks that are in memory, and returns where they were.
-fn BlockHeap.drop_all(edit self, blocks: [Block]) -> List<Placement> {
-  residents = blocks.filter(block => @region.locate(block) is not none)
-  var dropped = List<Placement>()
-  @planner.discard_all(@graph, @region, residents)
-  remove_all(edit @region, residents, edit dropped)
-  @books = proof_only(@books.without(dropped))
+// Gives a calculated block a new size, cost and inputs, which may be lower-numbered blocks or any
+// originals. It keeps its number, and the blocks that read it go on reading it. It drops and
+// returns what `revise` would, with the places and sizes that they had.
+//
+// If the block has been calculated, all that it's now calculated from counts as calculated too, and
+// there has to be room for each such block together with its inputs. If it's refused, nothing
+// changes.
+pub fn BlockHeap.redefine(
+  edit self,
+  block: Block,
+  size: Length,
+  cost: Cost,
+  inputs: [Block],
+) -> List<Placement> fails IsOriginal | LaterInput | CostOverflow | NeedTooLarge {
+  @check_is_known(block)
+  for input in inputs { @check_is_known(input) }
+  change = Redefinition { block, size, cost, inputs }
+  affected = change.check(@graph, @reserve, @region.room)
+
+  // The drops have to come first. The prices were counted by the old definition, and once the stale
+  // blocks have gone, none of them depends on it.
+  dropped = @revise([block])
+  @graph.redefine(block, size, cost, inputs)
+  @reserve.note_needs(@graph, affected)
   dropped
 }
 

@@ -176,7 +176,7 @@ test "changes give the same answers, however little the prices remember" (seed: 
   twins.what_if_at_random(edit rng, 50)
 }
 
-type Call = locate | discard | define | fetch | preview | revise
+type Call = locate | discard | define | fetch | preview | revise | redefine | redefine_to_read
 
 test "each call that's given a block from another heap says so" {
   var heap = BlockHeap.new(4), other = BlockHeap.new(4)
@@ -193,6 +193,8 @@ test "each call that's given a block from another heap says so" {
       :fetch => _ = misused.fetch(own + [foreign], _ => {})
       :preview => _ = misused.preview(own + [foreign])
       :revise => _ = misused.revise(own + [foreign])
+      :redefine => _ = misused.redefine(foreign, 1, 1, own)
+      :redefine_to_read => _ = misused.redefine(own[1], 1, 1, [own[0], foreign])
     }
   }) catch tasks.StopReport(_) {
     stop = runtime.last_stop() else panic("the call was stopped")

@@ -73,3 +73,8 @@ pub inline fn Reserve.note_calculated(edit self, graph: Graph, block: Block) {
   // It has just been in the region with its dependencies, so their total is a Size.
   if not @has(block) { @put(Need { block, size: Size(graph.need(block)) }) }
 }
+
+// Counts some blocks as calculated, with the needs that they have now. Each has to fit in the room.
+pub fn Reserve.note_needs(edit self, graph: Graph, blocks: [Block]) {
+  for block in blocks { @put(Need { block, size: Size(graph.need(block)) }) }
+}
