@@ -2,6 +2,7 @@
 // no price, and it shares no code with the real one.
 
 import ./remat { Allocation, Block, Calculation, NoGap, Placement, Refusal, Step }
+import ./remat { CostOverflow, IsOriginal, LaterInput, NeedTooLarge }
 import ./remat { RegionFull, TooLarge, TooLittleLeft, TooMuchWork }
 
 data Recipe { size: Int, cost: Int, inputs: List<Block>, dependencies: List<Block>, peak: i128 }
@@ -51,6 +52,11 @@ pub fn PlainHeap.add_original(edit self, size: Int) -> Allocation fails RegionFu
 }
 
 pub fn PlainHeap.define(edit self, size: Int, cost: Int, inputs: [Block]) {
+  @recipes.push(@new_recipe(size, cost, inputs))
+  @places.push(none)
+}
+
+fn PlainHeap.new_recipe(self, size: Int, cost: Int, inputs: [Block]) -> Recipe {
   dependencies = @droppable(inputs)
   var peak: i128 = 0, held: i128 = 0
   for input in dependencies {
@@ -58,8 +64,7 @@ pub fn PlainHeap.define(edit self, size: Int, cost: Int, inputs: [Block]) {
     held += @recipe(input).size
   }
 
-  @recipes.push(Recipe { size, cost, inputs, dependencies, peak: max(peak, held + size) })
-  @places.push(none)
+  Recipe { size, cost, inputs, dependencies, peak: max(peak, held + size) }
 }
 
 pub fn PlainHeap.discard(edit self, block: Block) -> Bool {
@@ -76,6 +81,43 @@ pub fn PlainHeap.revise(edit self, named: [Block]) -> List<Placement> {
   dropped = @residents.filter(place => changed.has(place.block)).sorted_by(place => place.block)
   for victim in dropped { _ = @clear(victim) }
   dropped
+}
+
+// Defines every block again in a copy, and keeps the copy if nothing is wrong with it.
+pub fn PlainHeap.redefine(
+  edit self,
+  block: Block,
+  size: Int,
+  cost: Int,
+  inputs: [Block],
+) -> List<Placement> fails IsOriginal | LaterInput | CostOverflow | NeedTooLarge {
+  if @recipe(block).peak == 0 { fail IsOriginal { block } }
+  for input in inputs {
+    if not (@recipe(input).peak == 0 or input < block) { fail LaterInput { block, input } }
+  }
+
+  var trial = copy self, total_cost: i128 = 0
+  trial.recipes[Int(block)] = @new_recipe(size, cost, inputs)
+  for number, recipe in copy trial.recipes {
+    if recipe.peak == 0 { continue }
+    trial.recipes[number] = trial.new_recipe(recipe.size, recipe.cost, recipe.inputs)
+    total_cost += recipe.cost
+  }
+
+  if total_cost > Int.max_value() { fail CostOverflow {} }
+  for number, recipe in reverse trial.recipes {
+    if trial.ever_calculated.has(Block(number)) {
+      trial.ever_calculated.extend(recipe.dependencies)
+    }
+  }
+
+  stranded = trial.ever_calculated.keys().filter(other => trial.need(other) > @room)
+  if stranded.min_by(other => (-trial.need(other), other)) is some(neediest) {
+    fail NeedTooLarge { block: neediest, needed: trial.need(neediest), room: @room }
+  }
+
+  self = trial
+  @revise([block])
 }
 
 fn PlainHeap.clear(edit self, range: Placement) -> List<Placement> {

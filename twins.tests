@@ -53,6 +53,22 @@ fn Twins.revise(edit self, changed: [Block]) {
   expect @real.revise(changed) == expected
 }
 
+// A failure's words have all of its figures.
+fn Twins.redefine(edit self, block: Block, size: Int, cost: Int, inputs: [Block]) {
+  expected = @plain.redefine(block, size, cost, inputs) catch why {
+    expect @real.redefine(block, size, cost, inputs) fails real_why and "{real_why}" == "{why}"
+    return
+  }
+
+  expect @real.redefine(block, size, cost, inputs) == expected
+}
+
+// An original that takes all of the room is told the greatest need.
+fn Twins.compare_needs(self) {
+  var trial = copy self
+  trial.add_original(max(@plain.room, 1))
+}
+
 data Interrupted {}
 
 // The caller gives up instead of performing step number `interrupt_at`.
@@ -154,14 +170,28 @@ pub fn Twins.call_at_random(edit self, edit rng: random.Rng, call_count: Int) {
   @call(edit rng, random_mix(edit rng, @real.capacity), call_count)
 }
 
-fn Twins.change_at_random(edit self, edit rng: random.Rng) {
-  @revise(@pick(edit rng, [10, 10_000][rng.below(2)], rng.below(4)))
+fn Twins.change_at_random(edit self, edit rng: random.Rng, mix: Mix) {
+  changed = @pick(edit rng, [10, 10_000][rng.below(2)], rng.below(4))
+  if rng.chance(0.3) { return @revise(changed) }
+  for block in changed {
+    earlier = @blocks.filter(other => other < block)
+    nearby = earlier.last_items(mix.reach)
+    var inputs = rng.sample(nearby, min(rng.below(mix.most_inputs + 1), nearby.size))
+    originals =
+      @blocks.filter(other => @plain.locate(other) is some(at) and at.offset >= @plain.room)
+    if rng.chance(0.3) { inputs.extend(originals.last_items(1)) }
+    if rng.chance(0.2) { inputs.extend(@pick(edit rng, 10_000, 2)) }
+    size = rng.between(1, if rng.chance(0.15) { 2 * mix.outsize } else { mix.largest })
+    @redefine(block, size, rng.between(0, mix.dearest), inputs)
+  }
+
+  @compare_needs()
 }
 
 // Each change is followed by a few calls of the other kinds.
 fn Twins.try_what_ifs(edit self, edit rng: random.Rng, mix: Mix, change_count: Int) {
   for _ in 0..change_count {
-    @change_at_random(edit rng)
+    @change_at_random(edit rng, mix)
     @call(edit rng, mix, rng.below(8))
   }
 }

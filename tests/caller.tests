@@ -125,6 +125,19 @@ fn Caller.revise(edit self, changed: [Block], figure: u64) {
   @forget_stale(@heap.revise(changed))
 }
 
+fn Caller.redefine(edit self, block: Block, take recipe: Recipe, cost: Int) {
+  dropped = @heap.redefine(block, recipe.size, cost, recipe.inputs) catch _ { return }
+  @recipes[block] = recipe
+  @forget_stale(dropped)
+  if @calculated.has(block) { @count_history(block) }
+}
+
+fn Caller.count_history(edit self, block: Block) {
+  for input in copy @recipes[block].inputs {
+    if not @recipes[input].is_original and @calculated.add(input) { @count_history(input) }
+  }
+}
+
 // The caller gives up instead of performing step number `interrupt_at`.
 fn Caller.fetch(edit self, wanted: [Block], interrupt_at: Int) {
   var heap = copy @heap, steps = List<remat.Step>()
@@ -195,7 +208,13 @@ test "every step is safe to perform, whatever the caller does" (seed: u32) {
 
 fn Caller.change_at_random(edit self, edit rng: random.Rng) {
   figure = u64(rng.below(1 << 60))
-  @revise(@pick(edit rng, rng.below(4)), figure)
+  blocks = @pick(edit rng, rng.below(4))
+  if rng.chance(0.3) { return @revise(blocks, figure) }
+  for block in @pick(edit rng, 1) {
+    inputs = blocks.filter(input => input < block or @recipes[input].is_original or rng.chance(0.2))
+    size = rng.between(1, if rng.chance(0.2) { 40 } else { 6 })
+    @redefine(block, Recipe { size, inputs, is_original: false, figure }, rng.below(9))
+  }
 }
 
 test "no figure is stale, and none is dropped for nothing, whatever is changed" (seed: u32) {
@@ -220,6 +239,17 @@ test "a block that has been calculated is never too large, whatever originals co
   for _ in 0..20 {
     for _ in 0..rng.below(12) { caller.call_at_random(edit rng) }
     caller.add_original(rng.between(1, 6))
+    for block in caller.calculated { expect not is_too_large(caller.heap, block) }
+  }
+}
+
+test "a block that counts as calculated is never too large, whatever is changed" (seed: u32) {
+  var rng = random.new(seed)
+  var caller = Caller.new(rng.below(50))
+  for _ in 0..20 {
+    for _ in 0..rng.below(12) { caller.call_at_random(edit rng) }
+    for _ in 0..2 { caller.change_at_random(edit rng) }
+    caller.add_original(rng.between(1, 3))
     for block in caller.calculated { expect not is_too_large(caller.heap, block) }
   }
 }
