@@ -15,7 +15,7 @@ fn Tally.mix(edit self, place: Placement) {
   @hash = (@hash.rotate_left(5) ^ u64(place.offset + Int(place.block))) *% 0x517c_c1b7_2722_0a95
 }
 
-fn Tally.drop(edit self, victims: [Placement]) {
+pub fn Tally.drop(edit self, victims: [Placement]) {
   @drops += victims.size
   for victim in victims { @mix(victim) }
 }

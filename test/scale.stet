@@ -2,6 +2,7 @@
 
 import random
 import remat { Block, BlockHeap, TooLittleLeft }
+import ../bench/branches { Firm }
 import ../bench/models { Model }
 import ../bench/reports { Reports }
 import ../bench/tally { Tally }
@@ -124,6 +125,21 @@ fn check_late_originals(name: Str, model: Model, accepted: Int, usual: Duration)
   })
 }
 
+// Only the stale blocks are calculated again: eight for each round of what-ifs, or else all of
+// them.
+fn check_changes(slots: Size, usual_for_few: Duration, usual_for_all: Duration) {
+  firm = Firm.new(slots, 20_000)
+  check_time("6,000 changes among 60,000 blocks, with room for {slots}", usual_for_few, () => {
+    tally = branches.try_what_ifs(firm, 2000)
+    if tally.calculations != 16_000 { fail Failed { what: "small changes: {tally}" } }
+  })
+
+  check_time("one change to 60,000 blocks, with room for {slots}", usual_for_all, () => {
+    tally = branches.revise_everything(firm)
+    if tally.calculations != 60_001 { fail Failed { what: "one large change: {tally}" } }
+  })
+}
+
 fn main() {
   check_reports(
     Reports { lines: 2, count: 5000, history: 5000, window: 2 },
@@ -157,6 +173,9 @@ fn main() {
     119_996,
     35ms,
   )
+
+  check_changes(70_000, 30ms, 50ms)
+  check_changes(5000, 40ms, 500ms)
 
   chain = models.chain(1000, 100_000)
   _ = check_fetch("a chain of 100,000", chain.heap, chain.blocks[99_999], 100_000, 180ms)
