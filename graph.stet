@@ -23,6 +23,9 @@ pub data Node {
 }
 
 inline fn Node.new(block: Block, cost: Cost, dependencies: [Block]) -> Node {
+  claim result.cost == cost and result.dependency_count == dependencies.size
+  claim if dependencies.size <= inline_count { result.first[..dependencies.size] == dependencies }
+
   var first = [block; inline_count]
   for at, input in dependencies.first_items(inline_count) { first[at] = input }
   Node { cost, first, dependency_count: u32(dependencies.size) }
@@ -85,11 +88,15 @@ pub type Graph {
     every block in recipe.dependencies { Int(block) < i and not @recipes[Int(block)].is_original }
   }
 
-  claim every i, recipe in @recipes {
+  claim every recipe in @recipes {
     every block in recipe.inputs {
       Int(block) < @recipes.size
         and (@recipes[Int(block)].is_original or recipe.dependencies.has(block))
     }
+  }
+
+  claim every recipe in @recipes {
+    if recipe.is_original { recipe.inputs.is_empty() }
   }
 
   // A block's need counts each of those inputs once, and nothing else but the block itself.
@@ -103,22 +110,34 @@ pub type Graph {
   }
 
   // The real fields agree with the recipes.
+  claim @reader_lists.block_count() == @recipes.size and every input: Block {
+    every reader: Block {
+      @reader_lists.has(input, reader)
+        == (Int(reader) < @recipes.size and @recipes[Int(reader)].inputs.has(input))
+    }
+  }
+
+  claim every block, _ in @changed_links { Int(block) < @recipes.size }
   claim every i, recipe in @recipes {
     @details.items[i].size == recipe.size
       and (@details.items[i].peak == 0) == recipe.is_original
       and @nodes[i].dependency_count == recipe.dependencies.size
   }
 
-  claim every i, recipe in @recipes {
-    from = @details.items[i].links_from
-    to = @details.items.get(i + 1)?.links_from else @links.size
-    links = @changed_links.get(Block(i))
-    from <= to <= @links.size
-      and if links is some(changed) {
-        is_stored(recipe, @nodes[i], changed)
+  claim every i, details in @details.items {
+    details.links_from <= (@details.items.get(i + 1)?.links_from else @links.size) <= @links.size
+  }
+
+  claim every block: Block {
+    if @recipes.get(Int(block)) is some(recipe) {
+      from = @details[block].links_from
+      to = @details.items.get(Int(block) + 1)?.links_from else @links.size
+      if @changed_links.get(block) is some(links) {
+        is_stored(recipe, @nodes[block], links)
       } else {
-        is_stored(recipe, @nodes[i], @links[from..to])
+        is_stored(recipe, @nodes[block], @links[from..to])
       }
+    }
   }
 
 spec fn is_stored(recipe: Recipe, node: Node, links: [Block]) -> Bool {
@@ -152,6 +171,54 @@ pub spec fn Graph.is_calculated(self, block: Block) -> Bool {
 }
 
 pub spec fn Graph.need_of(self, block: Block) -> Int { @recipes.get(Int(block))?.need else 0 }
+
+pub spec fn Graph.reads(self, block: Block, input: Block) -> Bool {
+  Int(block) < @recipes.size and @recipes[Int(block)].inputs.has(input)
+}
+
+pub spec fn Graph.may_read(self, block: Block, input: Block) -> Bool {
+  input < block or @is_original(input)
+}
+
+// The sizes of the inputs that aren't originals, each counted once.
+pub spec fn Graph.size_of_inputs(self, inputs: [Block]) -> Int {
+  last = inputs.last() else return 0
+  others = inputs[..inputs.size - 1]
+  @size_of_inputs(others)
+    + if @is_calculated(last) and not others.has(last) { @recipes[Int(last)].size } else { 0 }
+}
+
+// What a block's need would be, if `changed` had this size and these inputs.
+pub spec fn Graph.need_if(self, changed: Block, size: Int, inputs: [Block], block: Block) -> Int {
+  if block == changed { return size + @size_of_inputs(inputs) }
+  @need_of(block) + if @reads(block, changed) { size - @recipes[Int(changed)].size } else { 0 }
+}
+
+// Whether it differs from an earlier graph only in that one block has this size and these inputs.
+pub spec fn Graph.is_redefined(
+  self,
+  earlier: Graph,
+  changed: Block,
+  size: Int,
+  inputs: [Block],
+) -> Bool {
+  @recipes.size == earlier.recipes.size
+    and (every block: Block {
+      @need_of(block) == earlier.need_if(changed, size, inputs, block)
+    })
+    and every i, recipe in @recipes {
+      recipe.is_original == earlier.recipes[i].is_original
+        and recipe.size == (if i == Int(changed) { size } else { earlier.recipes[i].size })
+        and recipe.inputs == if i == Int(changed) { inputs } else { earlier.recipes[i].inputs }
+    }
+}
+
+// Whether it differs from an earlier graph only in the order of dependencies.
+spec fn Graph.is_reordered(self, earlier: Graph) -> Bool {
+  @recipes.size == earlier.recipes.size and every i, recipe in @recipes {
+    recipe == Recipe { ..earlier.recipes[i], dependencies: recipe.dependencies }
+  }
+}
 
 // Whether a set has all that its blocks are calculated from, and there's room for each one's need.
 pub spec fn Graph.all_fit(self, blocks: SpecSet<Block>, room: Int) -> Bool {
@@ -224,7 +291,11 @@ pub inline fn Graph.inputs(self, block: Block) -> [Block] {
 }
 
 // The blocks that have this one among their inputs, each once.
-pub inline fn Graph.readers(self, block: Block) -> [Block] { @reader_lists.of(block) }
+pub inline fn Graph.readers(self, block: Block) -> [Block] {
+  claim every reader: Block { result.has(reader) == @reads(reader, block) }
+
+  @reader_lists.of(block)
+}
 
 pub fn Graph.add_original(edit self, size: Length) -> Block {
   claim Int(result) == old @nodes.size
@@ -234,7 +305,7 @@ pub fn Graph.add_original(edit self, size: Length) -> Block {
   @unit = size.gcd(@unit)
   @nodes.push(Node { cost: 0, first: [block; inline_count], dependency_count: 0 })
   @details.push(Details { size, peak: 0, links_from: @links.size })
-  @reader_lists.add_block()
+  @reader_lists.add_block([])
   @recipes = proof_only(@recipes + [Recipe { size, is_original: true, need: size }])
   block
 }
@@ -254,11 +325,7 @@ pub fn Graph.add_calculated(edit self, size: Length, cost: Cost, inputs: [Block]
   @total_cost = @total_cost.checked_add(cost) else fail CostOverflow {}
   peak = @measure(block, size, dependencies)
 
-  @reader_lists.add_block()
-  for input in inputs {
-    if @reader_lists.of(input).last() != block { @reader_lists.add(input, block) }
-  }
-
+  @reader_lists.add_block(inputs)
   @nodes.push(Node.new(block, cost, dependencies))
   @details.push(Details { size, peak, links_from: @links.size })
   if dependencies.size > inline_count { @links.extend(dependencies) }
@@ -293,6 +360,9 @@ pub fn Graph.total_cost_with(self, block: Block, cost: Cost) -> Int? {
 
 // Leaves the graph as it would be if the block had been added with this definition.
 pub fn Graph.redefine(edit self, block: Block, size: Length, cost: Cost, inputs: [Block]) {
+  proved require @is_calculated(block) and every input in inputs { @may_read(block, input) }
+  claim @is_redefined(old self, block, size, inputs)
+
   @total_cost = @total_cost_with(block, cost) else panic("the costs have been checked")
   before = (@size_of(block), @peak_of(block))
   @rewrite(block, size, cost, inputs)
@@ -300,7 +370,25 @@ pub fn Graph.redefine(edit self, block: Block, size: Length, cost: Cost, inputs:
 }
 
 fn Graph.rewrite(edit self, block: Block, size: Length, cost: Cost, inputs: [Block]) {
+  proved require @is_calculated(block) and every input in inputs { @may_read(block, input) }
+  claim @is_redefined(old self, block, size, inputs)
+
   dependencies = @droppable(inputs)
+  proof order_leaves_size(self, inputs, dependencies)
+  spec recipe = Recipe {
+    size,
+    inputs,
+    dependencies,
+    need: size + total_size(@recipes, dependencies),
+  }
+
+  spec recipes = with_recipe(@recipes, block, recipe)
+  prove every other in recipes {
+    other.need == other.size + total_size(recipes, other.dependencies)
+  } by {
+    one_size_changes(@recipes, recipes, block, other.dependencies)
+  }
+
   peak = @measure(block, size, dependencies)
   links = if dependencies.size > inline_count { dependencies + inputs } else { copy inputs }
   earlier_inputs = copy @inputs(block)
@@ -308,13 +396,32 @@ fn Graph.rewrite(edit self, block: Block, size: Length, cost: Cost, inputs: [Blo
   @reader_lists.move(block, earlier_inputs, inputs)
   @nodes[block] = Node.new(block, cost, dependencies)
   @details[block] = Details { ..@details[block], size, peak }
+  @recipes = proof_only(recipes)
+}
+
+// Replaces a block's recipe, and brings its readers' needs up to date.
+spec fn with_recipe(recipes: [Recipe], block: Block, recipe: Recipe) -> [Recipe] {
+  require Int(block) < recipes.size
+
+  growth = recipe.size - recipes[Int(block)].size
+  recipes
+    .map(other => Recipe {
+      ..other,
+      need: other.need + if other.dependencies.has(block) { growth } else { 0 },
+    })
+    .with_item_at(Int(block), recipe)
 }
 
 // A block's size and peak set the order of its readers' dependencies, and their peaks in turn.
 fn Graph.reorder_after(edit self, changed: Block) {
+  claim @is_reordered(old self)
+
   var waiting = Heap.of(copy @readers(changed), is_earlier)
   while waiting.pop(is_earlier) is some(block) {
+    invariant @is_reordered(old self) and every other in waiting.items() { @is_calculated(other) }
+
     if waiting.peek() == block { continue }
+    proof order_leaves_size(self, @recipes[Int(block)].inputs, @recipes[Int(block)].dependencies)
     peak = @peak_of(block)
     @rewrite(block, @size_of(block), @nodes[block].cost, copy @inputs(block))
     if @peak_of(block) == peak { continue }
@@ -351,4 +458,34 @@ proof fn dedup_leaves_each_once(blocks: [Block]) {
   claim are_distinct(blocks.deduped())
 
   if blocks.size > 0 { dedup_leaves_each_once(blocks[..blocks.size - 1]) }
+}
+
+// The dependencies come to the same size, whatever their order.
+pub proof fn order_leaves_size(graph: Graph, inputs: [Block], dependencies: [Block]) {
+  require are_distinct(dependencies)
+  require every block: Block {
+    dependencies.has(block) == (inputs.has(block) and graph.is_calculated(block))
+  }
+
+  decreases inputs.size
+  claim total_size(graph.recipes, dependencies) == graph.size_of_inputs(inputs)
+
+  last = inputs.last() else return
+  others = inputs[..inputs.size - 1]
+  if not others.has(last) and dependencies.find(last) is some(at) {
+    order_leaves_size(graph, others, dependencies.without(at))
+  } else {
+    order_leaves_size(graph, others, dependencies)
+  }
+}
+
+proof fn one_size_changes(before: [Recipe], after: [Recipe], changed: Block, blocks: [Block]) {
+  require are_distinct(blocks) and Int(changed) < before.size == after.size
+  require every i, recipe in after { i == Int(changed) or recipe.size == before[i].size }
+  claim total_size(after, blocks) - total_size(before, blocks)
+    == if blocks.has(changed) { after[Int(changed)].size - before[Int(changed)].size } else { 0 }
+
+  if blocks.size > 0 {
+    one_size_changes(before, after, changed, blocks[..blocks.size - 1])
+  }
 }

@@ -2,7 +2,7 @@
 // the region. If an attempt fails or a plan isn't carried out, the planner is made again from the
 // region.
 
-import ./graph { Block, Graph, Length, total_size }
+import ./graph { Block, Graph, Length, are_distinct, total_size }
 import ./headroom { is_sure_to_fit }
 import ./histories { Histories }
 import ./layout { Layout, Site, Slot, edge, free_space_is_in_a_hole }
@@ -109,9 +109,20 @@ pub fn Planner.discard(edit self, graph: Graph, region: Region, block: Block) {
 
 // Drops some calculated blocks that are in memory. The region has to do the same.
 pub fn Planner.discard_all(edit self, graph: Graph, region: Region, blocks: [Block]) {
+  proved require @is_ready(region) and are_distinct(blocks)
+  proved require every block in blocks { region.calculated_place(block) is not none }
+  claim @is_at(@layout.scene, region.room) and every other: Block {
+    @layout.scene.get(other)
+      == if blocks.has(other) { none } else { region.calculated_place(other) }
+  }
+
   @match_up(graph, region)
   @victims.clear()
-  for block in blocks {
+  for at, block in blocks {
+    invariant @victims.size == at and every i, slot in @victims {
+      @layout.live.has(slot) and @layout.residents[slot].block == blocks[i]
+    }
+
     @victims.push(@layout.slot_of(block) else panic("the planner has the region's blocks"))
   }
 

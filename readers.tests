@@ -1,8 +1,8 @@
 test "a reader that goes back and forth takes no more memory" {
   var readers = Readers.new()
   (forecast, actuals) = (Block(0), Block(1))
-  for _ in 0..2 { readers.add_block() }
-  for number in 2..7 { readers.add(forecast, Block(number)) }
+  for _ in 0..2 { readers.add_block([]) }
+  for _ in 2..7 { readers.add_block([forecast]) }
   readers.move(Block(3), [forecast], [actuals])
   size = readers.lists.size
   for _ in 0..10 {
