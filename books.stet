@@ -2,6 +2,7 @@
 // for it to perform. This file is only here for the proofs, and knows nothing about planning.
 
 import ./graph { Block, Graph }
+import ./lineage { is_stale }
 import ./region { Placement, are_apart }
 import ./remat { Allocation, Calculation, Step }
 
@@ -57,6 +58,16 @@ pub spec fn Books.can_drop(self, graph: Graph, dropped: [Placement]) -> Bool {
       and graph.is_calculated(victim.block)
       and every j in 0..i { dropped[j].block != victim.block }
   }
+}
+
+// They're just the blocks in memory that a change makes stale, lowest-numbered first.
+pub spec fn Books.are_stale(self, graph: Graph, changed: [Block], dropped: [Placement]) -> Bool {
+  @can_drop(graph, dropped)
+    and (every i in 1..dropped.size { dropped[i - 1].block < dropped[i].block })
+    and every block: Block {
+      dropped.any(victim => victim.block == block)
+        == (@filled.has(block) and is_stale(graph, changed, block))
+    }
 }
 
 // The block is missing, the victims overlap its place, and once they've gone that place is free and

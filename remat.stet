@@ -7,7 +7,7 @@ pub module
 
 import ./books { Books }
 import ./graph as graphs { Graph }
-import ./lineage { stale_blocks }
+import ./lineage { is_stale, stale_blocks }
 import ./packing { blocks_fit_in_room }
 import ./plan { Plan, is_safe_move }
 import ./planner { Planner }
@@ -276,6 +276,14 @@ pub fn BlockHeap.discard(edit self, block: Block) -> Bool {
 //
 // The stale blocks in memory are dropped. It returns where they were, lowest-numbered block first.
 pub fn BlockHeap.revise(edit self, changed: [Block]) -> List<Placement> {
+  claim (old @books).are_stale(@graph, changed, result)
+  claim identical(@books, (old @books).without(result))
+
+  // No stale figure is left to be served.
+  claim every block: Block {
+    if is_stale(@graph, changed, block) { @region.place_of(block) is none }
+  }
+
   for block in changed { @check_is_known(block) }
   stale = stale_blocks(@graph, changed).filter(block => @region.locate(block) is not none)
   var dropped = List<Placement>()
