@@ -82,6 +82,7 @@ pub type Graph {
   pub readonly recipes: ProofOnly<List<Recipe>> = proof_only([]),
 }
   claim @details.items.size == @nodes.size == @recipes.size
+  claim @total_cost == @nodes.sum(node => node.cost)
 
   // The dependencies are earlier blocks, and leave out only the inputs that are originals.
   claim every i, recipe in @recipes {
@@ -322,9 +323,10 @@ pub fn Graph.add_calculated(edit self, size: Length, cost: Cost, inputs: [Block]
 
   block = Block(@nodes.size)
   dependencies = @droppable(inputs)
-  @total_cost = @total_cost.checked_add(cost) else fail CostOverflow {}
+  total_cost = @total_cost.checked_add(cost) else fail CostOverflow {}
   peak = @measure(block, size, dependencies)
 
+  @total_cost = total_cost
   @reader_lists.add_block(inputs)
   @nodes.push(Node.new(block, cost, dependencies))
   @details.push(Details { size, peak, links_from: @links.size })
@@ -363,7 +365,6 @@ pub fn Graph.redefine(edit self, block: Block, size: Length, cost: Cost, inputs:
   proved require @is_calculated(block) and every input in inputs { @may_read(block, input) }
   claim @is_redefined(old self, block, size, inputs)
 
-  @total_cost = @total_cost_with(block, cost) else panic("the costs have been checked")
   before = (@size_of(block), @peak_of(block))
   @rewrite(block, size, cost, inputs)
   if (size, @peak_of(block)) != before { @reorder_after(block) }
@@ -392,7 +393,9 @@ fn Graph.rewrite(edit self, block: Block, size: Length, cost: Cost, inputs: [Blo
   peak = @measure(block, size, dependencies)
   links = if dependencies.size > inline_count { dependencies + inputs } else { copy inputs }
   earlier_inputs = copy @inputs(block)
+  total_cost = @total_cost_with(block, cost) else panic("the costs have been checked")
   if @links_of(block) != links { @changed_links[block] = links }
+  @total_cost = total_cost
   @reader_lists.move(block, earlier_inputs, inputs)
   @nodes[block] = Node.new(block, cost, dependencies)
   @details[block] = Details { ..@details[block], size, peak }

@@ -128,7 +128,27 @@ proof fn readers_lead_to(graph: Graph, reached: Set<Block>, block: Block, source
   }
 }
 
-proof fn comes_from_input(graph: Graph, block: Block, reader: Block, source: Block) {
+// A set that has its blocks' dependencies has their whole histories.
+pub proof fn inputs_lead_to(graph: Graph, known: SpecSet<Block>, block: Block, source: Block) {
+  require every reader: Block {
+    every input: Block {
+      if known.has(reader) and graph.reads(reader, input) and graph.is_calculated(input) {
+        known.has(input)
+      }
+    }
+  }
+
+  require known.has(block) or not graph.is_calculated(block)
+  decreases Int(block)
+  claim if graph.is_calculated(source) and comes_from(graph, block, source) { known.has(source) }
+
+  recipe = graph.recipes.get(Int(block)) else return
+  if recipe.dependencies.first_where(input => comes_from(graph, input, source)) is some(input) {
+    inputs_lead_to(graph, known, input, source)
+  }
+}
+
+pub proof fn comes_from_input(graph: Graph, block: Block, reader: Block, source: Block) {
   decreases Int(block)
   claim if comes_from(graph, block, reader) and graph.reads(reader, source) {
     comes_from(graph, block, source)

@@ -11,7 +11,7 @@ import ./lineage { is_stale, stale_blocks }
 import ./packing { blocks_fit_in_room }
 import ./plan { Plan, is_safe_move }
 import ./planner { Planner }
-import ./redefinition { Redefinition }
+import ./redefinition { Redefinition, still_fits }
 import ./refusal
 import ./region as regions { Region, are_apart }
 import ./reserve as reserves { Reserve, is_neediest }
@@ -307,16 +307,55 @@ pub fn BlockHeap.redefine(
   cost: Cost,
   inputs: [Block],
 ) -> List<Placement> fails IsOriginal | LaterInput | CostOverflow | NeedTooLarge {
+  spec asked = Redefinition { block, size, cost, inputs }
+  spec graph = old @graph
+  spec calculated = (old @books).calculated
+  spec is_well_formed = graph.is_calculated(block) and asked.later_input(graph) is none
+
+  // It's refused for the first reason that applies, and for nothing else.
+  claim succeeds
+    == (is_well_formed
+      and not asked.is_too_costly(graph)
+      and asked.leaves_room(graph, calculated, old @region.room))
+  claim (fails IsOriginal(_)) == graph.is_original(block)
+  claim (fails LaterInput(_)) == (graph.is_calculated(block) and not is_well_formed)
+  claim (fails CostOverflow(_)) == (is_well_formed and asked.is_too_costly(graph))
+  claim if fails IsOriginal(why) { why.block == block }
+  claim if fails LaterInput(why) { why.block == block and why.input == asked.later_input(graph) }
+  claim if fails NeedTooLarge(why) {
+    @region.room == why.room < why.needed
+      and why.needed == asked.would_need(graph, why.block)
+      and asked.would_be_neediest(graph, calculated, why.block)
+  }
+
+  claim if fails { identical(self, old self) }
+
+  claim if succeeds { @graph.is_redefined(graph, block, size, inputs) }
+  claim if succeeds {
+    (old @books).are_stale(graph, [block], result)
+      and @books.filled == (old @books).without(result).filled
+  }
+
+  claim if succeeds {
+    every other: Block {
+      @books.calculated.has(other) == asked.would_count(graph, calculated, other)
+    }
+  }
+
   @check_is_known(block)
   for input in inputs { @check_is_known(input) }
   change = Redefinition { block, size, cost, inputs }
-  affected = change.check(@graph, @reserve, @region.room)
+  affected = change.check(@graph, @reserve, @region.room, proof_only(calculated))
 
   // The drops have to come first. The prices were counted by the old definition, and once the stale
   // blocks have gone, none of them depends on it.
+  prove is_stale(@graph, [block], block)
   dropped = @revise([block])
+  prove @region.place_of(block) is none
   @graph.redefine(block, size, cost, inputs)
   @reserve.note_needs(@graph, affected)
+  @books = proof_only(Books { ..@books, calculated: calculated.union(SpecSet.of(affected)) })
+  proof still_fits(asked, graph, @graph, calculated, @books.calculated, @region.room)
   dropped
 }
 
