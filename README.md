@@ -55,6 +55,8 @@ demo/main.stet does real arithmetic in real memory. Build it with `stet build de
 | `preview(blocks)` | Returns the steps that `fetch` would give, and changes nothing. |
 | `locate(block)` | Returns where a block is, or none if it's missing. |
 | `discard(block)` | Frees a calculated block now. It can still be fetched again. |
+| `revise(blocks)` | Says that these blocks' figures change. It drops the stale blocks, and returns where they were. |
+| `redefine(block, size, cost, inputs)` | Gives a calculated block a new definition. It drops and returns what revising that block would. |
 
 | Step | What it means |
 |-|-|
@@ -66,11 +68,95 @@ Sizes and costs are in any units that you like. If the capacity and every size a
 
 **Fetch the results that you want, or discard what you've finished with.** The heap goes by cost, and can't know your next request. The newest blocks look cheapest, because their inputs are still there. On a 20,000-block model with room for 5,000, fetching the last block took 20,000 calculations, and fetching every block in turn with no discards took 620,000.
 
+## What if
+
+Tell the heap what you change, and it drops just the results that are now wrong. This is demo/what_if.stet:
+
+```stet
+import finance/remat { Block, BlockHeap, Placement }
+
+// Each figure is one number, and each formula is a weighted sum of its inputs.
+type Budget { heap: BlockHeap, memory: List<Int>, weights: Map<Block, List<Int>> = Map() }
+
+fn Budget.show(edit self, block: Block, stale: [Placement]) {
+  var calculated = List<Int>()
+  places = @heap.fetch([block], step => if step is :calculate(work) {
+    var sum = 0
+    for at, weight in @weights[work.output.block] {
+      sum += weight * @memory[work.inputs[at].offset]
+    }
+
+    @memory[work.output.offset] = sum
+    calculated.push(Int(work.output.block))
+  })
+
+  dropped = stale.map(place => Int(place.block))
+  Console.print("dropped {dropped}, calculated {calculated}: {@memory[places[0].offset]}")
+}
+
+fn main() {
+  var budget = Budget { heap: BlockHeap.new(8), memory: List.filled(8, 0) }
+  units = budget.heap.add_original(1).placement
+  staff = budget.heap.add_original(1).placement
+  sales = budget.heap.define(size: 1, cost: 50, inputs: [units.block])
+  wages = budget.heap.define(size: 1, cost: 20, inputs: [staff.block])
+  profit = budget.heap.define(size: 1, cost: 1, inputs: [sales, wages])
+  budget.memory[units.offset] = 100
+  budget.memory[staff.offset] = 3
+  budget.weights[sales] = [9]
+  budget.weights[wages] = [200]
+  budget.weights[profit] = [1, -1]
+  budget.show(profit, [])
+
+  // What if we sell more? Overwrite the original, and say so.
+  budget.memory[units.offset] = 120
+  var stale = budget.heap.revise([units.block])
+  budget.show(profit, stale)
+
+  // The wages had the wrong rate. Only their arithmetic changes.
+  budget.weights[wages] = [210]
+  stale = budget.heap.revise([wages])
+  budget.show(profit, stale)
+
+  // The actual sales come in, and take the forecast's place.
+  actuals = budget.heap.add_original(1).placement
+  budget.memory[actuals.offset] = 1000
+  stale = budget.heap.redefine(sales, size: 1, cost: 1, inputs: [actuals.block])
+  budget.weights[sales] = [1]
+  budget.show(profit, stale)
+}
+```
+```text
+dropped [], calculated [2, 3, 4]: 300
+dropped [2, 4], calculated [2, 4]: 480
+dropped [3, 4], calculated [3, 4]: 450
+dropped [2, 4], calculated [2, 4]: 370
+```
+
+**`revise`** takes the originals that you overwrite in place, and the calculated blocks whose arithmetic has changed. It's never refused, and you can name no blocks, or one twice. The heap can't see your memory, so it goes on serving the old results of any change that you don't report.
+- A calculated block is *stale* if it's named, or is calculated from a named block, however indirectly, even through blocks that are missing.
+- Every stale block in memory is dropped at once. You're given their places, each once, lowest-numbered block first. Nothing else is dropped or moved, and nothing is calculated until you fetch it.
+
+**`redefine`** keeps the block's number, and the blocks that read it go on reading it.
+- Its inputs may be lower-numbered blocks, and any originals, however late they were added.
+- It drops what revising the block would, even if the definition is the same, and gives the places and sizes that those blocks had.
+- From then on, everything goes by the new definition. Needs can fall as well as rise, so a smaller definition can make room for originals. The next section says what a need is.
+
+`redefine` fails for the first of these that applies, and then changes nothing. Each prints as a sentence.
+
+| Failure | Meaning |
+|-|-|
+| `IsOriginal { block }` | An original has no definition. Overwrite it and revise it. |
+| `LaterInput { block, input }` | This is the first input that's neither an original nor lower-numbered. |
+| `CostOverflow {}` | All the costs, without the block's old one, would add up to more than an Int holds. |
+| `NeedTooLarge { block, needed, room }` | A block that counts as having been calculated would need more than the room beside the originals. `needed` is the greatest such need, and `block` is the lowest-numbered that has it. |
+
 ## When an original is refused
 
 An original can't be taken out again, so it has to leave room for every block that has been calculated.
 - A block's *need* is its own size, plus the sizes of its inputs that aren't originals, each counted once. Leaving exactly the need is enough.
-- A block *has been calculated* once you've performed its calculation without failing. That stays so if it's dropped or discarded, or if a later step fails. Defining it, previewing it or being refused it doesn't count.
+- A block *has been calculated* once you've performed its calculation without failing. That stays so if it's dropped, discarded, revised or redefined, or if a later step fails. Defining it, previewing it or being refused it doesn't count.
+- If you redefine such a block, all that it's now calculated from, apart from originals, counts as having been calculated too, for good.
 
 `add_original` fails with one of two types, and then changes nothing. Each prints as a sentence, and `catch TooLittleLeft(why) { … }` handles just that one.
 
@@ -81,7 +167,7 @@ An original can't be taken out again, so it has to leave room for every block th
 
 So a block that has been calculated is never refused as `too_large` when you ask for it alone.
 
-**The limit: the planner may still find no plan in the room that's left.** A need covers one step, and not the blocks that are held meanwhile for later ones. So after late originals, a result that you once had can still be refused with `no_gap` or `too_much_work`, perhaps for good. Add the originals first if you can, and leave room to spare.
+**The limit: the planner may still find no plan in the room that's left.** A need covers one step, and not the blocks that are held meanwhile for later ones. So after late originals or a redefinition, a result that you once had can still be refused with `no_gap` or `too_much_work`, perhaps for good. Add the originals first if you can, and leave room to spare.
 
 ## When a request can't be met
 
@@ -107,7 +193,7 @@ The heap keeps each block's price up to date as others are calculated and droppe
 | 5,000 blocks | 70,000 | 0.33 s | 5 µs |
 | 1,000 blocks | 495,000 | 1.4 s | 3 µs |
 
-Both take about 11 MB. Those are the best times on a shared machine with AVX-512, and AVX2 alone takes about a third longer. bench/main.stet times other shapes.
+Both take about 12 MB. Those are the best times on a shared machine with AVX-512, and AVX2 alone takes about a third longer. bench/main.stet times other shapes.
 
 - Dropping a block takes time for each block of its dropped history. If each line of that model reads only the ten before it, histories are far longer, and a calculation takes about 20 µs with room for 1,000.
 - So a long history in a small region takes quadratic time. With room for two blocks, a chain of 10,000 takes 1 s, and one of 100,000 takes 110 s. Fetching each block in turn and discarding the one before takes 0.03 s.
@@ -116,20 +202,23 @@ Both take about 11 MB. Those are the best times on a shared machine with AVX-512
 - The prices take up to about 400 bytes for each block that you've defined. Past that the heap walks more, and gives the same answers.
 - A request is planned on a copy of the prices, unless it's sure to fit wherever the blocks that it needs come to lie. That's how a refusal changes nothing. No request of that model takes a copy. If most of its lines are small, 1 in 180 does, and the peak memory doubles. With room for only 5 of 60,000 blocks, a request takes 17 µs, where it would take 3. `preview` always copies.
 - Deciding whether to refuse an original takes constant time. Offering 150,000 originals to a heap of 60,000 calculated blocks takes about 35 ms in all.
+- A change takes time for each block that it makes stale, in memory or not, and the other blocks keep their prices. Among 60,000 blocks, a change that makes two or three stale takes about 7 µs, together with the fetch after it. Redefining the first block of a chain of 100,000 takes 40 ms, and resizing one input of a total of 50,000 takes under 1 ms.
 - If a request needs a second order of calculation, or `perform` fails, the heap forgets its prices and works them out again as it needs them.
 
 ## What's proved, and what isn't
 
-**Proved.** Suppose that you keep your own books, from what the steps, `add_original` and `discard` tell you. books.stet says exactly what that means, in under 90 lines.
+**Proved.** Suppose that you keep your own books, from what the steps, `add_original`, `discard`, `revise` and `redefine` tell you. books.stet says exactly what that means, in about 100 lines.
 - No two blocks share memory, and none lies outside the region.
-- When a step reads its inputs, they're the ones that you gave `define`, in that order. Each is at the place that's given, has been calculated or is an original, hasn't been dropped since, and doesn't overlap the output.
+- When a step reads its inputs, they're the ones that you last gave `define` or `redefine`, in that order. Each is at the place that's given, has been calculated or is an original, hasn't been dropped since, and doesn't overlap the output.
 - You're told of every drop, so your books always agree with `locate`, even after `perform` fails.
 - An allocation is for a missing block, and has that block's size. It drops exactly the other blocks that overlap it, each once.
 - A `fetch` that succeeds returns the places of the blocks that you asked for, in that order, and they're all in memory.
-- An original is refused exactly when it's larger than what the earlier ones have left, or would leave less than the need of a block that has been calculated. The failure's type and figures are the ones in the table above. Once added, an original is never dropped or moved.
-- A block that has been calculated is never refused as `too_large` when you fetch or preview it alone, whatever originals you've added since. The other two refusals are still possible.
+- An original is refused exactly when it's larger than what the earlier ones have left, or would leave less than the need of a block that has been calculated. The failure's type and figures are the ones in its table above. Once added, an original is never dropped or moved.
+- `revise`, and a `redefine` that's accepted, drop exactly the stale blocks that are in memory, and report each once, in order, at the place that it had. Every other block stays where it is. So a stale block is calculated again before any step reads it or a fetch returns it.
+- A redefinition is refused exactly when one of its four reasons applies, for the first of them, and with the figures in its table. One that's accepted changes that block's size and inputs and no other's, and the needs and what counts as calculated follow it.
+- A block that has been calculated is never refused as `too_large` when you fetch or preview it alone, whatever you've added, revised or redefined since. The other two refusals are still possible.
 - A refusal for too much work names the `max_repeats` that you gave.
-- A refused `fetch` or `add_original` leaves the whole heap exactly as it was, prices and all, so every later call answers as if it had never been made.
+- A refused `fetch`, `add_original` or `redefine` leaves the whole heap exactly as it was, prices and all, so every later call answers as if it had never been made.
 - `fetch` and `preview` never loop forever.
 
 None of those comes from testing a plan as it's carried out. They're proved of the planner itself, down through its layout and its search for victims.
@@ -140,7 +229,7 @@ These are proved of parts of the planner:
 
 **Where the proofs stop.**
 - They cover calls that don't panic. It isn't proved that planning never panics, as it would on a bad index or an overflow.
-- They don't say that a request succeeds, apart from `add_original`. A `fetch` that refused every request would keep them.
+- They don't say that a request succeeds, apart from `add_original`, `revise` and `redefine`. A `fetch` that refused every request would keep them.
 - Those about `fetch` are for the closures that this package gives it, including one that may fail at any step. Your first `stet release` proves that each step is safe for yours too, which takes about 50 s on four cores. It takes the rest on trust, and `stet prove deps` checks them, for this package's closures.
 - They count the steps that go through `give` in remat.stet, which is the only place that calls `perform`.
 
@@ -149,9 +238,12 @@ These are proved of parts of the planner:
 - A request that was judged sure to fit, and so wasn't planned on a copy, isn't then refused.
 
 **Only tested:**
+- Each figure that's read equals what calculating afresh would give, and each that a change drops doesn't. tests/caller.tests does real arithmetic to check that. The proofs only speak of which blocks are stale.
+- After a redefinition, prices, victims and the order of steps are what they'd be if the block had always been defined so.
+- `revise` and `redefine` always end.
 - The victims are the cheapest, and the prices are right, by comparison with a plain search of every offset and plain walks of each history.
-- Every step and refusal is the one that a plain heap with no index gives (plain.tests), and so doesn't depend on what the prices remember. The random runs have discards, late originals, failed steps and refusals. Most are small, but some have over 1,000 blocks in memory, and one has 4,400.
+- Every step and refusal is the one that a plain heap with no index gives (plain.tests), and so doesn't depend on what the prices remember. The random runs have discards, late originals, revisions, redefinitions, failed steps and refusals. Most are small, but some have over 1,000 blocks in memory, and one has 4,400.
 - A request succeeds if an empty heap would meet it, or if all that it's calculated from fits at once. A tree of blocks succeeds in the least room that finishing one input at a time can take.
 - A request that's judged sure to fit does fit.
 - `preview` gives the steps that `fetch` would, and a refusal's other figures and its words are right.
-- The speed. test/scale.stet allows each large run five times its usual time, scaled to the machine, and checks its steps, or counts its calculations or its originals. Two of those runs have discards, late originals, failed steps and refusals, and 17 have thousands of windows that cost about the same.
+- The speed. test/scale.stet allows each large run five times its usual time, scaled to the machine, and checks its steps, or counts its calculations or its originals. Two of those runs have discards, late originals, failed steps and refusals, 17 have thousands of windows that cost about the same, and four make changes to a model of 60,000 blocks.
