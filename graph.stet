@@ -274,11 +274,7 @@ pub inline fn Graph.size_together(self, blocks: [Block]) -> i128 {
   claim result == total_size(@recipes, blocks)
 
   var total: i128 = 0
-  for at, block in blocks {
-    invariant total == total_size(@recipes, blocks[..at])
-
-    total += @size_of(block)
-  }
+  for block in blocks { total += @size_of(block) }
 
   total
 }

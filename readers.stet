@@ -95,15 +95,7 @@ pub fn Readers.add_block(edit self, inputs: [Block]) {
 
   block = Block(@spans.items.size)
   @spans.push(Span {})
-  for at, input in inputs {
-    invariant @block_count() == (old self).block_count() + 1
-    invariant every source: Block {
-      every reader: Block {
-        @has(source, reader)
-          == ((old self).has(source, reader) or (reader == block and inputs[..at].has(source)))
-      }
-    }
-
+  for input in inputs {
     if @of(input).last() != block { @add(input, block) }
   }
 }
