@@ -135,13 +135,33 @@ pub simd fn Histories.note_calculated(
   if edit @is_flagged.get(block) is some(is_flagged) and replace(edit is_flagged, false) {
     @union = @loose
     @counted_for.drain(block, page => @union.add_page(page))
-    @union.drain(page => @costs.subtract(page, cost, edit fallen))
+    @union.drain(page => {
+      invariant are_alarms_listed(old @costs, @costs, old fallen, fallen)
+
+      @costs.subtract(page, cost, edit fallen)
+    })
   } else {
-    @counted_for.drain(block, page => @costs.subtract(page, cost, edit fallen))
+    @counted_for.drain(block, page => {
+      invariant are_alarms_listed(old @costs, @costs, old fallen, fallen)
+
+      @costs.subtract(page, cost, edit fallen)
+    })
   }
 
   @note_resident(slot, block)
   @exact.add(slot)
+}
+
+// Whether no alarm has been raised, and each that has gone off has been added to a list.
+spec fn are_alarms_listed(before: Margins, after: Margins, listed: [Slot], fallen: [Slot]) -> Bool {
+  every slot: Slot {
+    after.level_of(slot) <= before.level_of(slot)
+      and if fallen.has(slot) {
+        listed.has(slot) or before.has_alarm(slot)
+      } else {
+        after.level_of(slot) == before.level_of(slot)
+      }
+  }
 }
 
 // Records a block that has just left the layout. If no search is likely soon, the slots that need

@@ -174,6 +174,9 @@ pub fn BlockHeap.add_original(edit self, size: Length) -> Allocation
 
   var dropped = List<Placement>()
   remove_all(edit @region, @planner.shrink(@graph, @region, size), edit dropped)
+
+  // This keeps the proof short enough for an importer's release.
+  prove is_region_of(@graph, @region)
   block = @graph.add_original(size)
   @region.add_block()
   placement = @region.add_original(block, size)
