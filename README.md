@@ -230,7 +230,7 @@ These are proved of parts of the planner:
 **Where the proofs stop.**
 - They cover calls that don't panic. It isn't proved that planning never panics, as it would on a bad index or an overflow.
 - They don't say that a request succeeds, apart from `add_original`, `revise` and `redefine`. A `fetch` that refused every request would keep them.
-- Those about `fetch` are for the closures that this package gives it, including one that may fail at any step. Your first `stet release` proves that each step is safe for yours too, which takes about 50 s on four cores. It takes the rest on trust, and `stet prove deps` checks them, for this package's closures.
+- Those about `fetch` are for the closures that this package gives it, including one that may fail at any step. Your first `stet release` proves that each step is safe for yours too, which takes about 80 s on four cores. It takes the rest on trust, and `stet prove deps` checks them, for this package's closures.
 - They count the steps that go through `give` in remat.stet, which is the only place that calls `perform`.
 
 **Checked at run time,** by a panic:
