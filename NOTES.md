@@ -1,7 +1,7 @@
 # Notes
 
 ## Open questions about the spec
-None.
+- **Should a fetch that finds no room between the kept blocks drop some, or be refused?** The ticket on keeping says that a fetch passes over them, but rule 5 says that a request which an empty heap would meet is met. So kept blocks give way, as a last resort. They do so for any request that's then met, even the rare one that an empty heap would refuse, since telling those apart would mean planning its whole history.
 
 ## Rules that must always hold
 1. No two blocks share memory, and none lies outside the region.
@@ -16,6 +16,10 @@ None.
 10. No stale figure is served. If the caller reports every change, each block that a step reads or a fetch returns holds what calculating afresh from the current originals and definitions would give.
 11. A change drops only stale blocks, and reports each. A refused one changes nothing.
 12. With tens of thousands of blocks, a change that affects few of them stays quick, and so does the fetch after it.
+13. A fetch drops no kept block, however cheap, unless the planner finds no plan that passes over them all.
+14. Only a calculated block in memory is kept. It stays so until it's released or leaves memory, and comes back as an ordinary block.
+15. Keeping and releasing never drop, move or calculate anything.
+16. While nothing is kept, keeping has no effect on any answer or its speed. With hundreds of blocks kept among thousands in memory, fetches stay quick.
 
 ## Other rules
 - Originals are packed at the region's end. A late one drops the blocks that lie there, even if a hole elsewhere would fit it.
@@ -24,11 +28,14 @@ None.
 - Prices are exact. Speed on a history of 100,000 blocks in a tiny region is out of scope.
 - Blocks that the request will still read are spared, however cheap they are, unless the orders that are tried can't do without dropping them.
 - A request whose inputs are in each other's way starts over, in a step of its own, whatever history that repeats. It can drop blocks that aren't the cheapest, and as a last resort drops them all.
+- Starting over leaves the kept blocks, and doesn't go back through them to their inputs. A request drops all the other blocks, and repeats their history, if that lets it pass over the kept ones.
+- If kept blocks have to give way, each step still passes over them if it can. Otherwise it takes the window with the fewest kept blocks, and the cheapest of those. If such a request starts over, it drops the kept blocks that it's calculated from, and its last resort drops them all.
+- Keeping doesn't protect a block from a late original (rule 8), or from a change that makes it stale (rule 10).
 - Exponential work counts as looping forever, so `max_repeats` limits it. The caller can raise that.
 - Using a block only with its own heap is the caller's job.
 - A block goes at the start of the smallest hole that fits. Ties between holes, or between windows, go to the lowest offset.
 - A block is never dropped if the window would be large enough without it, even if it costs nothing.
-- An input that a waiting step has already got ready is kept until that step runs, and so is a requested block until the request ends.
+- An input that a waiting step has already got ready is held until that step runs, and so is a requested block until the request ends.
 - A block's size is at least 1, and its cost at least 0. `define` fails if all the costs together wouldn't fit in an Int.
 - A block that could never fit can be defined, or redefined so if it doesn't count as calculated. It's refused when it's needed.
 - A change affects all of its stale blocks, in memory or not, so it may take time for each of them.
