@@ -1,17 +1,17 @@
 // Tells, without planning, that a request can't be refused.
 //
-// In declared order, each missing block is calculated once, and the blocks that are kept at a step
-// are the ones that it or a later step reads. Prices only decide where those lie, so a step is sure
-// to fit if it would fit wherever they lay.
+// In declared order, each missing block is calculated once, and the blocks that are spared at a
+// step are the ones that it or a later step reads. Prices only decide where those lie, so a step is
+// sure to fit if it would fit wherever they lay.
 
 import ./graph { Block, Graph }
 import ./region { Region }
 
-// The blocks that are kept at one step.
-type Kept {
+// The blocks that are spared at one step.
+type Spared {
   count: Int = 0,
   size: i128 = 0,
-  // These have been kept at this step or a later one.
+  // These have been spared at this step or a later one.
   seen: Set<Block> = Set(),
   // These will have been calculated by earlier steps.
   missing: Heap<Block> = Heap(),
@@ -19,7 +19,7 @@ type Kept {
 
 fn is_later(a: Block, b: Block) -> Bool { a > b }
 
-fn Kept.add(edit self, graph: Graph, region: Region, blocks: [Block]) {
+fn Spared.add(edit self, graph: Graph, region: Region, blocks: [Block]) {
   for block in blocks {
     if not @seen.add(block) { continue }
     @count += 1
@@ -32,19 +32,19 @@ fn Kept.add(edit self, graph: Graph, region: Region, blocks: [Block]) {
 pub fn is_sure_to_fit(graph: Graph, region: Region, goals: [Block]) -> Bool {
   // Every size and offset is a multiple of this.
   unit = graph.unit.gcd(region.capacity)
-  var kept = Kept {}
-  kept.add(graph, region, goals)
+  var spared = Spared {}
+  spared.add(graph, region, goals)
 
   // This goes back from the last step to the first.
   for _ in 0..graph.nodes.size {
-    block = kept.missing.pop(is_later) else break
+    block = spared.missing.pop(is_later) else break
     size = graph.size_of(block)
-    kept.count -= 1
-    kept.size -= size
-    kept.add(graph, region, graph.dependencies(block))
+    spared.count -= 1
+    spared.size -= size
+    spared.add(graph, region, graph.dependencies(block))
 
-    // There's one more gap than there are kept blocks, and each could be a unit too small.
-    if region.room - kept.size <= i128(kept.count + 1) * (size - unit) { return false }
+    // There's one more gap than there are spared blocks, and each could be a unit too small.
+    if region.room - spared.size <= i128(spared.count + 1) * (size - unit) { return false }
   }
 
   true

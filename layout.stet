@@ -238,22 +238,22 @@ pub fn Layout.in_order(self) -> List<Slot> {
   slots
 }
 
-// Returns the chains of residents that lie between the kept ones, in order.
-pub fn Layout.chains_between(self, is_kept: fn(Slot) -> Bool) -> List<List<Slot>> {
+// Returns the chains of residents that lie between the spared ones, in order.
+pub fn Layout.chains_between(self, is_spared: fn(Slot) -> Bool) -> List<List<Slot>> {
   claim every chain in result {
-    @is_chain(chain) and every slot in chain { not is_kept(slot) }
+    @is_chain(chain) and every slot in chain { not is_spared(slot) }
   }
 
   var chains = List<List<Slot>>(), chain = List<Slot>()
   row = @in_order()
   for at, slot in row {
     invariant chain.size <= at and chain == row[at - chain.size..at]
-    invariant every member in chain { not is_kept(member) }
+    invariant every member in chain { not is_spared(member) }
     invariant every done in chains {
-      @is_chain(done) and every member in done { not is_kept(member) }
+      @is_chain(done) and every member in done { not is_spared(member) }
     }
 
-    if is_kept(slot) { chains.push(chain.take()) } else { chain.push(slot) }
+    if is_spared(slot) { chains.push(chain.take()) } else { chain.push(slot) }
   }
 
   chains.push(chain)
@@ -448,9 +448,9 @@ fn Layout.best_in(self, bin: Size, size: Length) -> Site? {
 
 pub data Gap { offset: Size, size: Size }
 
-// Returns the holes that there would be if only the held blocks and some others were kept, in
+// Returns the holes that there would be if only the held blocks and some others were spared, in
 // order.
-pub fn Layout.gaps_between(self, is_kept: fn(Block) -> Bool) -> List<Gap> {
+pub fn Layout.gaps_between(self, is_spared: fn(Block) -> Bool) -> List<Gap> {
   claim every gap in result { @is_open(gap.offset, gap.offset + gap.size) }
 
   var gaps = List<Gap>(), offset = 0
@@ -459,7 +459,7 @@ pub fn Layout.gaps_between(self, is_kept: fn(Block) -> Bool) -> List<Gap> {
     invariant @is_open(offset, @residents[row.get(at) else edge].offset)
 
     resident = @residents[slot]
-    if not (@is_held(resident.block) or is_kept(resident.block)) { continue }
+    if not (@is_held(resident.block) or is_spared(resident.block)) { continue }
     gaps.push(Gap { offset, size: resident.offset - offset })
     offset = resident.end
   }

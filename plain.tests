@@ -148,10 +148,10 @@ pub fn PlainHeap.perform(edit self, steps: [Step]) {
 
 data Gap { offset: Int, size: Int }
 
-// The spaces between the blocks that are kept, including empty ones.
-fn PlainHeap.gaps(self, is_kept: fn(Block) -> Bool) -> List<Gap> {
+// The spaces between the blocks that are spared, including empty ones.
+fn PlainHeap.gaps(self, is_spared: fn(Block) -> Bool) -> List<Gap> {
   var gaps = List<Gap>(), offset = 0
-  for resident in @residents.filter(resident => is_kept(resident.block)) {
+  for resident in @residents.filter(resident => is_spared(resident.block)) {
     gaps.push(Gap { offset, size: resident.offset - offset })
     offset = resident.end()
   }
@@ -175,7 +175,7 @@ fn PlainHeap.price(self, victims: [Placement]) -> Int {
 }
 
 // Prices every window that's large enough, and wouldn't be without its first or last block.
-fn PlainHeap.cheapest_place(self, size: Int, is_kept: fn(Block) -> Bool) -> Int? {
+fn PlainHeap.cheapest_place(self, size: Int, is_spared: fn(Block) -> Bool) -> Int? {
   holes = @gaps(_ => true)
   var priced = List<(Int, Int)>()
   for from in 0..@residents.size {
@@ -183,7 +183,7 @@ fn PlainHeap.cheapest_place(self, size: Int, is_kept: fn(Block) -> Bool) -> Int?
     length = holes[from..].find_where(hole => hole.offset + hole.size - start >= size) else break
     end = holes[from + length].offset + holes[from + length].size
     victims = @residents[from..from + length]
-    if end - holes[from + 1].offset >= size or victims.any(v => is_kept(v.block)) { continue }
+    if end - holes[from + 1].offset >= size or victims.any(v => is_spared(v.block)) { continue }
     priced.push((@price(victims), start))
   }
 

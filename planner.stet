@@ -532,7 +532,7 @@ fn Planner.expect_reads(edit self, graph: Graph, blocks: [Block]) -> List<Block>
     @readers[block] += 1
     if @readers[block] > 1 { continue }
     if @layout.slot_of(block) is some(slot) {
-      @chooser.keep(slot)
+      @chooser.spare(slot)
     } else {
       missing.push(block)
       uncounted.extend(graph.dependencies(block))
@@ -668,11 +668,11 @@ fn Planner.calculate(edit self, graph: Graph, edit attempt: Attempt, block: Bloc
   }
 }
 
-// A held block has a read to come, so it's kept already. But it's safe however those are counted.
+// A held block has a read to come, so it's spared already. But it's safe however those are counted.
 inline fn Planner.hold(edit self, block: Block) {
   proved require @layout.scene.has(block)
 
-  @chooser.keep(@layout.hold(block))
+  @chooser.spare(@layout.hold(block))
 }
 
 inline fn Planner.finish_reads(edit self, blocks: [Block]) {
@@ -693,7 +693,7 @@ inline fn Planner.finish_reads(edit self, blocks: [Block]) {
     if @readers[block] == 0
         and not @layout.is_held(block)
         and @layout.slot_of(block) is some(slot) {
-      @chooser.release(@layout, slot)
+      @chooser.offer(@layout, slot)
     }
   }
 }

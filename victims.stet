@@ -23,7 +23,7 @@ pub type Chooser {
   fallen: List<Slot> = [],
   run: [Slot; 2 * longest_run + 1] = [edge; 2 * longest_run + 1],
 }
-  // So an alarm never brings back a block that's kept.
+  // So an alarm never brings back a block that's spared.
   claim every slot: Slot {
     if @pricer.histories.has_alarm(slot) { @ranking.is_ranked(slot) }
   }
@@ -56,7 +56,7 @@ pub proof fn grades_are_no_higher_than_prices(chooser: Chooser, layout: Layout, 
 // Whether no search is under way.
 pub spec fn Chooser.is_idle(self) -> Bool { @pricer.is_idle() }
 
-// Makes a chooser for the blocks that are in a layout now. None is kept.
+// Makes a chooser for the blocks that are in a layout now. None is spared.
 pub fn Chooser.new(graph: Graph, layout: Layout, take histories: Histories) -> Chooser {
   proved require histories.has_no_alarms()
   claim result.is_idle() and every slot: Slot {
@@ -68,7 +68,7 @@ pub fn Chooser.new(graph: Graph, layout: Layout, take histories: Histories) -> C
   chooser.ranking.cover(layout.residents.size)
   for slot in layout.in_order() {
     chooser.pricer.histories.note_resident(slot, layout.residents[slot].block)
-    chooser.release(layout, slot)
+    chooser.offer(layout, slot)
   }
 
   chooser
@@ -79,13 +79,13 @@ pub fn Chooser.empty_histories(self) -> Histories { @pricer.histories.emptied() 
 // This has to be called before the chooser is used with blocks that are new to it.
 pub fn Chooser.cover(edit self, graph: Graph) { @pricer.histories.cover(graph.nodes.size) }
 
-// Stops `cheapest` from choosing a block, until it's released.
-pub inline fn Chooser.keep(edit self, slot: Slot) {
+// Stops `cheapest` from choosing a block, until it's offered again.
+pub inline fn Chooser.spare(edit self, slot: Slot) {
   @ranking.unrank(slot)
   @pricer.histories.set_alarm(slot, 0)
 }
 
-pub inline fn Chooser.release(edit self, layout: Layout, slot: Slot) {
+pub inline fn Chooser.offer(edit self, layout: Layout, slot: Slot) {
   cost = layout.residents[slot].cost
   @rank(layout, slot, cost, @grade_for(slot, cost))
 }
@@ -107,7 +107,7 @@ pub inline fn Chooser.expect_calculation(self, block: Block) {
   @pricer.histories.expect_calculation(block)
 }
 
-// Records a block that has just been calculated. It starts out kept.
+// Records a block that has just been calculated. It starts out spared.
 pub inline fn Chooser.note_calculated(edit self, graph: Graph, layout: Layout, slot: Slot) {
   proved require @suits(layout)
   claim @suits(layout) and @is_idle() == (old self).is_idle()
@@ -121,7 +121,7 @@ pub inline fn Chooser.note_calculated(edit self, graph: Graph, layout: Layout, s
       if @offers(other) { @is_watched(layout, other) or fallen[at..].has(other) }
     }
 
-    @release(layout, @fallen[at])
+    @offer(layout, @fallen[at])
   }
 }
 
@@ -146,7 +146,7 @@ pub inline fn Chooser.drop(
   @pricer.histories.note_dropped(graph, layout, slot, block, is_searching)
 }
 
-// Returns the best window that has no kept block. No hole may fit by itself.
+// Returns the best window that has no spared block. No hole may fit by itself.
 pub simd fn Chooser.cheapest(edit self, graph: Graph, layout: Layout, size: Length) -> Choice {
   proved require @suits(layout) and @is_idle()
   claim result.is_safe(layout, size)

@@ -23,7 +23,7 @@ fn Scene.residents(self) -> List<Placement> {
 fn Scene.chooser(self, take histories: Histories = Histories.new()) -> Chooser {
   var chooser = Chooser.new(@graph, @layout, histories)
   for slot in @layout.in_order() {
-    if @layout.is_held(@layout.residents[slot].block) { chooser.keep(slot) }
+    if @layout.is_held(@layout.residents[slot].block) { chooser.spare(slot) }
   }
 
   chooser
@@ -51,7 +51,7 @@ test "two cheap neighbors go before the cheapest block and its costly neighbor" 
   expect scene.choice(2) == Window { from: 2, to: 4, cost: 9 }
 }
 
-test "holes are free, and a kept block splits the region" {
+test "holes are free, and a held block splits the region" {
   var scene = Scene { layout: Layout.new(7) }
   _ = scene.resident(1, 1, 9, [])
   scene.layout.hold(scene.resident(3, 1, 0, []))
@@ -113,7 +113,7 @@ fn Scene.plain_lowest_cost(self, size: Length) -> Int? {
 fn random_scene(edit rng: random.Rng, block_count: Size) -> Scene {
   lowest_cost = rng.below(3)
   reach = 1 + rng.below(30)
-  kept_share = [0.05, 0.005][rng.below(2)]
+  held_share = [0.05, 0.005][rng.below(2)]
   var graph = Graph.new(), blocks = List<Block>()
   for _ in 0..block_count {
     inputs = rng.sample(blocks.last_items(reach), min(rng.below(4), blocks.last_items(reach).size))
@@ -128,7 +128,7 @@ fn random_scene(edit rng: random.Rng, block_count: Size) -> Scene {
     size = scene.graph.size_of(block)
     if offset + size > scene.layout.room() { break }
     _ = scene.layout.insert(Placement { block, offset, size }, scene.graph.nodes[block].cost, edge)
-    if rng.chance(kept_share) { scene.layout.hold(block) }
+    if rng.chance(held_share) { scene.layout.hold(block) }
     offset += size
   }
 
