@@ -22,6 +22,8 @@ pub type Region {
   places: List<Placement> = [],
   // The position of each block's place. A missing block's is left over, and means nothing.
   positions: SideTable<Block, u32> = SideTable.new(),
+  // The blocks that the caller is coming back to. One that leaves memory is no longer kept.
+  pub readonly kept: Set<Block> = Set(),
 }
   claim @room <= @capacity
   claim every at, place in @places {
@@ -104,6 +106,10 @@ pub fn Region.residents(self) -> List<Placement> {
   found
 }
 
+pub fn Region.keep(edit self, block: Block) { @kept.add(block) }
+
+pub inline fn Region.release(edit self, block: Block) { @kept.swap_remove(block) }
+
 // Frees a calculated block, and returns where it was.
 pub inline fn Region.remove(edit self, block: Block) -> Placement {
   proved require @calculated_place(block) is not none
@@ -111,6 +117,7 @@ pub inline fn Region.remove(edit self, block: Block) -> Placement {
   claim (old self).place_of(block) == result and @place_of(block) is none
   claim @keeps_all_but(block, old self) and @room == old @room
 
+  @release(block)
   at = @positions[block]
   @positions[@places[@places.size - 1].block] = at
   @places.swap_remove(at)

@@ -273,6 +273,27 @@ pub fn BlockHeap.discard(edit self, block: Block) -> Bool {
   true
 }
 
+// Says that the caller is coming back to a block, and returns whether it's now kept. Only a
+// calculated block in memory can be, and it stays so until it's released or leaves memory.
+pub fn BlockHeap.keep(edit self, block: Block) -> Bool {
+  place = @locate(block) else return false
+  if place.offset >= @region.room { return false }
+  @region.keep(block)
+  true
+}
+
+// Makes a block an ordinary one again, where it lies, and says whether it was kept.
+pub fn BlockHeap.release(edit self, block: Block) -> Bool {
+  if not @is_kept(block) { return false }
+  @region.release(block)
+  true
+}
+
+pub fn BlockHeap.is_kept(self, block: Block) -> Bool {
+  @check_is_known(block)
+  @region.kept.has(block)
+}
+
 // Says that these blocks' figures change: originals that the caller overwrites in place, or
 // calculated blocks whose arithmetic has changed. A calculated block is then stale if it's named,
 // or is calculated from one that is, however indirectly.

@@ -176,7 +176,18 @@ test "changes give the same answers, however little the prices remember" (seed: 
   twins.what_if_at_random(edit rng, 50)
 }
 
-type Call = locate | discard | define | fetch | preview | revise | redefine | redefine_to_read
+type Call =
+  | locate
+  | discard
+  | define
+  | fetch
+  | preview
+  | revise
+  | redefine
+  | redefine_to_read
+  | keep
+  | release
+  | is_kept
 
 test "each call that's given a block from another heap says so" {
   var heap = BlockHeap.new(4), other = BlockHeap.new(4)
@@ -189,6 +200,9 @@ test "each call that's given a block from another heap says so" {
     match call {
       :locate => _ = misused.locate(foreign)
       :discard => _ = misused.discard(foreign)
+      :keep => _ = misused.keep(foreign)
+      :release => _ = misused.release(foreign)
+      :is_kept => _ = misused.is_kept(foreign)
       :define => _ = misused.define(1, 1, own + [foreign])
       :fetch => _ = misused.fetch(own + [foreign], _ => {})
       :preview => _ = misused.preview(own + [foreign])
