@@ -1,8 +1,8 @@
 // Tells, without planning, that a request can't be refused.
 //
 // In declared order, each missing block is calculated once, and the blocks that are spared at a
-// step are the ones that it or a later step reads. Prices only decide where those lie, so a step is
-// sure to fit if it would fit wherever they lay.
+// step are the kept ones, and those that it or a later step reads. Prices only decide where those
+// lie, so a step is sure to fit if it would fit wherever they lay.
 
 import ./graph { Block, Graph }
 import ./region { Region }
@@ -33,6 +33,7 @@ pub fn is_sure_to_fit(graph: Graph, region: Region, goals: [Block]) -> Bool {
   // Every size and offset is a multiple of this.
   unit = graph.unit.gcd(region.capacity)
   var spared = Spared {}
+  spared.add(graph, region, region.kept.keys())
   spared.add(graph, region, goals)
 
   // This goes back from the last step to the first.

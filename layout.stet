@@ -25,6 +25,9 @@ pub type Layout {
   // How many unfinished steps are holding each block. A held block can't be dropped, which is what
   // stops two inputs from pushing each other out forever.
   holds: SideTable<Block, u32> = SideTable.new(),
+  // The blocks that the caller keeps, and whether each of them counts as held once more.
+  pub readonly kept: Set<Block> = Set(),
+  pub readonly holds_kept: Bool = false,
   vacancies: Vacancies = Vacancies.new(),
   // Each hole that isn't empty, under the slot that's above it.
   holes: Bins,
@@ -158,9 +161,13 @@ pub inline fn Layout.slot_of(self, block: Block) -> Slot? {
   if @has(block) { @slots[block] } else { none }
 }
 
-pub inline fn Layout.is_held(self, block: Block) -> Bool { @holds[block] > 0 }
+pub inline fn Layout.is_held(self, block: Block) -> Bool {
+  @holds[block] > 0 or (@holds_kept and @kept.has(block))
+}
 
-pub spec fn Layout.hold_count(self, block: Block) -> Int { @holds.get(block) else 0 }
+pub spec fn Layout.hold_count(self, block: Block) -> Int {
+  Int(@holds.get(block) else 0) + Int(@holds_kept and @kept.has(block))
+}
 
 pub spec fn Layout.has_no_holds(self) -> Bool {
   every block: Block { @hold_count(block) == 0 }
@@ -196,6 +203,13 @@ pub inline fn Layout.let_go(edit self, block: Block) {
 
   @holds[block] -= 1
 }
+
+pub fn Layout.keep(edit self, block: Block) { @kept.add(block) }
+
+pub fn Layout.release(edit self, block: Block) { @kept.swap_remove(block) }
+
+// Holds all of the kept blocks, or lets go of them.
+pub inline fn Layout.hold_kept(edit self, are_held: Bool) { @holds_kept = are_held }
 
 // The start of the hole below a slot, which may be empty.
 pub inline fn Layout.hole_start(self, slot: Slot) -> Size { @residents[@residents[slot].below].end }
@@ -514,6 +528,7 @@ pub fn Layout.remove(edit self, slot: Slot) {
   @residents[resident.below].above = resident.above
   @residents[resident.above].below = resident.below
   @slots[resident.block] = edge
+  @kept.swap_remove(resident.block)
   @live = proof_only(@live.without(slot))
   @scene = proof_only(@scene.without(resident.block))
   @vacancies.give_back(Int(slot))

@@ -22,6 +22,25 @@ table Strategy          | in_declared_order: Bool | may_repeat: Bool | starts_ov
   depth_first_afresh    | false                   | true             | true
 }
 
+// Every strategy is tried at one resort before any is tried at the next. Kept blocks give way only
+// if the request would otherwise be refused. The last resort does just what an empty heap would, so
+// the blocks that earlier requests have left, kept or not, are never the reason for a refusal.
+table Resort      | holds_kept: Bool | drops_all: Bool {
+  pass_over_kept  | true             | false
+  leave_only_kept | true             | true
+  give_way        | false            | false
+  leave_nothing   | false            | true
+}
+
+// Whether it could find a plan that the earlier resorts haven't.
+fn Resort.may_help(self, region: Region) -> Bool {
+  match self {
+    :pass_over_kept => true
+    :leave_only_kept => region.residents().size > region.kept.size
+    :give_way | :leave_nothing => not region.kept.is_empty()
+  }
+}
+
 pub type Planner {
   layout: Layout,
   chooser: Chooser,
@@ -58,6 +77,7 @@ pub fn Planner.new(
     _ = layout.insert(place, graph.nodes[place.block].cost, edge)
   }
 
+  for block in region.kept { layout.keep(block) }
   var planner = Planner { chooser: Chooser.new(graph, layout, histories), layout }
   planner.cover(graph)
   planner
@@ -94,6 +114,24 @@ fn Planner.match_up(edit self, graph: Graph, region: Region) {
 
 // Says that the region has carried out the whole of the last plan.
 pub fn Planner.note_done(edit self) { @is_ahead = false }
+
+// Keeps a calculated block that's in memory. The region has to do the same.
+pub fn Planner.keep(edit self, graph: Graph, region: Region, block: Block) {
+  proved require @is_ready(region) and region.calculated_place(block) is not none
+
+  @match_up(graph, region)
+  @chooser.spare(@layout.slot_of(block) else panic("the planner has the region's blocks"))
+  @layout.keep(block)
+}
+
+// Releases a kept block. The region has to do the same.
+pub fn Planner.release(edit self, graph: Graph, region: Region, block: Block) {
+  proved require @is_ready(region) and region.kept.has(block)
+
+  @match_up(graph, region)
+  @layout.release(block)
+  @chooser.offer(@layout, @layout.slot_of(block) else panic("the planner has the region's blocks"))
+}
 
 // Drops a calculated block that's in memory. The region has to do the same.
 pub fn Planner.discard(edit self, graph: Graph, region: Region, block: Block) {
@@ -291,8 +329,6 @@ pub fn Planner.preview(
   trial.find_plan(graph, region, graph.droppable(wanted), max_repeats)
 }
 
-// The last resort is to drop everything and do just what an empty heap would. So the blocks that
-// earlier requests have left are never the reason for a refusal.
 fn Planner.find_plan(
   edit self,
   graph: Graph,
@@ -317,10 +353,19 @@ fn Planner.find_plan(
   }
 
   check_fits_together(graph, region.room, none, goals)
-  @try_each_strategy(graph, region, goals, max_repeats, drops_all: false) catch why {
-    if why is :too_large(_) or region.residents().is_empty() { fail why }
-    @try_each_strategy(graph, region, goals, max_repeats, drops_all: true) catch _ { fail why }
+  var reason: Refusal? = none
+  for resort in Resort.all {
+    if not resort.may_help(region) { continue }
+    return @try_each_strategy(graph, region, goals, max_repeats, resort) catch why {
+      // A refusal describes the heap as it is, and not as it would be once emptied.
+      if resort.drops_all { continue }
+      if why is :too_large(_) { fail why }
+      reason = why
+      continue
+    }
   }
+
+  fail reason else panic("the heap is always tried as it is")
 }
 
 fn Planner.try_each_strategy(
@@ -329,7 +374,7 @@ fn Planner.try_each_strategy(
   region: Region,
   goals: [Block],
   max_repeats: Size,
-  drops_all: Bool,
+  resort: Resort,
 ) -> Plan fails Refusal {
   proved require @is_ready(region)
   proved require every goal in goals { graph.is_calculated(goal) }
@@ -351,7 +396,7 @@ fn Planner.try_each_strategy(
     // Past this many repeats, it's less work to start over.
     limit = if strategy.starts_over { max_repeats } else { min(max_repeats, graph.nodes.size) }
     @match_up(graph, region)
-    return @attempt(graph, goals, strategy, limit, drops_all) catch why {
+    return @attempt(graph, goals, strategy, limit, resort) catch why {
       // No later strategy can avoid a step that's too large.
       if why is :too_large(_) { fail why }
       latest = why
@@ -379,7 +424,7 @@ fn Planner.attempt(
   goals: [Block],
   strategy: Strategy,
   max_repeats: Size,
-  drops_all: Bool = false,
+  resort: Resort = :pass_over_kept,
 ) -> Plan fails Refusal {
   spec start = old @layout.scene
   spec room = (old @layout).room()
@@ -398,7 +443,8 @@ fn Planner.attempt(
 
   @is_ahead = true
   @drops.clear()
-  if strategy.starts_over or drops_all { @start_over(graph, goals, drops_all) }
+  @layout.hold_kept(resort.holds_kept)
+  if strategy.starts_over or resort.drops_all { @start_over(graph, goals, resort.drops_all) }
   var attempt = Attempt {
     strategy,
     plan: Plan.new(proof_only(start), copy @drops, @layout.scene),
@@ -431,6 +477,7 @@ fn Planner.attempt(
 
   prove every goal in goals { times_in(goals, goal) > 0 }
   @finish_reads(goals)
+  @layout.hold_kept(false)
   take attempt.plan
 }
 
@@ -476,7 +523,8 @@ spec fn Unfinished.inputs_to_hold(self, graph: Graph) -> Int {
 // blocks of a tree then form two stacks, and all the other space is one gap between them.
 type Side = low | high
 
-// Drops the goals and all that they're calculated from, or else every calculated block.
+// Drops the goals and all that they're calculated from, or else every calculated block. If the
+// kept blocks are held they stay, and their inputs aren't needed.
 fn Planner.start_over(edit self, graph: Graph, goals: [Block], drops_all: Bool) {
   proved require @layout.has_no_holds()
   claim @layout.has_no_holds() and @layout.room() == (old @layout).room()
@@ -492,7 +540,7 @@ fn Planner.start_over(edit self, graph: Graph, goals: [Block], drops_all: Bool) 
         and every j in 0..i { @victims[j] != slot }
     }
 
-    if not must_go[block] { continue }
+    if not must_go[block] or @layout.is_held(block) { continue }
     for input in graph.dependencies(block) { must_go[input] = true }
     if @layout.slot_of(block) is some(slot) { @victims.push(slot) }
   }
@@ -692,6 +740,7 @@ inline fn Planner.finish_reads(edit self, blocks: [Block]) {
     @readers[block] -= 1
     if @readers[block] == 0
         and not @layout.is_held(block)
+        and not @layout.kept.has(block)
         and @layout.slot_of(block) is some(slot) {
       @chooser.offer(@layout, slot)
     }
@@ -701,7 +750,7 @@ inline fn Planner.finish_reads(edit self, blocks: [Block]) {
 spec fn times_in(blocks: [Block], block: Block) -> Int { blocks.count(other => other == block) }
 
 // A block that has reads to come is sure to be calculated again if it's dropped, so it's spared if
-// possible.
+// possible. So is a kept block, even when it isn't held.
 fn Planner.find_place(
   edit self,
   graph: Graph,
@@ -725,14 +774,18 @@ fn Planner.find_place(
     @layout.best_hole(size) else @chooser.cheapest(graph, @layout, size).site()
   }
 
-  if harmless is not none or not strategy.may_repeat { return harmless }
-  @chooser.sweep(graph, @layout, size).site()
+  if harmless is not none or (@layout.holds_kept and not strategy.may_repeat) { return harmless }
+  choice =
+    @chooser.sweep(graph, @layout, size, block => not strategy.may_repeat and @readers[block] > 0)
+  choice.site()
 }
 
 fn Planner.outermost_place(self, size: Length, side: Side) -> Site? {
   claim if result is some(site) { @layout.can_clear(site, size) }
 
-  gaps = @layout.gaps_between(block => @readers[block] > 0).filter(gap => gap.size >= size)
+  gaps = @layout
+    .gaps_between(block => @readers[block] > 0 or @layout.kept.has(block))
+    .filter(gap => gap.size >= size)
   offset = match side {
     :low => gaps.first()?.offset
     :high => gaps.last().map(gap => gap.offset + gap.size - size)

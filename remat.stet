@@ -275,9 +275,12 @@ pub fn BlockHeap.discard(edit self, block: Block) -> Bool {
 
 // Says that the caller is coming back to a block, and returns whether it's now kept. Only a
 // calculated block in memory can be, and it stays so until it's released or leaves memory.
+//
+// A fetch passes over the kept blocks when it makes room, unless it would then be refused.
 pub fn BlockHeap.keep(edit self, block: Block) -> Bool {
   place = @locate(block) else return false
   if place.offset >= @region.room { return false }
+  @planner.keep(@graph, @region, block)
   @region.keep(block)
   true
 }
@@ -285,6 +288,7 @@ pub fn BlockHeap.keep(edit self, block: Block) -> Bool {
 // Makes a block an ordinary one again, where it lies, and says whether it was kept.
 pub fn BlockHeap.release(edit self, block: Block) -> Bool {
   if not @is_kept(block) { return false }
+  @planner.release(@graph, @region, block)
   @region.release(block)
   true
 }

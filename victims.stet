@@ -56,7 +56,7 @@ pub proof fn grades_are_no_higher_than_prices(chooser: Chooser, layout: Layout, 
 // Whether no search is under way.
 pub spec fn Chooser.is_idle(self) -> Bool { @pricer.is_idle() }
 
-// Makes a chooser for the blocks that are in a layout now. None is spared.
+// Makes a chooser for the blocks that are in a layout now. Only the kept ones are spared.
 pub fn Chooser.new(graph: Graph, layout: Layout, take histories: Histories) -> Chooser {
   proved require histories.has_no_alarms()
   claim result.is_idle() and every slot: Slot {
@@ -68,7 +68,7 @@ pub fn Chooser.new(graph: Graph, layout: Layout, take histories: Histories) -> C
   chooser.ranking.cover(layout.residents.size)
   for slot in layout.in_order() {
     chooser.pricer.histories.note_resident(slot, layout.residents[slot].block)
-    chooser.offer(layout, slot)
+    if not layout.kept.has(layout.residents[slot].block) { chooser.offer(layout, slot) }
   }
 
   chooser
@@ -292,16 +292,26 @@ inline fn Chooser.try_leading(
   :tried
 }
 
-// Slides a window over all of the residents, and returns the best that has no held block. No hole
-// may fit by itself.
-pub fn Chooser.sweep(edit self, graph: Graph, layout: Layout, size: Length) -> Choice {
+// Slides a window over all of the residents, and returns the best that has no held or spared block.
+// No hole may fit by itself.
+pub fn Chooser.sweep(
+  edit self,
+  graph: Graph,
+  layout: Layout,
+  size: Length,
+  is_spared: fn(Block) -> Bool,
+) -> Choice {
   proved require @is_idle()
   claim result.is_safe(layout, size) and @is_idle()
   claim if (old self).suits(layout) { @suits(layout) }
 
   @pricer.histories.begin_search()
   var best = Choice {}
-  runs = layout.chains_between(slot => layout.is_held(layout.residents[slot].block))
+  runs = layout.chains_between(slot => {
+    block = layout.residents[slot].block
+    layout.is_held(block) or is_spared(block)
+  })
+
   @pricer.slide_along(graph, layout, runs, size, edit best)
   best
 }

@@ -34,7 +34,7 @@ data Window { from: Size, to: Size, cost: Int }
 
 fn Scene.choice_by(self, edit chooser: Chooser, size: Length) -> Window? {
   choice = chooser.cheapest(@graph, @layout, size)
-  expect choice == chooser.sweep(@graph, @layout, size)
+  expect choice == chooser.sweep(@graph, @layout, size, _ => false)
   site = try choice.site()
   from = try @layout.in_order().find(site.next)
   Window { from, to: @residents().count(r => r.offset < site.offset + size), cost: choice.price }

@@ -53,6 +53,15 @@ fn heap_of_three() -> BlockHeap {
   heap
 }
 
+test "a fetch passes over a kept block, however cheap it is" {
+  var heap = heap_of_three()
+  keep(edit heap, [0])
+  expect fetch(edit heap, 3) == "drop 1, 3@1"
+  expect fetch(edit heap, 1) == "drop 3, 1@1"
+  expect fetch(edit heap, 0) == ""
+  expect heap.is_kept(Block(0))
+}
+
 test "a block that's kept twice is released once, and is then ordinary" {
   var heap = heap_of_three()
   keep(edit heap, [0, 0])
@@ -63,6 +72,15 @@ test "a block that's kept twice is released once, and is then ordinary" {
   expect fetch(edit heap, 3) == "drop 0, 3@0"
 }
 
+test "keeping a missing block does nothing" {
+  var heap = heap_of_three()
+  expect not heap.keep(Block(3))
+  expect fetch(edit heap, 3) == "drop 0, 3@0"
+  expect not heap.is_kept(Block(3))
+  keep(edit heap, [1])
+  expect fetch(edit heap, 0) == "drop 3, 0@0"
+}
+
 test "a kept block that's discarded comes back as an ordinary one" {
   var heap = heap_of_three()
   keep(edit heap, [0])
@@ -70,6 +88,25 @@ test "a kept block that's discarded comes back as an ordinary one" {
   expect not heap.is_kept(Block(0))
   expect fetch(edit heap, 0) == "0@0"
   expect fetch(edit heap, 3) == "drop 0, 3@0"
+}
+
+test "a window doesn't take in a kept block" {
+  var heap = full_heap([1, 1, 5, 9])
+  wide = heap.define(2, 1, [])
+  expect shown(heap.preview([wide])) == "drop 0, drop 1, 4@0"
+  keep(edit heap, [1])
+  expect fetch(edit heap, 4) == "drop 2, drop 3, 4@2"
+}
+
+test "a kept block is read where it lies, and is still passed over after that" {
+  var heap = BlockHeap.new(4)
+  var last = heap.add_original(1).placement.block
+  for cost in [1, 5, 5, 5] { last = heap.define(1, cost, [last]) }
+  expect not heap.keep(Block(0)) and not heap.is_kept(Block(0))
+  expect fetch(edit heap, 1) == "1@0"
+  keep(edit heap, [1])
+  expect fetch(edit heap, 4) == "2@1, 3@2, drop 2, 4@1"
+  expect heap.locate(Block(1))?.offset == 0
 }
 
 test "a kept block is dropped when it's stale" {
@@ -87,4 +124,54 @@ test "a late original drops the kept block that lies in its place" {
   keep(edit heap, [1, 2])
   expect numbers_of(heap.add_original(1).dropped) == [2]
   expect kept_among(heap, [1, 2]) == [1]
+}
+
+test "starting over leaves a kept input, and doesn't go back through it" {
+  var heap = BlockHeap.new(6)
+  total = heap.define(1, 1, [heap.define(1, 1, [])])
+  _ = heap.define(1, 1, [])
+  share = heap.define(1, 1, [total])
+  _ = heap.define(3, 1, [share])
+  for number in [1, 2, 3] { fetch(edit heap, number) }
+  keep(edit heap, [1])
+  expect fetch(edit heap, 4) == "start over [3], drop 0, 3@0, drop 2, 4@2"
+  expect heap.is_kept(total)
+}
+
+test "a kept block gives way if the request would otherwise be refused" {
+  var heap = full_heap([5, 1, 9])
+  _ = heap.define(1, 7, [])
+  keep(edit heap, [0, 1, 2])
+  expect fetch(edit heap, 3) == "drop 1, 3@1"
+  expect fetch(edit heap, 1) == "drop 3, 1@1"
+  expect kept_among(heap, [0, 1, 2, 3]) == [0, 2]
+}
+
+test "a kept input that's in its reader's way is calculated again, as an ordinary block" {
+  var heap = full_heap([1, 1, 1])
+  _ = heap.define(2, 1, [Block(1)])
+  keep(edit heap, [1])
+  expect fetch(edit heap, 3) == "start over [1], drop 0, 1@0, drop 2, 3@1"
+  expect not heap.is_kept(Block(1))
+}
+
+test "a refused request leaves every block kept, and doesn't blame them" {
+  var heap = full_heap([1, 5, 9])
+  rivals = List.filled_by(2, _ => heap.define(1, 1, [heap.define(2, 1, [])]))
+  keep(edit heap, [0, 1, 2])
+  expect heap.fetch(rivals, _ => {}) fails :no_gap(why) and numbers_of(why.held) == [5, 4]
+  expect kept_among(heap, [0, 1, 2]) == [0, 1, 2]
+}
+
+data Interrupted {}
+
+test "a block stays kept if the caller fails before the step that would drop it" {
+  var heap = heap_of_three()
+  report = heap.define(1, 1, [Block(3)])
+  keep(edit heap, [0, 1, 2])
+  expect shown(heap.preview([report])) == "drop 0, 3@0, drop 1, 4@1"
+  expect heap.fetch([report], _ => fail Interrupted {}) fails Interrupted {}
+  expect kept_among(heap, [0, 1, 2]) == [1, 2]
+  expect heap.release(Block(2))
+  expect fetch(edit heap, 4) == "3@0, drop 2, 4@2"
 }
