@@ -15,6 +15,7 @@ pub type PlainHeap {
   // The calculated blocks that are in memory, in order of offset.
   residents: List<Placement> = [],
   ever_calculated: Set<Block> = Set(),
+  pub readonly kept: Set<Block> = Set(),
 }
 
 pub fn PlainHeap.new(capacity: Size, max_repeats: Size) -> PlainHeap {
@@ -72,6 +73,13 @@ pub fn PlainHeap.discard(edit self, block: Block) -> Bool {
   not @clear(place).is_empty()
 }
 
+pub fn PlainHeap.keep(edit self, block: Block) -> Bool {
+  if @residents.any(place => place.block == block) { @kept.add(block) }
+  @kept.has(block)
+}
+
+pub fn PlainHeap.release(edit self, block: Block) -> Bool { @kept.swap_remove(block) }
+
 pub fn PlainHeap.revise(edit self, named: [Block]) -> List<Placement> {
   var changed = Set.of(named)
   for number, recipe in @recipes {
@@ -122,7 +130,11 @@ pub fn PlainHeap.redefine(
 
 fn PlainHeap.clear(edit self, range: Placement) -> List<Placement> {
   dropped = @residents.filter(other => other.offset < range.end() and range.offset < other.end())
-  for victim in dropped { @places[Int(victim.block)] = none }
+  for victim in dropped {
+    @places[Int(victim.block)] = none
+    @kept.swap_remove(victim.block)
+  }
+
   @residents = @residents.filter(other => not dropped.has(other))
   dropped
 }
@@ -209,20 +221,30 @@ table Strategy          | in_declared_order: Bool | may_repeat: Bool | starts_ov
 pub fn PlainHeap.preview(self, wanted: [Block]) -> List<Step> fails Refusal {
   goals = @droppable(wanted)
   @check_fits(none, goals)
-  @try_each_strategy(goals) catch why {
+  @plan_around(goals, @kept) catch why {
+    if @kept.is_empty() { fail why }
+    @plan_around(goals, Set())
+  }
+}
+
+// No step drops a fixed block.
+fn PlainHeap.plan_around(self, goals: [Block], fixed: Set<Block>) -> List<Step> fails Refusal {
+  @try_each_strategy(goals, fixed) catch why {
     var emptied = copy self
-    dropped = @residents.sorted_by(place => -Int(place.block))
+    dropped =
+      @residents.filter(place => not fixed.has(place.block)).sorted_by(place => -Int(place.block))
     emptied.perform([:start_over(dropped)])
-    steps = emptied.try_each_strategy(goals) catch _ { fail why }
+    steps = emptied.try_each_strategy(goals, fixed) catch _ { fail why }
     [Step.start_over(dropped)] + steps
   }
 }
 
-fn PlainHeap.try_each_strategy(self, goals: [Block]) -> List<Step> fails Refusal {
+fn PlainHeap.try_each_strategy(self, goals: [Block], fixed: Set<Block>) -> List<Step>
+    fails Refusal {
   var latest: Refusal? = none
   for strategy in Strategy.all {
     limit = if strategy.starts_over { @max_repeats } else { min(@max_repeats, @recipes.size) }
-    return @attempt(goals, strategy, limit) catch why {
+    return @attempt(goals, fixed, strategy, limit) catch why {
       if why is :too_large(_) {
         // Starting over only adds blocks that have been calculated, and those always fit.
         expect latest is none
@@ -237,10 +259,16 @@ fn PlainHeap.try_each_strategy(self, goals: [Block]) -> List<Step> fails Refusal
   fail latest else panic("there's at least one strategy")
 }
 
-fn PlainHeap.attempt(self, goals: [Block], strategy: Strategy, max_repeats: Size) -> List<Step>
-    fails Refusal {
+fn PlainHeap.attempt(
+  self,
+  goals: [Block],
+  fixed: Set<Block>,
+  strategy: Strategy,
+  max_repeats: Size,
+) -> List<Step> fails Refusal {
   var attempt = Attempt {
     heap: self,
+    fixed,
     strategy,
     readers: List.filled(@recipes.size, 0),
     holds: List.filled(@recipes.size, 0),
@@ -253,6 +281,7 @@ fn PlainHeap.attempt(self, goals: [Block], strategy: Strategy, max_repeats: Size
 
 type Attempt {
   heap: PlainHeap,
+  fixed: Set<Block>,
   strategy: Strategy,
   readers: List<Int>,
   holds: List<Int>,
@@ -265,7 +294,7 @@ fn Attempt.run(edit self, goals: [Block]) fails Refusal {
   if @strategy.starts_over {
     var ancestors = Set.of(goals), cleared = List<Placement>()
     for block in reverse List.filled_by(@heap.recipes.size, number => Block(number)) {
-      if not ancestors.has(block) { continue }
+      if not ancestors.has(block) or @fixed.has(block) { continue }
       ancestors.extend(@heap.recipe(block).dependencies)
       if @heap.locate(block) is some(place) { cleared.append(@heap.clear(place)) }
     }
@@ -335,9 +364,13 @@ fn Attempt.restore(edit self, block: Block, depth: Int) fails Refusal {
   }
 }
 
+fn Attempt.is_spared(self, block: Block) -> Bool {
+  @readers[Int(block)] > 0 or @heap.kept.has(block)
+}
+
 fn Attempt.find_place(self, size: Int, depth: Int) -> Int? {
   harmless = if @strategy.starts_over {
-    gaps = @heap.gaps(block => @readers[Int(block)] > 0).filter(gap => gap.size >= size)
+    gaps = @heap.gaps(block => @is_spared(block)).filter(gap => gap.size >= size)
     if depth % 2 == 0 {
       gaps.first()?.offset
     } else {
@@ -345,9 +378,10 @@ fn Attempt.find_place(self, size: Int, depth: Int) -> Int? {
     }
   } else {
     @heap.gaps(_ => true).filter(hole => hole.size >= size).min_by(hole => hole.size)?.offset
-      else @heap.cheapest_place(size, block => @readers[Int(block)] > 0)
+      else @heap.cheapest_place(size, block => @is_spared(block))
   }
 
-  if harmless is not none or not @strategy.may_repeat { return harmless }
-  @heap.cheapest_place(size, block => @holds[Int(block)] > 0)
+  if harmless is not none { return harmless }
+  uses = if @strategy.may_repeat { @holds } else { @readers }
+  @heap.cheapest_place(size, block => uses[Int(block)] > 0 or @fixed.has(block))
 }

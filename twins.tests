@@ -100,7 +100,10 @@ fn Twins.fetch(edit self, wanted: [Block], interrupt_at: Int = Int.max_value()) 
 }
 
 fn Twins.compare_places(self) {
-  for block in @blocks { expect @real.locate(block) == @plain.locate(block) }
+  for block in @blocks {
+    expect @real.locate(block) == @plain.locate(block)
+    expect @real.is_kept(block) == @plain.kept.has(block)
+  }
 }
 
 fn Twins.pick(self, edit rng: random.Rng, reach: Size, count: Int) -> List<Block> {
@@ -203,6 +206,28 @@ pub fn Twins.what_if_at_random(edit self, edit rng: random.Rng, change_count: In
   @try_what_ifs(edit rng, mix, change_count)
 }
 
+fn Twins.keep(edit self, block: Block) {
+  is_kept = @plain.keep(block)
+  expect @real.keep(block) == is_kept
+}
+
+fn Twins.release(edit self, block: Block) {
+  was_kept = @plain.release(block)
+  expect @real.release(block) == was_kept
+}
+
+// Each round leaves about this share of the blocks in memory kept, and then makes other calls.
+fn Twins.keep_at_random(edit self, edit rng: random.Rng, mix: Mix, share: F64, rounds: Int) {
+  for _ in 0..rounds {
+    for block in rng.sample(@blocks, @blocks.size / 2) {
+      if rng.chance(share) { @keep(block) } else { @release(block) }
+    }
+
+    if rng.chance(0.2) { @change_at_random(edit rng, mix) }
+    @call(edit rng, mix, rng.below(16))
+  }
+}
+
 // Defines and fetches blocks until a few have had to be dropped.
 fn Twins.fill(edit self, edit rng: random.Rng, mix: Mix) {
   while @blocks.all(block => @plain.locate(block) is not none) {
@@ -228,6 +253,28 @@ test "the heap gives the plain one's answers as figures and formulas change" (se
   var rng = random.new(seed)
   var twins = Twins.new(rng.below([40, 200][rng.below(2)]))
   twins.what_if_at_random(edit rng, 60)
+}
+
+test "the heap gives the plain one's answers as blocks are kept and released" (seed: u32) {
+  set_time_limit(120s)
+  var rng = random.new(seed)
+  var twins = Twins.new(rng.below([40, 200][rng.below(2)]))
+  mix = random_mix(edit rng, twins.real.capacity)
+  twins.keep_at_random(edit rng, mix, [0.1, 0.5, 1.0][rng.below(3)], 40)
+}
+
+test "the heap gives the plain one's answers with hundreds of blocks kept" {
+  set_time_limit(120s)
+  var rng = random.new(each(1..=4)), twins = Twins.new(1800)
+  mix = Mix { largest: 2, dearest: 50, reach: 200, most_inputs: 2, upsets: 2, outsize: 60 }
+  twins.fill(edit rng, mix)
+  for _ in 0..10 {
+    twins.keep_at_random(edit rng, mix, 0.3, 3)
+    twins.fetch(List.filled_by(20, _ => twins.define_at_random(edit rng, mix, 2)))
+    twins.fetch([twins.define_at_random(edit rng, mix, rng.between(10, 200))])
+  }
+
+  expect twins.plain.kept.size >= 150
 }
 
 // Each run ends by offering every size from the largest down, so it finds the exact limit.

@@ -28,6 +28,7 @@ type Caller {
   allocated: Placement? = none,
   // The blocks that it has ever finished calculating.
   calculated: Set<Block> = Set(),
+  kept: Set<Block> = Set(),
 }
 
 data Interrupted {}
@@ -35,6 +36,7 @@ data Interrupted {}
 fn Caller.forget(edit self, placement: Placement) {
   expect not @recipes[placement.block].is_original
   expect @filled.swap_remove(placement.block) == placement
+  @kept.swap_remove(placement.block)
   @cells[placement.offset..placement.offset + placement.size].fill(none)
 }
 
@@ -224,6 +226,24 @@ test "no figure is stale, and none is dropped for nothing, whatever is changed" 
     if rng.chance(0.03) { caller.add_original(1) }
     if rng.chance(0.2) { caller.change_at_random(edit rng) }
     caller.call_at_random(edit rng)
+  }
+}
+
+test "steps are safe, figures fresh and previews right, whatever is kept" (seed: u32) {
+  var rng = random.new(seed)
+  var caller = Caller.new(rng.below(60))
+  for _ in 0..200 {
+    for block in caller.pick(edit rng, 2) {
+      if caller.heap.keep(block) { caller.kept.add(block) }
+    }
+
+    for block in caller.pick(edit rng, 1) {
+      expect caller.heap.release(block) == caller.kept.swap_remove(block)
+    }
+
+    if rng.chance(0.1) { caller.change_at_random(edit rng) }
+    caller.call_at_random(edit rng)
+    for block, _ in caller.recipes { expect caller.heap.is_kept(block) == caller.kept.has(block) }
   }
 }
 

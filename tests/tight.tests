@@ -108,21 +108,43 @@ fn is_met(edit heap: BlockHeap, wanted: [Block]) -> Bool {
   true
 }
 
+fn add_at_random(edit heap: BlockHeap, edit rng: random.Rng) -> List<Block> {
+  var blocks = List<Block>()
+  for _ in 0..rng.between(5, 20) {
+    inputs = rng.sample(blocks.last_items(5), min(rng.below(4), blocks.size))
+    blocks.push(heap.define(rng.between(1, 8), rng.below(9), inputs))
+  }
+
+  blocks
+}
+
 // Few requests are so near the edge, so this tries every room that's close to it.
 test "a request that an empty heap would meet is met, whatever was fetched before" (seed: u32) {
   var rng = random.new(seed)
   var model = BlockHeap.new(40, [0, 3, 100][rng.below(3)])
-  var blocks = List<Block>()
-  for _ in 0..rng.between(5, 20) {
-    inputs = rng.sample(blocks.last_items(5), min(rng.below(4), blocks.size))
-    blocks.push(model.define(rng.between(1, 8), rng.below(9), inputs))
-  }
-
+  blocks = add_at_random(edit model, edit rng)
   for room in 12..30 {
     var empty = copy model
     _ = empty.add_original(40 - room)
     var used = copy empty
     for _ in 0..12 {
+      wanted = rng.sample(blocks, rng.between(1, 2))
+      var fresh = copy empty
+      expect is_met(edit used, wanted) or not is_met(edit fresh, wanted)
+    }
+  }
+}
+
+test "a request that an empty heap would meet is met, whatever is kept" (seed: u32) {
+  var rng = random.new(seed)
+  var model = BlockHeap.new(40, [0, 3, 100][rng.below(3)])
+  blocks = add_at_random(edit model, edit rng)
+  for room in 12..30 {
+    var empty = copy model
+    _ = empty.add_original(40 - room)
+    var used = copy empty
+    for _ in 0..12 {
+      for block in rng.sample(blocks, rng.below(blocks.size + 1)) { _ = used.keep(block) }
       wanted = rng.sample(blocks, rng.between(1, 2))
       var fresh = copy empty
       expect is_met(edit used, wanted) or not is_met(edit fresh, wanted)
