@@ -204,6 +204,8 @@ pub inline fn Layout.let_go(edit self, block: Block) {
   @holds[block] -= 1
 }
 
+pub inline fn Layout.is_kept(self, slot: Slot) -> Bool { @kept.has(@residents[slot].block) }
+
 pub fn Layout.keep(edit self, block: Block) { @kept.add(block) }
 
 pub fn Layout.release(edit self, block: Block) { @kept.swap_remove(block) }

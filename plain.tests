@@ -186,20 +186,21 @@ fn PlainHeap.price(self, victims: [Placement]) -> Int {
   total
 }
 
-// Prices every window that's large enough, and wouldn't be without its first or last block.
+// Prices every window that's large enough, and wouldn't be without its first or last block. Those
+// with the fewest kept blocks come first.
 fn PlainHeap.cheapest_place(self, size: Int, is_spared: fn(Block) -> Bool) -> Int? {
   holes = @gaps(_ => true)
-  var priced = List<(Int, Int)>()
+  var priced = List<(Int, Int, Int)>()
   for from in 0..@residents.size {
     start = holes[from].offset
     length = holes[from..].find_where(hole => hole.offset + hole.size - start >= size) else break
     end = holes[from + length].offset + holes[from + length].size
     victims = @residents[from..from + length]
     if end - holes[from + 1].offset >= size or victims.any(v => is_spared(v.block)) { continue }
-    priced.push((@price(victims), start))
+    priced.push((victims.count(v => @kept.has(v.block)), @price(victims), start))
   }
 
-  priced.min()?.1
+  priced.min()?.2
 }
 
 fn PlainHeap.check_fits(self, output: Block?, inputs: [Block]) fails Refusal {

@@ -226,13 +226,15 @@ fn Pricer.price_batch(edit self, graph: Graph, layout: Layout, members: [Slot], 
   }
 }
 
-// Tries each window in some runs of residents, however long.
+// Tries each window in some runs of residents, however long, that has no more than `most_kept` kept
+// blocks.
 pub fn Pricer.slide_along(
   edit self,
   graph: Graph,
   layout: Layout,
   runs: [List<Slot>],
   size: Length,
+  most_kept: Int,
   edit best: Choice,
 ) {
   proved require every run in runs { layout.is_run(run) }
@@ -240,7 +242,7 @@ pub fn Pricer.slide_along(
   claim @is_idle() and best.is_safe(layout, size)
   claim @histories.has_alarms_of(old @histories)
 
-  for run in runs { @slide(graph, layout, run, size, edit best) }
+  for run in runs { @slide(graph, layout, run, size, most_kept, edit best) }
   @settle(graph, layout, Int.max_value(), edit best)
 }
 
@@ -251,31 +253,34 @@ fn Pricer.slide(
   layout: Layout,
   row: [Slot],
   size: Length,
+  most_kept: Int,
   edit best: Choice,
 ) {
   proved require layout.is_run(row) and @is_safe(layout, size) and best.is_safe(layout, size)
   claim @is_safe(layout, size) and best.is_safe(layout, size)
   claim @histories.has_alarms_of(old @histories)
 
-  var from = 0, own_cost = 0
+  var from = 0, own_cost = 0, kept_count = 0
   for last, slot in row {
     resident = layout.residents[slot]
     if resident.cost + @histories.floor(slot) > best.price {
-      (from, own_cost) = (last + 1, 0)
+      (from, own_cost, kept_count) = (last + 1, 0, 0)
       continue
     }
 
     own_cost += resident.cost
+    kept_count += Int(layout.is_kept(slot))
     end = layout.hole_end(slot)
     while from < last and end - layout.residents[row[from]].end >= size {
       own_cost -= layout.residents[row[from]].cost
+      kept_count -= Int(layout.is_kept(row[from]))
       from += 1
     }
 
     offset = layout.hole_start(row[from])
     if not resident.offset - offset < size <= end - offset { continue }
     limit = best.limit(offset)
-    if own_cost > limit { continue }
+    if own_cost > limit or kept_count > most_kept { continue }
     proof run_is_open(layout, row, from, last)
     if last - from < longest_short_window {
       @propose(row[from..last + 1], own_cost, offset, edit best)

@@ -68,7 +68,7 @@ pub fn Chooser.new(graph: Graph, layout: Layout, take histories: Histories) -> C
   chooser.ranking.cover(layout.residents.size)
   for slot in layout.in_order() {
     chooser.pricer.histories.note_resident(slot, layout.residents[slot].block)
-    if not layout.kept.has(layout.residents[slot].block) { chooser.offer(layout, slot) }
+    if not layout.is_kept(slot) { chooser.offer(layout, slot) }
   }
 
   chooser
@@ -178,7 +178,7 @@ pub simd fn Chooser.cheapest(edit self, graph: Graph, layout: Layout, size: Leng
   @pricer.settle(graph, layout, Int.max_value(), edit best)
   if is_long {
     runs = layout.chains_between(slot => not @ranking.is_ranked(slot))
-    @pricer.slide_along(graph, layout, runs, size, edit best)
+    @pricer.slide_along(graph, layout, runs, size, 0, edit best)
   }
 
   best
@@ -293,7 +293,7 @@ inline fn Chooser.try_leading(
 }
 
 // Slides a window over all of the residents, and returns the best that has no held or spared block.
-// No hole may fit by itself.
+// It has as few kept blocks as it can, whatever the price. No hole may fit by itself.
 pub fn Chooser.sweep(
   edit self,
   graph: Graph,
@@ -312,6 +312,22 @@ pub fn Chooser.sweep(
     layout.is_held(block) or is_spared(block)
   })
 
-  @pricer.slide_along(graph, layout, runs, size, edit best)
+  fewest = runs.filter_map(run => fewest_kept(layout, run, size)).min() else return best
+  @pricer.slide_along(graph, layout, runs, size, fewest, edit best)
   best
+}
+
+// The fewest kept blocks in any window of a run, or none if the run is too short to have one.
+fn fewest_kept(layout: Layout, run: [Slot], size: Length) -> Int? {
+  var fewest: Int? = none, from = 0, count = 0
+  for last, slot in run {
+    count += Int(layout.is_kept(slot))
+    while from <= last and layout.hole_end(slot) - layout.hole_start(run[from]) >= size {
+      fewest = min(fewest else count, count)
+      count -= Int(layout.is_kept(run[from]))
+      from += 1
+    }
+  }
+
+  fewest
 }

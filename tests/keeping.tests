@@ -147,6 +147,14 @@ test "a kept block gives way if the request would otherwise be refused" {
   expect kept_among(heap, [0, 1, 2, 3]) == [0, 2]
 }
 
+test "a step drops as few kept blocks as it can, and only then goes by price" {
+  var heap = full_heap([1, 1, 90, 1, 50])
+  _ = heap.define(2, 1, [])
+  keep(edit heap, [0, 1, 3])
+  expect fetch(edit heap, 5) == "drop 3, drop 4, 5@3"
+  expect kept_among(heap, [0, 1, 3]) == [0, 1]
+}
+
 test "a kept input that's in its reader's way is calculated again, as an ordinary block" {
   var heap = full_heap([1, 1, 1])
   _ = heap.define(2, 1, [Block(1)])
