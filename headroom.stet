@@ -1,8 +1,8 @@
 // Tells, without planning, that a request can't be refused.
 //
 // In declared order, each missing block is calculated once, and the blocks that are spared at a
-// step are the kept ones, and those that it or a later step reads. Prices only decide where those
-// lie, so a step is sure to fit if it would fit wherever they lay.
+// step are the ones that it or a later step reads. Prices only decide where those lie, so a step is
+// sure to fit if it would fit wherever they lay, in the gaps between the kept blocks.
 
 import ./graph { Block, Graph }
 import ./region { Region }
@@ -21,7 +21,7 @@ fn is_later(a: Block, b: Block) -> Bool { a > b }
 
 fn Spared.add(edit self, graph: Graph, region: Region, blocks: [Block]) {
   for block in blocks {
-    if not @seen.add(block) { continue }
+    if region.is_kept(block) or not @seen.add(block) { continue }
     @count += 1
     @size += graph.size_of(block)
     if region.locate(block) is none { @missing.push(block, is_later) }
@@ -33,7 +33,6 @@ pub fn is_sure_to_fit(graph: Graph, region: Region, goals: [Block]) -> Bool {
   // Every size and offset is a multiple of this.
   unit = graph.unit.gcd(region.capacity)
   var spared = Spared {}
-  spared.add(graph, region, region.kept.keys())
   spared.add(graph, region, goals)
 
   // This goes back from the last step to the first.
@@ -44,8 +43,10 @@ pub fn is_sure_to_fit(graph: Graph, region: Region, goals: [Block]) -> Bool {
     spared.size -= size
     spared.add(graph, region, graph.dependencies(block))
 
-    // There's one more gap than there are spared blocks, and each could be a unit too small.
-    if region.room - spared.size <= i128(spared.count + 1) * (size - unit) { return false }
+    // Each spared block makes one more gap, and each gap could be a unit too small.
+    waste = size - unit
+    needed = spared.size + i128(spared.count) * waste
+    if not region.kept.leave_more_than(region.room, needed, waste) { return false }
   }
 
   true

@@ -36,8 +36,8 @@ table Resort      | holds_kept: Bool | drops_all: Bool {
 fn Resort.may_help(self, region: Region) -> Bool {
   match self {
     :pass_over_kept => true
-    :leave_only_kept => region.residents().size > region.kept.size
-    :give_way | :leave_nothing => not region.kept.is_empty()
+    :leave_only_kept => region.residents().size > region.kept.blocks.size
+    :give_way | :leave_nothing => not region.kept.blocks.is_empty()
   }
 }
 
@@ -77,7 +77,7 @@ pub fn Planner.new(
     _ = layout.insert(place, graph.nodes[place.block].cost, edge)
   }
 
-  for block in region.kept { layout.keep(block) }
+  for block in region.kept.blocks { layout.keep(block) }
   var planner = Planner { chooser: Chooser.new(graph, layout, histories), layout }
   planner.cover(graph)
   planner
@@ -126,7 +126,7 @@ pub fn Planner.keep(edit self, graph: Graph, region: Region, block: Block) {
 
 // Releases a kept block. The region has to do the same.
 pub fn Planner.release(edit self, graph: Graph, region: Region, block: Block) {
-  proved require @is_ready(region) and region.kept.has(block)
+  proved require @is_ready(region) and region.is_kept(block)
 
   @match_up(graph, region)
   @layout.release(block)

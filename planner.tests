@@ -79,7 +79,18 @@ test "a request that's sure to fit is planned at the first try" (seed: u32) {
   }
 
   var planner = Planner.new(graph, region)
+  kept_share = each(0.0, 0.4)
   for _ in 0..60 {
+    for place in region.residents() {
+      if rng.chance(kept_share) {
+        planner.keep(graph, region, place.block)
+        region.keep(place.block)
+      } else if region.is_kept(place.block) {
+        planner.release(graph, region, place.block)
+        region.release(place.block)
+      }
+    }
+
     goals = graph.droppable(rng.sample(blocks, rng.between(1, 3)))
     if is_sure_to_fit(graph, region, goals) {
       var trial = copy planner

@@ -1,6 +1,7 @@
 // Where each block is, as the caller knows it.
 
 import ./graph { Block, Length }
+import ./keeps { Keeps }
 
 // A block, and the part of the region that it occupies.
 pub data Placement { block: Block, offset: Size, size: Length }
@@ -22,8 +23,8 @@ pub type Region {
   places: List<Placement> = [],
   // The position of each block's place. A missing block's is left over, and means nothing.
   positions: SideTable<Block, u32> = SideTable.new(),
-  // The blocks that the caller is coming back to. One that leaves memory is no longer kept.
-  pub readonly kept: Set<Block> = Set(),
+  // A block that leaves memory is no longer kept.
+  pub readonly kept: Keeps = Keeps.new(),
 }
   claim @room <= @capacity
   claim every at, place in @places {
@@ -106,9 +107,19 @@ pub fn Region.residents(self) -> List<Placement> {
   found
 }
 
-pub fn Region.keep(edit self, block: Block) { @kept.add(block) }
+pub inline fn Region.is_kept(self, block: Block) -> Bool { @kept.blocks.has(block) }
 
-pub inline fn Region.release(edit self, block: Block) { @kept.swap_remove(block) }
+pub fn Region.keep(edit self, block: Block) {
+  proved require @calculated_place(block) is not none
+
+  @kept.add(@places[@positions[block]])
+}
+
+pub inline fn Region.release(edit self, block: Block) {
+  proved require @calculated_place(block) is not none
+
+  @kept.remove(@places[@positions[block]])
+}
 
 // Frees a calculated block, and returns where it was.
 pub inline fn Region.remove(edit self, block: Block) -> Placement {

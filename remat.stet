@@ -295,7 +295,7 @@ pub fn BlockHeap.release(edit self, block: Block) -> Bool {
 
 pub fn BlockHeap.is_kept(self, block: Block) -> Bool {
   @check_is_known(block)
-  @region.kept.has(block)
+  @region.is_kept(block)
 }
 
 // Says that these blocks' figures change: originals that the caller overwrites in place, or

@@ -40,7 +40,7 @@ fn random_line(shape: Shape, edit rng: random.Rng, number: Size) -> Line {
   }
 }
 
-data Model {
+pub data Model {
   heap: BlockHeap,
   // The last lines of each month, and their totals for each year.
   reported: List<List<Block>> = [],
@@ -54,7 +54,7 @@ fn Model.define(edit self, line: Line, inputs: [Block]) -> Block {
   block
 }
 
-fn Model.new(shape: Shape, edit rng: random.Rng) -> Model {
+pub fn Model.new(shape: Shape, edit rng: random.Rng) -> Model {
   lines = List.filled_by(line_count, number => random_line(shape, edit rng, number))
   original_sizes = List.filled_by(original_count, _ => random_size(shape, edit rng))
   room = lines.sum(line => line.size) * shape.slots / lines.size

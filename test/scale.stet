@@ -5,6 +5,7 @@ import remat { Block, BlockHeap, TooLittleLeft }
 import ../bench/branches { Firm }
 import ../bench/models { Model }
 import ../bench/reports { Reports }
+import ../bench/screen { Screen }
 import ../bench/tally { Tally }
 import ../bench/ten_years { Shape }
 import ../bench/upsets
@@ -140,6 +141,32 @@ fn check_changes(slots: Size, usual_for_few: Duration, usual_for_all: Duration) 
   })
 }
 
+fn check_screen<E>(
+  name: Str,
+  start: Screen,
+  lost: Int,
+  usual: Duration,
+  work: fn(edit Screen) -> Tally fails E,
+) fails Failed | E {
+  check_time("{name}, with {start.shown.size} blocks kept", usual, () => {
+    var after = copy start
+    tally = work(edit after)
+    if tally.refusals > 0 or after.lost_count() != lost {
+      fail Failed { what: "{name}: {tally}, {after.lost_count()} kept blocks lost" }
+    }
+  })
+}
+
+fn check_keeping() {
+  totals = Screen.new(Shape { slots: 1000 }, 0)
+  check_screen("500 look-ups", totals, 0, 700ms, (edit desk) => desk.look_up(500))
+
+  crowded = Screen.new(Shape { slots: 5000 }, 500)
+  average = crowded.heap.capacity / 5000
+  check_screen("500 look-ups", crowded, 0, 200ms, (edit desk) => desk.look_up(500))
+  check_screen("5,000 charts", crowded, 0, 20ms, (edit desk) => desk.chart(5000, 10 * average))
+}
+
 fn main() {
   check_reports(
     Reports { lines: 2, count: 5000, history: 5000, window: 2 },
@@ -176,6 +203,7 @@ fn main() {
 
   check_changes(70_000, 30ms, 50ms)
   check_changes(5000, 40ms, 500ms)
+  check_keeping()
 
   chain = models.chain(1000, 100_000)
   _ = check_fetch("a chain of 100,000", chain.heap, chain.blocks[99_999], 100_000, 180ms)

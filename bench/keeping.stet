@@ -1,0 +1,24 @@
+// Times fetches from the ten-year model while blocks are kept.
+
+import ./screen { Screen }
+import ./tally { Tally }
+import ./ten_years { Shape }
+
+fn time<E>(title: Str, take screen: Screen, work: fn(edit Screen) -> Tally fails E) {
+  start = Clock.monotonic()
+  tally = work(edit screen)
+  elapsed = (Clock.monotonic() - start).micros() / 1000
+  Console.print("  {title}: {tally}, {screen.lost_count()} kept blocks lost, {elapsed} ms")
+}
+
+fn main() {
+  for (slots, other_count) in [(1000, 0), (5000, 0), (5000, 500), (2000, 900)] {
+    Console.print("room for {slots}, with the totals and {other_count} others kept")
+    full = Screen.new(Shape { slots }, other_count)
+    average = full.heap.capacity / slots
+    time("500 look-ups", full, (edit desk) => desk.look_up(500))
+    time("5,000 charts", full, (edit desk) => desk.chart(5000, 10 * average))
+    time("20 large reports", full, (edit desk) => desk.report(20, 200 * average, 1))
+    time("20 in two stages", full, (edit desk) => desk.report(20, 70 * average, 2))
+  }
+}

@@ -1,0 +1,41 @@
+// The blocks that the caller is coming back to, and the gaps that they leave.
+
+import sorted { SortedMap }
+import ./graph { Block }
+import ./region { Placement }
+
+pub type Keeps {
+  pub readonly blocks: Set<Block> = Set(),
+  // Where each ends, by where it starts.
+  ends: SortedMap<Int, Int> = SortedMap(),
+  total_size: Int = 0,
+}
+
+pub fn Keeps.new() -> Keeps { Keeps {} }
+
+pub fn Keeps.add(edit self, place: Placement) {
+  if not @blocks.add(place.block) { return }
+  _ = @ends.put(place.offset, place.end())
+  @total_size += place.size
+}
+
+pub inline fn Keeps.remove(edit self, place: Placement) {
+  if not @blocks.swap_remove(place.block) { return }
+  _ = @ends.remove(place.offset)
+  @total_size -= place.size
+}
+
+// Whether the gaps come to more than `needed`, if the first `waste` of each doesn't count.
+pub inline fn Keeps.leave_more_than(self, room: Size, needed: i128, waste: Int) -> Bool {
+  // This is enough wherever they lie.
+  if room - @total_size - i128(@blocks.size + 1) * waste > needed { return true }
+
+  var found = 0, start = 0
+  for (offset, end) in @ends.pairs() {
+    found += max(offset - start - waste, 0)
+    if found > needed { return true }
+    start = end
+  }
+
+  found + max(room - start - waste, 0) > needed
+}
