@@ -1,4 +1,4 @@
-// Tells, without planning, that a request can't be refused.
+// Tells, without planning, that a request can't be refused, or can't pass over the kept blocks.
 //
 // In declared order, each missing block is calculated once, and the blocks that are spared at a
 // step are the ones that it or a later step reads. Prices only decide where those lie, so a step is
@@ -50,4 +50,18 @@ pub fn is_sure_to_fit(graph: Graph, region: Region, goals: [Block]) -> Bool {
   }
 
   true
+}
+
+// Whether the request has to calculate a block that's larger than every gap between the kept ones.
+pub fn outgrows_every_gap(graph: Graph, region: Region, goals: [Block]) -> Bool {
+  if region.kept.blocks.is_empty() { return false }
+  var spared = Spared {}, largest = 0
+  spared.add(graph, region, goals)
+  for _ in 0..graph.nodes.size {
+    block = spared.missing.pop(is_later) else break
+    largest = max(largest, graph.size_of(block))
+    spared.add(graph, region, graph.dependencies(block))
+  }
+
+  largest > 0 and not region.kept.leave_more_than(region.room, needed: 0, waste: largest - 1)
 }

@@ -3,7 +3,7 @@
 // region.
 
 import ./graph { Block, Graph, Length, are_distinct, total_size }
-import ./headroom { is_sure_to_fit }
+import ./headroom { is_sure_to_fit, outgrows_every_gap }
 import ./histories { Histories }
 import ./layout { Layout, Site, Slot, edge, free_space_is_in_a_hole }
 import ./plan { Plan, are_dropped, is_safe_move }
@@ -353,9 +353,12 @@ fn Planner.find_plan(
   }
 
   check_fits_together(graph, region.room, none, goals)
+
+  // Otherwise the planner might only find this out by repeating the whole history, several times.
+  must_give_way = outgrows_every_gap(graph, region, goals)
   var reason: Refusal? = none
   for resort in Resort.all {
-    if not resort.may_help(region) { continue }
+    if (resort.holds_kept and must_give_way) or not resort.may_help(region) { continue }
     return @try_each_strategy(graph, region, goals, max_repeats, resort) catch why {
       // A refusal describes the heap as it is, and not as it would be once emptied.
       if resort.drops_all { continue }
