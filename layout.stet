@@ -462,26 +462,54 @@ fn Layout.best_in(self, bin: Size, size: Length) -> Site? {
   if best_size == Int.max_value() { none } else { @site_below(best) }
 }
 
-pub data Gap { offset: Size, size: Size }
+// Returns the lowest site that overlaps no held or spared block.
+pub fn Layout.lowest_site(self, size: Length, is_spared: fn(Block) -> Bool) -> Site? {
+  claim if result is some(site) { @can_clear(site, size) }
 
-// Returns the holes that there would be if only the held blocks and some others were spared, in
-// order.
-pub fn Layout.gaps_between(self, is_spared: fn(Block) -> Bool) -> List<Gap> {
-  claim every gap in result { @is_open(gap.offset, gap.offset + gap.size) }
+  var first = @residents[edge].above, next = first
+  while @residents[next].offset - @hole_start(first) < size {
+    invariant @is_in_ring(first) and @is_in_ring(next)
+    invariant @is_open(@hole_start(first), @residents[next].offset)
+    decreases @room() - @hole_start(next)
 
-  var gaps = List<Gap>(), offset = 0
-  row = @in_order()
-  for at, slot in row {
-    invariant @is_open(offset, @residents[row.get(at) else edge].offset)
-
-    resident = @residents[slot]
-    if not (@is_held(resident.block) or is_spared(resident.block)) { continue }
-    gaps.push(Gap { offset, size: resident.offset - offset })
-    offset = resident.end
+    if next == edge { return none }
+    resident = @residents[next]
+    next = resident.above
+    if @is_held(resident.block) or is_spared(resident.block) { first = next }
   }
 
-  gaps.push(Gap { offset, size: @room() - offset })
-  gaps
+  @site_below(first)
+}
+
+// Returns the highest site that overlaps no held or spared block.
+pub fn Layout.highest_site(self, size: Length, is_spared: fn(Block) -> Bool) -> Site? {
+  claim if result is some(site) { @can_clear(site, size) }
+
+  var end = @room(), slot = edge
+  while end - @hole_start(slot) < size {
+    invariant @is_in_ring(slot) and @is_open(@hole_start(slot), end)
+    decreases @hole_start(slot)
+
+    slot = @residents[slot].below
+    if slot == edge { return none }
+    resident = @residents[slot]
+    if @is_held(resident.block) or is_spared(resident.block) { end = resident.offset }
+  }
+
+  @site_at(end - size)
+}
+
+// The largest hole that there would be if only the held blocks were left.
+pub fn Layout.largest_gap(self) -> Size {
+  var largest = 0, start = 0
+  for slot in @in_order() {
+    resident = @residents[slot]
+    if not @is_held(resident.block) { continue }
+    largest = max(largest, resident.offset - start)
+    start = resident.end
+  }
+
+  max(largest, @room() - start)
 }
 
 // Puts a missing block in the hole below a slot, and returns its own.

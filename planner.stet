@@ -741,9 +741,8 @@ inline fn Planner.finish_reads(edit self, blocks: [Block]) {
 
     @layout.let_go(block)
     @readers[block] -= 1
-    if @readers[block] == 0
+    if not @is_spared(block)
         and not @layout.is_held(block)
-        and not @layout.kept.has(block)
         and @layout.slot_of(block) is some(slot) {
       @chooser.offer(@layout, slot)
     }
@@ -786,24 +785,22 @@ fn Planner.find_place(
 fn Planner.outermost_place(self, size: Length, side: Side) -> Site? {
   claim if result is some(site) { @layout.can_clear(site, size) }
 
-  gaps = @layout
-    .gaps_between(block => @readers[block] > 0 or @layout.kept.has(block))
-    .filter(gap => gap.size >= size)
-  offset = match side {
-    :low => gaps.first()?.offset
-    :high => gaps.last().map(gap => gap.offset + gap.size - size)
+  match side {
+    :low => @layout.lowest_site(size, block => @is_spared(block))
+    :high => @layout.highest_site(size, block => @is_spared(block))
   }
+}
 
-  @layout.site_at(try offset)
+inline fn Planner.is_spared(self, block: Block) -> Bool {
+  @readers[block] > 0 or @layout.kept.has(block)
 }
 
 fn Planner.describe_gaps(self, graph: Graph, block: Block) -> NoGap {
-  gap_sizes = @layout.gaps_between(_ => false).map(gap => gap.size)
   residents = @layout.in_order().map(slot => @layout.residents[slot].place())
   NoGap {
     block,
     size: graph.size_of(block),
-    largest_gap: gap_sizes.max() else panic("there's a gap at the end, even if it's empty"),
+    largest_gap: @layout.largest_gap(),
     held: residents.filter(resident => @layout.is_held(resident.block)),
   }
 }

@@ -166,8 +166,15 @@ fn check_keeping() {
   check_screen("500 look-ups", crowded, 0, 200ms, (edit desk) => desk.look_up(500))
   check_screen("5,000 charts", crowded, 0, 20ms, (edit desk) => desk.chart(5000, 10 * average))
 
-  // No gap between the kept blocks is large enough for this.
-  check_screen("a large report", crowded, 9, 10ms, (edit desk) => desk.report(1, 200 * average, 1))
+  // No gap between the kept blocks is large enough for the first. Some of the others start over,
+  // since their input comes to lie in the only gap that is.
+  check_screen(
+    "20 large reports",
+    crowded,
+    9,
+    80ms,
+    (edit desk) => desk.report(20, 200 * average, 1),
+  )
 }
 
 fn main() {
