@@ -14,15 +14,18 @@ pub spec data Books {
   // The blocks whose calculation has ever been performed without failing, and all that a
   // redefinition has since had one of them calculated from.
   calculated: SpecSet<Block> = SpecSet<Block>(),
+  // The blocks that have been kept, and haven't been released or reported as dropped since.
+  kept: SpecSet<Block> = SpecSet<Block>(),
 }
 
 pub spec fn Books.without(self, dropped: [Placement]) -> Books {
   filled = @filled.filter((block, _) => not dropped.any(victim => victim.block == block))
-  Books { filled, calculated: @calculated }
+  kept = @kept.filter(block => not dropped.any(victim => victim.block == block))
+  Books { filled, calculated: @calculated, kept }
 }
 
 pub spec fn Books.with(self, place: Placement) -> Books {
-  Books { filled: @filled.with_entry(place.block, place), calculated: @calculated }
+  Books { filled: @filled.with_entry(place.block, place), calculated: @calculated, kept: @kept }
 }
 
 // A step's drops count as soon as it's given, even if the caller then fails.

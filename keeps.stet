@@ -11,15 +11,27 @@ pub type Keeps {
   total_size: Int = 0,
 }
 
-pub fn Keeps.new() -> Keeps { Keeps {} }
+pub fn Keeps.new() -> Keeps {
+  claim result.blocks.is_empty()
+
+  Keeps {}
+}
 
 pub fn Keeps.add(edit self, place: Placement) {
+  claim every block: Block {
+    @blocks.has(block) == (block == place.block or (old @blocks).has(block))
+  }
+
   if not @blocks.add(place.block) { return }
   _ = @ends.put(place.offset, place.end())
   @total_size += place.size
 }
 
 pub inline fn Keeps.remove(edit self, place: Placement) {
+  claim every block: Block {
+    @blocks.has(block) == (block != place.block and (old @blocks).has(block))
+  }
+
   if not @blocks.swap_remove(place.block) { return }
   _ = @ends.remove(place.offset)
   @total_size -= place.size
@@ -30,8 +42,9 @@ pub inline fn Keeps.leave_more_than(self, room: Size, needed: i128, waste: Int) 
   // This is enough wherever they lie.
   if room - @total_size - i128(@blocks.size + 1) * waste > needed { return true }
 
-  var found = 0, start = 0
-  for (offset, end) in @ends.pairs() {
+  var found = 0, start = 0, places = @ends.pairs()
+  for _ in 0..@ends.size {
+    (offset, end) = places.next() else break
     found += max(offset - start - waste, 0)
     if found > needed { return true }
     start = end

@@ -39,9 +39,10 @@ pub type Layout {
   claim @residents.size > 0 and @residents[edge].end == 0
   claim not @live.has(edge) and @vacancies.is_taken(0)
 
-  // A held block is in memory.
+  // A held or kept block is in memory.
   claim @holds.items.size == @slots.items.size
   claim every block, count in @holds.items { count == 0 or @slots.items[block] != edge }
+  claim every block in @kept { @scene.has(block) }
 
   // The blocks and their slots point at each other.
   claim every block, slot in @slots.items {
@@ -132,10 +133,17 @@ pub spec fn Layout.leaves_in_place(self, earlier: Layout) -> Bool {
   }
 }
 
+// Whether the kept blocks are those of an earlier layout's that are still in memory.
+pub spec fn Layout.keeps_survivors_of(self, earlier: Layout) -> Bool {
+  every block: Block {
+    @kept.has(block) == (earlier.kept.has(block) and @scene.has(block))
+  }
+}
+
 pub fn Layout.new(room: Size) -> Layout {
   claim result.room() == room and result.hole_start(edge) == 0
   claim result.has_no_holds()
-  claim result.scene == Scene() and result.live == SpecSet<Slot>()
+  claim result.scene == Scene() and result.live == SpecSet<Slot>() and result.kept.is_empty()
 
   var holes = Bins.new()
   holes.cover(1)
@@ -170,11 +178,12 @@ pub spec fn Layout.hold_count(self, block: Block) -> Int {
 }
 
 pub spec fn Layout.has_no_holds(self) -> Bool {
-  every block: Block { @hold_count(block) == 0 }
+  not @holds_kept and every block: Block { @hold_count(block) == 0 }
 }
 
 pub spec fn Layout.has_holds_of(self, earlier: Layout) -> Bool {
-  every block: Block { @hold_count(block) == earlier.hold_count(block) }
+  @holds_kept == earlier.holds_kept
+    and every block: Block { @hold_count(block) == earlier.hold_count(block) }
 }
 
 pub spec fn Layout.can_drop(self, slot: Slot) -> Bool {
@@ -206,7 +215,11 @@ pub inline fn Layout.let_go(edit self, block: Block) {
 
 pub inline fn Layout.is_kept(self, slot: Slot) -> Bool { @kept.has(@residents[slot].block) }
 
-pub fn Layout.keep(edit self, block: Block) { @kept.add(block) }
+pub fn Layout.keep(edit self, block: Block) {
+  proved require @scene.has(block)
+
+  @kept.add(block)
+}
 
 pub fn Layout.release(edit self, block: Block) { @kept.swap_remove(block) }
 
@@ -552,6 +565,7 @@ pub fn Layout.remove(edit self, slot: Slot) {
   proved require @can_drop(slot)
   claim @scene == (old @scene).without((old self).residents[slot].block)
     and @live == (old @live).without(slot)
+  claim @keeps_survivors_of(old self)
   claim @leaves_in_place(old self) and @room() == (old self).room()
 
   resident = @residents[slot]

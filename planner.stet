@@ -77,7 +77,14 @@ pub fn Planner.new(
     _ = layout.insert(place, graph.nodes[place.block].cost, edge)
   }
 
-  for block in region.kept.blocks { layout.keep(block) }
+  kept = region.kept.blocks.keys()
+  for at, block in kept {
+    invariant layout.has_no_holds() and layout.room() == region.room and region.shows(layout.scene)
+    invariant every other: Block { layout.kept.has(other) == kept[..at].has(other) }
+
+    layout.keep(block)
+  }
+
   var planner = Planner { chooser: Chooser.new(graph, layout, histories), layout }
   planner.cover(graph)
   planner
@@ -87,7 +94,17 @@ pub fn Planner.new(
 pub spec fn Planner.is_ready(self, region: Region) -> Bool { @is_ahead or @is_level_with(region) }
 
 spec fn Planner.is_level_with(self, region: Region) -> Bool {
-  @layout.has_no_holds() and @layout.room() == region.room and region.shows(@layout.scene)
+  @layout.has_no_holds()
+    and @layout.room() == region.room
+    and region.shows(@layout.scene)
+    and @keeps_all_but([], region)
+}
+
+// Whether it keeps just the blocks that a region does, apart from some.
+pub spec fn Planner.keeps_all_but(self, blocks: [Block], region: Region) -> Bool {
+  every block: Block {
+    @layout.kept.has(block) == (region.is_kept(block) and not blocks.has(block))
+  }
 }
 
 // Whether it's between plans, with its blocks where a scene has them.
@@ -118,6 +135,10 @@ pub fn Planner.note_done(edit self) { @is_ahead = false }
 // Keeps a calculated block that's in memory. The region has to do the same.
 pub fn Planner.keep(edit self, graph: Graph, region: Region, block: Block) {
   proved require @is_ready(region) and region.calculated_place(block) is not none
+  claim @is_at(@layout.scene, region.room) and region.shows(@layout.scene)
+  claim every other: Block {
+    @layout.kept.has(other) == (other == block or region.is_kept(other))
+  }
 
   @match_up(graph, region)
   @chooser.spare(@layout.slot_of(block) else panic("the planner has the region's blocks"))
@@ -127,6 +148,8 @@ pub fn Planner.keep(edit self, graph: Graph, region: Region, block: Block) {
 // Releases a kept block. The region has to do the same.
 pub fn Planner.release(edit self, graph: Graph, region: Region, block: Block) {
   proved require @is_ready(region) and region.is_kept(block)
+  claim @is_at(@layout.scene, region.room) and region.shows(@layout.scene)
+  claim @keeps_all_but([block], region)
 
   @match_up(graph, region)
   @layout.release(block)
@@ -139,6 +162,8 @@ pub fn Planner.discard(edit self, graph: Graph, region: Region, block: Block) {
   claim @is_at(@layout.scene, region.room) and every other: Block {
     @layout.scene.get(other) == if other == block { none } else { region.calculated_place(other) }
   }
+
+  claim @keeps_all_but([block], region)
 
   @match_up(graph, region)
   slot = @layout.slot_of(block) else panic("the planner has the region's blocks")
@@ -153,6 +178,8 @@ pub fn Planner.discard_all(edit self, graph: Graph, region: Region, blocks: [Blo
     @layout.scene.get(other)
       == if blocks.has(other) { none } else { region.calculated_place(other) }
   }
+
+  claim @keeps_all_but(blocks, region)
 
   @match_up(graph, region)
   @victims.clear()
@@ -180,6 +207,8 @@ pub fn Planner.shrink(edit self, graph: Graph, region: Region, size: Length) -> 
     result.has(block) == is_over and @layout.scene.get(block) == if is_over { none } else { place }
   }
 
+  claim @keeps_all_but(result, region)
+
   @match_up(graph, region)
   _ = @clear(graph, @layout.site_at(@layout.room() - size), size, is_searching: false)
   @layout.shrink(size)
@@ -206,6 +235,7 @@ inline fn Planner.clear(
   }
 
   claim if (old @layout).has_hole(site, size) { @drops.is_empty() }
+  claim @layout.keeps_survivors_of(old @layout)
 
   var next = site.next
   @victims.clear()
@@ -247,6 +277,7 @@ inline fn Planner.drop_victims(edit self, graph: Graph, is_searching: Bool) {
 
   claim are_dropped((old @layout).scene, @drops, @layout.scene) and @is_ahead == old @is_ahead
 
+  claim @layout.keeps_survivors_of(old @layout)
   claim @drops.size == old @victims.size
     and every i, slot in old @victims { @drops[i] == (old @layout).residents[slot].block }
 
@@ -290,6 +321,7 @@ pub fn Planner.plan(
     every block in wanted { graph.is_original(block) or result.end().has(block) }
   }
 
+  claim if succeeds { @keeps_all_but(result.drops, region) }
   claim if fails { identical(self, old self) }
   claim if fails :too_much_work(why) { why.max_repeats == max_repeats }
   claim if fails :too_large(_) and wanted.size == 1 { has_step_over(graph, wanted, region.room) }
@@ -347,6 +379,7 @@ fn Planner.find_plan(
     every goal in goals { result.end().has(goal) }
   }
 
+  claim if succeeds { @keeps_all_but(result.drops, region) }
   claim if fails :too_much_work(why) { why.max_repeats == max_repeats }
   claim if fails :too_large(_) {
     total_size(graph.recipes, goals) > region.room or has_step_over(graph, goals, region.room)
@@ -390,6 +423,13 @@ fn Planner.try_each_strategy(
     every goal in goals { result.end().has(goal) }
   }
 
+  claim if succeeds { @keeps_all_but(result.drops, region) }
+
+  // No kept block is dropped until the planner resorts to giving way.
+  claim if succeeds and resort.holds_kept {
+    every block in result.drops { not region.is_kept(block) }
+  }
+
   claim @is_ready(region)
   claim if fails :too_much_work(why) { why.max_repeats == max_repeats }
   claim if fails :too_large(_) { has_step_over(graph, goals, region.room) }
@@ -411,7 +451,14 @@ fn Planner.try_each_strategy(
 }
 
 // One try at a request.
-data Attempt { strategy: Strategy, max_repeats: Size, calculations_left: Int = 0, plan: Plan }
+data Attempt {
+  strategy: Strategy,
+  max_repeats: Size,
+  calculations_left: Int = 0,
+  plan: Plan,
+  // The blocks that were kept when it began.
+  kept: ProofOnly<Set<Block>>,
+}
 
 // Whether a plan is safe so far, and leads from a scene to where the layout is now.
 spec fn Planner.has_followed(self, graph: Graph, plan: Plan, start: Scene, room: Int) -> Bool {
@@ -419,6 +466,14 @@ spec fn Planner.has_followed(self, graph: Graph, plan: Plan, start: Scene, room:
     and identical(plan.start, start)
     and identical(plan.end(), @layout.scene)
     and @layout.room() == room
+}
+
+// Whether the kept blocks are still kept unless they've been dropped, as they can't be while held.
+spec fn Planner.has_tracked(self, kept: Set<Block>, drops: [Block]) -> Bool {
+  every block: Block {
+    @layout.kept.has(block) == (kept.has(block) and not drops.has(block))
+      and if @layout.holds_kept { @layout.kept.has(block) == kept.has(block) }
+  }
 }
 
 fn Planner.attempt(
@@ -431,8 +486,14 @@ fn Planner.attempt(
 ) -> Plan fails Refusal {
   spec start = old @layout.scene
   spec room = (old @layout).room()
+  spec kept = old @layout.kept
   proved require @layout.has_no_holds() and every goal in goals { graph.is_calculated(goal) }
   claim @is_ahead
+  claim if succeeds { @has_tracked(kept, result.drops) }
+  claim if succeeds and resort.holds_kept {
+    every block in kept { @layout.kept.has(block) }
+  }
+
   claim if succeeds {
     @layout.has_no_holds() and @has_followed(graph, result, start, room)
   }
@@ -447,11 +508,13 @@ fn Planner.attempt(
   @is_ahead = true
   @drops.clear()
   @layout.hold_kept(resort.holds_kept)
+  spec outset = @layout
   if strategy.starts_over or resort.drops_all { @start_over(graph, goals, resort.drops_all) }
   var attempt = Attempt {
     strategy,
     plan: Plan.new(proof_only(start), copy @drops, @layout.scene),
     max_repeats,
+    kept: proof_only(kept),
   }
 
   missing = @expect_reads(graph, goals)
@@ -464,7 +527,8 @@ fn Planner.attempt(
   attempt.calculations_left = missing.size + max_repeats
   if strategy.in_declared_order {
     for block in missing.sorted() {
-      invariant @layout.has_no_holds() and @has_followed(graph, attempt.plan, start, room)
+      invariant @layout.has_holds_of(outset) and @has_followed(graph, attempt.plan, start, room)
+      invariant @has_tracked(kept, attempt.plan.drops)
 
       @restore(graph, edit attempt, block)
     }
@@ -472,10 +536,20 @@ fn Planner.attempt(
 
   for at, goal in goals {
     invariant @has_followed(graph, attempt.plan, start, room)
-    invariant every block: Block { @layout.hold_count(block) == times_in(goals[..at], block) }
+    invariant @has_tracked(kept, attempt.plan.drops) and @layout.holds_kept == resort.holds_kept
+    invariant every block: Block {
+      @layout.hold_count(block) == outset.hold_count(block) + times_in(goals[..at], block)
+    }
 
     @restore(graph, edit attempt, goal)
+    prove every block: Block {
+      @layout.hold_count(block) == outset.hold_count(block) + times_in(goals[..at], block)
+    }
+
     @hold(goal)
+    prove every block: Block {
+      times_in(goals[..at + 1], block) == times_in(goals[..at], block) + Int(block == goal)
+    }
   }
 
   prove every goal in goals { times_in(goals, goal) > 0 }
@@ -529,8 +603,8 @@ type Side = low | high
 // Drops the goals and all that they're calculated from, or else every calculated block. If the
 // kept blocks are held they stay, and their inputs aren't needed.
 fn Planner.start_over(edit self, graph: Graph, goals: [Block], drops_all: Bool) {
-  proved require @layout.has_no_holds()
-  claim @layout.has_no_holds() and @layout.room() == (old @layout).room()
+  claim @layout.keeps_survivors_of(old @layout)
+  claim @layout.has_holds_of(old @layout) and @layout.room() == (old @layout).room()
   claim are_dropped((old @layout).scene, @drops, @layout.scene) and @is_ahead == old @is_ahead
 
   var must_go = SideTable<Block, Bool>.filled(graph.nodes, drops_all)
@@ -538,7 +612,7 @@ fn Planner.start_over(edit self, graph: Graph, goals: [Block], drops_all: Bool) 
   @victims.clear()
   for block: Block, _ in reverse graph.nodes {
     invariant every i, slot in @victims {
-      @layout.live.has(slot)
+      @layout.can_drop(slot)
         and Int(@layout.residents[slot].block) >= Int(block)
         and every j in 0..i { @victims[j] != slot }
     }
@@ -598,6 +672,7 @@ fn Planner.expect_reads(edit self, graph: Graph, blocks: [Block]) -> List<Block>
 fn Planner.restore(edit self, graph: Graph, edit attempt: Attempt, goal: Block) fails Refusal {
   spec start = old attempt.plan.start
   spec room = (old @layout).room()
+  proved require @has_tracked(attempt.kept, attempt.plan.drops)
   proved require graph.is_calculated(goal) and @has_followed(graph, attempt.plan, start, room)
   claim @is_ahead == old @is_ahead
   claim if succeeds { @has_followed(graph, attempt.plan, start, room) }
@@ -605,6 +680,7 @@ fn Planner.restore(edit self, graph: Graph, edit attempt: Attempt, goal: Block) 
     @layout.scene.has(goal) and @layout.has_holds_of(old @layout)
   }
 
+  claim if succeeds { @has_tracked(attempt.kept, attempt.plan.drops) }
   claim attempt.max_repeats == old attempt.max_repeats
   claim if fails :too_much_work(why) { why.max_repeats == attempt.max_repeats }
   claim never fails :too_large(_)
@@ -613,6 +689,7 @@ fn Planner.restore(edit self, graph: Graph, edit attempt: Attempt, goal: Block) 
   var step = Unfinished { block: goal }, waiting = List<Unfinished>()
   loop {
     invariant @has_followed(graph, attempt.plan, start, room) and graph.is_calculated(step.block)
+    invariant @has_tracked(attempt.kept, attempt.plan.drops)
     invariant (waiting.first() else step).block == goal and not @layout.scene.has(step.block)
     invariant every i, other in waiting {
       not @layout.scene.has(other.block)
@@ -679,6 +756,8 @@ fn Planner.calculate(edit self, graph: Graph, edit attempt: Attempt, block: Bloc
   spec room = (old @layout).room()
   proved require graph.is_calculated(block) and not @layout.scene.has(block)
   proved require @has_followed(graph, attempt.plan, start, room)
+  proved require @has_tracked(attempt.kept, attempt.plan.drops)
+  claim if succeeds { @has_tracked(attempt.kept, attempt.plan.drops) }
   claim @is_ahead == old @is_ahead
   claim if succeeds { @has_followed(graph, attempt.plan, start, room) }
   claim every other: Block {
@@ -691,6 +770,8 @@ fn Planner.calculate(edit self, graph: Graph, edit attempt: Attempt, block: Bloc
       @layout.hold_count(other) == (old @layout).hold_count(other) - times_in(inputs, other)
     }
   }
+
+  claim succeeds or fails :no_gap(_)
 
   // Nothing is dropped while the block would fit anywhere, unless the plan has started over.
   claim every offset: Size {

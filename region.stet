@@ -41,6 +41,14 @@ pub type Region {
     every j, second in @places { i == j or are_apart(first, second) }
   }
 
+  // Only a calculated block in memory is kept.
+  claim every block in @kept.blocks {
+    @positions.get(block) is some(at)
+      and @places.get(at) is some(place)
+      and place.block == block
+      and place.offset < @room
+  }
+
 pub fn Region.new(capacity: Size) -> Region { Region { capacity, room: capacity } }
 
 pub spec fn Region.block_count(self) -> Int { @positions.items.size }
@@ -109,14 +117,27 @@ pub fn Region.residents(self) -> List<Placement> {
 
 pub inline fn Region.is_kept(self, block: Block) -> Bool { @kept.blocks.has(block) }
 
+// Whether it keeps just the blocks that an earlier region did, apart from some that were dropped.
+pub spec fn Region.has_keeps_of(self, earlier: Region, drops: [Block]) -> Bool {
+  every block: Block {
+    @is_kept(block) == (earlier.is_kept(block) and not drops.has(block))
+  }
+}
+
 pub fn Region.keep(edit self, block: Block) {
   proved require @calculated_place(block) is not none
+  claim every other: Block {
+    @is_kept(other) == (other == block or (old self).is_kept(other))
+  }
 
   @kept.add(@places[@positions[block]])
 }
 
 pub inline fn Region.release(edit self, block: Block) {
   proved require @calculated_place(block) is not none
+  claim every other: Block {
+    @is_kept(other) == (other != block and (old self).is_kept(other))
+  }
 
   @kept.remove(@places[@positions[block]])
 }
@@ -124,9 +145,12 @@ pub inline fn Region.release(edit self, block: Block) {
 // Frees a calculated block, and returns where it was.
 pub inline fn Region.remove(edit self, block: Block) -> Placement {
   proved require @calculated_place(block) is not none
-  claim never panics
+  claim never panics except [Keeps.remove]
   claim (old self).place_of(block) == result and @place_of(block) is none
   claim @keeps_all_but(block, old self) and @room == old @room
+  claim every other: Block {
+    @is_kept(other) == (other != block and (old self).is_kept(other))
+  }
 
   @release(block)
   at = @positions[block]

@@ -97,6 +97,13 @@ pub type BlockHeap {
   // Only an original takes room away from the calculated blocks.
   claim every pub method except [add_original] { @region.room == old @region.room }
 
+  // Only `keep` makes a block kept.
+  claim every pub method except [keep] {
+    every block: Block {
+      if @region.is_kept(block) { (old @region).is_kept(block) }
+    }
+  }
+
   // An original is never dropped or moved.
   claim every pub method {
     every block: Block {
@@ -109,6 +116,7 @@ pub type BlockHeap {
 spec fn agree(books: Books, region: Region) -> Bool {
   every block: Block {
     books.filled.get(block) == region.place_of(block)
+      and books.kept.has(block) == region.is_kept(block)
       and if region.calculated_place(block) is not none { books.calculated.has(block) }
   }
 }
@@ -175,8 +183,9 @@ pub fn BlockHeap.add_original(edit self, size: Length) -> Allocation
   var dropped = List<Placement>()
   remove_all(edit @region, @planner.shrink(@graph, @region, size), edit dropped)
 
-  // This keeps the proof short enough for an importer's release.
+  // These keep the proof short enough for an importer's release.
   prove is_region_of(@graph, @region)
+  prove agree(@books.without(dropped), @region) and @books.can_drop(@graph, dropped)
   block = @graph.add_original(size)
   @region.add_block()
   placement = @region.add_original(block, size)
@@ -278,22 +287,37 @@ pub fn BlockHeap.discard(edit self, block: Block) -> Bool {
 //
 // A fetch passes over the kept blocks when it makes room, unless it would then be refused.
 pub fn BlockHeap.keep(edit self, block: Block) -> Bool {
+  spec kept = (old @books).kept
+  claim result == (@books.filled.has(block) and not @is_original(block))
+  claim @books.kept == if result { kept.with_key(block) } else { kept }
+
+  // Nothing is dropped, moved or calculated.
+  claim identical(@books, Books { ..old @books, kept: @books.kept })
+
   place = @locate(block) else return false
   if place.offset >= @region.room { return false }
   @planner.keep(@graph, @region, block)
   @region.keep(block)
+  @books = proof_only(Books { ..@books, kept: kept.with_key(block) })
   true
 }
 
 // Makes a block an ordinary one again, where it lies, and says whether it was kept.
 pub fn BlockHeap.release(edit self, block: Block) -> Bool {
+  spec kept = (old @books).kept
+  claim result == kept.has(block) and @books.kept == kept.without(block)
+  claim identical(@books, Books { ..old @books, kept: @books.kept })
+
   if not @is_kept(block) { return false }
   @planner.release(@graph, @region, block)
   @region.release(block)
+  @books = proof_only(Books { ..@books, kept: kept.without(block) })
   true
 }
 
 pub fn BlockHeap.is_kept(self, block: Block) -> Bool {
+  claim result == @books.kept.has(block)
+
   @check_is_known(block)
   @region.is_kept(block)
 }
@@ -404,10 +428,17 @@ fn carry_out<E>(
   claim if had_reserve { reserve.is_for(graph, books.calculated) }
   claim graph.all_fit(books.calculated, region.room)
   claim region.room == (old region).room
-  claim if succeeds { region.shows(plan.end()) }
+  claim if succeeds {
+    region.shows(plan.end()) and region.has_keeps_of(old region, plan.drops)
+  }
+
   claim region.keeps_originals_of(old region)
   claim every block: Block {
     if (old books).calculated.has(block) { books.calculated.has(block) }
+  }
+
+  claim every block: Block {
+    if region.is_kept(block) { (old region).is_kept(block) }
   }
 
   // The steps are only lent to the caller, so their lists are used again.
@@ -423,6 +454,7 @@ fn carry_out<E>(
       and drops_done == plan.drops_before(at)
     invariant is_region_of(graph, region) and agree(books, region)
     invariant if had_reserve { reserve.is_for(graph, books.calculated) }
+    invariant region.has_keeps_of(old region, plan.drops[..drops_done])
     invariant graph.all_fit(books.calculated, region.room)
 
     drops = plan.drops[drops_done..move.drops_end]
@@ -499,6 +531,8 @@ inline fn remove_all(edit region: Region, drops: [Block], edit dropped: List<Pla
   claim every block: Block {
     region.place_of(block) == if drops.has(block) { none } else { (old region).place_of(block) }
   }
+
+  claim region.has_keeps_of(old region, drops)
 
   dropped.clear()
   for block in drops { dropped.push(region.remove(block)) }

@@ -31,10 +31,13 @@ pub type Chooser {
 // Whether it offers this slot to a search.
 pub spec fn Chooser.offers(self, slot: Slot) -> Bool { @ranking.is_ranked(slot) }
 
-// Whether it offers only blocks that can be dropped, and would notice if one fell below its grade.
+// Whether it offers only blocks that can be dropped and aren't kept, and would notice if one fell
+// below its grade.
 pub spec fn Chooser.suits(self, layout: Layout) -> Bool {
   every slot: Slot {
-    if @offers(slot) { layout.can_drop(slot) and @is_watched(layout, slot) }
+    if @offers(slot) {
+      layout.can_drop(slot) and not layout.is_kept(slot) and @is_watched(layout, slot)
+    }
   }
 }
 
@@ -60,7 +63,9 @@ pub spec fn Chooser.is_idle(self) -> Bool { @pricer.is_idle() }
 pub fn Chooser.new(graph: Graph, layout: Layout, take histories: Histories) -> Chooser {
   proved require histories.has_no_alarms()
   claim result.is_idle() and every slot: Slot {
-    if result.offers(slot) { layout.live.has(slot) and result.is_watched(layout, slot) }
+    if result.offers(slot) {
+      layout.live.has(slot) and not layout.is_kept(slot) and result.is_watched(layout, slot)
+    }
   }
 
   var chooser = Chooser { pricer: Pricer.new(histories) }
@@ -120,6 +125,8 @@ pub inline fn Chooser.note_calculated(edit self, graph: Graph, layout: Layout, s
     invariant every other: Slot {
       if @offers(other) { @is_watched(layout, other) or fallen[at..].has(other) }
     }
+
+    invariant @ranking.has_slots_of(old @ranking)
 
     @offer(layout, @fallen[at])
   }
