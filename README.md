@@ -55,6 +55,9 @@ demo/main.stet does real arithmetic in real memory. Build it with `stet build de
 | `preview(blocks)` | Returns the steps that `fetch` would give, and changes nothing. |
 | `locate(block)` | Returns where a block is, or none if it's missing. |
 | `discard(block)` | Frees a calculated block now. It can still be fetched again. |
+| `keep(block)` | Has fetches pass over a calculated block that's in memory, and says whether it's now kept. |
+| `release(block)` | Makes it an ordinary block again, and says whether it was kept. |
+| `is_kept(block)` | Says whether a block is kept. |
 | `revise(blocks)` | Says that these blocks' figures change. It drops the stale blocks, and returns where they were. |
 | `redefine(block, size, cost, inputs)` | Gives a calculated block a new definition. It drops and returns what revising that block would. |
 
@@ -67,6 +70,58 @@ demo/main.stet does real arithmetic in real memory. Build it with `stet build de
 Sizes and costs are in any units that you like. If the capacity and every size are multiples of an alignment, so is every offset. Use a block only with the heap that it came from. A block is just its number, so one from another heap panics, saying so, if this heap has fewer blocks. Otherwise it's taken for this heap's block of that number.
 
 **Fetch the results that you want, or discard what you've finished with.** The heap goes by cost, and can't know your next request. The newest blocks look cheapest, because their inputs are still there. On a 20,000-block model with room for 5,000, fetching the last block took 20,000 calculations, and fetching every block in turn with no discards took 620,000.
+
+## Keeping the figures on your screen
+
+Cheap blocks are the first to be dropped. If you're coming back to one, fetch it and then keep it. This is demo/keeping.stet:
+
+```stet
+import finance/remat { Block, BlockHeap }
+
+fn look_up(edit heap: BlockHeap, block: Block) {
+  _ = heap.fetch([block], _ => {})  // Perform each step here.
+}
+
+fn main() {
+  var heap = BlockHeap.new(2000)
+  total = heap.define(size: 1000, cost: 1, inputs: [])
+  sales = heap.define(size: 1000, cost: 50, inputs: [])
+  wages = heap.define(size: 1000, cost: 20, inputs: [])
+  report = heap.define(size: 2000, cost: 90, inputs: [])
+
+  look_up(edit heap, total)
+  Console.print("kept: {heap.keep(total)}")
+
+  // The wages take the place of the sales, although the total is cheaper.
+  for block in [sales, wages] { look_up(edit heap, block) }
+  Console.print("kept after two look-ups: {heap.is_kept(total)}")
+
+  // The report needs the whole region, so the total gives way.
+  look_up(edit heap, report)
+  Console.print("kept after the report: {heap.is_kept(total)}")
+
+  look_up(edit heap, total)
+  Console.print("kept again: {heap.keep(total)}")
+  Console.print("released: {heap.release(total)}")
+}
+```
+```text
+kept: true
+kept after two look-ups: true
+kept after the report: false
+kept again: true
+released: true
+```
+
+- You can keep as many blocks as you like, and keeping one twice is the same as once. Keeping a missing block or an original does nothing, and answers false.
+- `fetch` and `preview` pass over the kept blocks, and drop the cheapest adjacent others. Steps read a kept block where it lies, and prices count it like any block in memory.
+- `keep` and `release` never drop, move or calculate anything.
+- A block is kept until you release it or it leaves memory, and it comes back as an ordinary block. It still leaves if you discard it, if a change makes it stale, or if a late original takes its place.
+
+**Kept blocks give way if a fetch would otherwise be refused,** since a request that an empty heap would meet is always met. The steps list them like any other drop, so watch for them or ask `is_kept`, and then fetch and keep them again.
+- That's a last resort. The planner will first start over, and drop every other block, if that lets it pass over the kept ones.
+- Failing that, each step drops as few kept blocks as it can, and takes the cheapest such window. If the request still has to start over, it drops the kept blocks that it's calculated from, or at worst all of them.
+- Blocks are never moved, so a few scattered ones can leave no gap for a large block. Fetch that first if you can.
 
 ## What if
 
@@ -203,11 +258,12 @@ Both take about 12 MB. Those are the best times on a shared machine with AVX-512
 - A request is planned on a copy of the prices, unless it's sure to fit wherever the blocks that it needs come to lie. That's how a refusal changes nothing. No request of that model takes a copy. If most of its lines are small, 1 in 180 does, and the peak memory doubles. With room for only 5 of 60,000 blocks, a request takes 17 µs, where it would take 3. `preview` always copies.
 - Deciding whether to refuse an original takes constant time. Offering 150,000 originals to a heap of 60,000 calculated blocks takes about 35 ms in all.
 - A change takes time for each block that it makes stale, in memory or not, and the other blocks keep their prices. Among 60,000 blocks, a change that makes two or three stale takes about 7 µs, together with the fetch after it. Redefining the first block of a chain of 100,000 takes 40 ms, and resizing one input of a total of 50,000 takes under 1 ms.
+- Keeping or releasing a block takes about 0.1 µs. With room for 5,000 blocks of the ten-year model, 500 look-ups take 0.2 s, whether 20 blocks are kept or 520. A fetch for which kept blocks have to give way, or which starts over to pass them, takes a few milliseconds to a few tens. bench/keeping.stet times these.
 - If a request needs a second order of calculation, or `perform` fails, the heap forgets its prices and works them out again as it needs them.
 
 ## What's proved, and what isn't
 
-**Proved.** Suppose that you keep your own books, from what the steps, `add_original`, `discard`, `revise` and `redefine` tell you. books.stet says exactly what that means, in about 100 lines.
+**Proved.** Suppose that you keep your own books, from what the steps, `add_original`, `discard`, `revise`, `redefine`, `keep` and `release` tell you. books.stet says exactly what that means, in about 100 lines.
 - No two blocks share memory, and none lies outside the region.
 - When a step reads its inputs, they're the ones that you last gave `define` or `redefine`, in that order. Each is at the place that's given, has been calculated or is an original, hasn't been dropped since, and doesn't overlap the output.
 - You're told of every drop, so your books always agree with `locate`, even after `perform` fails.
@@ -217,6 +273,7 @@ Both take about 12 MB. Those are the best times on a shared machine with AVX-512
 - `revise`, and a `redefine` that's accepted, drop exactly the stale blocks that are in memory, and report each once, in order, at the place that it had. Every other block stays where it is. So a stale block is calculated again before any step reads it or a fetch returns it.
 - A redefinition is refused exactly when one of its four reasons applies, for the first of them, and with the figures in its table. One that's accepted changes that block's size and inputs and no other's, and the needs and what counts as calculated follow it.
 - A block that has been calculated is never refused as `too_large` when you fetch or preview it alone, whatever you've added, revised or redefined since. The other two refusals are still possible.
+- `keep` answers yes exactly for a calculated block in memory, and `release` exactly for a kept one. Neither drops, moves or calculates anything, or affects another block's keep. `is_kept` is true exactly from a block's `keep` until you release it or are told that it's dropped.
 - A refusal for too much work names the `max_repeats` that you gave.
 - A refused `fetch`, `add_original` or `redefine` leaves the whole heap exactly as it was, prices and all, so every later call answers as if it had never been made.
 - `fetch` and `preview` never loop forever.
@@ -225,6 +282,7 @@ None of those comes from testing a plan as it's carried out. They're proved of t
 
 These are proved of parts of the planner:
 - Nothing is dropped for a calculated block that would fit in a hole, unless the planner has fallen back on starting over. The search for a hole finds the smallest that fits, and then the lowest.
+- A plan drops no kept block unless the planner has fallen back on letting them give way. That it only does so after trying everything else is only tested.
 - A change of price reaches just the blocks that it's given, and no block is ranked above the price that's recorded for it. Whether that's the right price is only tested.
 
 **Where the proofs stop.**
@@ -242,8 +300,9 @@ These are proved of parts of the planner:
 - After a redefinition, prices, victims and the order of steps are what they'd be if the block had always been defined so.
 - `revise` and `redefine` always end.
 - The victims are the cheapest, and the prices are right, by comparison with a plain search of every offset and plain walks of each history.
-- Every step and refusal is the one that a plain heap with no index gives (plain.tests), and so doesn't depend on what the prices remember. The random runs have discards, late originals, revisions, redefinitions, failed steps and refusals. Most are small, but some have over 1,000 blocks in memory, and one has 4,400.
-- A request succeeds if an empty heap would meet it, or if all that it's calculated from fits at once. A tree of blocks succeeds in the least room that finishing one input at a time can take.
+- Every step and refusal is the one that a plain heap with no index gives (plain.tests), and so doesn't depend on what the prices remember. The random runs have discards, late originals, revisions, redefinitions, keeps, releases, failed steps and refusals. Most are small, but some have over 1,000 blocks in memory, and one has 4,400.
+- When kept blocks give way, a step drops the fewest that it can.
+- A request succeeds if an empty heap would meet it, whatever is kept, or if all that it's calculated from fits at once. A tree of blocks succeeds in the least room that finishing one input at a time can take.
 - A request that's judged sure to fit does fit.
 - `preview` gives the steps that `fetch` would, and a refusal's other figures and its words are right.
-- The speed. test/scale.stet allows each large run five times its usual time, scaled to the machine, and checks its steps, or counts its calculations or its originals. Two of those runs have discards, late originals, failed steps and refusals, 17 have thousands of windows that cost about the same, and four make changes to a model of 60,000 blocks.
+- The speed. test/scale.stet allows each large run five times its usual time, scaled to the machine, and checks its steps, or counts its calculations, its originals or the kept blocks that it loses. Two of those runs have discards, late originals, failed steps and refusals, 17 have thousands of windows that cost about the same, four make changes to a model of 60,000 blocks, and four keep blocks.
