@@ -19,7 +19,7 @@
 13. A fetch drops no kept block, however cheap, unless the planner finds no plan that passes over them all.
 14. Only a calculated block in memory is kept. It stays so until it's released or leaves memory, and comes back as an ordinary block.
 15. Keeping and releasing never drop, move or calculate anything.
-16. While nothing is kept, keeping has no effect on any answer or its speed. With hundreds of blocks kept among thousands in memory, fetches stay quick.
+16. A heap with nothing kept answers as if there were no keeping, and as quickly. With hundreds of blocks kept among thousands in memory, fetches stay quick.
 
 ## Other rules
 - Originals are packed at the region's end. A late one drops the blocks that lie there, even if a hole elsewhere would fit it.
