@@ -263,32 +263,33 @@ Both take about 12 MB. Those are the best times on a shared machine with AVX-512
 
 ## What's proved, and what isn't
 
-**Proved.** Suppose that you keep your own books, from what the steps, `add_original`, `discard`, `revise`, `redefine`, `keep` and `release` tell you. books.stet says exactly what that means, in about 100 lines.
+**Proved.** These rules go by what the steps and the calls tell you. books.stet says exactly what that means, in about 100 lines.
 - No two blocks share memory, and none lies outside the region.
 - When a step reads its inputs, they're the ones that you last gave `define` or `redefine`, in that order. Each is at the place that's given, has been calculated or is an original, hasn't been dropped since, and doesn't overlap the output.
-- You're told of every drop, so your books always agree with `locate`, even after `perform` fails.
+- You're told of every drop, so what you've been told always agrees with `locate`, even after `perform` fails.
 - An allocation is for a missing block, and has that block's size. It drops exactly the other blocks that overlap it, each once.
 - A `fetch` that succeeds returns the places of the blocks that you asked for, in that order, and they're all in memory.
 - An original is refused exactly when it's larger than what the earlier ones have left, or would leave less than the need of a block that has been calculated. The failure's type and figures are the ones in its table above. Once added, an original is never dropped or moved.
 - `revise`, and a `redefine` that's accepted, drop exactly the stale blocks that are in memory, and report each once, in order, at the place that it had. Every other block stays where it is. So a stale block is calculated again before any step reads it or a fetch returns it.
 - A redefinition is refused exactly when one of its four reasons applies, for the first of them, and with the figures in its table. One that's accepted changes that block's size and inputs and no other's, and the needs and what counts as calculated follow it.
 - A block that has been calculated is never refused as `too_large` when you fetch or preview it alone, whatever you've added, revised or redefined since. The other two refusals are still possible.
-- `keep` answers yes exactly for a calculated block in memory, and `release` exactly for a kept one. Neither drops, moves or calculates anything, or affects another block's keep. `is_kept` is true exactly from a block's `keep` until you release it or are told that it's dropped.
-- A refusal for too much work names the `max_repeats` that you gave.
+- `keep` answers yes exactly for a calculated block in memory, and `release` exactly for a kept one. Neither drops, moves or calculates anything, or affects another block's keep. `is_kept` is true exactly from a block's `keep` until you release it or it leaves memory. This doesn't say that a fetch leaves it there, which is only partly proved, as below.
+- A refusal for too much work names the `max_repeats` that you gave. That plans stay within that limit is only tested.
 - A refused `fetch`, `add_original` or `redefine` leaves the whole heap exactly as it was, prices and all, so every later call answers as if it had never been made.
-- `fetch` and `preview` never loop forever.
+- `fetch` and `preview` never loop forever. That sets no limit on how long they take.
 
-None of those comes from testing a plan as it's carried out. They're proved of the planner itself, down through its layout and its search for victims.
+Those are proved of the planner itself, and don't rely on checking a plan as it's carried out.
 
-These are proved of parts of the planner:
-- Nothing is dropped for a calculated block that would fit in a hole, unless the planner has fallen back on starting over. The search for a hole finds the smallest that fits, and then the lowest.
-- A plan drops no kept block unless the planner has fallen back on letting them give way. That it only does so after trying everything else is only tested.
-- A change of price reaches just the blocks that it's given, and no block is ranked above the price that's recorded for it. Whether that's the right price is only tested.
+**Partly proved.** The planner makes several tries at a request, and uses the first that works. That it makes them in the right order is only tested.
+- A try that doesn't start over drops nothing for a block that would fit in a hole. The search for a hole finds the smallest that fits, and then the lowest.
+- A try that's meant to pass over the kept blocks drops none of them. But there are only a few such tries, so a fetch can drop a kept block that some other plan would have left.
+- The search for victims never ranks a block as dearer than its recorded price. That the price is right is only tested.
 
 **Where the proofs stop.**
 - They cover calls that don't panic. It isn't proved that planning never panics, as it would on a bad index or an overflow.
-- They don't say that a request succeeds, apart from `add_original`, `revise` and `redefine`. A `fetch` that refused every request would keep them.
-- Those about `fetch` are for the closures that this package gives it, including one that may fail at any step. Your first `stet release` proves that each step is safe for yours too, which takes about 80 s on four cores. It takes the rest on trust, and `stet prove deps` checks them, for this package's closures.
+- They don't say that `fetch`, `preview` or `define` succeeds. They'd still hold if `fetch` refused every request.
+- They go by the costs that the heap has recorded, as when `redefine` fails with `CostOverflow`. That those are the costs that you gave is only tested.
+- Those about `fetch` are proved for this package's own `perform` closures, including one that may fail at any step. Your first `stet release` proves that each step is safe with your closures too, which takes about 80 s on four cores. It takes the other rules on trust. `stet prove deps` checks those, for this package's closures.
 - They count the steps that go through `give` in remat.stet, which is the only place that calls `perform`.
 
 **Checked at run time,** by a panic:
@@ -298,11 +299,11 @@ These are proved of parts of the planner:
 **Only tested:**
 - Each figure that's read equals what calculating afresh would give, and each that a change drops doesn't. tests/caller.tests does real arithmetic to check that. The proofs only speak of which blocks are stale.
 - After a redefinition, prices, victims and the order of steps are what they'd be if the block had always been defined so.
-- `revise` and `redefine` always end.
+- The calls other than `fetch` and `preview` always end.
 - The victims are the cheapest, and the prices are right, by comparison with a plain search of every offset and plain walks of each history.
 - Every step and refusal is the one that a plain heap with no index gives (plain.tests), and so doesn't depend on what the prices remember. The random runs have discards, late originals, revisions, redefinitions, keeps, releases, failed steps and refusals. Most are small, but some have over 1,000 blocks in memory, and one has 4,400.
-- When kept blocks give way, a step drops the fewest that it can.
+- When kept blocks give way, each step drops the fewest that it can. The whole request may still drop far more than it had to.
 - A request succeeds if an empty heap would meet it, whatever is kept, or if all that it's calculated from fits at once. A tree of blocks succeeds in the least room that finishing one input at a time can take.
 - A request that's judged sure to fit does fit.
 - `preview` gives the steps that `fetch` would, and a refusal's other figures and its words are right.
-- The speed. test/scale.stet allows each large run five times its usual time, scaled to the machine, and checks its steps, or counts its calculations, its originals or the kept blocks that it loses. Two of those runs have discards, late originals, failed steps and refusals, 17 have thousands of windows that cost about the same, four make changes to a model of 60,000 blocks, and four keep blocks.
+- The speed. test/scale.stet allows each large run five times its usual time, scaled to the machine, and checks its steps, or counts its calculations, its originals or the kept blocks that it loses. Two of those runs have discards, late originals, failed steps and refusals, 17 have thousands of windows that cost about the same, four make changes to a model of 60,000 blocks, and four keep blocks. REVIEWS.md has fetches with blocks kept that are far slower than those.
