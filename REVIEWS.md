@@ -46,3 +46,55 @@ README.md or NOTES.md allows each of these, so they aren't counted as bugs. I sa
 5. **Should a block from another heap be caught?** `locate` still answers for this heap's block of that number, with no warning.
 
 I also saw the limits that NOTES.md or README.md already settles. A late original drops a kept block although there's a hole elsewhere, and can leave an earlier result refused with `no_gap`. A long chain in a tiny room is slow, and keeps can make the room tiny: a chain of 10,000 takes 2 s in the two places left beside 500 kept blocks.
+
+## 2027-01-08, at 9bba780
+
+The code hasn't changed since the review above, so I looked where that didn't: at speed with nothing kept, at prices in large heaps, and at callers whose steps do real work. The callers aren't committed. Times are from optimized builds, with a `perform` that at most counts.
+- I checked 2,140 choices of victims against a plain search of my own, and all were right. They came from 60 heaps of about 3,000 to 9,000 blocks that share dropped histories of up to 12,000, with keeps, discards, changes, late originals and failed steps in between.
+- An importer that stores its blocks in files failed at nine steps in turn, fetched again each time, and got the right answer. It releases. One whose `perform` fetches from a second heap can't catch that heap's `Refusal` as the first's, since the compiler rejects it.
+- I changed one thing at a time, and compared times: the number of inputs, a new block's size, the costs, the room and the order of definition. That found two bugs, both of speed. I saw no wrong step and no panic.
+
+### Bugs
+
+**1. If thousands of blocks each read 120 inputs, one choice of victims takes up to 2 s.**
+
+Input:
+1. Make `BlockHeap.new(5600)`. Define 600 accounts of size 1, cost 1 and no inputs, and fetch them together.
+2. For each `i` in `0..5000`, define a report of size 1 and cost 10, and fetch it. It reads the accounts `(i + k) % 600`, for `k` in `0..n`.
+3. Fifty times, define a block of size 24, cost 1,000,000 and no inputs, and fetch it. Each of those fetches is a single calculation. The first 25 displace the accounts, and the rest displace reports.
+
+| A report's inputs, `n` | The 50 fetches | The slowest | 50 plain searches |
+|-|-|-|-|
+| 12 | 1.2 s | 0.06 s | 0.1 s |
+| 120 | **40 s** | **1.9 s** | 0.9 s |
+| 300 | **139 s** | **7.4 s** | 1.8 s |
+| 120 at random, with costs from 10 to 109 | **40 s** | **2.1 s** | 2.5 s |
+
+Right answer: no slower than the last column, which prices every window afresh with no index, and chose the same victims. SPEC.md and NOTES.md's rule 6 say that choosing victims stays quick with thousands of blocks. README.md gives 1 to 15 ms for a search that can rule few windows out, and 20 to 60 ms for a block of half the region.
+
+What it did: it chose the right victims, after those waits. With blocks of size 1 in step 3, the second row takes under 1 ms in all.
+
+**2. With room for 5,000 blocks, a chain of 100,000 takes four minutes or three seconds, depending on the costs.**
+
+Input: make `BlockHeap.new(5000)`, and fill it as in the table, by fetching blocks that have no inputs. Define a chain in which each block reads the one before, and fetch its last. Every size is 1, and nothing is kept.
+
+| In memory first | The chain | A link's cost | Time |
+|-|-|-|-|
+| 5,000 blocks of cost 1 | 100,000 | 1 | 3.3 s |
+| 5,000 blocks of cost 1,000,000 | 100,000 | 1 | **264 s** |
+| 5,000 blocks of cost 1 | 36,000 | 1 | 2.0 s |
+| 5,000 blocks of cost 1,000,000 | 36,000 | 1 | **35 s** |
+| Nothing | 100,000 | 1 | 2.6 s |
+| Nothing | 100,000 | 0 | **244 s** |
+
+Right answer: a few seconds, since both rows of each pair have the same numbers of calculations and of drops. README.md says that a drop takes time for each block of its history, but warns of quadratic time only "in a small region", and NOTES.md puts only "a tiny region" out of scope. This is the larger of the two rooms in README.md's table. If the owner meant that exception to cover any room, it's the documents that need mending.
+
+What it did: each fetch succeeded after that wait, and calculated each link once.
+
+### For the owner to decide
+
+README.md or NOTES.md allows each of these, so they aren't counted as bugs. I saw each happen. A *grid* here has 300 lines, defined a month at a time. Each cell has size 1 and cost 10, and reads the line above and its own line of the month before.
+
+1. **Should a plain `revise` leave a result refused?** In a heap of 200, work through a grid of 120 months a line at a time, discarding each cell once the one below it is done. That reaches the last cell with nothing dropped. Revise the first cell, and a fetch of the last is refused with `too_much_work`, as it is in an empty heap. The same grid is met in 36,000 calculations if it's defined a line at a time. README.md warns of losing a result only after late originals or a redefinition, and gives no advice on the order of definition.
+2. **Should one cheap input in the way cost the whole history of another?** In a heap of 1,000, fetch a chain of 20,001 blocks of size 1 and cost 1,000, discarding each after the next. Its last is at 0. Fetch a filler of 499 and a rate of 1 together, each of cost 1 and with no inputs, so that the rate is at 500. A report of 600, from the chain's last and the rate, then takes **20,003** calculations, even with `max_repeats` at 0. If the filler and the rate are discarded first, it takes 2.
+3. **Should the blocks left by a finished request crowd out the next?** In a new heap of 200, working through a grid of 12 months as in question 1 takes 3,600 calculations. If the last cell was fetched once beforehand, it takes **519,056**, although the caller discards as it goes.
