@@ -2,6 +2,7 @@
 
 import random
 import remat { Block, BlockHeap, TooLittleLeft }
+import ../bench/accounts { Accounts }
 import ../bench/branches { Firm }
 import ../bench/models { Model }
 import ../bench/reports { Reports }
@@ -111,6 +112,22 @@ fn check_random_reports() {
   }
 }
 
+// Each run makes 50 choices of victims. The hashes come from the package as it was when those took
+// up to minutes.
+fn check_accounts(accounts: Accounts, hash: u64, usual: Duration) {
+  heap = accounts.fill()
+  check_time("{accounts}", usual, () => {
+    tally = accounts.displace(heap)
+    if tally.hash != hash { fail Failed { what: "{accounts}: {tally}" } }
+  })
+}
+
+fn check_many_inputs() {
+  check_accounts(Accounts { inputs: 120 }, 5711263326871121819, 300ms)
+  check_accounts(Accounts { inputs: 300 }, 5711263326871121819, 500ms)
+  check_accounts(Accounts { inputs: 120, is_shuffled: true }, 10246752371361855319, 600ms)
+}
+
 // Calculates a whole model, and then offers more originals than the region could hold.
 fn check_late_originals(name: Str, model: Model, accepted: Int, usual: Duration) {
   var full = copy model.heap
@@ -184,6 +201,7 @@ fn main() {
     150ms,
   )
   check_random_reports()
+  check_many_inputs()
 
   check_ten_years(Shape { slots: 5000 }, 10560441649084118658, 280ms)
   check_ten_years(Shape { slots: 1000 }, 18339749887967058342, 1100ms)
