@@ -112,8 +112,7 @@ fn check_random_reports() {
   }
 }
 
-// Each run makes 50 choices of victims. The hashes come from the package as it was when those took
-// up to minutes.
+// Each run makes 50 choices of victims.
 fn check_accounts(accounts: Accounts, hash: u64, usual: Duration) {
   heap = accounts.fill()
   check_time("{accounts}", usual, () => {
@@ -122,10 +121,22 @@ fn check_accounts(accounts: Accounts, hash: u64, usual: Duration) {
   })
 }
 
+// One for each seed from 1 on. They come from pricing every window by sliding.
+const account_hashes: List<u64> = [
+  10670614353076554196, 2895588562597288227, 11281614805361745989, 5410309900578974124,
+  8088094157388198914, 13157800700319111473, 4800852391069019473, 17539199778211887885,
+  171560855350506610, 7588180198251976703, 13870703252667865514, 15841290754755907851,
+]
+
+// A choice takes about 20 ms at most, however many inputs the blocks and their histories read.
 fn check_many_inputs() {
-  check_accounts(Accounts { inputs: 120 }, 5711263326871121819, 300ms)
-  check_accounts(Accounts { inputs: 300 }, 5711263326871121819, 500ms)
-  check_accounts(Accounts { inputs: 120, is_shuffled: true }, 10246752371361855319, 600ms)
+  check_accounts(Accounts { inputs: 120 }, 5711263326871121819, 100ms)
+  check_accounts(Accounts { inputs: 300 }, 5711263326871121819, 200ms)
+  check_accounts(Accounts { inputs: 120, is_shuffled: true }, 10246752371361855319, 250ms)
+  for at, hash in account_hashes {
+    var rng = random.new(at + 1)
+    check_accounts(Accounts.at_random(edit rng), hash, 1s)
+  }
 }
 
 // Calculates a whole model, and then offers more originals than the region could hold.
