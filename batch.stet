@@ -13,33 +13,36 @@ import ./slot_set { Bits, Page, page_size }
 pub const batch_size = page_size
 
 // A bit for each of some windows, and the cost of blocks that just they need, which hasn't been
-// added to their totals yet.
-data Group { windows: Bits, cost: Int = 0 }
+// added to their totals yet. If it was made for a block, no other has it until the walk gets there.
+data Group { windows: Bits, cost: Int = 0, made_for: Block? = none }
 
-// The windows of a group need a missing block.
-data Need { block: Block, group: u32 }
-
-fn is_later(a: Need, b: Need) -> Bool { a.block > b.block }
+// The first group has no windows.
+const nobody = u32(0)
 
 pub type Batch {
   cutoffs: List<Int> = [],
   totals: [Int; batch_size] = [0; batch_size],
-  groups: List<Group> = [],
-  needs: Heap<Need> = Heap(),
+  groups: List<Group> = [Group { windows: [0; batch_size / 64] }],
+  // The group of the windows that are known to have or need each block.
+  needed_by: SideTable<Block, u32>,
+  // A block waits here just once, however many windows and readers it has.
+  waiting: Heap<Block> = Heap(),
 }
 
-pub fn Batch.new() -> Batch { Batch {} }
+fn is_later(a: Block, b: Block) -> Bool { a > b }
 
-pub fn Batch.add(edit self, graph: Graph, layout: Layout, window: [Slot], cutoff: Int) {
+pub fn Batch.new(graph: Graph) -> Batch {
+  Batch { needed_by: SideTable.filled(graph.nodes, nobody) }
+}
+
+pub fn Batch.add(edit self, layout: Layout, window: [Slot], cutoff: Int) {
   require @cutoffs.size < batch_size
 
   var windows: Bits = [0; batch_size / 64]
   windows[@cutoffs.size / 64] = u64(1) << (@cutoffs.size % 64)
   @cutoffs.push(cutoff)
-  group = @new_group(windows)
-  for slot in window {
-    @need_inputs(graph, layout, layout.residents[slot].block, group)
-  }
+  group = @new_group(Group { windows })
+  for slot in window { @need(layout.residents[slot].block, group) }
 }
 
 // Returns the cost of each window's histories together, or any cost beyond its cutoff that they
@@ -47,11 +50,16 @@ pub fn Batch.add(edit self, graph: Graph, layout: Layout, window: [Slot], cutoff
 pub simd fn Batch.costs(take self, graph: Graph, layout: Layout) -> [Int; batch_size] {
   var batch = self, undecided: Bits = [u64.max_value(); batch_size / 64]
   for visits in 1..=graph.nodes.size {
-    need = batch.next_need() else break
-    edit group = batch.groups[need.group]
+    block = batch.waiting.pop(is_later) else break
+    number = batch.needed_by[block]
+    edit group = batch.groups[number]
     if are_disjoint(group.windows, undecided) { continue }
-    group.cost += graph.nodes[need.block].cost
-    batch.need_inputs(graph, layout, need.block, need.group)
+
+    // A window's own blocks aren't part of its history.
+    if not layout.has(block) { group.cost += graph.nodes[block].cost }
+    for input in graph.dependencies(block) {
+      if not layout.has(input) { batch.need(input, number) }
+    }
 
     // So the walk goes no more than twice as far as it has to.
     if visits >= batch_size and visits.is_power_of_two() {
@@ -66,37 +74,36 @@ pub simd fn Batch.costs(take self, graph: Graph, layout: Layout) -> [Int; batch_
   batch.totals
 }
 
-inline fn Batch.need_inputs(edit self, graph: Graph, layout: Layout, block: Block, group: u32) {
-  for input in graph.dependencies(block) {
-    if not layout.has(input) { @needs.push(Need { block: input, group }, is_later) }
+// Records that the windows of a group have or need a block, which the walk hasn't come to yet.
+inline fn Batch.need(edit self, block: Block, group: u32) {
+  known = @needed_by[block]
+  if known == nobody {
+    @needed_by[block] = group
+    @waiting.push(block, is_later)
+  } else if known != group {
+    joined = @join(block, known, group)
+    @needed_by[block] = joined
   }
 }
 
-// Takes the latest block that's needed, with a group of all the windows that need it.
-inline fn Batch.next_need(edit self) -> Need? {
-  var need = try @needs.pop(is_later)
-  while @needs.peek()?.block == need.block {
-    decreases @needs.size
-
-    other = @needs.pop(is_later) else break
-    if other.group != need.group { need.group = @join(need.group, other.group) }
+// Returns a group for a block, with the windows of the one that it has and of another. It's the
+// older of them if that will do.
+inline fn Batch.join(edit self, block: Block, known: u32, other: u32) -> u32 {
+  var windows = copy @groups[known].windows
+  for k, word in @groups[other].windows { windows[k] |= word }
+  if @groups[known].made_for == block {
+    @groups[known].windows = windows
+    return known
   }
 
-  need
-}
-
-// Returns a group with the windows of two others. It's the older of them if that will do.
-inline fn Batch.join(edit self, a: u32, b: u32) -> u32 {
-  (older, newer) = (min(a, b), max(a, b))
-  var windows = copy @groups[a].windows
-  for k, word in @groups[b].windows { windows[k] |= word }
+  (older, newer) = (min(known, other), max(known, other))
   if windows == @groups[older].windows { return older }
   if windows == @groups[newer].windows { return newer }
-  @new_group(windows)
+  @new_group(Group { windows, made_for: block })
 }
 
-inline fn Batch.new_group(edit self, windows: Bits) -> u32 {
-  @groups.push(Group { windows })
+inline fn Batch.new_group(edit self, group: Group) -> u32 {
+  @groups.push(group)
   u32(@groups.size - 1)
 }
 

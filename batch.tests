@@ -14,10 +14,11 @@ fn plain_cost(graph: Graph, layout: Layout, window: [Slot]) -> Int {
 
 // The histories are long enough for the walk to give up on some windows and go on with others.
 test "each window's cost is right, or else is beyond its cutoff and no more than right" {
+  set_time_limit(120s)
   var rng = random.new(each(1..=6)), graph = Graph.new(), blocks = List<Block>()
-  reach = each(3, 200)
+  (reach, most_inputs) = each((3, 2), (200, 2), (200, 12))
   for _ in 0..1500 {
-    inputs = rng.sample(blocks.last_items(reach), min(rng.between(1, 2), blocks.size))
+    inputs = rng.sample(blocks.last_items(reach), min(rng.between(1, most_inputs), blocks.size))
     blocks.push(graph.add_calculated(1, rng.below(20), inputs))
   }
 
@@ -27,13 +28,13 @@ test "each window's cost is right, or else is beyond its cutoff and no more than
     _ = layout.insert(Placement { block, offset, size: 1 }, graph.nodes[block].cost, edge)
   }
 
-  var batch = Batch.new(), expected = List<(Int, Int)>()
+  var batch = Batch.new(graph), expected = List<(Int, Int)>()
   slots = layout.in_order()
   for _ in 0..each(1, 65, batch_size) {
     window = rng.sample(slots, rng.between(1, 4))
     cost = plain_cost(graph, layout, window)
     cutoff = [0, cost / 2, cost - 1, cost, Int.max_value()][rng.below(5)]
-    batch.add(graph, layout, window, cutoff)
+    batch.add(layout, window, cutoff)
     expected.push((cost, cutoff))
   }
 
@@ -44,12 +45,12 @@ test "each window's cost is right, or else is beyond its cutoff and no more than
 test "the walk stops soon after every window is beyond its cutoff" {
   var graph = Graph.new(), chain = List<Block>()
   for _ in 0..5000 { chain.push(graph.add_calculated(1, 1, chain.last_items(1))) }
-  var layout = Layout.new(1), batch = Batch.new(), patient = Batch.new()
+  var layout = Layout.new(1), batch = Batch.new(graph), patient = Batch.new(graph)
   layout.cover(chain.size)
   slot = layout.insert(Placement { block: chain[4999], offset: 0, size: 1 }, 1, edge)
 
-  batch.add(graph, layout, [slot], 1024)
+  batch.add(layout, [slot], 1024)
   expect 1024 < batch.costs(graph, layout)[0] <= 2048
-  patient.add(graph, layout, [slot], 4999)
+  patient.add(layout, [slot], 4999)
   expect patient.costs(graph, layout)[0] == 4999
 }

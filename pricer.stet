@@ -202,7 +202,7 @@ fn Pricer.price_batch(edit self, graph: Graph, layout: Layout, members: [Slot], 
   claim identical(@histories, old @histories)
   claim @candidates.size < old @candidates.size or @is_idle()
 
-  var batch = Batch.new(), chosen = List<Candidate>()
+  var batch = Batch.new(graph), chosen = List<Candidate>()
   while chosen.size < batch_size and @candidates.pop(is_more_promising) is some(next) {
     invariant every size: Int {
       if are_safe((old @candidates).items(), members, layout, size) {
@@ -213,7 +213,7 @@ fn Pricer.price_batch(edit self, graph: Graph, layout: Layout, members: [Slot], 
 
     limit = best.limit(next.offset)
     if next.floor > limit { continue }
-    batch.add(graph, layout, members[next.from..next.to], limit - next.own_cost)
+    batch.add(layout, members[next.from..next.to], limit - next.own_cost)
     chosen.push(next)
   }
 

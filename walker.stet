@@ -13,7 +13,7 @@ pub type Walker {
   queue: List<Visit> = [],
   reached: Size = 0,
   visited: Size = 0,
-  // How many visits the walks before this one made.
+  // How many visits the walks before this one made, and the extra ones for blocks of many inputs.
   earlier_visits: Int = 0,
 }
 
@@ -57,6 +57,7 @@ pub inline fn Walker.reach_inputs(edit self, graph: Graph, block: Block, tag: u3
   if node.dependency_count <= inline_count {
     @reach(node.first, tag)
   } else {
+    @earlier_visits += node.dependency_count / inline_count - 1
     @reach(graph.dependencies(block), tag)
   }
 }
@@ -78,7 +79,7 @@ inline fn Walker.reach(edit self, inputs: [Block], tag: u32) {
   @reached += count
 }
 
-// How many visits all the walks so far have made.
+// How many visits all the walks so far have made. A block that has many inputs counts as several.
 pub inline fn Walker.visit_count(self) -> Int { @earlier_visits + @visited }
 
 // A walk visits each block at most once.
