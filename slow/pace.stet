@@ -1,6 +1,7 @@
 // Checks that a calculation takes about as long to plan with blocks kept as with none. It takes a
 // few minutes, so the gate doesn't run it. Build it with `stet build slow/pace.stet -o tmp/pace`.
 
+import random
 import ../bench/screen { Screen }
 import ../bench/tally { Tally }
 import ../bench/ten_years { Shape }
@@ -26,19 +27,35 @@ fn time_look_ups(take desk: Screen, count: Size) -> Pace {
 data TooSlow { with_kept: Pace, with_none: Pace }
 data OtherSteps { pace: Pace }
 
-fn check_pace(shape: Shape, kept_count: Size, look_ups: Size) -> Pace {
-  with_none = time_look_ups(Screen.of_largest(shape, 0), look_ups)
-  with_kept = time_look_ups(Screen.of_largest(shape, kept_count), look_ups)
-  Console.print("{shape}\n  none kept: {with_none}\n  {kept_count} kept: {with_kept}")
-  if 2 * with_kept.overall > 3 * with_none.overall
-      or with_kept.in_longest > 2 * with_none.in_longest {
+fn check_pace(with_kept: Pace, with_none: Pace, percent: Int) {
+  Console.print("  {with_kept}")
+  if 100 * with_kept.overall > percent * with_none.overall
+      or 100 * with_kept.in_longest > percent * with_none.in_longest {
     fail TooSlow { with_kept, with_none }
   }
-
-  with_kept
 }
 
 fn main() {
-  pace = check_pace(Shape { slots: 2000, is_skewed: true, reach: 10 }, 500, 500)
+  tight = Shape { slots: 2000, is_skewed: true, reach: 10 }
+  with_none = time_look_ups(Screen.of_largest(tight, 0), 500)
+  Console.print("{tight}, with none kept and then 500\n  {with_none}")
+  pace = time_look_ups(Screen.of_largest(tight, 500), 500)
+  check_pace(pace, with_none, percent: 130)
   if pace.lost > 0 or pace.tally.hash != 10710075423856830008 { fail OtherSteps { pace } }
+
+  // With less room, dropped histories are longer, whether or not it's keeps that take the room. So
+  // other models are held to the pace of that tight one, and not to their own.
+  for seed in 2..=13 {
+    var rng = random.new(seed)
+    shape = Shape {
+      slots: rng.between(1500, 3000),
+      seed,
+      is_skewed: rng.chance(0.7),
+      reach: [10, 10, 30, 300][rng.below(4)],
+    }
+
+    count = rng.between(200, 900)
+    Console.print("{shape}, with {count} kept")
+    check_pace(time_look_ups(Screen.of_largest(shape, count), 30), with_none, percent: 200)
+  }
 }
