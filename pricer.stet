@@ -30,6 +30,10 @@ pub spec fn Choice.is_safe(self, layout: Layout, size: Int) -> Bool {
 // A window of more blocks than this is priced by sliding, and a shorter one by a walk.
 const longest_short_window = 24
 
+// Sliding walks a history on the way into a run and again on the way out, and learns no floor. That
+// doesn't pay in a run of fewer blocks than this, such as most that lie between kept ones.
+const shortest_slide = 256
+
 // Fewer windows than this are quicker to price one at a time than as a batch.
 const smallest_batch = 32
 
@@ -246,7 +250,7 @@ pub fn Pricer.slide_along(
   @settle(graph, layout, Int.max_value(), edit best)
 }
 
-// Prices a run's long windows, and proposes its short ones.
+// Prices a long run's long windows, and proposes any others.
 fn Pricer.slide(
   edit self,
   graph: Graph,
@@ -282,7 +286,7 @@ fn Pricer.slide(
     limit = best.limit(offset)
     if own_cost > limit or kept_count > most_kept { continue }
     proof run_is_open(layout, row, from, last)
-    if last - from < longest_short_window {
+    if last - from < longest_short_window or row.size < shortest_slide {
       @propose(row[from..last + 1], own_cost, offset, edit best)
       continue
     }
@@ -299,10 +303,17 @@ fn Pricer.history_cost(edit self, graph: Graph, layout: Layout, window: [Slot], 
   claim @histories.has_alarms_of(old @histories)
   claim identical(@candidates, old @candidates)
 
+  // Neighbors share much of their history, and once the sets are full a floor soon wears away. So
+  // then only the block that's likeliest to rule the window out is worth a walk of its own.
+  likeliest = window.max_by(slot => {
+    (not @histories.is_exact(slot), @histories.floor(slot), layout.residents[slot].block)
+  })
+
   var largest = window[0], highest = 0
   for slot in window {
     block = layout.residents[slot].block
-    if not @histories.is_exact(slot) and @histories.floor(slot) <= limit {
+    is_worthwhile = slot == likeliest or not @histories.is_full()
+    if is_worthwhile and not @histories.is_exact(slot) and @histories.floor(slot) <= limit {
       // Measuring goes well past the limit, so that the floor will last for many searches.
       price = limit.saturating_add(graph.nodes[block].cost)
       @histories.measure(graph, slot, block, price.saturating_mul(4))
