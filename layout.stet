@@ -28,6 +28,8 @@ pub type Layout {
   // The blocks that the caller keeps, and whether each of them counts as held once more.
   pub readonly kept: Set<Block> = Set(),
   pub readonly holds_kept: Bool = false,
+  // Whether each block is in `kept`. A search asks that of every resident, and this is quicker.
+  kept_flags: SideTable<Block, Bool> = SideTable.new(),
   vacancies: Vacancies = Vacancies.new(),
   // Each hole that isn't empty, under the slot that's above it.
   holes: Bins,
@@ -43,6 +45,9 @@ pub type Layout {
   claim @holds.items.size == @slots.items.size
   claim every block, count in @holds.items { count == 0 or @slots.items[block] != edge }
   claim every block in @kept { @scene.has(block) }
+
+  claim @kept_flags.items.size == @slots.items.size
+  claim every block: Block { @kept.has(block) == (@kept_flags.get(block) else false) }
 
   // The blocks and their slots point at each other.
   claim every block, slot in @slots.items {
@@ -158,6 +163,7 @@ pub fn Layout.cover(edit self, block_count: Size) {
 
   @slots.items.grow_to(block_count, edge)
   @holds.items.grow_to(block_count, 0)
+  @kept_flags.items.grow_to(block_count, false)
 }
 
 // Calculated blocks lie below this offset, and the originals lie from there on.
@@ -170,7 +176,7 @@ pub inline fn Layout.slot_of(self, block: Block) -> Slot? {
 }
 
 pub inline fn Layout.is_held(self, block: Block) -> Bool {
-  @holds[block] > 0 or (@holds_kept and @kept.has(block))
+  @holds[block] > 0 or (@holds_kept and @keeps(block))
 }
 
 pub spec fn Layout.hold_count(self, block: Block) -> Int {
@@ -213,15 +219,25 @@ pub inline fn Layout.let_go(edit self, block: Block) {
   @holds[block] -= 1
 }
 
-pub inline fn Layout.is_kept(self, slot: Slot) -> Bool { @kept.has(@residents[slot].block) }
+pub inline fn Layout.keeps(self, block: Block) -> Bool {
+  claim result == @kept.has(block)
+
+  @kept_flags[block]
+}
+
+pub inline fn Layout.is_kept(self, slot: Slot) -> Bool { @keeps(@residents[slot].block) }
 
 pub fn Layout.keep(edit self, block: Block) {
   proved require @scene.has(block)
 
   @kept.add(block)
+  @kept_flags[block] = true
 }
 
-pub fn Layout.release(edit self, block: Block) { @kept.swap_remove(block) }
+pub fn Layout.release(edit self, block: Block) {
+  @kept.swap_remove(block)
+  @kept_flags[block] = false
+}
 
 // Holds all of the kept blocks, or lets go of them.
 pub inline fn Layout.hold_kept(edit self, are_held: Bool) { @holds_kept = are_held }
@@ -267,25 +283,37 @@ pub fn Layout.in_order(self) -> List<Slot> {
   slots
 }
 
-// Returns the chains of residents that lie between the spared ones, in order.
-pub fn Layout.chains_between(self, is_spared: fn(Slot) -> Bool) -> List<List<Slot>> {
+// Returns the chains of residents that lie between the spared ones, in order. It leaves out those
+// that are too short to make room for a block of this size.
+pub fn Layout.chains_between(self, size: Length, is_spared: fn(Slot) -> Bool) -> List<List<Slot>> {
   claim every chain in result {
     @is_chain(chain) and every slot in chain { not is_spared(slot) }
   }
 
-  var chains = List<List<Slot>>(), chain = List<Slot>()
-  row = @in_order()
-  for at, slot in row {
-    invariant chain.size <= at and chain == row[at - chain.size..at]
+  var chains = List<List<Slot>>(), chain = List<Slot>(), start = 0, slot = @residents[edge].above
+  while slot != edge {
+    invariant @is_in_ring(slot) and @is_chain(chain)
+    invariant if chain.last() is some(last) { last == @residents[slot].below }
     invariant every member in chain { not is_spared(member) }
     invariant every done in chains {
       @is_chain(done) and every member in done { not is_spared(member) }
     }
 
-    if is_spared(slot) { chains.push(chain.take()) } else { chain.push(slot) }
+    decreases @room() - @hole_start(slot)
+
+    resident = @residents[slot]
+    if is_spared(slot) {
+      if resident.offset - start >= size { chains.push(chain) }
+      chain.clear()
+      start = resident.end
+    } else {
+      chain.push(slot)
+    }
+
+    slot = resident.above
   }
 
-  chains.push(chain)
+  if @room() - start >= size { chains.push(chain) }
   chains
 }
 
@@ -572,7 +600,7 @@ pub fn Layout.remove(edit self, slot: Slot) {
   @residents[resident.below].above = resident.above
   @residents[resident.above].below = resident.below
   @slots[resident.block] = edge
-  @kept.swap_remove(resident.block)
+  if @kept.swap_remove(resident.block) { @kept_flags[resident.block] = false }
   @live = proof_only(@live.without(slot))
   @scene = proof_only(@scene.without(resident.block))
   @vacancies.give_back(Int(slot))

@@ -873,7 +873,7 @@ fn Planner.outermost_place(self, size: Length, side: Side) -> Site? {
 }
 
 inline fn Planner.is_spared(self, block: Block) -> Bool {
-  @readers[block] > 0 or @layout.kept.has(block)
+  @readers[block] > 0 or @layout.keeps(block)
 }
 
 fn Planner.describe_gaps(self, graph: Graph, block: Block) -> NoGap {

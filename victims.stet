@@ -184,7 +184,7 @@ pub simd fn Chooser.cheapest(edit self, graph: Graph, layout: Layout, size: Leng
 
   @pricer.settle(graph, layout, Int.max_value(), edit best)
   if is_long {
-    runs = layout.chains_between(slot => not @ranking.is_ranked(slot))
+    runs = layout.chains_between(size, slot => not @ranking.is_ranked(slot))
     @pricer.slide_along(graph, layout, runs, size, 0, edit best)
   }
 
@@ -314,7 +314,7 @@ pub fn Chooser.sweep(
 
   @pricer.histories.begin_search()
   var best = Choice {}
-  runs = layout.chains_between(slot => {
+  runs = layout.chains_between(size, slot => {
     block = layout.residents[slot].block
     layout.is_held(block) or is_spared(block)
   })
