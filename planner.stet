@@ -439,7 +439,10 @@ fn Planner.try_each_strategy(
     // Past this many repeats, it's less work to start over.
     limit = if strategy.starts_over { max_repeats } else { min(max_repeats, graph.nodes.size) }
     @match_up(graph, region)
-    return @attempt(graph, goals, strategy, limit, resort) catch why {
+
+    // Only the last strategy's reason is given to the caller.
+    stops_early = strategy is not :depth_first_afresh
+    return @attempt(graph, goals, strategy, limit, resort, stops_early) catch why {
       // No later strategy can avoid a step that's too large.
       if why is :too_large(_) { fail why }
       latest = why
@@ -455,6 +458,10 @@ data Attempt {
   strategy: Strategy,
   max_repeats: Size,
   calculations_left: Int = 0,
+  // How many calculations its drops have added to the work, including those that are still to come.
+  repeats: Int = 0,
+  // Whether it fails as soon as those are too many. If it went on, it might find no gap first.
+  stops_early: Bool,
   plan: Plan,
   // The blocks that were kept when it began.
   kept: ProofOnly<Set<Block>>,
@@ -483,6 +490,7 @@ fn Planner.attempt(
   strategy: Strategy,
   max_repeats: Size,
   resort: Resort = :pass_over_kept,
+  stops_early: Bool = false,
 ) -> Plan fails Refusal {
   spec start = old @layout.scene
   spec room = (old @layout).room()
@@ -514,6 +522,7 @@ fn Planner.attempt(
     strategy,
     plan: Plan.new(proof_only(start), copy @drops, @layout.scene),
     max_repeats,
+    stops_early,
     kept: proof_only(kept),
   }
 
@@ -727,7 +736,8 @@ fn Planner.restore(edit self, graph: Graph, edit attempt: Attempt, goal: Block) 
         step = Unfinished { block: input }
       }
     } else {
-      if attempt.calculations_left <= 0 {
+      is_hopeless = attempt.stops_early and attempt.repeats > attempt.max_repeats
+      if attempt.calculations_left <= 0 or is_hopeless {
         fail :too_much_work(TooMuchWork { max_repeats: attempt.max_repeats })
       }
 
@@ -796,7 +806,7 @@ fn Planner.calculate(edit self, graph: Graph, edit attempt: Attempt, block: Bloc
 
   // The filter has to come first, or a victim that another one reads would be counted twice.
   for victim in @drops.filter(victim => @readers[victim] > 0) {
-    _ = @expect_reads(graph, graph.dependencies(victim))
+    attempt.repeats += 1 + @expect_reads(graph, graph.dependencies(victim)).size
   }
 }
 
