@@ -23,12 +23,16 @@ fn shown(steps: [Step]) -> Text {
 }
 
 // Returns the steps, which a preview has to give too.
-fn fetch(edit heap: BlockHeap, number: Int) -> ignorable Text {
-  previewed = heap.preview([Block(number)])
+fn fetch_together(edit heap: BlockHeap, numbers: [Int]) -> ignorable Text {
+  previewed = heap.preview(blocks(numbers))
   var steps = List<Step>()
-  _ = heap.fetch([Block(number)], step => steps.push(step))
+  _ = heap.fetch(blocks(numbers), step => steps.push(step))
   expect steps == previewed
   shown(steps)
+}
+
+fn fetch(edit heap: BlockHeap, number: Int) -> ignorable Text {
+  fetch_together(edit heap, [number])
 }
 
 fn keep(edit heap: BlockHeap, numbers: [Int]) {
@@ -169,6 +173,58 @@ test "a refused request leaves every block kept, and doesn't blame them" {
   keep(edit heap, [0, 1, 2])
   expect heap.fetch(rivals, _ => {}) fails :no_gap(why) and numbers_of(why.held) == [5, 4]
   expect kept_among(heap, [0, 1, 2]) == [0, 1, 2]
+}
+
+// Defines a block of cost 1.
+fn define(edit heap: BlockHeap, size: Int, inputs: [Int] = []) {
+  _ = heap.define(size, 1, blocks(inputs))
+}
+
+fn offsets(heap: BlockHeap, numbers: [Int]) -> List<Int> {
+  blocks(numbers).filter_map(block => heap.locate(block)).map(place => place.offset)
+}
+
+test "a keep isn't the reason for a refusal, even one that an empty heap would give" {
+  var heap = BlockHeap.new(19)
+  define(edit heap, 3)
+  define(edit heap, 4)
+  define(edit heap, 5, [1])
+  define(edit heap, 2, [2])
+  define(edit heap, 5, [3, 0])
+  define(edit heap, 6, [3, 2, 4])
+  define(edit heap, 6, [1, 0])
+  expect heap.preview(blocks([5, 1])) fails :no_gap(_)
+  expect fetch(edit heap, 6) == "0@0, 1@3, 6@7"
+  keep(edit heap, [6])
+  expect fetch_together(edit heap, [5, 1]).contains("drop 6")
+  expect offsets(heap, [5, 1]) == [0, 9] and not heap.is_kept(Block(6))
+}
+
+test "a kept input isn't the reason for a refusal" {
+  var heap = BlockHeap.new(16)
+  define(edit heap, 3)
+  define(edit heap, 4)
+  define(edit heap, 6, [0, 1])
+  define(edit heap, 3, [2, 1])
+  define(edit heap, 3)
+  define(edit heap, 3, [3, 4, 0])
+  for number in [0, 4, 1] { fetch(edit heap, number) }
+  expect offsets(heap, [0, 4, 1]) == [0, 3, 6]
+  keep(edit heap, [1])
+  fetch_together(edit heap, [5, 2, 4])
+  expect offsets(heap, [5, 2, 4]) == [9, 0, 6]
+}
+
+test "a request that's refused with nothing kept doesn't end a keep" {
+  var heap = BlockHeap.new(3)
+  for _ in 0..=4 { define(edit heap, 1) }
+  for first in [1, 3, 5] { define(edit heap, 1, [first, first + 1]) }
+  fetch(edit heap, 0)
+  expect heap.preview([Block(7)]) fails :no_gap(_)
+  keep(edit heap, [0])
+  expect heap.preview([Block(7)]) fails :no_gap(_)
+  expect heap.fetch([Block(7)], _ => panic("a refused request has no steps")) fails :no_gap(_)
+  expect offsets(heap, [0]) == [0] and heap.is_kept(Block(0))
 }
 
 data Interrupted {}
