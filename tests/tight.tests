@@ -152,6 +152,24 @@ test "a request that an empty heap would meet is met, whatever is kept" (seed: u
   }
 }
 
+test "a request that would be met after releasing every block is met" (seed: u32) {
+  set_time_limit(120s)
+  var rng = random.new(seed)
+  var model = BlockHeap.new(40, [0, 3, 100][rng.below(3)])
+  blocks = add_at_random(edit model, edit rng)
+  for room in 12..30 {
+    var used = copy model
+    _ = used.add_original(40 - room)
+    for _ in 0..30 {
+      for block in rng.sample(blocks, rng.below(blocks.size + 1)) { _ = used.keep(block) }
+      wanted = rng.sample(blocks, rng.between(1, 3))
+      var released = copy used
+      for block in blocks { _ = released.release(block) }
+      expect is_met(edit used, wanted) or not is_met(edit released, wanted)
+    }
+  }
+}
+
 // A large result has two summaries, and working out either one pushes the result out of memory.
 fn add_one_repeat(edit heap: BlockHeap) -> Block {
   large = heap.define(100, 1, [])
