@@ -1,14 +1,14 @@
 # Notes
 
 ## Open questions about the spec
-- **Should a fetch that finds no room between the kept blocks drop some, or be refused?** The ticket on keeping says that a fetch passes over them, but rule 5 says that a request which an empty heap would meet is met. So kept blocks give way, as a last resort. They do so for any request that's then met, even the rare one that an empty heap would refuse, since telling those apart would mean planning its whole history.
+None.
 
 ## Rules that must always hold
 1. No two blocks share memory, and none lies outside the region.
 2. An original input is never dropped or moved.
 3. When a step reads a block, that block has been calculated, and hasn't been dropped since, not even to make room for the step's own result.
 4. Nothing is dropped while a hole fits. Otherwise the victims are the adjacent blocks that cost least to calculate again, counting their inputs that are already dropped. The other rules give the exceptions.
-5. Every request ends. It either makes the blocks available, or says why it can't and changes nothing. One that an empty heap would meet is met.
+5. Every request ends. It either makes the blocks available, or says why it can't and changes nothing. One that an empty heap would meet is met, and so is one that would be met if every kept block were released first.
 6. Choosing victims stays quick with thousands of blocks.
 7. A block that has once been calculated is never refused as too large when it's asked for alone, whatever has been added, revised or redefined since.
 8. An original is refused only if it's larger than the room, or would leave less than the need of a block that has been calculated. A refused one changes nothing.
@@ -29,7 +29,7 @@
 - Blocks that the request will still read are spared, however cheap they are, unless the orders that are tried can't do without dropping them.
 - A request whose inputs are in each other's way starts over, in a step of its own, whatever history that repeats. It can drop blocks that aren't the cheapest, and as a last resort drops them all.
 - Starting over leaves the kept blocks, and doesn't go back through them to their inputs. A request drops all the other blocks, and repeats their history, if that lets it pass over the kept ones.
-- If kept blocks have to give way, each step still passes over them if it can. Otherwise it takes the window with the fewest kept blocks, and the cheapest of those. If such a request starts over, it drops the kept blocks that it's calculated from, and its last resort drops them all.
+- If kept blocks have to give way, each step still passes over them if it can. Otherwise it takes the window with the fewest kept blocks, and the cheapest of those. If such a request starts over, it drops the kept blocks that it's calculated from, and failing that it drops them all. If it would still be refused, it's planned as if nothing were kept, and the kept blocks that it doesn't drop stay kept.
 - Keeping doesn't protect a block from a late original (rule 8), or from a change that makes it stale (rule 10).
 - Exponential work counts as looping forever, so `max_repeats` limits it. The caller can raise that.
 - Using a block only with its own heap is the caller's job.

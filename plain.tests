@@ -224,7 +224,11 @@ pub fn PlainHeap.preview(self, wanted: [Block]) -> List<Step> fails Refusal {
   @check_fits(none, goals)
   @plan_around(goals, @kept) catch why {
     if @kept.is_empty() { fail why }
-    @plan_around(goals, Set())
+    @plan_around(goals, Set()) catch reason {
+      var released = copy self
+      released.kept.clear()
+      released.try_each_strategy(goals, Set()) catch _ { fail reason }
+    }
   }
 }
 

@@ -23,13 +23,15 @@ table Strategy          | in_declared_order: Bool | may_repeat: Bool | starts_ov
 }
 
 // Every strategy is tried at one resort before any is tried at the next. Kept blocks give way only
-// if the request would otherwise be refused. The last resort does just what an empty heap would, so
-// the blocks that earlier requests have left, kept or not, are never the reason for a refusal.
+// if the request would otherwise be refused. The last two resorts do just what an empty heap would,
+// and what one with nothing kept would. So neither the blocks that earlier requests have left nor
+// their keeps are ever the reason for a refusal.
 table Resort      | holds_kept: Bool | drops_all: Bool {
   pass_over_kept  | true             | false
   leave_only_kept | true             | true
   give_way        | false            | false
   leave_nothing   | false            | true
+  ignore_keeps    | false            | false
 }
 
 // Whether it could find a plan that the earlier resorts haven't.
@@ -37,9 +39,12 @@ fn Resort.may_help(self, region: Region) -> Bool {
   match self {
     :pass_over_kept => true
     :leave_only_kept => region.residents().size > region.kept.blocks.size
-    :give_way | :leave_nothing => not region.kept.blocks.is_empty()
+    :give_way | :leave_nothing | :ignore_keeps => not region.kept.blocks.is_empty()
   }
 }
+
+// One way to try a request.
+data Approach { resort: Resort, strategy: Strategy }
 
 pub type Planner {
   layout: Layout,
@@ -361,6 +366,22 @@ pub fn Planner.preview(
   trial.find_plan(graph, region, graph.droppable(wanted), max_repeats)
 }
 
+// Whether a plan safely brings the goals into a region, and the planner is where it ends.
+spec fn Planner.has_planned(
+  self,
+  graph: Graph,
+  region: Region,
+  goals: [Block],
+  plan: Plan,
+) -> Bool {
+  plan.is_safe(graph, region.room)
+    and region.shows(plan.start)
+    and @is_ahead
+    and @is_at(plan.end(), region.room)
+    and @keeps_all_but(plan.drops, region)
+    and every goal in goals { plan.end().has(goal) }
+}
+
 fn Planner.find_plan(
   edit self,
   graph: Graph,
@@ -370,16 +391,7 @@ fn Planner.find_plan(
 ) -> Plan fails Refusal {
   proved require @is_ready(region)
   proved require every goal in goals { graph.is_calculated(goal) }
-  claim if succeeds {
-    result.is_safe(graph, region.room) and region.shows(result.start)
-  }
-
-  claim if succeeds { @is_ahead and @is_at(result.end(), region.room) }
-  claim if succeeds {
-    every goal in goals { result.end().has(goal) }
-  }
-
-  claim if succeeds { @keeps_all_but(result.drops, region) }
+  claim if succeeds { @has_planned(graph, region, goals, result) }
   claim if fails :too_much_work(why) { why.max_repeats == max_repeats }
   claim if fails :too_large(_) {
     total_size(graph.recipes, goals) > region.room or has_step_over(graph, goals, region.room)
@@ -393,8 +405,8 @@ fn Planner.find_plan(
   for resort in Resort.all {
     if (resort.holds_kept and must_give_way) or not resort.may_help(region) { continue }
     return @try_each_strategy(graph, region, goals, max_repeats, resort) catch why {
-      // A refusal describes the heap as it is, and not as it would be once emptied.
-      if resort.drops_all { continue }
+      // A refusal describes the heap as it is, and not as it would be once emptied or released.
+      if resort.drops_all or resort is :ignore_keeps { continue }
       if why is :too_large(_) { fail why }
       reason = why
       continue
@@ -414,16 +426,7 @@ fn Planner.try_each_strategy(
 ) -> Plan fails Refusal {
   proved require @is_ready(region)
   proved require every goal in goals { graph.is_calculated(goal) }
-  claim if succeeds {
-    result.is_safe(graph, region.room) and region.shows(result.start)
-  }
-
-  claim if succeeds { @is_ahead and @is_at(result.end(), region.room) }
-  claim if succeeds {
-    every goal in goals { result.end().has(goal) }
-  }
-
-  claim if succeeds { @keeps_all_but(result.drops, region) }
+  claim if succeeds { @has_planned(graph, region, goals, result) }
 
   // No kept block is dropped until the planner resorts to giving way.
   claim if succeeds and resort.holds_kept {
@@ -438,11 +441,11 @@ fn Planner.try_each_strategy(
   for strategy in Strategy.all {
     // Past this many repeats, it's less work to start over.
     limit = if strategy.starts_over { max_repeats } else { min(max_repeats, graph.nodes.size) }
-    @match_up(graph, region)
 
     // Only the last strategy's reason is given to the caller.
     stops_early = strategy is not :depth_first_afresh
-    return @attempt(graph, goals, strategy, limit, resort, stops_early) catch why {
+    approach = Approach { resort, strategy }
+    return @try_approach(graph, region, goals, approach, limit, stops_early) catch why {
       // No later strategy can avoid a step that's too large.
       if why is :too_large(_) { fail why }
       latest = why
@@ -451,6 +454,72 @@ fn Planner.try_each_strategy(
   }
 
   fail latest else panic("there's at least one strategy")
+}
+
+fn Planner.try_approach(
+  edit self,
+  graph: Graph,
+  region: Region,
+  goals: [Block],
+  approach: Approach,
+  max_repeats: Size,
+  stops_early: Bool,
+) -> Plan fails Refusal {
+  proved require @is_ready(region)
+  proved require every goal in goals { graph.is_calculated(goal) }
+  claim if succeeds { @has_planned(graph, region, goals, result) }
+
+  // No kept block is dropped until the planner resorts to giving way.
+  claim if succeeds and approach.resort.holds_kept {
+    every block in result.drops { not region.is_kept(block) }
+  }
+
+  claim @is_ready(region)
+  claim if fails :too_much_work(why) { why.max_repeats == max_repeats }
+  claim if fails :too_large(_) { has_step_over(graph, goals, region.room) }
+
+  @match_up(graph, region)
+  if approach.resort is :ignore_keeps { @release_all() }
+  plan = @attempt(graph, goals, approach.strategy, max_repeats, approach.resort, stops_early)
+  if approach.resort is :ignore_keeps {
+    dropped = Set.of(plan.drops)
+    @keep_all(region.kept.blocks.keys().filter(block => not dropped.has(block)))
+  }
+
+  plan
+}
+
+fn Planner.release_all(edit self) {
+  proved require @layout.has_no_holds()
+  claim @layout.has_no_holds() and @layout.has_blocks_of(old @layout)
+  claim every block: Block { not @layout.kept.has(block) }
+
+  blocks = @layout.kept.keys()
+  for at, block in blocks {
+    invariant @layout.has_no_holds() and @layout.has_blocks_of(old @layout)
+    invariant every other in @layout.kept { blocks[at..].has(other) }
+
+    @layout.release(block)
+    @chooser.offer(@layout, @layout.slot_of(block) else panic("a kept block is in memory"))
+  }
+}
+
+fn Planner.keep_all(edit self, blocks: [Block]) {
+  proved require @layout.has_no_holds()
+  claim @layout.has_no_holds() and @layout.has_blocks_of(old @layout) and @is_ahead == old @is_ahead
+  claim every block: Block {
+    @layout.kept.has(block) == ((old @layout).kept.has(block) or blocks.has(block))
+  }
+
+  for at, block in blocks {
+    invariant @layout.has_no_holds() and @layout.has_blocks_of(old @layout)
+    invariant every other: Block {
+      @layout.kept.has(other) == ((old @layout).kept.has(other) or blocks[..at].has(other))
+    }
+
+    @chooser.spare(@layout.slot_of(block) else panic("a kept block is in memory"))
+    @layout.keep(block)
+  }
 }
 
 // One try at a request.
