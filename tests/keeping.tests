@@ -227,6 +227,25 @@ test "a request that's refused with nothing kept doesn't end a keep" {
   expect offsets(heap, [0]) == [0] and heap.is_kept(Block(0))
 }
 
+test "a fetch that's short of one place loses one kept block" {
+  (kept_count, item_count) = each((5, 4), (500, 400))
+  var heap = BlockHeap.new(kept_count + 2)
+  on_screen = List.filled_by(kept_count, number => number)
+  for number in on_screen {
+    define(edit heap, 1)
+    fetch(edit heap, number)
+    keep(edit heap, [number])
+  }
+
+  items = List.filled_by(item_count, _ => heap.define(1, 1, []))
+  var total = items[0]
+  for item in items[1..] { total = heap.define(1, 1, [total, item]) }
+  expect fetch(edit heap, Int(total)).count("@") == 2 * item_count - 1
+  expect kept_among(heap, on_screen) == on_screen[1..]
+  expect heap.locate(Block(0)) is none
+  if kept_count == 5 { expect heap.locate(total)?.offset == 0 }
+}
+
 data Interrupted {}
 
 test "a block stays kept if the caller fails before the step that would drop it" {
