@@ -170,6 +170,37 @@ test "a request that would be met after releasing every block is met" (seed: u32
   }
 }
 
+// How many of some kept blocks a request loses, or none if it's refused or starts over.
+fn losses(take heap: BlockHeap, wanted: [Block], kept: [Block]) -> Int? {
+  var starts_over = false
+  _ = heap.fetch(wanted, step => if step is :start_over(_) { starts_over = true }) catch _ {
+    return none
+  }
+
+  if starts_over { none } else { kept.count(block => not heap.is_kept(block)) }
+}
+
+// Every size is 1, so one place is as good as another, and nothing may be repeated.
+test "a request loses no more kept blocks than it would have been enough to release" (seed: u32) {
+  var rng = random.new(seed), heap = BlockHeap.new(20, max_repeats: 0), blocks = List<Block>()
+  kept = List.filled_by(rng.between(15, 20), _ => heap.define(1, rng.below(9), []))
+  _ = heap.fetch(kept, _ => {})
+  for block in kept { expect heap.keep(block) }
+
+  item_count = rng.between(1, 12)
+  for at in 0..item_count + rng.between(1, 25) {
+    input_count = if at < item_count { 0 } else { min(rng.between(1, 3), at) }
+    blocks.push(heap.define(1, rng.below(9), rng.sample(blocks, input_count)))
+  }
+
+  wanted = blocks.last_items(rng.between(1, 3))
+  lost = losses(heap, wanted, kept) else kept.size
+  for at, block in kept {
+    expect heap.release(block)
+    if losses(heap, wanted, kept[at + 1..]) == 0 { expect lost <= at + 1 }
+  }
+}
+
 // A large result has two summaries, and working out either one pushes the result out of memory.
 fn add_one_repeat(edit heap: BlockHeap) -> Block {
   large = heap.define(100, 1, [])
