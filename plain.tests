@@ -246,6 +246,8 @@ fn PlainHeap.plan_around(self, goals: [Block], fixed: Set<Block>) -> List<Step> 
 
 fn PlainHeap.try_each_strategy(self, goals: [Block], fixed: Set<Block>) -> List<Step>
     fails Refusal {
+  if fixed.size < @kept.size and @losing_fewest(goals) is some(steps) { return steps }
+
   var latest: Refusal? = none
   for strategy in Strategy.all {
     limit = if strategy.starts_over { @max_repeats } else { min(@max_repeats, @recipes.size) }
@@ -262,6 +264,23 @@ fn PlainHeap.try_each_strategy(self, goals: [Block], fixed: Set<Block>) -> List<
   }
 
   fail latest else panic("there's at least one strategy")
+}
+
+// Of the orders that work without repeating or starting over, the first that loses fewest.
+fn PlainHeap.losing_fewest(self, goals: [Block]) -> List<Step>? {
+  var plans = List<List<Step>>()
+  for strategy in Strategy.all {
+    if strategy.may_repeat or strategy.starts_over { continue }
+    plans.push(@attempt(goals, Set(), strategy, 0) catch _ { continue })
+  }
+
+  plans.sort_by(steps => {
+    var after = copy self
+    after.perform(steps)
+    @kept.size - after.kept.size
+  })
+
+  plans.first()
 }
 
 fn PlainHeap.attempt(

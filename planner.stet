@@ -341,7 +341,7 @@ pub fn Planner.plan(
   }
 
   @match_up(graph, region)
-  @attempt(graph, goals, :declared, max_repeats) catch _ {
+  @attempt(graph, goals, :declared, Limits { max_repeats }) catch _ {
     panic("a request that's sure to fit isn't refused")
   }
 }
@@ -443,17 +443,48 @@ fn Planner.try_each_strategy(
     limit = if strategy.starts_over { max_repeats } else { min(max_repeats, graph.nodes.size) }
 
     // Only the last strategy's reason is given to the caller.
-    stops_early = strategy is not :depth_first_afresh
+    limits = Limits { max_repeats: limit, stops_early: strategy is not :depth_first_afresh }
     approach = Approach { resort, strategy }
-    return @try_approach(graph, region, goals, approach, limit, stops_early) catch why {
+    plan = @try_approach(graph, region, goals, approach, limits) catch why {
       // No later strategy can avoid a step that's too large.
       if why is :too_large(_) { fail why }
       latest = why
       continue
     }
+
+    if strategy is not :declared or resort.holds_kept or resort.drops_all { return plan }
+    return @lose_fewer(graph, region, goals, resort, plan)
   }
 
   fail latest else panic("there's at least one strategy")
+}
+
+// Takes a plan in declared order, for which kept blocks give way. Depth-first order is the only
+// other that neither repeats nor starts over, so this returns that one's plan if it loses fewer of
+// them.
+fn Planner.lose_fewer(
+  edit self,
+  graph: Graph,
+  region: Region,
+  goals: [Block],
+  resort: Resort,
+  take plan: Plan,
+) -> Plan {
+  proved require @has_planned(graph, region, goals, plan)
+  proved require every goal in goals { graph.is_calculated(goal) }
+  claim @has_planned(graph, region, goals, result)
+
+  // An order that lost none would have passed over them already.
+  lost = plan.drops.count(block => region.is_kept(block))
+  if lost <= 1 or plan.moves.size == 1 { return plan }
+
+  var rival = Planner.new(graph, region, @chooser.empty_histories())
+  approach = Approach { resort, strategy: :depth_first }
+  limits = Limits { max_repeats: 0, most_lost: lost - 1 }
+  other = rival.try_approach(graph, region, goals, approach, limits) catch _ { return plan }
+  if other.drops.count(block => region.is_kept(block)) >= lost { return plan }
+  self = rival
+  other
 }
 
 fn Planner.try_approach(
@@ -462,8 +493,7 @@ fn Planner.try_approach(
   region: Region,
   goals: [Block],
   approach: Approach,
-  max_repeats: Size,
-  stops_early: Bool,
+  limits: Limits,
 ) -> Plan fails Refusal {
   proved require @is_ready(region)
   proved require every goal in goals { graph.is_calculated(goal) }
@@ -475,12 +505,12 @@ fn Planner.try_approach(
   }
 
   claim @is_ready(region)
-  claim if fails :too_much_work(why) { why.max_repeats == max_repeats }
+  claim if fails :too_much_work(why) { why.max_repeats == limits.max_repeats }
   claim if fails :too_large(_) { has_step_over(graph, goals, region.room) }
 
   @match_up(graph, region)
   if approach.resort is :ignore_keeps { @release_all() }
-  plan = @attempt(graph, goals, approach.strategy, max_repeats, approach.resort, stops_early)
+  plan = @attempt(graph, goals, approach.strategy, limits, approach.resort)
   if approach.resort is :ignore_keeps {
     dropped = Set.of(plan.drops)
     @keep_all(region.kept.blocks.keys().filter(block => not dropped.has(block)))
@@ -522,18 +552,33 @@ fn Planner.keep_all(edit self, blocks: [Block]) {
   }
 }
 
+// When a try gives up.
+data Limits {
+  max_repeats: Size,
+  // Whether it fails as soon as it's bound to repeat more. If it went on, it might find no gap
+  // first.
+  stops_early: Bool = true,
+  // How many kept blocks it may drop and still go on.
+  most_lost: Int = Int.max_value(),
+}
+
 // One try at a request.
 data Attempt {
   strategy: Strategy,
-  max_repeats: Size,
+  limits: Limits,
   calculations_left: Int = 0,
   // How many calculations its drops have added to the work, including those that are still to come.
   repeats: Int = 0,
-  // Whether it fails as soon as those are too many. If it went on, it might find no gap first.
-  stops_early: Bool,
   plan: Plan,
   // The blocks that were kept when it began.
   kept: ProofOnly<Set<Block>>,
+  kept_count: Size,
+}
+
+inline fn Attempt.may_go_on(self, layout: Layout) -> Bool {
+  @calculations_left > 0
+    and not (@limits.stops_early and @repeats > @limits.max_repeats)
+    and @kept_count - layout.kept.size <= @limits.most_lost
 }
 
 // Whether a plan is safe so far, and leads from a scene to where the layout is now.
@@ -557,9 +602,8 @@ fn Planner.attempt(
   graph: Graph,
   goals: [Block],
   strategy: Strategy,
-  max_repeats: Size,
+  limits: Limits,
   resort: Resort = :pass_over_kept,
-  stops_early: Bool = false,
 ) -> Plan fails Refusal {
   spec start = old @layout.scene
   spec room = (old @layout).room()
@@ -579,7 +623,7 @@ fn Planner.attempt(
     every goal in goals { @layout.scene.has(goal) }
   }
 
-  claim if fails :too_much_work(why) { why.max_repeats == max_repeats }
+  claim if fails :too_much_work(why) { why.max_repeats == limits.max_repeats }
   claim if fails :too_large(_) { has_step_over(graph, goals, room) }
 
   @is_ahead = true
@@ -590,9 +634,9 @@ fn Planner.attempt(
   var attempt = Attempt {
     strategy,
     plan: Plan.new(proof_only(start), copy @drops, @layout.scene),
-    max_repeats,
-    stops_early,
+    limits,
     kept: proof_only(kept),
+    kept_count: @layout.kept.size,
   }
 
   missing = @expect_reads(graph, goals)
@@ -602,7 +646,7 @@ fn Planner.attempt(
     }
   }
 
-  attempt.calculations_left = missing.size + max_repeats
+  attempt.calculations_left = missing.size + limits.max_repeats
   if strategy.in_declared_order {
     for block in missing.sorted() {
       invariant @layout.has_holds_of(outset) and @has_followed(graph, attempt.plan, start, room)
@@ -759,8 +803,8 @@ fn Planner.restore(edit self, graph: Graph, edit attempt: Attempt, goal: Block) 
   }
 
   claim if succeeds { @has_tracked(attempt.kept, attempt.plan.drops) }
-  claim attempt.max_repeats == old attempt.max_repeats
-  claim if fails :too_much_work(why) { why.max_repeats == attempt.max_repeats }
+  claim attempt.limits.max_repeats == old attempt.limits.max_repeats
+  claim if fails :too_much_work(why) { why.max_repeats == attempt.limits.max_repeats }
   claim never fails :too_large(_)
 
   if @layout.has(goal) { return }
@@ -805,9 +849,8 @@ fn Planner.restore(edit self, graph: Graph, edit attempt: Attempt, goal: Block) 
         step = Unfinished { block: input }
       }
     } else {
-      is_hopeless = attempt.stops_early and attempt.repeats > attempt.max_repeats
-      if attempt.calculations_left <= 0 or is_hopeless {
-        fail :too_much_work(TooMuchWork { max_repeats: attempt.max_repeats })
+      if not attempt.may_go_on(@layout) {
+        fail :too_much_work(TooMuchWork { max_repeats: attempt.limits.max_repeats })
       }
 
       attempt.calculations_left -= 1

@@ -52,7 +52,7 @@ test "short of starting over, a plan drops the cheapest blocks that it won't rea
     goals = graph.droppable(rng.sample(blocks, 1 + rng.below(2)))
     strategy = Strategy.all[rng.below(Strategy.all.size)]
     planner.match_up(graph, region)
-    plan = planner.attempt(graph, goals, strategy, 20) catch _ { continue }
+    plan = planner.attempt(graph, goals, strategy, Limits { max_repeats: 20 }) catch _ { continue }
     var drops_done = 0
     for move in plan.moves {
       before = copy region
@@ -94,7 +94,7 @@ test "a request that's sure to fit is planned at the first try" (seed: u32) {
     goals = graph.droppable(rng.sample(blocks, rng.between(1, 3)))
     if is_sure_to_fit(graph, region, goals) {
       var trial = copy planner
-      expect trial.attempt(graph, goals, :declared, 0) succeeds
+      expect trial.attempt(graph, goals, :declared, Limits { max_repeats: 0 }) succeeds
     }
 
     plan = planner.plan(graph, region, goals, 20) catch _ { continue }
