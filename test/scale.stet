@@ -6,6 +6,7 @@ import ../bench/accounts { Accounts }
 import ../bench/branches { Firm }
 import ../bench/models { Model }
 import ../bench/reports { Reports }
+import ../bench/scattered { Scattered }
 import ../bench/screen { Screen }
 import ../bench/tally { Tally }
 import ../bench/ten_years { Shape }
@@ -205,6 +206,21 @@ fn check_keeping() {
   )
 }
 
+// The model fits in the region, but perhaps not between the kept blocks.
+fn check_scattered(scattered: Scattered, calculations: Int, usual: Duration) {
+  start = scattered.fill()
+  check_time("{scattered}", usual, () => {
+    var desk = copy start
+    tally = desk.look_up(1)
+    if tally.calculations != calculations { fail Failed { what: "{scattered}: {tally}" } }
+  })
+}
+
+fn check_giving_way() {
+  check_scattered(Scattered { spacing: 9, months: 24, lines: 40, line_size: 16 }, 783, 250ms)
+  check_scattered(Scattered { spacing: 7, months: 120, lines: 300, line_size: 10 }, 33_811, 1200ms)
+}
+
 fn main() {
   check_reports(
     Reports { lines: 2, count: 5000, history: 5000, window: 2 },
@@ -243,6 +259,7 @@ fn main() {
   check_changes(70_000, 30ms, 50ms)
   check_changes(5000, 40ms, 500ms)
   check_keeping()
+  check_giving_way()
 
   chain = models.chain(1000, 100_000)
   _ = check_fetch("a chain of 100,000", chain.heap, chain.blocks[99_999], 100_000, 180ms)

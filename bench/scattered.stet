@@ -1,0 +1,32 @@
+// A monthly model, in a region that's full of small blocks, of which 500 are kept.
+
+import remat { Block, BlockHeap }
+import ./screen { Screen }
+
+pub data Scattered {
+  // How far it is from one kept block to the next.
+  spacing: Size,
+  months: Size,
+  lines: Size,
+  line_size: Size,
+}
+
+// Its one figure is the last month's first line. Each line reads two of the month before.
+pub fn Scattered.fill(self) -> Screen {
+  var heap = BlockHeap.new(5000)
+  for at in 0..5000 {
+    _ = heap.fetch([heap.define(1, 1 + 7919 * at % 1000, [])], _ => {})
+  }
+
+  shown = List.filled_by(500, at => Block(at * @spacing))
+  for block in shown { _ = heap.keep(block) }
+
+  var month = List.filled_by(@lines, _ => heap.define(@line_size, 10, []))
+  for _ in 1..@months {
+    month = List.filled_by(@lines, line => {
+      heap.define(@line_size, 10, [month[2 * line % @lines], month[(2 * line + 1) % @lines]])
+    })
+  }
+
+  Screen { heap, figures: [month[0]], shown }
+}
