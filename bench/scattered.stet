@@ -1,5 +1,6 @@
 // A monthly model, in a region that's full of small blocks, of which 500 are kept.
 
+import random
 import remat { Block, BlockHeap }
 import ./screen { Screen }
 
@@ -9,6 +10,13 @@ pub data Scattered {
   months: Size,
   lines: Size,
   line_size: Size,
+}
+
+// A month takes up to half of the region.
+pub fn Scattered.at_random(edit rng: random.Rng) -> Scattered {
+  line_size = rng.between(4, 30)
+  lines = rng.between(1000, 2500) / line_size
+  Scattered { spacing: rng.between(6, 10), months: rng.between(20, 30), lines, line_size }
 }
 
 // Its one figure is the last month's first line. Each line reads two of the month before.

@@ -219,6 +219,13 @@ fn check_scattered(scattered: Scattered, calculations: Int, usual: Duration) {
 fn check_giving_way() {
   check_scattered(Scattered { spacing: 9, months: 24, lines: 40, line_size: 16 }, 783, 250ms)
   check_scattered(Scattered { spacing: 7, months: 120, lines: 300, line_size: 10 }, 33_811, 1200ms)
+  for seed in 1..=10 {
+    var rng = random.new(seed)
+    scattered = Scattered.at_random(edit rng)
+    var released = scattered.fill()
+    for block in released.shown { _ = released.heap.release(block) }
+    check_scattered(scattered, released.look_up(1).calculations, 400ms)
+  }
 }
 
 fn main() {
