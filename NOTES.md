@@ -16,7 +16,7 @@ None.
 10. No stale figure is served. If the caller reports every change, each block that a step reads or a fetch returns holds what calculating afresh from the current originals and definitions would give.
 11. A change drops only stale blocks, and reports each. A refused one changes nothing.
 12. With tens of thousands of blocks, a change that affects few of them stays quick, and so does the fetch after it.
-13. A fetch drops no kept block, however cheap, unless the planner finds no plan that passes over them all.
+13. A fetch drops no kept block, however cheap, unless the planner finds no plan that passes over them all and repeats at most 5,000 calculations.
 14. Only a calculated block in memory is kept. It stays so until it's released or leaves memory, and comes back as an ordinary block.
 15. Keeping and releasing never drop, move or calculate anything.
 16. A heap with nothing kept answers as if there were no keeping, and as quickly. With hundreds of blocks kept among thousands in memory, fetches stay quick.
@@ -30,6 +30,7 @@ None.
 - A request whose inputs are in each other's way starts over, in a step of its own, whatever history that repeats. It can drop blocks that aren't the cheapest, and as a last resort drops them all.
 - Starting over leaves the kept blocks, and doesn't go back through them to their inputs. A request drops all the other blocks, and repeats their history, if that lets it pass over the kept ones.
 - If kept blocks have to give way, each step still passes over them if it can. Otherwise it takes the window with the fewest kept blocks, and the cheapest of those. If both declared and depth-first order then work without repeating or starting over, the one that loses fewer is used, and declared order if they tie. If such a request starts over, it drops the kept blocks that it's calculated from, and failing that it drops them all. If it would still be refused, it's planned as if nothing were kept, and the kept blocks that it doesn't drop stay kept.
+- The limit of 5,000 repeats only decides whether the kept blocks are all passed over, give way a step at a time, or are given up. If no plan of any of those kinds is within it, it doesn't apply. If it's what ends the last try at giving way a step at a time, the request takes the steps that it would with nothing kept.
 - Keeping doesn't protect a block from a late original (rule 8), or from a change that makes it stale (rule 10).
 - Exponential work counts as looping forever, so `max_repeats` limits it. The caller can raise that.
 - Using a block only with its own heap is the caller's job.

@@ -16,7 +16,11 @@ pub type PlainHeap {
   residents: List<Placement> = [],
   ever_calculated: Set<Block> = Set(),
   pub readonly kept: Set<Block> = Set(),
+  // Whether an attempt fails once it's bound to repeat more than the ration.
+  is_rationed: Bool = false,
 }
+
+const ration = 5000
 
 pub fn PlainHeap.new(capacity: Size, max_repeats: Size) -> PlainHeap {
   PlainHeap { room: capacity, max_repeats }
@@ -222,26 +226,49 @@ table Strategy          | in_declared_order: Bool | may_repeat: Bool | starts_ov
 pub fn PlainHeap.preview(self, wanted: [Block]) -> List<Step> fails Refusal {
   goals = @droppable(wanted)
   @check_fits(none, goals)
-  @plan_around(goals, @kept) catch why {
-    if @kept.is_empty() { fail why }
-    @plan_around(goals, Set()) catch reason {
-      var released = copy self
-      released.kept.clear()
-      released.try_each_strategy(goals, Set()) catch _ { fail reason }
-    }
+  if @kept.is_empty() { return @plan_around(goals, Set()) }
+
+  // Kept blocks fare as well as they can within the ration, or else as well as they can at all.
+  for trial in [PlainHeap { ..self, is_rationed: @max_repeats > ration }, self] {
+    if works(() => trial.plan_around(goals, @kept)) { return @plan_around(goals, @kept) }
+    if works(() => trial.try_each_strategy(goals, Set())) { break }
+    if works(() => trial.give_up_keeps(goals)) { return @give_up_keeps(goals) }
+    if not trial.is_rationed { break }
   }
+
+  @try_each_strategy(goals, Set())
+}
+
+fn works(plan: fn() -> List<Step> fails Refusal) -> Bool {
+  _ = plan() catch _ { return false }
+  true
 }
 
 // No step drops a fixed block.
 fn PlainHeap.plan_around(self, goals: [Block], fixed: Set<Block>) -> List<Step> fails Refusal {
   @try_each_strategy(goals, fixed) catch why {
-    var emptied = copy self
-    dropped =
-      @residents.filter(place => not fixed.has(place.block)).sorted_by(place => -Int(place.block))
-    emptied.perform([:start_over(dropped)])
-    steps = emptied.try_each_strategy(goals, fixed) catch _ { fail why }
-    [Step.start_over(dropped)] + steps
+    @plan_emptied(goals, fixed) catch _ { fail why }
   }
+}
+
+fn PlainHeap.plan_emptied(self, goals: [Block], fixed: Set<Block>) -> List<Step> fails Refusal {
+  var emptied = copy self
+  dropped =
+    @residents.filter(place => not fixed.has(place.block)).sorted_by(place => -Int(place.block))
+  emptied.perform([:start_over(dropped)])
+  [Step.start_over(dropped)] + emptied.try_each_strategy(goals, fixed)
+}
+
+fn PlainHeap.give_up_keeps(self, goals: [Block]) -> List<Step> fails Refusal {
+  released = PlainHeap { ..self, kept: Set() }
+  if @max_repeats > ration {
+    _ = PlainHeap { ..self, is_rationed: true }.try_each_strategy(goals, Set()) catch why {
+      if why is :too_much_work(_) { return released.plan_around(goals, Set()) }
+      []
+    }
+  }
+
+  @plan_emptied(goals, Set()) catch _ { released.try_each_strategy(goals, Set()) }
 }
 
 fn PlainHeap.try_each_strategy(self, goals: [Block], fixed: Set<Block>) -> List<Step>
@@ -348,6 +375,15 @@ fn Attempt.expect_reads(edit self, blocks: [Block]) -> List<Block> {
   missing
 }
 
+fn Attempt.repeats_at_least(self) -> Int {
+  var to_come = 0
+  for number, reads in @readers {
+    to_come += Int(reads > 0 and @heap.is_missing(Block(number)))
+  }
+
+  @max_repeats - (@calculations_left - to_come)
+}
+
 fn Attempt.hold(edit self, block: Block, depth: Int) fails Refusal {
   @restore(block, depth)
   @holds[Int(block)] += 1
@@ -357,7 +393,7 @@ fn Attempt.restore(edit self, block: Block, depth: Int) fails Refusal {
   if not @heap.is_missing(block) { return }
   recipe = copy @heap.recipe(block)
   for input in recipe.dependencies { @hold(input, depth + 1) }
-  if @calculations_left == 0 {
+  if @calculations_left == 0 or (@heap.is_rationed and @repeats_at_least() > ration) {
     fail :too_much_work(TooMuchWork { max_repeats: @max_repeats })
   }
 

@@ -22,17 +22,29 @@ table Strategy          | in_declared_order: Bool | may_repeat: Bool | starts_ov
   depth_first_afresh    | false                   | true             | true
 }
 
-// Every strategy is tried at one resort before any is tried at the next. Kept blocks give way only
-// if the request would otherwise be refused. The last two resorts do just what an empty heap would,
-// and what one with nothing kept would. So neither the blocks that earlier requests have left nor
-// their keeps are ever the reason for a refusal.
-table Resort      | holds_kept: Bool | drops_all: Bool {
-  pass_over_kept  | true             | false
-  leave_only_kept | true             | true
-  give_way        | false            | false
-  leave_nothing   | false            | true
-  ignore_keeps    | false            | false
+// Past one repeat for each block, it's less work to start over.
+fn Strategy.most_repeats(self, graph: Graph, max_repeats: Size) -> Size {
+  if @starts_over { max_repeats } else { min(max_repeats, graph.nodes.size) }
 }
+
+// What becomes of the kept blocks. A step drops a spared one only if it has to.
+type Keeping = held | spared | given_up
+
+// Holding or sparing them is worth this many repeated calculations.
+const worth_of_keeps = 5000
+
+// Every strategy is tried at one resort before any is tried at the next. The last two resorts do
+// just what an empty heap would, and what one with nothing kept would. So neither the blocks that
+// earlier requests have left nor their keeps are ever the reason for a refusal.
+table Resort      | keeping: Keeping | drops_all: Bool {
+  pass_over_kept  | :held            | false
+  leave_only_kept | :held            | true
+  give_way        | :spared          | false
+  leave_nothing   | :given_up        | true
+  ignore_keeps    | :given_up        | false
+}
+
+fn Resort.holds_kept(self) -> Bool { @keeping is :held }
 
 // Whether it could find a plan that the earlier resorts haven't.
 fn Resort.may_help(self, region: Region) -> Bool {
@@ -45,6 +57,17 @@ fn Resort.may_help(self, region: Region) -> Bool {
 
 // One way to try a request.
 data Approach { resort: Resort, strategy: Strategy }
+
+// Returns those that may help, in order of preference.
+fn approaches(graph: Graph, region: Region, goals: [Block]) -> List<Approach> {
+  // Otherwise the planner might only find this out by repeating the whole history, several times.
+  must_give_way = outgrows_every_gap(graph, region, goals)
+  resorts = Resort.all.filter(resort => {
+    resort.may_help(region) and not (resort.holds_kept() and must_give_way)
+  })
+
+  resorts.flat_map(resort => Strategy.all.map(strategy => Approach { resort, strategy }))
+}
 
 pub type Planner {
   layout: Layout,
@@ -399,89 +422,83 @@ fn Planner.find_plan(
 
   check_fits_together(graph, region.room, none, goals)
 
-  // Otherwise the planner might only find this out by repeating the whole history, several times.
-  must_give_way = outgrows_every_gap(graph, region, goals)
-  var reason: Refusal? = none
-  for resort in Resort.all {
-    if (resort.holds_kept and must_give_way) or not resort.may_help(region) { continue }
-    return @try_each_strategy(graph, region, goals, max_repeats, resort) catch why {
-      // A refusal describes the heap as it is, and not as it would be once emptied or released.
-      if resort.drops_all or resort is :ignore_keeps { continue }
-      if why is :too_large(_) { fail why }
-      reason = why
-      continue
+  // A refusal describes the heap as it is, and doesn't blame the kept blocks.
+  explainer = Approach {
+    resort: if region.kept.blocks.is_empty() { :pass_over_kept } else { :give_way },
+    strategy: :depth_first_afresh,
+  }
+
+  // The first round allows only the repeats that the kept blocks are worth. If that finds no plan,
+  // the second goes back to the approaches that it cut short.
+  var next_round = approaches(graph, region, goals), reason: Refusal? = none
+  for is_rationed in [not region.kept.blocks.is_empty(), false] {
+    invariant @is_ready(region) and is_fair_reason(reason, max_repeats)
+
+    var round = next_round.take()
+    for at in 0..round.size {
+      invariant @is_ready(region) and is_fair_reason(reason, max_repeats)
+
+      approach = round[at]
+      allowed = approach.strategy.most_repeats(graph, max_repeats)
+      limit = if is_rationed { min(allowed, worth_of_keeps) } else { allowed }
+      limits = Limits { max_repeats: limit, stops_early: approach != explainer or limit < allowed }
+      plan = @try_approach(graph, region, goals, approach, limits) catch why {
+        // No later approach can avoid a step that's too large.
+        if why is :too_large(_) { fail why }
+        if why is :too_much_work(_) and limit < allowed {
+          next_round.push(approach)
+
+          // It may only be the keeps that cost so much, which is no reason to empty the region.
+          if approach == explainer { round[at + 1..].sort_by(later => later.resort.drops_all) }
+        } else if approach == explainer {
+          reason = why
+        }
+
+        continue
+      }
+
+      // The ration only decides what becomes of the kept blocks, so it doesn't rule out an earlier
+      // approach that treats them the same.
+      next_round.retain(earlier => earlier.resort.keeping == approach.resort.keeping)
+      if next_round.is_empty() { return @lose_fewer(graph, region, goals, approach, plan) }
+      next_round.push(approach)
+      break
     }
   }
 
   fail reason else panic("the heap is always tried as it is")
 }
 
-fn Planner.try_each_strategy(
-  edit self,
-  graph: Graph,
-  region: Region,
-  goals: [Block],
-  max_repeats: Size,
-  resort: Resort,
-) -> Plan fails Refusal {
-  proved require @is_ready(region)
-  proved require every goal in goals { graph.is_calculated(goal) }
-  claim if succeeds { @has_planned(graph, region, goals, result) }
-
-  // No kept block is dropped until the planner resorts to giving way.
-  claim if succeeds and resort.holds_kept {
-    every block in result.drops { not region.is_kept(block) }
-  }
-
-  claim @is_ready(region)
-  claim if fails :too_much_work(why) { why.max_repeats == max_repeats }
-  claim if fails :too_large(_) { has_step_over(graph, goals, region.room) }
-
-  var latest: Refusal? = none
-  for strategy in Strategy.all {
-    // Past this many repeats, it's less work to start over.
-    limit = if strategy.starts_over { max_repeats } else { min(max_repeats, graph.nodes.size) }
-
-    // Only the last strategy's reason is given to the caller.
-    limits = Limits { max_repeats: limit, stops_early: strategy is not :depth_first_afresh }
-    approach = Approach { resort, strategy }
-    plan = @try_approach(graph, region, goals, approach, limits) catch why {
-      // No later strategy can avoid a step that's too large.
-      if why is :too_large(_) { fail why }
-      latest = why
-      continue
-    }
-
-    if strategy is not :declared or resort.holds_kept or resort.drops_all { return plan }
-    return @lose_fewer(graph, region, goals, resort, plan)
-  }
-
-  fail latest else panic("there's at least one strategy")
+spec fn is_fair_reason(reason: Refusal?, max_repeats: Int) -> Bool {
+  reason is not some(:too_large(_))
+    and if reason is some(:too_much_work(why)) { why.max_repeats == max_repeats }
 }
 
-// Takes a plan in declared order, for which kept blocks give way. Depth-first order is the only
-// other that neither repeats nor starts over, so this returns that one's plan if it loses fewer of
-// them.
+// Only declared and depth-first order neither repeat nor start over. If kept blocks give way for a
+// plan in the first, and fewer would in the second, this returns that plan instead.
 fn Planner.lose_fewer(
   edit self,
   graph: Graph,
   region: Region,
   goals: [Block],
-  resort: Resort,
+  approach: Approach,
   take plan: Plan,
 ) -> Plan {
   proved require @has_planned(graph, region, goals, plan)
   proved require every goal in goals { graph.is_calculated(goal) }
   claim @has_planned(graph, region, goals, result)
 
+  resort = approach.resort
+  if approach.strategy is not :declared or resort.holds_kept() or resort.drops_all { return plan }
+
   // An order that lost none would have passed over them already.
   lost = plan.drops.count(block => region.is_kept(block))
   if lost <= 1 or plan.moves.size == 1 { return plan }
 
   var rival = Planner.new(graph, region, @chooser.empty_histories())
-  approach = Approach { resort, strategy: :depth_first }
+  depth_first = Approach { resort, strategy: :depth_first }
   limits = Limits { max_repeats: 0, most_lost: lost - 1 }
-  other = rival.try_approach(graph, region, goals, approach, limits) catch _ { return plan }
+  other = rival.try_approach(graph, region, goals, depth_first, limits) catch _ { return plan }
   if other.drops.count(block => region.is_kept(block)) >= lost { return plan }
   self = rival
   other
@@ -500,7 +517,7 @@ fn Planner.try_approach(
   claim if succeeds { @has_planned(graph, region, goals, result) }
 
   // No kept block is dropped until the planner resorts to giving way.
-  claim if succeeds and approach.resort.holds_kept {
+  claim if succeeds and approach.resort.holds_kept() {
     every block in result.drops { not region.is_kept(block) }
   }
 
@@ -611,7 +628,7 @@ fn Planner.attempt(
   proved require @layout.has_no_holds() and every goal in goals { graph.is_calculated(goal) }
   claim @is_ahead
   claim if succeeds { @has_tracked(kept, result.drops) }
-  claim if succeeds and resort.holds_kept {
+  claim if succeeds and resort.holds_kept() {
     every block in kept { @layout.kept.has(block) }
   }
 
@@ -628,7 +645,7 @@ fn Planner.attempt(
 
   @is_ahead = true
   @drops.clear()
-  @layout.hold_kept(resort.holds_kept)
+  @layout.hold_kept(resort.holds_kept())
   spec outset = @layout
   if strategy.starts_over or resort.drops_all { @start_over(graph, goals, resort.drops_all) }
   var attempt = Attempt {
@@ -658,7 +675,7 @@ fn Planner.attempt(
 
   for at, goal in goals {
     invariant @has_followed(graph, attempt.plan, start, room)
-    invariant @has_tracked(kept, attempt.plan.drops) and @layout.holds_kept == resort.holds_kept
+    invariant @has_tracked(kept, attempt.plan.drops) and @layout.holds_kept == resort.holds_kept()
     invariant every block: Block {
       @layout.hold_count(block) == outset.hold_count(block) + times_in(goals[..at], block)
     }

@@ -285,7 +285,8 @@ pub fn BlockHeap.discard(edit self, block: Block) -> Bool {
 // Says that the caller is coming back to a block, and returns whether it's now kept. Only a
 // calculated block in memory can be, and it stays so until it's released or leaves memory.
 //
-// A fetch passes over the kept blocks when it makes room, unless it would then be refused.
+// A fetch passes over the kept blocks when it makes room, unless it would then be refused, or
+// repeat more than 5,000 calculations.
 pub fn BlockHeap.keep(edit self, block: Block) -> Bool {
   spec kept = (old @books).kept
   claim result == (@books.filled.has(block) and not @is_original(block))

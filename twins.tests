@@ -277,6 +277,44 @@ test "the heap gives the plain one's answers with hundreds of blocks kept" {
   expect twins.plain.kept.size >= 150
 }
 
+// Few requests get as far as the last resorts, so this tries every room that's near the edge.
+test "the heap gives the plain one's answers when requests barely fit beside kept blocks" (
+  seed: u32,
+) {
+  set_time_limit(120s)
+  var rng = random.new(seed)
+  for room in 12..30 {
+    var twins = Twins.new(room)
+    for _ in 0..rng.between(5, 20) {
+      _ = twins.define(rng.between(1, 8), rng.below(9), twins.pick(edit rng, 5, rng.below(4)))
+    }
+
+    for _ in 0..20 {
+      for block in twins.pick(edit rng, 100, rng.below(15)) { twins.keep(block) }
+      twins.fetch(twins.pick(edit rng, 100, rng.between(1, 3)))
+      twins.compare_places()
+    }
+  }
+}
+
+// Some of these pass over the kept blocks with a few thousand repeats, and some would need more.
+test "the heap gives the plain one's answers when keeps cost thousands of repeats" {
+  set_time_limit(120s)
+  var rng = random.new(each(1..=16)), twins = Twins.new(rng.between(30, 44), max_repeats: 8000)
+  for _ in 0..twins.real.capacity { twins.fetch([twins.define(1, rng.below(9), [])]) }
+  for block in rng.sample(twins.blocks, rng.between(4, 12)) { twins.keep(block) }
+  var month = List.filled_by(20, _ => twins.define(2, 1, []))
+  for _ in 0..rng.between(11, 14) {
+    month = List.filled_by(20, line => twins.define(2, 1, [
+      month[2 * line % 20],
+      month[(2 * line + 1) % 20],
+    ]))
+  }
+
+  twins.fetch([month[0]])
+  twins.compare_places()
+}
+
 // Each run ends by offering every size from the largest down, so it finds the exact limit.
 test "the heap gives the plain one's answers as late originals use up the room" {
   var rng = random.new(each(1..=40))

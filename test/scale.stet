@@ -228,6 +228,34 @@ fn check_giving_way() {
   }
 }
 
+// Keeps a block, and then fetches the sum of two summaries of a chain. Beside the kept block,
+// there's only room to work out a summary by dropping the chain's end, and then the whole chain is
+// repeated.
+fn check_bargain(kept_size: Int, chain_length: Size, repeats: Int, is_kept: Bool) {
+  var heap = BlockHeap.new(250 + kept_size), tally = Tally {}
+  figure = heap.define(kept_size, 1, [])
+  _ = heap.fetch([figure], _ => {})
+  _ = heap.keep(figure)
+  var end = heap.define(100, 1, [])
+  for _ in 1..chain_length { end = heap.define(100, 1, [end]) }
+  summaries = List.filled_by(2, _ => {
+    heap.define(1, 1, [heap.define(100, 1, [heap.define(100, 1, [end])])])
+  })
+
+  sum = heap.define(1, 1, summaries)
+  tally.fetch(edit heap, [sum])
+  if tally.calculations != Int(sum) + repeats or heap.is_kept(figure) != is_kept {
+    fail Failed { what: "a chain of {chain_length} beside a kept block of {kept_size}: {tally}" }
+  }
+}
+
+// A kept block gives way just if that saves repeating more than 5,000 calculations.
+fn check_bargains() {
+  check_bargain(kept_size: 100, chain_length: 5000, repeats: 5000, is_kept: true)
+  check_bargain(kept_size: 100, chain_length: 5001, repeats: 0, is_kept: false)
+  check_bargain(kept_size: 1, chain_length: 5001, repeats: 5001, is_kept: true)
+}
+
 fn main() {
   check_reports(
     Reports { lines: 2, count: 5000, history: 5000, window: 2 },
@@ -267,6 +295,7 @@ fn main() {
   check_changes(5000, 40ms, 500ms)
   check_keeping()
   check_giving_way()
+  check_bargains()
 
   chain = models.chain(1000, 100_000)
   _ = check_fetch("a chain of 100,000", chain.heap, chain.blocks[99_999], 100_000, 180ms)
