@@ -1,15 +1,17 @@
 // The blocks that the caller is coming back to, and the gaps that they leave.
 
 import sorted { SortedMap }
-import ./graph { Block }
+import ./graph { Block, Length }
 import ./region { Placement }
 
 pub type Keeps {
-  pub readonly blocks: Set<Block> = Set(),
+  // Each one's size.
+  pub readonly blocks: Map<Block, Length> = Map(),
   // Where each ends, by where it starts.
   ends: SortedMap<Int, Int> = SortedMap(),
   total_size: Int = 0,
 }
+  claim @ends.is_valid() and @total_size == @blocks.values().sum()
 
 pub fn Keeps.new() -> Keeps {
   claim result.blocks.is_empty()
@@ -22,19 +24,21 @@ pub fn Keeps.add(edit self, place: Placement) {
     @blocks.has(block) == (block == place.block or (old @blocks).has(block))
   }
 
-  if not @blocks.add(place.block) { return }
+  if @blocks.has(place.block) { return }
+  @blocks[place.block] = place.size
   _ = @ends.put(place.offset, place.end())
   @total_size += place.size
 }
 
 pub inline fn Keeps.remove(edit self, place: Placement) {
+  claim never panics
   claim every block: Block {
     @blocks.has(block) == (block != place.block and (old @blocks).has(block))
   }
 
-  if not @blocks.swap_remove(place.block) { return }
+  size = @blocks.swap_remove(place.block) else return
   _ = @ends.remove(place.offset)
-  @total_size -= place.size
+  @total_size -= size
 }
 
 // Whether the gaps come to more than `needed`, if the first `waste` of each doesn't count.

@@ -42,7 +42,7 @@ pub type Region {
   }
 
   // Only a calculated block in memory is kept.
-  claim every block in @kept.blocks {
+  claim every block, _ in @kept.blocks {
     @positions.get(block) is some(at)
       and @places.get(at) is some(place)
       and place.block == block
@@ -145,7 +145,7 @@ pub inline fn Region.release(edit self, block: Block) {
 // Frees a calculated block, and returns where it was.
 pub inline fn Region.remove(edit self, block: Block) -> Placement {
   proved require @calculated_place(block) is not none
-  claim never panics except [Keeps.remove]
+  claim never panics
   claim (old self).place_of(block) == result and @place_of(block) is none
   claim @keeps_all_but(block, old self) and @room == old @room
   claim every other: Block {
