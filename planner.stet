@@ -528,11 +528,7 @@ fn Planner.try_approach(
   @match_up(graph, region)
   if approach.resort is :ignore_keeps { @release_all() }
   plan = @attempt(graph, goals, approach.strategy, limits, approach.resort)
-  if approach.resort is :ignore_keeps {
-    dropped = Set.of(plan.drops)
-    @keep_all(region.kept.blocks.keys().filter(block => not dropped.has(block)))
-  }
-
+  if approach.resort is :ignore_keeps { @keep_again(region, plan.drops) }
   plan
 }
 
@@ -551,19 +547,20 @@ fn Planner.release_all(edit self) {
   }
 }
 
-fn Planner.keep_all(edit self, blocks: [Block]) {
-  proved require @layout.has_no_holds()
+// Keeps the blocks that a region does, apart from those that a plan drops.
+fn Planner.keep_again(edit self, region: Region, drops: [Block]) {
+  proved require @layout.has_no_holds() and every block: Block { not @layout.kept.has(block) }
   claim @layout.has_no_holds() and @layout.has_blocks_of(old @layout) and @is_ahead == old @is_ahead
-  claim every block: Block {
-    @layout.kept.has(block) == ((old @layout).kept.has(block) or blocks.has(block))
-  }
+  claim @keeps_all_but(drops, region)
 
+  (blocks, dropped) = (region.kept.blocks.keys(), Set.of(drops))
   for at, block in blocks {
     invariant @layout.has_no_holds() and @layout.has_blocks_of(old @layout)
     invariant every other: Block {
-      @layout.kept.has(other) == ((old @layout).kept.has(other) or blocks[..at].has(other))
+      @layout.kept.has(other) == (blocks[..at].has(other) and not dropped.has(other))
     }
 
+    if dropped.has(block) { continue }
     @chooser.spare(@layout.slot_of(block) else panic("a kept block is in memory"))
     @layout.keep(block)
   }
