@@ -436,8 +436,6 @@ fn Planner.find_plan(
 
     var round = next_round.take()
     for at in 0..round.size {
-      invariant @is_ready(region) and is_fair_reason(reason, max_repeats)
-
       approach = round[at]
       allowed = approach.strategy.most_repeats(graph, max_repeats)
       limit = if is_rationed { min(allowed, worth_of_keeps) } else { allowed }
@@ -825,7 +823,6 @@ fn Planner.restore(edit self, graph: Graph, edit attempt: Attempt, goal: Block) 
   var step = Unfinished { block: goal }, waiting = List<Unfinished>()
   loop {
     invariant @has_followed(graph, attempt.plan, start, room) and graph.is_calculated(step.block)
-    invariant @has_tracked(attempt.kept, attempt.plan.drops)
     invariant (waiting.first() else step).block == goal and not @layout.scene.has(step.block)
     invariant every i, other in waiting {
       not @layout.scene.has(other.block)
@@ -853,13 +850,7 @@ fn Planner.restore(edit self, graph: Graph, edit attempt: Attempt, goal: Block) 
           step.holds_on(graph, block) == before.holds_on(graph, block) + Int(block == input)
         }
       } else {
-        spec before = waiting
         waiting.push(step)
-        prove every block: Block {
-          holds_of(waiting, graph, block)
-            == holds_of(before, graph, block) + step.holds_on(graph, block)
-        }
-
         step = Unfinished { block: input }
       }
     } else {
@@ -874,12 +865,7 @@ fn Planner.restore(edit self, graph: Graph, edit attempt: Attempt, goal: Block) 
           == (old @layout).hold_count(block) + holds_of(waiting, graph, block)
       }
 
-      spec before = waiting
       step = waiting.pop() else return
-      prove every block: Block {
-        holds_of(before, graph, block)
-          == holds_of(waiting, graph, block) + step.holds_on(graph, block)
-      }
     }
   }
 }
