@@ -31,7 +31,7 @@ pub spec fn Choice.is_safe(self, layout: Layout, size: Int) -> Bool {
 const longest_short_window = 24
 
 // Sliding walks a history on the way into a run and again on the way out, and learns no floor. That
-// doesn't pay in a run of fewer blocks than this, such as most that lie between kept ones.
+// doesn't pay where kept blocks cut the region into runs of fewer blocks than this.
 const shortest_slide = 256
 
 // Fewer windows than this are quicker to price one at a time than as a batch.
@@ -264,6 +264,7 @@ fn Pricer.slide(
   claim @is_safe(layout, size) and best.is_safe(layout, size)
   claim @histories.has_alarms_of(old @histories)
 
+  may_slide = row.size >= shortest_slide or layout.kept.is_empty()
   var from = 0, own_cost = 0, kept_count = 0
   for last, slot in row {
     resident = layout.residents[slot]
@@ -286,7 +287,7 @@ fn Pricer.slide(
     limit = best.limit(offset)
     if own_cost > limit or kept_count > most_kept { continue }
     proof run_is_open(layout, row, from, last)
-    if last - from < longest_short_window or row.size < shortest_slide {
+    if last - from < longest_short_window or not may_slide {
       @propose(row[from..last + 1], own_cost, offset, edit best)
       continue
     }
@@ -304,15 +305,19 @@ fn Pricer.history_cost(edit self, graph: Graph, layout: Layout, window: [Slot], 
   claim identical(@candidates, old @candidates)
 
   // Neighbors share much of their history, and once the sets are full a floor soon wears away. So
-  // then only the block that's likeliest to rule the window out is worth a walk of its own.
-  likeliest = window.max_by(slot => {
-    (not @histories.is_exact(slot), @histories.floor(slot), layout.residents[slot].block)
-  })
+  // then, of more than a few blocks, only the likeliest to rule the window out gets its own walk.
+  likeliest: Slot? = if window.size > 3 and @histories.is_full() {
+    window.max_by(slot => {
+      (not @histories.is_exact(slot), @histories.floor(slot), layout.residents[slot].block)
+    })
+  } else {
+    none
+  }
 
   var largest = window[0], highest = 0
   for slot in window {
     block = layout.residents[slot].block
-    is_worthwhile = slot == likeliest or not @histories.is_full()
+    is_worthwhile = likeliest is none or slot == likeliest
     if is_worthwhile and not @histories.is_exact(slot) and @histories.floor(slot) <= limit {
       // Measuring goes well past the limit, so that the floor will last for many searches.
       price = limit.saturating_add(graph.nodes[block].cost)
