@@ -30,10 +30,6 @@ pub spec fn Choice.is_safe(self, layout: Layout, size: Int) -> Bool {
 // A window of more blocks than this is priced by sliding, and a shorter one by a walk.
 const longest_short_window = 24
 
-// Sliding walks a history on the way into a run and again on the way out, and learns no floor. That
-// doesn't pay where kept blocks cut the region into runs of fewer blocks than this.
-const shortest_slide = 256
-
 // Fewer windows than this are quicker to price one at a time than as a batch.
 const smallest_batch = 32
 
@@ -231,7 +227,7 @@ fn Pricer.price_batch(edit self, graph: Graph, layout: Layout, members: [Slot], 
 }
 
 // Tries each window in some runs of residents, however long, that has no more than `most_kept` kept
-// blocks.
+// blocks. In a run of fewer blocks than `shortest_slide`, even a long window is priced by a walk.
 pub fn Pricer.slide_along(
   edit self,
   graph: Graph,
@@ -239,6 +235,7 @@ pub fn Pricer.slide_along(
   runs: [List<Slot>],
   size: Length,
   most_kept: Int,
+  shortest_slide: Size,
   edit best: Choice,
 ) {
   proved require every run in runs { layout.is_run(run) }
@@ -246,7 +243,10 @@ pub fn Pricer.slide_along(
   claim @is_idle() and best.is_safe(layout, size)
   claim @histories.has_alarms_of(old @histories)
 
-  for run in runs { @slide(graph, layout, run, size, most_kept, edit best) }
+  for run in runs {
+    @slide(graph, layout, run, size, most_kept, shortest_slide, edit best)
+  }
+
   @settle(graph, layout, Int.max_value(), edit best)
 }
 
@@ -258,13 +258,13 @@ fn Pricer.slide(
   row: [Slot],
   size: Length,
   most_kept: Int,
+  shortest_slide: Size,
   edit best: Choice,
 ) {
   proved require layout.is_run(row) and @is_safe(layout, size) and best.is_safe(layout, size)
   claim @is_safe(layout, size) and best.is_safe(layout, size)
   claim @histories.has_alarms_of(old @histories)
 
-  may_slide = row.size >= shortest_slide or layout.kept.is_empty()
   var from = 0, own_cost = 0, kept_count = 0
   for last, slot in row {
     resident = layout.residents[slot]
@@ -287,7 +287,7 @@ fn Pricer.slide(
     limit = best.limit(offset)
     if own_cost > limit or kept_count > most_kept { continue }
     proof run_is_open(layout, row, from, last)
-    if last - from < longest_short_window or not may_slide {
+    if last - from < longest_short_window or row.size < shortest_slide {
       @propose(row[from..last + 1], own_cost, offset, edit best)
       continue
     }

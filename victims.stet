@@ -15,6 +15,10 @@ import ./ranking { Ranking, bin_count }
 // If a block leads a longer run than this on either side, the whole region is searched by sliding.
 const longest_run = 48
 
+// Sliding walks a history on the way into a run and again on the way out, and learns no floor. That
+// doesn't pay in a sweep, where kept blocks cut the region into runs of fewer blocks than this.
+const shortest_slide_among_kept = 256
+
 pub type Chooser {
   pricer: Pricer,
   ranking: Ranking = Ranking.new(),
@@ -185,7 +189,7 @@ pub simd fn Chooser.cheapest(edit self, graph: Graph, layout: Layout, size: Leng
   @pricer.settle(graph, layout, Int.max_value(), edit best)
   if is_long {
     runs = layout.chains_between(size, slot => not @ranking.is_ranked(slot))
-    @pricer.slide_along(graph, layout, runs, size, 0, edit best)
+    @pricer.slide_along(graph, layout, runs, size, 0, 0, edit best)
   }
 
   best
@@ -320,7 +324,8 @@ pub fn Chooser.sweep(
   })
 
   fewest = runs.filter_map(run => fewest_kept(layout, run, size)).min() else return best
-  @pricer.slide_along(graph, layout, runs, size, fewest, edit best)
+  shortest_slide = if layout.kept.is_empty() { 0 } else { shortest_slide_among_kept }
+  @pricer.slide_along(graph, layout, runs, size, fewest, shortest_slide, edit best)
   best
 }
 
