@@ -9,7 +9,7 @@ None.
 3. When a step reads a block, that block has been calculated, and hasn't been dropped since, not even to make room for the step's own result.
 4. Nothing is dropped while a hole fits. Otherwise the victims are the adjacent blocks that cost least to calculate again, counting their inputs that are already dropped. The other rules give the exceptions.
 5. Every request ends. It either makes the blocks available, or says why it can't and changes nothing. One that an empty heap would meet is met, and so is one that would be met if every kept block were released first.
-6. Choosing victims stays quick with thousands of blocks.
+6. Choosing victims stays quick with thousands of blocks, also when each reads a hundred others, or hundreds are kept.
 7. A block that has once been calculated is never refused as too large when it's asked for alone, whatever has been added, revised or redefined since.
 8. An original is refused only if it's larger than the room, or would leave less than the need of a block that has been calculated. A refused one changes nothing.
 9. Adding an original stays quick with tens of thousands of blocks.

@@ -71,6 +71,8 @@ Sizes and costs are in any units that you like. If the capacity and every size a
 
 **Fetch the results that you want, or discard what you've finished with.** The heap goes by cost, and can't know your next request. The newest blocks look cheapest, because their inputs are still there. On a 20,000-block model with room for 5,000, fetching the last block took 20,000 calculations, and fetching every block in turn with no discards took 620,000.
 
+The blocks that earlier requests have left can crowd out later work in the same way, since their long histories make them look dear. Discard them before you start on something else.
+
 ## Keeping the figures on your screen
 
 Cheap blocks are the first to be dropped. If you're coming back to one, fetch it and then keep it. This is demo/keeping.stet:
@@ -118,10 +120,15 @@ released: true
 - `keep` and `release` never drop, move or calculate anything.
 - A block is kept until you release it or it leaves memory, and it comes back as an ordinary block. It still leaves if you discard it, if a change makes it stale, or if a late original takes its place.
 
-**Kept blocks give way if a fetch would otherwise be refused,** since a request that an empty heap would meet is always met. The steps list them like any other drop, so watch for them or ask `is_kept`, and then fetch and keep them again.
+**Kept blocks give way if a fetch would otherwise be refused.** Any fetch that would be met if you first released them all is met. The steps list them like any other drop, so watch for them or ask `is_kept`, and then fetch and keep them again.
 - That's a last resort. The planner will first start over, and drop every other block, if that lets it pass over the kept ones.
-- Failing that, each step drops as few kept blocks as it can, and takes the cheapest such window. If the request still has to start over, it drops the kept blocks that it's calculated from, or at worst all of them.
+- Failing that, each step drops as few kept blocks as it can, and takes the cheapest such window. If several of the planner's orders then work without repeating a calculation or starting over, it takes the one that loses fewest. Some other order might lose fewer still.
+- If the request has to start over too, it drops the kept blocks that it's calculated from. At worst it drops all of them, or is planned as if none were kept.
+- A kept block that gives way is no longer kept, even if you asked for it in that fetch. Keep it again afterwards.
 - Blocks are never moved, so a few scattered ones can leave no gap for a large block. Fetch that first if you can.
+
+**They also give way if passing over them would repeat more than 5,000 calculations,** and the planner finds a plan within that limit by dropping some. Repeats are counted as for `max_repeats`, so the history that starting over repeats doesn't count. If dropping as few as each step can is over the limit too, the fetch is planned as if none were kept.
+- So passing over kept blocks can still cost thousands of repeated calculations, however dear they are. To avoid that, look at a `preview` and release some blocks, or set a lower `max_repeats`.
 
 ## What if
 
@@ -191,6 +198,7 @@ dropped [2, 4], calculated [2, 4]: 370
 **`revise`** takes the originals that you overwrite in place, and the calculated blocks whose arithmetic has changed. It's never refused, and you can name no blocks, or one twice. The heap can't see your memory, so it goes on serving the old results of any change that you don't report.
 - A calculated block is *stale* if it's named, or is calculated from a named block, however indirectly, even through blocks that are missing.
 - Every stale block in memory is dropped at once. You're given their places, each once, lowest-numbered block first. Nothing else is dropped or moved, and nothing is calculated until you fetch it.
+- In a tight region, a revision can leave a result refused that you once reached a piece at a time. The order of definition can decide that, since the planner tries it first. Define blocks in the order that holds fewest at once, or work through them again, discarding as you go.
 
 **`redefine`** keeps the block's number, and the blocks that read it go on reading it.
 - Its inputs may be lower-numbered blocks, and any originals, however late they were added.
@@ -237,7 +245,8 @@ The whole request is planned before its first step, so a refused one costs you n
 After the last two, some other order might still have fitted, since the planner only tries a few. Before it gives up, it drops everything that the request is calculated from and starts over, packing blocks at the region's ends whatever they displace. Its last resort is to drop every calculated block, and do what an empty heap would. So a request that an empty heap would meet is always met.
 
 - **Leave some room to spare.** Of 200,000 small random models, a third were refused in a region of exactly their peak, which is the most that they hold at once in declared order. With a quarter more room, 2% were, and with double, none.
-- A refusal can take seconds, if the model has tens of thousands of blocks. A lower `max_repeats` makes it quicker.
+- Starting over can repeat a long history because one cheap input is in the way, and `max_repeats` doesn't limit that. If a `preview` begins with `start_over`, try discarding the cheap inputs first.
+- A refusal can take seconds, if the model has tens of thousands of blocks, and up to ten times as long with hundreds kept. A lower `max_repeats` makes it quicker.
 
 ## Speed
 
@@ -252,6 +261,8 @@ Both take about 12 MB. Those are the best times on a shared machine with AVX-512
 
 - Dropping a block takes time for each block of its dropped history. If each line of that model reads only the ten before it, histories are far longer, and a calculation takes about 20 µs with room for 1,000.
 - So a long history in a small region takes quadratic time. With room for two blocks, a chain of 10,000 takes 1 s, and one of 100,000 takes 110 s. Fetching each block in turn and discarding the one before takes 0.03 s.
+- A long chain can take quadratic time in a large region too, if its links cost nothing or the other blocks are all far dearer. With room for 5,000, one of 100,000 then takes four minutes. Give the links a cost, discard the dear blocks, or fetch and discard as above.
+- If 5,000 blocks each read hundreds of others, a search takes 2 to 30 ms.
 - If thousands of blocks have long histories that cost about the same, a search can rule few of them out, and takes 1 to 15 ms.
 - A block that displaces dozens of others searches the whole region. One of half the region, which dropped 2,700 others, took 20 to 60 ms.
 - The prices take up to about 400 bytes for each block that you've defined. Past that the heap walks more, and gives the same answers.
@@ -259,6 +270,8 @@ Both take about 12 MB. Those are the best times on a shared machine with AVX-512
 - Deciding whether to refuse an original takes constant time. Offering 150,000 originals to a heap of 60,000 calculated blocks takes about 35 ms in all.
 - A change takes time for each block that it makes stale, in memory or not, and the other blocks keep their prices. Among 60,000 blocks, a change that makes two or three stale takes about 7 µs, together with the fetch after it. Redefining the first block of a chain of 100,000 takes 40 ms, and resizing one input of a total of 50,000 takes under 1 ms.
 - Keeping or releasing a block takes about 0.1 µs. With room for 5,000 blocks of the ten-year model, 500 look-ups take 0.2 s, whether 20 blocks are kept or 520. A fetch for which kept blocks have to give way, or which starts over to pass them, takes a few milliseconds to a few tens. bench/keeping.stet times these.
+- If a large request doesn't fit between 500 kept blocks, finding that out takes 0.2 to 0.8 s.
+- Keeps take room, and less room means more calculations and longer histories. With room for 2,000, mostly small lines that read the ten before, and the 500 largest blocks kept, look-ups take three times the calculations, at about 45 µs each either way. Where it's the keeps that make a region tight, each can take several times as long too. Release what you no longer need.
 - If a request needs a second order of calculation, or `perform` fails, the heap forgets its prices and works them out again as it needs them.
 
 ## What's proved, and what isn't
@@ -276,11 +289,12 @@ Both take about 12 MB. Those are the best times on a shared machine with AVX-512
 - `keep` answers yes exactly for a calculated block in memory, and `release` exactly for a kept one. Neither drops, moves or calculates anything, or affects another block's keep. `is_kept` is true exactly from a block's `keep` until you release it or it leaves memory. This doesn't say that a fetch leaves it there, which is only partly proved, as below.
 - A refusal for too much work names the `max_repeats` that you gave. That plans stay within that limit is only tested.
 - A refused `fetch`, `add_original` or `redefine` leaves the whole heap exactly as it was, prices and all, so every later call answers as if it had never been made.
+- Taking a block out of the region, which includes ending its keep, never panics. Choosing which to take is part of planning, which isn't covered.
 - `fetch` and `preview` never loop forever. That sets no limit on how long they take.
 
 Those are proved of the planner itself, and don't rely on checking a plan as it's carried out.
 
-**Partly proved.** The planner makes several tries at a request, and uses the first that works. That it makes them in the right order is only tested.
+**Partly proved.** The planner makes several tries at a request, and usually uses the first that works. That it picks the right one is only tested.
 - A try that doesn't start over drops nothing for a block that would fit in a hole. The search for a hole finds the smallest that fits, and then the lowest.
 - A try that's meant to pass over the kept blocks drops none of them. But there are only a few such tries, so a fetch can drop a kept block that some other plan would have left.
 - The search for victims never ranks a block as dearer than its recorded price. That the price is right is only tested.
@@ -302,8 +316,8 @@ Those are proved of the planner itself, and don't rely on checking a plan as it'
 - The calls other than `fetch` and `preview` always end.
 - The victims are the cheapest, and the prices are right, by comparison with a plain search of every offset and plain walks of each history.
 - Every step and refusal is the one that a plain heap with no index gives (plain.tests), and so doesn't depend on what the prices remember. The random runs have discards, late originals, revisions, redefinitions, keeps, releases, failed steps and refusals. Most are small, but some have over 1,000 blocks in memory, and one has 4,400.
-- When kept blocks give way, each step drops the fewest that it can. The whole request may still drop far more than it had to.
-- A request succeeds if an empty heap would meet it, whatever is kept, or if all that it's calculated from fits at once. A tree of blocks succeeds in the least room that finishing one input at a time can take.
+- When kept blocks give way, each step drops the fewest that it can until the keeps are given up, and the order that loses fewest is used. The whole request may still drop far more than it had to. The limit of 5,000 repeats is tested on both sides.
+- A request succeeds if an empty heap would meet it, whatever is kept, or if releasing every block would let it, or if all that it's calculated from fits at once. A tree of blocks succeeds in the least room that finishing one input at a time can take.
 - A request that's judged sure to fit does fit.
 - `preview` gives the steps that `fetch` would, and a refusal's other figures and its words are right.
-- The speed. test/scale.stet allows each large run five times its usual time, scaled to the machine, and checks its steps, or counts its calculations, its originals or the kept blocks that it loses. Two of those runs have discards, late originals, failed steps and refusals, 17 have thousands of windows that cost about the same, four make changes to a model of 60,000 blocks, and four keep blocks. REVIEWS.md has fetches with blocks kept that are far slower than those.
+- The speed. test/scale.stet allows each large run five times its usual time, scaled to the machine, and checks its steps, or counts its calculations, its originals or the kept blocks that it loses. Two of those runs have discards, late originals, failed steps and refusals, 17 have thousands of windows that cost about the same, 15 have blocks of many inputs, four make changes to a model of 60,000 blocks, and 16 keep blocks. slow/pace.stet, which is run by hand, compares the time for each calculation with hundreds of blocks kept and with none.

@@ -12,8 +12,9 @@ import ./region { Placement, Region, Scene, are_apart }
 import ./victims { Chooser }
 
 // Deciding whether any order fits is PSPACE-hard, so a few are tried, and the first that works is
-// the plan. Declared order suits a model that moves forward a month at a time, and depth-first
-// order suits a tree of totals. Starting over gets past blocks that are in each other's way.
+// usually the plan. Declared order suits a model that moves forward a month at a time, and
+// depth-first order suits a tree of totals. Starting over gets past blocks that are in each other's
+// way.
 table Strategy          | in_declared_order: Bool | may_repeat: Bool | starts_over: Bool {
   declared              | true                    | false            | false
   depth_first           | false                   | false            | false
