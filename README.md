@@ -303,7 +303,7 @@ Those are proved of the planner itself, and don't rely on checking a plan as it'
 - They cover calls that don't panic. It isn't proved that planning never panics, as it would on a bad index or an overflow.
 - They don't say that `fetch`, `preview` or `define` succeeds. They'd still hold if `fetch` refused every request.
 - They go by the costs that the heap has recorded, as when `redefine` fails with `CostOverflow`. That those are the costs that you gave is only tested.
-- Those about `fetch` are proved for this package's own `perform` closures, including one that may fail at any step. Your first `stet release` proves that each step is safe with your closures too, which takes about 80 s on four cores. It takes the other rules on trust. `stet prove deps` checks those, for this package's closures.
+- Those about `fetch` are proved for this package's own `perform` closures, including one that may fail at any step. Your first `stet release` proves that each step is safe with your closures too, which takes about 100 s on four cores. It takes the other rules on trust. `stet prove deps` checks those, for this package's closures.
 - They count the steps that go through `give` in remat.stet, which is the only place that calls `perform`.
 
 **Checked at run time,** by a panic:
