@@ -1,16 +1,17 @@
 // Runs large models through the built package, and checks their steps and their times.
+// The usual times are those of an optimized build, which test/scale.sh makes.
 
 import random
 import remat { Block, BlockHeap, TooLittleLeft }
-import ../bench/accounts { Accounts }
-import ../bench/branches { Firm }
-import ../bench/models { Model }
-import ../bench/reports { Reports }
-import ../bench/scattered { Scattered }
-import ../bench/screen { Screen }
-import ../bench/tally { Tally }
-import ../bench/ten_years { Shape }
-import ../bench/upsets
+import ./accounts { Accounts }
+import ./branches { Firm }
+import ./models { Model }
+import ./reports { Reports }
+import ./scattered { Scattered }
+import ./screen { Screen }
+import ./tally { Tally }
+import ./ten_years { Shape }
+import ./upsets
 
 data Failed { what: Text }
 
