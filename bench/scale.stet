@@ -9,6 +9,7 @@ import ./models { Model }
 import ./reports { Reports }
 import ./scattered { Scattered }
 import ./screen { Screen }
+import ./summaries
 import ./tally { Tally }
 import ./ten_years { Shape }
 import ./upsets
@@ -229,23 +230,10 @@ fn check_giving_way() {
   }
 }
 
-// Keeps a block, and then fetches the sum of two summaries of a chain. Beside the kept block,
-// there's only room to work out a summary by dropping the chain's end, and then the whole chain is
-// repeated.
 fn check_bargain(kept_size: Int, chain_length: Size, repeats: Int, is_kept: Bool) {
-  var heap = BlockHeap.new(250 + kept_size), tally = Tally {}
-  figure = heap.define(kept_size, 1, [])
-  _ = heap.fetch([figure], _ => {})
-  _ = heap.keep(figure)
-  var end = heap.define(100, 1, [])
-  for _ in 1..chain_length { end = heap.define(100, 1, [end]) }
-  summaries = List.filled_by(2, _ => {
-    heap.define(1, 1, [heap.define(100, 1, [heap.define(100, 1, [end])])])
-  })
-
-  sum = heap.define(1, 1, summaries)
-  tally.fetch(edit heap, [sum])
-  if tally.calculations != Int(sum) + repeats or heap.is_kept(figure) != is_kept {
+  var desk = summaries.fill(kept_size, chain_length)
+  tally = desk.look_up(1)
+  if tally.calculations != Int(desk.figures[0]) + repeats or (desk.lost_count() == 0) != is_kept {
     fail Failed { what: "a chain of {chain_length} beside a kept block of {kept_size}: {tally}" }
   }
 }
