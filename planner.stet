@@ -67,7 +67,14 @@ fn approaches(graph: Graph, region: Region, goals: [Block]) -> List<Approach> {
     resort.may_help(region) and not (resort.holds_kept() and must_give_way)
   })
 
-  resorts.flat_map(resort => Strategy.all.map(strategy => Approach { resort, strategy }))
+  resorts.flat_map(resort => resort.approaches())
+}
+
+// An order that may repeat takes the same steps as one that may not, for as long as that one finds
+// room. They only part if a step has to choose between a repeat and a kept block.
+fn Resort.approaches(self) -> List<Approach> {
+  strategies = Strategy.all.filter(strategy => strategy is not :depth_first or @keeping is :spared)
+  strategies.map(strategy => Approach { resort: self, strategy })
 }
 
 pub type Planner {
