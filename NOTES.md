@@ -30,7 +30,7 @@ None.
 - A request whose inputs are in each other's way starts over, in a step of its own, whatever history that repeats. It can drop blocks that aren't the cheapest, and as a last resort drops them all.
 - Starting over leaves the kept blocks, and doesn't go back through them to their inputs. A request drops all the other blocks, and repeats their history, if that lets it pass over the kept ones.
 - If kept blocks have to give way, each step still passes over them if it can. Otherwise it takes the window with the fewest kept blocks, and the cheapest of those. If both declared and depth-first order then work without repeating or starting over, the one that loses fewer is used, and declared order if they tie. If such a request starts over, it drops the kept blocks that it's calculated from, and failing that it drops them all. If it would still be refused, it's planned as if nothing were kept, and the kept blocks that it doesn't drop stay kept.
-- The limit of 5,000 repeats only decides whether the kept blocks are all passed over, give way a step at a time, or are given up. If no plan of any of those kinds is within it, it doesn't apply. If it's what ends the last try at giving way a step at a time, the request takes the steps that it would with nothing kept.
+- The limit of 5,000 repeats only decides whether the kept blocks are all passed over, give way a step at a time, or are given up. It doesn't apply unless the request would be within it with nothing kept. If it's what ends the last try at giving way a step at a time, the request is planned as if nothing were kept.
 - Keeping doesn't protect a block from a late original (rule 8), or from a change that makes it stale (rule 10).
 - Exponential work counts as looping forever, so `max_repeats` limits it. The caller can raise that.
 - Using a block only with its own heap is the caller's job.

@@ -127,7 +127,7 @@ released: true
 - A kept block that gives way is no longer kept, even if you asked for it in that fetch. Keep it again afterwards.
 - Blocks are never moved, so a few scattered ones can leave no gap for a large block. Fetch that first if you can.
 
-**They also give way if passing over them would repeat more than 5,000 calculations,** and the planner finds a plan within that limit by dropping some. Repeats are counted as for `max_repeats`, so the history that starting over repeats doesn't count. If dropping as few as each step can is over the limit too, the fetch is planned as if none were kept.
+**They also give way if passing over them would repeat more than 5,000 calculations,** and the fetch would be within that limit with none kept. Repeats are counted as for `max_repeats`, so the history that starting over repeats doesn't count. If dropping as few as each step can is over the limit too, the fetch is planned as if none were kept.
 - So passing over kept blocks can still cost thousands of repeated calculations, however dear they are. To avoid that, look at a `preview` and release some blocks, or set a lower `max_repeats`.
 
 ## What if
@@ -271,6 +271,7 @@ Both take about 12 MB. Those are the best times on a shared machine with AVX-512
 - A change takes time for each block that it makes stale, in memory or not, and the other blocks keep their prices. Among 60,000 blocks, a change that makes two or three stale takes about 7 µs, together with the fetch after it. Redefining the first block of a chain of 100,000 takes 40 ms, and resizing one input of a total of 50,000 takes under 1 ms.
 - Keeping or releasing a block takes about 0.1 µs. With room for 5,000 blocks of the ten-year model, 500 look-ups take 0.2 s, whether 20 blocks are kept or 520. A fetch for which kept blocks have to give way, or which starts over to pass them, takes a few milliseconds to a few tens. bench/keeping.stet times these.
 - If a large request doesn't fit between 500 kept blocks, finding that out takes 0.2 to 0.8 s.
+- If passing over kept blocks would repeat more than 5,000 calculations, the fetch is also planned with none kept, to see if they're to blame. If they aren't, that adds up to about half to its time.
 - Keeps take room, and less room means more calculations and longer histories. With room for 2,000, mostly small lines that read the ten before, and the 500 largest blocks kept, look-ups take three times the calculations, at about 45 µs each either way. Where it's the keeps that make a region tight, each can take several times as long too. Release what you no longer need.
 - If a request needs a second order of calculation, or `perform` fails, the heap forgets its prices and works them out again as it needs them.
 
@@ -320,4 +321,4 @@ Those are proved of the planner itself, and don't rely on checking a plan as it'
 - A request succeeds if an empty heap would meet it, whatever is kept, or if releasing every block would let it, or if all that it's calculated from fits at once. A tree of blocks succeeds in the least room that finishing one input at a time can take.
 - A request that's judged sure to fit does fit.
 - `preview` gives the steps that `fetch` would, and a refusal's other figures and its words are right.
-- The speed of an optimized build. test/scale.sh runs bench/scale.stet, which allows each large run five times its usual time, scaled to the machine, and checks its steps, or counts its calculations, its originals or the kept blocks that it loses. Two of those runs have discards, late originals, failed steps and refusals, 17 have thousands of windows that cost about the same, 15 have blocks of many inputs, four make changes to a model of 60,000 blocks, and 16 keep blocks. slow/pace.stet, which is run by hand, compares the time for each calculation with hundreds of blocks kept and with none.
+- The speed of an optimized build. test/scale.sh runs bench/scale.stet, which allows each large run five times its usual time, scaled to the machine, and checks its steps, or counts its calculations, its originals or the kept blocks that it loses. Two of those runs have discards, late originals, failed steps and refusals, 17 have thousands of windows that cost about the same, 15 have blocks of many inputs, four make changes to a model of 60,000 blocks, and 16 keep blocks. Two more are run by hand, and compare times with blocks kept and with none: slow/pace.stet for each calculation, and slow/repeats.stet for a fetch that repeats thousands either way.

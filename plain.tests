@@ -228,12 +228,16 @@ pub fn PlainHeap.preview(self, wanted: [Block]) -> List<Step> fails Refusal {
   @check_fits(none, goals)
   if @kept.is_empty() { return @plan_around(goals, Set()) }
 
-  // Kept blocks fare as well as they can within the ration, or else as well as they can at all.
-  for trial in [PlainHeap { ..self, is_rationed: @max_repeats > ration }, self] {
-    if works(() => trial.plan_around(goals, @kept)) { return @plan_around(goals, @kept) }
-    if works(() => trial.try_each_strategy(goals, Set())) { break }
-    if works(() => trial.give_up_keeps(goals)) { return @give_up_keeps(goals) }
-    if not trial.is_rationed { break }
+  // The ration only applies if the request would be within it with nothing kept.
+  released = PlainHeap { ..self, kept: Set(), is_rationed: true }
+  is_rationed = @max_repeats > ration and works(() => released.try_each_strategy(goals, Set()))
+  trial = PlainHeap { ..self, is_rationed }
+  if works(() => trial.plan_around(goals, @kept)) { return @plan_around(goals, @kept) }
+  _ = trial.try_each_strategy(goals, Set()) catch why {
+    if is_rationed and why is :too_much_work(_) { return @ignore_keeps(goals) }
+    return @plan_emptied(goals, Set()) catch _ {
+      @ignore_keeps(goals) catch _ { fail why }
+    }
   }
 
   @try_each_strategy(goals, Set())
@@ -259,21 +263,14 @@ fn PlainHeap.plan_emptied(self, goals: [Block], fixed: Set<Block>) -> List<Step>
   [Step.start_over(dropped)] + emptied.try_each_strategy(goals, fixed)
 }
 
-fn PlainHeap.give_up_keeps(self, goals: [Block]) -> List<Step> fails Refusal {
+fn PlainHeap.ignore_keeps(self, goals: [Block]) -> List<Step> fails Refusal {
   released = PlainHeap { ..self, kept: Set() }
-  if @max_repeats > ration {
-    _ = PlainHeap { ..self, is_rationed: true }.try_each_strategy(goals, Set()) catch why {
-      if why is :too_much_work(_) { return released.plan_around(goals, Set()) }
-      []
-    }
-  }
-
-  @plan_emptied(goals, Set()) catch _ { released.try_each_strategy(goals, Set()) }
+  @losing_fewest(goals, released) else released.try_each_strategy(goals, Set())
 }
 
 fn PlainHeap.try_each_strategy(self, goals: [Block], fixed: Set<Block>) -> List<Step>
     fails Refusal {
-  if fixed.size < @kept.size and @losing_fewest(goals) is some(steps) { return steps }
+  if fixed.size < @kept.size and @losing_fewest(goals, self) is some(steps) { return steps }
 
   var latest: Refusal? = none
   for strategy in Strategy.all {
@@ -294,11 +291,11 @@ fn PlainHeap.try_each_strategy(self, goals: [Block], fixed: Set<Block>) -> List<
 }
 
 // Of the orders that work without repeating or starting over, the first that loses fewest.
-fn PlainHeap.losing_fewest(self, goals: [Block]) -> List<Step>? {
+fn PlainHeap.losing_fewest(self, goals: [Block], planner: PlainHeap) -> List<Step>? {
   var plans = List<List<Step>>()
   for strategy in Strategy.all {
     if strategy.may_repeat or strategy.starts_over { continue }
-    plans.push(@attempt(goals, Set(), strategy, 0) catch _ { continue })
+    plans.push(planner.attempt(goals, Set(), strategy, 0) catch _ { continue })
   }
 
   plans.sort_by(steps => {

@@ -436,8 +436,8 @@ fn Planner.find_plan(
     strategy: :depth_first_afresh,
   }
 
-  // The first round allows only the repeats that the kept blocks are worth. If that finds no plan,
-  // the second goes back to the approaches that it cut short.
+  // The first round allows only the repeats that the kept blocks are worth, for as long as they may
+  // be to blame. The second goes back to the approaches that it cut short.
   var next_round = approaches(graph, region, goals), reason: Refusal? = none
   for is_rationed in [not region.kept.blocks.is_empty(), false] {
     invariant @is_ready(region) and is_fair_reason(reason, max_repeats)
@@ -452,6 +452,11 @@ fn Planner.find_plan(
         // No later approach can avoid a step that's too large.
         if why is :too_large(_) { fail why }
         if why is :too_much_work(_) and limit < allowed {
+          if next_round.is_empty() and not @is_cheap_without_keeps(graph, region, goals) {
+            next_round.extend(round[at..])
+            break
+          }
+
           next_round.push(approach)
 
           // It may only be the keeps that cost so much, which is no reason to empty the region.
@@ -478,6 +483,21 @@ fn Planner.find_plan(
 spec fn is_fair_reason(reason: Refusal?, max_repeats: Int) -> Bool {
   reason is not some(:too_large(_))
     and if reason is some(:too_much_work(why)) { why.max_repeats == max_repeats }
+}
+
+// Whether a request would be within the ration of repeats if nothing were kept.
+fn Planner.is_cheap_without_keeps(edit self, graph: Graph, region: Region, goals: [Block]) -> Bool {
+  proved require @is_ready(region)
+  proved require every goal in goals { graph.is_calculated(goal) }
+  claim @is_ready(region)
+
+  for approach in Resort.ignore_keeps.approaches() {
+    limits = Limits { max_repeats: approach.strategy.most_repeats(graph, worth_of_keeps) }
+    _ = @try_approach(graph, region, goals, approach, limits) catch _ { continue }
+    return true
+  }
+
+  false
 }
 
 // Only declared and depth-first order neither repeat nor start over. If kept blocks give way for a

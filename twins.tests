@@ -298,9 +298,10 @@ test "the heap gives the plain one's answers when requests barely fit beside kep
 }
 
 // Some of these pass over the kept blocks with a few thousand repeats, and some would need more.
+// The limit doesn't apply to the last, which would be over it with nothing kept too.
 test "the heap gives the plain one's answers when keeps cost thousands of repeats" {
   set_time_limit(120s)
-  var rng = random.new(each(1..=16)), twins = Twins.new(rng.between(30, 44), max_repeats: 8000)
+  var rng = random.new(each(1..=21)), twins = Twins.new(rng.between(30, 44), max_repeats: 8000)
   for _ in 0..twins.real.capacity { twins.fetch([twins.define(1, rng.below(9), [])]) }
   for block in rng.sample(twins.blocks, rng.between(4, 12)) { twins.keep(block) }
   var month = List.filled_by(20, _ => twins.define(2, 1, []))

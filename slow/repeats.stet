@@ -21,8 +21,8 @@ fn check_time(kept_size: Int, chain_length: Size) {
   var released = copy desk, with_kept = 1h, with_none = 1h
   for block in desk.shown { _ = released.heap.release(block) }
   for _ in 0..3 {
-    with_kept = min(with_kept, time_look_up(desk))
-    with_none = min(with_none, time_look_up(released))
+    with_kept = min(with_kept, time_look_up(copy desk))
+    with_none = min(with_none, time_look_up(copy released))
   }
 
   Console.print("a chain of {chain_length}: {with_kept}, against {with_none} with none kept")
