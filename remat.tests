@@ -3,23 +3,10 @@ import runtime
 import sim
 import tasks
 import ./histories { Histories }
+import ./tests/helpers { Interrupted, fetch, shown }
 import ./twins { Twins }
 
 fn BlockHeap.original(edit self, size: Length) -> Block { @add_original(size).placement.block }
-
-fn shown(placement: Placement) -> Text { "{Int(placement.block)}@{placement.offset}" }
-
-// Fetches blocks, and returns the steps as text. "2@10" is block 2 at offset 10.
-fn BlockHeap.steps(edit self, wanted: [Block]) -> List<Text> {
-  var lines = List<Text>()
-  _ = @fetch(wanted, step => match step {
-    :start_over(dropped) => lines.push("start over: {dropped.map(shown).join(" ")}")
-    :allocate(allocation) => for victim in allocation.dropped { lines.push("drop {shown(victim)}") }
-    :calculate(work) => lines.push("{shown(work.output)} = {work.inputs.map(shown).join(" ")}")
-  })
-
-  lines
-}
 
 fn BlockHeap.explanation(edit self, wanted: [Block]) -> Text {
   before = copy self
@@ -37,18 +24,19 @@ test "a dropped block comes back after its dropped inputs" {
   sales = heap.define(10, 5, [prices])
   margin = heap.define(10, 1, [sales, prices, sales])
   report = heap.define(20, 1, [prices])
-  expect heap.steps([margin]) == ["1@0 = 0@20", "2@10 = 1@0 0@20 1@0"]
-  expect heap.steps([margin, prices]).is_empty()
-  expect heap.steps([report]) == ["drop 1@0", "drop 2@10", "3@0 = 0@20"]
-  expect heap.steps([margin]) == ["drop 3@0", "1@0 = 0@20", "2@10 = 1@0 0@20 1@0"]
+  expect fetch(edit heap, [margin]) == "1@0..10 = 0@20..30, 2@10..20 = 1@0..10 0@20..30 1@0..10"
+  expect fetch(edit heap, [margin, prices]) == ""
+  expect fetch(edit heap, [report]) == "drop 1@0..10, drop 2@10..20, 3@0..20 = 0@20..30"
+  expect fetch(edit heap, [margin])
+    == "drop 3@0..20, 1@0..10 = 0@20..30, 2@10..20 = 1@0..10 0@20..30 1@0..10"
 }
 
 test "the cheapest block stays if the current step reads it" {
   var heap = BlockHeap.new(2)
   cheap = heap.define(1, 1, [])
   costly = heap.define(1, 1000, [])
-  _ = heap.steps([cheap, costly])
-  expect heap.steps([heap.define(1, 1, [cheap])]) == ["drop 1@1", "2@1 = 0@0"]
+  fetch(edit heap, [cheap, costly])
+  expect fetch(edit heap, [heap.define(1, 1, [cheap])]) == "drop 1@1..2, 2@1..2 = 0@0..1"
 }
 
 test "a block that a later step reads is dropped only if nothing else makes room" {
@@ -56,30 +44,30 @@ test "a block that a later step reads is dropped only if nothing else makes room
   input = heap.define(2, 1, [])
   first = heap.define(1, 1, [input])
   second = heap.define(1, 1, [])
-  _ = heap.steps([second, heap.define(heap.capacity - 1, 1000, [])])
-  expect heap.steps([first, second]).has("drop 2@0") == (heap.capacity == 3)
+  fetch(edit heap, [second, heap.define(heap.capacity - 1, 1000, [])])
+  expect fetch(edit heap, [first, second]).contains("drop 2@0..1") == (heap.capacity == 3)
 }
 
 test "starting over is a step of its own, so no allocation drops the block that it places" {
   var heap = BlockHeap.new(4)
   (a, b) = (heap.define(1, 1, []), heap.define(1, 1, []))
   c = heap.define(3, 1, [b])
-  expect heap.steps([a]) + heap.steps([b]) == ["0@0 = ", "1@1 = "]
+  expect fetch(edit heap, [a]) == "0@0..1" and fetch(edit heap, [b]) == "1@1..2"
 
   var interrupted = copy heap
-  expect heap.steps([c]) == ["start over: 1@1", "drop 0@0", "1@0 = ", "2@1 = 1@0"]
+  expect fetch(edit heap, [c]) == "start over 1@1..2, drop 0@0..1, 1@0..1, 2@1..4 = 1@0..1"
 
-  expect interrupted.fetch([c], _ => fail DiskFailed {}) fails DiskFailed {}
+  expect interrupted.fetch([c], _ => fail Interrupted {}) fails Interrupted {}
   expect interrupted.locate(a)?.offset == 0 and interrupted.locate(b) is none
 }
 
 test "a late original takes the end of the region" {
   var heap = BlockHeap.new(4)
   (low, high) = (heap.define(2, 1, []), heap.define(2, 9, []))
-  _ = heap.steps([low, high])
+  fetch(edit heap, [low, high])
   expect heap.add_original(5) fails RegionFull { size: 5, room: 4 }
   allocation = heap.add_original(1)
-  expect shown(allocation.placement) == "2@3" and allocation.dropped.map(shown) == ["1@2"]
+  expect shown([allocation.placement]) == "2@3..4" and shown(allocation.dropped) == "1@2..4"
   expect heap.locate(high) is none and heap.locate(low) is not none
   expect "{RegionFull { size: 5, room: 4 }}"
     == "an original needs 5, but the room beside the other originals is 4"
@@ -89,9 +77,9 @@ test "discard frees a calculated block, and never an original" {
   var heap = BlockHeap.new(2)
   prices = heap.original(1)
   sales = heap.define(1, 1, [prices])
-  _ = heap.steps([sales])
+  fetch(edit heap, [sales])
   expect heap.discard(sales) and not heap.discard(sales) and not heap.discard(prices)
-  expect heap.steps([sales]) == ["1@0 = 0@1"]
+  expect fetch(edit heap, [sales]) == "1@0..1 = 0@1..2"
 }
 
 test "a step that could never fit is explained" {
@@ -113,17 +101,15 @@ test "two inputs that would push each other out forever are explained" {
       + "block 2 at 0..2, block 1 at 2..3"
 }
 
-data DiskFailed {}
-
 test "a calculation that fails leaves its block missing, and the earlier ones done" {
   var heap = BlockHeap.new(2)
   first = heap.define(1, 1, [])
   second = heap.define(1, 1, [first])
   expect heap.fetch([second], step => {
-    if step is :calculate(work) and work.output.block == second { fail DiskFailed {} }
-  }) fails DiskFailed {}
+    if step is :calculate(work) and work.output.block == second { fail Interrupted {} }
+  }) fails Interrupted {}
 
-  expect heap.steps([second]) == ["1@1 = 0@0"]
+  expect fetch(edit heap, [second]) == "1@1..2 = 0@0..1"
 }
 
 test "the largest sizes and costs don't overflow" {
@@ -146,7 +132,7 @@ test "remembered prices never change a plan, even after an interrupted one" (see
     wanted = rng.sample(blocks, 1)
     forgetful = BlockHeap { ..heap, planner: Planner.new(heap.graph, heap.region) }
     expect heap.preview(wanted) == forgetful.preview(wanted)
-    _ = heap.fetch(wanted, _ => if rng.chance(0.1) { fail DiskFailed {} }) catch _ { continue }
+    _ = heap.fetch(wanted, _ => if rng.chance(0.1) { fail Interrupted {} }) catch _ { continue }
   }
 }
 

@@ -3,6 +3,7 @@
 import random
 import ./plain { PlainHeap }
 import ./remat { Block, BlockHeap, Refusal, RegionFull, Step, TooLittleLeft }
+import ./tests/helpers { Interrupted }
 
 pub type Upset = discard | late_original | failed_step | refusal
 
@@ -68,8 +69,6 @@ fn Twins.compare_needs(self) {
   var trial = copy self
   trial.add_original(max(@plain.room, 1))
 }
-
-data Interrupted {}
 
 // The caller gives up instead of performing step number `interrupt_at`.
 fn Twins.fetch(edit self, wanted: [Block], interrupt_at: Int = Int.max_value()) {

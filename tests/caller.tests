@@ -3,6 +3,7 @@
 
 import random
 import remat { Allocation, Block, BlockHeap, Calculation, Placement }
+import ./helpers { Interrupted }
 
 // The figure stands for an original's contents, or for a calculated block's arithmetic.
 data Recipe { size: Int, inputs: List<Block>, is_original: Bool, figure: u64 = 0 }
@@ -30,8 +31,6 @@ type Caller {
   calculated: Set<Block> = Set(),
   kept: Set<Block> = Set(),
 }
-
-data Interrupted {}
 
 fn Caller.forget(edit self, placement: Placement) {
   expect not @recipes[placement.block].is_original

@@ -2,12 +2,7 @@
 
 import random
 import remat { Block, BlockHeap }
-
-fn calculation_count(edit heap: BlockHeap, wanted: Block) -> Int {
-  var count = 0
-  _ = heap.fetch([wanted], step => if step is :calculate(_) { count += 1 })
-  count
-}
+import ./helpers { calculation_count }
 
 // Returns the last month's lines. Each line reads every line of the month before.
 fn add_months(edit heap: BlockHeap, months: Size, lines: Size) -> List<Block> {

@@ -1,31 +1,10 @@
 // Changing a figure or a formula drops just the blocks that it makes stale.
 
-import remat { Block, BlockHeap, CostOverflow, IsOriginal, LaterInput, NeedTooLarge, Placement }
-import remat { TooLittleLeft }
-
-fn blocks(numbers: [Int]) -> List<Block> { numbers.map(number => Block(number)) }
-
-// "2@0..2" is block 2, at offset 0 and of size 2.
-fn shown(places: [Placement]) -> Text {
-  places.map(place => "{Int(place.block)}@{place.offset}..{place.end()}").join(" ")
-}
+import remat { Block, BlockHeap, CostOverflow, IsOriginal, LaterInput, NeedTooLarge, TooLittleLeft }
+import ./helpers { blocks, fetch, shown }
 
 fn in_memory(heap: BlockHeap) -> Text {
   shown(blocks([0, 1, 2, 3, 4, 5]).filter_map(block => heap.locate(block)))
-}
-
-// Returns the steps.
-fn fetch(edit heap: BlockHeap, number: Int) -> ignorable List<Text> {
-  var lines = List<Text>()
-  _ = heap.fetch([Block(number)], step => match step {
-    :start_over(dropped) => lines.push("start over: {shown(dropped)}")
-    :allocate(allocation) => for victim in allocation.dropped {
-      lines.push("drop {shown([victim])}")
-    }
-    :calculate(work) => lines.push("{shown([work.output])} = {shown(work.inputs)}")
-  })
-
-  lines
 }
 
 fn revise(edit heap: BlockHeap, numbers: [Int]) -> Text { shown(heap.revise(blocks(numbers))) }
@@ -43,7 +22,7 @@ fn heap_of_ten() -> BlockHeap {
   for _ in 0..2 { _ = heap.add_original(1) }
   for input in [0, 2, 1] { _ = heap.define(2, 1, blocks([input])) }
   _ = heap.define(2, 1, blocks([3, 4]))
-  fetch(edit heap, 5)
+  fetch(edit heap, [Block(5)])
   expect in_memory(heap) == everything
   heap
 }
@@ -53,7 +32,7 @@ test "revising an original drops what's calculated from it, and only that is cal
   expect revise(edit heap, [0]) == "2@0..2 3@2..4 5@6..8"
   expect in_memory(heap) == "0@9..10 1@8..9 4@4..6"
   expect revise(edit heap, [0]) == ""
-  expect fetch(edit heap, 5) == ["2@6..8 = 0@9..10", "3@0..2 = 2@6..8", "5@2..4 = 3@0..2 4@4..6"]
+  expect fetch(edit heap, [Block(5)]) == "2@6..8 = 0@9..10, 3@0..2 = 2@6..8, 5@2..4 = 3@0..2 4@4..6"
 }
 
 test "a change reaches through a block that's missing" {
@@ -74,7 +53,7 @@ test "a block can read a late original, and then goes stale with that one alone"
   actuals = heap.add_original(1)
   expect shown([actuals.placement]) == "6@7..8" and shown(actuals.dropped) == "5@6..8"
   expect redefine(edit heap, 3, 2, [6]) == "3@2..4"
-  expect fetch(edit heap, 5) == ["3@2..4 = 6@7..8", "drop 2@0..2", "5@0..2 = 3@2..4 4@4..6"]
+  expect fetch(edit heap, [Block(5)]) == "3@2..4 = 6@7..8, drop 2@0..2, 5@0..2 = 3@2..4 4@4..6"
   expect revise(edit heap, [0]) == ""
   expect revise(edit heap, [6]) == "3@2..4 5@0..2"
 }
@@ -127,7 +106,7 @@ test "all that a calculated block comes to read counts as calculated, for good" 
   var heap = BlockHeap.new(10)
   for size in [7, 11] { _ = heap.define(size, 1, []) }
   _ = heap.define(2, 1, blocks([0]))
-  fetch(edit heap, Int(heap.define(1, 1, [])))
+  fetch(edit heap, [heap.define(1, 1, [])])
   expect redefine(edit heap, 3, 1, [1]) fails NeedTooLarge(why)
     and why == NeedTooLarge { block: Block(3), needed: 12, room: 10 }
   expect redefine(edit heap, 3, 1, [2]) == "3@0..1"
@@ -141,16 +120,16 @@ test "a need that's too large for an Int is still given exactly" {
   var heap = BlockHeap.new(10)
   giants = List.filled_by(200, _ => heap.define(1 << 56, 1, []))
   total = heap.define(1, 1, [])
-  fetch(edit heap, Int(total))
+  fetch(edit heap, [total])
   expect heap.redefine(total, 1, 1, giants) fails NeedTooLarge(why)
     and why.needed == 200 * i128(1 << 56) + 1
 }
 
 // Leaves blocks 1 and 2 in memory, and returns the one that block 3 would displace.
 fn next_victim(edit heap: BlockHeap) -> Int {
-  fetch(edit heap, 1)
+  fetch(edit heap, [Block(1)])
   expect heap.discard(Block(0))
-  fetch(edit heap, 2)
+  fetch(edit heap, [Block(2)])
   [:allocate(allocation), _] = heap.preview([Block(3)]) else panic("one block is missing")
   Int(allocation.dropped[0].block)
 }
