@@ -3,9 +3,9 @@ import ./layout { edge }
 import ./region { Placement }
 
 // Offsets don't matter here, so each block goes above the last.
-type Scene { graph: Graph, layout: Layout, histories: Histories, next_offset: Size = 0 }
+type HistoriesFixture { graph: Graph, layout: Layout, histories: Histories, next_offset: Size = 0 }
 
-fn Scene.plain_cost(self, block: Block) -> Int {
+fn HistoriesFixture.plain_cost(self, block: Block) -> Int {
   var found = Set<Block>(), waiting = copy @graph.inputs(block)
   while waiting.pop() is some(input) {
     if @layout.has(input) or found.has(input) { continue }
@@ -16,7 +16,7 @@ fn Scene.plain_cost(self, block: Block) -> Int {
   found.keys().sum(input => @graph.nodes[input].cost)
 }
 
-fn Scene.calculate(edit self, block: Block) {
+fn HistoriesFixture.calculate(edit self, block: Block) {
   if @layout.has(block) { return }
   for input in copy @graph.inputs(block) { @calculate(input) }
   place = Placement { block, offset: @next_offset, size: 1 }
@@ -26,7 +26,7 @@ fn Scene.calculate(edit self, block: Block) {
   @histories.note_calculated(@graph, slot, block, edit fallen)
 }
 
-fn Scene.drop(edit self, blocks: [Block], is_searching: Bool) {
+fn HistoriesFixture.drop(edit self, blocks: [Block], is_searching: Bool) {
   slots = blocks.filter_map(block => @layout.slot_of(block))
   if slots.size % 2 == 0 { @histories.forget(@graph, @layout, slots) }
   for slot in slots {
@@ -50,34 +50,34 @@ test "a floor is never too high, and an exact one is the history's cost" (seed: 
   }
 
   bytes_per_block = [0, 10, 400, 400][rng.below(4)]
-  var scene = Scene {
+  var fixture = HistoriesFixture {
     graph,
     layout: Layout.new(1 << 20),
     histories: Histories.new(bytes_per_block),
   }
 
-  scene.layout.cover(blocks.size)
-  scene.histories.cover(blocks.size)
-  for block in blocks { scene.calculate(block) }
+  fixture.layout.cover(blocks.size)
+  fixture.histories.cover(blocks.size)
+  for block in blocks { fixture.calculate(block) }
 
   for _ in 0..4 {
     for _ in 0..60 {
-      scene.drop(rng.sample(blocks, 3), is_searching: rng.chance(0.9))
+      fixture.drop(rng.sample(blocks, 3), is_searching: rng.chance(0.9))
     }
 
     for block in rng.sample(blocks, 40) {
-      slot = scene.layout.slot_of(block) else continue
-      if scene.histories.is_exact(slot) { continue }
+      slot = fixture.layout.slot_of(block) else continue
+      if fixture.histories.is_exact(slot) { continue }
       cutoff = rng.below(60)
-      scene.histories.measure(scene.graph, slot, block, cutoff)
-      expect scene.histories.floor(slot) >= min(scene.plain_cost(block), cutoff + 1)
+      fixture.histories.measure(fixture.graph, slot, block, cutoff)
+      expect fixture.histories.floor(slot) >= min(fixture.plain_cost(block), cutoff + 1)
     }
 
-    for block in rng.sample(blocks, 20) { scene.calculate(block) }
-    for slot in scene.layout.in_order() {
-      cost = scene.plain_cost(scene.layout.residents[slot].block)
-      floor = scene.histories.floor(slot)
-      expect if scene.histories.is_exact(slot) { floor == cost } else { floor <= cost }
+    for block in rng.sample(blocks, 20) { fixture.calculate(block) }
+    for slot in fixture.layout.in_order() {
+      cost = fixture.plain_cost(fixture.layout.residents[slot].block)
+      floor = fixture.histories.floor(slot)
+      expect if fixture.histories.is_exact(slot) { floor == cost } else { floor <= cost }
     }
   }
 }

@@ -3,24 +3,30 @@ import ./layout { edge }
 import ./region { Placement }
 
 // The blocks of a test, of which some are in memory.
-type Scene { graph: Graph = Graph.new(), layout: Layout }
+type ChooserFixture { graph: Graph = Graph.new(), layout: Layout }
 
-fn Scene.dropped(edit self, cost: Int, inputs: [Block], size: Length = 1) -> Block {
+fn ChooserFixture.dropped(edit self, cost: Int, inputs: [Block], size: Length = 1) -> Block {
   @layout.cover(@graph.nodes.size + 1)
   @graph.add_calculated(size, cost, inputs)
 }
 
-fn Scene.resident(edit self, offset: Size, size: Length, cost: Int, inputs: [Block]) -> Block {
+fn ChooserFixture.resident(
+  edit self,
+  offset: Size,
+  size: Length,
+  cost: Int,
+  inputs: [Block],
+) -> Block {
   block = @dropped(cost, inputs, size)
   _ = @layout.insert(Placement { block, offset, size }, cost, edge)
   block
 }
 
-fn Scene.residents(self) -> List<Placement> {
+fn ChooserFixture.residents(self) -> List<Placement> {
   @layout.in_order().map(slot => @layout.residents[slot].place())
 }
 
-fn Scene.chooser(self, take histories: Histories = Histories.new()) -> Chooser {
+fn ChooserFixture.chooser(self, take histories: Histories = Histories.new()) -> Chooser {
   var chooser = Chooser.new(@graph, @layout, histories)
   for slot in @layout.in_order() {
     if @layout.is_held(@layout.residents[slot].block) { chooser.spare(slot) }
@@ -32,7 +38,7 @@ fn Scene.chooser(self, take histories: Histories = Histories.new()) -> Chooser {
 // The residents from..to, in order of offset.
 data Window { from: Size, to: Size, cost: Int }
 
-fn Scene.choice_by(self, edit chooser: Chooser, size: Length) -> Window? {
+fn ChooserFixture.choice_by(self, edit chooser: Chooser, size: Length) -> Window? {
   choice = chooser.cheapest(@graph, @layout, size)
   expect choice == chooser.sweep(@graph, @layout, size, _ => false)
   site = try choice.site()
@@ -40,53 +46,53 @@ fn Scene.choice_by(self, edit chooser: Chooser, size: Length) -> Window? {
   Window { from, to: @residents().count(r => r.offset < site.offset + size), cost: choice.price }
 }
 
-fn Scene.choice(self, size: Length) -> Window? {
+fn ChooserFixture.choice(self, size: Length) -> Window? {
   var chooser = @chooser()
   @choice_by(edit chooser, size)
 }
 
 test "two cheap neighbors go before the cheapest block and its costly neighbor" {
-  var scene = Scene { layout: Layout.new(4) }
-  for offset, cost in [1, 50, 4, 5] { _ = scene.resident(offset, 1, cost, []) }
-  expect scene.choice(2) == Window { from: 2, to: 4, cost: 9 }
+  var fixture = ChooserFixture { layout: Layout.new(4) }
+  for offset, cost in [1, 50, 4, 5] { _ = fixture.resident(offset, 1, cost, []) }
+  expect fixture.choice(2) == Window { from: 2, to: 4, cost: 9 }
 }
 
 test "holes are free, and a held block splits the region" {
-  var scene = Scene { layout: Layout.new(7) }
-  _ = scene.resident(1, 1, 9, [])
-  scene.layout.hold(scene.resident(3, 1, 0, []))
-  _ = scene.resident(4, 1, 7, [])
-  expect scene.choice(3) == Window { from: 2, to: 3, cost: 7 }
-  expect scene.choice(4) is none
+  var fixture = ChooserFixture { layout: Layout.new(7) }
+  _ = fixture.resident(1, 1, 9, [])
+  fixture.layout.hold(fixture.resident(3, 1, 0, []))
+  _ = fixture.resident(4, 1, 7, [])
+  expect fixture.choice(3) == Window { from: 2, to: 3, cost: 7 }
+  expect fixture.choice(4) is none
 }
 
 test "a cheap block is costly if its inputs have been dropped" {
-  var scene = Scene { layout: Layout.new(2) }
-  forecast = scene.dropped(100, [])
-  _ = scene.resident(0, 1, 1, [scene.dropped(1, [forecast])])
-  _ = scene.resident(1, 1, 60, [])
-  expect scene.choice(1) == Window { from: 1, to: 2, cost: 60 }
+  var fixture = ChooserFixture { layout: Layout.new(2) }
+  forecast = fixture.dropped(100, [])
+  _ = fixture.resident(0, 1, 1, [fixture.dropped(1, [forecast])])
+  _ = fixture.resident(1, 1, 60, [])
+  expect fixture.choice(1) == Window { from: 1, to: 2, cost: 60 }
 }
 
 test "a dropped input that two victims share is counted once" {
-  var scene = Scene { layout: Layout.new(3) }
-  shared_input = scene.dropped(10, [])
-  _ = scene.resident(0, 1, 1, [shared_input])
-  _ = scene.resident(1, 1, 1, [shared_input])
-  _ = scene.resident(2, 1, 2, [])
-  expect scene.choice(2) == Window { from: 0, to: 2, cost: 12 }
+  var fixture = ChooserFixture { layout: Layout.new(3) }
+  shared_input = fixture.dropped(10, [])
+  _ = fixture.resident(0, 1, 1, [shared_input])
+  _ = fixture.resident(1, 1, 1, [shared_input])
+  _ = fixture.resident(2, 1, 2, [])
+  expect fixture.choice(2) == Window { from: 0, to: 2, cost: 12 }
 }
 
 test "a block that costs nothing isn't dropped for nothing" {
-  var scene = Scene { layout: Layout.new(4) }
-  _ = scene.resident(0, 1, 0, [])
-  _ = scene.resident(1, 2, 5, [])
-  _ = scene.resident(3, 1, 0, [])
-  expect scene.choice(2) == Window { from: 1, to: 2, cost: 5 }
+  var fixture = ChooserFixture { layout: Layout.new(4) }
+  _ = fixture.resident(0, 1, 0, [])
+  _ = fixture.resident(1, 2, 5, [])
+  _ = fixture.resident(3, 1, 0, [])
+  expect fixture.choice(2) == Window { from: 1, to: 2, cost: 5 }
 }
 
 // The plain version: the cost of every block that would be calculated to get the victims back.
-fn Scene.plain_cost(self, victims: [Placement]) -> Int {
+fn ChooserFixture.plain_cost(self, victims: [Placement]) -> Int {
   var calculated = Set<Block>(), waiting = victims.map(victim => victim.block)
   while waiting.pop() is some(block) {
     if calculated.has(block) { continue }
@@ -98,7 +104,7 @@ fn Scene.plain_cost(self, victims: [Placement]) -> Int {
 }
 
 // It tries the new block at every offset, and returns the least that its victims cost.
-fn Scene.plain_lowest_cost(self, size: Length) -> Int? {
+fn ChooserFixture.plain_lowest_cost(self, size: Length) -> Int? {
   var costs = List<Int>()
   residents = @residents()
   for offset in 0..=@layout.room() - size {
@@ -110,7 +116,7 @@ fn Scene.plain_lowest_cost(self, size: Length) -> Int? {
 }
 
 // The blocks lie in an order that has nothing to do with their numbers.
-fn random_scene(edit rng: random.Rng, block_count: Size) -> Scene {
+fn random_fixture(edit rng: random.Rng, block_count: Size) -> ChooserFixture {
   lowest_cost = rng.below(3)
   reach = 1 + rng.below(30)
   held_share = [0.05, 0.005][rng.below(2)]
@@ -120,45 +126,49 @@ fn random_scene(edit rng: random.Rng, block_count: Size) -> Scene {
     blocks.push(graph.add_calculated(1 + rng.below(3), lowest_cost + rng.below(9), inputs))
   }
 
-  var scene = Scene { graph, layout: Layout.new(block_count + rng.below(3)) }, offset = 0
-  scene.layout.cover(block_count)
+  var fixture = ChooserFixture { graph, layout: Layout.new(block_count + rng.below(3)) }, offset = 0
+  fixture.layout.cover(block_count)
   rng.shuffle(edit blocks)
   for block in blocks {
     if rng.chance(0.2) { offset += 1 }
-    size = scene.graph.size_of(block)
-    if offset + size > scene.layout.room() { break }
-    _ = scene.layout.insert(Placement { block, offset, size }, scene.graph.nodes[block].cost, edge)
-    if rng.chance(held_share) { scene.layout.hold(block) }
+    size = fixture.graph.size_of(block)
+    if offset + size > fixture.layout.room() { break }
+    _ = fixture.layout.insert(
+      Placement { block, offset, size },
+      fixture.graph.nodes[block].cost,
+      edge,
+    )
+    if rng.chance(held_share) { fixture.layout.hold(block) }
     offset += size
   }
 
-  scene
+  fixture
 }
 
 // 400 blocks fill several groups. One chooser serves every size, so it has to be left clean.
 test "the window is as cheap as any place that the block could go" (seed: u32) {
   var rng = random.new(seed)
-  scene = random_scene(edit rng, each(3, 12, 400))
-  var chooser = scene.chooser(
+  fixture = random_fixture(edit rng, each(3, 12, 400))
+  var chooser = fixture.chooser(
     Histories.new(bytes_per_block: [0, 20, 400][rng.below(3)], visits_per_block: each(0, 16))
   )
-  residents = scene.residents()
+  residents = fixture.residents()
   for size in [1, 2, 3, 5, 8, 30, 70] {
-    if scene.layout.best_hole(size) is not none { continue }
-    found = scene.choice_by(edit chooser, size)
-    expect found?.cost == scene.plain_lowest_cost(size)
+    if fixture.layout.best_hole(size) is not none { continue }
+    found = fixture.choice_by(edit chooser, size)
+    expect found?.cost == fixture.plain_lowest_cost(size)
 
     window = found else continue
     offset = residents[..window.from].last().map(below => below.end()) else 0
     victims = residents.filter(r => r.offset < offset + size and offset < r.end())
-    var cleared = copy scene.layout
+    var cleared = copy fixture.layout
     for victim in victims {
       cleared.remove(cleared.slot_of(victim.block) else panic("it's there"))
     }
 
     expect victims == residents[window.from..window.to]
-    expect scene.plain_cost(victims) == window.cost
-    expect not victims.any(victim => scene.layout.is_held(victim.block))
+    expect fixture.plain_cost(victims) == window.cost
+    expect not victims.any(victim => fixture.layout.is_held(victim.block))
     expect cleared.best_hole(size) is not none
   }
 }

@@ -103,46 +103,55 @@ fn is_met(edit heap: BlockHeap, wanted: [Block]) -> Bool {
   true
 }
 
-fn add_at_random(edit heap: BlockHeap, edit rng: random.Rng) -> List<Block> {
-  var blocks = List<Block>()
+// A small random model, and an empty heap of it for each room from 12 to 29. Few requests are near
+// the edge in any one room, so the tests try them all.
+data TightModel { blocks: List<Block>, empty_heaps: List<BlockHeap> }
+
+fn TightModel.at_random(edit rng: random.Rng) -> TightModel {
+  var roomy = BlockHeap.new(40, [0, 3, 100][rng.below(3)]), blocks = List<Block>()
   for _ in 0..rng.between(5, 20) {
     inputs = rng.sample(blocks.last_items(5), min(rng.below(4), blocks.size))
-    blocks.push(heap.define(rng.between(1, 8), rng.below(9), inputs))
+    blocks.push(roomy.define(rng.between(1, 8), rng.below(9), inputs))
   }
 
-  blocks
+  var empty_heaps = List<BlockHeap>()
+  for room in 12..30 {
+    var heap = copy roomy
+    _ = heap.add_original(40 - room)
+    empty_heaps.push(heap)
+  }
+
+  TightModel { blocks, empty_heaps }
 }
 
-// Few requests are so near the edge, so this tries every room that's close to it.
+fn keep_some(edit heap: BlockHeap, edit rng: random.Rng, blocks: [Block]) {
+  for block in rng.sample(blocks, rng.below(blocks.size + 1)) { _ = heap.keep(block) }
+}
+
+// Fetches some blocks, which may only be refused if another heap would refuse them too.
+fn expect_met_as_by(edit heap: BlockHeap, wanted: [Block], take other: BlockHeap) {
+  expect is_met(edit heap, wanted) or not is_met(edit other, wanted)
+}
+
 test "a request that an empty heap would meet is met, whatever was fetched before" (seed: u32) {
   var rng = random.new(seed)
-  var model = BlockHeap.new(40, [0, 3, 100][rng.below(3)])
-  blocks = add_at_random(edit model, edit rng)
-  for room in 12..30 {
-    var empty = copy model
-    _ = empty.add_original(40 - room)
+  model = TightModel.at_random(edit rng)
+  for empty in model.empty_heaps {
     var used = copy empty
     for _ in 0..12 {
-      wanted = rng.sample(blocks, rng.between(1, 2))
-      var fresh = copy empty
-      expect is_met(edit used, wanted) or not is_met(edit fresh, wanted)
+      expect_met_as_by(edit used, rng.sample(model.blocks, rng.between(1, 2)), empty)
     }
   }
 }
 
 test "a request that an empty heap would meet is met, whatever is kept" (seed: u32) {
   var rng = random.new(seed)
-  var model = BlockHeap.new(40, [0, 3, 100][rng.below(3)])
-  blocks = add_at_random(edit model, edit rng)
-  for room in 12..30 {
-    var empty = copy model
-    _ = empty.add_original(40 - room)
+  model = TightModel.at_random(edit rng)
+  for empty in model.empty_heaps {
     var used = copy empty
     for _ in 0..12 {
-      for block in rng.sample(blocks, rng.below(blocks.size + 1)) { _ = used.keep(block) }
-      wanted = rng.sample(blocks, rng.between(1, 2))
-      var fresh = copy empty
-      expect is_met(edit used, wanted) or not is_met(edit fresh, wanted)
+      keep_some(edit used, edit rng, model.blocks)
+      expect_met_as_by(edit used, rng.sample(model.blocks, rng.between(1, 2)), empty)
     }
   }
 }
@@ -150,17 +159,14 @@ test "a request that an empty heap would meet is met, whatever is kept" (seed: u
 test "a request that would be met after releasing every block is met" (seed: u32) {
   set_time_limit(120s)
   var rng = random.new(seed)
-  var model = BlockHeap.new(40, [0, 3, 100][rng.below(3)])
-  blocks = add_at_random(edit model, edit rng)
-  for room in 12..30 {
-    var used = copy model
-    _ = used.add_original(40 - room)
+  model = TightModel.at_random(edit rng)
+  for empty in model.empty_heaps {
+    var used = copy empty
     for _ in 0..30 {
-      for block in rng.sample(blocks, rng.below(blocks.size + 1)) { _ = used.keep(block) }
-      wanted = rng.sample(blocks, rng.between(1, 3))
+      keep_some(edit used, edit rng, model.blocks)
       var released = copy used
-      for block in blocks { _ = released.release(block) }
-      expect is_met(edit used, wanted) or not is_met(edit released, wanted)
+      for block in model.blocks { _ = released.release(block) }
+      expect_met_as_by(edit used, rng.sample(model.blocks, rng.between(1, 3)), released)
     }
   }
 }
