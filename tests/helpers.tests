@@ -47,3 +47,18 @@ pub fn fetch(edit heap: BlockHeap, wanted: [Block]) -> ignorable Text {
 pub fn calculation_count(edit heap: BlockHeap, wanted: Block) -> Int {
   fetch_steps(edit heap, [wanted]).count(step => step is :calculate(_))
 }
+
+pub fn keep(edit heap: BlockHeap, numbers: [Int]) {
+  for block in blocks(numbers) { expect heap.keep(block) }
+}
+
+pub fn kept_among(heap: BlockHeap, numbers: [Int]) -> List<Int> {
+  numbers.filter(number => heap.is_kept(Block(number)))
+}
+
+// Each block has size 1 and no inputs, and its offset is its number.
+pub fn full_heap(costs: [Int]) -> BlockHeap {
+  var heap = BlockHeap.new(costs.size)
+  for cost in costs { fetch(edit heap, [heap.define(1, cost, [])]) }
+  heap
+}

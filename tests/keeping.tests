@@ -2,23 +2,9 @@
 
 import remat { Block, BlockHeap, Placement }
 import ./helpers { Interrupted, blocks, calculation_count, fetch, shown_steps }
+import ./helpers { full_heap, keep, kept_among }
 
 fn numbers_of(places: [Placement]) -> List<Int> { places.map(place => Int(place.block)) }
-
-fn keep(edit heap: BlockHeap, numbers: [Int]) {
-  for block in blocks(numbers) { expect heap.keep(block) }
-}
-
-fn kept_among(heap: BlockHeap, numbers: [Int]) -> List<Int> {
-  numbers.filter(number => heap.is_kept(Block(number)))
-}
-
-// Each block has size 1 and no inputs, and its offset is its number.
-fn full_heap(costs: [Int]) -> BlockHeap {
-  var heap = BlockHeap.new(costs.size)
-  for cost in costs { fetch(edit heap, [heap.define(1, cost, [])]) }
-  heap
-}
 
 // Block 3 is missing.
 fn heap_of_three() -> BlockHeap {
