@@ -321,4 +321,4 @@ Those are proved of the planner itself, and don't rely on checking a plan as it'
 - A request succeeds if an empty heap would meet it, whatever is kept, or if releasing every block would let it, or if all that it's calculated from fits at once. A tree of blocks succeeds in the least room that finishing one input at a time can take.
 - A request that's judged sure to fit does fit.
 - `preview` gives the steps that `fetch` would, and a refusal's other figures and its words are right.
-- The speed of an optimized build. test/scale.sh runs bench/scale.stet, which allows each large run five times its usual time, scaled to the machine, and checks its steps, or counts its calculations, its originals or the kept blocks that it loses. Two of those runs have discards, late originals, failed steps and refusals, 17 have thousands of windows that cost about the same, 15 have blocks of many inputs, four make changes to a model of 60,000 blocks, and 16 keep blocks. Two more are run by hand, and compare times with blocks kept and with none: slow/pace.stet for each calculation, and slow/repeats.stet for a fetch that repeats thousands either way.
+- The speed of an optimized build. test/scale.sh runs tests/scale.stet, which allows each large run five times its usual time, scaled to the machine, and checks its steps, or counts its calculations, its originals or the kept blocks that it loses. Two of those runs have discards, late originals, failed steps and refusals, 17 have thousands of windows that cost about the same, 15 have blocks of many inputs, four make changes to a model of 60,000 blocks, and 16 keep blocks. Two more are run by hand, and compare times with blocks kept and with none: slow/pace.stet for each calculation, and slow/repeats.stet for a fetch that repeats thousands either way.

@@ -1,8 +1,8 @@
 // Times fetches from the ten-year model while blocks are kept.
 
-import ./screen { Screen }
-import ./tally { Tally }
-import ./ten_years { Shape }
+import ./models/screen { Screen }
+import ./models/tally { Tally }
+import ./models/ten_years { Shape }
 
 fn time<E>(title: Str, take screen: Screen, work: fn(edit Screen) -> Tally fails E) {
   start = Clock.monotonic()

@@ -1,8 +1,8 @@
 // Times the heap on models of several shapes. An argument names the one to run.
 
 import remat { Block, BlockHeap }
-import ./models { Model, chain, ledger, rollup, tangle, two_histories }
-import ./tally { Tally }
+import ./models/patterns { Model, chain, ledger, rollup, tangle, two_histories }
+import ./models/tally { Tally }
 
 fn time<E>(title: Str, work: fn(edit Tally) fails E) {
   var tally = Tally {}

@@ -1,10 +1,10 @@
-// Times a ten-year monthly planning model, as TICKET.md describes it. The times go to standard
+// Times the ten-year monthly planning model of models/ten_years.stet. The times go to standard
 // error, so that two builds can be compared by what they print.
 //
 // A number among the arguments is the model's seed. With `skewed` most lines are small, and with
 // `near` a line reads only the ten before it.
 
-import ./ten_years { Shape }
+import ./models/ten_years { Shape }
 
 fn main() {
   args = Env.args()

@@ -2,9 +2,9 @@
 // few minutes, so the gate doesn't run it. Build it with `stet build slow/pace.stet -o tmp/pace`.
 
 import random
-import ../bench/screen { Screen }
-import ../bench/tally { Tally }
-import ../bench/ten_years { Shape }
+import ../bench/models/screen { Screen }
+import ../bench/models/tally { Tally }
+import ../bench/models/ten_years { Shape }
 
 // The times are in microseconds for each calculation: over all the look-ups, and in the longest.
 data Pace { tally: Tally, lost: Int, overall: Int, in_longest: Int }

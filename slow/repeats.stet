@@ -3,8 +3,8 @@
 // Build it with `stet build slow/repeats.stet -o tmp/repeats`.
 
 import random
-import ../bench/screen { Screen }
-import ../bench/summaries
+import ../bench/models/screen { Screen }
+import ../bench/models/summaries
 
 data TooSlow { with_kept: Duration, with_none: Duration }
 

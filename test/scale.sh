@@ -4,5 +4,5 @@
 set -eu
 
 mkdir -p tmp
-stet build bench/scale.stet -o tmp/scale
+stet build tests/scale.stet -o tmp/scale
 tmp/scale

@@ -1,18 +1,21 @@
-// Runs large models through the built package, and checks their steps and their times.
-// The usual times are those of an optimized build, which test/scale.sh makes.
+// A test that has to pass. It runs the large models of bench/models through the package, and checks
+// their steps and their times. The usual times are those of an optimized build, which test/scale.sh
+// makes and runs.
+//
+// Each hash covers every step of its run.
 
 import random
 import remat { Block, BlockHeap, TooLittleLeft }
-import ./accounts { Accounts }
-import ./branches { Firm }
-import ./models { Model }
-import ./reports { Reports }
-import ./scattered { Scattered }
-import ./screen { Screen }
-import ./summaries
-import ./tally { Tally }
-import ./ten_years { Shape }
-import ./upsets
+import ../bench/models/accounts { Accounts }
+import ../bench/models/branches { Firm }
+import ../bench/models/patterns { Model }
+import ../bench/models/reports { Reports }
+import ../bench/models/scattered { Scattered }
+import ../bench/models/screen { Screen }
+import ../bench/models/summaries
+import ../bench/models/tally { Tally }
+import ../bench/models/ten_years { Shape }
+import ../bench/models/upsets
 
 data Failed { what: Text }
 
@@ -20,8 +23,7 @@ Failed is Shown {
   fn text(self) -> Text { @what }
 }
 
-// A run may take this many times as long as it usually does. Before the package was tuned, all but
-// the shortest took from 9 to 120 times as long.
+// A run may take this many times as long as it usually does.
 const allowance = 5
 
 // How long `time_yardstick` takes on the machine that the usual times come from.
@@ -70,7 +72,7 @@ fn check_fetch(
   after
 }
 
-// The hashes cover every step, and come from the package as it was before it was tuned.
+// The hash comes from an earlier version of the package, which had a simpler search.
 fn check_ten_years(shape: Shape, hash: u64, usual: Duration) {
   name = "ten years, {shape}"
   check_time(name, usual, () => {
@@ -80,7 +82,8 @@ fn check_ten_years(shape: Shape, hash: u64, usual: Duration) {
   })
 }
 
-// So do these. Each kind of upset has to happen a few times.
+// Each kind of upset has to happen a few times. The hash comes from an earlier version of the
+// package, which had a simpler search.
 fn check_upsets(name: Str, model: Model, hash: u64, usual: Duration) {
   check_time(name, usual, () => {
     seen = upsets.run(model)
@@ -98,7 +101,8 @@ fn check_reports(reports: Reports, hash: u64, usual: Duration) {
   })
 }
 
-// One for each seed from 1 on. They come from pricing each window with a walk of its own.
+// The hashes of the random reports, for each seed from 1 on. They come from pricing each
+// window with a walk of its own.
 const report_hashes: List<u64> = [
   14707897153944301101, 16409280737214932294, 17988453164579487764, 12294423363331089082,
   9199673024188738906, 6233483515024856037, 18140245341527648187, 8614694670852402790,
@@ -124,7 +128,8 @@ fn check_accounts(accounts: Accounts, hash: u64, usual: Duration) {
   })
 }
 
-// One for each seed from 1 on. They come from pricing every window by sliding.
+// The hashes of the random accounts, for each seed from 1 on. They come from pricing every
+// window by sliding.
 const account_hashes: List<u64> = [
   10670614353076554196, 2895588562597288227, 11281614805361745989, 5410309900578974124,
   8088094157388198914, 13157800700319111473, 4800852391069019473, 17539199778211887885,
@@ -197,8 +202,8 @@ fn check_keeping() {
   check_screen("500 look-ups", crowded, 0, 200ms, (edit desk) => desk.look_up(500))
   check_screen("5,000 charts", crowded, 0, 20ms, (edit desk) => desk.chart(5000, 10 * average))
 
-  // No gap between the kept blocks is large enough for the first. Some of the others start over,
-  // since their input comes to lie in the only gap that is.
+  // No gap between the kept blocks is large enough for the first report. Some of the later reports
+  // start over, since their input comes to lie in the only gap that is.
   check_screen(
     "20 large reports",
     crowded,
@@ -259,23 +264,23 @@ fn main() {
   check_ten_years(Shape { slots: 5000, is_skewed: true }, 3465538624130835651, 220ms)
   check_ten_years(Shape { slots: 5000, reach: 10 }, 15128592055032266013, 400ms)
 
-  check_upsets("a ledger with upsets", models.ledger(5000, 150, 100), 7375097927913700307, 450ms)
+  check_upsets("a ledger with upsets", patterns.ledger(5000, 150, 100), 7375097927913700307, 450ms)
   check_upsets(
     "a tangle with upsets",
-    models.tangle(5000, 15_000, 500),
+    patterns.tangle(5000, 15_000, 500),
     12162618517538401476,
     350ms,
   )
 
-  ledger = models.ledger(5000, 200, 100)
+  ledger = patterns.ledger(5000, 200, 100)
   var full = check_fetch("a ledger of 20,000", ledger.heap, ledger.blocks[19_999], 20_000, 70ms)
   half = full.define(250_000, 1, [])
   _ = check_fetch("one block of half the region", full, half, 1, 25ms)
 
-  // They fill all of 6,000,000 but the 200 that a link needs.
+  // The originals fill all of 6,000,000 but the 200 that a link needs.
   check_late_originals(
     "originals after a chain of 60,000",
-    models.chain(60_000, 60_000),
+    patterns.chain(60_000, 60_000),
     119_996,
     35ms,
   )
@@ -286,6 +291,6 @@ fn main() {
   check_giving_way()
   check_bargains()
 
-  chain = models.chain(1000, 100_000)
+  chain = patterns.chain(1000, 100_000)
   _ = check_fetch("a chain of 100,000", chain.heap, chain.blocks[99_999], 100_000, 180ms)
 }

@@ -1,4 +1,8 @@
 // A ten-year monthly planning model, and the requests that a caller makes of it.
+//
+// Each of its 120 months has the same 300 lines. A line reads one of 100 originals and up to three
+// earlier lines of its month, and a third of them read their own line of the month before too. The
+// last 20 lines are reported each month, and totaled each year.
 
 import random
 import remat { Block, BlockHeap }
@@ -40,7 +44,7 @@ fn random_line(shape: Shape, edit rng: random.Rng, number: Size) -> Line {
   }
 }
 
-pub data Model {
+pub data TenYears {
   heap: BlockHeap,
   // The last lines of each month, and their totals for each year.
   reported: List<List<Block>> = [],
@@ -48,17 +52,17 @@ pub data Model {
   calculated: List<Block> = [],
 }
 
-fn Model.define(edit self, line: Line, inputs: [Block]) -> Block {
+fn TenYears.define(edit self, line: Line, inputs: [Block]) -> Block {
   block = @heap.define(line.size, line.cost, inputs)
   @calculated.push(block)
   block
 }
 
-pub fn Model.new(shape: Shape, edit rng: random.Rng) -> Model {
+pub fn TenYears.new(shape: Shape, edit rng: random.Rng) -> TenYears {
   lines = List.filled_by(line_count, number => random_line(shape, edit rng, number))
   original_sizes = List.filled_by(original_count, _ => random_size(shape, edit rng))
   room = lines.sum(line => line.size) * shape.slots / lines.size
-  var model = Model { heap: BlockHeap.new(original_sizes.sum() + room) }
+  var model = TenYears { heap: BlockHeap.new(original_sizes.sum() + room) }
   originals = original_sizes.map(size => model.heap.add_original(size).placement.block)
 
   var previous = List<Block>()
@@ -90,7 +94,7 @@ pub fn Model.new(shape: Shape, edit rng: random.Rng) -> Model {
 // Makes the model and all of the requests, and reports the tally so far after each phase.
 pub fn run(shape: Shape, report: fn(Str, Tally)) {
   var rng = random.new(shape.seed), tally = Tally {}
-  var model = Model.new(shape, edit rng)
+  var model = TenYears.new(shape, edit rng)
   report("defining", tally)
 
   for month in model.reported {

@@ -3,13 +3,13 @@
 import random
 import remat { Block, BlockHeap }
 import ./tally { Tally }
-import ./ten_years { Model, Shape }
+import ./ten_years { TenYears, Shape }
 
 pub data Screen { heap: BlockHeap, figures: List<Block>, shown: List<Block> }
 
 // Calculates every month, and the last year's totals.
-fn calculated_model(shape: Shape, edit rng: random.Rng) -> Model {
-  var model = Model.new(shape, edit rng)
+fn calculated_model(shape: Shape, edit rng: random.Rng) -> TenYears {
+  var model = TenYears.new(shape, edit rng)
   for blocks in model.reported + [model.totals[9]] {
     _ = model.heap.fetch(blocks, _ => {})
   }
@@ -17,7 +17,7 @@ fn calculated_model(shape: Shape, edit rng: random.Rng) -> Model {
   model
 }
 
-fn Screen.showing(take model: Model, take shown: List<Block>) -> Screen {
+fn Screen.showing(take model: TenYears, take shown: List<Block>) -> Screen {
   for block in shown { _ = model.heap.keep(block) }
   Screen { heap: model.heap, figures: model.calculated, shown }
 }

@@ -1,7 +1,7 @@
 // A caller of a large model who also discards, adds originals late, fails and is refused.
 
 import remat { Block }
-import ./models { Model }
+import ./patterns { Model }
 import ./tally { Tally }
 
 // How many of each kind of upset there were, apart from the refusals, which the tally has.
