@@ -1,14 +1,12 @@
 // Times fetches from the ten-year model while blocks are kept.
 
 import ./models/screen { Screen }
-import ./models/tally { Tally }
+import ./models/tally { Tally, time }
 import ./models/ten_years { Shape }
 
-fn time<E>(title: Str, take screen: Screen, work: fn(edit Screen) -> Tally fails E) {
-  start = Clock.monotonic()
-  tally = work(edit screen)
-  elapsed = (Clock.monotonic() - start).micros() / 1000
-  Console.print("  {title}: {tally}, {screen.lost_count()} kept blocks lost, {elapsed} ms")
+fn report_on<E>(title: Str, take screen: Screen, work: fn(edit Screen) -> Tally fails E) {
+  time("  {title}", () => work(edit screen))
+  Console.print("    {screen.lost_count()} kept blocks lost")
 }
 
 fn main() {
@@ -16,9 +14,9 @@ fn main() {
     Console.print("room for {slots}, with the totals and {other_count} others kept")
     full = Screen.new(Shape { slots }, other_count)
     average = full.heap.capacity / slots
-    time("500 look-ups", full, (edit desk) => desk.look_up(500))
-    time("5,000 charts", full, (edit desk) => desk.chart(5000, 10 * average))
-    time("20 large reports", full, (edit desk) => desk.report(20, 200 * average, 1))
-    time("20 in two stages", full, (edit desk) => desk.report(20, 70 * average, 2))
+    report_on("500 look-ups", full, (edit desk) => desk.look_up(500))
+    report_on("5,000 charts", full, (edit desk) => desk.chart(5000, 10 * average))
+    report_on("20 large reports", full, (edit desk) => desk.report(20, 200 * average, 1))
+    report_on("20 in two stages", full, (edit desk) => desk.report(20, 70 * average, 2))
   }
 }

@@ -2,17 +2,14 @@
 
 import remat { Block, BlockHeap }
 import ./models/patterns { Model, chain, ledger, rollup, tangle, two_histories }
-import ./models/tally { Tally }
-
-fn time<E>(title: Str, work: fn(edit Tally) fails E) {
-  var tally = Tally {}
-  start = Clock.monotonic()
-  work(edit tally)
-  Console.print("{title}: {tally}, {(Clock.monotonic() - start).micros() / 1000} ms")
-}
+import ./models/tally { Tally, time }
 
 fn time_each(title: Str, edit heap: BlockHeap, requests: [Block]) {
-  time(title, (edit tally) => for block in requests { tally.fetch(edit heap, [block]) })
+  time(title, () => {
+    var tally = Tally {}
+    for block in requests { tally.fetch(edit heap, [block]) }
+    tally
+  })
 }
 
 fn is_chosen(name: Str) -> Bool { Env.args().all(word => word == name) }
@@ -25,27 +22,32 @@ fn run<E>(name: Str, build: fn() -> Model fails E) {
   time_each("{name}, the first 8000 in turn", edit model.heap, model.blocks.first_items(8000))
   time_each("{name}, 20 at random", edit cold, model.rng.sample(model.blocks, 20))
   time_each("{name}, half of the region", edit cold, [cold.define(cold.capacity / 2, 1, [])])
-  time("{name}, the first 8000 with discards", (edit tally) => {
+  time("{name}, the first 8000 with discards", () => {
+    var tally = Tally {}
     for at, block in model.blocks.first_items(8000) {
       tally.fetch(edit tidy, [block])
       if at >= 500 { _ = tidy.discard(model.blocks[at - 500]) }
     }
+
+    tally
   })
 }
 
 fn run_tiny() {
   if not is_chosen("tiny") { return }
-  time(
-    "tiny, 100,000 heaps of three blocks",
-    (edit tally) => for _ in 0..100_000 {
+  time("tiny, 100,000 heaps of three blocks", () => {
+    var tally = Tally {}
+    for _ in 0..100_000 {
       var heap = BlockHeap.new(3000)
       prices = heap.add_original(1000).placement.block
       sales = heap.define(1000, 50, [prices])
       tax = heap.define(1000, 2, [prices])
       profit = heap.define(1000, 1, [sales])
       for block in [tax, profit, tax] { tally.fetch(edit heap, [block]) }
-    },
-  )
+    }
+
+    tally
+  })
 }
 
 fn main() {

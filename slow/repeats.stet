@@ -3,26 +3,26 @@
 // Build it with `stet build slow/repeats.stet -o tmp/repeats`.
 
 import random
-import ../bench/models/screen { Screen }
+import ../bench/models/request { Request }
 import ../bench/models/summaries
 
 data TooSlow { with_kept: Duration, with_none: Duration }
 
-fn time_look_up(take desk: Screen) -> Duration {
+fn time_fetch(take request: Request) -> Duration {
   start = Clock.monotonic()
-  _ = desk.look_up(1)
+  _ = request.fetch()
   Clock.monotonic() - start
 }
 
 // It's planned once as if nothing were kept, to see if that would help, and then for good. So it
 // should take about twice as long.
 fn check_time(kept_size: Int, chain_length: Size) {
-  desk = summaries.fill(kept_size, chain_length)
-  var released = copy desk, with_kept = 1h, with_none = 1h
-  for block in desk.shown { _ = released.heap.release(block) }
+  request = summaries.fill(kept_size, chain_length)
+  released = request.released()
+  var with_kept = 1h, with_none = 1h
   for _ in 0..3 {
-    with_kept = min(with_kept, time_look_up(copy desk))
-    with_none = min(with_none, time_look_up(copy released))
+    with_kept = min(with_kept, time_fetch(copy request))
+    with_none = min(with_none, time_fetch(copy released))
   }
 
   Console.print("a chain of {chain_length}: {with_kept}, against {with_none} with none kept")

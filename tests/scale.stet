@@ -217,8 +217,8 @@ fn check_keeping() {
 fn check_scattered(scattered: Scattered, calculations: Int, usual: Duration) {
   start = scattered.fill()
   check_time("{scattered}", usual, () => {
-    var desk = copy start
-    tally = desk.look_up(1)
+    var request = copy start
+    tally = request.fetch()
     if tally.calculations != calculations { fail Failed { what: "{scattered}: {tally}" } }
   })
 }
@@ -229,16 +229,15 @@ fn check_giving_way() {
   for seed in 1..=10 {
     var rng = random.new(seed)
     scattered = Scattered.at_random(edit rng)
-    var released = scattered.fill()
-    for block in released.shown { _ = released.heap.release(block) }
-    check_scattered(scattered, released.look_up(1).calculations, 400ms)
+    var released = scattered.fill().released()
+    check_scattered(scattered, released.fetch().calculations, 400ms)
   }
 }
 
 fn check_bargain(kept_size: Int, chain_length: Size, repeats: Int, is_kept: Bool) {
-  var desk = summaries.fill(kept_size, chain_length)
-  tally = desk.look_up(1)
-  if tally.calculations != Int(desk.figures[0]) + repeats or (desk.lost_count() == 0) != is_kept {
+  var request = summaries.fill(kept_size, chain_length)
+  tally = request.fetch()
+  if tally.calculations != Int(request.wanted) + repeats or request.has_lost_any() == is_kept {
     fail Failed { what: "a chain of {chain_length} beside a kept block of {kept_size}: {tally}" }
   }
 }

@@ -3,7 +3,7 @@
 
 import random
 import remat { Block, BlockHeap }
-import ./tally { Tally }
+import ./tally { Interrupted, Tally }
 
 const report_size = 100
 
@@ -78,8 +78,6 @@ pub fn Reports.fill(self) -> Office {
 
   office
 }
-
-data Interrupted {}
 
 // Makes room for some new blocks, which cost too much to be dropped themselves.
 pub fn Reports.displace(self, take office: Office) -> Tally {

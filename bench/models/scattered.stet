@@ -2,7 +2,7 @@
 
 import random
 import remat { Block, BlockHeap }
-import ./screen { Screen }
+import ./request { Request }
 
 pub data Scattered {
   // How far it is from one kept block to the next.
@@ -19,15 +19,15 @@ pub fn Scattered.at_random(edit rng: random.Rng) -> Scattered {
   Scattered { spacing: rng.between(6, 10), months: rng.between(20, 30), lines, line_size }
 }
 
-// Its one figure is the last month's first line. Each line reads two of the month before.
-pub fn Scattered.fill(self) -> Screen {
+// The request is for the last month's first line. Each line reads two of the month before.
+pub fn Scattered.fill(self) -> Request {
   var heap = BlockHeap.new(5000)
   for at in 0..5000 {
     _ = heap.fetch([heap.define(1, 1 + 7919 * at % 1000, [])], _ => {})
   }
 
-  shown = List.filled_by(500, at => Block(at * @spacing))
-  for block in shown { _ = heap.keep(block) }
+  kept = List.filled_by(500, at => Block(at * @spacing))
+  for block in kept { _ = heap.keep(block) }
 
   var month = List.filled_by(@lines, _ => heap.define(@line_size, 10, []))
   for _ in 1..@months {
@@ -36,5 +36,5 @@ pub fn Scattered.fill(self) -> Screen {
     })
   }
 
-  Screen { heap, figures: [month[0]], shown }
+  Request { heap, wanted: month[0], kept }
 }

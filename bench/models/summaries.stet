@@ -1,11 +1,11 @@
 // The sum of two summaries of a chain, beside one kept block.
 
 import remat { BlockHeap }
-import ./screen { Screen }
+import ./request { Request }
 
-// Its one figure is the sum. Beside the kept block, there's only room to work out a summary by
+// The request is for the sum. Beside the kept block, there's only room to work out a summary by
 // dropping the chain's end, and then the whole chain is repeated.
-pub fn fill(kept_size: Int, chain_length: Size) -> Screen {
+pub fn fill(kept_size: Int, chain_length: Size) -> Request {
   var heap = BlockHeap.new(250 + kept_size)
   figure = heap.define(kept_size, 1, [])
   _ = heap.fetch([figure], _ => {})
@@ -17,5 +17,5 @@ pub fn fill(kept_size: Int, chain_length: Size) -> Screen {
   })
 
   sum = heap.define(1, 1, summaries)
-  Screen { heap, figures: [sum], shown: [figure] }
+  Request { heap, wanted: sum, kept: [figure] }
 }

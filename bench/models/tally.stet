@@ -2,6 +2,9 @@
 
 import remat { Block, BlockHeap, Placement, Step }
 
+// What a caller's `perform` fails with, in the models that have failed steps.
+pub data Interrupted {}
+
 // What a caller was told to do. The hash covers every placement in every step.
 pub data Tally { calculations: Int = 0, drops: Int = 0, refusals: Int = 0, hash: u64 = 0 }
 
@@ -37,4 +40,11 @@ pub fn Tally.fetch(edit self, edit heap: BlockHeap, wanted: [Block]) {
     @refusals += 1
     return
   }
+}
+
+// Prints what some work did and how long it took.
+pub fn time<E>(title: Str, work: fn() -> Tally fails E) {
+  start = Clock.monotonic()
+  tally = work()
+  Console.print("{title}: {tally}, {(Clock.monotonic() - start).micros() / 1000} ms")
 }

@@ -2,7 +2,7 @@
 
 import remat { Block }
 import ./patterns { Model }
-import ./tally { Tally }
+import ./tally { Interrupted, Tally }
 
 // How many of each kind of upset there were, apart from the refusals, which the tally has.
 pub data Upsets {
@@ -11,8 +11,6 @@ pub data Upsets {
   originals: Int = 0,
   failures: Int = 0,
 }
-
-data Interrupted {}
 
 // Fails at a calculation, if the request has that many.
 fn Upsets.fetch_some(edit self, edit model: Model, block: Block, calculations: Int) {
