@@ -63,7 +63,7 @@ pub spec fn Bins.filing(self, slot: Slot) -> Filing? {
   Filing { bin: position.bin, size: @lists[position.bin][position.at].size }
 }
 
-pub spec fn Bins.keeps_all_but(self, slot: Slot, earlier: Bins) -> Bool {
+pub spec fn Bins.is_same_except(self, slot: Slot, earlier: Bins) -> Bool {
   every other: Slot {
     if other != slot { @filing(other) == earlier.filing(other) }
   }
@@ -135,7 +135,7 @@ pub inline fn Bins.first_from(self, bin: Size) -> Size? {
 pub inline fn Bins.add(edit self, bin: Size, entry: Entry) {
   proved require @filing(entry.slot) is none
   claim @filing(entry.slot) == Filing { bin, size: entry.size }
-  claim @keeps_all_but(entry.slot, old self)
+  claim @is_same_except(entry.slot, old self)
 
   if bin >= @lists.size { @lists.grow_to(bin + 1, []) }
   @positions[entry.slot] = Position { bin: u16(bin), at: u32(@lists[bin].size) }
@@ -145,7 +145,7 @@ pub inline fn Bins.add(edit self, bin: Size, entry: Entry) {
 
 // Takes a slot out of its bin, if it's in one.
 pub inline fn Bins.remove(edit self, slot: Slot) {
-  claim @filing(slot) is none and @keeps_all_but(slot, old self)
+  claim @filing(slot) is none and @is_same_except(slot, old self)
 
   position = @positions[slot]
   if position.bin == nowhere.bin { return }

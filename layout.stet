@@ -176,7 +176,7 @@ pub inline fn Layout.slot_of(self, block: Block) -> Slot? {
 }
 
 pub inline fn Layout.is_held(self, block: Block) -> Bool {
-  @holds[block] > 0 or (@holds_kept and @keeps(block))
+  @holds[block] > 0 or (@holds_kept and @is_kept(block))
 }
 
 pub spec fn Layout.hold_count(self, block: Block) -> Int {
@@ -219,13 +219,11 @@ pub inline fn Layout.let_go(edit self, block: Block) {
   @holds[block] -= 1
 }
 
-pub inline fn Layout.keeps(self, block: Block) -> Bool {
+pub inline fn Layout.is_kept(self, block: Block) -> Bool {
   claim result == @kept.has(block)
 
   @kept_flags[block]
 }
-
-pub inline fn Layout.is_kept(self, slot: Slot) -> Bool { @keeps(@residents[slot].block) }
 
 pub fn Layout.keep(edit self, block: Block) {
   proved require @scene.has(block)
@@ -283,26 +281,26 @@ pub fn Layout.in_order(self) -> List<Slot> {
   slots
 }
 
-// Returns the chains of residents that lie between the spared ones, in order. It leaves out those
+// Returns the chains of residents that lie between the barred ones, in order. It leaves out those
 // that are too short to make room for a block of this size.
-pub fn Layout.chains_between(self, size: Length, is_spared: fn(Slot) -> Bool) -> List<List<Slot>> {
+pub fn Layout.chains_between(self, size: Length, is_barred: fn(Slot) -> Bool) -> List<List<Slot>> {
   claim every chain in result {
-    @is_chain(chain) and every slot in chain { not is_spared(slot) }
+    @is_chain(chain) and every slot in chain { not is_barred(slot) }
   }
 
   var chains = List<List<Slot>>(), chain = List<Slot>(), start = 0, slot = @residents[edge].above
   while slot != edge {
     invariant @is_in_ring(slot) and @is_chain(chain)
     invariant if chain.last() is some(last) { last == @residents[slot].below }
-    invariant every member in chain { not is_spared(member) }
+    invariant every member in chain { not is_barred(member) }
     invariant every done in chains {
-      @is_chain(done) and every member in done { not is_spared(member) }
+      @is_chain(done) and every member in done { not is_barred(member) }
     }
 
     decreases @room() - @hole_start(slot)
 
     resident = @residents[slot]
-    if is_spared(slot) {
+    if is_barred(slot) {
       if resident.offset - start >= size { chains.push(chain) }
       chain.clear()
       start = resident.end
@@ -624,7 +622,7 @@ pub fn Layout.shrink(edit self, size: Length) {
 }
 
 inline fn file_hole(edit holes: Bins, slot: Slot, size: Size) {
-  claim is_filed(holes, slot, size) and holes.keeps_all_but(slot, old holes)
+  claim is_filed(holes, slot, size) and holes.is_same_except(slot, old holes)
 
   holes.remove(slot)
   if size > 0 { holes.add(grade(size), Entry { slot, size }) }

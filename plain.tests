@@ -164,10 +164,10 @@ pub fn PlainHeap.perform(edit self, steps: [Step]) {
 
 data Gap { offset: Int, size: Int }
 
-// The spaces between the blocks that are spared, including empty ones.
-fn PlainHeap.gaps(self, is_spared: fn(Block) -> Bool) -> List<Gap> {
+// The spaces between the blocks that are barred, including empty ones.
+fn PlainHeap.gaps(self, is_barred: fn(Block) -> Bool) -> List<Gap> {
   var gaps = List<Gap>(), offset = 0
-  for resident in @residents.filter(resident => is_spared(resident.block)) {
+  for resident in @residents.filter(resident => is_barred(resident.block)) {
     gaps.push(Gap { offset, size: resident.offset - offset })
     offset = resident.end()
   }
@@ -192,7 +192,7 @@ fn PlainHeap.price(self, victims: [Placement]) -> Int {
 
 // Prices every window that's large enough, and wouldn't be without its first or last block. Those
 // with the fewest kept blocks come first.
-fn PlainHeap.cheapest_place(self, size: Int, is_spared: fn(Block) -> Bool) -> Int? {
+fn PlainHeap.cheapest_place(self, size: Int, is_barred: fn(Block) -> Bool) -> Int? {
   holes = @gaps(_ => true)
   var priced = List<(Int, Int, Int)>()
   for from in 0..@residents.size {
@@ -200,7 +200,7 @@ fn PlainHeap.cheapest_place(self, size: Int, is_spared: fn(Block) -> Bool) -> In
     length = holes[from..].find_where(hole => hole.offset + hole.size - start >= size) else break
     end = holes[from + length].offset + holes[from + length].size
     victims = @residents[from..from + length]
-    if end - holes[from + 1].offset >= size or victims.any(v => is_spared(v.block)) { continue }
+    if end - holes[from + 1].offset >= size or victims.any(v => is_barred(v.block)) { continue }
     priced.push((victims.count(v => @kept.has(v.block)), @price(victims), start))
   }
 
@@ -318,7 +318,7 @@ fn PlainHeap.attempt(
     heap: self,
     fixed,
     strategy,
-    readers: List.filled(@recipes.size, 0),
+    reads_to_come: List.filled(@recipes.size, 0),
     holds: List.filled(@recipes.size, 0),
     max_repeats,
   }
@@ -331,7 +331,7 @@ type Attempt {
   heap: PlainHeap,
   fixed: Set<Block>,
   strategy: Strategy,
-  readers: List<Int>,
+  reads_to_come: List<Int>,
   holds: List<Int>,
   max_repeats: Size,
   calculations_left: Int = 0,
@@ -363,8 +363,8 @@ fn Attempt.run(edit self, goals: [Block]) fails Refusal {
 fn Attempt.expect_reads(edit self, blocks: [Block]) -> List<Block> {
   var missing = List<Block>()
   for block in reverse blocks {
-    @readers[Int(block)] += 1
-    if @readers[Int(block)] > 1 or not @heap.is_missing(block) { continue }
+    @reads_to_come[Int(block)] += 1
+    if @reads_to_come[Int(block)] > 1 or not @heap.is_missing(block) { continue }
     missing.push(block)
     missing.append(@expect_reads(@heap.recipe(block).dependencies))
   }
@@ -374,7 +374,7 @@ fn Attempt.expect_reads(edit self, blocks: [Block]) -> List<Block> {
 
 fn Attempt.repeats_at_least(self) -> Int {
   var to_come = 0
-  for number, reads in @readers {
+  for number, reads in @reads_to_come {
     to_come += Int(reads > 0 and @heap.is_missing(Block(number)))
   }
 
@@ -413,16 +413,16 @@ fn Attempt.restore(edit self, block: Block, depth: Int) fails Refusal {
 
   for input in recipe.dependencies {
     @holds[Int(input)] -= 1
-    @readers[Int(input)] -= 1
+    @reads_to_come[Int(input)] -= 1
   }
 
-  for victim in dropped.filter(victim => @readers[Int(victim.block)] > 0) {
+  for victim in dropped.filter(victim => @reads_to_come[Int(victim.block)] > 0) {
     _ = @expect_reads(@heap.recipe(victim.block).dependencies)
   }
 }
 
 fn Attempt.is_spared(self, block: Block) -> Bool {
-  @readers[Int(block)] > 0 or @heap.kept.has(block)
+  @reads_to_come[Int(block)] > 0 or @heap.kept.has(block)
 }
 
 fn Attempt.find_place(self, size: Int, depth: Int) -> Int? {
@@ -439,6 +439,6 @@ fn Attempt.find_place(self, size: Int, depth: Int) -> Int? {
   }
 
   if harmless is not none { return harmless }
-  uses = if @strategy.may_repeat { @holds } else { @readers }
+  uses = if @strategy.may_repeat { @holds } else { @reads_to_come }
   @heap.cheapest_place(size, block => uses[Int(block)] > 0 or @fixed.has(block))
 }

@@ -28,10 +28,11 @@ fn Strategy.most_repeats(self, graph: Graph, max_repeats: Size) -> Size {
   if @starts_over { max_repeats } else { min(max_repeats, graph.nodes.size) }
 }
 
-// What becomes of the kept blocks. A step drops a spared one only if it has to.
-type Keeping = held | spared | given_up
+// What becomes of the kept blocks. If they're giving way, a step drops one only if it has to.
+type Keeping = held | giving_way | given_up
 
-// Holding or sparing them is worth this many repeated calculations.
+// Holding them, or having them give way only where they must, is worth this many repeated
+// calculations.
 const worth_of_keeps = 5000
 
 // Every strategy is tried at one resort before any is tried at the next. The last two resorts do
@@ -40,7 +41,7 @@ const worth_of_keeps = 5000
 table Resort      | keeping: Keeping | drops_all: Bool {
   pass_over_kept  | :held            | false
   leave_only_kept | :held            | true
-  give_way        | :spared          | false
+  give_way        | :giving_way      | false
   leave_nothing   | :given_up        | true
   ignore_keeps    | :given_up        | false
 }
@@ -73,7 +74,8 @@ fn approaches(graph: Graph, region: Region, goals: [Block]) -> List<Approach> {
 // An order that may repeat takes the same steps as one that may not, for as long as that one finds
 // room. They only part if a step has to choose between a repeat and a kept block.
 fn Resort.approaches(self) -> List<Approach> {
-  strategies = Strategy.all.filter(strategy => strategy is not :depth_first or @keeping is :spared)
+  strategies =
+    Strategy.all.filter(strategy => strategy is not :depth_first or @keeping is :giving_way)
   strategies.map(strategy => Approach { resort: self, strategy })
 }
 
@@ -81,8 +83,8 @@ pub type Planner {
   layout: Layout,
   chooser: Chooser,
   // How many reads of each block are still to come. A missing block that has any will be
-  // calculated, so it's counted among the readers of its own inputs.
-  readers: SideTable<Block, u32> = SideTable.new(),
+  // calculated, so its reads of its own inputs count too.
+  reads_to_come: SideTable<Block, u32> = SideTable.new(),
   // Whether it has begun a plan that the region hasn't carried out.
   is_ahead: Bool = false,
   // These are only scratch space: the slots that are about to be cleared, and then their blocks.
@@ -133,11 +135,11 @@ spec fn Planner.is_level_with(self, region: Region) -> Bool {
   @layout.has_no_holds()
     and @layout.room() == region.room
     and region.shows(@layout.scene)
-    and @keeps_all_but([], region)
+    and @has_keeps_of(region, [])
 }
 
 // Whether it keeps just the blocks that a region does, apart from some.
-pub spec fn Planner.keeps_all_but(self, blocks: [Block], region: Region) -> Bool {
+pub spec fn Planner.has_keeps_of(self, region: Region, blocks: [Block]) -> Bool {
   every block: Block {
     @layout.kept.has(block) == (region.is_kept(block) and not blocks.has(block))
   }
@@ -151,7 +153,7 @@ pub spec fn Planner.is_at(self, scene: Scene, room: Int) -> Bool {
 fn Planner.cover(edit self, graph: Graph) {
   @layout.cover(graph.nodes.size)
   @chooser.cover(graph)
-  @readers.items.grow_to(graph.nodes.size, 0)
+  @reads_to_come.items.grow_to(graph.nodes.size, 0)
 }
 
 fn Planner.match_up(edit self, graph: Graph, region: Region) {
@@ -185,7 +187,7 @@ pub fn Planner.keep(edit self, graph: Graph, region: Region, block: Block) {
 pub fn Planner.release(edit self, graph: Graph, region: Region, block: Block) {
   proved require @is_ready(region) and region.is_kept(block)
   claim @is_at(@layout.scene, region.room) and region.shows(@layout.scene)
-  claim @keeps_all_but([block], region)
+  claim @has_keeps_of(region, [block])
 
   @match_up(graph, region)
   @layout.release(block)
@@ -199,7 +201,7 @@ pub fn Planner.discard(edit self, graph: Graph, region: Region, block: Block) {
     @layout.scene.get(other) == if other == block { none } else { region.calculated_place(other) }
   }
 
-  claim @keeps_all_but([block], region)
+  claim @has_keeps_of(region, [block])
 
   @match_up(graph, region)
   slot = @layout.slot_of(block) else panic("the planner has the region's blocks")
@@ -215,7 +217,7 @@ pub fn Planner.discard_all(edit self, graph: Graph, region: Region, blocks: [Blo
       == if blocks.has(other) { none } else { region.calculated_place(other) }
   }
 
-  claim @keeps_all_but(blocks, region)
+  claim @has_keeps_of(region, blocks)
 
   @match_up(graph, region)
   @victims.clear()
@@ -243,7 +245,7 @@ pub fn Planner.shrink(edit self, graph: Graph, region: Region, size: Length) -> 
     result.has(block) == is_over and @layout.scene.get(block) == if is_over { none } else { place }
   }
 
-  claim @keeps_all_but(result, region)
+  claim @has_keeps_of(region, result)
 
   @match_up(graph, region)
   _ = @clear(graph, @layout.site_at(@layout.room() - size), size, is_searching: false)
@@ -357,7 +359,7 @@ pub fn Planner.plan(
     every block in wanted { graph.is_original(block) or result.end().has(block) }
   }
 
-  claim if succeeds { @keeps_all_but(result.drops, region) }
+  claim if succeeds { @has_keeps_of(region, result.drops) }
   claim if fails { identical(self, old self) }
   claim if fails :too_much_work(why) { why.max_repeats == max_repeats }
   claim if fails :too_large(_) and wanted.size == 1 { has_step_over(graph, wanted, region.room) }
@@ -409,7 +411,7 @@ spec fn Planner.has_planned(
     and region.shows(plan.start)
     and @is_ahead
     and @is_at(plan.end(), region.room)
-    and @keeps_all_but(plan.drops, region)
+    and @has_keeps_of(region, plan.drops)
     and every goal in goals { plan.end().has(goal) }
 }
 
@@ -577,7 +579,7 @@ fn Planner.release_all(edit self) {
 fn Planner.keep_again(edit self, region: Region, drops: [Block]) {
   proved require @layout.has_no_holds() and every block: Block { not @layout.kept.has(block) }
   claim @layout.has_no_holds() and @layout.has_blocks_of(old @layout) and @is_ahead == old @is_ahead
-  claim @keeps_all_but(drops, region)
+  claim @has_keeps_of(region, drops)
 
   (blocks, dropped) = (region.kept.blocks.keys(), Set.of(drops))
   for at, block in blocks {
@@ -814,10 +816,10 @@ fn Planner.expect_reads(edit self, graph: Graph, blocks: [Block]) -> List<Block>
       }
     }
 
-    decreases (@readers.items.count(reads => reads == 0), uncounted.size)
+    decreases (@reads_to_come.items.count(reads => reads == 0), uncounted.size)
 
-    @readers[block] += 1
-    if @readers[block] > 1 { continue }
+    @reads_to_come[block] += 1
+    if @reads_to_come[block] > 1 { continue }
     if @layout.slot_of(block) is some(slot) {
       @chooser.spare(slot)
     } else {
@@ -945,7 +947,7 @@ fn Planner.calculate(edit self, graph: Graph, edit attempt: Attempt, block: Bloc
   @finish_reads(graph.dependencies(block))
 
   // The filter has to come first, or a victim that another one reads would be counted twice.
-  for victim in @drops.filter(victim => @readers[victim] > 0) {
+  for victim in @drops.filter(victim => @reads_to_come[victim] > 0) {
     attempt.repeats += 1 + @expect_reads(graph, graph.dependencies(victim)).size
   }
 }
@@ -971,7 +973,7 @@ inline fn Planner.finish_reads(edit self, blocks: [Block]) {
     }
 
     @layout.let_go(block)
-    @readers[block] -= 1
+    @reads_to_come[block] -= 1
     if not @is_spared(block)
         and not @layout.is_held(block)
         and @layout.slot_of(block) is some(slot) {
@@ -982,8 +984,7 @@ inline fn Planner.finish_reads(edit self, blocks: [Block]) {
 
 spec fn times_in(blocks: [Block], block: Block) -> Int { blocks.count(other => other == block) }
 
-// A block that has reads to come is sure to be calculated again if it's dropped, so it's spared if
-// possible. So is a kept block, even when it isn't held.
+// Prefers a place that drops no spared block.
 fn Planner.find_place(
   edit self,
   graph: Graph,
@@ -1008,8 +1009,12 @@ fn Planner.find_place(
   }
 
   if harmless is not none or (@layout.holds_kept and not strategy.may_repeat) { return harmless }
-  choice =
-    @chooser.sweep(graph, @layout, size, block => not strategy.may_repeat and @readers[block] > 0)
+  choice = @chooser.sweep(
+    graph,
+    @layout,
+    size,
+    block => not strategy.may_repeat and @reads_to_come[block] > 0,
+  )
   choice.site()
 }
 
@@ -1022,8 +1027,10 @@ fn Planner.outermost_place(self, size: Length, side: Side) -> Site? {
   }
 }
 
+// A spared block is dropped only if nothing else makes room. One that has reads to come is sure to
+// be calculated again, and the caller is coming back to a kept one.
 inline fn Planner.is_spared(self, block: Block) -> Bool {
-  @readers[block] > 0 or @layout.keeps(block)
+  @reads_to_come[block] > 0 or @layout.is_kept(block)
 }
 
 fn Planner.describe_gaps(self, graph: Graph, block: Block) -> NoGap {

@@ -274,11 +274,11 @@ fn Pricer.slide(
     }
 
     own_cost += resident.cost
-    kept_count += Int(layout.is_kept(slot))
+    kept_count += Int(layout.is_kept(resident.block))
     end = layout.hole_end(slot)
     while from < last and end - layout.residents[row[from]].end >= size {
       own_cost -= layout.residents[row[from]].cost
-      kept_count -= Int(layout.is_kept(row[from]))
+      kept_count -= Int(layout.is_kept(layout.residents[row[from]].block))
       from += 1
     }
 

@@ -65,7 +65,7 @@ pub spec fn Readers.has(self, input: Block, reader: Block) -> Bool {
 }
 
 // Whether it differs from an earlier one only in whether this block reads this input.
-spec fn Readers.keeps_all_but(self, input: Block, reader: Block, earlier: Readers) -> Bool {
+spec fn Readers.is_same_except(self, input: Block, reader: Block, earlier: Readers) -> Bool {
   @block_count() == earlier.block_count() and every source: Block {
     every block: Block {
       (source == input and block == reader) or @has(source, block) == earlier.has(source, block)
@@ -108,7 +108,7 @@ pub inline fn Readers.of(self, input: Block) -> [Block] {
 }
 
 fn Readers.add(edit self, input: Block, reader: Block) {
-  claim @has(input, reader) and @keeps_all_but(input, reader, old self)
+  claim @has(input, reader) and @is_same_except(input, reader, old self)
 
   if @spans[input].count == @spans[input].room { @grow(input) }
   edit span = @spans[input]
@@ -162,10 +162,10 @@ pub fn Readers.move(edit self, reader: Block, from: [Block], to: [Block]) {
 
 // The list keeps its room.
 fn Readers.remove(edit self, input: Block, reader: Block) {
-  claim not @has(input, reader) and @keeps_all_but(input, reader, old self)
+  claim not @has(input, reader) and @is_same_except(input, reader, old self)
 
   while @of(input).find(reader) is some(at) {
-    invariant @keeps_all_but(input, reader, old self)
+    invariant @is_same_except(input, reader, old self)
     decreases @spans[input].count
 
     edit span = @spans[input]

@@ -55,7 +55,7 @@ pub spec fn Region.block_count(self) -> Int { @positions.items.size }
 
 // Makes the next block known. It isn't in memory yet.
 pub fn Region.add_block(edit self) {
-  claim @keeps_originals_of(old self)
+  claim @has_originals_of(old self)
   claim every block: Block { @place_of(block) == (old self).place_of(block) }
 
   @positions.push(0)
@@ -93,7 +93,7 @@ pub spec fn Region.shows(self, scene: Scene) -> Bool {
 }
 
 // Whether the other blocks are all where they were.
-spec fn Region.keeps_all_but(self, block: Block, earlier: Region) -> Bool {
+spec fn Region.is_same_except(self, block: Block, earlier: Region) -> Bool {
   @capacity == earlier.capacity and @block_count() == earlier.block_count() and every other: Block {
     if other != block { @place_of(other) == earlier.place_of(other) }
   }
@@ -147,7 +147,7 @@ pub inline fn Region.remove(edit self, block: Block) -> Placement {
   proved require @calculated_place(block) is not none
   claim never panics
   claim (old self).place_of(block) == result and @place_of(block) is none
-  claim @keeps_all_but(block, old self) and @room == old @room
+  claim @is_same_except(block, old self) and @room == old @room
   claim every other: Block {
     @is_kept(other) == (other != block and (old self).is_kept(other))
   }
@@ -168,7 +168,7 @@ pub spec fn Region.can_insert(self, place: Placement) -> Bool {
 pub inline fn Region.insert(edit self, place: Placement) {
   proved require @can_insert(place)
   claim @place_of(place.block) == place
-  claim @keeps_all_but(place.block, old self) and @room == old @room
+  claim @is_same_except(place.block, old self) and @room == old @room
 
   @positions[place.block] = u32(@places.size)
   @places.push(place)
@@ -178,7 +178,7 @@ pub inline fn Region.insert(edit self, place: Placement) {
 pub fn Region.add_original(edit self, block: Block, size: Length) -> Placement {
   proved require size <= @room and @can_insert(Placement { block, offset: @room - size, size })
   claim result == Placement { block, offset: @room, size } and @place_of(block) == result
-  claim @keeps_all_but(block, old self) and @room == old @room - size
+  claim @is_same_except(block, old self) and @room == old @room - size
   claim every other: Block {
     @is_original(other) == (other == block or (old self).is_original(other))
   }
@@ -193,7 +193,7 @@ pub spec fn Region.is_original(self, block: Block) -> Bool {
   Int(block) < @positions.items.size and @locate(block) is some(place) and place.offset >= @room
 }
 
-pub spec fn Region.keeps_originals_of(self, earlier: Region) -> Bool {
+pub spec fn Region.has_originals_of(self, earlier: Region) -> Bool {
   @capacity == earlier.capacity and every block: Block {
     @is_original(block) == earlier.is_original(block)
       and if earlier.is_original(block) { @locate(block) == earlier.locate(block) }

@@ -433,7 +433,7 @@ fn carry_out<E>(
     region.shows(plan.end()) and region.has_keeps_of(old region, plan.drops)
   }
 
-  claim region.keeps_originals_of(old region)
+  claim region.has_originals_of(old region)
   claim every block: Block {
     if (old books).calculated.has(block) { books.calculated.has(block) }
   }
@@ -520,7 +520,7 @@ inline fn remove_all(edit region: Region, drops: [Block], edit dropped: List<Pla
     region.calculated_place(block) is not none and every j in 0..i { drops[j] != block }
   }
 
-  claim region.keeps_originals_of(old region)
+  claim region.has_originals_of(old region)
   claim region.room == (old region).room and region.block_count() == (old region).block_count()
   claim dropped.size == drops.size and every i, victim in dropped {
     victim.block == drops[i]

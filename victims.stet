@@ -40,7 +40,9 @@ pub spec fn Chooser.offers(self, slot: Slot) -> Bool { @ranking.is_ranked(slot) 
 pub spec fn Chooser.suits(self, layout: Layout) -> Bool {
   every slot: Slot {
     if @offers(slot) {
-      layout.can_drop(slot) and not layout.is_kept(slot) and @is_watched(layout, slot)
+      layout.can_drop(slot)
+        and not layout.is_kept(layout.residents[slot].block)
+        and @is_watched(layout, slot)
     }
   }
 }
@@ -68,7 +70,9 @@ pub fn Chooser.new(graph: Graph, layout: Layout, take histories: Histories) -> C
   proved require histories.has_no_alarms()
   claim result.is_idle() and every slot: Slot {
     if result.offers(slot) {
-      layout.live.has(slot) and not layout.is_kept(slot) and result.is_watched(layout, slot)
+      layout.live.has(slot)
+        and not layout.is_kept(layout.residents[slot].block)
+        and result.is_watched(layout, slot)
     }
   }
 
@@ -77,7 +81,7 @@ pub fn Chooser.new(graph: Graph, layout: Layout, take histories: Histories) -> C
   chooser.ranking.cover(layout.residents.size)
   for slot in layout.in_order() {
     chooser.pricer.histories.note_resident(slot, layout.residents[slot].block)
-    if not layout.is_kept(slot) { chooser.offer(layout, slot) }
+    if not layout.is_kept(layout.residents[slot].block) { chooser.offer(layout, slot) }
   }
 
   chooser
@@ -99,7 +103,7 @@ pub inline fn Chooser.offer(edit self, layout: Layout, slot: Slot) {
   @rank(layout, slot, cost, @grade_for(slot, cost))
 }
 
-// Histories shrink a block at a time, so a grade leaves some to spare.
+// Histories shrink a block at a time, so a grade leaves some slack.
 inline fn Chooser.grade_for(self, slot: Slot, cost: Cost) -> Size {
   grade(cost + @pricer.histories.floor(slot) / 8 * 7)
 }
@@ -303,14 +307,14 @@ inline fn Chooser.try_leading(
   :tried
 }
 
-// Slides a window over all of the residents, and returns the best that has no held or spared block.
+// Slides a window over all of the residents, and returns the best that has no held or barred block.
 // It has as few kept blocks as it can, whatever the price. No hole may fit by itself.
 pub fn Chooser.sweep(
   edit self,
   graph: Graph,
   layout: Layout,
   size: Length,
-  is_spared: fn(Block) -> Bool,
+  is_barred: fn(Block) -> Bool,
 ) -> Choice {
   proved require @is_idle()
   claim result.is_safe(layout, size) and @is_idle()
@@ -320,7 +324,7 @@ pub fn Chooser.sweep(
   var best = Choice {}
   runs = layout.chains_between(size, slot => {
     block = layout.residents[slot].block
-    layout.is_held(block) or is_spared(block)
+    layout.is_held(block) or is_barred(block)
   })
 
   fewest = runs.filter_map(run => fewest_kept(layout, run, size)).min() else return best
@@ -333,10 +337,10 @@ pub fn Chooser.sweep(
 fn fewest_kept(layout: Layout, run: [Slot], size: Length) -> Int? {
   var fewest: Int? = none, from = 0, count = 0
   for last, slot in run {
-    count += Int(layout.is_kept(slot))
+    count += Int(layout.is_kept(layout.residents[slot].block))
     while from <= last and layout.hole_end(slot) - layout.hole_start(run[from]) >= size {
       fewest = min(fewest else count, count)
-      count -= Int(layout.is_kept(run[from]))
+      count -= Int(layout.is_kept(layout.residents[run[from]].block))
       from += 1
     }
   }
