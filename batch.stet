@@ -5,7 +5,7 @@
 // and knows by then which windows need it. Most blocks are needed by the same windows as a reader,
 // so they join that reader's group, and a group's cost is shared out all at once.
 
-import ./graph { Block, Graph }
+import ./graph { Block, Graph, is_later }
 import ./layout { Layout, Slot }
 import ./margins { charge }
 import ./slot_set { Bits, Page, page_size }
@@ -28,8 +28,6 @@ pub type Batch {
   // A block waits here just once, however many windows and readers it has.
   waiting: Heap<Block> = Heap(),
 }
-
-fn is_later(a: Block, b: Block) -> Bool { a > b }
 
 pub fn Batch.new(graph: Graph) -> Batch {
   Batch { needed_by: SideTable.filled(graph.nodes, nobody) }

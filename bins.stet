@@ -2,10 +2,13 @@
 
 import ./layout { Slot }
 
-// Numbers are graded on a log scale, with eight grades to each doubling. An Int's is below 488.
+// The grades of Ints are all below this.
+pub const grade_count = 488
+
+// Numbers are graded on a log scale, with eight grades to each doubling.
 pub inline fn grade(number: Int) -> Size {
   require number >= 0
-  claim result < 488 and lowest_of(result) <= number
+  claim result < grade_count and lowest_of(result) <= number
 
   shift = max(u64(number).bit_width(), 4) - 4
   8 * shift + (number >> shift)
@@ -18,7 +21,7 @@ pub proof fn grades_keep_order(low: Size, high: Size) {
 
 // The lowest number that has a grade.
 pub inline fn lowest_of(grade: Size) -> Int {
-  require grade < 488
+  require grade < grade_count
   claim never panics
 
   if grade < 8 { grade } else { (8 + grade % 8) << (grade / 8 - 1) }

@@ -1,6 +1,6 @@
 test "a larger number never has a lower grade" (a: Int, b: Int) {
   (low, high) = (max(min(a, b), 0), max(max(a, b), 0))
-  expect grade(low) <= grade(high) < 488
+  expect grade(low) <= grade(high) < grade_count
   expect lowest_of(grade(high)) <= high and grade(lowest_of(grade(high))) == grade(high)
   expect (low < lowest_of(grade(high))) == (grade(low) < grade(high))
 }

@@ -5,6 +5,10 @@ import ./readers { Readers }
 // Blocks are numbered from 0, in the order that they were added.
 pub type Block = index of Graph.nodes
 
+// The two orders in which a priority queue can give out blocks.
+fn is_earlier(a: Block, b: Block) -> Bool { a < b }
+pub fn is_later(a: Block, b: Block) -> Bool { a > b }
+
 // A number of bytes, or of whatever unit the region is measured in.
 pub type Length = Size where it >= 1
 
@@ -428,8 +432,6 @@ fn Graph.reorder_after(edit self, changed: Block) {
   }
 }
 
-fn is_earlier(a: Block, b: Block) -> Bool { a < b }
-
 // Returns the blocks that aren't originals, each once. Those that need the most scratch space come
 // first, while the least is held, as in Sethi and Ullman's allocation of registers.
 pub fn Graph.droppable(self, blocks: [Block]) -> List<Block> {
@@ -439,7 +441,7 @@ pub fn Graph.droppable(self, blocks: [Block]) -> List<Block> {
     if @is_calculated(block) { result.has(block) }
   }
 
-  var found = blocks.filter(block => @details[block].peak != 0)
+  var found = blocks.filter(block => @has_definition(block))
   found.sort_by(block => (@size_of(block) - @peak_of(block), block))
   proof dedup_leaves_each_once(found)
   found.dedup()

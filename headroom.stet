@@ -4,7 +4,7 @@
 // blocks and those that it or a later step reads. Prices only decide where the latter lie, so a
 // step is sure to fit if it would fit wherever they lay, in the gaps between the kept blocks.
 
-import ./graph { Block, Graph }
+import ./graph { Block, Graph, is_later }
 import ./region { Region }
 
 // The blocks that are in memory at one step and are still to be read, apart from the kept ones.
@@ -16,8 +16,6 @@ type ToBeRead {
   // These will have been calculated by earlier steps.
   missing: Heap<Block> = Heap(),
 }
-
-fn is_later(a: Block, b: Block) -> Bool { a > b }
 
 fn ToBeRead.add(edit self, graph: Graph, region: Region, blocks: [Block]) {
   for block in blocks {

@@ -9,7 +9,7 @@
 // searches pass it by. The blocks that hem it in are told, and reopen it if they go or get cheaper.
 
 import masks
-import ./bins { Bins, Entry, grade }
+import ./bins { Bins, Entry, grade, grade_count, lowest_of }
 import ./graph { Length }
 import ./layout { Layout, Slot, edge }
 
@@ -20,7 +20,10 @@ const unranked = u16.max_value()
 const unlimited = 1 << 56
 
 // Two for each grade.
-pub const bin_count = 2 * 488
+pub const bin_count = 2 * grade_count
+
+// No block in this bin, or in a later one, costs less than this.
+pub inline fn lowest_price_from(bin: Size) -> Int { lowest_of(bin / 2) }
 
 pub type Ranking {
   // Each grade has a bin for the blocks that are hemmed in, and then one for the rest.

@@ -5,12 +5,12 @@
 // missing block that they'd need, counted once. The cheapest is chosen, and the lowest if several
 // tie.
 
-import ./bins { Entry, grade, lowest_of }
+import ./bins { Entry, grade, grade_count, lowest_of }
 import ./graph { Block, Cost, Graph, Length }
 import ./histories { Histories }
 import ./layout { Layout, Slot, edge }
 import ./pricer { Choice, Pricer }
-import ./ranking { Ranking, bin_count }
+import ./ranking { Ranking, bin_count, lowest_price_from }
 
 // If a block leads a longer run than this on either side, the whole region is searched by sliding.
 const longest_run = 48
@@ -50,7 +50,7 @@ pub spec fn Chooser.suits(self, layout: Layout) -> Bool {
 // Whether a block's alarm goes off before its price can fall below its grade.
 pub spec fn Chooser.is_watched(self, layout: Layout, slot: Slot) -> Bool {
   @ranking.grade_if_any(slot) is some(number)
-    and 0 <= number < 488
+    and 0 <= number < grade_count
     and Int(slot) < layout.residents.size
     and lowest_of(Size(number)) <= layout.residents[slot].cost + @pricer.histories.alarm_level(slot)
 }
@@ -109,7 +109,8 @@ inline fn Chooser.grade_for(self, slot: Slot, cost: Cost) -> Size {
 }
 
 inline fn Chooser.rank(edit self, layout: Layout, slot: Slot, cost: Cost, new_grade: Size) {
-  proved require new_grade < 488 and lowest_of(new_grade) <= cost + @pricer.histories.floor_of(slot)
+  proved require new_grade < grade_count
+    and lowest_of(new_grade) <= cost + @pricer.histories.floor_of(slot)
 
   @ranking.rank(layout, slot, new_grade)
   @pricer.histories.set_alarm(slot, max(lowest_of(new_grade) - cost, 0))
@@ -175,8 +176,9 @@ pub simd fn Chooser.cheapest(edit self, graph: Graph, layout: Layout, size: Leng
     decreases bin_count - from
 
     from = bin + 1
-    @pricer.settle(graph, layout, lowest_of(bin / 2), edit best)
-    if lowest_of(bin / 2) > best.price { break }
+    lowest_price = lowest_price_from(bin)
+    @pricer.settle(graph, layout, lowest_price, edit best)
+    if lowest_price > best.price { break }
     for at in 0..@ranking.draw(bin, size, edit @drawn) {
       entry = @drawn[at]
       match if is_long { :long } else { @examine(graph, layout, entry.slot, size, edit best) } {
