@@ -27,8 +27,51 @@ pub spec fn Choice.is_safe(self, layout: Layout, size: Int) -> Bool {
   @first == edge or is_safe_window(layout, size, @first, @offset)
 }
 
-// A window of more blocks than this is priced by sliding, and a shorter one by a walk.
+// Which windows a scan along runs of residents tries, and how it prices them. An ordinary scan's
+// runs have no kept block. Among kept blocks, it tries the windows that have no more than this
+// many.
+pub type Scan = ordinary | among_kept(Int)
+
+// A sweep takes in as few kept blocks as it can. This may be none if no run has a window.
+pub fn Scan.for_sweep(layout: Layout, runs: [List<Slot>], size: Length) -> Scan? {
+  if layout.kept.is_empty() { return :ordinary }
+  :among_kept(try runs.filter_map(run => fewest_kept(layout, run, size)).min())
+}
+
+// The fewest kept blocks in any window of a run, or none if the run is too short to have one.
+fn fewest_kept(layout: Layout, run: [Slot], size: Length) -> Int? {
+  var fewest: Int? = none, from = 0, count = 0
+  for last, slot in run {
+    count += Int(layout.is_kept(layout.residents[slot].block))
+    while from <= last and layout.hole_end(slot) - layout.hole_start(run[from]) >= size {
+      fewest = min(fewest else count, count)
+      count -= Int(layout.is_kept(layout.residents[run[from]].block))
+      from += 1
+    }
+  }
+
+  fewest
+}
+
+inline fn Scan.allows(self, kept_count: Int) -> Bool {
+  match self {
+    :ordinary => kept_count == 0
+    :among_kept(most) => kept_count <= most
+  }
+}
+
+// A window of no more blocks than this is always priced by a walk.
 const longest_short_window = 24
+
+// Sliding walks a history on the way into a run and again on the way out, and learns no floor. That
+// doesn't pay where kept blocks cut the region into runs of fewer blocks than this.
+const shortest_slide_among_kept = 256
+
+// Whether a window is priced by sliding, and not by a walk. The sizes are numbers of blocks.
+inline fn Scan.slides(self, window_size: Int, run_size: Size) -> Bool {
+  window_size > longest_short_window
+    and (self is :ordinary or run_size >= shortest_slide_among_kept)
+}
 
 // Fewer windows than this are quicker to price one at a time than as a batch.
 const smallest_batch = 32
@@ -226,16 +269,14 @@ fn Pricer.price_batch(edit self, graph: Graph, layout: Layout, members: [Slot], 
   }
 }
 
-// Tries each window in some runs of residents, however long, that has no more than `most_kept` kept
-// blocks. In a run of fewer blocks than `shortest_slide`, even a long window is priced by a walk.
-pub fn Pricer.slide_along(
+// Tries the windows in some runs of residents, however long.
+pub fn Pricer.scan(
   edit self,
   graph: Graph,
   layout: Layout,
   runs: [List<Slot>],
   size: Length,
-  most_kept: Int,
-  shortest_slide: Size,
+  scan: Scan,
   edit best: Choice,
 ) {
   proved require every run in runs { layout.is_run(run) }
@@ -243,22 +284,19 @@ pub fn Pricer.slide_along(
   claim @is_idle() and best.is_safe(layout, size)
   claim @histories.has_alarms_of(old @histories)
 
-  for run in runs {
-    @slide(graph, layout, run, size, most_kept, shortest_slide, edit best)
-  }
+  for run in runs { @scan_run(graph, layout, run, size, scan, edit best) }
 
   @settle(graph, layout, Int.max_value(), edit best)
 }
 
-// Prices a long run's long windows, and proposes any others.
-fn Pricer.slide(
+// Prices the windows that it slides along, and proposes any others.
+fn Pricer.scan_run(
   edit self,
   graph: Graph,
   layout: Layout,
   row: [Slot],
   size: Length,
-  most_kept: Int,
-  shortest_slide: Size,
+  scan: Scan,
   edit best: Choice,
 ) {
   proved require layout.is_run(row) and @is_safe(layout, size) and best.is_safe(layout, size)
@@ -285,9 +323,9 @@ fn Pricer.slide(
     offset = layout.hole_start(row[from])
     if not resident.offset - offset < size <= end - offset { continue }
     limit = best.limit(offset)
-    if own_cost > limit or kept_count > most_kept { continue }
+    if own_cost > limit or not scan.allows(kept_count) { continue }
     proof run_is_open(layout, row, from, last)
-    if last - from < longest_short_window or row.size < shortest_slide {
+    if not scan.slides(last + 1 - from, row.size) {
       @propose(row[from..last + 1], own_cost, offset, edit best)
       continue
     }

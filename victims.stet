@@ -9,15 +9,11 @@ import ./bins { Entry, grade, grade_count, lowest_of }
 import ./graph { Block, Cost, Graph, Length }
 import ./histories { Histories }
 import ./layout { Layout, Slot, edge }
-import ./pricer { Choice, Pricer }
+import ./pricer { Choice, Pricer, Scan }
 import ./ranking { Ranking, bin_count, lowest_price_from }
 
-// If a block leads a longer run than this on either side, the whole region is searched by sliding.
+// If a block leads a longer run than this on either side, every run in the region is scanned.
 const longest_run = 48
-
-// Sliding walks a history on the way into a run and again on the way out, and learns no floor. That
-// doesn't pay in a sweep, where kept blocks cut the region into runs of fewer blocks than this.
-const shortest_slide_among_kept = 256
 
 pub type Chooser {
   pricer: Pricer,
@@ -195,7 +191,7 @@ pub simd fn Chooser.cheapest(edit self, graph: Graph, layout: Layout, size: Leng
   @pricer.settle(graph, layout, Int.max_value(), edit best)
   if is_long {
     runs = layout.chains_between(size, slot => not @ranking.is_ranked(slot))
-    @pricer.slide_along(graph, layout, runs, size, 0, 0, edit best)
+    @pricer.scan(graph, layout, runs, size, :ordinary, edit best)
   }
 
   best
@@ -309,7 +305,7 @@ inline fn Chooser.try_leading(
   :tried
 }
 
-// Slides a window over all of the residents, and returns the best that has no held or barred block.
+// Scans all of the residents, and returns the best window that has no held or barred block.
 // It has as few kept blocks as it can, whatever the price. No hole may fit by itself.
 pub fn Chooser.sweep(
   edit self,
@@ -329,23 +325,7 @@ pub fn Chooser.sweep(
     layout.is_held(block) or is_barred(block)
   })
 
-  fewest = runs.filter_map(run => fewest_kept(layout, run, size)).min() else return best
-  shortest_slide = if layout.kept.is_empty() { 0 } else { shortest_slide_among_kept }
-  @pricer.slide_along(graph, layout, runs, size, fewest, shortest_slide, edit best)
+  scan = Scan.for_sweep(layout, runs, size) else return best
+  @pricer.scan(graph, layout, runs, size, scan, edit best)
   best
-}
-
-// The fewest kept blocks in any window of a run, or none if the run is too short to have one.
-fn fewest_kept(layout: Layout, run: [Slot], size: Length) -> Int? {
-  var fewest: Int? = none, from = 0, count = 0
-  for last, slot in run {
-    count += Int(layout.is_kept(layout.residents[slot].block))
-    while from <= last and layout.hole_end(slot) - layout.hole_start(run[from]) >= size {
-      fewest = min(fewest else count, count)
-      count -= Int(layout.is_kept(layout.residents[run[from]].block))
-      from += 1
-    }
-  }
-
-  fewest
 }
