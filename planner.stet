@@ -131,22 +131,8 @@ pub fn Planner.release(edit self, graph: Graph, region: Region, block: Block) {
   @chooser.offer(@layout, @layout.slot_of(block) else panic("the planner has the region's blocks"))
 }
 
-// Drops a calculated block that's in memory. The region has to do the same.
-pub fn Planner.discard(edit self, graph: Graph, region: Region, block: Block) {
-  proved require @is_ready(region) and region.calculated_place(block) is not none
-  claim @is_at(@layout.scene, region.room) and every other: Block {
-    @layout.scene.get(other) == if other == block { none } else { region.calculated_place(other) }
-  }
-
-  claim @has_keeps_of(region, [block])
-
-  @match_up(graph, region)
-  slot = @layout.slot_of(block) else panic("the planner has the region's blocks")
-  @chooser.drop(graph, edit @layout, slot, is_searching: false)
-}
-
 // Drops some calculated blocks that are in memory. The region has to do the same.
-pub fn Planner.discard_all(edit self, graph: Graph, region: Region, blocks: [Block]) {
+pub fn Planner.discard(edit self, graph: Graph, region: Region, blocks: [Block]) {
   proved require @is_ready(region) and are_distinct(blocks)
   proved require every block in blocks { region.calculated_place(block) is not none }
   claim @is_at(@layout.scene, region.room) and every other: Block {

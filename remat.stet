@@ -276,7 +276,7 @@ pub fn BlockHeap.discard(edit self, block: Block) -> Bool {
 
   place = @locate(block) else return false
   if place.offset >= @region.room { return false }
-  @planner.discard(@graph, @region, block)
+  @planner.discard(@graph, @region, [block])
   _ = @region.remove(block)
   @books = proof_only(@books.without([place]))
   true
@@ -340,7 +340,7 @@ pub fn BlockHeap.revise(edit self, changed: [Block]) -> List<Placement> {
   for block in changed { @check_is_known(block) }
   stale = stale_blocks(@graph, changed).filter(block => @region.locate(block) is not none)
   var dropped = List<Placement>()
-  @planner.discard_all(@graph, @region, stale)
+  @planner.discard(@graph, @region, stale)
   remove_all(edit @region, stale, edit dropped)
   @books = proof_only(@books.without(dropped))
   dropped
