@@ -1,4 +1,7 @@
 // Chooses among the ways to try a request, and says why if none of them works.
+//
+// The approaches are tried in order, and the first that works is used. If blocks are kept, that's
+// first done with a ration of repeats, which decides what becomes of them.
 
 part of planner
 
@@ -29,12 +32,12 @@ const worth_of_keeps = 5000
 // Every strategy is tried at one resort before any is tried at the next. The last two resorts do
 // just what an empty heap would, and what one with nothing kept would. So neither the blocks that
 // earlier requests have left nor their keeps are ever the reason for a refusal.
-table Resort      | keeping: Keeping | drops_all: Bool {
-  pass_over_kept  | :held            | false
-  leave_only_kept | :held            | true
-  give_way        | :giving_way      | false
-  leave_nothing   | :given_up        | true
-  ignore_keeps    | :given_up        | false
+table Resort      | keeping: Keeping | drops_all: Bool | ignores_keeps: Bool {
+  pass_over_kept  | :held            | false           | false
+  leave_only_kept | :held            | true            | false
+  give_way        | :giving_way      | false           | false
+  leave_nothing   | :given_up        | true            | false
+  ignore_keeps    | :given_up        | false           | true
 }
 
 fn Resort.holds_kept(self) -> Bool { @keeping is :held }
@@ -70,6 +73,57 @@ fn Resort.approaches(self) -> List<Approach> {
   strategies.map(strategy => Approach { resort: self, strategy })
 }
 
+fn Resort.last_approach(self) -> Approach {
+  Approach { resort: self, strategy: :depth_first_afresh }
+}
+
+// The limits that a request is tried with, and the refusal that it gets if no approach works.
+type Request {
+  max_repeats: Size,
+  // The approach whose refusal is reported.
+  explainer: Approach,
+  refusal: Refusal? = none,
+}
+  claim @explainer.strategy.starts_over
+  claim @refusal is not some(:too_large(_))
+  claim if @refusal is some(:too_much_work(why)) { why.max_repeats == @max_repeats }
+
+// A refusal describes the heap as it is, and doesn't blame the kept blocks.
+fn Request.new(region: Region, max_repeats: Size) -> Request {
+  resort: Resort = if region.kept.blocks.is_empty() { :pass_over_kept } else { :give_way }
+  Request { max_repeats, explainer: resort.last_approach() }
+}
+
+// The explainer goes on for as long as it may, since it could still find that there's no gap.
+fn Request.limits(self, graph: Graph, approach: Approach) -> Limits {
+  Limits {
+    max_repeats: approach.strategy.most_repeats(graph, @max_repeats),
+    stops_early: approach != @explainer,
+  }
+}
+
+fn Request.rationed_limits(self, graph: Graph, approach: Approach) -> Limits {
+  limits = @limits(graph, approach)
+  if limits.max_repeats <= worth_of_keeps {
+    limits
+  } else {
+    Limits { ..limits, ration: worth_of_keeps }
+  }
+}
+
+// Records why an approach didn't work. It fails if no other could.
+fn Request.note_refusal(edit self, approach: Approach, take why: Refusal) fails Refusal {
+  proved require if approach == @explainer and why is :too_much_work(work) {
+    work.max_repeats == @max_repeats
+  }
+
+  claim fails == (why is :too_large(_))
+  claim succeeds or fails :too_large(_)
+
+  if why is :too_large(_) { fail why }
+  if approach == @explainer { @refusal = why }
+}
+
 // Whether a plan safely brings the goals into a region, and the planner is where it ends.
 spec fn Planner.has_planned(
   self,
@@ -102,60 +156,85 @@ fn Planner.find_plan(
   }
 
   check_fits_together(graph, region.room, none, goals)
-
-  // A refusal describes the heap as it is, and doesn't blame the kept blocks.
-  explainer = Approach {
-    resort: if region.kept.blocks.is_empty() { :pass_over_kept } else { :give_way },
-    strategy: :depth_first_afresh,
-  }
-
-  // The first round allows only the repeats that the kept blocks are worth, for as long as they may
-  // be to blame. The second goes back to the approaches that it cut short.
-  var next_round = approaches(graph, region, goals), reason: Refusal? = none
-  for is_rationed in [not region.kept.blocks.is_empty(), false] {
-    invariant @is_ready(region) and is_fair_reason(reason, max_repeats)
-
-    var round = next_round.take()
-    for at in 0..round.size {
-      approach = round[at]
-      allowed = approach.strategy.most_repeats(graph, max_repeats)
-      limit = if is_rationed { min(allowed, worth_of_keeps) } else { allowed }
-      limits = Limits { max_repeats: limit, stops_early: approach != explainer or limit < allowed }
-      plan = @try_approach(graph, region, goals, approach, limits) catch why {
-        // No later approach can avoid a step that's too large.
-        if why is :too_large(_) { fail why }
-        if why is :too_much_work(_) and limit < allowed {
-          if next_round.is_empty() and not @is_cheap_without_keeps(graph, region, goals) {
-            next_round.extend(round[at..])
-            break
-          }
-
-          next_round.push(approach)
-
-          // It may only be the keeps that cost so much, which is no reason to empty the region.
-          if approach == explainer { round[at + 1..].sort_by(later => later.resort.drops_all) }
-        } else if approach == explainer {
-          reason = why
-        }
-
-        continue
-      }
-
-      // The ration only decides what becomes of the kept blocks, so it doesn't rule out an earlier
-      // approach that treats them the same.
-      next_round.retain(earlier => earlier.resort.keeping == approach.resort.keeping)
-      if next_round.is_empty() { return @lose_fewer(graph, region, goals, approach, plan) }
-      next_round.push(approach)
-      break
+  var request = Request.new(region, max_repeats), candidates = approaches(graph, region, goals)
+  if not region.kept.blocks.is_empty() {
+    match take @try_rationed(graph, region, goals, edit request, candidates) {
+      :settled(plan) => return plan
+      :unsettled(shortlist) => candidates = shortlist
     }
   }
 
-  fail reason else panic("the heap is always tried as it is")
+  for approach in candidates {
+    invariant @is_ready(region) and request.max_repeats == max_repeats
+
+    plan = @try_approach(
+      graph,
+      region,
+      goals,
+      approach,
+      request.limits(graph, approach),
+    ) catch setback {
+      if setback is Refusal(why) { request.note_refusal(approach, why) }
+      continue
+    }
+
+    return @lose_fewer(graph, region, goals, approach, plan)
+  }
+
+  fail request.refusal else panic("the heap is always tried as it is")
 }
 
-spec fn is_fair_reason(reason: Refusal?, max_repeats: Int) -> Bool {
-  reason is not some(:too_large(_))
-    and if reason is some(:too_much_work(why)) { why.max_repeats == max_repeats }
+// The tries with a ration either find the plan, or leave some approaches to be tried without one.
+type Rationed = settled(Plan) | unsettled(List<Approach>)
+
+// Tries each approach with only the repeats that the kept blocks are worth.
+fn Planner.try_rationed(
+  edit self,
+  graph: Graph,
+  region: Region,
+  goals: [Block],
+  edit request: Request,
+  candidates: [Approach],
+) -> Rationed fails Refusal {
+  proved require @is_ready(region)
+  proved require every goal in goals { graph.is_calculated(goal) }
+  claim @is_ready(region) and request.max_repeats == old request.max_repeats
+  claim if succeeds and result is :settled(plan) { @has_planned(graph, region, goals, plan) }
+  claim succeeds or (fails :too_large(_) and has_step_over(graph, goals, region.room))
+
+  var cut_short = List<Approach>()
+  for at, approach in candidates {
+    invariant @is_ready(region) and request.max_repeats == old request.max_repeats
+
+    // It's only the keeps that cost so much, which is no reason to empty the region. Ignoring them
+    // is still to come, and is known to work.
+    if approach.resort.drops_all and cut_short.has(Resort.give_way.last_approach()) { continue }
+
+    limits = request.rationed_limits(graph, approach)
+    plan = @try_approach(graph, region, goals, approach, limits) catch setback {
+      match setback {
+        Refusal(why) => request.note_refusal(approach, why)
+        CutShort(_) => {
+          // The ration doesn't apply unless the keeps are to blame. That's worked out just once.
+          if cut_short.is_empty() and not @is_cheap_without_keeps(graph, region, goals) {
+            return :unsettled(copy candidates[at..])
+          }
+
+          cut_short.push(approach)
+        }
+      }
+
+      continue
+    }
+
+    // The ration only decides what becomes of the kept blocks, so it doesn't rule out an earlier
+    // approach that treats them the same.
+    alike = cut_short.filter(earlier => earlier.resort.keeping == approach.resort.keeping)
+    if not alike.is_empty() { return :unsettled(alike + [approach]) }
+    return :settled(@lose_fewer(graph, region, goals, approach, plan))
+  }
+
+  :unsettled(cut_short)
 }
 
 // Whether a request would be within the ration of repeats if nothing were kept.
@@ -210,7 +289,7 @@ fn Planner.try_approach(
   goals: [Block],
   approach: Approach,
   limits: Limits,
-) -> Plan fails Refusal {
+) -> Plan fails Refusal | CutShort {
   proved require @is_ready(region)
   proved require every goal in goals { graph.is_calculated(goal) }
   claim if succeeds { @has_planned(graph, region, goals, result) }
@@ -221,13 +300,13 @@ fn Planner.try_approach(
   }
 
   claim @is_ready(region)
-  claim if fails :too_much_work(why) { why.max_repeats == limits.max_repeats }
-  claim if fails :too_large(_) { has_step_over(graph, goals, region.room) }
+  claim if fails Refusal(:too_much_work(why)) { why.max_repeats == limits.max_repeats }
+  claim if fails Refusal(:too_large(_)) { has_step_over(graph, goals, region.room) }
 
   @match_up(graph, region)
-  if approach.resort is :ignore_keeps { @release_all() }
+  if approach.resort.ignores_keeps { @release_all() }
   plan = @attempt(graph, goals, approach.strategy, limits, approach.resort)
-  if approach.resort is :ignore_keeps { @keep_again(region, plan.drops) }
+  if approach.resort.ignores_keeps { @keep_again(region, plan.drops) }
   plan
 }
 

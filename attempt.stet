@@ -4,13 +4,18 @@ part of planner
 
 // When a try gives up.
 data Limits {
+  // It's refused as too much work if it would repeat more calculations than this.
   max_repeats: Size,
-  // Whether it fails as soon as it's bound to repeat more. If it went on, it might find no gap
-  // first.
+  // Whether that's as soon as it's bound to. If it went on, it might find no gap first.
   stops_early: Bool = true,
-  // How many kept blocks it may drop and still go on.
+  // It's cut short once it's bound to repeat more calculations than this.
+  ration: Int = Int.max_value(),
+  // It's cut short once it has dropped more kept blocks than this.
   most_lost: Int = Int.max_value(),
 }
+
+// A try was stopped because the planner would rather have another plan. It might have worked.
+data CutShort {}
 
 // One try at a request.
 data Attempt {
@@ -25,10 +30,12 @@ data Attempt {
   kept_count: Size,
 }
 
-inline fn Attempt.may_go_on(self, layout: Layout) -> Bool {
-  @calculations_left > 0
-    and not (@limits.stops_early and @repeats > @limits.max_repeats)
-    and @kept_count - layout.kept.size <= @limits.most_lost
+inline fn Attempt.check_limits(self, layout: Layout) fails Refusal | CutShort {
+  lost = @kept_count - layout.kept.size
+  if @repeats > @limits.ration or lost > @limits.most_lost { fail CutShort {} }
+  if @calculations_left <= 0 or (@limits.stops_early and @repeats > @limits.max_repeats) {
+    fail Refusal.too_much_work(TooMuchWork { max_repeats: @limits.max_repeats })
+  }
 }
 
 // Whether a plan is safe so far, and leads from a scene to where the layout is now.
@@ -54,7 +61,7 @@ fn Planner.attempt(
   strategy: Strategy,
   limits: Limits,
   resort: Resort = :pass_over_kept,
-) -> Plan fails Refusal {
+) -> Plan fails Refusal | CutShort {
   spec start = old @layout.scene
   spec room = (old @layout).room()
   spec kept = old @layout.kept
@@ -73,8 +80,8 @@ fn Planner.attempt(
     every goal in goals { @layout.scene.has(goal) }
   }
 
-  claim if fails :too_much_work(why) { why.max_repeats == limits.max_repeats }
-  claim if fails :too_large(_) { has_step_over(graph, goals, room) }
+  claim if fails Refusal(:too_much_work(why)) { why.max_repeats == limits.max_repeats }
+  claim if fails Refusal(:too_large(_)) { has_step_over(graph, goals, room) }
 
   @is_ahead = true
   @drops.clear()
@@ -241,7 +248,8 @@ fn Planner.expect_reads(edit self, graph: Graph, blocks: [Block]) -> List<Block>
 
 // Calculates a block if it's missing, after any missing inputs. A model's history can be far deeper
 // than the call stack, so this keeps a stack of its own.
-fn Planner.restore(edit self, graph: Graph, edit attempt: Attempt, goal: Block) fails Refusal {
+fn Planner.restore(edit self, graph: Graph, edit attempt: Attempt, goal: Block)
+    fails Refusal | CutShort {
   spec start = old attempt.plan.start
   spec room = (old @layout).room()
   proved require @has_tracked(attempt.kept, attempt.plan.drops)
@@ -254,8 +262,8 @@ fn Planner.restore(edit self, graph: Graph, edit attempt: Attempt, goal: Block) 
 
   claim if succeeds { @has_tracked(attempt.kept, attempt.plan.drops) }
   claim attempt.limits.max_repeats == old attempt.limits.max_repeats
-  claim if fails :too_much_work(why) { why.max_repeats == attempt.limits.max_repeats }
-  claim never fails :too_large(_)
+  claim if fails Refusal(:too_much_work(why)) { why.max_repeats == attempt.limits.max_repeats }
+  claim never fails Refusal(:too_large(_))
 
   if @layout.has(goal) { return }
   var step = Unfinished { block: goal }, waiting = List<Unfinished>()
@@ -292,10 +300,7 @@ fn Planner.restore(edit self, graph: Graph, edit attempt: Attempt, goal: Block) 
         step = Unfinished { block: input }
       }
     } else {
-      if not attempt.may_go_on(@layout) {
-        fail :too_much_work(TooMuchWork { max_repeats: attempt.limits.max_repeats })
-      }
-
+      attempt.check_limits(@layout)
       attempt.calculations_left -= 1
       @calculate(graph, edit attempt, step.block, if waiting.size % 2 == 0 { :low } else { :high })
       prove every block: Block {
