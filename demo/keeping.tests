@@ -1,6 +1,6 @@
 import system { FakeLog, FakeStdout }
 
-test "keeping a total prints what README.md shows" {
+test "keeping a total prints what happens to it" {
   var stdout = FakeStdout.new()
   code = with Console = edit stdout, Log = FakeLog.new() { main() }
   printed = stdout.out.utf8_lossy()

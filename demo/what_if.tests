@@ -1,6 +1,6 @@
 import system { FakeLog, FakeStdout }
 
-test "the what-if prints what README.md shows" {
+test "the what-if prints what each change drops and calculates" {
   var stdout = FakeStdout.new()
   code = with Console = edit stdout, Log = FakeLog.new() { main() }
   printed = stdout.out.utf8_lossy()
