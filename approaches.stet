@@ -167,13 +167,8 @@ fn Planner.find_plan(
   for approach in candidates {
     invariant @is_ready(region) and request.max_repeats == max_repeats
 
-    plan = @try_approach(
-      graph,
-      region,
-      goals,
-      approach,
-      request.limits(graph, approach),
-    ) catch setback {
+    limits = request.limits(graph, approach)
+    plan = @try_approach(graph, region, goals, approach, limits) catch setback {
       if setback is Refusal(why) { request.note_refusal(approach, why) }
       continue
     }

@@ -132,7 +132,7 @@ pub fn Planner.release(edit self, graph: Graph, region: Region, block: Block) {
 }
 
 // Drops some calculated blocks that are in memory. The region has to do the same.
-pub fn Planner.discard(edit self, graph: Graph, region: Region, blocks: [Block]) {
+pub inline fn Planner.discard(edit self, graph: Graph, region: Region, blocks: [Block]) {
   proved require @is_ready(region) and are_distinct(blocks)
   proved require every block in blocks { region.calculated_place(block) is not none }
   claim @is_at(@layout.scene, region.room) and every other: Block {
