@@ -3,12 +3,12 @@
 // Build it with `stet build slow/repeats.stet -o tmp/repeats`.
 
 import random
-import ../bench/models/request { Request }
+import ../bench/models/kept_request { KeptRequest }
 import ../bench/models/summaries
 
 data TooSlow { with_kept: Duration, with_none: Duration }
 
-fn time_fetch(take request: Request) -> Duration {
+fn time_fetch(take request: KeptRequest) -> Duration {
   start = Clock.monotonic()
   _ = request.fetch()
   Clock.monotonic() - start

@@ -2,7 +2,7 @@
 
 import random
 import remat { Block, BlockHeap }
-import ./request { Request }
+import ./kept_request { KeptRequest }
 
 pub data Scattered {
   // How far it is from one kept block to the next.
@@ -20,7 +20,7 @@ pub fn Scattered.at_random(edit rng: random.Rng) -> Scattered {
 }
 
 // The request is for the last month's first line. Each line reads two of the month before.
-pub fn Scattered.fill(self) -> Request {
+pub fn Scattered.fill(self) -> KeptRequest {
   var heap = BlockHeap.new(5000)
   for at in 0..5000 {
     _ = heap.fetch([heap.define(1, 1 + 7919 * at % 1000, [])], _ => {})
@@ -36,5 +36,5 @@ pub fn Scattered.fill(self) -> Request {
     })
   }
 
-  Request { heap, wanted: month[0], kept }
+  KeptRequest { heap, wanted: month[0], kept }
 }

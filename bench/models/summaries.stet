@@ -1,11 +1,11 @@
 // The sum of two summaries of a chain, beside one kept block.
 
 import remat { BlockHeap }
-import ./request { Request }
+import ./kept_request { KeptRequest }
 
 // The request is for the sum. Beside the kept block, there's only room to work out a summary by
 // dropping the chain's end, and then the whole chain is repeated.
-pub fn fill(kept_size: Int, chain_length: Size) -> Request {
+pub fn fill(kept_size: Int, chain_length: Size) -> KeptRequest {
   var heap = BlockHeap.new(250 + kept_size)
   figure = heap.define(kept_size, 1, [])
   _ = heap.fetch([figure], _ => {})
@@ -17,5 +17,5 @@ pub fn fill(kept_size: Int, chain_length: Size) -> Request {
   })
 
   sum = heap.define(1, 1, summaries)
-  Request { heap, wanted: sum, kept: [figure] }
+  KeptRequest { heap, wanted: sum, kept: [figure] }
 }
