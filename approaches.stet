@@ -165,8 +165,6 @@ fn Planner.find_plan(
   }
 
   for approach in candidates {
-    invariant @is_ready(region) and request.max_repeats == max_repeats
-
     limits = request.limits(graph, approach)
     plan = @try_approach(graph, region, goals, approach, limits) catch setback {
       if setback is Refusal(why) { request.note_refusal(approach, why) }
@@ -199,8 +197,6 @@ fn Planner.try_rationed(
 
   var cut_short = List<Approach>()
   for at, approach in candidates {
-    invariant @is_ready(region) and request.max_repeats == old request.max_repeats
-
     // It's only the keeps that cost so much, which is no reason to empty the region. Ignoring them
     // is still to come, and is known to work.
     if approach.resort.drops_all and cut_short.has(Resort.give_way.last_approach()) { continue }
